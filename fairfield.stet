@@ -1,0 +1,1 @@
+// Separates variety performance from fertility patterns in a grid of trial plots.
