@@ -1,0 +1,50 @@
+import ./matrix { Matrix }
+
+fn field(rows: i32, columns: i32) -> Surface {
+  Surface.covering([Position { row: 1, column: 1 }, Position { row: rows, column: columns }])
+}
+
+test "the splines add up to 1 at every plot, however far apart" (
+  first: Position,
+  rest: List<Position>,
+) {
+  positions = rest + [first]
+  surface = Surface.covering(positions)
+  expect surface.spline_count() <= max_splines
+
+  level = List.filled(surface.spline_count(), 1.0) + [0.0, 0.0]
+  for position in positions {
+    expect surface.weights_at(position).dot(level).is_near(1.0, 1e-12)
+  }
+}
+
+test "evenly rising splines make a straight line" {
+  surface = field(1, 7)
+  rising = [0.0, 2.0, 4.0, 6.0, 8.0, 0.0, 0.0]
+  column = each(1..=7)
+  height = surface.weights_at(Position { row: 1, column: i32(column) }).dot(rising)
+  expect height.is_near(F64(column), 1e-12)
+}
+
+test "a surface stops at its outermost plots" {
+  expect field(3, 4).covers(Position { row: 3, column: 1 })
+  expect not field(3, 4).covers(Position { row: 4, column: 1 })
+  expect not field(3, 4).covers(Position { row: 3, column: 0 })
+}
+
+test "the eigenvalues multiply to the penalties' determinant" {
+  surface = field(each(1, 2, 7), each(1, 4))
+  var total = Matrix.zeros(surface.coefficient_count())
+  var eigenvalues = List.filled(surface.coefficient_count() - 1, 0.0)
+  for k, penalty in surface.penalties() {
+    for contrast in penalty.contrasts { total.add_outer(contrast, F64(k + 2)) }
+    for i, eigenvalue in penalty.eigenvalues { eigenvalues[i] += F64(k + 2) * eigenvalue }
+  }
+
+  // This gives the level surface an eigenvalue of 1.
+  level = List.filled_by(surface.spline_count(), index => Term { index, weight: 1.0 })
+  total.add_outer(Sparse { terms: level }, 1.0 / F64(level.size))
+
+  inverse = total.inverse() else panic("only the level surface was free")
+  expect inverse.log_determinant.is_near(eigenvalues.sum(value => value.ln()), 1e-9)
+}
