@@ -1,0 +1,120 @@
+// The mixed model's equations. A plot's yield is
+//
+//     the surface's height there + its variety's effect + noise,
+//
+// where the effects and the surface's penalized contrasts are random. Each variety's equation
+// involves no other variety, so it's eliminated by hand. That leaves a system the size of the
+// surface, however many plots and varieties there are.
+
+import math
+import ./matrix { Inverse, Matrix, Sparse }
+import ./surface { Penalty, Position, Surface }
+
+pub data Planting { position: Position, variety: Int }
+
+// Each is the noise variance divided by another of the model's variances. A larger ratio pulls
+// harder toward the average, or toward a level surface.
+pub data Ratios {
+  variety: F64,
+  // There's one for each of the surface's penalties.
+  surface: List<F64>,
+}
+
+// One variety's plots, and the mean of the surface's weights over them.
+pub data Group { plots: List<Size>, weights: Sparse }
+
+pub fn Group.count(self) -> F64 { F64(@plots.size) }
+
+// The share of its lead over the surface that a variety keeps. It's smaller with fewer plots.
+pub fn Group.trust(self, ratios: Ratios) -> F64 { @count() / (@count() + ratios.variety) }
+
+// What the variance of its effect would be if the surface were known, in units of the noise's.
+pub fn Group.own_variance(self, ratios: Ratios) -> F64 { 1.0 / (@count() + ratios.variety) }
+
+// All that can be worked out from what was planted where, without any yields.
+pub type Design {
+  pub readonly surface: Surface,
+  pub readonly penalties: List<Penalty>,
+  // The surface's weights at each plot.
+  pub readonly weights: List<Sparse>,
+  // The keys are variety numbers.
+  pub readonly groups: Map<Int, Group>,
+  // What's learned about the surface by comparing plots of the same variety.
+  within_varieties: Matrix,
+}
+
+pub fn Design.new(plantings: [Planting]) -> Design {
+  require not plantings.is_empty()
+
+  surface = Surface.covering(plantings.map(planting => planting.position))
+  weights = plantings.map(planting => surface.weights_at(planting.position))
+  var plots_by_variety = Map<Int, List<Size>>()
+  for plot, planting in plantings {
+    plots_by_variety.get_or_insert(planting.variety, []).push(plot)
+  }
+
+  var groups = Map<Int, Group>(), within_varieties = Matrix.zeros(surface.coefficient_count())
+  for variety, plots in plots_by_variety {
+    group = Group { plots, weights: matrix.mean_of(plots.map(plot => weights[plot])) }
+    for plot in plots { within_varieties.add_outer(weights[plot], 1.0) }
+    within_varieties.add_outer(group.weights, -group.count())
+    groups[variety] = group
+  }
+
+  Design { surface, penalties: surface.penalties(), weights, groups, within_varieties }
+}
+
+pub fn Design.group(self, variety: Int) -> read Group {
+  @groups.get(variety) else panic("only a variety with used plots is asked about")
+}
+
+// Returns the covariance of the errors in the surface's coefficients, in units of the noise
+// variance. It's none if the ratios are so extreme that rounding swamps the equations.
+pub fn Design.covariance(self, ratios: Ratios) -> Inverse? {
+  var equations = copy @within_varieties
+  for _, group in @groups {
+    equations.add_outer(group.weights, ratios.variety * group.trust(ratios))
+  }
+
+  for k, penalty in @penalties {
+    for contrast in penalty.contrasts { equations.add_outer(contrast, ratios.surface[k]) }
+  }
+
+  equations.inverse()
+}
+
+// The best linear unbiased predictions for one choice of ratios.
+pub data Solution {
+  ratios: Ratios,
+  covariance: Inverse,
+  coefficients: List<F64>,
+  // The keys are variety numbers.
+  effects: Map<Int, F64>,
+  residuals: List<F64>,
+}
+
+// There's a yield for each planting, in the same order.
+pub fn Design.solve(self, yields: [F64], ratios: Ratios) -> Solution? {
+  require yields.size == @weights.size
+
+  covariance = try @covariance(ratios)
+  var totals = List.filled(@surface.coefficient_count(), 0.0)
+  for _, group in @groups {
+    kept = group.trust(ratios) * group.mean(yields)
+    for plot in group.plots { @weights[plot].add_to(edit totals, yields[plot] - kept) }
+  }
+
+  coefficients = covariance.matrix.times(totals)
+  var effects = Map<Int, F64>(), residuals = List.filled(yields.size, 0.0)
+  for variety, group in @groups {
+    effect = group.trust(ratios) * (group.mean(yields) - group.weights.dot(coefficients))
+    effects[variety] = effect
+    for plot in group.plots {
+      residuals[plot] = yields[plot] - @weights[plot].dot(coefficients) - effect
+    }
+  }
+
+  Solution { ratios, covariance, coefficients, effects, residuals }
+}
+
+fn Group.mean(self, yields: [F64]) -> F64 { math.sum_of(@plots, plot => yields[plot]) / @count() }
