@@ -1,0 +1,141 @@
+// Chooses the variance ratios from the yields, by restricted maximum likelihood (REML).
+//
+// Plain REML often puts a variance at exactly zero in a small trial, and would then report that all
+// varieties are equal, with no uncertainty. So each ratio r has a weak prior, worth about one
+// degree of freedom, that adds ln((1 + r)² / r) to the deviance.
+
+import math
+import ./design { Design, Ratios, Solution }
+
+// Yields with no noise at all drive a ratio toward zero. Stopping at a millionth keeps the
+// equations solvable, and means that plot noise is a thousandth of the other variation.
+const max_log_ratio = 13.8
+
+// Without this, yields that are all equal would have a deviance of minus infinity.
+const min_noise_variance = 1e-24
+
+// The search stops when its next step promises to lower the deviance by less than this.
+const tolerance = 1e-6
+
+// No step changes a ratio's logarithm by more than this.
+const max_step = 3.0
+
+pub data Estimate { solution: Solution, noise_variance: F64 }
+
+// The yields should be scaled to lie between 0 and 1.
+pub fn estimate(design: Design, yields: [F64]) -> Estimate {
+  require yields.size >= 2
+
+  var best = evaluate(design, yields, List.filled(1 + design.penalties.size, 0.0))
+    else panic("the equations are well conditioned when every ratio is 1")
+
+  // Fellner and Schall's steps go the right way but can crawl, so each ratio has a stride that
+  // grows while its direction holds.
+  var strides = List.filled(best.logs.size, 1.0)
+  loop {
+    logs = best.next_logs(strides)
+    promised = best.promised_gain(logs)
+    if promised < tolerance { return best.estimate }
+
+    if evaluate(design, yields, logs) is some(next)
+        and next.deviance < best.deviance - promised / 100.0 {
+      for k, pull in next.pulls {
+        is_same_way = pull.step() * best.pulls[k].step() > 0.0
+        strides[k] = if is_same_way { strides[k] * 1.6 } else { min(strides[k], 1.0) }
+      }
+
+      best = next
+    } else {
+      for edit stride in strides { stride = min(stride / 2.0, 1.0) }
+    }
+  }
+}
+
+// The deviance's slope along a ratio's logarithm is `down - up`. Both are positive.
+data Pull { up: F64, down: F64 }
+
+// `freedom` is the effective degrees of freedom of the ratio's part of the model, and `squares` is
+// that part's penalty divided by the noise variance.
+fn Pull.new(ratio: F64, freedom: F64, squares: F64) -> Pull {
+  // Rounding can take the freedom of a part that has none just below zero.
+  Pull { up: max(freedom, 0.0) + 1.0 / (1.0 + ratio), down: squares + ratio / (1.0 + ratio) }
+}
+
+fn Pull.step(self) -> F64 { (@up / @down).ln() }
+
+// One point in the search. Its lists have the varieties' ratio first, and then the surface's.
+data Candidate { logs: List<F64>, pulls: List<Pull>, deviance: F64, estimate: Estimate }
+
+fn Candidate.next_logs(self, strides: [F64]) -> List<F64> {
+  List.filled_by(@logs.size, k => {
+    step = (strides[k] * @pulls[k].step()).clamp(-max_step, max_step)
+    (@logs[k] + step).clamp(-max_log_ratio, max_log_ratio)
+  })
+}
+
+fn Candidate.promised_gain(self, logs: [F64]) -> F64 {
+  List.filled_by(logs.size, k => (@pulls[k].up - @pulls[k].down) * (logs[k] - @logs[k])).sum()
+}
+
+fn evaluate(design: Design, yields: [F64], logs: [F64]) -> Candidate? {
+  ratios = Ratios { variety: logs[0].exp(), surface: logs[1..].map(log => log.exp()) }
+  solution = try design.solve(yields, ratios)
+  parts = [variety_part(design, solution)] + surface_parts(design, solution)
+
+  // The average yield uses up one degree of freedom.
+  freedom = F64(yields.size - 1)
+  squares = math.dot(solution.residuals, solution.residuals) + parts.sum(part => part.squares)
+  noise_variance = max(squares / freedom, min_noise_variance)
+  prior = parts.sum(part => 2.0 * part.ratio.log1p() - part.ratio.ln())
+  Candidate {
+    logs,
+    pulls: parts.map(part => Pull(part.ratio, part.freedom, part.squares / noise_variance)),
+    deviance: freedom * noise_variance.ln() + log_determinant(design, solution) + prior,
+    estimate: Estimate { solution, noise_variance },
+  }
+}
+
+// The part of the model that one ratio governs. `squares` is its penalty, ratio included.
+data Part { ratio: F64, freedom: F64, squares: F64 }
+
+fn variety_part(design: Design, solution: Solution) -> Part {
+  ratio = solution.ratios.variety
+  var freedom = 0.0, squares = 0.0
+  for variety, group in design.groups {
+    trust = group.trust(solution.ratios)
+    soil_variance = solution.covariance.matrix.form(group.weights, group.weights)
+    freedom += trust - ratio * trust * trust * soil_variance
+    squares += ratio * solution.effects[variety].powi(2)
+  }
+
+  Part { ratio, freedom, squares }
+}
+
+fn surface_parts(design: Design, solution: Solution) -> List<Part> {
+  eigenvalues = total_eigenvalues(design, solution.ratios)
+  List.filled_by(design.penalties.size, k => {
+    penalty = design.penalties[k]
+    ratio = solution.ratios.surface[k]
+    before = math.sum_of_pairs(penalty.eigenvalues, eigenvalues, (own, total) => own / total)
+    after = penalty.contrasts.sum(contrast => solution.covariance.matrix.form(contrast, contrast))
+    squares = penalty.contrasts.sum(contrast => contrast.dot(solution.coefficients).powi(2))
+    Part { ratio, freedom: ratio * (before - after), squares: ratio * squares }
+  })
+}
+
+// Returns the logarithm of the determinant of the full equations over that of their penalties.
+fn log_determinant(design: Design, solution: Solution) -> F64 {
+  var total = solution.covariance.log_determinant
+  for _, group in design.groups { total += (group.count() / solution.ratios.variety).log1p() }
+  total - total_eigenvalues(design, solution.ratios).sum(eigenvalue => eigenvalue.ln())
+}
+
+// Returns the eigenvalues of the sum of the surface's penalties.
+fn total_eigenvalues(design: Design, ratios: Ratios) -> List<F64> {
+  var totals = List.filled(design.surface.coefficient_count() - 1, 0.0)
+  for k, penalty in design.penalties {
+    for i, eigenvalue in penalty.eigenvalues { totals[i] += ratios.surface[k] * eigenvalue }
+  }
+
+  totals
+}
