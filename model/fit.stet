@@ -1,0 +1,96 @@
+// A fitted model, which answers questions in the units of the caller's yields.
+
+import math
+import ./design { Design, Planting, Solution }
+import ./reml
+
+pub data Observation { planting: Planting, harvest: F64 }
+
+pub data Estimate { value: F64, standard_error: F64 }
+
+// Plots of one variety are the only evidence that tells plot noise from variety differences.
+pub fn has_replication(observations: [Observation]) -> Bool {
+  Set.of(observations.map(observation => observation.planting.variety)).size < observations.size
+}
+
+// The model sees `(harvest - low) / span`, so its answers don't depend on the unit, and its squares
+// can't overflow.
+data Scale { low: F64, span: F64 }
+
+fn Scale.of_harvests(harvests: [F64]) -> Scale {
+  low = harvests.min() else panic("a fit has plots")
+  high = harvests.max() else panic("a fit has plots")
+  Scale { low, span: high - low }
+}
+
+fn Scale.apply(self, harvest: F64) -> F64 {
+  if @span == 0.0 { 0.0 } else { (harvest - @low) / @span }
+}
+
+// The surface's mean height over the plots, which is the yield of an average variety on average
+// soil. Everything is measured from here.
+data Baseline {
+  height: F64,
+  variance: F64,
+  // Its covariance with each of the surface's coefficients.
+  covariances: List<F64>,
+}
+
+fn Baseline.new(design: Design, solution: Solution) -> Baseline {
+  var weights = List.filled(design.surface.coefficient_count(), 0.0)
+  for plot in design.weights { plot.add_to(edit weights, 1.0 / F64(design.weights.size)) }
+  covariances = solution.covariance.matrix.times(weights)
+  Baseline {
+    height: math.dot(weights, solution.coefficients),
+    variance: math.dot(weights, covariances),
+    covariances,
+  }
+}
+
+pub type Fit {
+  pub readonly observations: List<Observation>,
+  pub readonly design: Design,
+  scale: Scale,
+  solution: Solution,
+  noise_variance: F64,
+  baseline: Baseline,
+}
+
+pub fn Fit.new(take observations: List<Observation>) -> Fit {
+  require observations.size >= 2
+  claim identical(result.observations, observations)
+
+  design = Design.new(observations.map(observation => observation.planting))
+  scale = Scale.of_harvests(observations.map(observation => observation.harvest))
+  yields = observations.map(observation => scale.apply(observation.harvest))
+  reml.Estimate { solution, noise_variance } = reml.estimate(design, yields)
+  baseline = Baseline.new(design, solution)
+  Fit { observations, design, scale, solution, noise_variance, baseline }
+}
+
+// The model's variances are multiples of the noise's. This turns one into a standard deviation.
+fn Fit.deviation(self, variance: F64) -> F64 {
+  // Rounding can take a variance of zero just below it.
+  @scale.span * (@noise_variance * max(variance, 0.0)).sqrt()
+}
+
+pub fn Fit.average_yield(self) -> F64 { @scale.low + @scale.span * @baseline.height }
+
+pub fn Fit.noise_deviation(self) -> F64 { @deviation(1.0) }
+
+pub fn Fit.variety_deviation(self) -> F64 { @deviation(1.0 / @solution.ratios.variety) }
+
+// Returns what a variety would yield on the trial's average soil.
+pub fn Fit.adjusted_yield(self, variety: Int) -> Estimate {
+  group = @design.group(variety)
+  trust = group.trust(@solution.ratios)
+  soil_variance = @solution.covariance.matrix.form(group.weights, group.weights)
+  variance = group.own_variance(@solution.ratios)
+    + @baseline.variance
+    - 2.0 * trust * group.weights.dot(@baseline.covariances)
+    + trust * trust * soil_variance
+  Estimate {
+    value: @average_yield() + @scale.span * @solution.effects[variety],
+    standard_error: @deviation(variance),
+  }
+}
