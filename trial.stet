@@ -1,0 +1,64 @@
+// The plots that a caller passes in, and the checks that they have to pass.
+
+import ./model/design { Planting }
+import ./model/fit { Observation }
+import ./model/surface { Position }
+
+pub data Plot {
+  row: i32,
+  column: i32,
+  variety: Int,
+  // The plot's yield, in any unit, or none if the plot was lost. Zero means that it was harvested
+  // and gave nothing.
+  harvest: F64?,
+}
+
+// An adjusted yield can exceed every harvest, so this leaves room for it in an F64.
+const max_harvest = 1e300
+
+// Why a trial can't be analyzed. Plots are named by their index in the caller's list.
+pub type Problem =
+  // The harvest is negative, not a number, or over 1e300.
+  | bad_harvest(Size)
+  // An earlier plot has the same row and column.
+  | repeated_position(Size)
+  // No variety has two harvested plots, so plot noise can't be told from variety differences.
+  | no_replication
+
+Problem is Shown {
+  fn text(self) -> Text {
+    match self {
+      :bad_harvest(index) =>
+        "the plot at index {index} has a yield that's negative, not a number or over 1e300"
+      :repeated_position(index) =>
+        "the plot at index {index} has the same row and column as an earlier one"
+      :no_replication => "no variety has two harvested plots, so noise can't be estimated"
+    }
+  }
+}
+
+pub fn Plot.position(self) -> Position { Position { row: @row, column: @column } }
+
+// Returns none for a lost plot.
+pub fn Plot.observation(self) -> Observation? {
+  Observation {
+    planting: Planting { position: @position(), variety: @variety },
+    harvest: try @harvest,
+  }
+}
+
+pub fn check(plots: [Plot]) fails Problem {
+  var positions = Set<Position>()
+  for index, plot in plots {
+    // Records often mark a lost plot with NaN or a number such as -9, which mustn't pass as a
+    // yield.
+    if plot.harvest is some(harvest) and not 0.0 <= harvest <= max_harvest {
+      fail :bad_harvest(index)
+    }
+
+    if positions.has(plot.position()) { fail :repeated_position(index) }
+    positions.add(plot.position())
+  }
+
+  if not fit.has_replication(plots.filter_map(plot => plot.observation())) { fail :no_replication }
+}
