@@ -1,0 +1,95 @@
+import random
+import ./fields
+import ./ranking { Standing }
+
+fn report_of(plots: [Plot]) -> Report { analyze(plots).report() }
+
+fn Report.result(self, variety: Int) -> VarietyResult {
+  @varieties.first_where(result => result.variety == variety) else panic("it was planted")
+}
+
+fn Report.standing(self, variety: Int) -> Standing {
+  @result(variety).standing else panic("it has used plots")
+}
+
+fn Report.adjusted(self, variety: Int) -> F64 { @standing(variety).adjusted_yield.value }
+
+fn mean_harvest(plots: [Plot], variety: Int) -> F64 {
+  harvests = plots.filter(plot => plot.variety == variety).filter_map(plot => plot.harvest)
+  harvests.sum() / F64(harvests.size)
+}
+
+test "a variety doesn't win by standing on the best soil" {
+  var rng = random.new(each(0..5))
+  var plots = fields.planted(fields.blocks(edit rng, 20, 5), 10)
+
+  // Variety 20 is average and gets the four best plots. Variety 0 is really the best.
+  plots.sort_by(plot => -fields.soil(plot))
+  for edit plot in plots[..4] { plot.variety = 20 }
+  effects = List.filled_by(21, variety => if variety == 0 { 4.0 } else { 0.0 })
+  plots = fields.harvested(edit rng, plots, effects, 0.7)
+
+  expect mean_harvest(plots, 20) > mean_harvest(plots, 0)
+  expect report_of(plots).varieties[0].variety == 0
+}
+
+test "a variety with one plot is pulled further toward the average than one with many" {
+  var rng = random.new(3)
+  var plots = fields.planted(fields.blocks(edit rng, 20, 5), 10)
+  plots[44].variety = 20
+  for edit plot in plots {
+    noisy = 100.0 + F64(plot.variety % 5 - 2) + 2.0 * rng.normal()
+    plot.harvest = if plot.variety is 0 | 20 { 105.0 } else { noisy }
+  }
+
+  report = report_of(plots)
+  expect report.average_yield < report.adjusted(20) < report.adjusted(0) - 1.0 < 104.0
+  expect report.standing(20).adjusted_yield.standard_error
+    > report.standing(0).adjusted_yield.standard_error
+}
+
+test "a lost plot counts as if it had never been listed" (seed: u8) {
+  plots = fields.lose(fields.small_trial(seed), plot => plot.row == 0 or plot.column == 3)
+  listed = report_of(plots)
+  unlisted = report_of(plots.filter(plot => plot.harvest is not none))
+  expect listed.varieties.filter(result => result.plot_count > 0) == unlisted.varieties
+  expect listed.average_yield == unlisted.average_yield
+}
+
+test "a yield of zero is a real yield" {
+  var plots = fields.small_trial(1)
+  plots[9].harvest = 0.0
+  report = report_of(plots)
+  expect report.result(plots[9].variety).plot_count == 4
+  expect report.varieties[11].variety == plots[9].variety
+}
+
+test "a variety with no surviving plots is listed last, with no rank" {
+  report = report_of(fields.lose(fields.small_trial(1), plot => plot.variety == 5))
+  expect report.varieties[11] == VarietyResult { variety: 5, plot_count: 0, standing: none }
+  for index, result in report.varieties[..11] { expect result.standing?.rank == index + 1 }
+}
+
+test "equal yields share the first rank" {
+  harvest = each(0.0, 7.5)
+  report = report_of(fields.small_trial(1).map(plot => Plot { ..plot, harvest }))
+  for variety in 0..12 {
+    expect report.standing(variety).rank == 1 and report.adjusted(variety) == harvest
+  }
+}
+
+test "the unit, the order of the plots and the field's orientation change nothing" {
+  plots = fields.small_trial(2)
+  unit = each(1e-200, 1000.0, 1e297)
+  changed = plots.reversed().map(plot => Plot {
+    row: plot.column - 50,
+    column: -plot.row,
+    variety: plot.variety,
+    harvest: plot.harvest.map(harvest => harvest * unit),
+  })
+
+  (before, after) = (report_of(plots), report_of(changed))
+  for variety in 0..12 {
+    expect (after.adjusted(variety) / unit).is_near(before.adjusted(variety), 1e-6)
+  }
+}

@@ -1,0 +1,53 @@
+// Made-up trials whose truth is known.
+
+import random { Rng }
+import ./trial { Plot }
+
+// Lays out varieties a row at a time, with no harvests yet.
+pub fn planted(varieties: [Int], columns: Int) -> List<Plot> {
+  List.filled_by(varieties.size, cell => {
+    Plot {
+      row: i32(cell / columns),
+      column: i32(cell % columns),
+      variety: varieties[cell],
+      harvest: none,
+    }
+  })
+}
+
+// Randomized complete blocks of the varieties from 0 up to `count`.
+pub fn blocks(edit rng: Rng, count: Int, replicates: Int) -> List<Int> {
+  var varieties = List<Int>()
+  for _ in 0..replicates {
+    var block = List.filled_by(count, variety => variety)
+    rng.shuffle(edit block)
+    varieties.append(block)
+  }
+
+  varieties
+}
+
+// A slope and a wave, neither of which is made from the model's own splines.
+pub fn soil(plot: Plot) -> F64 {
+  (row, column) = (F64(plot.row), F64(plot.column))
+  0.8 * row + 6.0 * (0.5 * column + 0.2 * row).sin()
+}
+
+// Gives each plot a yield of 100, plus its variety's effect, plus its soil, plus noise.
+pub fn harvested(edit rng: Rng, plots: [Plot], effects: [F64], noise: F64) -> List<Plot> {
+  plots.map(plot => {
+    Plot { ..plot, harvest: 100.0 + effects[plot.variety] + soil(plot) + noise * rng.normal() }
+  })
+}
+
+// Twelve varieties in four blocks, in a field of six rows.
+pub fn small_trial(seed: Int) -> List<Plot> {
+  var rng = random.new(seed)
+  plots = planted(blocks(edit rng, 12, 4), 8)
+  effects = List.filled_by(12, _ => 4.0 * rng.normal())
+  harvested(edit rng, plots, effects, 2.0)
+}
+
+pub fn lose(plots: [Plot], is_lost: fn(Plot) -> Bool) -> List<Plot> {
+  plots.map(plot => if is_lost(plot) { Plot { ..plot, harvest: none } } else { plot })
+}
