@@ -1,0 +1,53 @@
+//! Reads plots from CSV. An empty yield means that the plot was lost.
+
+use std::error::Error;
+use stet_fairfield::Plot;
+
+const HEADER: &str = "row,column,variety,yield";
+
+pub fn parse_plots(text: &str) -> Result<Vec<Plot>, String> {
+    let mut lines = (1..).zip(text.lines()).filter(|(_, line)| !line.trim().is_empty());
+    if lines.next().map(|(_, line)| line.trim()) != Some(HEADER) {
+        return Err(format!("the first line has to be {HEADER}"));
+    }
+
+    lines
+        .map(|(number, line)| parse_plot(line).map_err(|error| format!("line {number}: {error}")))
+        .collect()
+}
+
+fn parse_plot(line: &str) -> Result<Plot, Box<dyn Error>> {
+    let cells: Vec<&str> = line.split(',').map(str::trim).collect();
+    let [row, column, variety, harvest] = cells[..] else {
+        return Err("expected four cells".into());
+    };
+
+    Ok(Plot {
+        row: row.parse()?,
+        column: column.parse()?,
+        variety: variety.parse()?,
+        harvest: if harvest.is_empty() { None } else { Some(harvest.parse()?) },
+    })
+}
+
+#[cfg(test)]
+mod tests {
+    use super::*;
+
+    #[test]
+    fn an_empty_yield_is_lost_and_a_zero_is_not() {
+        let plots = parse_plots("row,column,variety,yield\n1,1,7,\n1,2,7,0\n").unwrap();
+        assert_eq!((plots[0].harvest, plots[1].harvest), (None, Some(0.0)));
+    }
+
+    #[test]
+    fn a_bad_line_is_named() {
+        let error = parse_plots("row,column,variety,yield\n\n1,1,7\n").unwrap_err();
+        assert_eq!(error, "line 3: expected four cells");
+    }
+
+    #[test]
+    fn columns_in_another_order_are_refused() {
+        assert!(parse_plots("variety,row,column,yield\n7,1,1,5\n").is_err());
+    }
+}

@@ -1,0 +1,30 @@
+//! Runs the built batch job. In sample.csv, variety 103 is really the best, 107 is average but
+//! stands on the best soil, and every plot of 110 was lost.
+
+use std::process::{Command, Output};
+
+fn run(args: &[&str]) -> Output {
+    Command::new(env!("CARGO_BIN_EXE_trial-report")).args(args).output().unwrap()
+}
+
+/// Returns the lines that a successful run printed, with single spaces between their words.
+fn printed(args: &[&str]) -> Vec<String> {
+    let output = run(args);
+    assert!(output.status.success(), "{output:?}");
+    let text = String::from_utf8(output.stdout).unwrap();
+    text.lines().map(|line| line.split_whitespace().collect::<Vec<_>>().join(" ")).collect()
+}
+
+#[test]
+fn the_best_variety_wins_and_a_lost_one_has_no_rank() {
+    let lines = printed(&["sample.csv"]);
+    assert!(lines[3].starts_with("1 103 "), "{lines:#?}");
+    assert_eq!(lines[12], "- 110 0 no used plots");
+}
+
+#[test]
+fn a_missing_file_is_an_error() {
+    let output = run(&["missing.csv"]);
+    assert_eq!(output.status.code(), Some(1));
+    assert!(String::from_utf8_lossy(&output.stderr).starts_with("can't read missing.csv"));
+}

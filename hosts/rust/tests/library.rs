@@ -1,0 +1,25 @@
+//! Calls the library as a batch job would.
+
+use stet_fairfield::{analyze, stet, Plot, Problem};
+
+fn strip(plots: &[(i64, Option<f64>)]) -> Vec<Plot> {
+    let plot = |(column, &(variety, harvest))| Plot { row: 1, column, variety, harvest };
+    (1..).zip(plots).map(plot).collect()
+}
+
+#[test]
+fn lost_plots_are_not_counted_or_ranked() {
+    let plots = strip(&[(7, Some(5.0)), (8, None), (7, None), (7, Some(5.0))]);
+    let varieties = analyze(&plots).unwrap().report().unwrap().varieties;
+
+    assert_eq!((varieties[0].variety, varieties[0].plot_count), (7, 2));
+    assert_eq!(varieties[0].standing.as_ref().unwrap().adjusted_yield.value, 5.0);
+    assert_eq!((varieties[1].variety, varieties[1].plot_count), (8, 0));
+    assert!(varieties[1].standing.is_none());
+}
+
+#[test]
+fn a_problem_arrives_as_its_own_type() {
+    let result = analyze(&strip(&[(7, Some(5.0)), (7, Some(f64::NAN))]));
+    assert!(matches!(result, Err(stet::Error::Failed(Problem::BadHarvest(1)))));
+}
