@@ -93,3 +93,31 @@ test "the unit, the order of the plots and the field's orientation change nothin
     expect (after.adjusted(variety) / unit).is_near(before.adjusted(variety), 1e-6)
   }
 }
+
+test "the fertility map follows the soil, even under lost plots" {
+  var rng = random.new(each(0..3))
+  layout = fields.planted(fields.blocks(edit rng, 40, 4), 16)
+  effects = List.filled_by(40, _ => 4.0 * rng.normal())
+  plots = fields.lose(fields.harvested(edit rng, layout, effects, 1.0), plot => {
+    plot.row == 4 and plot.column % 2 == 1
+  })
+
+  used = plots.filter(plot => plot.harvest is not none)
+  average_soil = used.sum(fields.soil) / F64(used.size)
+  var squares = 0.0
+  for index, patch in report_of(plots).fertility_map {
+    plot = plots[index]
+    expect (patch.row, patch.column) == (plot.row, plot.column)
+    fertility = patch.fertility else panic("every plot is inside the field")
+    squares += (fertility.value - (fields.soil(plot) - average_soil)).powi(2)
+  }
+
+  // The soil's own standard deviation is nearly 5.
+  expect (squares / F64(plots.size)).sqrt() < 0.8
+}
+
+test "the fertility map doesn't guess beyond the last used plot" {
+  report = report_of(fields.lose(fields.small_trial(1), plot => plot.row == 5))
+  expect report.fertility_map.size == 48
+  for patch in report.fertility_map { expect (patch.fertility is none) == (patch.row == 5) }
+}

@@ -3,6 +3,7 @@
 import math
 import ./design { Design, Planting, Solution }
 import ./reml
+import ./surface { Position }
 
 pub data Observation { planting: Planting, harvest: F64 }
 
@@ -91,6 +92,21 @@ pub fn Fit.adjusted_yield(self, variety: Int) -> Estimate {
     + trust * trust * soil_variance
   Estimate {
     value: @average_yield() + @scale.span * @solution.effects[variety],
+    standard_error: @deviation(variance),
+  }
+}
+
+// Returns how much more the soil at a position yields than the trial's average soil. It's none
+// beyond the outermost plots, where there's no evidence.
+pub fn Fit.fertility(self, position: Position) -> Estimate? {
+  if not @design.surface.covers(position) { return none }
+
+  weights = @design.surface.weights_at(position)
+  variance = @solution.covariance.matrix.form(weights, weights)
+    - 2.0 * weights.dot(@baseline.covariances)
+    + @baseline.variance
+  Estimate {
+    value: @scale.span * (weights.dot(@solution.coefficients) - @baseline.height),
     standard_error: @deviation(variance),
   }
 }

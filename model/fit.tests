@@ -40,3 +40,14 @@ test "replication takes two plots of one variety" {
   expect not has_replication(observations[..1])
   expect not has_replication([])
 }
+
+test "fertility and its error match the textbook equations" (seed: u32) {
+  fit = fit_of(plain.sample(seed))
+  model = fit.plain()
+  baseline = fit.plain_baseline()
+  for observation in fit.observations {
+    position = observation.planting.position
+    quantity = plain.plus(plain.height(model.surface, position), baseline, -1.0)
+    expect fit.agrees(fit.fertility(position) else panic("a plot is there"), model, quantity)
+  }
+}

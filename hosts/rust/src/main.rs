@@ -19,6 +19,7 @@ fn run(args: &[String]) -> Result<(), Box<dyn Error>> {
 
     let out = &mut io::stdout().lock();
     output::write_varieties(out, &report)?;
+    output::write_fertility_map(out, &report)?;
     Ok(())
 }
 

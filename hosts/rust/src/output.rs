@@ -1,5 +1,6 @@
 //! Prints the parts of an analysis as text.
 
+use std::collections::{BTreeMap, BTreeSet};
 use std::io::{Result, Write};
 use stet_fairfield::{Estimate, Report};
 
@@ -17,6 +18,34 @@ pub fn write_varieties(out: &mut impl Write, report: &Report) -> Result<()> {
             None => ("-".into(), "no used plots".into()),
         };
         writeln!(out, "{rank:>4}  {:>7}  {:>5}  {adjusted}", result.variety, result.plot_count)?;
+    }
+    Ok(())
+}
+
+/// Prints a grid of the rows and columns that have plots, with a dot where there's no estimate.
+pub fn write_fertility_map(out: &mut impl Write, report: &Report) -> Result<()> {
+    let mut rows: BTreeMap<i32, BTreeMap<i32, f64>> = BTreeMap::new();
+    let mut columns = BTreeSet::new();
+    for patch in &report.fertility_map {
+        columns.insert(patch.column);
+        let row = rows.entry(patch.row).or_default();
+        if let Some(fertility) = &patch.fertility {
+            row.insert(patch.column, fertility.value);
+        }
+    }
+
+    writeln!(out, "\nFertility, as yield above the average soil's")?;
+    let heading: String = columns.iter().map(|column| format!(" {column:>6}")).collect();
+    writeln!(out, "    {heading}")?;
+    for (row, cells) in &rows {
+        write!(out, "{row:>4}")?;
+        for column in &columns {
+            match cells.get(column) {
+                Some(fertility) => write!(out, " {fertility:>+6.2}")?,
+                None => write!(out, " {:>6}", ".")?,
+            }
+        }
+        writeln!(out)?;
     }
     Ok(())
 }

@@ -28,3 +28,13 @@ fn a_missing_file_is_an_error() {
     assert_eq!(output.status.code(), Some(1));
     assert!(String::from_utf8_lossy(&output.stderr).starts_with("can't read missing.csv"));
 }
+
+#[test]
+fn the_map_shows_the_rich_corner() {
+    let lines = printed(&["sample.csv"]);
+    let heading = lines.iter().position(|line| line == "1 2 3 4 5 6 7 8 9 10").unwrap();
+    let fertility = |row: usize, column: usize| -> f64 {
+        lines[heading + row].split(' ').nth(column).unwrap().parse().unwrap()
+    };
+    assert!(fertility(2, 9) > 1.0 && fertility(6, 1) < 0.0, "{lines:#?}");
+}
