@@ -4,7 +4,7 @@ test "eliminating the varieties changes no answer" (seed: u32) {
   sample = plain.sample(seed)
   design = Design.new(sample.plantings)
   solution = design.solve(sample.yields, sample.ratios) else panic("the ratios are moderate")
-  model = Plain.new(sample.plantings, sample.yields, sample.ratios)
+  model = Plain.new(design.surface, sample.plantings, sample.yields, sample.ratios)
 
   for plot, planting in sample.plantings {
     height = plain.height(model.surface, planting.position)

@@ -110,3 +110,37 @@ pub fn Fit.fertility(self, position: Position) -> Estimate? {
     standard_error: @deviation(variance),
   }
 }
+
+// Returns, for each observation, how many standard errors it lies from what the others predict for
+// it (the size of its externally studentized residual).
+pub fn Fit.surprises(self) -> List<F64> {
+  covariance = @solution.covariance.matrix
+  var surprises = List.filled(@observations.size, 0.0)
+  for _, group in @design.groups {
+    trust = group.trust(@solution.ratios)
+    shared_leverage = group.own_variance(@solution.ratios)
+      + trust * trust * covariance.form(group.weights, group.weights)
+    for plot in group.plots {
+      weights = @design.weights[plot]
+      leverage = shared_leverage
+        + covariance.form(weights, weights)
+        - 2.0 * trust * covariance.form(weights, group.weights)
+      surprises[plot] = @studentize(@solution.residuals[plot], leverage)
+    }
+  }
+
+  surprises
+}
+
+// A bad plot inflates the noise variance, so it's judged by the variance that the others give.
+fn Fit.studentize(self, residual: F64, leverage: F64) -> F64 {
+  freedom = F64(@observations.size - 1)
+
+  // In these cases the other plots can't predict this one, or can't measure the noise.
+  if leverage >= 1.0 or freedom <= 1.0 { return 0.0 }
+
+  own_squares = residual * residual / (1.0 - leverage)
+  other_squares = freedom * @noise_variance - own_squares
+  if other_squares <= 0.0 { return F64.infinity() }
+  (own_squares / (other_squares / (freedom - 1.0))).sqrt()
+}

@@ -6,10 +6,11 @@ fn fit_of(sample: Sample) -> Fit {
   }))
 }
 
-// Solves the textbook equations on the unscaled harvests, with the ratios that the fit chose.
-fn Fit.plain(self) -> Plain {
-  plantings = @observations.map(observation => observation.planting)
-  Plain.new(plantings, @observations.map(observation => observation.harvest), @solution.ratios)
+// Solves the textbook equations on the unscaled harvests, with the fit's surface and ratios.
+fn Fit.plain_of(self, observations: [Observation]) -> Plain {
+  plantings = observations.map(observation => observation.planting)
+  harvests = observations.map(observation => observation.harvest)
+  Plain.new(@design.surface, plantings, harvests, @solution.ratios)
 }
 
 fn Fit.plain_baseline(self) -> List<F64> {
@@ -25,7 +26,7 @@ fn Fit.agrees(self, found: Estimate, model: Plain, quantity: [F64]) -> Bool {
 
 test "adjusted yields and their errors match the textbook equations" (seed: u32) {
   fit = fit_of(plain.sample(seed))
-  model = fit.plain()
+  model = fit.plain_of(fit.observations)
   baseline = fit.plain_baseline()
   expect fit.average_yield().is_near(model.value(baseline), 1e-6)
   for variety, _ in fit.design.groups {
@@ -43,11 +44,28 @@ test "replication takes two plots of one variety" {
 
 test "fertility and its error match the textbook equations" (seed: u32) {
   fit = fit_of(plain.sample(seed))
-  model = fit.plain()
+  model = fit.plain_of(fit.observations)
   baseline = fit.plain_baseline()
   for observation in fit.observations {
     position = observation.planting.position
     quantity = plain.plus(plain.height(model.surface, position), baseline, -1.0)
     expect fit.agrees(fit.fertility(position) else panic("a plot is there"), model, quantity)
   }
+}
+
+test "a plot's surprise is what solving again without it shows" (seed: u32, choice: u8) {
+  fit = fit_of(plain.sample(seed))
+  index = Int(choice) % fit.observations.size
+  var others = copy fit.observations
+  left_out = others.remove(index)
+
+  model = fit.plain_of(others)
+  prediction = model.plot(left_out.planting)
+  squares = others.sum(other => {
+    other.harvest * (other.harvest - model.value(model.plot(other.planting)))
+  })
+
+  variance = squares / F64(others.size - 1) * (1.0 + model.variance(prediction))
+  surprise = (left_out.harvest - model.value(prediction)).abs() / variance.sqrt()
+  expect fit.surprises()[index].is_near(surprise, 1e-5 * (1.0 + surprise))
 }

@@ -31,8 +31,7 @@ pub fn sample(seed: u32) -> Sample {
 
 pub data Plain { surface: Surface, inverse: List<List<F64>>, unknowns: List<F64> }
 
-pub fn Plain.new(plantings: [Planting], yields: [F64], ratios: Ratios) -> Plain {
-  surface = Surface.covering(plantings.map(planting => planting.position))
+pub fn Plain.new(surface: Surface, plantings: [Planting], yields: [F64], ratios: Ratios) -> Plain {
   size = surface.coefficient_count() + 6
   var equations = List.filled(size, List.filled(size, 0.0)), totals = List.filled(size, 0.0)
   for plot, planting in plantings {
@@ -63,6 +62,11 @@ pub fn height(surface: Surface, position: Position) -> List<F64> {
 pub fn effect(surface: Surface, variety: Int) -> List<F64> {
   first = surface.coefficient_count()
   List.filled_by(first + 6, i => if i == first + variety { 1.0 } else { 0.0 })
+}
+
+// What a plot would yield with no noise.
+pub fn Plain.plot(self, planting: Planting) -> List<F64> {
+  plus(height(@surface, planting.position), effect(@surface, planting.variety), 1.0)
 }
 
 pub fn Plain.value(self, quantity: [F64]) -> F64 { dot(quantity, @unknowns) }

@@ -1,0 +1,39 @@
+// Finds the plots whose yields look like mistakes.
+
+import ./model/fit { Fit, Observation, has_replication }
+import ./model/surface { Position }
+
+// Returns the positions of the plots that lie over `limit` standard errors from their predictions.
+//
+// A bad plot makes its neighbors and its variety's other plots look bad too, and hides lesser
+// mistakes by inflating the noise. So the search sets the worst aside, fits again, and repeats.
+pub fn find_suspicious(fit: Fit, limit: F64) -> Set<Position> {
+  var suspicious = worst_plots(fit, limit), set_aside = 0
+  while suspicious.size > set_aside {
+    set_aside = suspicious.size
+    rest = without(fit.observations, suspicious)
+    if has_replication(rest) { suspicious.add_all(worst_plots(Fit.new(rest), limit)) }
+  }
+
+  suspicious
+}
+
+pub fn without(observations: [Observation], positions: Set<Position>) -> List<Observation> {
+  observations.filter(observation => not positions.has(observation.planting.position))
+}
+
+// Takes at most one plot from each variety, and none that's less than half as surprising as the
+// trial's worst, since those may only be echoes of it.
+fn worst_plots(fit: Fit, limit: F64) -> Set<Position> {
+  surprises = fit.surprises()
+  highest = surprises.max() else panic("a fit has plots")
+  var worst = Set<Position>()
+  for _, group in fit.design.groups {
+    plot = group.plots.max_by(each_plot => surprises[each_plot]) else panic("a group has plots")
+    if surprises[plot] > limit and surprises[plot] >= highest / 2.0 {
+      worst.add(fit.observations[plot].planting.position)
+    }
+  }
+
+  worst
+}

@@ -1,0 +1,52 @@
+import random
+import ./fields
+import ./trial { Plot }
+
+fn suspicious_plots(plots: [Plot]) -> List<Int> {
+  found = find_suspicious(Fit.new(plots.filter_map(plot => plot.observation())), 3.5)
+  List.filled_by(plots.size, index => index).filter(index => found.has(plots[index].position()))
+}
+
+fn clean_trial(seed: Int) -> List<Plot> {
+  var rng = random.new(seed)
+  layout = fields.planted(fields.blocks(edit rng, 40, 3), 12)
+  effects = List.filled_by(40, _ => 4.0 * rng.normal())
+  fields.harvested(edit rng, layout, effects, 2.0)
+}
+
+fn scale_harvest(edit plot: Plot, factor: F64) { plot.harvest = plot.harvest.map(h => h * factor) }
+
+test "a misplaced decimal point is flagged, and its neighbors and replicates aren't" {
+  var plots = clean_trial(1)
+  index = each(0, 53, 119)
+  scale_harvest(edit plots[index], each(0.1, 10.0, 1e30))
+  expect suspicious_plots(plots) == [index]
+}
+
+test "a gross mistake doesn't hide a lesser one" {
+  var plots = clean_trial(2)
+  scale_harvest(edit plots[20], 100.0)
+  scale_harvest(edit plots[77], 0.8)
+  expect suspicious_plots(plots) == [20, 77]
+}
+
+test "a variety that's outstanding in every plot isn't suspicious" {
+  var plots = clean_trial(3)
+  for edit plot in plots {
+    if plot.variety == 7 { plot.harvest = plot.harvest.map(harvest => harvest + 40.0) }
+  }
+
+  expect suspicious_plots(plots).is_empty()
+}
+
+test "under one clean plot in 300 is flagged" {
+  var flagged = 0
+  for seed in 100..130 { flagged += suspicious_plots(clean_trial(seed)).size }
+  expect flagged * 300 < 30 * 120
+}
+
+test "yields with no noise aren't suspicious" {
+  step = each(0.0, 0.1)
+  plots = clean_trial(1).map(plot => Plot { ..plot, harvest: 3.3 + step * F64(plot.variety) })
+  expect suspicious_plots(plots).is_empty()
+}
