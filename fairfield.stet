@@ -1,8 +1,29 @@
 // Separates variety performance from fertility patterns in a grid of trial plots.
 
-import ./model/fit { Estimate, Fit }
+import ./model/fit { Estimate, Fit, Observation, has_replication }
 import ./ranking { VarietyResult }
+import ./screening
 import ./trial { Plot, Problem }
+
+pub data Options {
+  // Whether to leave suspicious plots out of the estimates. They're flagged either way.
+  exclude_suspicious: Bool = false,
+  // A plot is suspicious if it's more than this many standard errors from what the others predict.
+  suspicion_limit: SuspicionLimit = 3.5,
+}
+
+// Much below 2, setting plots aside would shrink the noise until nearly every plot was suspicious.
+pub type SuspicionLimit = F64 where it >= 2.0
+
+pub type PlotStatus =
+  // Its harvest went into the estimates.
+  | used
+  // It has no harvest.
+  | lost
+  // It's suspicious, and the caller asked to exclude such plots.
+  | excluded
+
+pub data PlotResult { status: PlotStatus, is_suspicious: Bool }
 
 // The soil under one plot.
 pub data Patch {
@@ -17,6 +38,8 @@ pub data Patch {
 pub data Report {
   // Each variety that was planted, best first. Those with no used plots come last.
   varieties: List<VarietyResult>,
+  // There's a result for each of the caller's plots, in the same order.
+  plots: List<PlotResult>,
   // There's a patch for each of the caller's plots, in the same order, even if it was lost.
   fertility_map: List<Patch>,
   // The yield of an average variety on average soil, which adjusted yields are pulled toward.
@@ -31,11 +54,17 @@ pub data Report {
 pub type Analysis { report: Report, fit: Fit }
 
 // Estimates the field's fertility and the varieties' yields together.
-export fn analyze(plots: [Plot]) -> Analysis fails Problem {
+export fn analyze(plots: [Plot], options: Options) -> Analysis fails Problem {
   trial.check(plots)
-  fit = Fit.new(plots.filter_map(plot => plot.observation()))
+  var fit = fit_trial(plots.filter_map(plot => plot.observation()))
+  suspicious = screening.find_suspicious(fit, options.suspicion_limit)
+  if options.exclude_suspicious and not suspicious.is_empty() {
+    fit = fit_trial(screening.without(fit.observations, suspicious))
+  }
+
   report = Report {
     varieties: ranking.rank_varieties(plots, fit),
+    plots: plots.map(plot => plot_result(plot, suspicious.has(plot.position()), options)),
     fertility_map: plots.map(plot => {
       Patch { row: plot.row, column: plot.column, fertility: fit.fertility(plot.position()) }
     }),
@@ -45,6 +74,17 @@ export fn analyze(plots: [Plot]) -> Analysis fails Problem {
   }
 
   Analysis { report, fit }
+}
+
+fn fit_trial(take observations: List<Observation>) -> Fit fails Problem {
+  if not has_replication(observations) { fail :no_replication }
+  Fit.new(observations)
+}
+
+fn plot_result(plot: Plot, is_suspicious: Bool, options: Options) -> PlotResult {
+  if plot.harvest is none { return PlotResult { status: :lost, is_suspicious: false } }
+  is_excluded = is_suspicious and options.exclude_suspicious
+  PlotResult { status: if is_excluded { :excluded } else { :used }, is_suspicious }
 }
 
 export fn Analysis.report(self) -> Report { @report }

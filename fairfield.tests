@@ -2,7 +2,7 @@ import random
 import ./fields
 import ./ranking { Standing }
 
-fn report_of(plots: [Plot]) -> Report { analyze(plots).report() }
+fn report_of(plots: [Plot]) -> Report { analyze(plots, Options {}).report() }
 
 fn Report.result(self, variety: Int) -> VarietyResult {
   @varieties.first_where(result => result.variety == variety) else panic("it was planted")
@@ -120,4 +120,47 @@ test "the fertility map doesn't guess beyond the last used plot" {
   report = report_of(fields.lose(fields.small_trial(1), plot => plot.row == 5))
   expect report.fertility_map.size == 48
   for patch in report.fertility_map { expect (patch.fertility is none) == (patch.row == 5) }
+}
+
+test "a trial needs a variety with two surviving plots" {
+  plots = fields.small_trial(1)
+  expect analyze(fields.lose(plots, plot => plot.row > 0), Options {}) fails :no_replication
+  expect analyze(fields.lose(plots, _ => true), Options {}) fails :no_replication
+  expect analyze([], Options {}) fails :no_replication
+}
+
+fn trial_with_typo(index: Int) -> List<Plot> {
+  var plots = fields.small_trial(4)
+  plots[index].harvest = 1000.0
+  plots
+}
+
+test "a suspicious plot is flagged and still used" {
+  plots = trial_with_typo(20)
+  report = report_of(plots)
+  for index, result in report.plots {
+    expect result == PlotResult { status: :used, is_suspicious: index == 20 }
+  }
+
+  unscreened = analyze(plots, Options { suspicion_limit: F64.infinity() }).report()
+  expect not unscreened.plots[20].is_suspicious
+  expect report.varieties == unscreened.varieties
+}
+
+test "a suspicious plot that's excluded on request counts as if it had been lost" {
+  var plots = trial_with_typo(20)
+  report = analyze(plots, Options { exclude_suspicious: true }).report()
+  expect report.plots[20] == PlotResult { status: :excluded, is_suspicious: true }
+  expect report.result(plots[20].variety).plot_count == 3
+
+  plots[20].harvest = none
+  expect report.varieties == report_of(plots).varieties
+  expect report.fertility_map == report_of(plots).fertility_map
+}
+
+test "a variety whose only plot is excluded gets no rank" {
+  var plots = trial_with_typo(20)
+  plots[20].variety = 99
+  report = analyze(plots, Options { exclude_suspicious: true }).report()
+  expect report.result(99) == VarietyResult { variety: 99, plot_count: 0, standing: none }
 }

@@ -22,7 +22,7 @@ pub type Problem =
   | bad_harvest(Size)
   // An earlier plot has the same row and column.
   | repeated_position(Size)
-  // No variety has two harvested plots, so plot noise can't be told from variety differences.
+  // No variety has two usable plots, so plot noise can't be told from variety differences.
   | no_replication
 
 Problem is Shown {
@@ -32,7 +32,7 @@ Problem is Shown {
         "the plot at index {index} has a yield that's negative, not a number or over 1e300"
       :repeated_position(index) =>
         "the plot at index {index} has the same row and column as an earlier one"
-      :no_replication => "no variety has two harvested plots, so noise can't be estimated"
+      :no_replication => "no variety has two usable plots, so noise can't be estimated"
     }
   }
 }
@@ -59,6 +59,4 @@ pub fn check(plots: [Plot]) fails Problem {
     if positions.has(plot.position()) { fail :repeated_position(index) }
     positions.add(plot.position())
   }
-
-  if not fit.has_replication(plots.filter_map(plot => plot.observation())) { fail :no_replication }
 }

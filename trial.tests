@@ -14,9 +14,3 @@ test "a yield that can't be real is refused" {
 test "two plots can't share a position, even if one was lost" {
   expect check([plot(1, 7, 4.0), plot(2, 7, 5.0), plot(1, 8, none)]) fails :repeated_position(2)
 }
-
-test "a lost plot isn't replication" {
-  expect check([plot(1, 7, 4.0), plot(2, 7, none), plot(3, 8, 5.0)]) fails :no_replication
-  expect check([plot(1, 7, none), plot(2, 7, none)]) fails :no_replication
-  expect check([]) fails :no_replication
-}

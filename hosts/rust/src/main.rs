@@ -4,21 +4,24 @@ mod input;
 mod output;
 
 use std::{env, error::Error, fs, io, process::ExitCode};
-use stet_fairfield::analyze;
+use stet_fairfield::{analyze, Options};
 
-const USAGE: &str = "usage: trial-report PLOTS.csv";
+const USAGE: &str = "usage: trial-report [--exclude-suspicious] PLOTS.csv";
 
 fn run(args: &[String]) -> Result<(), Box<dyn Error>> {
-    let [path] = args else {
+    let mut options = Options::with_defaults();
+    options.exclude_suspicious = args.first().is_some_and(|arg| arg == "--exclude-suspicious");
+    let [path] = &args[usize::from(options.exclude_suspicious)..] else {
         return Err(USAGE.into());
     };
     let text = fs::read_to_string(path).map_err(|error| format!("can't read {path}: {error}"))?;
     let plots = input::parse_plots(&text)?;
 
-    let report = analyze(&plots)?.report()?;
+    let report = analyze(&plots, &options)?.report()?;
 
     let out = &mut io::stdout().lock();
     output::write_varieties(out, &report)?;
+    output::write_suspicious(out, &plots, &report)?;
     output::write_fertility_map(out, &report)?;
     Ok(())
 }

@@ -2,7 +2,7 @@
 
 use std::collections::{BTreeMap, BTreeSet};
 use std::io::{Result, Write};
-use stet_fairfield::{Estimate, Report};
+use stet_fairfield::{Estimate, Plot, PlotStatus, Report};
 
 fn with_error(estimate: &Estimate) -> String {
     format!("{:.2} ± {:.2}", estimate.value, estimate.standard_error)
@@ -18,6 +18,19 @@ pub fn write_varieties(out: &mut impl Write, report: &Report) -> Result<()> {
             None => ("-".into(), "no used plots".into()),
         };
         writeln!(out, "{rank:>4}  {:>7}  {:>5}  {adjusted}", result.variety, result.plot_count)?;
+    }
+    Ok(())
+}
+
+pub fn write_suspicious(out: &mut impl Write, plots: &[Plot], report: &Report) -> Result<()> {
+    let count = report.plots.iter().filter(|result| result.is_suspicious).count();
+    writeln!(out, "\nSuspicious plots: {count}")?;
+    for (plot, result) in plots.iter().zip(&report.plots) {
+        if result.is_suspicious {
+            let Plot { row, column, variety, .. } = plot;
+            let fate = if result.status == PlotStatus::Excluded { "excluded" } else { "kept" };
+            writeln!(out, "  row {row}, column {column}, variety {variety}: {fate}")?;
+        }
     }
     Ok(())
 }

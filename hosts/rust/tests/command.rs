@@ -38,3 +38,14 @@ fn the_map_shows_the_rich_corner() {
     };
     assert!(fertility(2, 9) > 1.0 && fertility(6, 1) < 0.0, "{lines:#?}");
 }
+
+#[test]
+fn a_suspicious_plot_is_excluded_only_on_request() {
+    let has = |lines: &[String], text: &str| lines.iter().any(|line| line.contains(text));
+
+    let kept = printed(&["sample.csv"]);
+    assert!(has(&kept, "row 5, column 3, variety 102: kept") && has(&kept, " 102 6 "));
+
+    let excluded = printed(&["--exclude-suspicious", "sample.csv"]);
+    assert!(has(&excluded, "row 5, column 3, variety 102: excluded") && has(&excluded, " 102 5 "));
+}

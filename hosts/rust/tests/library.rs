@@ -1,6 +1,6 @@
 //! Calls the library as a batch job would.
 
-use stet_fairfield::{analyze, stet, Plot, Problem};
+use stet_fairfield::{analyze, stet, Options, Plot, Problem};
 
 fn strip(plots: &[(i64, Option<f64>)]) -> Vec<Plot> {
     let plot = |(column, &(variety, harvest))| Plot { row: 1, column, variety, harvest };
@@ -10,7 +10,7 @@ fn strip(plots: &[(i64, Option<f64>)]) -> Vec<Plot> {
 #[test]
 fn lost_plots_are_not_counted_or_ranked() {
     let plots = strip(&[(7, Some(5.0)), (8, None), (7, None), (7, Some(5.0))]);
-    let varieties = analyze(&plots).unwrap().report().unwrap().varieties;
+    let varieties = analyze(&plots, &Options::with_defaults()).unwrap().report().unwrap().varieties;
 
     assert_eq!((varieties[0].variety, varieties[0].plot_count), (7, 2));
     assert_eq!(varieties[0].standing.as_ref().unwrap().adjusted_yield.value, 5.0);
@@ -20,6 +20,15 @@ fn lost_plots_are_not_counted_or_ranked() {
 
 #[test]
 fn a_problem_arrives_as_its_own_type() {
-    let result = analyze(&strip(&[(7, Some(5.0)), (7, Some(f64::NAN))]));
+    let result = analyze(&strip(&[(7, Some(5.0)), (7, Some(f64::NAN))]), &Options::with_defaults());
     assert!(matches!(result, Err(stet::Error::Failed(Problem::BadHarvest(1)))));
+}
+
+#[test]
+fn an_option_outside_its_range_is_refused() {
+    for suspicion_limit in [1.0, f64::NAN] {
+        let options = Options { suspicion_limit, ..Options::with_defaults() };
+        let result = analyze(&strip(&[(7, Some(5.0)), (7, Some(6.0))]), &options);
+        assert!(matches!(result, Err(stet::Error::Call(_))));
+    }
 }
