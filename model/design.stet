@@ -33,6 +33,7 @@ pub fn Group.own_variance(self, ratios: Ratios) -> F64 { 1.0 / (@count() + ratio
 
 // All that can be worked out from what was planted where, without any yields.
 pub type Design {
+  pub readonly plantings: List<Planting>,
   pub readonly surface: Surface,
   pub readonly penalties: List<Penalty>,
   // The surface's weights at each plot.
@@ -43,7 +44,7 @@ pub type Design {
   within_varieties: Matrix,
 }
 
-pub fn Design.new(plantings: [Planting]) -> Design {
+pub fn Design.new(take plantings: List<Planting>) -> Design {
   require not plantings.is_empty()
 
   surface = Surface.covering(plantings.map(planting => planting.position))
@@ -61,7 +62,7 @@ pub fn Design.new(plantings: [Planting]) -> Design {
     groups[variety] = group
   }
 
-  Design { surface, penalties: surface.penalties(), weights, groups, within_varieties }
+  Design { plantings, surface, penalties: surface.penalties(), weights, groups, within_varieties }
 }
 
 pub fn Design.group(self, variety: Int) -> read Group {
@@ -118,3 +119,13 @@ pub fn Design.solve(self, yields: [F64], ratios: Ratios) -> Solution? {
 }
 
 fn Group.mean(self, yields: [F64]) -> F64 { math.sum_of(@plots, plot => yields[plot]) / @count() }
+
+// Returns the variance of the error in the difference between two distinct varieties' effects, in
+// units of the noise variance.
+pub fn difference_variance(a: Group, b: Group, ratios: Ratios, covariance: Matrix) -> F64 {
+  (trust_a, trust_b) = (a.trust(ratios), b.trust(ratios))
+  soil_variance = trust_a * trust_a * covariance.form(a.weights, a.weights)
+    + trust_b * trust_b * covariance.form(b.weights, b.weights)
+    - 2.0 * trust_a * trust_b * covariance.form(a.weights, b.weights)
+  a.own_variance(ratios) + b.own_variance(ratios) + soil_variance
+}

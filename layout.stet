@@ -1,0 +1,68 @@
+// Judges which comparisons a layout can support. Nothing here sees a yield, because a fit can
+// mistake soil for variety in just the layouts that need to be flagged.
+
+import ./model/design { Design, Group, Ratios, difference_variance }
+import ./model/matrix { Matrix }
+
+// The field that layouts are judged on. Its variety effects are as good as fixed, so a layout gets
+// no credit for assuming that varieties are alike. It may slope steeply, and its fertility changes
+// over a few plots by about as much as the plot noise.
+const reference = Ratios { variety: 1e-6, surface: [0.01, 1.0, 1.0] }
+
+pub type Layout {
+  row_zones: Zones,
+  column_zones: Zones,
+  groups: Map<Int, Group>,
+  covariance: Matrix,
+}
+
+pub fn Layout.new(design: Design) -> Layout {
+  covariance = design.covariance(reference) else panic("the reference ratios are moderate")
+  Layout {
+    row_zones: Zones.new(design.plantings.map(plot => (plot.variety, plot.position.row))),
+    column_zones: Zones.new(design.plantings.map(plot => (plot.variety, plot.position.column))),
+    groups: design.groups,
+    covariance: covariance.matrix,
+  }
+}
+
+// Whether the two lie on opposite sides of a line between rows, or between columns, that no variety
+// has plots on both sides of. A change in the soil there would look exactly like a change in the
+// varieties.
+pub fn Layout.separates(self, a: Int, b: Int) -> Bool {
+  @row_zones.of(a) != @row_zones.of(b) or @column_zones.of(a) != @column_zones.of(b)
+}
+
+// Returns the variance that a comparison would have on uniform soil, as a share of what it has when
+// the soil must be estimated. This is 1 for two varieties that are spread over the same ground.
+pub fn Layout.efficiency(self, a: Int, b: Int) -> F64 {
+  if a == b { return 1.0 }
+
+  first = @groups.get(a) else panic("only a variety with used plots is asked about")
+  second = @groups.get(b) else panic("only a variety with used plots is asked about")
+  uniform = first.own_variance(reference) + second.own_variance(reference)
+  uniform / difference_variance(first, second, reference, @covariance)
+}
+
+// The bands that a field falls into when it's cut along each line that no variety crosses. Each
+// variety is mapped to the coordinate where its band starts.
+type Zones { starts: Map<Int, i32> }
+
+// The plots are pairs of a variety and a coordinate.
+fn Zones.new(plots: [(Int, i32)]) -> Zones {
+  var ends = Map<Int, i32>()
+  for (variety, at) in plots { ends[variety] = max(at, ends.get(variety) else at) }
+
+  var starts = Map<Int, i32>(), start = i32.min_value(), reach = Int.min_value()
+  for (variety, at) in plots.sorted_by(plot => plot.1) {
+    if at > reach { start = at }
+    starts[variety] = start
+    reach = max(reach, ends[variety])
+  }
+
+  Zones { starts }
+}
+
+fn Zones.of(self, variety: Int) -> i32 {
+  @starts.get(variety) else panic("only a variety with used plots is asked about")
+}

@@ -1,0 +1,79 @@
+import random
+import ./fields
+import ./model/design { Planting }
+import ./model/plain { Plain }
+
+fn layout_of(varieties: [Int], columns: Int) -> Layout {
+  plots = fields.planted(varieties, columns)
+  Layout.new(Design.new(plots.map(plot => Planting {
+    position: plot.position(),
+    variety: plot.variety,
+  })))
+}
+
+type Small = Int where 0 <= it < 8
+
+test "zones agree with trying every line" (pairs: List<(Small, Small)>) {
+  plots = pairs.map(((variety, at)) => (Int(variety), i32(at)))
+  zones = Zones.new(plots)
+  free_lines = [0, 1, 2, 3, 4, 5, 6].filter(line => {
+    not plots.any(p => plots.any(q => p.0 == q.0 and p.1 <= line < q.1))
+  })
+
+  for (a, at_a) in plots {
+    for (b, at_b) in plots {
+      is_parted = free_lines.any(line => (at_a <= line) != (at_b <= line))
+      expect (zones.of(a) != zones.of(b)) == is_parted
+    }
+  }
+}
+
+test "efficiency matches the textbook equations" (seed: u32) {
+  sample = plain.sample(seed)
+  design = Design.new(sample.plantings)
+  layout = Layout.new(design)
+  model = Plain.new(design.surface, sample.plantings, sample.yields, reference)
+  for variety, group in design.groups {
+    if variety == 0 { continue }
+    difference =
+      plain.plus(plain.effect(model.surface, 0), plain.effect(model.surface, variety), -1.0)
+    uniform = 1.0 / design.groups[0].count() + 1.0 / group.count()
+    expect layout.efficiency(0, variety).is_near(uniform / model.variance(difference), 1e-5)
+  }
+}
+
+test "randomized blocks support every comparison" {
+  var rng = random.new(1)
+  layout = layout_of(fields.blocks(edit rng, 30, each(2, 4)), each(10, 30, 120))
+  for a in 0..30 {
+    for b in 0..30 {
+      expect not layout.separates(a, b) and layout.efficiency(a, b) > 0.5
+    }
+  }
+}
+
+test "scattered checks support comparing varieties that have one plot each" {
+  layout = layout_of(List.filled_by(144, cell => if cell % 5 == 0 { -1 } else { cell }), 12)
+  expect not layout.separates(1, 143) and layout.efficiency(1, 143) > 0.5
+}
+
+test "two trials side by side are separated until a variety is in both" {
+  var rng = random.new(1)
+  var varieties = fields.blocks(edit rng, 10, 3) + fields.blocks(edit rng, 10, 3).map(v => v + 10)
+  expect layout_of(varieties, 10).separates(0, 10)
+  expect not layout_of(varieties, 10).separates(0, 9)
+
+  varieties[59] = 5
+  expect not layout_of(varieties, 10).separates(0, 10)
+}
+
+test "varieties in solid patches are confounded with the soil, even if a check spans the field" {
+  var varieties = List.filled_by(144, cell => cell / 48 * 3 + cell % 12 / 4)
+  (varieties[0], varieties[143]) = (-1, -1)
+  layout = layout_of(varieties, 12)
+  for a in 0..9 {
+    for b in 0..a {
+      expect not layout.separates(a, b) and layout.efficiency(a, b) < 0.5
+    }
+  }
+}
