@@ -1,5 +1,7 @@
 // Separates variety performance from fertility patterns in a grid of trial plots.
 
+import ./comparison { Comparison, Efficiency }
+import ./layout { Layout }
 import ./model/fit { Estimate, Fit, Observation, has_replication }
 import ./ranking { VarietyResult }
 import ./screening
@@ -10,6 +12,9 @@ pub data Options {
   exclude_suspicious: Bool = false,
   // A plot is suspicious if it's more than this many standard errors from what the others predict.
   suspicion_limit: SuspicionLimit = 3.5,
+  // The least efficiency that supports a comparison. At 0.5, not knowing the soil may at most
+  // double the comparison's variance.
+  min_efficiency: Efficiency = 0.5,
 }
 
 // Much below 2, setting plots aside would shrink the noise until nearly every plot was suspicious.
@@ -51,7 +56,13 @@ pub data Report {
 }
 
 // An analyzed trial.
-pub type Analysis { report: Report, fit: Fit }
+pub type Analysis {
+  report: Report,
+  fit: Fit,
+  layout: Layout,
+  min_efficiency: Efficiency,
+  planted: Set<Int>,
+}
 
 // Estimates the field's fertility and the varieties' yields together.
 export fn analyze(plots: [Plot], options: Options) -> Analysis fails Problem {
@@ -62,8 +73,11 @@ export fn analyze(plots: [Plot], options: Options) -> Analysis fails Problem {
     fit = fit_trial(screening.without(fit.observations, suspicious))
   }
 
+  layout = Layout.new(fit.design)
   report = Report {
-    varieties: ranking.rank_varieties(plots, fit),
+    varieties: ranking.rank_varieties(plots, fit, (a, b) => {
+      comparison.compare(fit, layout, options.min_efficiency, a, b)
+    }),
     plots: plots.map(plot => plot_result(plot, suspicious.has(plot.position()), options)),
     fertility_map: plots.map(plot => {
       Patch { row: plot.row, column: plot.column, fertility: fit.fertility(plot.position()) }
@@ -73,7 +87,8 @@ export fn analyze(plots: [Plot], options: Options) -> Analysis fails Problem {
     noise_deviation: fit.noise_deviation(),
   }
 
-  Analysis { report, fit }
+  planted = Set.of(plots.map(plot => plot.variety))
+  Analysis { report, fit, layout, min_efficiency: options.min_efficiency, planted }
 }
 
 fn fit_trial(take observations: List<Observation>) -> Fit fails Problem {
@@ -88,3 +103,16 @@ fn plot_result(plot: Plot, is_suspicious: Bool, options: Options) -> PlotResult 
 }
 
 export fn Analysis.report(self) -> Report { @report }
+
+pub data UnknownVariety { variety: Int }
+
+UnknownVariety is Shown {
+  fn text(self) -> Text { "variety {@variety} wasn't planted in this trial" }
+}
+
+// Returns how much more variety `a` yields than `b`, or why the trial can't say.
+export fn Analysis.compare(self, a: Int, b: Int) -> Comparison fails UnknownVariety {
+  if not @planted.has(a) { fail UnknownVariety { variety: a } }
+  if not @planted.has(b) { fail UnknownVariety { variety: b } }
+  comparison.compare(@fit, @layout, @min_efficiency, a, b)
+}

@@ -164,3 +164,41 @@ test "a variety whose only plot is excluded gets no rank" {
   report = analyze(plots, Options { exclude_suspicious: true }).report()
   expect report.result(99) == VarietyResult { variety: 99, plot_count: 0, standing: none }
 }
+
+test "a supported comparison is the difference between the adjusted yields" {
+  analysis = analyze(fields.small_trial(1), Options {})
+  report = analysis.report()
+  :supported(difference) = analysis.compare(3, 8) else panic("the blocks are randomized")
+  expect difference.value.is_near(report.adjusted(3) - report.adjusted(8), 1e-9)
+  for result in report.varieties {
+    expect result.standing?.versus_leader
+      == analysis.compare(result.variety, report.varieties[0].variety)
+  }
+}
+
+test "a variety that was lost can't be compared, and one that wasn't planted is a mistake" {
+  analysis = analyze(fields.lose(fields.small_trial(1), plot => plot.variety == 5), Options {})
+  expect analysis.compare(5, 6) == :no_plots
+  expect analysis.compare(6, 5) == :no_plots
+  expect analysis.compare(6, 77) fails UnknownVariety { variety: 77 }
+  expect analysis.compare(77, 5) fails UnknownVariety { variety: 77 }
+}
+
+test "losing the one plot that links two trials separates them" {
+  var rng = random.new(1)
+  varieties = fields.blocks(edit rng, 10, 3) + fields.blocks(edit rng, 10, 3).map(v => v + 10) + [0]
+  plots = fields.harvested(edit rng, fields.planted(varieties, 10), List.filled(20, 0.0), 1.0)
+  expect analyze(plots, Options {}).compare(1, 11) is :supported(_)
+
+  analysis = analyze(fields.lose(plots, plot => plot.row == 6), Options {})
+  expect analysis.compare(1, 11) == :separated
+  expect analysis.report().varieties.count(result => result.standing?.versus_leader == :separated)
+    == 10
+}
+
+test "the caller chooses how much efficiency is enough" {
+  plots = fields.small_trial(1)
+  :confounded(efficiency) = analyze(plots, Options { min_efficiency: 1.0 }).compare(3, 8)
+    else panic("no real layout is perfect")
+  expect analyze(plots, Options { min_efficiency: efficiency }).compare(3, 8) is :supported(_)
+}

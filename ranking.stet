@@ -1,5 +1,6 @@
 // The table of varieties, with their plot counts and ranks.
 
+import ./comparison { Comparison }
 import ./model/fit { Estimate, Fit, Observation }
 import ./trial { Plot }
 
@@ -8,6 +9,9 @@ pub data Standing {
   rank: Size,
   // What the variety would yield on the trial's average soil.
   adjusted_yield: Estimate,
+  // How it compares with the first variety in the list. A rank is a comparison too, and means
+  // little unless this is supported.
+  versus_leader: Comparison,
 }
 
 pub data VarietyResult {
@@ -19,18 +23,23 @@ pub data VarietyResult {
 }
 
 // Lists each variety once, best first. Those with no used plots come last.
-pub fn rank_varieties(plots: [Plot], fit: Fit) -> List<VarietyResult> {
+pub fn rank_varieties(
+  plots: [Plot],
+  fit: Fit,
+  compare: fn(Int, Int) -> Comparison,
+) -> List<VarietyResult> {
   counts = count_plots(plots, fit.observations)
   var adjusted = Map<Int, Estimate>()
   for variety, count in counts {
     if count > 0 { adjusted[variety] = fit.adjusted_yield(variety) }
   }
 
-  best_first = adjusted.map((_, estimate) => estimate.value).sorted_by(value => -value)
+  best_first = adjusted.entry_list().sorted_by(entry => (-entry.value.value, entry.key))
   results = counts.map((variety, plot_count) => {
     standing = adjusted.get(variety).map(adjusted_yield => Standing {
-      rank: 1 + best_first.partition_point(value => value > adjusted_yield.value),
+      rank: 1 + best_first.partition_point(entry => entry.value.value > adjusted_yield.value),
       adjusted_yield,
+      versus_leader: compare(variety, best_first[0].key),
     })
 
     VarietyResult { variety, plot_count, standing }

@@ -1,7 +1,7 @@
 // A fitted model, which answers questions in the units of the caller's yields.
 
 import math
-import ./design { Design, Planting, Solution }
+import ./design { Design, Planting, Solution, difference_variance }
 import ./reml
 import ./surface { Position }
 
@@ -92,6 +92,18 @@ pub fn Fit.adjusted_yield(self, variety: Int) -> Estimate {
     + trust * trust * soil_variance
   Estimate {
     value: @average_yield() + @scale.span * @solution.effects[variety],
+    standard_error: @deviation(variance),
+  }
+}
+
+// Returns how much more variety `a` yields than `b`.
+pub fn Fit.difference(self, a: Int, b: Int) -> Estimate {
+  if a == b { return Estimate { value: 0.0, standard_error: 0.0 } }
+
+  (first, second) = (@design.group(a), @design.group(b))
+  variance = difference_variance(first, second, @solution.ratios, @solution.covariance.matrix)
+  Estimate {
+    value: @scale.span * (@solution.effects[a] - @solution.effects[b]),
     standard_error: @deviation(variance),
   }
 }

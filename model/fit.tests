@@ -69,3 +69,14 @@ test "a plot's surprise is what solving again without it shows" (seed: u32, choi
   surprise = (left_out.harvest - model.value(prediction)).abs() / variance.sqrt()
   expect fit.surprises()[index].is_near(surprise, 1e-5 * (1.0 + surprise))
 }
+
+test "differences and their errors match the textbook equations" (seed: u32) {
+  fit = fit_of(plain.sample(seed))
+  model = fit.plain_of(fit.observations)
+  for a, _ in fit.design.groups {
+    for b, _ in fit.design.groups {
+      quantity = plain.plus(plain.effect(model.surface, a), plain.effect(model.surface, b), -1.0)
+      expect fit.agrees(fit.difference(a, b), model, quantity)
+    }
+  }
+}

@@ -30,6 +30,12 @@ fn parse_plot(line: &str) -> Result<Plot, Box<dyn Error>> {
     })
 }
 
+/// Reads two variety numbers, as in `103:107`.
+pub fn parse_pair(text: &str) -> Option<(i64, i64)> {
+    let (a, b) = text.split_once(':')?;
+    Some((a.parse().ok()?, b.parse().ok()?))
+}
+
 #[cfg(test)]
 mod tests {
     use super::*;

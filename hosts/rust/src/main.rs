@@ -3,24 +3,32 @@
 mod input;
 mod output;
 
-use std::{env, error::Error, fs, io, process::ExitCode};
+use std::{env, error::Error, fs, io, io::Write, process::ExitCode};
 use stet_fairfield::{analyze, Options};
 
-const USAGE: &str = "usage: trial-report [--exclude-suspicious] PLOTS.csv";
+const USAGE: &str = "usage: trial-report [--exclude-suspicious] PLOTS.csv [VARIETY:VARIETY ...]";
 
 fn run(args: &[String]) -> Result<(), Box<dyn Error>> {
     let mut options = Options::with_defaults();
     options.exclude_suspicious = args.first().is_some_and(|arg| arg == "--exclude-suspicious");
-    let [path] = &args[usize::from(options.exclude_suspicious)..] else {
+    let [path, pairs @ ..] = &args[usize::from(options.exclude_suspicious)..] else {
         return Err(USAGE.into());
     };
     let text = fs::read_to_string(path).map_err(|error| format!("can't read {path}: {error}"))?;
     let plots = input::parse_plots(&text)?;
 
-    let report = analyze(&plots, &options)?.report()?;
+    let analysis = analyze(&plots, &options)?;
+    let report = analysis.report()?;
+    let mut comparisons = String::new();
+    for pair in pairs {
+        let (a, b) = input::parse_pair(pair).ok_or(USAGE)?;
+        comparisons +=
+            &format!("\n{a} minus {b}: {}\n", output::describe(&analysis.compare(a, b)?));
+    }
 
     let out = &mut io::stdout().lock();
     output::write_varieties(out, &report)?;
+    write!(out, "{comparisons}")?;
     output::write_suspicious(out, &plots, &report)?;
     output::write_fertility_map(out, &report)?;
     Ok(())

@@ -2,22 +2,32 @@
 
 use std::collections::{BTreeMap, BTreeSet};
 use std::io::{Result, Write};
-use stet_fairfield::{Estimate, Plot, PlotStatus, Report};
+use stet_fairfield::{Comparison, Estimate, Plot, PlotStatus, Report, Standing, VarietyResult};
 
 fn with_error(estimate: &Estimate) -> String {
     format!("{:.2} ± {:.2}", estimate.value, estimate.standard_error)
 }
 
+pub fn describe(comparison: &Comparison) -> String {
+    match comparison {
+        Comparison::Supported(difference) => with_error(difference),
+        Comparison::NoPlots => "unsupported: no used plots".into(),
+        Comparison::Separated => "unsupported: in separate parts of the field".into(),
+        Comparison::Confounded(efficiency) => format!("unsupported: efficiency is {efficiency:.2}"),
+    }
+}
+
 pub fn write_varieties(out: &mut impl Write, report: &Report) -> Result<()> {
     let (average, noise) = (report.average_yield, report.noise_deviation);
     writeln!(out, "Average yield {average:.2}, plot noise {noise:.2}\n")?;
-    writeln!(out, "rank  variety  plots  adjusted yield")?;
-    for result in &report.varieties {
-        let (rank, adjusted) = match &result.standing {
-            Some(standing) => (standing.rank.to_string(), with_error(&standing.adjusted_yield)),
-            None => ("-".into(), "no used plots".into()),
+    writeln!(out, "rank  variety  plots  adjusted yield  versus the leader")?;
+    for VarietyResult { variety, plot_count, standing } in &report.varieties {
+        let Some(Standing { rank, adjusted_yield, versus_leader }) = standing else {
+            writeln!(out, "   -  {variety:>7}  {plot_count:>5}   no used plots")?;
+            continue;
         };
-        writeln!(out, "{rank:>4}  {:>7}  {:>5}  {adjusted}", result.variety, result.plot_count)?;
+        let (adjusted, versus) = (with_error(adjusted_yield), describe(versus_leader));
+        writeln!(out, "{rank:>4}  {variety:>7}  {plot_count:>5}  {adjusted:>14}  {versus:>17}")?;
     }
     Ok(())
 }

@@ -49,3 +49,14 @@ fn a_suspicious_plot_is_excluded_only_on_request() {
     let excluded = printed(&["--exclude-suspicious", "sample.csv"]);
     assert!(has(&excluded, "row 5, column 3, variety 102: excluded") && has(&excluded, " 102 5 "));
 }
+
+#[test]
+fn pairs_are_compared_on_request() {
+    let lines = printed(&["sample.csv", "103:107", "103:110"]);
+    assert!(lines.iter().any(|line| line.starts_with("103 minus 107: 0.")), "{lines:#?}");
+    assert!(lines.iter().any(|line| line == "103 minus 110: unsupported: no used plots"));
+    assert_eq!(
+        run(&["sample.csv", "103:999"]).stderr,
+        b"variety 999 wasn't planted in this trial\n"
+    );
+}

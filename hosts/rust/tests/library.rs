@@ -1,6 +1,6 @@
 //! Calls the library as a batch job would.
 
-use stet_fairfield::{analyze, stet, Options, Plot, Problem};
+use stet_fairfield::{analyze, stet, Comparison, Options, Plot, Problem};
 
 fn strip(plots: &[(i64, Option<f64>)]) -> Vec<Plot> {
     let plot = |(column, &(variety, harvest))| Plot { row: 1, column, variety, harvest };
@@ -31,4 +31,11 @@ fn an_option_outside_its_range_is_refused() {
         let result = analyze(&strip(&[(7, Some(5.0)), (7, Some(6.0))]), &options);
         assert!(matches!(result, Err(stet::Error::Call(_))));
     }
+}
+
+#[test]
+fn varieties_at_opposite_ends_of_a_strip_are_separated() {
+    let plots = strip(&[(7, Some(5.0)), (7, Some(5.2)), (8, Some(9.0)), (8, Some(9.1))]);
+    let analysis = analyze(&plots, &Options::with_defaults()).unwrap();
+    assert_eq!(analysis.compare(8, 7).unwrap(), Comparison::Separated);
 }

@@ -1,0 +1,30 @@
+// Compares two varieties, if the layout allows it.
+
+import ./layout { Layout }
+import ./model/fit { Estimate, Fit }
+
+pub type Efficiency = F64 where 0.0 <= it <= 1.0
+
+// Only a supported comparison holds a difference, so a caller can't read one and miss its flag.
+pub type Comparison =
+  // The first variety's adjusted yield minus the second's.
+  | supported(Estimate)
+  // At least one of them has no used plots.
+  | no_plots
+  // They lie on opposite sides of a line between rows or columns that no variety crosses.
+  | separated
+  // They stand on such different ground that the comparison's efficiency, which this holds, is
+  // below the caller's minimum.
+  | confounded(F64)
+
+pub fn compare(fit: Fit, layout: Layout, min_efficiency: Efficiency, a: Int, b: Int) -> Comparison {
+  if not fit.design.groups.has(a) or not fit.design.groups.has(b) { return :no_plots }
+  if layout.separates(a, b) { return :separated }
+
+  efficiency = layout.efficiency(a, b)
+  if efficiency >= min_efficiency {
+    :supported(fit.difference(a, b))
+  } else {
+    :confounded(efficiency)
+  }
+}
