@@ -11,4 +11,4 @@
 4. A suspicious plot is flagged, but it's only left out if I ask. No other harvested plot is ever left out.
 5. A variety doesn't win just because it stood on the best soil, or because of one lucky plot.
 6. I'm never handed a difference between two varieties that the layout can't support.
-7. The uncertainties are honest: the truth is within two standard errors about 19 times in 20.
+7. The uncertainties are honest: a true yield or difference is within two standard errors about 19 times in 20.

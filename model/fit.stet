@@ -54,6 +54,7 @@ pub type Fit {
   scale: Scale,
   solution: Solution,
   noise_variance: F64,
+  noise_freedom: F64,
   baseline: Baseline,
 }
 
@@ -64,15 +65,24 @@ pub fn Fit.new(take observations: List<Observation>) -> Fit {
   design = Design.new(observations.map(observation => observation.planting))
   scale = Scale.of_harvests(observations.map(observation => observation.harvest))
   yields = observations.map(observation => scale.apply(observation.harvest))
-  reml.Estimate { solution, noise_variance } = reml.estimate(design, yields)
+  reml.Estimate { solution, noise_variance, noise_freedom } = reml.estimate(design, yields)
   baseline = Baseline.new(design, solution)
-  Fit { observations, design, scale, solution, noise_variance, baseline }
+  Fit { observations, design, scale, solution, noise_variance, noise_freedom, baseline }
 }
 
 // The model's variances are multiples of the noise's. This turns one into a standard deviation.
 fn Fit.deviation(self, variance: F64) -> F64 {
   // Rounding can take a variance of zero just below it.
   @scale.span * (@noise_variance * max(variance, 0.0)).sqrt()
+}
+
+// A small trial measures its own noise poorly, so its errors are widened until two of them reach as
+// far as Student's t says they should. This is the Cornish-Fisher series for that ratio.
+fn Fit.standard_error(self, variance: F64) -> F64 {
+  // A fit has a replicated variety, which gives the noise one degree of freedom unless the surface
+  // takes it. Below that the series means nothing.
+  freedom = max(@noise_freedom, 1.0)
+  @deviation(variance) * (1.0 + 1.25 / freedom + 1.53 / freedom.powi(2) + 1.41 / freedom.powi(3))
 }
 
 pub fn Fit.average_yield(self) -> F64 { @scale.low + @scale.span * @baseline.height }
@@ -92,7 +102,7 @@ pub fn Fit.adjusted_yield(self, variety: Int) -> Estimate {
     + trust * trust * soil_variance
   Estimate {
     value: @average_yield() + @scale.span * @solution.effects[variety],
-    standard_error: @deviation(variance),
+    standard_error: @standard_error(variance),
   }
 }
 
@@ -104,7 +114,7 @@ pub fn Fit.difference(self, a: Int, b: Int) -> Estimate {
   variance = difference_variance(first, second, @solution.ratios, @solution.covariance.matrix)
   Estimate {
     value: @scale.span * (@solution.effects[a] - @solution.effects[b]),
-    standard_error: @deviation(variance),
+    standard_error: @standard_error(variance),
   }
 }
 
@@ -119,7 +129,7 @@ pub fn Fit.fertility(self, position: Position) -> Estimate? {
     + @baseline.variance
   Estimate {
     value: @scale.span * (weights.dot(@solution.coefficients) - @baseline.height),
-    standard_error: @deviation(variance),
+    standard_error: @standard_error(variance),
   }
 }
 

@@ -21,7 +21,7 @@ fn Fit.plain_baseline(self) -> List<F64> {
 
 fn Fit.agrees(self, found: Estimate, model: Plain, quantity: [F64]) -> Bool {
   found.value.is_near(model.value(quantity), 1e-6)
-    and found.standard_error.is_near(@noise_deviation() * model.variance(quantity).sqrt(), 1e-6)
+    and found.standard_error.is_near(@standard_error(1.0) * model.variance(quantity).sqrt(), 1e-6)
 }
 
 test "adjusted yields and their errors match the textbook equations" (seed: u32) {
@@ -79,4 +79,10 @@ test "differences and their errors match the textbook equations" (seed: u32) {
       expect fit.agrees(fit.difference(a, b), model, quantity)
     }
   }
+}
+
+test "two standard errors reach as far as Student's t" {
+  (noise_freedom, t) = each((5.0, 2.649), (10.0, 2.284), (100.0, 2.025))
+  fit = Fit { ..fit_of(plain.sample(1)), noise_freedom }
+  expect (2.0 * fit.standard_error(1.0) / fit.noise_deviation()).is_near(t, 0.01)
 }

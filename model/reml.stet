@@ -20,7 +20,12 @@ const tolerance = 1e-6
 // No step changes a ratio's logarithm by more than this.
 const max_step = 3.0
 
-pub data Estimate { solution: Solution, noise_variance: F64 }
+pub data Estimate {
+  solution: Solution,
+  noise_variance: F64,
+  // The degrees of freedom that the varieties and the surface leave for measuring the noise.
+  noise_freedom: F64,
+}
 
 // The yields should be scaled to lie between 0 and 1.
 pub fn estimate(design: Design, yields: [F64]) -> Estimate {
@@ -91,7 +96,11 @@ fn evaluate(design: Design, yields: [F64], logs: [F64]) -> Candidate? {
     logs,
     pulls: parts.map(part => Pull(part.ratio, part.freedom, part.squares / noise_variance)),
     deviance: freedom * noise_variance.ln() + log_determinant(design, solution) + prior,
-    estimate: Estimate { solution, noise_variance },
+    estimate: Estimate {
+      solution,
+      noise_variance,
+      noise_freedom: freedom - parts.sum(part => part.freedom),
+    },
   }
 }
 
