@@ -202,3 +202,66 @@ test "the caller chooses how much efficiency is enough" {
     else panic("no real layout is perfect")
   expect analyze(plots, Options { min_efficiency: efficiency }).compare(3, 8) is :supported(_)
 }
+
+type Few = Int where 0 <= it < 5
+type Harvest = lost | zero | tiny | huge | ordinary(u8)
+data OddPlot { row: Few, column: Few, variety: Few, harvest: Harvest }
+
+// Later plots replace earlier ones at the same position.
+fn odd_trial(odd_plots: [OddPlot]) -> List<Plot> {
+  Map
+    .of(odd_plots, odd => {
+      harvest: F64? = match odd.harvest {
+        :lost => none
+        :zero => 0.0
+        :tiny => 5e-324
+        :huge => 1e300
+        :ordinary(amount) => F64(amount)
+      }
+
+      plot = Plot { row: i32(odd.row), column: i32(odd.column), variety: odd.variety, harvest }
+      (plot.position(), plot)
+    })
+    .values()
+}
+
+fn is_sound(estimate: Estimate) -> Bool {
+  estimate.value.is_finite()
+    and estimate.standard_error.is_finite()
+    and estimate.standard_error >= 0.0
+}
+
+test "odd trials get finite answers and consistent ranks" (
+  odd_plots: List<OddPlot>,
+  exclude_suspicious: Bool,
+) {
+  plots = odd_trial(odd_plots)
+  analysis = analyze(plots, Options { exclude_suspicious }) catch e {
+    expect e == :no_replication
+
+    // Excluding plots can also take away the last replicate.
+    harvested = plots.filter(plot => plot.harvest is not none).map(plot => plot.variety)
+    expect exclude_suspicious or Set.of(harvested).size == harvested.size
+    return
+  }
+
+  report = analysis.report()
+  standings = report.varieties.filter_map(result => result.standing)
+  expect standings.map(standing => standing.rank).is_sorted()
+  for standing in standings {
+    expect is_sound(standing.adjusted_yield)
+    expect standing.rank
+      == 1 + standings.count(other => other.adjusted_yield.value > standing.adjusted_yield.value)
+    if standing.versus_leader is :supported(difference) { expect is_sound(difference) }
+  }
+
+  expect report.fertility_map.filter_map(patch => patch.fertility).all(is_sound)
+}
+
+test "plots at the ends of the coordinates' range are analyzed" {
+  var plots = fields.small_trial(1)
+  (plots[0].row, plots[0].column) = (i32.min_value(), i32.max_value())
+  (plots[1].row, plots[1].column) = (i32.max_value(), i32.min_value())
+  report = report_of(plots)
+  for variety in 0..12 { expect is_sound(report.standing(variety).adjusted_yield) }
+}

@@ -39,3 +39,29 @@ fn varieties_at_opposite_ends_of_a_strip_are_separated() {
     let analysis = analyze(&plots, &Options::with_defaults()).unwrap();
     assert_eq!(analysis.compare(8, 7).unwrap(), Comparison::Separated);
 }
+
+#[test]
+fn a_field_of_40_000_plots_is_analyzed() {
+    let mut state = 1_u64;
+    let mut uniform = || {
+        state = state.wrapping_mul(6364136223846793005).wrapping_add(1442695040888963407);
+        (state >> 11) as f64 / (1_u64 << 53) as f64
+    };
+    let effect = |variety: i64| (variety % 11 - 5) as f64;
+    let plot = |cell: i32| {
+        let (row, column, variety) = (cell / 200, cell % 200, (uniform() * 10_000.0) as i64);
+        let soil = 10.0 * (f64::from(row + 2 * column) / 60.0).sin();
+        let harvest = 100.0 + effect(variety) + soil + 2.0 * (uniform() - 0.5);
+        Plot { row, column, variety, harvest: (cell % 19 != 0).then_some(harvest) }
+    };
+    let plots: Vec<Plot> = (0..40_000).map(plot).collect();
+
+    let report = analyze(&plots, &Options::with_defaults()).unwrap().report().unwrap();
+    let counted: usize = report.varieties.iter().map(|result| result.plot_count).sum();
+    assert_eq!(counted, plots.iter().filter(|plot| plot.harvest.is_some()).count());
+    for result in &report.varieties {
+        let Some(standing) = &result.standing else { continue };
+        let error = standing.adjusted_yield.value - report.average_yield - effect(result.variety);
+        assert!(error.abs() < 1.5, "{result:?}");
+    }
+}
