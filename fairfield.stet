@@ -28,7 +28,7 @@ pub type PlotStatus =
   // It's suspicious, and the caller asked to exclude such plots.
   | excluded
 
-pub data PlotResult { status: PlotStatus, is_suspicious: Bool }
+pub data PlotResult { plot: Plot, status: PlotStatus, is_suspicious: Bool }
 
 // The soil under one plot.
 pub data Patch {
@@ -66,11 +66,41 @@ pub type Analysis {
 
 // Estimates the field's fertility and the varieties' yields together.
 export fn analyze(plots: [Plot], options: Options) -> Analysis fails Problem {
+  // Each plot is accounted for, and a harvested one is only left out if it's flagged and the caller
+  // asked.
+  claim if succeeds {
+    result.report.plots.size == plots.size and every index, row in result.report.plots {
+      identical(row.plot, plots[index])
+        and (row.status is :lost) == (row.plot.harvest is none)
+        and (row.status is :excluded) == (row.is_suspicious and options.exclude_suspicious)
+    }
+  }
+
+  // The model is given the used plots and no others.
+  claim if succeeds {
+    identical(result.fit.observations, used_observations(result.report.plots))
+  }
+
+  // Each variety is listed once, with its number of used plots, and is ranked unless that's zero.
+  claim if succeeds {
+    every plot in plots {
+      result.report.varieties.count(row => row.variety == plot.variety) == 1
+    }
+  }
+
+  claim if succeeds {
+    every row in result.report.varieties {
+      row.plot_count == used_count(result.report.plots, row.variety)
+        and (row.standing is none) == (row.plot_count == 0)
+    }
+  }
+
   trial.check(plots)
-  var fit = fit_trial(plots.filter_map(plot => plot.observation()))
-  suspicious = screening.find_suspicious(fit, options.suspicion_limit)
-  if options.exclude_suspicious and not suspicious.is_empty() {
-    fit = fit_trial(screening.without(fit.observations, suspicious))
+  (rows, fit) = screen_and_fit(plots, options)
+  prove every variety: Int {
+    ranking.count_of(fit.observations, variety) == used_count(rows, variety)
+  } by {
+    counts_agree(rows, variety)
   }
 
   layout = Layout.new(fit.design)
@@ -78,7 +108,7 @@ export fn analyze(plots: [Plot], options: Options) -> Analysis fails Problem {
     varieties: ranking.rank_varieties(plots, fit, (a, b) => {
       comparison.compare(fit, layout, options.min_efficiency, a, b)
     }),
-    plots: plots.map(plot => plot_result(plot, suspicious.has(plot.position()), options)),
+    plots: rows,
     fertility_map: plots.map(plot => {
       Patch { row: plot.row, column: plot.column, fertility: fit.fertility(plot.position()) }
     }),
@@ -91,18 +121,65 @@ export fn analyze(plots: [Plot], options: Options) -> Analysis fails Problem {
   Analysis { report, fit, layout, min_efficiency: options.min_efficiency, planted }
 }
 
+spec fn used_observations(rows: [PlotResult]) -> [Observation] {
+  rows.filter_map(row => if row.status is :used { row.plot.observation() } else { none })
+}
+
+spec fn used_count(rows: [PlotResult], variety: Int) -> Int {
+  rows.count(row => row.status is :used and row.plot.variety == variety)
+}
+
+proof fn counts_agree(rows: [PlotResult], variety: Int) {
+  require every row in rows {
+    if row.status is :used { row.plot.harvest is not none }
+  }
+
+  claim ranking.count_of(used_observations(rows), variety) == used_count(rows, variety)
+
+  if rows.size > 0 { counts_agree(rows[..rows.size - 1], variety) }
+}
+
+// Decides which plots to use, and fits the model to them.
+fn screen_and_fit(plots: [Plot], options: Options) -> (List<PlotResult>, Fit) fails Problem {
+  claim if succeeds {
+    identical(result.1.observations, used_observations(result.0))
+  }
+
+  full_fit = fit_trial(plots.filter_map(plot => plot.observation()))
+  suspicious = screening.find_suspicious(full_fit, options.suspicion_limit)
+  var rows = List<PlotResult>(), kept = List<Observation>()
+  for index, plot in plots {
+    invariant identical(kept, used_observations(rows))
+    invariant rows.any(row => row.status is :excluded)
+      or identical(kept, plots[..index].filter_map(p => p.observation()))
+
+    row = plot_result(plot, suspicious.has(plot.position()), options)
+    if row.status is :used and plot.observation() is some(observation) { kept.push(observation) }
+    rows.push(row)
+  }
+
+  if rows.any(row => row.status is :excluded) { (rows, fit_trial(kept)) } else { (rows, full_fit) }
+}
+
 fn fit_trial(take observations: List<Observation>) -> Fit fails Problem {
   if not has_replication(observations) { fail :no_replication }
   Fit.new(observations)
 }
 
 fn plot_result(plot: Plot, is_suspicious: Bool, options: Options) -> PlotResult {
-  if plot.harvest is none { return PlotResult { status: :lost, is_suspicious: false } }
+  if plot.harvest is none {
+    return PlotResult { plot, status: :lost, is_suspicious: false }
+  }
+
   is_excluded = is_suspicious and options.exclude_suspicious
-  PlotResult { status: if is_excluded { :excluded } else { :used }, is_suspicious }
+  PlotResult { plot, status: if is_excluded { :excluded } else { :used }, is_suspicious }
 }
 
-export fn Analysis.report(self) -> Report { @report }
+export fn Analysis.report(self) -> Report {
+  claim identical(result, @report)
+
+  @report
+}
 
 pub data UnknownVariety { variety: Int }
 

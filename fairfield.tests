@@ -139,7 +139,7 @@ test "a suspicious plot is flagged and still used" {
   plots = trial_with_typo(20)
   report = report_of(plots)
   for index, result in report.plots {
-    expect result == PlotResult { status: :used, is_suspicious: index == 20 }
+    expect result == PlotResult { plot: plots[index], status: :used, is_suspicious: index == 20 }
   }
 
   unscreened = analyze(plots, Options { suspicion_limit: F64.infinity() }).report()
@@ -150,7 +150,7 @@ test "a suspicious plot is flagged and still used" {
 test "a suspicious plot that's excluded on request counts as if it had been lost" {
   var plots = trial_with_typo(20)
   report = analyze(plots, Options { exclude_suspicious: true }).report()
-  expect report.plots[20] == PlotResult { status: :excluded, is_suspicious: true }
+  expect report.plots[20] == PlotResult { plot: plots[20], status: :excluded, is_suspicious: true }
   expect report.result(plots[20].variety).plot_count == 3
 
   plots[20].harvest = none

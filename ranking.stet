@@ -28,9 +28,17 @@ pub fn rank_varieties(
   fit: Fit,
   compare: fn(Int, Int) -> Comparison,
 ) -> List<VarietyResult> {
+  claim every plot in plots { result.count(row => row.variety == plot.variety) == 1 }
+  claim every row in result { row.plot_count == count_of(fit.observations, row.variety) }
+  claim every row in result { (row.standing is none) == (row.plot_count == 0) }
+
   counts = count_plots(plots, fit.observations)
   var adjusted = Map<Int, Estimate>()
   for variety, count in counts {
+    invariant every other, total in counts {
+      adjusted.has(other) == (total > 0 and not _rest.has(other))
+    }
+
     if count > 0 { adjusted[variety] = fit.adjusted_yield(variety) }
   }
 
@@ -45,13 +53,20 @@ pub fn rank_varieties(
     VarietyResult { variety, plot_count, standing }
   })
 
-  results.sorted_by(result => (result.standing?.rank else Int.max_value(), result.variety))
+  results.sorted_by(row => (row.standing?.rank else Int.max_value(), row.variety))
 }
 
 // Counts the observations of each variety, including those that were planted and have none.
 fn count_plots(plots: [Plot], observations: [Observation]) -> Map<Int, Size> {
+  claim every plot in plots { result.has(plot.variety) }
+  claim every variety, count in result { count == count_of(observations, variety) }
+
   var counts = Map<Int, Size>()
   for plot in plots { counts[plot.variety] = 0 }
   for observation in observations { counts.get_or_insert(observation.planting.variety, 0) += 1 }
   counts
+}
+
+pub spec fn count_of(observations: [Observation], variety: Int) -> Int {
+  observations.count(observation => observation.planting.variety == variety)
 }

@@ -18,7 +18,7 @@ pub fn find_suspicious(fit: Fit, limit: F64) -> Set<Position> {
   suspicious
 }
 
-pub fn without(observations: [Observation], positions: Set<Position>) -> List<Observation> {
+fn without(observations: [Observation], positions: Set<Position>) -> List<Observation> {
   observations.filter(observation => not positions.has(observation.planting.position))
 }
 

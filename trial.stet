@@ -41,6 +41,12 @@ pub fn Plot.position(self) -> Position { Position { row: @row, column: @column }
 
 // Returns none for a lost plot.
 pub fn Plot.observation(self) -> Observation? {
+  claim identical(result?.harvest, @harvest)
+  claim if result is some(observation) {
+    observation.planting.variety == @variety
+      and observation.planting.position == Position { row: @row, column: @column }
+  }
+
   Observation {
     planting: Planting { position: @position(), variety: @variety },
     harvest: try @harvest,

@@ -29,7 +29,7 @@ fn run(args: &[String]) -> Result<(), Box<dyn Error>> {
     let out = &mut io::stdout().lock();
     output::write_varieties(out, &report)?;
     write!(out, "{comparisons}")?;
-    output::write_suspicious(out, &plots, &report)?;
+    output::write_suspicious(out, &report)?;
     output::write_fertility_map(out, &report)?;
     Ok(())
 }

@@ -32,12 +32,12 @@ pub fn write_varieties(out: &mut impl Write, report: &Report) -> Result<()> {
     Ok(())
 }
 
-pub fn write_suspicious(out: &mut impl Write, plots: &[Plot], report: &Report) -> Result<()> {
+pub fn write_suspicious(out: &mut impl Write, report: &Report) -> Result<()> {
     let count = report.plots.iter().filter(|result| result.is_suspicious).count();
     writeln!(out, "\nSuspicious plots: {count}")?;
-    for (plot, result) in plots.iter().zip(&report.plots) {
+    for result in &report.plots {
         if result.is_suspicious {
-            let Plot { row, column, variety, .. } = plot;
+            let Plot { row, column, variety, .. } = result.plot;
             let fate = if result.status == PlotStatus::Excluded { "excluded" } else { "kept" };
             writeln!(out, "  row {row}, column {column}, variety {variety}: {fate}")?;
         }
