@@ -18,6 +18,12 @@ pub type Comparison =
   | confounded(F64)
 
 pub fn compare(fit: Fit, layout: Layout, min_efficiency: Efficiency, a: Int, b: Int) -> Comparison {
+  claim (result is :supported(_))
+    == (fit.design.groups.has(a)
+      and fit.design.groups.has(b)
+      and not layout.separates(a, b)
+      and layout.efficiency(a, b) >= min_efficiency)
+
   if not fit.design.groups.has(a) or not fit.design.groups.has(b) { return :no_plots }
   if layout.separates(a, b) { return :separated }
 

@@ -50,17 +50,61 @@ type Zones { starts: Map<Int, i32> }
 
 // The plots are pairs of a variety and a coordinate.
 fn Zones.new(plots: [(Int, i32)]) -> Zones {
-  var ends = Map<Int, i32>()
-  for (variety, at) in plots { ends[variety] = max(at, ends.get(variety) else at) }
+  // A variety's band starts on the same side of each uncrossed line as its plots, so two varieties
+  // on opposite sides never share one.
+  claim every line: Int {
+    if is_uncrossed(plots, line) {
+      every plot in plots {
+        result.starts.get(plot.0) is some(start) and (start <= line) == (plot.1 <= line)
+      }
+    }
+  }
+
+  ends = last_coordinates(plots)
+  sorted = plots.sorted_by(plot => plot.1)
 
   var starts = Map<Int, i32>(), start = i32.min_value(), reach = Int.min_value()
-  for (variety, at) in plots.sorted_by(plot => plot.1) {
+  for index, (variety, at) in sorted {
+    invariant if index == 0 {
+      reach == Int.min_value()
+    } else {
+      start <= sorted[index - 1].1 <= reach
+    }
+
+    invariant every line: Int {
+      if index > 0 and is_uncrossed(plots, line) { (start <= line) == (reach <= line) }
+    }
+
+    invariant every line: Int {
+      if is_uncrossed(plots, line) {
+        every plot in sorted[..index] {
+          starts.get(plot.0) is some(first) and (first <= line) == (plot.1 <= line)
+        }
+      }
+    }
+
     if at > reach { start = at }
     starts[variety] = start
     reach = max(reach, ends[variety])
   }
 
   Zones { starts }
+}
+
+fn last_coordinates(plots: [(Int, i32)]) -> Map<Int, i32> {
+  claim every plot in plots { result.get(plot.0) is some(end) and plot.1 <= end }
+  claim every variety, end in result { plots.has((variety, end)) }
+
+  var ends = Map<Int, i32>()
+  for (variety, at) in plots { ends[variety] = max(at, ends.get(variety) else at) }
+  ends
+}
+
+// No variety has plots on both sides of the line between `line` and `line + 1`.
+spec fn is_uncrossed(plots: [(Int, i32)], line: Int) -> Bool {
+  every p in plots {
+    every q in plots { not (p.0 == q.0 and p.1 <= line < q.1) }
+  }
 }
 
 fn Zones.of(self, variety: Int) -> i32 {
