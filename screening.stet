@@ -22,16 +22,18 @@ fn without(observations: [Observation], positions: Set<Position>) -> List<Observ
   observations.filter(observation => not positions.has(observation.planting.position))
 }
 
-// Takes at most one plot from each variety, and none that's less than half as surprising as the
-// trial's worst, since those may only be echoes of it.
+// Takes no more than a quarter of a variety's plots, rounded up, and none that's less than half as
+// surprising as the trial's worst, since the others may only be echoes.
 fn worst_plots(fit: Fit, limit: F64) -> Set<Position> {
   surprises = fit.surprises()
   highest = surprises.max() else panic("a fit has plots")
   var worst = Set<Position>()
   for _, group in fit.design.groups {
-    plot = group.plots.max_by(each_plot => surprises[each_plot]) else panic("a group has plots")
-    if surprises[plot] > limit and surprises[plot] >= highest / 2.0 {
-      worst.add(fit.observations[plot].planting.position)
+    worst_first = group.plots.sorted_by(plot => -surprises[plot])
+    for plot in worst_first.first_items(group.plots.size.ceil_div(4)) {
+      if surprises[plot] > limit and surprises[plot] >= highest / 2.0 {
+        worst.add(fit.observations[plot].planting.position)
+      }
     }
   }
 

@@ -50,3 +50,15 @@ test "yields with no noise aren't suspicious" {
   plots = clean_trial(1).map(plot => Plot { ..plot, harvest: 3.3 + step * F64(plot.variety) })
   expect suspicious_plots(plots).is_empty()
 }
+
+test "several mistakes in a much-repeated check are found in one round" {
+  var rng = random.new(4)
+  layout = fields.planted(fields.blocks(edit rng, 3, 40), 12)
+  var plots = fields.harvested(edit rng, layout, [0.0, 3.0, 6.0], 2.0)
+  checks = List.filled_by(120, index => index).filter(index => plots[index].variety == 0)
+  bad: List<Int> = [checks[3], checks[20], checks[35]]
+  for index in bad { scale_harvest(edit plots[index], 0.1) }
+
+  expect worst_plots(Fit.new(plots.filter_map(plot => plot.observation())), 3.5).size == 3
+  expect suspicious_plots(plots) == bad
+}
