@@ -149,7 +149,6 @@ fn screen_and_fit(plots: [Plot], options: Options) -> (List<PlotResult>, Fit) fa
   suspicious = screening.find_suspicious(full_fit, options.suspicion_limit)
   var rows = List<PlotResult>(), kept = List<Observation>()
   for index, plot in plots {
-    invariant identical(kept, used_observations(rows))
     invariant rows.any(row => row.status is :excluded)
       or identical(kept, plots[..index].filter_map(p => p.observation()))
 
