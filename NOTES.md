@@ -12,3 +12,16 @@
 5. A variety doesn't win just because it stood on the best soil, or because of one lucky plot.
 6. I'm never handed a difference between two varieties that the layout can't support.
 7. The uncertainties are honest: a true yield or difference is within two standard errors about 19 times in 20.
+
+## Other rules
+- A trial is refused if two plots share a position, or a yield is negative, not a number or over 1e300. NaN and -9 aren't taken to mean a lost plot.
+- Excluding suspicious plots can leave no variety with two plots, and the trial is then refused for having no replication.
+- Rows and columns are evenly spaced coordinates, so a number that's skipped is a gap in the field.
+- The surface's knots are two plots apart up to about 2,000 plots. Larger fields, and long strips, get wider spacing, and finer patterns then count as noise.
+- The fertility map has an entry for each listed plot, but no value outside the rectangle of the used plots.
+- Adjusted yields are for the average soil of the used plots. One can be negative, if a variety gave almost nothing on rich soil.
+- Standard errors are widened in small trials, so that two of them reach as far as Student's t.
+- Exactly equal adjusted yields share a rank, and are listed by variety number. The first listed is the leader.
+- A variety keeps its rank even if its comparison with the leader is unsupported.
+- The same plots are flagged whether or not they're excluded. A variety's only plot can be flagged, if it's far outside the spread of all the varieties.
+- Comparing a variety that was never planted is an error.

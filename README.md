@@ -1,3 +1,77 @@
 # fairfield
 
-A library for Rust that separates variety performance from fertility patterns in a grid of trial plots.
+A library for Rust that separates variety performance from fertility patterns in a grid of trial plots. You pass each plot's row, column, variety number and yield. You get back adjusted yields with standard errors and ranks, a fertility map, flags on suspicious plots, and comparisons between varieties where the layout supports them. It reads and writes no files, and selects nothing.
+
+## Using it
+Build the crate, and add `stet_fairfield = { path = "dist/rust" }` to your Cargo.toml. `cargo doc` shows every type and field.
+
+    stet release fairfield.stet --lib rust -o dist/rust
+
+```rust
+use stet_fairfield::{analyze, Comparison, Options, Plot};
+
+fn main() -> Result<(), Box<dyn std::error::Error>> {
+    // Row, column, variety and yield. A lost plot is None, and never zero.
+    let field = [
+        (1, 1, 7, Some(6.1)), (1, 2, 8, Some(7.4)), (1, 3, 9, Some(6.4)),
+        (2, 1, 9, Some(5.9)), (2, 2, 7, Some(6.6)), (2, 3, 8, Some(7.9)),
+        (3, 1, 8, Some(7.2)), (3, 2, 9, None),      (3, 3, 7, Some(7.0)),
+    ];
+    let plots = field.map(|(row, column, variety, harvest)| Plot { row, column, variety, harvest });
+    let analysis = analyze(&plots, &Options::with_defaults())?;
+
+    for result in analysis.report()?.varieties {
+        match result.standing {
+            Some(standing) => println!("{}: {standing:?}", result.variety),
+            None => println!("{}: no used plots", result.variety),
+        }
+    }
+
+    match analysis.compare(8, 7)? {
+        Comparison::Supported(by) => println!("8 - 7 = {:.2} ± {:.2}", by.value, by.standard_error),
+        why => println!("this trial can't compare them: {why:?}"),
+    }
+    Ok(())
+}
+```
+
+| Option | Default | Meaning |
+|-|-|-|
+| `exclude_suspicious` | false | Leave flagged plots out of the estimates. To drop only some, pass those as lost. |
+| `suspicion_limit` | 3.5 | Flag a plot that's over this many standard errors from what the others predict. It must be at least 2. |
+| `min_efficiency` | 0.5 | The least efficiency, from 0 to 1, that supports a comparison. |
+
+hosts/rust is a small batch job that reads a CSV file, in which an empty yield is a lost plot. In its sample, variety 107 has the best raw mean, and is really an average variety on rich soil.
+
+    cargo run --release --manifest-path hosts/rust/Cargo.toml -- --exclude-suspicious hosts/rust/sample.csv 103:107
+
+test/hosts.sh builds the crate and runs the job's tests.
+
+## The model
+A plot's yield is a smooth surface, plus its variety's effect, plus noise. The surface is a plane and a two-dimensional P-spline, with its own smoothness along rows and along columns. Variety effects are random, so a variety with few plots is pulled further toward the average. The variances come from REML with a weak prior, which keeps them from collapsing to zero. Blocks, and stripes one row or column wide, have no terms of their own.
+
+A comparison holds a difference only if it's `Supported`. The other answers depend on where the used plots are, and not on their yields:
+- `NoPlots`: one of the two has no used plots.
+- `Separated`: they're on opposite sides of a line between rows or columns that no variety crosses, as in two trials side by side with no shared check.
+- `Confounded`: its efficiency is too low. That's the variance it would have on uniform soil, as a share of its variance on a fixed, uneven reference field. Randomized blocks typically score 0.7 to 0.9, and varieties in solid patches 0.3.
+
+Each ranked variety also carries its comparison with the leader. `Supported` doesn't mean that the difference is significant, so read its standard error.
+
+On one core, 600 plots take under 0.1 s. 90,000 plots of 30,000 varieties, with 1% bad yields, take about 11 s and 150 MB.
+
+## What's proved
+Whenever `analyze` returns a result:
+- Every plot is reported as used, lost or excluded. It's lost exactly when it has no yield, and excluded exactly when it's flagged and you asked for that.
+- The model is handed the used plots with their own yields, and no others, so a lost plot never enters it as a zero.
+- Every planted variety is listed once, and its plot count is its number of used plots.
+- A variety has a rank and an adjusted yield exactly when that count isn't zero.
+
+Two parts of the layout check are proved too. Varieties on opposite sides of an uncrossed line are put in different zones. And a comparison holds a difference exactly when the check finds plots for both, no separation and enough efficiency. That the check is fed the right plots, and measures efficiency rightly, is only tested.
+
+## What's only tested
+- The arithmetic. Yields, differences, fertility, their errors and the plots' residuals match the textbook mixed-model equations, solved plainly with the same surface and variances. The variances are tested to be a local optimum, and against an analysis of variance. Nothing has been compared with another statistics package, or run on real field data.
+- The uncertainties. In simulated trials of four layouts, a true yield or difference is within two standard errors 93% to 97% of the time. For fertility that falls to 90% in a field of 24 plots.
+- That good soil or one lucky plot doesn't make a winner, the order of the ranks, and which plots are flagged.
+- That odd trials get finite answers, and the Rust job.
+
+Yields, positions and options are checked on every call. Indexes and sizes inside the model are checked at run time, and a failure would come back as an error.
