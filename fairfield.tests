@@ -196,11 +196,52 @@ test "losing the one plot that links two trials separates them" {
     == 10
 }
 
+test "two trials are separated whether the line between them runs along rows or columns" {
+  var rng = random.new(1)
+  varieties = fields.blocks(edit rng, 10, 3) + fields.blocks(edit rng, 10, 3).map(v => v + 10)
+  var plots = fields.harvested(edit rng, fields.planted(varieties, 10), List.filled(20, 0.0), 1.0)
+  if each(false, true) {
+    plots = plots.map(p => Plot { ..p, row: p.column, column: p.row })
+  }
+
+  // No option makes such a comparison acceptable.
+  analysis = analyze(plots, Options { min_efficiency: 0.0 })
+  for a in 0..20 {
+    for b in 0..20 {
+      expect (analysis.compare(a, b) == :separated) == (a / 10 != b / 10)
+    }
+  }
+}
+
+test "the default options are those in the README" {
+  expect Options {}
+    == Options { exclude_suspicious: false, suspicion_limit: 3.5, min_efficiency: 0.5 }
+}
+
+test "by default, varieties in solid patches get no difference from each other or the leader" {
+  var rng = random.new(1)
+  effects = List.filled_by(10, variety => if variety == 4 { 30.0 } else { 0.0 })
+  plots = fields.harvested(edit rng, fields.planted(fields.solid_patches(), 12), effects, 2.0)
+  analysis = analyze(plots, Options {})
+  report = analysis.report()
+  expect report.varieties[0].variety == 4
+  for a in 0..9 {
+    expect (report.standing(a).versus_leader is :confounded(_)) == (a != 4)
+    for b in 0..9 {
+      if a != b {
+        expect analysis.compare(a, b) is :confounded(share) and 0.0 < share < 0.5
+      }
+    }
+  }
+}
+
 test "the caller chooses how much efficiency is enough" {
   plots = fields.small_trial(1)
   :confounded(efficiency) = analyze(plots, Options { min_efficiency: 1.0 }).compare(3, 8)
     else panic("no real layout is perfect")
   expect analyze(plots, Options { min_efficiency: efficiency }).compare(3, 8) is :supported(_)
+  expect analyze(plots, Options { min_efficiency: efficiency + 1e-9 }).compare(3, 8)
+    == :confounded(efficiency)
 }
 
 type Few = Int where 0 <= it < 5

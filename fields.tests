@@ -27,6 +27,14 @@ pub fn blocks(edit rng: Rng, count: Int, replicates: Int) -> List<Int> {
   varieties
 }
 
+// Nine varieties in solid patches of four plots by four, for a field of 12 columns. Variety 9 is a
+// check in two opposite corners, so that every line is crossed.
+pub fn solid_patches() -> List<Int> {
+  var varieties = List.filled_by(144, cell => cell / 48 * 3 + cell % 12 / 4)
+  (varieties[0], varieties[143]) = (9, 9)
+  varieties
+}
+
 // A slope and a wave, neither of which is made from the model's own splines.
 pub fn soil(plot: Plot) -> F64 {
   (row, column) = (F64(plot.row), F64(plot.column))

@@ -68,12 +68,15 @@ test "two trials side by side are separated until a variety is in both" {
 }
 
 test "varieties in solid patches are confounded with the soil, even if a check spans the field" {
-  var varieties = List.filled_by(144, cell => cell / 48 * 3 + cell % 12 / 4)
-  (varieties[0], varieties[143]) = (-1, -1)
-  layout = layout_of(varieties, 12)
+  layout = layout_of(fields.solid_patches(), 12)
   for a in 0..9 {
     for b in 0..a {
       expect not layout.separates(a, b) and layout.efficiency(a, b) < 0.5
     }
   }
+}
+
+test "a variety that keeps to one side of a small field is confounded with a slope" {
+  layout = layout_of([0, 0, 1, 0, 1, 1, 0, 1, 1], 3)
+  expect not layout.separates(0, 1) and layout.efficiency(0, 1) < 0.5
 }

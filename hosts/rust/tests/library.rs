@@ -41,6 +41,17 @@ fn varieties_at_opposite_ends_of_a_strip_are_separated() {
 }
 
 #[test]
+fn varieties_that_barely_overlap_are_confounded_by_default() {
+    let varieties = [7, 7, 7, 7, 7, 7, 7, 8, 7, 8, 8, 8, 8, 8, 8, 8];
+    let plots = strip(&varieties.map(|variety| (variety, Some(variety as f64))));
+    let analysis = analyze(&plots, &Options::with_defaults()).unwrap();
+    assert!(matches!(analysis.compare(7, 8).unwrap(), Comparison::Confounded(_)));
+
+    let runner_up = analysis.report().unwrap().varieties.remove(1).standing.unwrap();
+    assert_eq!(runner_up.versus_leader, analysis.compare(7, 8).unwrap());
+}
+
+#[test]
 fn a_field_of_40_000_plots_is_analyzed() {
     let mut state = 1_u64;
     let mut uniform = || {
