@@ -94,3 +94,17 @@ test "adjusted yields beat raw means, and are within two errors of the truth abo
   expect scores.differences.count * 10 > scores.yields.count * 9
   expect scores.yields.squares < scores.raw_squares * if kind is :small_blocks { 0.9 } else { 0.4 }
 }
+
+test "the report's deviations and average are those that the trial was made with" {
+  (variety_deviation, noise) = each((6.0, 2.0), (2.0, 3.0))
+  var rng = random.new(each(0..3))
+  layout = fields.planted(fields.blocks(edit rng, 100, 6), 20)
+  effects = List.filled_by(100, _ => variety_deviation * rng.normal())
+  report = analyze(fields.harvested(edit rng, layout, effects, noise), Options {}).report()
+
+  average_effect = effects.sum() / 100.0
+  spread = (effects.sum(effect => (effect - average_effect).powi(2)) / 99.0).sqrt()
+  expect (report.variety_deviation / spread).is_near(1.0, 0.15)
+  expect (report.noise_deviation / noise).is_near(1.0, 0.1)
+  expect report.average_yield.is_near(100.0 + average_effect + layout.sum(fields.soil) / 600.0, 0.4)
+}

@@ -78,6 +78,16 @@ test "equal yields share the first rank" {
   }
 }
 
+test "tied varieties are listed by number, and the first is the leader" {
+  analysis = analyze(fields.small_trial(1).map(plot => Plot { ..plot, harvest: 7.5 }), Options {})
+  expect analysis.report().varieties.map(result => result.variety) == List.filled_by(12, v => v)
+
+  // Variety 1 is planted first, and variety 0 is parted from it.
+  plots = fields.planted([1, 1, 0, 0], 4).map(plot => Plot { ..plot, harvest: 7.5 })
+  expect report_of(plots).standing(0).versus_leader is :supported(_)
+  expect report_of(plots).standing(1).versus_leader == :separated
+}
+
 test "the unit, the order of the plots and the field's orientation change nothing" {
   plots = fields.small_trial(2)
   unit = each(1e-200, 1000.0, 1e297)
@@ -117,9 +127,13 @@ test "the fertility map follows the soil, even under lost plots" {
 }
 
 test "the fertility map doesn't guess beyond the last used plot" {
-  report = report_of(fields.lose(fields.small_trial(1), plot => plot.row == 5))
+  (row, column) = each((5, -1), (0, -1), (-1, 7), (-1, 0))
+  plots = fields.lose(fields.small_trial(1), plot => plot.row == row or plot.column == column)
+  report = report_of(plots)
   expect report.fertility_map.size == 48
-  for patch in report.fertility_map { expect (patch.fertility is none) == (patch.row == 5) }
+  for patch in report.fertility_map {
+    expect (patch.fertility is none) == (patch.row == row or patch.column == column)
+  }
 }
 
 test "a trial needs a variety with two surviving plots" {
@@ -127,6 +141,15 @@ test "a trial needs a variety with two surviving plots" {
   expect analyze(fields.lose(plots, plot => plot.row > 0), Options {}) fails :no_replication
   expect analyze(fields.lose(plots, _ => true), Options {}) fails :no_replication
   expect analyze([], Options {}) fails :no_replication
+}
+
+test "a bad plot is refused by its index in the caller's list, where lost plots count" {
+  var plots = fields.small_trial(1)
+  plots[0].harvest = none
+  expect analyze(plots + [plots[0]], Options {}) fails :repeated_position(48)
+
+  plots[9].harvest = each(-5e-324, 1.000001e300)
+  expect analyze(plots, Options {}) fails :bad_harvest(9)
 }
 
 fn trial_with_typo(index: Int) -> List<Plot> {
@@ -156,6 +179,24 @@ test "a suspicious plot that's excluded on request counts as if it had been lost
   plots[20].harvest = none
   expect report.varieties == report_of(plots).varieties
   expect report.fertility_map == report_of(plots).fertility_map
+}
+
+test "a lower limit flags more plots, and asking to exclude them doesn't change which" {
+  plots = fields.small_trial(each(0..4))
+  kept = analyze(plots, Options { suspicion_limit: 2.0 }).report()
+  excluded = analyze(plots, Options { suspicion_limit: 2.0, exclude_suspicious: true }).report()
+  flags = kept.plots.map(result => result.is_suspicious)
+  expect flags.count(flag => flag) > report_of(plots).plots.count(result => result.is_suspicious)
+  expect flags == excluded.plots.map(result => result.status is :excluded)
+}
+
+test "a mistake in the only repeated variety is flagged, and excluding it refuses the trial" {
+  var rng = random.new(1)
+  layout = fields.planted(List.filled_by(36, cell => cell % 35), 6)
+  var plots = fields.harvested(edit rng, layout, List.filled(35, 0.0), 2.0)
+  plots[35].harvest = 1000.0
+  expect report_of(plots).plots[35].is_suspicious
+  expect analyze(plots, Options { exclude_suspicious: true }) fails :no_replication
 }
 
 test "a variety whose only plot is excluded gets no rank" {

@@ -86,3 +86,12 @@ test "two standard errors reach as far as Student's t" {
   fit = Fit { ..fit_of(plain.sample(1)), noise_freedom }
   expect (2.0 * fit.standard_error(1.0) / fit.noise_deviation()).is_near(t, 0.01)
 }
+
+test "errors go on widening down to one degree of freedom, and no further" {
+  fit = fit_of(plain.sample(1))
+  errors = [4.0, 3.0, 2.0, 1.0, 0.0].map(noise_freedom => {
+    Fit { ..fit, noise_freedom }.standard_error(1.0)
+  })
+
+  expect errors[0] < errors[1] < errors[2] < errors[3] and errors[3] == errors[4]
+}
