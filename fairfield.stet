@@ -79,6 +79,7 @@ export fn analyze(plots: [Plot], options: Options) -> Analysis fails Problem {
   // The model is given the used plots and no others.
   claim if succeeds {
     identical(result.fit.observations, used_observations(result.report.plots))
+      and identical(result.fit, Fit.new(result.fit.observations))
   }
 
   // Each variety is listed once, with its number of used plots, and is ranked unless that's zero.
@@ -143,6 +144,7 @@ proof fn counts_agree(rows: [PlotResult], variety: Int) {
 fn screen_and_fit(plots: [Plot], options: Options) -> (List<PlotResult>, Fit) fails Problem {
   claim if succeeds {
     identical(result.1.observations, used_observations(result.0))
+      and identical(result.1, Fit.new(result.1.observations))
   }
 
   full_fit = fit_trial(plots.filter_map(plot => plot.observation()))

@@ -43,19 +43,43 @@ pub type Design {
   // What's learned about the surface by comparing plots of the same variety.
   within_varieties: Matrix,
 }
+  // Each variety that has plots has a group, which holds just those plots.
+  claim every variety: Int {
+    @groups.has(variety) == @plantings.any(planting => planting.variety == variety)
+  }
+
+  claim every variety, group in @groups { group.plots == plots_of(@plantings, variety) }
 
 pub fn Design.new(take plantings: List<Planting>) -> Design {
   require not plantings.is_empty()
+  claim identical(result.plantings, plantings)
+
+  // Each plot has the surface's weights for its own position.
+  claim identical(result.weights, plantings.map(each => result.surface.weights_at(each.position)))
 
   surface = Surface.covering(plantings.map(planting => planting.position))
   weights = plantings.map(planting => surface.weights_at(planting.position))
   var plots_by_variety = Map<Int, List<Size>>()
   for plot, planting in plantings {
+    invariant every variety: Int {
+      plots_by_variety.has(variety) == plantings[..plot].any(each => each.variety == variety)
+    }
+
+    invariant every variety, plots in plots_by_variety {
+      plots == plots_of(plantings[..plot], variety)
+    }
+
     plots_by_variety.get_or_insert(planting.variety, []).push(plot)
   }
 
   var groups = Map<Int, Group>(), within_varieties = Matrix.zeros(surface.coefficient_count())
   for variety, plots in plots_by_variety {
+    invariant every other: Int {
+      groups.has(other) == (plots_by_variety.has(other) and not _rest.has(other))
+    }
+
+    invariant every other, group in groups { group.plots == plots_of(plantings, other) }
+
     group = Group { plots, weights: matrix.mean_of(plots.map(plot => weights[plot])) }
     for plot in plots { within_varieties.add_outer(weights[plot], 1.0) }
     within_varieties.add_outer(group.weights, -group.count())
@@ -63,6 +87,15 @@ pub fn Design.new(take plantings: List<Planting>) -> Design {
   }
 
   Design { plantings, surface, penalties: surface.penalties(), weights, groups, within_varieties }
+}
+
+// The indexes of a variety's plots, in order.
+spec fn plots_of(plantings: [Planting], variety: Int) -> [Int] {
+  claim (result.size > 0) == plantings.any(planting => planting.variety == variety)
+
+  last = plantings.last() else return []
+  earlier = plots_of(plantings[..plantings.size - 1], variety)
+  if last.variety == variety { earlier + [plantings.size - 1] } else { earlier }
 }
 
 pub fn Design.group(self, variety: Int) -> read Group {

@@ -57,10 +57,23 @@ pub type Fit {
   noise_freedom: F64,
   baseline: Baseline,
 }
+  // The design is made from the observations, and from no other plots.
+  claim identical(@design.plantings, @observations.map(observation => observation.planting))
 
 pub fn Fit.new(take observations: List<Observation>) -> Fit {
   require observations.size >= 2
   claim identical(result.observations, observations)
+
+  // The yields that the model is solved for are these harvests and no others, in the same order.
+  claim identical(result.scale, Scale.of_harvests(observations.map(each => each.harvest)))
+  claim identical(
+    reml.Estimate {
+      solution: result.solution,
+      noise_variance: result.noise_variance,
+      noise_freedom: result.noise_freedom,
+    },
+    reml.estimate(result.design, observations.map(each => result.scale.apply(each.harvest))),
+  )
 
   design = Design.new(observations.map(observation => observation.planting))
   scale = Scale.of_harvests(observations.map(observation => observation.harvest))
