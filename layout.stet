@@ -1,7 +1,7 @@
 // Judges which comparisons a layout can support. Nothing here sees a yield, because a fit can
 // mistake soil for variety in just the layouts that need to be flagged.
 
-import ./model/design { Design, Group, Ratios, difference_variance }
+import ./model/design { Design, Group, Planting, Ratios, difference_variance }
 import ./model/matrix { Matrix }
 
 // The field that layouts are judged on. Its variety effects are as good as fixed, so a layout gets
@@ -10,15 +10,20 @@ import ./model/matrix { Matrix }
 const reference = Ratios { variety: 1e-6, surface: [0.01, 1.0, 1.0] }
 
 pub type Layout {
+  pub readonly plantings: ProofOnly<List<Planting>>,
   row_zones: Zones,
   column_zones: Zones,
   groups: Map<Int, Group>,
   covariance: Matrix,
 }
+  claim @row_zones.divide(rows_of(@plantings)) and @column_zones.divide(columns_of(@plantings))
 
 pub fn Layout.new(design: Design) -> Layout {
+  claim identical(result.plantings, design.plantings)
+
   covariance = design.covariance(reference) else panic("the reference ratios are moderate")
   Layout {
+    plantings: proof_only(design.plantings),
     row_zones: Zones.new(design.plantings.map(plot => (plot.variety, plot.position.row))),
     column_zones: Zones.new(design.plantings.map(plot => (plot.variety, plot.position.column))),
     groups: design.groups,
@@ -26,10 +31,26 @@ pub fn Layout.new(design: Design) -> Layout {
   }
 }
 
-// Whether the two lie on opposite sides of a line between rows, or between columns, that no variety
+// The two lie on opposite sides of a line between rows, or between columns, that no variety
 // has plots on both sides of. A change in the soil there would look exactly like a change in the
 // varieties.
+pub spec fn lie_apart(plantings: [Planting], a: Int, b: Int) -> Bool {
+  are_parted(rows_of(plantings), a, b) or are_parted(columns_of(plantings), a, b)
+}
+
+spec fn rows_of(plantings: [Planting]) -> [(Int, i32)] {
+  plantings.map(plot => (plot.variety, plot.position.row))
+}
+
+spec fn columns_of(plantings: [Planting]) -> [(Int, i32)] {
+  plantings.map(plot => (plot.variety, plot.position.column))
+}
+
 pub fn Layout.separates(self, a: Int, b: Int) -> Bool {
+  claim result == lie_apart(@plantings, a, b)
+
+  proof zones_differ_when_parted(@row_zones, rows_of(@plantings), a, b)
+  proof zones_differ_when_parted(@column_zones, columns_of(@plantings), a, b)
   @row_zones.of(a) != @row_zones.of(b) or @column_zones.of(a) != @column_zones.of(b)
 }
 
@@ -48,17 +69,24 @@ pub fn Layout.efficiency(self, a: Int, b: Int) -> F64 {
 // variety is mapped to the coordinate where its band starts.
 type Zones { starts: Map<Int, i32> }
 
-// The plots are pairs of a variety and a coordinate.
-fn Zones.new(plots: [(Int, i32)]) -> Zones {
-  // A variety's band starts on the same side of each uncrossed line as its plots, so two varieties
-  // on opposite sides never share one.
-  claim every line: Int {
-    if is_uncrossed(plots, line) {
-      every plot in plots {
-        result.starts.get(plot.0) is some(start) and (start <= line) == (plot.1 <= line)
+// Each band starts just after an uncrossed line, and on the same side of every such line as its
+// varieties' plots.
+spec fn Zones.divide(self, plots: [(Int, i32)]) -> Bool {
+  (every variety, start in @starts {
+    is_uncrossed(plots, Int(start) - 1) and plots.any(plot => plot.0 == variety)
+  })
+    and every line: Int {
+      if is_uncrossed(plots, line) {
+        every plot in plots {
+          @starts.get(plot.0) is some(start) and (start <= line) == (plot.1 <= line)
+        }
       }
     }
-  }
+}
+
+// The plots are pairs of a variety and a coordinate.
+fn Zones.new(plots: [(Int, i32)]) -> Zones {
+  claim result.divide(plots)
 
   ends = last_coordinates(plots)
   sorted = plots.sorted_by(plot => plot.1)
@@ -83,6 +111,13 @@ fn Zones.new(plots: [(Int, i32)]) -> Zones {
       }
     }
 
+    invariant every plot in sorted[..index] { ends[plot.0] <= reach }
+    invariant index == 0 or is_uncrossed(plots, Int(start) - 1)
+    invariant every other, first in starts {
+      is_uncrossed(plots, Int(first) - 1) and plots.any(plot => plot.0 == other)
+    }
+
+    prove if at > reach { is_uncrossed(plots, Int(at) - 1) }
     if at > reach { start = at }
     starts[variety] = start
     reach = max(reach, ends[variety])
@@ -104,6 +139,31 @@ fn last_coordinates(plots: [(Int, i32)]) -> Map<Int, i32> {
 spec fn is_uncrossed(plots: [(Int, i32)], line: Int) -> Bool {
   every p in plots {
     every q in plots { not (p.0 == q.0 and p.1 <= line < q.1) }
+  }
+}
+
+spec fn are_parted(plots: [(Int, i32)], a: Int, b: Int) -> Bool {
+  any line: Int {
+    is_uncrossed(plots, line) and runs_between(plots, line, a, b)
+  }
+}
+
+spec fn runs_between(plots: [(Int, i32)], line: Int, a: Int, b: Int) -> Bool {
+  any p in plots {
+    any q in plots { p.0 == a and q.0 == b and (p.1 <= line) != (q.1 <= line) }
+  }
+}
+
+proof fn zones_differ_when_parted(zones: Zones, plots: [(Int, i32)], a: Int, b: Int) {
+  require zones.divide(plots)
+  claim if zones.starts.has(a) and zones.starts.has(b) {
+    (zones.starts[a] != zones.starts[b]) == are_parted(plots, a, b)
+  }
+
+  // The line just before the later band is the one that parts them.
+  if zones.starts.has(a) and zones.starts.has(b) and zones.starts[a] != zones.starts[b] {
+    line = Int(max(zones.starts[a], zones.starts[b])) - 1
+    prove is_uncrossed(plots, line) and runs_between(plots, line, a, b)
   }
 }
 
