@@ -1,7 +1,7 @@
 // Separates variety performance from fertility patterns in a grid of trial plots.
 
 import ./comparison { Comparison, Efficiency }
-import ./layout { Layout }
+import ./layout { Layout, lie_apart }
 import ./model/fit { Estimate, Fit, Observation, has_replication }
 import ./ranking { VarietyResult }
 import ./screening
@@ -63,6 +63,11 @@ pub type Analysis {
   min_efficiency: Efficiency,
   planted: Set<Int>,
 }
+  // The model is given the used plots and no others, and the layout that's judged is theirs.
+  claim identical(@fit.observations, used_observations(@report.plots))
+  claim identical(@layout.plantings, @fit.design.plantings)
+  claim every row in @report.plots { (row.status is :lost) == (row.plot.harvest is none) }
+  claim every variety: Int { @planted.has(variety) == is_planted(@report.plots, variety) }
 
 // Estimates the field's fertility and the varieties' yields together.
 export fn analyze(plots: [Plot], options: Options) -> Analysis fails Problem {
@@ -76,10 +81,13 @@ export fn analyze(plots: [Plot], options: Options) -> Analysis fails Problem {
     }
   }
 
-  // The model is given the used plots and no others.
+  // The estimates and the efficiencies come from the used plots alone, and the minimum is the
+  // caller's.
   claim if succeeds {
     identical(result.fit.observations, used_observations(result.report.plots))
       and identical(result.fit, Fit.new(result.fit.observations))
+      and identical(result.layout, Layout.new(result.fit.design))
+      and identical(result.min_efficiency, options.min_efficiency)
   }
 
   // Each variety is listed once, with its number of used plots, and is ranked unless that's zero.
@@ -118,7 +126,7 @@ export fn analyze(plots: [Plot], options: Options) -> Analysis fails Problem {
     noise_deviation: fit.noise_deviation(),
   }
 
-  planted = Set.of(plots.map(plot => plot.variety))
+  planted = Set.of(report.plots.map(row => row.plot.variety))
   Analysis { report, fit, layout, min_efficiency: options.min_efficiency, planted }
 }
 
@@ -128,6 +136,10 @@ spec fn used_observations(rows: [PlotResult]) -> [Observation] {
 
 spec fn used_count(rows: [PlotResult], variety: Int) -> Int {
   rows.count(row => row.status is :used and row.plot.variety == variety)
+}
+
+spec fn is_planted(rows: [PlotResult], variety: Int) -> Bool {
+  rows.any(row => row.plot.variety == variety)
 }
 
 proof fn counts_agree(rows: [PlotResult], variety: Int) {
@@ -190,6 +202,26 @@ UnknownVariety is Shown {
 
 // Returns how much more variety `a` yields than `b`, or why the trial can't say.
 export fn Analysis.compare(self, a: Int, b: Int) -> Comparison fails UnknownVariety {
+  spec rows = @report.plots
+  spec are_used = [a, b].all(v => rows.any(row => row.status is :used and row.plot.variety == v))
+  spec are_apart = lie_apart(used_observations(rows).map(each => each.planting), a, b)
+
+  claim succeeds == (is_planted(rows, a) and is_planted(rows, b))
+  claim if succeeds {
+    match result {
+      :no_plots => not are_used
+      :separated => are_used and are_apart
+      :confounded(efficiency) => are_used
+        and not are_apart
+        and identical(efficiency, @layout.efficiency(a, b))
+        and not efficiency >= @min_efficiency
+      :supported(difference) => are_used
+        and not are_apart
+        and @layout.efficiency(a, b) >= @min_efficiency
+        and identical(difference, @fit.difference(a, b))
+    }
+  }
+
   if not @planted.has(a) { fail UnknownVariety { variety: a } }
   if not @planted.has(b) { fail UnknownVariety { variety: b } }
   comparison.compare(@fit, @layout, @min_efficiency, a, b)
