@@ -73,13 +73,7 @@ pub type Analysis {
 export fn analyze(plots: [Plot], options: Options) -> Analysis fails Problem {
   // Each plot is accounted for, and a harvested one is only left out if it's flagged and the caller
   // asked.
-  claim if succeeds {
-    result.report.plots.size == plots.size and every index, row in result.report.plots {
-      identical(row.plot, plots[index])
-        and (row.status is :lost) == (row.plot.harvest is none)
-        and (row.status is :excluded) == (row.is_suspicious and options.exclude_suspicious)
-    }
-  }
+  claim if succeeds { accounts_for(result.report.plots, plots, options) }
 
   // The estimates and the efficiencies come from the used plots alone, and the minimum is the
   // caller's.
@@ -90,7 +84,12 @@ export fn analyze(plots: [Plot], options: Options) -> Analysis fails Problem {
       and identical(result.min_efficiency, options.min_efficiency)
   }
 
-  // Each variety is listed once, with its number of used plots, and is ranked unless that's zero.
+  // Each planted variety is listed once, with its number of used plots, and is ranked unless that's
+  // zero. No other variety is listed.
+  claim if succeeds {
+    every row in result.report.varieties { is_planted(result.report.plots, row.variety) }
+  }
+
   claim if succeeds {
     every plot in plots {
       result.report.varieties.count(row => row.variety == plot.variety) == 1
@@ -104,6 +103,25 @@ export fn analyze(plots: [Plot], options: Options) -> Analysis fails Problem {
     }
   }
 
+  // The varieties are listed and ranked by the model's adjusted yields.
+  claim if succeeds {
+    ranking.is_ranked(result.report.varieties) and every row in result.report.varieties {
+      if row.standing is some(standing) {
+        identical(standing.adjusted_yield, result.fit.adjusted_yield(row.variety))
+      }
+    }
+  }
+
+  // Nothing is said about the leader that `compare` wouldn't say.
+  claim if succeeds {
+    every row in result.report.varieties {
+      if row.standing is some(standing) {
+        leader = result.report.varieties[0].variety
+        identical(standing.versus_leader, result.compare(row.variety, leader))
+      }
+    }
+  }
+
   trial.check(plots)
   (rows, fit) = screen_and_fit(plots, options)
   prove every variety: Int {
@@ -112,11 +130,14 @@ export fn analyze(plots: [Plot], options: Options) -> Analysis fails Problem {
     counts_agree(rows, variety)
   }
 
+  prove every variety: Int {
+    is_planted(rows, variety) == plots.any(plot => plot.variety == variety)
+      and (used_count(rows, variety) == 0 or is_planted(rows, variety))
+  }
+
   layout = Layout.new(fit.design)
   report = Report {
-    varieties: ranking.rank_varieties(plots, fit, (a, b) => {
-      comparison.compare(fit, layout, options.min_efficiency, a, b)
-    }),
+    varieties: ranking.rank_varieties(plots, fit, layout, options.min_efficiency),
     plots: rows,
     fertility_map: plots.map(plot => {
       Patch { row: plot.row, column: plot.column, fertility: fit.fertility(plot.position()) }
@@ -127,7 +148,16 @@ export fn analyze(plots: [Plot], options: Options) -> Analysis fails Problem {
   }
 
   planted = Set.of(report.plots.map(row => row.plot.variety))
+  prove every variety: Int { planted.has(variety) == is_planted(report.plots, variety) }
   Analysis { report, fit, layout, min_efficiency: options.min_efficiency, planted }
+}
+
+spec fn accounts_for(rows: [PlotResult], plots: [Plot], options: Options) -> Bool {
+  rows.size == plots.size and every index, row in rows {
+    identical(row.plot, plots[index])
+      and (row.status is :lost) == (row.plot.harvest is none)
+      and (row.status is :excluded) == (row.is_suspicious and options.exclude_suspicious)
+  }
 }
 
 spec fn used_observations(rows: [PlotResult]) -> [Observation] {
@@ -158,6 +188,8 @@ fn screen_and_fit(plots: [Plot], options: Options) -> (List<PlotResult>, Fit) fa
     identical(result.1.observations, used_observations(result.0))
       and identical(result.1, Fit.new(result.1.observations))
   }
+
+  claim if succeeds { accounts_for(result.0, plots, options) }
 
   full_fit = fit_trial(plots.filter_map(plot => plot.observation()))
   suspicious = screening.find_suspicious(full_fit, options.suspicion_limit)

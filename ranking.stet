@@ -1,6 +1,7 @@
 // The table of varieties, with their plot counts and ranks.
 
-import ./comparison { Comparison }
+import ./comparison { Comparison, Efficiency, compare }
+import ./layout { Layout }
 import ./model/fit { Estimate, Fit, Observation }
 import ./trial { Plot }
 
@@ -26,39 +27,127 @@ pub data VarietyResult {
 pub fn rank_varieties(
   plots: [Plot],
   fit: Fit,
-  compare: fn(Int, Int) -> Comparison,
+  layout: Layout,
+  min_efficiency: Efficiency,
 ) -> List<VarietyResult> {
   claim every plot in plots { result.count(row => row.variety == plot.variety) == 1 }
-  claim every row in result { row.plot_count == count_of(fit.observations, row.variety) }
-  claim every row in result { (row.standing is none) == (row.plot_count == 0) }
-
-  counts = count_plots(plots, fit.observations)
-  var adjusted = Map<Int, Estimate>()
-  for variety, count in counts {
-    invariant every other, total in counts {
-      adjusted.has(other) == (total > 0 and not _rest.has(other))
-    }
-
-    if count > 0 { adjusted[variety] = fit.adjusted_yield(variety) }
+  claim every row in result {
+    row.plot_count > 0 or plots.any(p => p.variety == row.variety)
   }
 
-  best_first = adjusted.entry_list().sorted_by(entry => (-entry.value.value, entry.key))
-  results = counts.map((variety, plot_count) => {
-    standing = adjusted.get(variety).map(adjusted_yield => Standing {
-      rank: 1 + best_first.partition_point(entry => entry.value.value > adjusted_yield.value),
-      adjusted_yield,
-      versus_leader: compare(variety, best_first[0].key),
-    })
+  claim every row in result { row.plot_count == count_of(fit.observations, row.variety) }
+  claim every row in result { (row.standing is none) == (row.plot_count == 0) }
+  claim is_ranked(result)
+  claim every row in result {
+    if row.standing is some(standing) {
+      identical(standing.adjusted_yield, fit.adjusted_yield(row.variety))
+        and identical(
+          standing.versus_leader,
+          compare(fit, layout, min_efficiency, row.variety, result[0].variety),
+        )
+    }
+  }
 
-    VarietyResult { variety, plot_count, standing }
+  entries = best_first(count_plots(plots, fit.observations), fit)
+  rows = entries.map(entry => VarietyResult {
+    variety: entry.variety,
+    plot_count: entry.plot_count,
+    standing: entry.adjusted.map(adjusted_yield => Standing {
+      rank: 1 + count_higher(entries, adjusted_yield.value),
+      adjusted_yield,
+      versus_leader: compare(fit, layout, min_efficiency, entry.variety, entries[0].variety),
+    }),
   })
 
-  results.sorted_by(row => (row.standing?.rank else Int.max_value(), row.variety))
+  prove every index, row in rows { identical(row.entry(), entries[index]) }
+  prove identical(rows.map(row => row.entry()), entries)
+  prove every variety: Int {
+    rows.count(row => row.variety == variety) == entries.count(entry => entry.variety == variety)
+  }
+
+  rows
+}
+
+// The rows are in order, and a rank is one more than the number of higher adjusted yields.
+pub spec fn is_ranked(rows: [VarietyResult]) -> Bool {
+  entries = rows.map(row => row.entry())
+  is_in_order(entries) and every row in rows {
+    if row.standing is some(own) {
+      own.rank == 1 + entries.count(other => other.exceeds(own.adjusted_yield.value))
+    }
+  }
+}
+
+// A variety's row, without its rank or its comparison.
+data Entry { variety: Int, plot_count: Size, adjusted: Estimate? }
+
+spec fn VarietyResult.entry(self) -> Entry {
+  Entry { variety: @variety, plot_count: @plot_count, adjusted: @standing?.adjusted_yield }
+}
+
+spec fn Entry.exceeds(self, value: F64) -> Bool { @adjusted is some(own) and own.value > value }
+
+// Higher yields come first, and varieties with none come last. Ties go by variety number.
+spec fn is_in_order(entries: [Entry]) -> Bool {
+  every j, later in entries {
+    every i in 0..j {
+      match (entries[i].adjusted, later.adjusted) {
+        (some(a), some(b)) =>
+          a.value > b.value or (a.value == b.value and entries[i].variety < later.variety)
+        (some(_), none) => true
+        (none, some(_)) => false
+        (none, none) => entries[i].variety < later.variety
+      }
+    }
+  }
+}
+
+fn best_first(counts: Map<Int, Size>, fit: Fit) -> List<Entry> {
+  claim is_in_order(result)
+  claim every variety, _ in counts { result.count(entry => entry.variety == variety) == 1 }
+  claim every entry in result {
+    counts.get(entry.variety) == entry.plot_count
+      and (entry.adjusted is none) == (entry.plot_count == 0)
+      and if entry.adjusted is some(own) { identical(own, fit.adjusted_yield(entry.variety)) }
+  }
+
+  entries = counts.map((variety, plot_count) => Entry {
+    variety,
+    plot_count,
+    adjusted: if plot_count > 0 { fit.adjusted_yield(variety) } else { none },
+  })
+
+  prove entries.all_distinct(entry => entry.variety)
+  sorted = entries.sorted_by(entry => {
+    (entry.adjusted is none, -(entry.adjusted?.value else 0.0), entry.variety)
+  })
+
+  prove every entry in sorted {
+    if entry.adjusted is some(own) { not own.value.is_nan() }
+  }
+
+  prove sorted.all_distinct(entry => entry.variety)
+  sorted
+}
+
+fn count_higher(entries: [Entry], value: F64) -> Size {
+  claim if is_in_order(entries) { result == entries.count(entry => entry.exceeds(value)) }
+
+  count = entries.partition_point(entry => entry.adjusted is some(own) and own.value > value)
+  prove if is_in_order(entries) {
+    entries[..count].count(entry => entry.exceeds(value)) == count
+      and entries[count..].count(entry => entry.exceeds(value)) == 0
+  } by {
+    prove every i, entry in entries { entry.exceeds(value) == (i < count) }
+  }
+
+  count
 }
 
 // Counts the observations of each variety, including those that were planted and have none.
 fn count_plots(plots: [Plot], observations: [Observation]) -> Map<Int, Size> {
   claim every plot in plots { result.has(plot.variety) }
+  claim every variety, count in result { count > 0 or plots.any(plot => plot.variety == variety) }
   claim every variety, count in result { count == count_of(observations, variety) }
 
   var counts = Map<Int, Size>()

@@ -106,6 +106,8 @@ pub fn Fit.variety_deviation(self) -> F64 { @deviation(1.0 / @solution.ratios.va
 
 // Returns what a variety would yield on the trial's average soil.
 pub fn Fit.adjusted_yield(self, variety: Int) -> Estimate {
+  claim not result.value.is_nan()
+
   group = @design.group(variety)
   trust = group.trust(@solution.ratios)
   soil_variance = @solution.covariance.matrix.form(group.weights, group.weights)
@@ -113,10 +115,11 @@ pub fn Fit.adjusted_yield(self, variety: Int) -> Estimate {
     + @baseline.variance
     - 2.0 * trust * group.weights.dot(@baseline.covariances)
     + trust * trust * soil_variance
-  Estimate {
-    value: @average_yield() + @scale.span * @solution.effects[variety],
-    standard_error: @standard_error(variance),
-  }
+  value = @average_yield() + @scale.span * @solution.effects[variety]
+
+  // Nothing is higher than a NaN, so one would be ranked first.
+  if value.is_nan() { panic("the model's equations have a finite solution") }
+  Estimate { value, standard_error: @standard_error(variance) }
 }
 
 // Returns how much more variety `a` yields than `b`.
