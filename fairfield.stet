@@ -2,7 +2,7 @@
 
 import ./comparison { Comparison, Efficiency }
 import ./layout { Layout, lie_apart }
-import ./model/fit { Estimate, Fit, Observation, has_replication }
+import ./model/fit { Estimate, Fit, Observation, has_replication, is_replicated }
 import ./ranking { VarietyResult }
 import ./screening
 import ./trial { Plot, Problem }
@@ -71,6 +71,21 @@ pub type Analysis {
 
 // Estimates the field's fertility and the varieties' yields together.
 export fn analyze(plots: [Plot], options: Options) -> Analysis fails Problem {
+  spec harvested = plots.filter_map(plot => plot.observation())
+
+  // A trial is refused for its first bad plot, or else for having no replication.
+  claim if fails problem {
+    if trial.is_well_formed(plots) {
+      problem is :no_replication and (options.exclude_suspicious or not is_replicated(harvested))
+    } else {
+      trial.is_first_fault(problem, plots)
+    }
+  }
+
+  claim if succeeds {
+    trial.is_well_formed(plots) and is_replicated(used_observations(result.report.plots))
+  }
+
   // Each plot is accounted for, and a harvested one is only left out if it's flagged and the caller
   // asked.
   claim if succeeds { accounts_for(result.report.plots, plots, options) }
@@ -190,6 +205,11 @@ fn screen_and_fit(plots: [Plot], options: Options) -> (List<PlotResult>, Fit) fa
   }
 
   claim if succeeds { accounts_for(result.0, plots, options) }
+  claim if succeeds { is_replicated(result.1.observations) }
+  claim if fails problem {
+    problem is :no_replication
+      and (options.exclude_suspicious or not is_replicated(plots.filter_map(p => p.observation())))
+  }
 
   full_fit = fit_trial(plots.filter_map(plot => plot.observation()))
   suspicious = screening.find_suspicious(full_fit, options.suspicion_limit)

@@ -53,9 +53,49 @@ pub fn Plot.observation(self) -> Observation? {
   }
 }
 
+// Each yield could be real, and no two plots share a position.
+pub spec fn is_well_formed(plots: [Plot]) -> Bool {
+  every index in 0..plots.size {
+    not has_bad_harvest(plots[index]) and not repeats_position(plots, index)
+  }
+}
+
+// The problem names a plot that has that fault, and no earlier plot has any.
+pub spec fn is_first_fault(problem: Problem, plots: [Plot]) -> Bool {
+  match problem {
+    :bad_harvest(index) =>
+      index < plots.size and has_bad_harvest(plots[index]) and is_well_formed(plots[..index])
+    :repeated_position(index) =>
+      index < plots.size and repeats_position(plots, index) and is_well_formed(plots[..index])
+    :no_replication => false
+  }
+}
+
+spec fn has_bad_harvest(plot: Plot) -> Bool {
+  plot.harvest is some(harvest) and (harvest.is_nan() or harvest < 0.0 or harvest > 1e300)
+}
+
+spec fn repeats_position(plots: [Plot], index: Int) -> Bool {
+  0 <= index < plots.size and any earlier in 0..index {
+    plots[earlier].row == plots[index].row and plots[earlier].column == plots[index].column
+  }
+}
+
 pub fn check(plots: [Plot]) fails Problem {
+  claim succeeds == is_well_formed(plots)
+  claim if fails problem { is_first_fault(problem, plots) }
+
   var positions = Set<Position>()
   for index, plot in plots {
+    invariant is_well_formed(plots[..index])
+    invariant every position: Position {
+      positions.has(position) == any earlier in 0..index {
+        plots[earlier].row == position.row and plots[earlier].column == position.column
+      }
+    }
+
+    prove positions.has(plot.position()) == repeats_position(plots, index)
+
     // Records often mark a lost plot with NaN or a number such as -9, which mustn't pass as a
     // yield.
     if plot.harvest is some(harvest) and not 0.0 <= harvest <= max_harvest {

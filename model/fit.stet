@@ -11,7 +11,14 @@ pub data Estimate { value: F64, standard_error: F64 }
 
 // Plots of one variety are the only evidence that tells plot noise from variety differences.
 pub fn has_replication(observations: [Observation]) -> Bool {
+  claim result == is_replicated(observations)
+
   Set.of(observations.map(observation => observation.planting.variety)).size < observations.size
+}
+
+// Some variety has two plots.
+pub spec fn is_replicated(observations: [Observation]) -> Bool {
+  not observations.all_distinct(observation => observation.planting.variety)
 }
 
 // The model sees `(harvest - low) / span`, so its answers don't depend on the unit, and its squares
