@@ -1,8 +1,11 @@
 // Separates variety performance from fertility patterns in a grid of trial plots.
 
+part proofs/fairfield
+
 import ./comparison { Comparison, Efficiency }
 import ./layout { Layout, lie_apart }
 import ./model/fit { Estimate, Fit, Observation, has_replication, is_replicated }
+import ./model/surface { Position }
 import ./ranking { VarietyResult }
 import ./screening
 import ./trial { Plot, Problem }
@@ -76,14 +79,23 @@ export fn analyze(plots: [Plot], options: Options) -> Analysis fails Problem {
   // A trial is refused for its first bad plot, or else for having no replication.
   claim if fails problem {
     if trial.is_well_formed(plots) {
-      problem is :no_replication and (options.exclude_suspicious or not is_replicated(harvested))
+      problem is :no_replication
     } else {
       trial.is_first_fault(problem, plots)
     }
   }
 
-  claim if succeeds {
-    trial.is_well_formed(plots) and is_replicated(used_observations(result.report.plots))
+  claim if succeeds { trial.is_well_formed(plots) and is_replicated(harvested) }
+
+  // The flags come from the harvested plots, whether or not they're to be excluded. Only taking
+  // away the last replicate makes exclusion refuse a trial.
+  claim if trial.is_well_formed(plots) and is_replicated(harvested) {
+    flagged = screening.find_suspicious(Fit.new(harvested), options.suspicion_limit)
+    remaining = remaining_after(harvested, flagged, options)
+    succeeds == is_replicated(remaining)
+      and if succeeds {
+        has_flags(result.report.plots, flagged) and identical(result.fit.observations, remaining)
+      }
   }
 
   // Each plot is accounted for, and a harvested one is only left out if it's flagged and the caller
@@ -164,6 +176,9 @@ export fn analyze(plots: [Plot], options: Options) -> Analysis fails Problem {
 
   planted = Set.of(report.plots.map(row => row.plot.variety))
   prove every variety: Int { planted.has(variety) == is_planted(report.plots, variety) }
+
+  // So `compare` accepts each listed variety.
+  prove every row in report.varieties { planted.has(row.variety) }
   Analysis { report, fit, layout, min_efficiency: options.min_efficiency, planted }
 }
 
@@ -173,6 +188,20 @@ spec fn accounts_for(rows: [PlotResult], plots: [Plot], options: Options) -> Boo
       and (row.status is :lost) == (row.plot.harvest is none)
       and (row.status is :excluded) == (row.is_suspicious and options.exclude_suspicious)
   }
+}
+
+spec fn has_flags(rows: [PlotResult], flagged: Set<Position>) -> Bool {
+  every row in rows {
+    row.is_suspicious == (row.plot.harvest is not none and flagged.has(row.plot.position()))
+  }
+}
+
+spec fn remaining_after(
+  harvested: [Observation],
+  flagged: Set<Position>,
+  options: Options,
+) -> [Observation] {
+  harvested.filter(each => not (options.exclude_suspicious and flagged.has(each.planting.position)))
 }
 
 spec fn used_observations(rows: [PlotResult]) -> [Observation] {
@@ -187,16 +216,6 @@ spec fn is_planted(rows: [PlotResult], variety: Int) -> Bool {
   rows.any(row => row.plot.variety == variety)
 }
 
-proof fn counts_agree(rows: [PlotResult], variety: Int) {
-  require every row in rows {
-    if row.status is :used { row.plot.harvest is not none }
-  }
-
-  claim ranking.count_of(used_observations(rows), variety) == used_count(rows, variety)
-
-  if rows.size > 0 { counts_agree(rows[..rows.size - 1], variety) }
-}
-
 // Decides which plots to use, and fits the model to them.
 fn screen_and_fit(plots: [Plot], options: Options) -> (List<PlotResult>, Fit) fails Problem {
   claim if succeeds {
@@ -205,10 +224,18 @@ fn screen_and_fit(plots: [Plot], options: Options) -> (List<PlotResult>, Fit) fa
   }
 
   claim if succeeds { accounts_for(result.0, plots, options) }
-  claim if succeeds { is_replicated(result.1.observations) }
-  claim if fails problem {
-    problem is :no_replication
-      and (options.exclude_suspicious or not is_replicated(plots.filter_map(p => p.observation())))
+  claim if fails problem { problem is :no_replication }
+
+  spec harvested = plots.filter_map(plot => plot.observation())
+  claim if is_replicated(harvested) {
+    flagged = screening.find_suspicious(Fit.new(harvested), options.suspicion_limit)
+    remaining = remaining_after(harvested, flagged, options)
+    succeeds == is_replicated(remaining)
+      and if succeeds {
+        has_flags(result.0, flagged) and identical(result.1.observations, remaining)
+      }
+  } else {
+    fails
   }
 
   full_fit = fit_trial(plots.filter_map(plot => plot.observation()))
@@ -217,6 +244,11 @@ fn screen_and_fit(plots: [Plot], options: Options) -> (List<PlotResult>, Fit) fa
   for index, plot in plots {
     invariant rows.any(row => row.status is :excluded)
       or identical(kept, plots[..index].filter_map(p => p.observation()))
+    invariant identical(
+      kept,
+      remaining_after(plots[..index].filter_map(p => p.observation()), suspicious, options),
+    )
+    invariant has_flags(rows, suspicious)
 
     row = plot_result(plot, suspicious.has(plot.position()), options)
     if row.status is :used and plot.observation() is some(observation) { kept.push(observation) }
@@ -259,6 +291,10 @@ export fn Analysis.compare(self, a: Int, b: Int) -> Comparison fails UnknownVari
   spec are_apart = lie_apart(used_observations(rows).map(each => each.planting), a, b)
 
   claim succeeds == (is_planted(rows, a) and is_planted(rows, b))
+  claim if succeeds {
+    identical(result, comparison.compare(@fit, @layout, @min_efficiency, a, b))
+  }
+
   claim if succeeds {
     match result {
       :no_plots => not are_used

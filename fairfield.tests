@@ -54,6 +54,11 @@ test "a lost plot counts as if it had never been listed" (seed: u8) {
   unlisted = report_of(plots.filter(plot => plot.harvest is not none))
   expect listed.varieties.filter(result => result.plot_count > 0) == unlisted.varieties
   expect listed.average_yield == unlisted.average_yield
+  expect listed.variety_deviation == unlisted.variety_deviation
+  expect listed.noise_deviation == unlisted.noise_deviation
+  expect listed.plots.filter(result => result.status is not :lost) == unlisted.plots
+  expect listed.fertility_map.filter(patch => patch.row != 0 and patch.column != 3)
+    == unlisted.fertility_map
 }
 
 test "a yield of zero is a real yield" {
