@@ -59,6 +59,21 @@ Each ranked variety also carries its comparison with the leader. `Supported` doe
 
 On one core, 600 plots take under 0.1 s. 90,000 plots of 30,000 varieties, with 1% bad yields, take about 11 s and 150 MB.
 
+## Where it can mislead
+**One lucky plot can make a winner.** A flagged plot is kept unless you ask, and its variety is ranked with it. So before you trust the leader, see whether any of its plots is flagged, or set `exclude_suspicious`. This is how often an average variety led 50 simulated trials, with one of its plots multiplied. They have 20 varieties that differ by 4%, and plot noise of 2% (luck.tests).
+
+| Its plots | Multiplied by | Flagged | Led, with the plot kept | Led, with `exclude_suspicious` |
+|-|-|-|-|-|
+| 3 | 1.1 | 23 | 2 | 2 |
+| 3 | 1.3 | 50 | 38 | 0 |
+| 3 | 10 | 50 | 50 | 0 |
+| 2 | 1.1 | 22 | 8 | 3 |
+| 2 | 1.3 | 50 | 49 | 0 |
+| 1 | 1.15 | 9 | 47 | 38 |
+| 1 | 2 | 50 | 50 | 0 |
+
+With only one plot, luck can't be told from merit unless it's far beyond all the varieties.
+
 ## What's proved
 Whenever `analyze` returns a result:
 - Every plot is reported as used, lost or excluded. It's lost exactly when it has no yield, and excluded exactly when it's flagged and you asked for that.
@@ -71,7 +86,7 @@ Two parts of the layout check are proved too. Varieties on opposite sides of an 
 ## What's only tested
 - The arithmetic. Yields, differences, fertility, their errors and the plots' residuals match the textbook mixed-model equations, solved plainly with the same surface and variances. The variances are tested to be a local optimum, and against an analysis of variance. Nothing has been compared with another statistics package, or run on real field data.
 - The uncertainties. In simulated trials of four layouts, a true yield or difference is within two standard errors 93% to 97% of the time. For fertility that falls to 90% in a field of 24 plots.
-- That good soil or one lucky plot doesn't make a winner, the order of the ranks, and which plots are flagged.
+- That good soil doesn't make a winner, what one lucky plot can do, the order of the ranks, and which plots are flagged.
 - That odd trials get finite answers, and the Rust job.
 
 Yields, positions and options are checked on every call. Indexes and sizes inside the model are checked at run time, and a failure would come back as an error.
