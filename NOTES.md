@@ -1,6 +1,7 @@
 # Notes
 
 ## Open questions
+- **Should the model or the layout check cover trials that aren't randomized?** Rule 7 fails when varieties fill whole columns on striped soil, or when sets of unequal merit stand side by side, and those comparisons still pass as supported (rule 6). It also fails for the fertility map on soil that isn't smooth. Mending that takes terms for rows, columns and sets of varieties, or a stricter check that would refuse more comparisons. We've kept both rules as they are, and README.md gives the limits.
 - **Which comparisons can't the layout support?** The spec doesn't say. We refuse two kinds: varieties on opposite sides of a line that no variety crosses, and varieties whose difference would be mostly a guess about the soil. Both go by where the used plots are, and not by their yields.
 - **Should a trial with no replication be analyzed?** If no variety has two usable plots, nothing tells variety differences from plot noise, so any shrinkage or uncertainty would be made up. We refuse it. One repeated check variety is enough.
 

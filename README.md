@@ -60,6 +60,21 @@ Each ranked variety also carries its comparison with the leader. `Supported` doe
 On one core, 600 plots take under 0.1 s. 90,000 plots of 30,000 varieties, with 1% bad yields, take about 11 s and 150 MB.
 
 ## Where it can mislead
+**Randomize all the varieties together.** The standard errors assume that the soil is smooth, and that the varieties scatter around one average. In simulation, randomizing keeps yields and differences honest when either is untrue. Without it they can be badly overconfident, and nothing warns you: at least 97% of the comparisons in each row below were `Supported`. The table shows how often the truth was within two standard errors, which should be 95%, in a field of 15 rows by 12 columns (accuracy.tests).
+
+| Layout | Soil | Differences | Adjusted yields | Fertility |
+|-|-|-|-|-|
+| Six varieties in randomized blocks | smooth | 94% | 94% | 97% |
+| | striped | 96% | 96% | **88%** |
+| | a ledge | 94% | 94% | **76%** |
+| Six varieties that each fill two whole columns | smooth | 98% | 97% | 98% |
+| | striped | **78%** | **82%** | **85%** |
+| | a ledge | **48%** | **50%** | **52%** |
+| Two unequal sets, randomized together | smooth | 95% | 95% | 98% |
+| Two unequal sets, side by side | smooth | **49%** | **73%** | **62%** |
+
+Striped soil has a random effect for each row and column, of half the plot noise. A ledge is a sudden step between two columns, of five times the noise. The sets have 27 varieties each in three replicates, share three checks, and are compared across sets. One is truly 10% better, with a variety deviation of 4% and noise of 3%. These are examples and not worst cases. The fertility map's errors are only honest on smooth soil.
+
 **One lucky plot can make a winner.** A flagged plot is kept unless you ask, and its variety is ranked with it. So before you trust the leader, see whether any of its plots is flagged, or set `exclude_suspicious`. This is how often an average variety led 50 simulated trials, with one of its plots multiplied. They have 20 varieties that differ by 4%, and plot noise of 2% (luck.tests).
 
 | Its plots | Multiplied by | Flagged | Led, with the plot kept | Led, with `exclude_suspicious` |

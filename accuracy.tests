@@ -4,6 +4,7 @@ import random { Rng }
 import ./fairfield { Options, analyze }
 import ./fields
 import ./model/fit { Estimate }
+import ./trial { Plot }
 
 type Kind = small_blocks | large_blocks | strip | partly_replicated
 
@@ -35,46 +36,59 @@ fn Tally.add(edit self, estimate: Estimate, truth: F64) {
 
 fn Tally.coverage(self) -> F64 { F64(@covered) / F64(@count) }
 
-data Scores { yields: Tally, differences: Tally, fertility: Tally, raw_squares: F64 }
+data Scores {
+  yields: Tally = Tally {},
+  differences: Tally = Tally {},
+  fertility: Tally = Tally {},
+  // The number of comparisons that were asked for, whether or not they were supported.
+  comparisons: Int = 0,
+  raw_squares: F64 = 0.0,
+}
+
+// Analyzes a trial, given the true effect of each variety and the true soil of each plot. Each
+// variety is compared with its `rival`, if it has one.
+fn Scores.add(
+  edit self,
+  plots: [Plot],
+  effects: [F64],
+  soil: fn(Plot) -> F64,
+  rival: fn(Int) -> Int?,
+) {
+  used = plots.filter(plot => plot.harvest is not none)
+  average_soil = used.sum(soil) / F64(used.size)
+
+  analysis = analyze(plots, Options {})
+  report = analysis.report()
+  for result in report.varieties {
+    standing = result.standing else continue
+    truth = 100.0 + average_soil + effects[result.variety]
+    @yields.add(standing.adjusted_yield, truth)
+
+    harvests = plots.filter(plot => plot.variety == result.variety).filter_map(plot => plot.harvest)
+    @raw_squares += (harvests.sum() / F64(harvests.size) - truth).powi(2)
+
+    other = rival(result.variety) else continue
+    @comparisons += 1
+    if analysis.compare(result.variety, other) is :supported(difference) {
+      @differences.add(difference, effects[result.variety] - effects[other])
+    }
+  }
+
+  for index, patch in report.fertility_map {
+    fertility = patch.fertility else continue
+    @fertility.add(fertility, soil(plots[index]) - average_soil)
+  }
+}
 
 // A tenth of the plots are lost at random.
 fn score(kind: Kind, variety_deviation: F64, trials: Int) -> Scores {
-  var rng = random.new(7)
-  var scores = Scores {
-    yields: Tally {},
-    differences: Tally {},
-    fertility: Tally {},
-    raw_squares: 0.0,
-  }
-
+  var rng = random.new(7), scores = Scores {}
   for _ in 0..trials {
     layout = fields.planted(kind.varieties(edit rng), columns(kind))
     effects = List.filled_by(90, _ => variety_deviation * rng.normal())
     plots = fields.lose(fields.harvested(edit rng, layout, effects, 2.0), _ => rng.chance(0.1))
-    used = plots.filter(plot => plot.harvest is not none)
-    average_soil = used.sum(fields.soil) / F64(used.size)
-
-    analysis = analyze(plots, Options {})
-    report = analysis.report()
-    for result in report.varieties {
-      standing = result.standing else continue
-      truth = 100.0 + average_soil + effects[result.variety]
-      scores.yields.add(standing.adjusted_yield, truth)
-
-      harvests =
-        plots.filter(plot => plot.variety == result.variety).filter_map(plot => plot.harvest)
-      scores.raw_squares += (harvests.sum() / F64(harvests.size) - truth).powi(2)
-
-      other = (result.variety + 1) % report.varieties.size
-      if analysis.compare(result.variety, other) is :supported(difference) {
-        scores.differences.add(difference, effects[result.variety] - effects[other])
-      }
-    }
-
-    for index, patch in report.fertility_map {
-      fertility = patch.fertility else continue
-      scores.fertility.add(fertility, fields.soil(plots[index]) - average_soil)
-    }
+    count = Set.of(plots.map(plot => plot.variety)).size
+    scores.add(plots, effects, fields.soil, variety => (variety + 1) % count)
   }
 
   scores
@@ -107,4 +121,106 @@ test "the report's deviations and average are those that the trial was made with
   expect (report.variety_deviation / spread).is_near(1.0, 0.15)
   expect (report.noise_deviation / noise).is_near(1.0, 0.1)
   expect report.average_yield.is_near(100.0 + average_effect + layout.sum(fields.soil) / 600.0, 0.4)
+}
+
+// The tests below mark where rule 7 in NOTES.md holds and where it doesn't. README.md quotes them.
+
+fn Tally.is_honest(self) -> Bool { 0.92 < @coverage() < 0.98 }
+
+fn Scores.support(self) -> F64 { F64(@differences.count) / F64(@comparisons) }
+
+type Ground = level | smooth | ledge | striped
+
+// Six varieties in a field of 15 rows by 12 columns, with plot noise of 2. Each fills two whole
+// columns, or else they're in randomized blocks.
+fn score_six(ground: Ground, is_in_columns: Bool) -> Scores {
+  var rng = random.new(7), scores = Scores {}
+  for _ in 0..100 {
+    order = fields.blocks(edit rng, 6, if is_in_columns { 2 } else { 30 })
+    layout = fields.planted(List.filled_by(180, cell => order[cell % order.size]), 12)
+    effects = List.filled_by(6, _ => 4.0 * rng.normal())
+    stripes = List.filled_by(15 + 12, _ => rng.normal())
+    plots = layout.map(plot => Plot {
+      ..plot,
+      harvest: 100.0 + effects[plot.variety] + ground.soil(plot, stripes) + 2.0 * rng.normal(),
+    })
+
+    scores.add(plots, effects, plot => ground.soil(plot, stripes), variety => (variety + 1) % 6)
+  }
+
+  scores
+}
+
+// There's a stripe for each of the 15 rows, and then for each column.
+fn Ground.soil(self, plot: Plot, stripes: [F64]) -> F64 {
+  match self {
+    :level => 0.0
+    :smooth => fields.soil(plot)
+    :ledge => if plot.column < 5 { 0.0 } else { 10.0 }
+    :striped => fields.soil(plot) + stripes[plot.row] + stripes[15 + plot.column]
+  }
+}
+
+test "in randomized blocks, yields and differences are honest on rough soil, but fertility isn't" {
+  set_time_limit(120s)
+  (ground, fertility) =
+    each((Ground.level, 0.99), (Ground.smooth, 0.97), (Ground.striped, 0.88), (Ground.ledge, 0.76))
+  scores = score_six(ground, is_in_columns: false)
+  expect scores.support() == 1.0 and scores.yields.is_honest() and scores.differences.is_honest()
+  expect scores.fertility.coverage().is_near(fertility, 0.02)
+}
+
+test "varieties that fill whole columns are supported, but only honest on smooth soil" {
+  set_time_limit(120s)
+  (ground, differences, yields, fertility) = each(
+    (Ground.level, 0.96, 0.97, 1.0),
+    (Ground.smooth, 0.98, 0.97, 0.98),
+    (Ground.striped, 0.78, 0.82, 0.85),
+    (Ground.ledge, 0.48, 0.5, 0.52),
+  )
+
+  scores = score_six(ground, is_in_columns: true)
+  expect scores.support().is_near(0.97, 0.02)
+  expect scores.differences.coverage().is_near(differences, 0.02)
+  expect scores.yields.coverage().is_near(yields, 0.02)
+  expect scores.fertility.coverage().is_near(fertility, 0.02)
+}
+
+// Two sets of 27 varieties share three checks, and the second set is truly 10% better. One has
+// three blocks on the left of a field of 15 by 12 and the other on the right, or else they're all
+// randomized together. Only varieties of different sets are compared.
+fn score_two_sets(is_side_by_side: Bool) -> Scores {
+  var rng = random.new(7), scores = Scores {}
+  for _ in 0..60 {
+    left = fields.blocks(edit rng, 30, 3)
+    right = fields.blocks(edit rng, 30, 3).map(v => if v < 3 { v } else { v + 27 })
+    var varieties = List.filled_by(180, cell => {
+      place = cell / 12 * 6 + cell % 6
+      if cell % 12 < 6 { left[place] } else { right[place] }
+    })
+
+    if not is_side_by_side { rng.shuffle(edit varieties) }
+    effects = List.filled_by(57, v => 4.0 * rng.normal() + if v < 30 { 0.0 } else { 10.0 })
+    plots = fields.harvested(edit rng, fields.planted(varieties, 12), effects, 3.0)
+    scores.add(plots, effects, fields.soil, v => if v < 30 { none } else { v - 27 })
+  }
+
+  scores
+}
+
+test "two unequal sets of varieties are compared honestly if they're randomized together" {
+  set_time_limit(120s)
+  scores = score_two_sets(is_side_by_side: false)
+  expect scores.support() > 0.99
+  expect scores.differences.is_honest() and scores.yields.is_honest()
+  expect scores.fertility.coverage().is_near(0.97, 0.02)
+}
+
+test "side by side, part of a better set's lead is taken for soil, and the errors don't show it" {
+  set_time_limit(120s)
+  scores = score_two_sets(is_side_by_side: true)
+  expect scores.support() == 1.0
+  expect scores.differences.coverage().is_near(0.49, 0.02)
+  expect scores.yields.coverage().is_near(0.73, 0.02)
+  expect scores.fertility.coverage().is_near(0.62, 0.02)
 }
