@@ -49,6 +49,7 @@ spec fn columns_of(plantings: [Planting]) -> [(Int, i32)] {
 pub fn Layout.separates(self, a: Int, b: Int) -> Bool {
   claim result == lie_apart(@plantings, a, b)
 
+  // The same lemma covers both directions across the field.
   proof zones_differ_when_parted(@row_zones, rows_of(@plantings), a, b)
   proof zones_differ_when_parted(@column_zones, columns_of(@plantings), a, b)
   @row_zones.of(a) != @row_zones.of(b) or @column_zones.of(a) != @column_zones.of(b)

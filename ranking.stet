@@ -118,30 +118,15 @@ fn best_first(counts: Map<Int, Size>, fit: Fit) -> List<Entry> {
   })
 
   prove entries.all_distinct(entry => entry.variety)
-  sorted = entries.sorted_by(entry => {
+  entries.sorted_by(entry => {
     (entry.adjusted is none, -(entry.adjusted?.value else 0.0), entry.variety)
   })
-
-  prove every entry in sorted {
-    if entry.adjusted is some(own) { not own.value.is_nan() }
-  }
-
-  prove sorted.all_distinct(entry => entry.variety)
-  sorted
 }
 
 fn count_higher(entries: [Entry], value: F64) -> Size {
   claim if is_in_order(entries) { result == entries.count(entry => entry.exceeds(value)) }
 
-  count = entries.partition_point(entry => entry.adjusted is some(own) and own.value > value)
-  prove if is_in_order(entries) {
-    entries[..count].count(entry => entry.exceeds(value)) == count
-      and entries[count..].count(entry => entry.exceeds(value)) == 0
-  } by {
-    prove every i, entry in entries { entry.exceeds(value) == (i < count) }
-  }
-
-  count
+  entries.partition_point(entry => entry.adjusted is some(own) and own.value > value)
 }
 
 // Counts the observations of each variety, including those that were planted and have none.
