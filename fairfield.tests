@@ -343,6 +343,35 @@ test "odd trials get finite answers and consistent ranks" (
   }
 
   expect report.fertility_map.filter_map(patch => patch.fertility).all(is_sound)
+  expect report.average_yield.is_finite()
+  expect [report.variety_deviation, report.noise_deviation].all(d => d.is_finite() and d >= 0.0)
+}
+
+// The claims cover only calls that return, and take each efficiency and difference as given.
+test "every pair in an odd trial gets an answer, which is the same either way round" (
+  odd_plots: List<OddPlot>,
+) {
+  plots = odd_trial(odd_plots)
+  analysis = analyze(plots, Options {}) catch :no_replication { return }
+  level_plots = plots.map(plot => Plot { ..plot, harvest: plot.harvest.map(_ => 1.0) })
+  level = analyze(level_plots, Options {})
+  planted = Set.of(plots.map(plot => plot.variety))
+  for a in planted {
+    for b in planted {
+      (forward, backward) = (analysis.compare(a, b), analysis.compare(b, a))
+      match forward {
+        :supported(by) => {
+          expect is_sound(by) and backward is :supported(back) and back.value == -by.value
+          expect level.compare(a, b) is :supported(_)
+        }
+        :confounded(share) => {
+          expect 0.0 < share < 0.5 and backward is :confounded(back) and back.is_near(share, 1e-6)
+          expect level.compare(a, b) == forward
+        }
+        :no_plots | :separated => expect backward == forward and level.compare(a, b) == forward
+      }
+    }
+  }
 }
 
 test "plots at the ends of the coordinates' range are analyzed" {

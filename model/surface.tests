@@ -26,6 +26,11 @@ test "evenly rising splines make a straight line" {
   expect height.is_near(F64(column), 1e-12)
 }
 
+test "knots are two plots apart up to about 2,000 plots, and further in a larger field" {
+  expect field(45, 45).rows.segments == 22 and field(45, 45).columns.segments == 22
+  expect field(49, 49).rows.segments == 16
+}
+
 test "a surface stops at its outermost plots" {
   expect field(3, 4).covers(Position { row: 3, column: 1 })
   expect not field(3, 4).covers(Position { row: 4, column: 1 })
