@@ -71,6 +71,9 @@ pub fn Fit.new(take observations: List<Observation>) -> Fit {
   require observations.size >= 2
   claim identical(result.observations, observations)
 
+  // The design sees no yields, so nor does the layout check.
+  claim identical(result.design, Design.new(observations.map(each => each.planting)))
+
   // The yields that the model is solved for are these harvests and no others, in the same order.
   claim identical(result.scale, Scale.of_harvests(observations.map(each => each.harvest)))
   claim identical(
