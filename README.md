@@ -73,7 +73,7 @@ On one core, 600 plots take under 0.1 s. 90,000 plots of 30,000 varieties, with 
 | Two unequal sets, randomized together | smooth | 95% | 95% | 98% |
 | Two unequal sets, side by side | smooth | **49%** | **73%** | **62%** |
 
-Striped soil has a random effect for each row and column, of half the plot noise. A ledge is a sudden step between two columns, of five times the noise. The sets have 27 varieties each in three replicates, share three checks, and are compared across sets. One is truly 10% better, with a variety deviation of 4% and noise of 3%. These are examples and not worst cases. The fertility map's errors are only honest on smooth soil.
+Striped soil is the smooth one plus a random effect for each row and column, of half the plot noise. A ledge is a sudden step between two columns, of five times the noise. The sets have 27 varieties each in three replicates, share three checks, and are compared across sets. One is truly 10% better, with a variety deviation of 4% and noise of 3%. These are examples and not worst cases. The fertility map's errors are only honest on smooth soil.
 
 **One lucky plot can make a winner.** A flagged plot is kept unless you ask, and its variety is ranked with it. So before you trust the leader, see whether any of its plots is flagged, or set `exclude_suspicious`. This is how often an average variety led 50 simulated trials, with one of its plots multiplied. They have 20 varieties that differ by 4%, and plot noise of 2% (luck.tests).
 
@@ -90,18 +90,34 @@ Striped soil has a random effect for each row and column, of half the plot noise
 With only one plot, luck can't be told from merit unless it's far beyond all the varieties.
 
 ## What's proved
-Whenever `analyze` returns a result:
-- Every plot is reported as used, lost or excluded. It's lost exactly when it has no yield, and excluded exactly when it's flagged and you asked for that.
-- The model is handed the used plots with their own yields, and no others, so a lost plot never enters it as a zero.
-- Every planted variety is listed once, and its plot count is its number of used plots.
-- A variety has a rank and an adjusted yield exactly when that count isn't zero.
+The proofs cover every call that returns an answer or a refusal. They don't show that a call can't panic or run forever.
 
-Two parts of the layout check are proved too. Varieties on opposite sides of an uncrossed line are put in different zones. And a comparison holds a difference exactly when the check finds plots for both, no separation and enough efficiency. That the check is fed the right plots, and measures efficiency rightly, is only tested.
+**Refusals.** `analyze` refuses a trial exactly when a yield is negative, not a number or over 1e300, two plots share a position, or no variety has two plots left to use. For the first two it names the first plot at fault.
+
+**Plots.**
+- Every plot is reported as used, lost or excluded. It's lost exactly when it has no yield, and excluded exactly when it's flagged and you asked for that.
+- The flags are those that the search for suspicious plots gives, run on all the harvested plots, whether or not you exclude them. That the search finds the right plots is only tested.
+- The model's design and yields are made from the used plots and no others, each with its own position, variety and harvest. So a lost plot never enters it as a zero. Solving the model is only tested.
+- The fitted model, and the layout that's judged, are exactly the same whether or not lost plots are listed. A lost plot that repeats a position is still refused.
+
+**Varieties.**
+- Each planted variety is listed once, and no other is. Its plot count is its number of used plots.
+- It has a rank and an adjusted yield exactly when that count isn't zero.
+- Its rank is one more than the number of varieties with a higher adjusted yield. The list runs from the highest down, with unranked varieties last, and ties go by variety number. This relies on a check, made on every call, that no adjusted yield is NaN.
+
+**Comparisons.**
+- `compare` fails exactly when one of the two wasn't planted, and answers `NoPlots` exactly when both were and one has no used plots.
+- Otherwise it answers `Separated` exactly when they're on opposite sides of a line, between rows or columns, that no variety's used plots cross.
+- Otherwise it holds the model's difference if the efficiency reaches your `min_efficiency`, and is `Confounded` if not. The efficiency is worked out from the used plots' positions and varieties. That it's worked out rightly is only tested, and a high one doesn't rule out the cases in the table above.
+- `versus_leader` is what `compare` answers for that variety and the first in the list.
 
 ## What's only tested
-- The arithmetic. Yields, differences, fertility, their errors and the plots' residuals match the textbook mixed-model equations, solved plainly with the same surface and variances. The variances are tested to be a local optimum, and against an analysis of variance. Nothing has been compared with another statistics package, or run on real field data.
-- The uncertainties. In simulated trials of four layouts, a true yield or difference is within two standard errors 93% to 97% of the time. For fertility that falls to 90% in a field of 24 plots.
-- That good soil doesn't make a winner, what one lucky plot can do, the order of the ranks, and which plots are flagged.
-- That odd trials get finite answers, and the Rust job.
+- The arithmetic. Yields, differences, efficiencies, fertility, their errors and the plots' residuals match the textbook mixed-model equations, solved plainly with the same surface and variances. The variances are tested to be a local optimum, and against an analysis of variance. Nothing has been compared with another statistics package, or run on real field data.
+- That the report's fertility map, average yield and two deviations are the model's, and are near the truth in simulated trials.
+- The uncertainties. On one smooth soil, in four randomized layouts with varieties drawn around one average, a true yield or difference is within two standard errors 93% to 97% of the time. For fertility that falls to 90% in a field of 24 plots. "Where it can mislead" has the other cases that were tried.
+- That the best part of a smooth soil doesn't make a winner, what one lucky plot can do, and which plots are flagged.
+- The default options, and that with them varieties in solid patches are `Confounded`.
+- That odd trials get finite answers and no panic, and the Rust job.
 
-Yields, positions and options are checked on every call. Indexes and sizes inside the model are checked at run time, and a failure would come back as an error.
+## What's checked at run time
+The options' ranges, indexes and sizes inside the model, that its equations can be solved, and that no adjusted yield is NaN. A failure comes back as an error.
