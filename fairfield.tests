@@ -211,6 +211,15 @@ test "a variety whose only plot is excluded gets no rank" {
   expect report.result(99) == VarietyResult { variety: 99, plot_count: 0, standing: none }
 }
 
+test "excluding suspicious plots keeps a variety that's far ahead in all of its plots" {
+  var rng = random.new(1)
+  layout = fields.planted(fields.blocks(edit rng, 200, 3), 20)
+  effects = List.filled_by(200, variety => if variety == 7 { 15.0 } else { rng.normal() })
+  plots = fields.harvested(edit rng, layout, effects, 2.0)
+  report = analyze(plots, Options { exclude_suspicious: true }).report()
+  expect report.result(7).plot_count == 3 and report.standing(7).rank == 1
+}
+
 test "a supported comparison is the difference between the adjusted yields" {
   analysis = analyze(fields.small_trial(1), Options {})
   report = analysis.report()
