@@ -1,4 +1,4 @@
-import random
+import random { Rng }
 import ./fields
 import ./trial { Plot }
 
@@ -37,6 +37,34 @@ test "a variety that's outstanding in every plot isn't suspicious" {
   }
 
   expect suspicious_plots(plots).is_empty()
+}
+
+// Randomized blocks of similar varieties on a slope. The noise is never over 1.8 of its standard
+// deviations, so it can't get a plot flagged by itself.
+fn faultless_trial(edit rng: Rng) -> List<Plot> {
+  count = rng.between(60, 150)
+  layout = fields.planted(fields.blocks(edit rng, count, rng.between(2, 4)), 12)
+  effects = List.filled_by(count, _ => 2.0 * rng.float())
+  layout.map(plot => Plot {
+    ..plot,
+    harvest: 100.0 + effects[plot.variety] + 0.3 * F64(plot.row) + 4.0 * rng.float(),
+  })
+}
+
+test "no merit, however high or low, costs a replicated variety more than one plot" (seed: u32) {
+  set_time_limit(120s)
+  var rng = random.new(seed)
+  var plots = faultless_trial(edit rng)
+  for variety in 0..rng.between(1, 3) {
+    merit = (4.5 * rng.float()).exp() * if rng.chance(0.5) { 1.0 } else { -1.0 }
+    for edit plot in plots {
+      if plot.variety == variety { plot.harvest = plot.harvest.map(harvest => harvest + merit) }
+    }
+  }
+
+  // Slight merit and high noise together can take one plot over the limit.
+  flagged = suspicious_plots(plots).map(index => plots[index].variety)
+  expect Set.of(flagged).size == flagged.size
 }
 
 test "under one clean plot in 300 is flagged" {
