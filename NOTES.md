@@ -10,7 +10,7 @@
 2. A variety's plot count is the number of its plots that were really used.
 3. A variety with no used plots gets no rank and no adjusted yield. Every other variety gets both.
 4. A suspicious plot is flagged, but it's only left out if I ask. No other harvested plot is ever left out.
-5. A variety doesn't win just because it stood on the best part of a smooth trend in the soil. The fewer plots it has, the further it's pulled toward the average. One lucky plot can still make a winner, since rule 4 keeps it. But a plot that's far from what the others predict is flagged, and has no effect on the estimates if I exclude it.
+5. A variety doesn't win just because it stood on the best part of a smooth trend in the soil. The fewer plots it has, the further it's pulled toward the average. One lucky plot can still make a winner, since rule 4 keeps it. But a plot that's far from what the others predict is flagged, unless its variety's other plots bear it out. It has no effect on the estimates if I exclude it.
 6. I'm never handed a difference between two varieties that the layout can't support.
 7. The uncertainties are honest: a true yield or difference is within two standard errors about 19 times in 20.
 
@@ -25,4 +25,5 @@
 - Exactly equal adjusted yields share a rank, and are listed by variety number. The first listed is the leader.
 - A variety keeps its rank even if its comparison with the leader is unsupported.
 - The same plots are flagged whether or not they're excluded. A variety's only plot can be flagged, if it's far outside the spread of all the varieties.
+- A variety that's far from all the others, in two or more plots that agree with each other, has none flagged. So the same mistake in all of its plots passes for merit.
 - Comparing a variety that was never planted is an error.

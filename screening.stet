@@ -25,7 +25,7 @@ fn without(observations: [Observation], positions: Set<Position>) -> List<Observ
 // Takes no more than a quarter of a variety's plots, rounded up, and none that's less than half as
 // surprising as the trial's worst, since the others may only be echoes.
 fn worst_plots(fit: Fit, limit: F64) -> Set<Position> {
-  surprises = fit.surprises()
+  surprises = suspicions(fit, limit)
   highest = surprises.max() else panic("a fit has plots")
   var worst = Set<Position>()
   for _, group in fit.design.groups {
@@ -38,4 +38,17 @@ fn worst_plots(fit: Fit, limit: F64) -> Set<Position> {
   }
 
   worst
+}
+
+// Returns the plots' surprises, but zero for those of an exceptional variety. They're only far from
+// their predictions because it was pulled toward the average.
+fn suspicions(fit: Fit, limit: F64) -> List<F64> {
+  var surprises = fit.surprises()
+  for variety, group in fit.design.groups {
+    if fit.is_exceptional(variety, limit) {
+      for plot in group.plots { surprises[plot] = 0.0 }
+    }
+  }
+
+  surprises
 }

@@ -23,6 +23,14 @@ test "a misplaced decimal point is flagged, and its neighbors and replicates are
   expect suspicious_plots(plots) == [index]
 }
 
+test "a mistake in a corner is flagged, though the surface can bend to meet it" {
+  var rng = random.new(each(0..5))
+  layout = fields.planted(fields.blocks(edit rng, 60, 2), 12)
+  var plots = fields.harvested(edit rng, layout, List.filled_by(60, _ => 4.0 * rng.normal()), 2.0)
+  scale_harvest(edit plots[0], 10.0)
+  expect suspicious_plots(plots) == [0]
+}
+
 test "a gross mistake doesn't hide a lesser one" {
   var plots = clean_trial(2)
   scale_harvest(edit plots[20], 100.0)

@@ -1,7 +1,7 @@
 // A fitted model, which answers questions in the units of the caller's yields.
 
 import math
-import ./design { Design, Planting, Solution, difference_variance }
+import ./design { Design, Group, Planting, Solution, difference_variance }
 import ./reml
 import ./surface { Position }
 
@@ -162,22 +162,53 @@ pub fn Fit.fertility(self, position: Position) -> Estimate? {
 // Returns, for each observation, how many standard errors it lies from what the others predict for
 // it (the size of its externally studentized residual).
 pub fn Fit.surprises(self) -> List<F64> {
-  covariance = @solution.covariance.matrix
   var surprises = List.filled(@observations.size, 0.0)
   for _, group in @design.groups {
-    trust = group.trust(@solution.ratios)
-    shared_leverage = group.own_variance(@solution.ratios)
-      + trust * trust * covariance.form(group.weights, group.weights)
+    soil_variance = @solution.covariance.matrix.form(group.weights, group.weights)
     for plot in group.plots {
-      weights = @design.weights[plot]
-      leverage = shared_leverage
-        + covariance.form(weights, weights)
-        - 2.0 * trust * covariance.form(weights, group.weights)
-      surprises[plot] = @studentize(@solution.residuals[plot], leverage)
+      surprises[plot] =
+        @studentize(@solution.residuals[plot], @leverage(group, soil_variance, plot))
     }
   }
 
   surprises
+}
+
+// Returns whether a replicated variety, and not any one of its plots, is what's surprising. Its
+// plots together lie over `limit` standard errors from what the other varieties predict, and yet
+// each is within that of its prediction if the variety isn't pulled toward the average.
+pub fn Fit.is_exceptional(self, variety: Int, limit: F64) -> Bool {
+  group = @design.group(variety)
+  if group.plots.size == 1 or @design.groups.size == 1 { return false }
+
+  covariance = @solution.covariance.matrix
+  soil_variance = covariance.form(group.weights, group.weights)
+  trust = group.trust(@solution.ratios)
+  pull = 1.0 - trust
+
+  // If all of the variety's yields rose by 1, the total of its residuals would rise by this much.
+  total_rise = group.count() * pull * (1.0 - group.count() * pull * soil_variance)
+  total = math.sum_of(group.plots, plot => @solution.residuals[plot])
+
+  // With no pull that total would be zero, so each residual gives up its share of it.
+  @studentize(total, 1.0 - total_rise) > limit and group.plots.all(plot => {
+    soil = covariance.form(@design.weights[plot], group.weights) - trust * soil_variance
+    rise = pull * (1.0 - group.count() * soil)
+    share = rise / total_rise
+    leverage = @leverage(group, soil_variance, plot) + share * rise
+    @studentize(@solution.residuals[plot] - share * total, leverage) <= limit
+  })
+}
+
+// How much of a change in a plot's yield its own fitted value would follow.
+fn Fit.leverage(self, group: Group, soil_variance: F64, plot: Size) -> F64 {
+  covariance = @solution.covariance.matrix
+  weights = @design.weights[plot]
+  trust = group.trust(@solution.ratios)
+  group.own_variance(@solution.ratios)
+    + trust * trust * soil_variance
+    + covariance.form(weights, weights)
+    - 2.0 * trust * covariance.form(weights, group.weights)
 }
 
 // A bad plot inflates the noise variance, so it's judged by the variance that the others give.

@@ -7,10 +7,10 @@ fn fit_of(sample: Sample) -> Fit {
 }
 
 // Solves the textbook equations on the unscaled harvests, with the fit's surface and ratios.
-fn Fit.plain_of(self, observations: [Observation]) -> Plain {
+fn Fit.plain_of(self, observations: [Observation], unpulled: Int? = none) -> Plain {
   plantings = observations.map(observation => observation.planting)
   harvests = observations.map(observation => observation.harvest)
-  Plain.new(@design.surface, plantings, harvests, @solution.ratios)
+  Plain.new(@design.surface, plantings, harvests, @solution.ratios, unpulled)
 }
 
 fn Fit.plain_baseline(self) -> List<F64> {
@@ -68,6 +68,46 @@ test "a plot's surprise is what solving again without it shows" (seed: u32, choi
   variance = squares / F64(others.size - 1) * (1.0 + model.variance(prediction))
   surprise = (left_out.harvest - model.value(prediction)).abs() / variance.sqrt()
   expect fit.surprises()[index].is_near(surprise, 1e-5 * (1.0 + surprise))
+}
+
+// The squares of the residuals and the penalties, added up.
+fn Fit.plain_squares(self, observations: [Observation], unpulled: Int?) -> F64 {
+  model = @plain_of(observations, unpulled)
+  observations.sum(each => each.harvest * (each.harvest - model.value(model.plot(each.planting))))
+}
+
+test "a variety is exceptional when its pull explains the misfit, and no one plot does" (
+  seed: u32,
+) {
+  var sample = plain.sample(seed)
+  for plot, planting in sample.plantings {
+    if planting.variety == 0 { sample.yields[plot] += 2.0 }
+  }
+
+  fit = fit_of(sample)
+  if fit.design.groups.size == 1 {
+    expect not fit.is_exceptional(0, 0.0)
+    return
+  }
+
+  pulled = fit.plain_squares(fit.observations, none)
+  unpulled = fit.plain_squares(fit.observations, 0)
+  worst_gain = fit.design.group(0).plots
+      .map(index => {
+        var others = copy fit.observations
+        _ = others.remove(index)
+        unpulled - fit.plain_squares(others, 0)
+      })
+      .max()
+    else panic("variety 0 has two plots")
+
+  [low, high] = [worst_gain, pulled - unpulled].map(gain => {
+    (max(gain, 0.0) / (pulled - gain) * F64(fit.observations.size - 2)).sqrt()
+  }) else panic("there are two")
+
+  for limit in [low - 1e-3, low + 1e-3, high - 1e-3, high + 1e-3] {
+    expect fit.is_exceptional(0, limit) == (low <= limit < high)
+  }
 }
 
 test "differences and their errors match the textbook equations" (seed: u32) {

@@ -31,7 +31,14 @@ pub fn sample(seed: u32) -> Sample {
 
 pub data Plain { surface: Surface, inverse: List<List<F64>>, unknowns: List<F64> }
 
-pub fn Plain.new(surface: Surface, plantings: [Planting], yields: [F64], ratios: Ratios) -> Plain {
+// The variety `unpulled`, if there is one, has a fixed effect and not a random one.
+pub fn Plain.new(
+  surface: Surface,
+  plantings: [Planting],
+  yields: [F64],
+  ratios: Ratios,
+  unpulled: Int? = none,
+) -> Plain {
   size = surface.coefficient_count() + 6
   var equations = List.filled(size, List.filled(size, 0.0)), totals = List.filled(size, 0.0)
   for plot, planting in plantings {
@@ -41,7 +48,9 @@ pub fn Plain.new(surface: Surface, plantings: [Planting], yields: [F64], ratios:
   }
 
   for variety in 0..6 {
-    add_square(edit equations, effect(surface, variety), ratios.variety)
+    if variety != unpulled {
+      add_square(edit equations, effect(surface, variety), ratios.variety)
+    }
   }
 
   for k, penalty in surface.penalties() {
