@@ -220,6 +220,18 @@ test "excluding suspicious plots keeps a variety that's far ahead in all of its 
   expect report.result(7).plot_count == 3 and report.standing(7).rank == 1
 }
 
+test "excluding suspicious plots keeps the few varieties that survived a frost" {
+  var rng = random.new(1)
+  layout = fields.planted(fields.blocks(edit rng, 40, 3), 12)
+  var plots = fields.harvested(edit rng, layout, List.filled(40, 0.0), 2.0)
+  for edit plot in plots {
+    if plot.variety >= 6 { plot.harvest = 0.0 }
+  }
+
+  report = analyze(plots, Options { exclude_suspicious: true }).report()
+  for variety in 0..6 { expect report.result(variety).plot_count == 3 }
+}
+
 test "a supported comparison is the difference between the adjusted yields" {
   analysis = analyze(fields.small_trial(1), Options {})
   report = analysis.report()
