@@ -75,6 +75,18 @@ test "no merit, however high or low, costs a replicated variety more than one pl
   expect Set.of(flagged).size == flagged.size
 }
 
+test "varieties that gave nothing, however many, change no other plot's flag" (seed: u32) {
+  set_time_limit(120s)
+  var rng = random.new(seed)
+  var plots = faultless_trial(edit rng)
+  survivors = rng.between(1, 59)
+  scale_harvest(edit plots[rng.below(plots.size)], 10.0)
+
+  absent = fields.lose(plots, plot => plot.variety >= survivors)
+  dead = absent.map(plot => Plot { ..plot, harvest: plot.harvest else 0.0 })
+  expect suspicious_plots(dead) == suspicious_plots(absent)
+}
+
 test "under one clean plot in 300 is flagged" {
   var flagged = 0
   for seed in 100..130 { flagged += suspicious_plots(clean_trial(seed)).size }
