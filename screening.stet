@@ -1,6 +1,6 @@
 // Finds the plots whose yields look like mistakes.
 
-import ./model/fit { Fit, Observation, has_replication }
+import ./model/fit { Fit, has_replication }
 import ./model/surface { Position }
 
 // Returns the positions of the plots that lie over `limit` standard errors from their predictions.
@@ -8,18 +8,33 @@ import ./model/surface { Position }
 // A bad plot makes its neighbors and its variety's other plots look bad too, and hides lesser
 // mistakes by inflating the noise. So the search sets the worst aside, fits again, and repeats.
 pub fn find_suspicious(fit: Fit, limit: F64) -> Set<Position> {
-  var suspicious = worst_plots(fit, limit), set_aside = 0
-  while suspicious.size > set_aside {
-    set_aside = suspicious.size
-    rest = without(fit.observations, suspicious)
-    if has_replication(rest) { suspicious.add_all(worst_plots(Fit.new(rest), limit)) }
+  var suspicious = Set<Position>(), rest = fit_without(fit, dead_plots(fit)) else copy fit
+  loop {
+    worst = worst_plots(rest, limit)
+    suspicious.add_all(worst)
+    rest = fit_without(rest, worst) else return suspicious
   }
-
-  suspicious
 }
 
-fn without(observations: [Observation], positions: Set<Position>) -> List<Observation> {
-  observations.filter(observation => not positions.has(observation.planting.position))
+// Returns none if there's nothing to leave out, or if that would leave no replication.
+fn fit_without(fit: Fit, positions: Set<Position>) -> Fit? {
+  if positions.is_empty() { return none }
+
+  rest = fit.observations.filter(observation => not positions.has(observation.planting.position))
+  if has_replication(rest) { Fit.new(rest) } else { none }
+}
+
+// Returns the plots of the replicated varieties that gave nothing at all. They show neither noise
+// nor soil, so beside many of them the ordinary scatter of a living variety would look wrong.
+fn dead_plots(fit: Fit) -> Set<Position> {
+  var dead = Set<Position>()
+  for _, group in fit.design.groups {
+    if group.plots.size > 1 and group.plots.all(plot => fit.observations[plot].harvest == 0.0) {
+      for plot in group.plots { dead.add(fit.observations[plot].planting.position) }
+    }
+  }
+
+  dead
 }
 
 // Takes no more than a quarter of a variety's plots, rounded up, and none that's less than half as
