@@ -195,6 +195,14 @@ test "a lower limit flags more plots, and asking to exclude them doesn't change 
   expect flags == excluded.plots.map(result => result.status is :excluded)
 }
 
+test "the lowest limit flags about 1 clean plot in 20" {
+  var rng = random.new(1)
+  layout = fields.planted(fields.blocks(edit rng, 200, 3), 20)
+  plots = fields.harvested(edit rng, layout, List.filled_by(200, _ => 4.0 * rng.normal()), 2.0)
+  report = analyze(plots, Options { suspicion_limit: 2.0 }).report()
+  expect 15 <= report.plots.count(result => result.is_suspicious) <= 40
+}
+
 test "a mistake in the only repeated variety is flagged, and excluding it refuses the trial" {
   var rng = random.new(1)
   layout = fields.planted(List.filled_by(36, cell => cell % 35), 6)
