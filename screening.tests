@@ -2,8 +2,8 @@ import random { Rng }
 import ./fields
 import ./trial { Plot }
 
-fn suspicious_plots(plots: [Plot]) -> List<Int> {
-  found = find_suspicious(Fit.new(plots.filter_map(plot => plot.observation())), 3.5)
+fn suspicious_plots(plots: [Plot], limit: F64 = 3.5) -> List<Int> {
+  found = find_suspicious(Fit.new(plots.filter_map(plot => plot.observation())), limit)
   List.filled_by(plots.size, index => index).filter(index => found.has(plots[index].position()))
 }
 
@@ -91,6 +91,19 @@ test "under one clean plot in 300 is flagged" {
   var flagged = 0
   for seed in 100..130 { flagged += suspicious_plots(clean_trial(seed)).size }
   expect flagged * 300 < 30 * 120
+}
+
+test "at any limit, about as many clean plots are flagged as chance puts beyond it" (seed: u32) {
+  set_time_limit(120s)
+  var rng = random.new(seed)
+  count = rng.between(50, 150)
+  layout = fields.planted(fields.blocks(edit rng, count, rng.between(2, 4)), 12)
+  plots = fields.harvested(edit rng, layout, List.filled_by(count, _ => 4.0 * rng.normal()), 2.0)
+
+  // These are the tails of the normal distribution.
+  (limit, tail) = [(2.0, 0.0455), (2.2, 0.0278), (2.5, 0.0124), (3.0, 0.0027)][rng.below(4)]
+  expected = tail * F64(plots.size)
+  expect (F64(suspicious_plots(plots, limit).size) - expected).abs() < 4.0 * expected.sqrt() + 2.0
 }
 
 test "yields with no noise aren't suspicious" {
