@@ -20,7 +20,7 @@ pub data Options {
   min_efficiency: Efficiency = 0.5,
 }
 
-// Much below 2, setting plots aside would shrink the noise until nearly every plot was suspicious.
+// At 2, chance alone puts about 1 clean plot in 20 over the limit.
 pub type SuspicionLimit = F64 where it >= 2.0
 
 pub type PlotStatus =

@@ -3,6 +3,10 @@
 import ./model/fit { Fit, has_replication }
 import ./model/surface { Position }
 
+// Chance puts many clean plots over any lower limit. Setting those aside would shrink the noise,
+// and so put more over the limit, until most of the trial was suspicious.
+const min_limit_to_refit = 3.5
+
 // Returns the positions of the plots that lie over `limit` standard errors from their predictions.
 //
 // A bad plot makes its neighbors and its variety's other plots look bad too, and hides lesser
@@ -10,7 +14,9 @@ import ./model/surface { Position }
 pub fn find_suspicious(fit: Fit, limit: F64) -> Set<Position> {
   var suspicious = Set<Position>(), rest = fit_without(fit, dead_plots(fit)) else copy fit
   loop {
-    worst = worst_plots(rest, limit)
+    worst = worst_plots(rest, max(limit, min_limit_to_refit))
+    if worst.is_empty() { return suspicious.union(worst_plots(rest, limit)) }
+
     suspicious.add_all(worst)
     rest = fit_without(rest, worst) else return suspicious
   }
