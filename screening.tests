@@ -31,6 +31,13 @@ test "a mistake in a corner is flagged, though the surface can bend to meet it" 
   expect suspicious_plots(plots) == [0]
 }
 
+test "two mistakes side by side on the field's edge are flagged, and their neighbors aren't" {
+  var rng = random.new(244)
+  var plots = faultless_trial(edit rng)
+  for index in [96, 108] { plots[index].harvest = 0.0 }
+  expect suspicious_plots(plots) == [96, 108]
+}
+
 test "a gross mistake doesn't hide a lesser one" {
   var plots = clean_trial(2)
   scale_harvest(edit plots[20], 100.0)
