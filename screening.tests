@@ -82,6 +82,21 @@ test "no merit, however high or low, costs a replicated variety more than one pl
   expect Set.of(flagged).size == flagged.size
 }
 
+test "a few gross mistakes close together get no sound plot flagged" (seed: u32) {
+  set_time_limit(120s)
+  var rng = random.new(seed)
+  var plots = faultless_trial(edit rng)
+
+  // They lie in a square of nine plots on the field's edge, where the surface bends most easily.
+  // Each is in a different variety, since the same mistake in all its plots passes for merit.
+  corner = 12 * rng.below(plots.size / 12 - 2)
+  nearby = rng.sample(List.filled_by(9, n => corner + n / 3 * 12 + n % 3), rng.between(2, 3))
+  bad = Map.of(nearby, index => (plots[index].variety, index)).values().sorted()
+  factor = [0.0, 0.1, 2.0, 10.0][rng.below(4)]
+  for index in bad { scale_harvest(edit plots[index], factor) }
+  expect suspicious_plots(plots) == bad
+}
+
 test "varieties that gave nothing, however many, change no other plot's flag" (seed: u32) {
   set_time_limit(120s)
   var rng = random.new(seed)
