@@ -15,11 +15,22 @@ pub fn find_suspicious(fit: Fit, limit: F64) -> Set<Position> {
   var suspicious = Set<Position>(), rest = fit_without(fit, dead_plots(fit)) else copy fit
   loop {
     worst = worst_plots(rest, max(limit, min_limit_to_refit))
-    if worst.is_empty() { return suspicious.union(worst_plots(rest, limit)) }
+    if worst.is_empty() { break }
 
     suspicious.add_all(worst)
     rest = fit_without(rest, worst) else return suspicious
   }
+
+  // A sound plot among bad ones may have been set aside along with them.
+  var confirmed = worst_plots(rest, limit)
+  for observation in fit.observations {
+    position = observation.planting.position
+    if suspicious.has(position) and not rest.predicts(observation, limit) {
+      confirmed.add(position)
+    }
+  }
+
+  confirmed
 }
 
 // Returns none if there's nothing to leave out, or if that would leave no replication.

@@ -2,6 +2,7 @@
 
 import math
 import ./design { Design, Group, Planting, Solution, difference_variance }
+import ./matrix { Sparse }
 import ./reml
 import ./surface { Position }
 
@@ -166,8 +167,10 @@ pub fn Fit.surprises(self) -> List<F64> {
   for _, group in @design.groups {
     soil_variance = @solution.covariance.matrix.form(group.weights, group.weights)
     for plot in group.plots {
-      surprises[plot] =
-        @studentize(@solution.residuals[plot], @leverage(group, soil_variance, plot))
+      surprises[plot] = @studentize(
+        @solution.residuals[plot],
+        @leverage(group, soil_variance, @design.weights[plot]),
+      )
     }
   }
 
@@ -195,15 +198,29 @@ pub fn Fit.is_exceptional(self, variety: Int, limit: F64) -> Bool {
     soil = covariance.form(@design.weights[plot], group.weights) - trust * soil_variance
     rise = pull * (1.0 - group.count() * soil)
     share = rise / total_rise
-    leverage = @leverage(group, soil_variance, plot) + share * rise
+    leverage = @leverage(group, soil_variance, @design.weights[plot]) + share * rise
     @studentize(@solution.residuals[plot] - share * total, leverage) <= limit
   })
 }
 
-// How much of a change in a plot's yield its own fitted value would follow.
-fn Fit.leverage(self, group: Group, soil_variance: F64, plot: Size) -> F64 {
+// Returns whether a plot that wasn't fitted lies within `limit` standard errors of its prediction.
+// There's no prediction beyond the outermost plots.
+pub fn Fit.predicts(self, observation: Observation, limit: F64) -> Bool {
+  Planting { position, variety } = observation.planting
+  if not @design.surface.covers(position) { return false }
+
+  weights = @design.surface.weights_at(position)
+  group = @design.groups.get(variety) else Group { plots: [], weights: Sparse { terms: [] } }
+  height = weights.dot(@solution.coefficients) + (@solution.effects.get(variety) else 0.0)
+  soil_variance = @solution.covariance.matrix.form(group.weights, group.weights)
+  error = observation.harvest - (@scale.low + @scale.span * height)
+  error.abs() <= limit * @deviation(1.0 + @leverage(group, soil_variance, weights))
+}
+
+// The variance of the prediction for a variety at a position, in units of the noise's. For a fitted
+// plot, it's also how much of a change in its yield the prediction would follow.
+fn Fit.leverage(self, group: Group, soil_variance: F64, weights: Sparse) -> F64 {
   covariance = @solution.covariance.matrix
-  weights = @design.weights[plot]
   trust = group.trust(@solution.ratios)
   group.own_variance(@solution.ratios)
     + trust * trust * soil_variance

@@ -70,6 +70,27 @@ test "a plot's surprise is what solving again without it shows" (seed: u32, choi
   expect fit.surprises()[index].is_near(surprise, 1e-5 * (1.0 + surprise))
 }
 
+test "a plot that wasn't fitted is predicted as the textbook equations say" (
+  seed: u32,
+  choice: u8,
+) {
+  fit = fit_of(plain.sample(seed))
+  model = fit.plain_of(fit.observations)
+
+  // The variety may be one that has no plots.
+  position = fit.observations[Int(choice) % fit.observations.size].planting.position
+  observation = Observation {
+    planting: Planting { position, variety: Int(choice) % 6 },
+    harvest: 90.0,
+  }
+
+  prediction = model.plot(observation.planting)
+  surprise = (90.0 - model.value(prediction)).abs()
+    / (fit.noise_deviation() * (1.0 + model.variance(prediction)).sqrt())
+  expect fit.predicts(observation, surprise * 1.00001)
+  expect not fit.predicts(observation, surprise * 0.99999)
+}
+
 // The squares of the residuals and the penalties, added up.
 fn Fit.plain_squares(self, observations: [Observation], unpulled: Int?) -> F64 {
   model = @plain_of(observations, unpulled)
