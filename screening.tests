@@ -45,6 +45,13 @@ test "a gross mistake doesn't hide a lesser one" {
   expect suspicious_plots(plots) == [20, 77]
 }
 
+test "lost plots that were recorded as zero are flagged, even if they're a tenth of the trial" {
+  var plots = clean_trial(1)
+  zeros = List.filled_by(12, n => n * 41 % 120).sorted()
+  for index in zeros { plots[index].harvest = 0.0 }
+  expect suspicious_plots(plots) == zeros
+}
+
 test "a variety that's outstanding in every plot isn't suspicious" {
   var plots = clean_trial(3)
   for edit plot in plots {
