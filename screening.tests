@@ -104,6 +104,23 @@ test "a few gross mistakes close together get no sound plot flagged" (seed: u32)
   expect suspicious_plots(plots) == bad
 }
 
+test "gross mistakes in up to a tenth of the plots don't hide each other" (seed: u32) {
+  set_time_limit(120s)
+  var rng = random.new(seed)
+  var plots = faultless_trial(edit rng)
+
+  // Each is anywhere in the field, but in a different variety, whose other plots are sound.
+  rng.shuffle(edit plots)
+  first_plots = List.filled_by(60, variety => {
+    plots.find_where(plot => plot.variety == variety) else panic("there are at least 60")
+  })
+
+  bad = first_plots[..rng.between(plots.size / 20, plots.size / 10)].sorted()
+  factor = [0.0, 0.1, 2.0, 10.0][rng.below(4)]
+  for index in bad { scale_harvest(edit plots[index], factor) }
+  expect suspicious_plots(plots) == bad
+}
+
 test "varieties that gave nothing, however many, change no other plot's flag" (seed: u32) {
   set_time_limit(120s)
   var rng = random.new(seed)
