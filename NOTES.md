@@ -26,5 +26,6 @@
 - A variety keeps its rank even if its comparison with the leader is unsupported.
 - The same plots are flagged whether or not they're excluded. A variety's only plot can be flagged, if it's far outside the spread of all the varieties.
 - A variety that's far from all the others, in two or more plots that agree with each other, has none flagged. So the same mistake in all of its plots passes for merit.
+- Gross mistakes are found if they're up to about a tenth of the plots. More than that can pass for noise.
 - A replicated variety that yielded zero in every plot is left out of the search for suspicious plots, unless no other variety is replicated. It's still used in the estimates.
 - Comparing a variety that was never planted is an error.

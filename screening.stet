@@ -7,14 +7,19 @@ import ./model/surface { Position }
 // and so put more over the limit, until most of the trial was suspicious.
 const min_limit_to_refit = 3.5
 
+// Three clean plots in four have a smaller surprise than this.
+const clean_upper_quartile = 1.15
+
 // Returns the positions of the plots that lie over `limit` standard errors from their predictions.
 //
 // A bad plot makes its neighbors and its variety's other plots look bad too, and hides lesser
 // mistakes by inflating the noise. So the search sets the worst aside, fits again, and repeats.
 pub fn find_suspicious(fit: Fit, limit: F64) -> Set<Position> {
+  limit_to_refit = max(limit, min_limit_to_refit)
   var suspicious = Set<Position>(), rest = fit_without(fit, dead_plots(fit)) else copy fit
   loop {
-    worst = worst_plots(rest, max(limit, min_limit_to_refit))
+    var worst = worst_plots(rest, limit_to_refit)
+    if worst.is_empty() { worst = hidden_plots(rest, limit_to_refit) }
     if worst.is_empty() { break }
 
     suspicious.add_all(worst)
@@ -71,6 +76,32 @@ fn worst_plots(fit: Fit, limit: F64) -> Set<Position> {
 
   worst
 }
+
+// Many gross mistakes inflate the noise until none is over the limit. So this measures the noise by
+// the quietest three quarters of the plots. That's rougher, and is only believed if leaving out the
+// plots that then stand out halves the trial's scatter.
+fn hidden_plots(fit: Fit, limit: F64) -> Set<Position> {
+  surprises = fit.surprises()
+  sorted = surprises.sorted_by(surprise => surprise)
+  lowered_limit = limit * sorted[(sorted.size - 1) * 3 / 4] / clean_upper_quartile
+  bar = max(lowered_limit, sorted[sorted.size - 1] / 2.0)
+  var standing_out = Set<Position>()
+  for plot, observation in fit.observations {
+    // Many lone plots that stand out may as well be so many unusual varieties.
+    if surprises[plot] > bar and fit.design.group(observation.planting.variety).plots.size > 1 {
+      standing_out.add(observation.planting.position)
+    }
+  }
+
+  if fit_without(fit, standing_out) is some(rest) and scatter(rest) < scatter(fit) / 2.0 {
+    worst_plots(fit, lowered_limit).intersection(standing_out)
+  } else {
+    Set()
+  }
+}
+
+// The standard deviation of the plots about the soil.
+fn scatter(fit: Fit) -> F64 { fit.noise_deviation().hypot(fit.variety_deviation()) }
 
 // Returns the plots' surprises, but zero for those of an exceptional variety. They're only far from
 // their predictions because it was pulled toward the average.
