@@ -104,8 +104,8 @@ test "a few gross mistakes close together get no sound plot flagged" (seed: u32)
   expect suspicious_plots(plots) == bad
 }
 
-test "gross mistakes in up to a tenth of the plots don't hide each other" (seed: u32) {
-  set_time_limit(120s)
+// Returns a trial in which 5% to 10% of the plots are gross mistakes, and their indexes.
+fn trial_with_many_mistakes(seed: u32) -> (List<Plot>, List<Int>) {
   var rng = random.new(seed)
   var plots = faultless_trial(edit rng)
 
@@ -118,6 +118,17 @@ test "gross mistakes in up to a tenth of the plots don't hide each other" (seed:
   bad = first_plots[..rng.between(plots.size / 20, plots.size / 10)].sorted()
   factor = [0.0, 0.1, 2.0, 10.0][rng.below(4)]
   for index in bad { scale_harvest(edit plots[index], factor) }
+  (plots, bad)
+}
+
+test "gross mistakes in up to a tenth of the plots don't hide each other" (seed: u32) {
+  set_time_limit(120s)
+  (plots, bad) = trial_with_many_mistakes(seed)
+  expect suspicious_plots(plots) == bad
+}
+
+test "sound plots are cleared even if their whole row, on the field's edge, was set aside" {
+  (plots, bad) = trial_with_many_mistakes(267)
   expect suspicious_plots(plots) == bad
 }
 

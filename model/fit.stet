@@ -204,12 +204,10 @@ pub fn Fit.is_exceptional(self, variety: Int, limit: F64) -> Bool {
 }
 
 // Returns whether a plot that wasn't fitted lies within `limit` standard errors of its prediction.
-// There's no prediction beyond the outermost plots.
+// Beyond the outermost plots, the soil is taken to be like the nearest.
 pub fn Fit.predicts(self, observation: Observation, limit: F64) -> Bool {
   Planting { position, variety } = observation.planting
-  if not @design.surface.covers(position) { return false }
-
-  weights = @design.surface.weights_at(position)
+  weights = @design.surface.weights_at(@design.surface.nearest(position))
   group = @design.groups.get(variety) else Group { plots: [], weights: Sparse { terms: [] } }
   height = weights.dot(@solution.coefficients) + (@solution.effects.get(variety) else 0.0)
   soil_variance = @solution.covariance.matrix.form(group.weights, group.weights)

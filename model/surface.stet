@@ -49,6 +49,8 @@ fn Axis.splines_at(self, coordinate: Int) -> List<Term> {
   ]
 }
 
+fn Axis.nearest(self, coordinate: Int) -> i32 { i32(coordinate.clamp(@first, @last)) }
+
 // An eigenvalue of the penalty on differences between neighbors. Its eigenvectors are cosines.
 fn Axis.eigenvalue(self, frequency: Int) -> F64 {
   2.0 - 2.0 * (pi * F64(frequency) / F64(@spline_count())).cos()
@@ -84,6 +86,11 @@ pub fn Surface.coefficient_count(self) -> Size { @spline_count() + 2 }
 
 pub fn Surface.covers(self, position: Position) -> Bool {
   @rows.first <= position.row <= @rows.last and @columns.first <= position.column <= @columns.last
+}
+
+// Returns the nearest position that the surface covers.
+pub fn Surface.nearest(self, position: Position) -> Position {
+  Position { row: @rows.nearest(position.row), column: @columns.nearest(position.column) }
 }
 
 // The surface's height at a position is the dot product of this with its coefficients.
