@@ -19,17 +19,25 @@ fn mean_harvest(plots: [Plot], variety: Int) -> F64 {
   harvests.sum() / F64(harvests.size)
 }
 
-test "a variety doesn't win by standing on the best soil" {
-  var rng = random.new(each(0..5))
+// Variety 20 is average and gets the four best plots. Variety 0 is really the best.
+fn trial_with_favored_variety(seed: Int) -> List<Plot> {
+  var rng = random.new(seed)
   var plots = fields.planted(fields.blocks(edit rng, 20, 5), 10)
-
-  // Variety 20 is average and gets the four best plots. Variety 0 is really the best.
   plots.sort_by(plot => -fields.soil(plot))
   for edit plot in plots[..4] { plot.variety = 20 }
   effects = List.filled_by(21, variety => if variety == 0 { 4.0 } else { 0.0 })
-  plots = fields.harvested(edit rng, plots, effects, 0.7)
+  fields.harvested(edit rng, plots, effects, 0.7)
+}
 
+test "a variety doesn't win by standing on the best soil" {
+  plots = trial_with_favored_variety(each(0..5))
   expect mean_harvest(plots, 20) > mean_harvest(plots, 0)
+  expect report_of(plots).varieties[0].variety == 0
+}
+
+test "the best soil makes no winner when one plot is far from the rest" {
+  var plots = trial_with_favored_variety(0)
+  (plots[50].row, plots[50].column) = (9999, 9999)
   expect report_of(plots).varieties[0].variety == 0
 }
 
