@@ -418,3 +418,25 @@ test "plots at the ends of the coordinates' range are analyzed" {
   report = report_of(plots)
   for variety in 0..12 { expect is_sound(report.standing(variety).adjusted_yield) }
 }
+
+test "plots that are any distance away don't blur a field's soil or its layout" (seed: u32) {
+  set_time_limit(120s)
+  var rng = random.new(seed)
+  effects = List.filled_by(10, _ => 4.0 * rng.normal())
+  field = fields.harvested(edit rng, fields.planted(fields.solid_patches(), 12), effects, 2.0)
+
+  // The check gets one or two more plots, from 10 to a billion rows or columns away.
+  var plots = copy field
+  for stray in 0..rng.between(1, 2) {
+    distance = i32(rng.between(2, 10) * Int(10).pow(rng.between(1, 8)))
+    away = if stray == 0 { distance } else { -distance }
+    (row, column) = [(away, i32(0)), (i32(0), away), (away, away)][rng.below(3)]
+    plots.push(Plot { row, column, variety: 9, harvest: 100.0 + effects[9] })
+  }
+
+  analysis = analyze(plots, Options {})
+  expect (analysis.report().noise_deviation / report_of(field).noise_deviation).is_near(1.0, 0.1)
+  for a in 0..9 {
+    for b in 0..a { expect analysis.compare(a, b) is :confounded(_) }
+  }
+}
