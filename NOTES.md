@@ -17,8 +17,8 @@
 ## Other rules
 - A trial is refused if two plots share a position, or a yield is negative, not a number or over 1e300. NaN and -9 aren't taken to mean a lost plot.
 - Excluding suspicious plots can leave no variety with two plots, and the trial is then refused for having no replication.
-- Rows and columns are evenly spaced coordinates, so a number that's skipped is a gap in the field.
-- The surface's knots are two plots apart up to about 2,000 plots. Larger fields, and long strips, get wider spacing, and finer patterns then count as noise.
+- Rows and columns are evenly spaced coordinates, so a number that's skipped is a gap in the field. A gap of over eight knots counts as eight, and the parts on either side of it each get a level of their own.
+- The surface's knots are two plots apart in a field of up to about 2,000 positions, gaps included. Larger fields, and long strips, get wider spacing, and finer patterns then count as noise.
 - The fertility map has an entry for each listed plot, but no value outside the rectangle of the used plots.
 - Adjusted yields are for the average soil of the used plots. One can be negative, if a variety gave almost nothing on rich soil.
 - Standard errors are widened in small trials, so that two of them reach as far as Student's t.

@@ -14,17 +14,55 @@ pub data Position { row: i32, column: i32 }
 const min_knot_spacing = 2
 const max_splines = 600
 
-// One direction across the field. It has no segments if every plot has the same coordinate.
-type Axis { first: Int, last: Int, segments: Size }
+// A longer stretch with no plots is shortened to this many knots. Otherwise a few far-off plots
+// would spread the splines over empty ground, and leave too few for the field. The soil may differ
+// greatly across such a gap, so the bands of plots between them each get a level of their own.
+const max_gap_knots = 8
 
-fn Axis.across(coordinates: [i32]) -> Axis {
-  first = Int(coordinates.min() else panic("a surface needs a plot"))
-  last = Int(coordinates.max() else panic("a surface needs a plot"))
-  Axis { first, last, segments: 0 }
+// A row or a column. Its place is its distance from the first, with long gaps shortened, and its
+// band is the number of those gaps before it.
+data Line { coordinate: Int, place: Int, band: Int }
+
+// One direction across the field. Its lines are those that have plots, in order. It has no segments
+// if there's only one.
+type Axis { lines: List<Line>, segments: Size }
+
+// The coordinates are distinct, and in order.
+fn Axis.new(coordinates: [i32], spacing: Int) -> Axis {
+  max_gap = max_gap_knots * spacing
+  var lines = List<Line>(), place = 0, band = 0
+  for coordinate in coordinates {
+    if lines.last() is some(before) {
+      gap = coordinate - before.coordinate
+      place += min(gap, max_gap)
+      band += Int(gap > max_gap)
+    }
+
+    lines.push(Line { coordinate, place, band })
+  }
+
+  Axis { lines, segments: place.ceil_div(spacing) }
 }
 
-fn Axis.with_spacing(self, spacing: Int) -> Axis {
-  Axis { ..self, segments: (@last - @first).ceil_div(spacing) }
+fn Axis.last(self) -> Line { @lines.last() else panic("a surface needs a plot") }
+
+fn Axis.covers(self, coordinate: Int) -> Bool {
+  @lines[0].coordinate <= coordinate <= @last().coordinate
+}
+
+// A gap is shortened by taking out its middle, so a lost plot near either side keeps its distance.
+fn Axis.line_at(self, coordinate: Int) -> Line {
+  index = @lines.partition_point(line => line.coordinate < coordinate)
+  if index == 0 { return @lines[0] }
+
+  (before, after) = (@lines[index - 1], @lines[index])
+  (behind, ahead) = (coordinate - before.coordinate, after.coordinate - coordinate)
+  half = (after.place - before.place) / 2
+  if behind < ahead {
+    Line { coordinate, place: before.place + min(behind, half), band: before.band }
+  } else {
+    Line { coordinate, place: after.place - min(ahead, half), band: after.band }
+  }
 }
 
 fn Axis.spline_count(self) -> Size {
@@ -32,16 +70,16 @@ fn Axis.spline_count(self) -> Size {
 }
 
 // This runs from 0 at the first plot to 1 at the last.
-fn Axis.fraction(self, coordinate: Int) -> F64 {
-  if @segments == 0 { 0.5 } else { F64(coordinate - @first) / F64(@last - @first) }
+fn Axis.fraction(self, line: Line) -> F64 {
+  if @segments == 0 { 0.5 } else { F64(line.place) / F64(@last().place) }
 }
 
-fn Axis.splines_at(self, coordinate: Int) -> List<Term> {
+fn Axis.splines_at(self, line: Line) -> List<Term> {
   if @segments == 0 { return [Term { index: 0, weight: 1.0 }] }
 
   // The last plot lies on the far end of the last segment.
-  segment = min((coordinate - @first) * @segments / (@last - @first), @segments - 1)
-  t = @fraction(coordinate) * F64(@segments) - F64(segment)
+  segment = min(line.place * @segments / @last().place, @segments - 1)
+  t = @fraction(line) * F64(@segments) - F64(segment)
   [
     Term { index: segment, weight: (1.0 - t) * (1.0 - t) / 2.0 },
     Term { index: segment + 1, weight: 0.5 + t * (1.0 - t) },
@@ -49,25 +87,42 @@ fn Axis.splines_at(self, coordinate: Int) -> List<Term> {
   ]
 }
 
-fn Axis.nearest(self, coordinate: Int) -> i32 { i32(coordinate.clamp(@first, @last)) }
+// An axis's trends are its slope, and then the level of each band if there are several.
+fn Axis.trend_count(self) -> Size {
+  if @last().band == 0 { 1 } else { @last().band + 2 }
+}
+
+// The trends' coefficients start at `first`.
+fn Axis.trends_at(self, line: Line, first: Size) -> List<Term> {
+  slope = Term { index: first, weight: @fraction(line) - 0.5 }
+  if @last().band == 0 {
+    [slope]
+  } else {
+    [slope, Term { index: first + 1 + line.band, weight: 1.0 }]
+  }
+}
+
+fn Axis.nearest(self, coordinate: Int) -> i32 {
+  i32(coordinate.clamp(@lines[0].coordinate, @last().coordinate))
+}
 
 // An eigenvalue of the penalty on differences between neighbors. Its eigenvectors are cosines.
 fn Axis.eigenvalue(self, frequency: Int) -> F64 {
   2.0 - 2.0 * (pi * F64(frequency) / F64(@spline_count())).cos()
 }
 
-// The coefficients are the splines, a row at a time, and then the plane's two slopes.
+// The coefficients are the splines, a row at a time, then the rows' trends, and then the columns'.
 pub type Surface { rows: Axis, columns: Axis }
 
 // Returns a surface over the smallest rectangle that holds these positions.
 pub fn Surface.covering(positions: [Position]) -> Surface {
   require not positions.is_empty()
 
-  rows = Axis.across(positions.map(position => position.row))
-  columns = Axis.across(positions.map(position => position.column))
+  rows = Set.of(positions.map(position => position.row)).keys().sorted()
+  columns = Set.of(positions.map(position => position.column)).keys().sorted()
   var spacing = min_knot_spacing
   loop {
-    surface = Surface { rows: rows.with_spacing(spacing), columns: columns.with_spacing(spacing) }
+    surface = Surface { rows: Axis(rows, spacing), columns: Axis(columns, spacing) }
 
     // This divides, since the product could overflow in a field with far-flung plots.
     if surface.rows.spline_count() <= max_splines / surface.columns.spline_count() {
@@ -82,10 +137,12 @@ fn Surface.spline_count(self) -> Size { @rows.spline_count() * @columns.spline_c
 
 fn Surface.spline(self, row: Int, column: Int) -> Size { row * @columns.spline_count() + column }
 
-pub fn Surface.coefficient_count(self) -> Size { @spline_count() + 2 }
+fn Surface.trend_count(self) -> Size { @rows.trend_count() + @columns.trend_count() }
+
+pub fn Surface.coefficient_count(self) -> Size { @spline_count() + @trend_count() }
 
 pub fn Surface.covers(self, position: Position) -> Bool {
-  @rows.first <= position.row <= @rows.last and @columns.first <= position.column <= @columns.last
+  @rows.covers(position.row) and @columns.covers(position.column)
 }
 
 // Returns the nearest position that the surface covers.
@@ -98,8 +155,9 @@ pub fn Surface.weights_at(self, position: Position) -> Sparse {
   require @covers(position)
 
   var terms = List<Term>()
-  across = @columns.splines_at(position.column)
-  for row in @rows.splines_at(position.row) {
+  (row_line, column_line) = (@rows.line_at(position.row), @columns.line_at(position.column))
+  across = @columns.splines_at(column_line)
+  for row in @rows.splines_at(row_line) {
     for column in across {
       terms.push(Term {
         index: @spline(row.index, column.index),
@@ -108,8 +166,8 @@ pub fn Surface.weights_at(self, position: Position) -> Sparse {
     }
   }
 
-  terms.push(Term { index: @spline_count(), weight: @rows.fraction(position.row) - 0.5 })
-  terms.push(Term { index: @spline_count() + 1, weight: @columns.fraction(position.column) - 0.5 })
+  terms.append(@rows.trends_at(row_line, @spline_count()))
+  terms.append(@columns.trends_at(column_line, @spline_count() + @rows.trend_count()))
   Sparse { terms }
 }
 
@@ -122,17 +180,17 @@ pub data Penalty {
   eigenvalues: List<F64>,
 }
 
-// Returns the penalties on the slopes, on changes from row to row, and on changes from column to
+// Returns the penalties on the trends, on changes from row to row, and on changes from column to
 // column. The last two are separate because plots are seldom square.
 pub fn Surface.penalties(self) -> List<Penalty> {
-  slopes = [@spline_count(), @spline_count() + 1]
+  trends = List.filled_by(@trend_count(), trend => @spline_count() + trend)
   var tilt = Penalty {
-    contrasts: slopes.map(index => Sparse { terms: [Term { index, weight: 1.0 }] }),
-    eigenvalues: [1.0, 1.0],
+    contrasts: trends.map(index => Sparse { terms: [Term { index, weight: 1.0 }] }),
+    eigenvalues: trends.map(_ => 1.0),
   }
 
-  var down = Penalty { contrasts: [], eigenvalues: [0.0, 0.0] }
-  var across = Penalty { contrasts: [], eigenvalues: [0.0, 0.0] }
+  var down = Penalty { contrasts: [], eigenvalues: trends.map(_ => 0.0) }
+  var across = Penalty { contrasts: [], eigenvalues: trends.map(_ => 0.0) }
   for row in 0..@rows.spline_count() {
     for column in 0..@columns.spline_count() {
       here = @spline(row, column)

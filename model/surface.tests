@@ -1,7 +1,9 @@
 import ./matrix { Matrix }
 
-fn field(rows: i32, columns: i32) -> Surface {
-  Surface.covering([Position { row: 1, column: 1 }, Position { row: rows, column: columns }])
+fn field(rows: Int, columns: Int) -> Surface {
+  Surface.covering(List.filled_by(rows * columns, cell => {
+    Position { row: i32(cell / columns + 1), column: i32(cell % columns + 1) }
+  }))
 }
 
 test "the splines add up to 1 at every plot, however far apart" (
@@ -12,7 +14,7 @@ test "the splines add up to 1 at every plot, however far apart" (
   surface = Surface.covering(positions)
   expect surface.spline_count() <= max_splines
 
-  level = List.filled(surface.spline_count(), 1.0) + [0.0, 0.0]
+  level = List.filled(surface.spline_count(), 1.0) + List.filled(surface.trend_count(), 0.0)
   for position in positions {
     expect surface.weights_at(position).dot(level).is_near(1.0, 1e-12)
   }
@@ -31,6 +33,27 @@ test "knots are two plots apart up to about 2,000 plots, and further in a larger
   expect field(49, 49).rows.segments == 16
 }
 
+fn strip(columns: [i32]) -> Surface {
+  Surface.covering(columns.map(column => Position { row: 1, column }))
+}
+
+test "a long gap loses its middle, and parts two bands" {
+  axis = strip([1, 2, 18, 1018, 1019]).columns
+  (coordinate, place, band) = each(
+    (1, 0, 0),
+    (9, 8, 0),
+    (11, 10, 0),
+    (18, 17, 0),
+    (20, 19, 0),
+    (500, 25, 0),
+    (600, 25, 1),
+    (1016, 31, 1),
+    (1019, 34, 1),
+  )
+
+  expect axis.line_at(coordinate) == Line { coordinate, place, band }
+}
+
 test "a surface stops at its outermost plots" {
   expect field(3, 4).covers(Position { row: 3, column: 1 })
   expect not field(3, 4).covers(Position { row: 4, column: 1 })
@@ -38,7 +61,12 @@ test "a surface stops at its outermost plots" {
 }
 
 test "the eigenvalues multiply to the penalties' determinant" {
-  surface = field(each(1, 2, 7), each(1, 4))
+  surface = if each(false, true) {
+    strip([1, 2, 100, 101, 900])
+  } else {
+    field(each(1, 2, 7), each(1, 4))
+  }
+
   var total = Matrix.zeros(surface.coefficient_count())
   var eigenvalues = List.filled(surface.coefficient_count() - 1, 0.0)
   for k, penalty in surface.penalties() {
