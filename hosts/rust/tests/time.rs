@@ -1,0 +1,43 @@
+//! Sets the times of calls beside each other, so that the machine's speed doesn't matter.
+
+use std::time::{Duration, Instant};
+use stet_fairfield::{analyze, Options, Plot};
+
+/// A field of 200 by 200, in which a tenth of the plots hold checks that yield `lead` more than the
+/// average. The checks are numbered from -1 down, and each other variety has one plot.
+fn checked_field(checks: i64, lead: f64) -> Vec<Plot> {
+    let mut state = 1_u64;
+    let mut uniform = || {
+        state = state.wrapping_mul(6364136223846793005).wrapping_add(1442695040888963407);
+        (state >> 11) as f64 / (1_u64 << 53) as f64
+    };
+    let plot = |cell: i32| {
+        let (is_check, merit) = (uniform() < 0.1, 10.0 * (uniform() - 0.5));
+        let cell_number = i64::from(cell);
+        let variety = if is_check { -1 - cell_number % checks } else { cell_number };
+        let harvest = 100.0 + if is_check { lead } else { merit } + 4.0 * (uniform() - 0.5);
+        Plot { row: cell / 200, column: cell % 200, variety, harvest: Some(harvest) }
+    };
+    (0..40_000).map(plot).collect()
+}
+
+/// Takes the best of two runs, in case the machine was busy during one.
+fn time_of(work: impl Fn()) -> Duration {
+    let run = |_| {
+        let start = Instant::now();
+        work();
+        start.elapsed()
+    };
+    (0..2).map(run).min().unwrap()
+}
+
+fn analysis_time(plots: &[Plot]) -> Duration {
+    time_of(|| drop(analyze(plots, &Options::with_defaults()).unwrap()))
+}
+
+#[test]
+fn a_trial_is_no_slower_when_its_check_leads() {
+    let average = analysis_time(&checked_field(1, 0.0));
+    let leading = analysis_time(&checked_field(1, 8.0));
+    assert!(leading < 3 * average, "{leading:?} against {average:?}");
+}
