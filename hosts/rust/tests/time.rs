@@ -41,3 +41,22 @@ fn a_trial_is_no_slower_when_its_check_leads() {
     let leading = analysis_time(&checked_field(1, 8.0));
     assert!(leading < 3 * average, "{leading:?} against {average:?}");
 }
+
+#[test]
+fn comparing_every_variety_with_any_other_is_quicker_than_the_analysis() {
+    for checks in [1, 11] {
+        let plots = checked_field(checks, 0.0);
+        let allowed = analysis_time(&plots);
+        let analysis = analyze(&plots, &Options::with_defaults()).unwrap();
+        let varieties = analysis.report().unwrap().varieties;
+        let (first, last) = (varieties[0].variety, varieties[varieties.len() - 1].variety);
+        for other in [-1, first, last] {
+            let taken = time_of(|| {
+                for result in &varieties {
+                    analysis.compare(result.variety, other).unwrap();
+                }
+            });
+            assert!(taken < allowed, "{taken:?} for variety {other}, against {allowed:?}");
+        }
+    }
+}
