@@ -1,8 +1,7 @@
 // Judges which comparisons a layout can support. Nothing here sees a yield, because a fit can
 // mistake soil for variety in just the layouts that need to be flagged.
 
-import ./model/design { Design, Group, Planting, Ratios, difference_variance }
-import ./model/matrix { Matrix }
+import ./model/design { Covariance, Design, Group, Planting, Ratios, difference_variance }
 
 // The field that layouts are judged on. Its variety effects are as good as fixed, so a layout gets
 // no credit for assuming that varieties are alike. It may slope steeply, and its fertility changes
@@ -14,7 +13,7 @@ pub type Layout {
   row_zones: Zones,
   column_zones: Zones,
   groups: Map<Int, Group>,
-  covariance: Matrix,
+  covariance: Covariance,
 }
   claim @row_zones.divide(rows_of(@plantings)) and @column_zones.divide(columns_of(@plantings))
 
@@ -27,7 +26,7 @@ pub fn Layout.new(design: Design) -> Layout {
     row_zones: Zones.new(design.plantings.map(plot => (plot.variety, plot.position.row))),
     column_zones: Zones.new(design.plantings.map(plot => (plot.variety, plot.position.column))),
     groups: design.groups,
-    covariance: covariance.matrix,
+    covariance,
   }
 }
 
@@ -63,7 +62,7 @@ pub fn Layout.efficiency(self, a: Int, b: Int) -> F64 {
   first = @groups.get(a) else panic("only a variety with used plots is asked about")
   second = @groups.get(b) else panic("only a variety with used plots is asked about")
   uniform = first.own_variance(reference) + second.own_variance(reference)
-  uniform / difference_variance(first, second, reference, @covariance)
+  uniform / difference_variance(@groups, a, b, reference, @covariance)
 }
 
 // The bands that a field falls into when it's cut along each line that no variety crosses. Each

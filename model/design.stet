@@ -7,7 +7,7 @@
 // surface, however many plots and varieties there are.
 
 import math
-import ./matrix { Inverse, Matrix, Sparse }
+import ./matrix { Matrix, Sparse }
 import ./surface { Penalty, Position, Surface }
 
 pub data Planting { position: Position, variety: Int }
@@ -102,9 +102,19 @@ pub fn Design.group(self, variety: Int) -> read Group {
   @groups.get(variety) else panic("only a variety with used plots is asked about")
 }
 
-// Returns the covariance of the errors in the surface's coefficients, in units of the noise
-// variance. It's none if the ratios are so extreme that rounding swamps the equations.
-pub fn Design.covariance(self, ratios: Ratios) -> Inverse? {
+// The errors in the surface, in units of the noise variance.
+pub data Covariance {
+  // This is of the surface's coefficients.
+  matrix: Matrix,
+  // This is of the equations, which are that matrix's inverse.
+  log_determinant: F64,
+  // The variance of each variety's mean soil. It's kept because for a variety that's planted all
+  // over the field, working it out takes a pass over the whole matrix.
+  soil_variances: Map<Int, F64>,
+}
+
+// Returns none if the ratios are so extreme that rounding swamps the equations.
+pub fn Design.covariance(self, ratios: Ratios) -> Covariance? {
   var equations = copy @within_varieties
   for _, group in @groups {
     equations.add_outer(group.weights, ratios.variety * group.trust(ratios))
@@ -114,13 +124,19 @@ pub fn Design.covariance(self, ratios: Ratios) -> Inverse? {
     for contrast in penalty.contrasts { equations.add_outer(contrast, ratios.surface[k]) }
   }
 
-  equations.inverse()
+  inverse = try equations.inverse()
+  var soil_variances = Map<Int, F64>()
+  for variety, group in @groups {
+    soil_variances[variety] = inverse.matrix.form(group.weights, group.weights)
+  }
+
+  Covariance { matrix: inverse.matrix, log_determinant: inverse.log_determinant, soil_variances }
 }
 
 // The best linear unbiased predictions for one choice of ratios.
 pub data Solution {
   ratios: Ratios,
-  covariance: Inverse,
+  covariance: Covariance,
   coefficients: List<F64>,
   // The keys are variety numbers.
   effects: Map<Int, F64>,
@@ -155,10 +171,18 @@ fn Group.mean(self, yields: [F64]) -> F64 { math.sum_of(@plots, plot => yields[p
 
 // Returns the variance of the error in the difference between two distinct varieties' effects, in
 // units of the noise variance.
-pub fn difference_variance(a: Group, b: Group, ratios: Ratios, covariance: Matrix) -> F64 {
-  (trust_a, trust_b) = (a.trust(ratios), b.trust(ratios))
-  soil_variance = trust_a * trust_a * covariance.form(a.weights, a.weights)
-    + trust_b * trust_b * covariance.form(b.weights, b.weights)
-    - 2.0 * trust_a * trust_b * covariance.form(a.weights, b.weights)
-  a.own_variance(ratios) + b.own_variance(ratios) + soil_variance
+pub fn difference_variance(
+  groups: Map<Int, Group>,
+  a: Int,
+  b: Int,
+  ratios: Ratios,
+  covariance: Covariance,
+) -> F64 {
+  first = groups[a]
+  second = groups[b]
+  (trust_a, trust_b) = (first.trust(ratios), second.trust(ratios))
+  soil_variance = trust_a * trust_a * covariance.soil_variances[a]
+    + trust_b * trust_b * covariance.soil_variances[b]
+    - 2.0 * trust_a * trust_b * covariance.matrix.form(first.weights, second.weights)
+  first.own_variance(ratios) + second.own_variance(ratios) + soil_variance
 }

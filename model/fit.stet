@@ -121,7 +121,7 @@ pub fn Fit.adjusted_yield(self, variety: Int) -> Estimate {
 
   group = @design.group(variety)
   trust = group.trust(@solution.ratios)
-  soil_variance = @solution.covariance.matrix.form(group.weights, group.weights)
+  soil_variance = @solution.covariance.soil_variances[variety]
   variance = group.own_variance(@solution.ratios)
     + @baseline.variance
     - 2.0 * trust * group.weights.dot(@baseline.covariances)
@@ -137,8 +137,7 @@ pub fn Fit.adjusted_yield(self, variety: Int) -> Estimate {
 pub fn Fit.difference(self, a: Int, b: Int) -> Estimate {
   if a == b { return Estimate { value: 0.0, standard_error: 0.0 } }
 
-  (first, second) = (@design.group(a), @design.group(b))
-  variance = difference_variance(first, second, @solution.ratios, @solution.covariance.matrix)
+  variance = difference_variance(@design.groups, a, b, @solution.ratios, @solution.covariance)
   Estimate {
     value: @scale.span * (@solution.effects[a] - @solution.effects[b]),
     standard_error: @standard_error(variance),
@@ -164,8 +163,8 @@ pub fn Fit.fertility(self, position: Position) -> Estimate? {
 // it (the size of its externally studentized residual).
 pub fn Fit.surprises(self) -> List<F64> {
   var surprises = List.filled(@observations.size, 0.0)
-  for _, group in @design.groups {
-    soil_variance = @solution.covariance.matrix.form(group.weights, group.weights)
+  for variety, group in @design.groups {
+    soil_variance = @solution.covariance.soil_variances[variety]
     for plot in group.plots {
       surprises[plot] = @studentize(
         @solution.residuals[plot],
@@ -185,7 +184,7 @@ pub fn Fit.is_exceptional(self, variety: Int, limit: F64) -> Bool {
   if group.plots.size == 1 or @design.groups.size == 1 { return false }
 
   covariance = @solution.covariance.matrix
-  soil_variance = covariance.form(group.weights, group.weights)
+  soil_variance = @solution.covariance.soil_variances[variety]
   trust = group.trust(@solution.ratios)
   pull = 1.0 - trust
 
@@ -208,9 +207,11 @@ pub fn Fit.is_exceptional(self, variety: Int, limit: F64) -> Bool {
 pub fn Fit.predicts(self, observation: Observation, limit: F64) -> Bool {
   Planting { position, variety } = observation.planting
   weights = @design.surface.weights_at(@design.surface.nearest(position))
+
+  // A variety with no plots is predicted to be average.
   group = @design.groups.get(variety) else Group { plots: [], weights: Sparse { terms: [] } }
   height = weights.dot(@solution.coefficients) + (@solution.effects.get(variety) else 0.0)
-  soil_variance = @solution.covariance.matrix.form(group.weights, group.weights)
+  soil_variance = @solution.covariance.soil_variances.get(variety) else 0.0
   error = observation.harvest - (@scale.low + @scale.span * height)
   error.abs() <= limit * @deviation(1.0 + @leverage(group, soil_variance, weights))
 }

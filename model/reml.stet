@@ -112,7 +112,7 @@ fn variety_part(design: Design, solution: Solution) -> Part {
   var freedom = 0.0, squares = 0.0
   for variety, group in design.groups {
     trust = group.trust(solution.ratios)
-    soil_variance = solution.covariance.matrix.form(group.weights, group.weights)
+    soil_variance = solution.covariance.soil_variances[variety]
     freedom += trust - ratio * trust * trust * soil_variance
     squares += ratio * solution.effects[variety].powi(2)
   }
