@@ -47,6 +47,12 @@ mod tests {
     }
 
     #[test]
+    fn a_file_saved_by_a_spreadsheet_is_read() {
+        let plots = parse_plots("\u{feff}row,column,variety,yield\r\n1,1,7,6.5\r\n").unwrap();
+        assert_eq!(plots, [Plot { row: 1, column: 1, variety: 7, harvest: Some(6.5) }]);
+    }
+
+    #[test]
     fn a_bad_line_is_named() {
         let error = parse_plots("row,column,variety,yield\n\n1,1,7\n").unwrap_err();
         assert_eq!(error, "line 3: expected four cells");
