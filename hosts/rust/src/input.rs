@@ -6,6 +6,8 @@ use stet_fairfield::Plot;
 const HEADER: &str = "row,column,variety,yield";
 
 pub fn parse_plots(text: &str) -> Result<Vec<Plot>, String> {
+    // Spreadsheets start a file with a byte order mark.
+    let text = text.strip_prefix('\u{feff}').unwrap_or(text);
     let mut lines = (1..).zip(text.lines()).filter(|(_, line)| !line.trim().is_empty());
     if lines.next().map(|(_, line)| line.trim()) != Some(HEADER) {
         return Err(format!("the first line has to be {HEADER}"));
