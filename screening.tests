@@ -180,3 +180,24 @@ test "several mistakes in a much-repeated check are found in one round" {
   expect worst_plots(Fit.new(plots.filter_map(plot => plot.observation())), 3.5).size == 3
   expect suspicious_plots(plots) == bad
 }
+
+test "one round takes only the worse of a variety's two plots" {
+  var rng = random.new(1)
+  layout = fields.planted(fields.blocks(edit rng, 60, 2), 12)
+  var plots = fields.harvested(edit rng, layout, List.filled_by(60, _ => 8.0 * rng.normal()), 2.0)
+  scale_harvest(edit plots[30], 1.3)
+  fit = Fit.new(plots.filter_map(plot => plot.observation()))
+  expect fit.design.group(plots[30].variety).plots.all(plot => fit.surprises()[plot] > 3.5)
+  expect worst_plots(fit, 3.5) == Set.of([plots[30].position()])
+}
+
+test "the search stops once no replicate is left to measure the noise" {
+  var rng = random.new(1)
+  layout = fields.planted(List.filled_by(36, cell => cell % 35), 6)
+  var plots = fields.harvested(edit rng, layout, List.filled(35, 0.0), 2.0)
+  scale_harvest(edit plots[20], 2.0)
+  expect suspicious_plots(plots) == [20]
+
+  scale_harvest(edit plots[35], 100.0)
+  expect suspicious_plots(plots) == [35]
+}

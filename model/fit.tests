@@ -106,10 +106,7 @@ test "a variety is exceptional when its pull explains the misfit, and no one plo
   }
 
   fit = fit_of(sample)
-  if fit.design.groups.size == 1 {
-    expect not fit.is_exceptional(0, 0.0)
-    return
-  }
+  if fit.design.groups.size == 1 { return }
 
   pulled = fit.plain_squares(fit.observations, none)
   unpulled = fit.plain_squares(fit.observations, 0)
@@ -129,6 +126,12 @@ test "a variety is exceptional when its pull explains the misfit, and no one plo
   for limit in [low - 1e-3, low + 1e-3, high - 1e-3, high + 1e-3] {
     expect fit.is_exceptional(0, limit) == (low <= limit < high)
   }
+}
+
+test "a trial's only variety isn't exceptional" {
+  var sample = plain.sample(1)
+  for edit planting in sample.plantings { planting.variety = 0 }
+  expect not fit_of(sample).is_exceptional(0, each(0.0, 3.5))
 }
 
 test "differences and their errors match the textbook equations" (seed: u32) {
