@@ -55,7 +55,9 @@ pub fn Design.new(take plantings: List<Planting>) -> Design {
   claim identical(result.plantings, plantings)
 
   // Each plot has the surface's weights for its own position.
-  claim identical(result.weights, plantings.map(each => result.surface.weights_at(each.position)))
+  claim result.weights.size == plantings.size and every plot, planting in plantings {
+    identical(result.weights[plot], result.surface.weights_at(planting.position))
+  }
 
   surface = Surface.covering(plantings.map(planting => planting.position))
   weights = plantings.map(planting => surface.weights_at(planting.position))
