@@ -2,8 +2,10 @@
 
 ## Open questions
 - **Should the model or the layout check cover trials that aren't randomized?** Rule 7 fails when varieties fill whole columns on striped soil, or when sets of unequal merit stand side by side, and those comparisons still pass as supported (rule 6). It also fails for the fertility map on soil that isn't smooth. Mending that takes terms for rows, columns and sets of varieties, or a stricter check that would refuse more comparisons. We've kept both rules as they are, and README.md gives the limits.
+- **Should a large field get a finer surface, or a stricter layout check?** Beyond about 2,000 plots the knots spread out, and the layout check is no finer than they are. So small solid patches pass as supported (rule 6), and the fertility map's errors are too small even when the trial is randomized (rule 7). A finer surface takes a sparse solver, and a stricter check would refuse more comparisons. We've kept both, and README.md gives the limits.
+- **Should the model allow for exceptional varieties, and for noise that grows with yield?** It has one spread and one noise. So a variety far beyond the rest is pulled back further than its error admits (rule 7), and beside many varieties that nearly failed, sound plots are flagged. A heavier-tailed spread, or analyzing logarithms, would change every adjusted yield, so we haven't.
 - **Which comparisons can't the layout support?** The spec doesn't say. We refuse two kinds: varieties on opposite sides of a line that no variety crosses, and varieties whose difference would be mostly a guess about the soil. Both go by where the used plots are, and not by their yields.
-- **Should a trial with no replication be analyzed?** If no variety has two usable plots, nothing tells variety differences from plot noise, so any shrinkage or uncertainty would be made up. We refuse it. One repeated check variety is enough.
+- **Should a trial with no replication be analyzed?** If no variety has two usable plots, nothing tells variety differences from plot noise, so any shrinkage or uncertainty would be made up. We refuse it. One pair of plots is enough to be analyzed, though the errors are then too small (rule 7). Asking for more would refuse more trials.
 
 ## Rules that must always hold
 1. A lost plot never counts as a zero yield. The estimates are the same as if it had never been listed.
@@ -27,5 +29,6 @@
 - The same plots are flagged whether or not they're excluded. A variety's only plot can be flagged, if it's far outside the spread of all the varieties.
 - A variety that's far from all the others, in two or more plots that agree with each other, has none flagged. So the same mistake in all of its plots passes for merit.
 - Gross mistakes are found if they're up to about a tenth of the plots. More than that can pass for noise.
+- The search for suspicious plots stops if it has flagged the last replicate, so lesser mistakes then go unflagged.
 - A replicated variety that yielded zero in every plot is left out of the search for suspicious plots, unless no other variety is replicated. It's still used in the estimates.
 - Comparing a variety that was never planted is an error.

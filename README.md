@@ -38,7 +38,7 @@ fn main() -> Result<(), Box<dyn std::error::Error>> {
 | Option | Default | Meaning |
 |-|-|-|
 | `exclude_suspicious` | false | Leave flagged plots out of the estimates. To drop only some, pass those as lost. |
-| `suspicion_limit` | 3.5 | Flag a plot that's over this many standard errors from what the others predict. It must be at least 2. |
+| `suspicion_limit` | 3.5 | Flag a plot that's over this many standard errors from what the others predict. It must be at least 2, where chance flags up to 1 clean plot in 20. |
 | `min_efficiency` | 0.5 | The least efficiency, from 0 to 1, that supports a comparison. |
 
 hosts/rust is a small batch job that reads a CSV file, in which an empty yield is a lost plot. In its sample, variety 107 has the best raw mean, and is really an average variety on rich soil.
@@ -53,11 +53,11 @@ A plot's yield is a smooth surface, plus its variety's effect, plus noise. The s
 A comparison holds a difference only if it's `Supported`. The other answers depend on where the used plots are, and not on their yields:
 - `NoPlots`: one of the two has no used plots.
 - `Separated`: they're on opposite sides of a line between rows or columns that no variety crosses, as in two trials side by side with no shared check.
-- `Confounded`: its efficiency is too low. That's the variance it would have on uniform soil, as a share of its variance on a fixed, uneven reference field. Randomized blocks typically score 0.7 to 0.9, and varieties in solid patches 0.3.
+- `Confounded`: its efficiency is too low. That's the variance it would have on uniform soil, as a share of its variance on a fixed, uneven reference field. Randomized blocks typically score 0.7 to 0.9, and varieties in solid patches 0.3. But the reference field is only as detailed as the surface, so small patches pass in a field of over about 2,000 plots.
 
 Each ranked variety also carries its comparison with the leader. `Supported` doesn't mean that the difference is significant, so read its standard error.
 
-On one core, 600 plots take under 0.1 s. 90,000 plots of 30,000 varieties, with 1% bad yields, take about 11 s and 150 MB.
+On one core, 600 plots take under 0.1 s. 90,000 plots of 30,000 varieties, with 1% bad yields, take about 8 s and 220 MB.
 
 ## Where it can mislead
 **Randomize all the varieties together.** The standard errors assume that the soil is smooth, and that the varieties scatter around one average. In simulation, randomizing keeps yields and differences honest when either is untrue. Without it they can be badly overconfident, and nothing warns you: at least 97% of the comparisons in each row below were `Supported`. The table shows how often the truth was within two standard errors, which should be 95%, in a field of 15 rows by 12 columns (accuracy.tests).
@@ -75,6 +75,18 @@ On one core, 600 plots take under 0.1 s. 90,000 plots of 30,000 varieties, with 
 
 Striped soil is the smooth one plus a random effect for each row and column, of half the plot noise. A ledge is a sudden step between two columns, of five times the noise. The sets have 27 varieties each in three replicates, share three checks, and are compared across sets. One is truly 10% better, with a variety deviation of 4% and noise of 3%. These are examples and not worst cases. The fertility map's errors are only honest on smooth soil.
 
+**A large field gets a coarser surface.** Beyond about 2,000 plots, soil that changes over a few plots counts as noise, even if it's smooth. This is the same smooth soil, a wave 13 plots long, in a field of 96 by 96. Nearly every comparison was `Supported`, and larger fields do worse.
+
+| Layout | Differences | Adjusted yields | Fertility |
+|-|-|-|-|
+| Three randomized blocks | 96% | 96% | **59%** |
+| Solid patches of 4 by 4, each compared with the next | **69%** | **87%** | **79%** |
+
+**There's one spread for all the varieties, and one noise for all the plots.**
+- A variety far beyond all the others is pulled back too far, and its error doesn't show it. One that truly led 200 similar varieties by 15, in three plots, came first, but with a lead of 6 to 11 and an error of about 1.
+- If most varieties yield very little, the ordinary noise of the rest looks suspicious. With 28 of 40 varieties at 3% of a crop, 19% of the others' plots were flagged. Varieties that gave exactly zero don't have this effect.
+- A few repeated plots measure the noise poorly. With just one pair among 400 plots, 86% of the adjusted yields were within two standard errors.
+
 **One lucky plot can make a winner.** A flagged plot is kept unless you ask, and its variety is ranked with it. So before you trust the leader, see whether any of its plots is flagged, or set `exclude_suspicious`. This is how often an average variety led 50 simulated trials, with one of its plots multiplied. They have 20 varieties that differ by 4%, and plot noise of 2% (luck.tests).
 
 | Its plots | Multiplied by | Flagged | Led, with the plot kept | Led, with `exclude_suspicious` |
@@ -89,6 +101,8 @@ Striped soil is the smooth one plus a random effect for each row and column, of 
 
 With only one plot, luck can't be told from merit unless it's far beyond all the varieties.
 
+**Flags find mistakes that are a minority.** Gross ones are found in up to about a tenth of the plots, and more can pass for noise. The same mistake in all of a variety's plots passes for merit. If it's in most of them, the sound plot may be the one that's flagged.
+
 ## What's proved
 The proofs cover every call that returns an answer or a refusal. They don't show that a call can't panic or run forever.
 
@@ -96,7 +110,7 @@ The proofs cover every call that returns an answer or a refusal. They don't show
 
 **Plots.**
 - Every plot is reported as used, lost or excluded. It's lost exactly when it has no yield, and excluded exactly when it's flagged and you asked for that.
-- The flags are those that the search for suspicious plots gives, run on all the harvested plots, whether or not you exclude them. That the search finds the right plots is only tested.
+- The flags are those that the search for suspicious plots gives when it's handed all the harvested plots, whether or not you exclude them. That the search finds the right plots is only tested.
 - The model's design and yields are made from the used plots and no others, each with its own position, variety and harvest. So a lost plot never enters it as a zero. Solving the model is only tested.
 - The fitted model, and the layout that's judged, are exactly the same whether or not lost plots are listed. A lost plot that repeats a position is still refused.
 
@@ -115,8 +129,9 @@ The proofs cover every call that returns an answer or a refusal. They don't show
 - The arithmetic. Yields, differences, efficiencies, fertility, their errors and the plots' residuals match the textbook mixed-model equations, solved plainly with the same surface and variances. The variances are tested to be a local optimum, and against an analysis of variance. Nothing has been compared with another statistics package, or run on real field data.
 - That the report's fertility map, average yield and two deviations are the model's, and are near the truth in simulated trials.
 - The uncertainties. On one smooth soil, in four randomized layouts with varieties drawn around one average, a true yield or difference is within two standard errors 93% to 97% of the time. For fertility that falls to 90% in a field of 24 plots. "Where it can mislead" has the other cases that were tried.
-- That the best part of a smooth soil doesn't make a winner, what one lucky plot can do, and which plots are flagged.
-- The default options, and that with them varieties in solid patches are `Confounded`.
+- That the best part of a smooth soil doesn't make a winner, even with plots far from the rest, and what one lucky plot can do.
+- Which plots are flagged: gross mistakes, even many or close together, and not their neighbors, an outstanding variety or the survivors among dead ones.
+- The default options, and that with them varieties in solid patches of a small field are `Confounded`.
 - That odd trials get finite answers and no panic, and the Rust job.
 
 ## What's checked at run time

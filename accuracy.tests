@@ -224,3 +224,72 @@ test "side by side, part of a better set's lead is taken for soil, and the error
   expect scores.yields.coverage().is_near(0.73, 0.02)
   expect scores.fertility.coverage().is_near(0.62, 0.02)
 }
+
+// A field of 96 by 96 has knots five plots apart. Its varieties are in three randomized blocks, or
+// else in solid patches of four plots by four. Each is compared with the next.
+fn score_large_field(is_in_patches: Bool) -> Scores {
+  var rng = random.new(7), scores = Scores {}
+  var varieties = fields.blocks(edit rng, 3072, 3)
+  if is_in_patches {
+    varieties = List.filled_by(96 * 96, cell => cell / 96 / 4 * 24 + cell % 96 / 4)
+    (varieties[0], varieties[96 * 96 - 1]) = (576, 576)
+  }
+
+  effects = List.filled_by(3072, _ => 4.0 * rng.normal())
+  plots = fields.harvested(edit rng, fields.planted(varieties, 96), effects, 2.0)
+  scores.add(plots, effects, fields.soil, v => if v % 24 == 23 or v >= 576 { none } else { v + 1 })
+  scores
+}
+
+test "a large field's surface misses a wave of 13 plots, and then only randomizing protects it" {
+  set_time_limit(120s)
+  (is_in_patches, differences, yields, fertility) =
+    each((false, 0.96, 0.96, 0.59), (true, 0.69, 0.87, 0.79))
+  scores = score_large_field(is_in_patches)
+  expect scores.support() > 0.99
+  expect scores.differences.coverage().is_near(differences, 0.02)
+  expect scores.yields.coverage().is_near(yields, 0.02)
+  expect scores.fertility.coverage().is_near(fertility, 0.02)
+}
+
+test "with just two plots of one variety to measure the noise, errors are too small" {
+  set_time_limit(120s)
+  var rng = random.new(7), scores = Scores {}
+  for _ in 0..40 {
+    var varieties = List.filled_by(400, cell => cell % 399)
+    rng.shuffle(edit varieties)
+    effects = List.filled_by(399, _ => 4.0 * rng.normal())
+    plots = fields.harvested(edit rng, fields.planted(varieties, 20), effects, 2.0)
+    scores.add(plots, effects, fields.soil, _ => none)
+  }
+
+  expect scores.yields.coverage().is_near(0.86, 0.02)
+}
+
+test "a variety far beyond all the others leads, but is pulled back further than its error admits" {
+  var rng = random.new(each(0..5))
+  layout = fields.planted(fields.blocks(edit rng, 200, 3), 20)
+  effects = List.filled_by(200, variety => if variety == 0 { 15.0 } else { rng.normal() })
+  report = analyze(fields.harvested(edit rng, layout, effects, 2.0), Options {}).report()
+  leader = report.varieties[0].standing else panic("it has plots")
+  lead = leader.adjusted_yield.value - report.average_yield
+  expect report.varieties[0].variety == 0
+  expect 6.0 < lead < 11.0 and leader.adjusted_yield.standard_error < 1.1
+}
+
+test "beside many varieties that gave little, the larger noise of the sound ones gets them flagged" {
+  set_time_limit(120s)
+  var rng = random.new(7), flagged = 0
+  for _ in 0..20 {
+    layout = fields.planted(fields.blocks(edit rng, 40, 3), 12)
+    var plots = fields.harvested(edit rng, layout, List.filled_by(40, _ => 4.0 * rng.normal()), 2.0)
+    for edit plot in plots {
+      if plot.variety >= 12 { plot.harvest = plot.harvest.map(harvest => 0.03 * harvest) }
+    }
+
+    results = analyze(plots, Options {}).report().plots
+    flagged += results.count(result => result.is_suspicious and result.plot.variety < 12)
+  }
+
+  expect (F64(flagged) / F64(20 * 12 * 3)).is_near(0.19, 0.02)
+}
