@@ -60,3 +60,22 @@ fn pairs_are_compared_on_request() {
         b"variety 999 wasn't planted in this trial\n"
     );
 }
+
+/// Runs the job on a file that it should refuse, and returns its message.
+fn refusal(name: &str, text: &str) -> String {
+    let path = format!("{}/{name}.csv", env!("CARGO_TARGET_TMPDIR"));
+    std::fs::write(&path, text).unwrap();
+    let output = run(&[&path]);
+    assert_eq!((output.status.code(), output.stdout.len()), (Some(1), 0), "{output:?}");
+    String::from_utf8(output.stderr).unwrap()
+}
+
+#[test]
+fn a_refused_plot_is_named_by_its_line() {
+    let message = |fifth: &str| {
+        let text = format!("row,column,variety,yield\n1,1,7,5\n1,2,8,6\n\n{fifth}\n2,2,7,5.5\n");
+        refusal("fifth-line", &text)
+    };
+    assert_eq!(message("2,1,8,-9"), "line 5: the yield is negative, not a number or over 1e300\n");
+    assert_eq!(message("1,2,8,9"), "line 5: an earlier plot has the same row and column\n");
+}
