@@ -79,3 +79,19 @@ fn a_refused_plot_is_named_by_its_line() {
     assert_eq!(message("2,1,8,-9"), "line 5: the yield is negative, not a number or over 1e300\n");
     assert_eq!(message("1,2,8,9"), "line 5: an earlier plot has the same row and column\n");
 }
+
+#[test]
+fn any_fault_is_named_by_its_line_whatever_comes_before_it() {
+    let faults = ["9,9,7,-9", "9,9,7,NaN", "9,9,7,1e301", "1,1,8,6", "1,1,8,", "9,9,7", "9,x,7,5"];
+    let fillers = [None, Some(""), Some("  "), Some("2,2,8,"), Some("2,2,8,6")];
+    for (start, ending) in [("", "\n"), ("\n\n", "\n"), ("\u{feff}", "\r\n")] {
+        for (fault, filler) in faults.iter().flat_map(|fault| fillers.map(|each| (*fault, each))) {
+            let lines = ["row,column,variety,yield", "1,1,7,5"].into_iter().chain(filler);
+            let lines: Vec<&str> = lines.chain([fault, "", "3,3,7,4"]).collect();
+            let text = start.to_owned() + &lines.join(ending);
+            let number = 1 + text.lines().position(|line| line == fault).unwrap();
+            let message = refusal("any-fault", &text);
+            assert!(message.starts_with(&format!("line {number}: ")), "{message:?} for {text:?}");
+        }
+    }
+}
