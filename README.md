@@ -41,7 +41,7 @@ fn main() -> Result<(), Box<dyn std::error::Error>> {
 | `suspicion_limit` | 3.5 | Flag a plot that's over this many standard errors from what the others predict. It must be at least 2, where chance flags up to 1 clean plot in 20. |
 | `min_efficiency` | 0.5 | The least efficiency, from 0 to 1, that supports a comparison. |
 
-hosts/rust is a small batch job that reads a CSV file, in which an empty yield is a lost plot. In its sample, variety 107 has the best raw mean, and is really an average variety on rich soil.
+hosts/rust is a small batch job that reads a CSV file, in which an empty yield is a lost plot. If it refuses a plot, it names the file's line. In its sample, variety 107 has the best raw mean, and is really an average variety on rich soil.
 
     cargo run --release --manifest-path hosts/rust/Cargo.toml -- --exclude-suspicious hosts/rust/sample.csv 103:107
 

@@ -1,11 +1,12 @@
 //! Reads plots from CSV. An empty yield means that the plot was lost.
 
 use std::error::Error;
-use stet_fairfield::Plot;
+use stet_fairfield::{Plot, Problem};
 
 const HEADER: &str = "row,column,variety,yield";
 
-pub fn parse_plots(text: &str) -> Result<Vec<Plot>, String> {
+/// Returns the plots, and the number of the line that each is on.
+pub fn parse_plots(text: &str) -> Result<(Vec<Plot>, Vec<usize>), String> {
     // Spreadsheets start a file with a byte order mark.
     let text = text.strip_prefix('\u{feff}').unwrap_or(text);
     let mut lines = (1..).zip(text.lines()).filter(|(_, line)| !line.trim().is_empty());
@@ -14,8 +15,21 @@ pub fn parse_plots(text: &str) -> Result<Vec<Plot>, String> {
     }
 
     lines
-        .map(|(number, line)| parse_plot(line).map_err(|error| format!("line {number}: {error}")))
+        .map(|(number, line)| match parse_plot(line) {
+            Ok(plot) => Ok((plot, number)),
+            Err(error) => Err(format!("line {number}: {error}")),
+        })
         .collect()
+}
+
+/// The library names a plot by its index, which means nothing to someone who has only the file.
+pub fn describe_problem(problem: Problem, line_numbers: &[usize]) -> String {
+    let (index, fault) = match problem {
+        Problem::BadHarvest(index) => (index, "the yield is negative, not a number or over 1e300"),
+        Problem::RepeatedPosition(index) => (index, "an earlier plot has the same row and column"),
+        Problem::NoReplication => return problem.to_string(),
+    };
+    format!("line {}: {fault}", line_numbers[index])
 }
 
 fn parse_plot(line: &str) -> Result<Plot, Box<dyn Error>> {
@@ -44,13 +58,13 @@ mod tests {
 
     #[test]
     fn an_empty_yield_is_lost_and_a_zero_is_not() {
-        let plots = parse_plots("row,column,variety,yield\n1,1,7,\n1,2,7,0\n").unwrap();
+        let (plots, _) = parse_plots("row,column,variety,yield\n1,1,7,\n1,2,7,0\n").unwrap();
         assert_eq!((plots[0].harvest, plots[1].harvest), (None, Some(0.0)));
     }
 
     #[test]
     fn a_file_saved_by_a_spreadsheet_is_read() {
-        let plots = parse_plots("\u{feff}row,column,variety,yield\r\n1,1,7,6.5\r\n").unwrap();
+        let (plots, _) = parse_plots("\u{feff}row,column,variety,yield\r\n1,1,7,6.5\r\n").unwrap();
         assert_eq!(plots, [Plot { row: 1, column: 1, variety: 7, harvest: Some(6.5) }]);
     }
 

@@ -4,7 +4,7 @@ mod input;
 mod output;
 
 use std::{env, error::Error, fs, io, io::Write, process::ExitCode};
-use stet_fairfield::{analyze, Options};
+use stet_fairfield::{analyze, stet, Options};
 
 const USAGE: &str = "usage: trial-report [--exclude-suspicious] PLOTS.csv [VARIETY:VARIETY ...]";
 
@@ -15,9 +15,12 @@ fn run(args: &[String]) -> Result<(), Box<dyn Error>> {
         return Err(USAGE.into());
     };
     let text = fs::read_to_string(path).map_err(|error| format!("can't read {path}: {error}"))?;
-    let plots = input::parse_plots(&text)?;
+    let (plots, line_numbers) = input::parse_plots(&text)?;
 
-    let analysis = analyze(&plots, &options)?;
+    let analysis = analyze(&plots, &options).map_err(|error| match error {
+        stet::Error::Failed(problem) => input::describe_problem(problem, &line_numbers),
+        stet::Error::Call(error) => error.to_string(),
+    })?;
     let report = analysis.report()?;
     let mut comparisons = String::new();
     for pair in pairs {

@@ -95,3 +95,9 @@ fn any_fault_is_named_by_its_line_whatever_comes_before_it() {
         }
     }
 }
+
+#[test]
+fn a_trial_with_no_replication_is_refused_as_a_whole() {
+    let message = refusal("unreplicated", "row,column,variety,yield\n1,1,7,5\n1,2,8,6\n");
+    assert_eq!(message, "no variety has two usable plots, so noise can't be estimated\n");
+}
