@@ -194,6 +194,37 @@ test "a suspicious plot that's excluded on request counts as if it had been lost
   expect report.fertility_map == report_of(plots).fertility_map
 }
 
+type Flood = first_row | seventh_row | fifth_column | corner
+
+fn Flood.covers(self, plot: Plot) -> Bool {
+  match self {
+    :first_row => plot.row == 0
+    :seventh_row => plot.row == 6
+    :fifth_column => plot.column == 4
+    :corner => plot.row < 3 and plot.column < 3
+  }
+}
+
+test "a drowned row, column or corner is flagged, and is only left out on request" {
+  set_time_limit(120s)
+  flood = each(Flood.all)
+  var rng = random.new(1), sound_flags = 0
+  for _ in 0..10 {
+    plots = fields.drown(fields.striped_trial(edit rng), plot => flood.covers(plot))
+    kept = report_of(plots).plots
+    expect kept.all(result => result.status is :used)
+    expect kept.all(result => result.is_suspicious or not flood.covers(result.plot))
+    sound_flags += kept.count(result => result.is_suspicious and not flood.covers(result.plot))
+
+    flagged = Set.of(kept.filter(each => each.is_suspicious).map(each => each.plot.position()))
+    excluded = analyze(plots, Options { exclude_suspicious: true }).report()
+    lost = report_of(fields.lose(plots, plot => flagged.has(plot.position())))
+    expect excluded.varieties == lost.varieties and excluded.fertility_map == lost.fertility_map
+  }
+
+  expect sound_flags < 10
+}
+
 test "a lower limit flags more plots, and asking to exclude them doesn't change which" {
   plots = fields.small_trial(each(0..4))
   kept = analyze(plots, Options { suspicion_limit: 2.0 }).report()

@@ -56,6 +56,32 @@ pub fn small_trial(seed: Int) -> List<Plot> {
   harvested(edit rng, plots, effects, 2.0)
 }
 
+// What drills and harvesters leave: a random effect for each row and for each column.
+pub type Stripes { rows: List<F64>, columns: List<F64> }
+
+pub fn Stripes.new(edit rng: Rng, rows: Size, columns: Size, deviation: F64 = 1.0) -> Stripes {
+  Stripes {
+    rows: List.filled_by(rows, _ => deviation * rng.normal()),
+    columns: List.filled_by(columns, _ => deviation * rng.normal()),
+  }
+}
+
+pub fn Stripes.at(self, plot: Plot) -> F64 { @rows[plot.row] + @columns[plot.column] }
+
+// Sixty varieties in three blocks, in a striped field of 15 rows by 12 columns.
+pub fn striped_trial(edit rng: Rng) -> List<Plot> {
+  layout = planted(blocks(edit rng, 60, 3), 12)
+  effects = List.filled_by(60, _ => 4.0 * rng.normal())
+  stripes = Stripes(edit rng, 15, 12)
+  harvested(edit rng, layout, effects, 2.0).map(plot => {
+    Plot { ..plot, harvest: plot.harvest.map(harvest => harvest + stripes.at(plot)) }
+  })
+}
+
+pub fn drown(plots: [Plot], is_drowned: fn(Plot) -> Bool) -> List<Plot> {
+  plots.map(plot => if is_drowned(plot) { Plot { ..plot, harvest: 0.0 } } else { plot })
+}
+
 pub fn lose(plots: [Plot], is_lost: fn(Plot) -> Bool) -> List<Plot> {
   plots.map(plot => if is_lost(plot) { Plot { ..plot, harvest: none } } else { plot })
 }
