@@ -104,6 +104,39 @@ test "a few gross mistakes close together get no sound plot flagged" (seed: u32)
   expect suspicious_plots(plots) == bad
 }
 
+test "drowned ground of any shape is flagged, wherever it lies" (seed: u32) {
+  set_time_limit(120s)
+  var rng = random.new(seed)
+  field = faultless_trial(edit rng)
+  rows = field.size / 12
+
+  // It's a whole row, a whole column or a patch, which is often on the field's edge.
+  (height, width) = [(1, 12), (rows, 1), (rng.between(2, 4), rng.between(2, 4))][rng.below(3)]
+  (top, left) = (rng.below(rows - height + 1) * rng.below(2), rng.below(13 - width) * rng.below(2))
+  drowned =
+    fields.drown(field, plot => 0 <= plot.row - top < height and 0 <= plot.column - left < width)
+  plots = fields.lose(drowned, _ => rng.chance(0.05))
+  expect suspicious_plots(plots) == zeros_in(plots)
+}
+
+fn zeros_in(plots: [Plot]) -> List<Int> {
+  List.filled_by(plots.size, index => index).filter(index => plots[index].harvest == 0.0)
+}
+
+test "a drowned column is flagged even if it holds all of a variety's plots" {
+  var plots = clean_trial(1)
+  for index in [4, 52, 64] { plots[index].variety = 40 }
+  plots = fields.drown(plots, plot => plot.column == 4)
+  expect suspicious_plots(plots) == zeros_in(plots)
+}
+
+test "a drowned row is flagged even if its varieties have no other plots" {
+  var plots = clean_trial(1)
+  for index in 0..12 { plots[index].variety = 40 + index }
+  plots = fields.drown(plots, plot => plot.row == 0)
+  expect suspicious_plots(plots) == zeros_in(plots)
+}
+
 // Returns a trial in which 5% to 10% of the plots are gross mistakes, and their indexes.
 fn trial_with_many_mistakes(seed: u32) -> (List<Plot>, List<Int>) {
   var rng = random.new(seed)
