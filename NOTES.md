@@ -30,5 +30,6 @@
 - A variety that's far from all the others, in two or more plots that agree with each other, has none flagged. So the same mistake in all of its plots passes for merit.
 - Gross mistakes are found if they're up to about a tenth of the plots. More than that can pass for noise.
 - The search for suspicious plots stops if it has flagged the last replicate, so lesser mistakes then go unflagged.
-- A replicated variety that yielded zero in every plot is left out of the search for suspicious plots, unless no other variety is replicated. It's still used in the estimates.
+- A replicated variety that yielded zero in every plot is left out of the search for suspicious plots, unless no other variety is replicated. It's still used in the estimates. But it's searched if all its plots are on drowned ground, which is a run of zeros along a row or column, no more than half of them from such varieties.
+- Neighboring zeros are flagged even if they're their varieties' only plots. If the rest of the trial has no replication without them, they can pass for soil.
 - Comparing a variety that was never planted is an error.

@@ -103,6 +103,8 @@ With only one plot, luck can't be told from merit unless it's far beyond all the
 
 **Flags find mistakes that are a minority.** Gross ones are found in up to about a tenth of the plots, and more can pass for noise. The same mistake in all of a variety's plots passes for merit. If it's in most of them, the sound plot may be the one that's flagged.
 
+**Drowned ground is only recognized by yields of exactly zero.** Two or more zeros that follow one another along a row or a column are judged by the rest of the trial, and are flagged unless it predicts that little. A row or a patch that's wrong in any other way, even one that gave almost nothing, can pass for soil. So pass such plots as lost.
+
 ## What's proved
 The proofs cover every call that returns an answer or a refusal. They don't show that a call can't panic or run forever.
 
@@ -130,7 +132,7 @@ The proofs cover every call that returns an answer or a refusal. They don't show
 - That the report's fertility map, average yield and two deviations are the model's, and are near the truth in simulated trials.
 - The uncertainties. On one smooth soil, in four randomized layouts with varieties drawn around one average, a true yield or difference is within two standard errors 93% to 97% of the time. For fertility that falls to 90% in a field of 24 plots. "Where it can mislead" has the other cases that were tried.
 - That the best part of a smooth soil doesn't make a winner, even with plots far from the rest, and what one lucky plot can do.
-- Which plots are flagged: gross mistakes, even many or close together, and not their neighbors, an outstanding variety or the survivors among dead ones.
+- Which plots are flagged: gross mistakes, even many or close together, and drowned rows, columns and patches, and not their neighbors, an outstanding variety or the survivors among dead ones.
 - The default options, and that with them varieties in solid patches of a small field are `Confounded`.
 - That odd trials get finite answers and no panic, and the Rust job.
 

@@ -16,7 +16,10 @@ const clean_upper_quartile = 1.15
 // mistakes by inflating the noise. So the search sets the worst aside, fits again, and repeats.
 pub fn find_suspicious(fit: Fit, limit: F64) -> Set<Position> {
   limit_to_refit = max(limit, min_limit_to_refit)
-  var suspicious = Set<Position>(), rest = fit_without(fit, dead_plots(fit)) else copy fit
+  (dead, drowned) = sort_zeros(fit)
+  var suspicious = Set<Position>(), rest = fit_without(fit, dead) else copy fit
+  if fit_without(rest, drowned) is some(dry) { (suspicious, rest) = (drowned, dry) }
+
   loop {
     var worst = worst_plots(rest, limit_to_refit)
     if worst.is_empty() { worst = hidden_plots(rest, limit_to_refit) }
@@ -46,17 +49,36 @@ fn fit_without(fit: Fit, positions: Set<Position>) -> Fit? {
   if has_replication(rest) { Fit.new(rest) } else { none }
 }
 
-// Returns the plots of the replicated varieties that gave nothing at all. They show neither noise
-// nor soil, so beside many of them the ordinary scatter of a living variety would look wrong.
-fn dead_plots(fit: Fit) -> Set<Position> {
-  var dead = Set<Position>()
-  for _, group in fit.design.groups {
-    if group.plots.size > 1 and group.plots.all(plot => fit.observations[plot].harvest == 0.0) {
-      for plot in group.plots { dead.add(fit.observations[plot].planting.position) }
+// Returns two kinds of zeros that would mislead the search.
+//
+// The dead plots are those of the replicated varieties that gave nothing at all. They show neither
+// noise nor soil, so beside many of them the ordinary scatter of a living variety would look wrong.
+//
+// The drowned plots are zeros that follow one another along a row or a column. The soil would be
+// fitted to them, and they'd then bear each other out.
+fn sort_zeros(fit: Fit) -> (Set<Position>, Set<Position>) {
+  failed = fit.design.groups.filter((_, group) => {
+    group.plots.size > 1 and group.plots.all(plot => fit.observations[plot].harvest == 0.0)
+  })
+
+  var drowned = Set<Position>()
+  for line in fit.design.lines() {
+    for run in line.split_where(plot => fit.observations[plot].harvest != 0.0) {
+      plantings = run.map(plot => fit.observations[plot].planting)
+      if run.size > 1 and plantings.count(each => failed.has(each.variety)) <= run.size / 2 {
+        drowned.extend(plantings.map(each => each.position))
+      }
     }
   }
 
-  dead
+  // A variety that stood only on drowned ground had no chance to show that it's alive.
+  var dead = Set<Position>()
+  for _, group in failed {
+    positions = group.plots.map(plot => fit.observations[plot].planting.position)
+    if not positions.all(position => drowned.has(position)) { dead.extend(positions) }
+  }
+
+  (dead, drowned.difference(dead))
 }
 
 // Takes no more than a quarter of a variety's plots, rounded up, and none that's less than half as

@@ -137,6 +137,24 @@ test "a drowned row is flagged even if its varieties have no other plots" {
   expect suspicious_plots(plots) == zeros_in(plots)
 }
 
+test "zeros aren't flagged where the soil runs down to nothing" {
+  var rng = random.new(each(0..5))
+  plots = fields.planted(fields.blocks(edit rng, 40, 3), 12).map(plot => {
+    Plot { ..plot, harvest: max(F64(plot.row) - 1.0 + 2.0 * rng.normal(), 0.0) }
+  })
+
+  expect zeros_in(plots).size > 12 and suspicious_plots(plots).all(at => plots[at].harvest != 0.0)
+}
+
+test "a variety that all but failed isn't suspicious for its zeros" {
+  var plots = clean_trial(1)
+  for (index, harvest) in [(3, 0.0), (50, 0.0), (100, 3.0)] {
+    plots[index] = Plot { ..plots[index], variety: 40, harvest }
+  }
+
+  expect suspicious_plots(plots).is_empty()
+}
+
 // Returns a trial in which 5% to 10% of the plots are gross mistakes, and their indexes.
 fn trial_with_many_mistakes(seed: u32) -> (List<Plot>, List<Int>) {
   var rng = random.new(seed)

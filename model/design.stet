@@ -104,6 +104,14 @@ pub fn Design.group(self, variety: Int) -> read Group {
   @groups.get(variety) else panic("only a variety with used plots is asked about")
 }
 
+// Returns the plots of each row, and of each column, in their order along it.
+pub fn Design.lines(self) -> List<List<Int>> {
+  positions = @plantings.map(planting => planting.position)
+  plots = positions.sorted_indexes((a, b) => (a.row, a.column) < (b.row, b.column))
+  plots.group_by(plot => positions[plot].row).values()
+    + plots.group_by(plot => positions[plot].column).values()
+}
+
 // The errors in the surface, in units of the noise variance.
 pub data Covariance {
   // This is of the surface's coefficients.
