@@ -27,11 +27,13 @@ pub fn blocks(edit rng: Rng, count: Int, replicates: Int) -> List<Int> {
   varieties
 }
 
-// Nine varieties in solid patches of four plots by four, for a field of 12 columns. Variety 9 is a
-// check in two opposite corners, so that every line is crossed.
-pub fn solid_patches() -> List<Int> {
-  var varieties = List.filled_by(144, cell => cell / 48 * 3 + cell % 12 / 4)
-  (varieties[0], varieties[143]) = (9, 9)
+// Varieties in solid patches of four plots by four, numbered a row at a time, for a square field.
+// One more is a check in two opposite corners, so that every line is crossed. By default that's
+// nine varieties, and the check is variety 9.
+pub fn solid_patches(side: Size = 12) -> List<Int> {
+  across = side / 4
+  var varieties = List.filled_by(side * side, cell => cell / side / 4 * across + cell % side / 4)
+  (varieties[0], varieties[side * side - 1]) = (across * across, across * across)
   varieties
 }
 

@@ -76,6 +76,32 @@ test "varieties in solid patches are confounded with the soil, even if a check s
   }
 }
 
+test "neighboring solid patches are confounded in a field of any size" {
+  set_time_limit(120s)
+  side = each(44, 48, 96, 200)
+  layout = layout_of(fields.solid_patches(side), side)
+  across = side / 4
+  for a in 0..across * across {
+    if a % across > 0 {
+      expect not layout.separates(a - 1, a) and layout.efficiency(a - 1, a) < 0.5
+    }
+  }
+}
+
+test "randomized blocks support comparisons in a field of any size" {
+  set_time_limit(120s)
+  var rng = random.new(1)
+  side = each(44, 48, 96, 200)
+  count = each(6, (side * side).ceil_div(3))
+  layout =
+    layout_of(fields.blocks(edit rng, count, (side * side).ceil_div(count))[..side * side], side)
+  supported = List.filled_by(count, a => (a, (a + 1) % count)).count(((a, b)) => {
+    not layout.separates(a, b) and layout.efficiency(a, b) >= 0.5
+  })
+
+  expect supported * 100 >= count * 99
+}
+
 test "a variety that keeps to one side of a small field is confounded with a slope" {
   layout = layout_of([0, 0, 1, 0, 1, 1, 0, 1, 1], 3)
   expect not layout.separates(0, 1) and layout.efficiency(0, 1) < 0.5
