@@ -2,6 +2,7 @@ import random
 import ./fields
 import ./model/design { Planting }
 import ./model/plain { Plain }
+import ./model/surface { Position }
 
 fn layout_of(varieties: [Int], columns: Int) -> Layout {
   plots = fields.planted(varieties, columns)
@@ -84,6 +85,38 @@ test "neighboring solid patches are confounded in a field of any size" {
   for a in 0..across * across {
     if a % across > 0 {
       expect not layout.separates(a - 1, a) and layout.efficiency(a - 1, a) < 0.5
+    }
+  }
+}
+
+test "patches that a field can't compare aren't compared in a larger field around it" (seed: u32) {
+  set_time_limit(120s)
+  var rng = random.new(seed)
+  (height, width) = (rng.between(2, 8), rng.between(2, 8))
+
+  // The patches may be staggered like bricks, and may have plots missing or alleys between plots.
+  (shift, step) = (rng.below(width), rng.between(1, 2))
+  (rows, columns) = (rng.between(46, 120), rng.between(46, 120))
+  plantings = List
+    .filled_by(rows * columns, cell => {
+      (row, column) = (cell / columns, cell % columns)
+      Planting {
+        position: Position { row: i32(row), column: i32(column * step) },
+        variety: row / height * 1000 + (column + row / height * shift) / width,
+      }
+    })
+    .filter(_ => rng.chance(0.95))
+
+  // The smaller field is cut between patches, so that each is the same in both.
+  inner = plantings.filter(each => {
+    each.variety / 1000 < 24 / height
+      and each.variety % 1000 < 24 / width + each.variety / 1000 * shift / width
+  })
+
+  (small, large) = (Layout.new(Design.new(inner)), Layout.new(Design.new(plantings)))
+  for a, _ in small.groups {
+    for b, _ in small.groups {
+      expect small.efficiency(a, b) >= 0.5 or large.efficiency(a, b) < 0.5
     }
   }
 }
