@@ -53,7 +53,7 @@ A plot's yield is a smooth surface, plus its variety's effect, plus noise. The s
 A comparison holds a difference only if it's `Supported`. The other answers depend on where the used plots are, and not on their yields:
 - `NoPlots`: one of the two has no used plots.
 - `Separated`: they're on opposite sides of a line between rows or columns that no variety crosses, as in two trials side by side with no shared check.
-- `Confounded`: its efficiency is too low. That's the variance it would have on uniform soil, as a share of its variance on a fixed, uneven reference field. Randomized blocks typically score 0.7 to 0.9, and varieties in solid patches 0.3. But the reference field is only as detailed as the surface, so small patches pass in a field of over about 2,000 plots.
+- `Confounded`: its efficiency is too low. That's the variance it would have on uniform soil, as a share of its variance on a fixed, uneven reference field. Randomized blocks typically score 0.7 to 0.9, and varieties in solid patches 0.3. The reference field is only as detailed as the surface. So in a field of over about 2,000 plots, efficiency also falls the more often a variety's plots are next to each other, along a row or a column. That refuses solid patches of 4 by 4 at any size.
 
 Each ranked variety also carries its comparison with the leader. `Supported` doesn't mean that the difference is significant, so read its standard error.
 
@@ -75,12 +75,14 @@ On one core, 600 plots take under 0.1 s. 90,000 plots of 30,000 varieties, with 
 
 Striped soil is the smooth one plus a random effect for each row and column, of half the plot noise. A ledge is a sudden step between two columns, of five times the noise. The sets have 27 varieties each in three replicates, share three checks, and are compared across sets. One is truly 10% better, with a variety deviation of 4% and noise of 3%. These are examples and not worst cases. The fertility map's errors are only honest on smooth soil.
 
-**A large field gets a coarser surface.** Beyond about 2,000 plots, soil that changes over a few plots counts as noise, even if it's smooth. This is the same smooth soil, a wave 13 plots long, in a field of 96 by 96. Nearly every comparison was `Supported`, and larger fields do worse.
+**A large field gets a coarser surface.** Beyond about 2,000 plots, soil that changes over a few plots counts as noise, even if it's smooth. This is the same smooth soil, a wave 13 plots long, in a field of 96 by 96. Larger fields do worse. The patches' differences are `Confounded`, and were only had by setting `min_efficiency` to 0.
 
 | Layout | Differences | Adjusted yields | Fertility |
 |-|-|-|-|
 | Three randomized blocks | 96% | 96% | **59%** |
 | Solid patches of 4 by 4, each compared with the next | **69%** | **87%** | **79%** |
+
+The rule that refuses them sees only plots that are next to others of their variety. So a large field can still support what a small one refuses for varieties with one plot each and no checks, or for small sets that are mixed within their own patch.
 
 **There's one spread for all the varieties, and one noise for all the plots.**
 - A variety far beyond all the others is pulled back too far, and its error doesn't show it. One that truly led 200 similar varieties by 15, in three plots, came first, but with a lead of 6 to 11 and an error of about 1.
@@ -133,7 +135,7 @@ The proofs cover every call that returns an answer or a refusal. They don't show
 - The uncertainties. On one smooth soil, in four randomized layouts with varieties drawn around one average, a true yield or difference is within two standard errors 93% to 97% of the time. For fertility that falls to 90% in a field of 24 plots. "Where it can mislead" has the other cases that were tried.
 - That the best part of a smooth soil doesn't make a winner, even with plots far from the rest, and what one lucky plot can do.
 - Which plots are flagged: gross mistakes, even many or close together, and drowned rows, columns and patches, and not their neighbors, an outstanding variety or the survivors among dead ones.
-- The default options, and that with them varieties in solid patches of a small field are `Confounded`.
+- The default options, and that with them varieties in solid patches are `Confounded` in a field of any size.
 - That odd trials get finite answers and no panic, and the Rust job.
 
 ## What's checked at run time

@@ -37,6 +37,7 @@ fn Tally.add(edit self, estimate: Estimate, truth: F64) {
 fn Tally.coverage(self) -> F64 { F64(@covered) / F64(@count) }
 
 data Scores {
+  options: Options = Options {},
   yields: Tally = Tally {},
   differences: Tally = Tally {},
   fertility: Tally = Tally {},
@@ -57,7 +58,7 @@ fn Scores.add(
   used = plots.filter(plot => plot.harvest is not none)
   average_soil = used.sum(soil) / F64(used.size)
 
-  analysis = analyze(plots, Options {})
+  analysis = analyze(plots, @options)
   report = analysis.report()
   for result in report.varieties {
     standing = result.standing else continue
@@ -227,13 +228,10 @@ test "side by side, part of a better set's lead is taken for soil, and the error
 
 // A field of 96 by 96 has knots five plots apart. Its varieties are in three randomized blocks, or
 // else in solid patches of four plots by four. Each is compared with the next.
-fn score_large_field(is_in_patches: Bool) -> Scores {
-  var rng = random.new(7), scores = Scores {}
+fn score_large_field(is_in_patches: Bool, options: Options) -> Scores {
+  var rng = random.new(7), scores = Scores { options }
   var varieties = fields.blocks(edit rng, 3072, 3)
-  if is_in_patches {
-    varieties = List.filled_by(96 * 96, cell => cell / 96 / 4 * 24 + cell % 96 / 4)
-    (varieties[0], varieties[96 * 96 - 1]) = (576, 576)
-  }
+  if is_in_patches { varieties = fields.solid_patches(96) }
 
   effects = List.filled_by(3072, _ => 4.0 * rng.normal())
   plots = fields.harvested(edit rng, fields.planted(varieties, 96), effects, 2.0)
@@ -245,11 +243,17 @@ test "a large field's surface misses a wave of 13 plots, and then only randomizi
   set_time_limit(120s)
   (is_in_patches, differences, yields, fertility) =
     each((false, 0.96, 0.96, 0.59), (true, 0.69, 0.87, 0.79))
-  scores = score_large_field(is_in_patches)
+  options = if is_in_patches { Options { min_efficiency: 0.0 } } else { Options {} }
+  scores = score_large_field(is_in_patches, options)
   expect scores.support() > 0.99
   expect scores.differences.coverage().is_near(differences, 0.02)
   expect scores.yields.coverage().is_near(yields, 0.02)
   expect scores.fertility.coverage().is_near(fertility, 0.02)
+}
+
+test "by default, a large field gives no difference between neighboring solid patches" {
+  set_time_limit(120s)
+  expect score_large_field(is_in_patches: true, Options {}).support() == 0.0
 }
 
 test "with just two plots of one variety to measure the noise, errors are too small" {

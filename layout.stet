@@ -14,6 +14,9 @@ pub type Layout {
   column_zones: Zones,
   groups: Map<Int, Group>,
   covariance: Covariance,
+  coarseness: F64,
+  // How often a plot of one variety is next to a plot of another, or of its own.
+  contacts: Map<(Int, Int), Int>,
 }
   claim @row_zones.divide(rows_of(@plantings)) and @column_zones.divide(columns_of(@plantings))
 
@@ -27,7 +30,22 @@ pub fn Layout.new(design: Design) -> Layout {
     column_zones: Zones.new(design.plantings.map(plot => (plot.variety, plot.position.column))),
     groups: design.groups,
     covariance,
+    coarseness: design.surface.coarseness(),
+    contacts: count_contacts(design),
   }
+}
+
+// A plot is next to the nearest used plots on either side of it, along its row and its column.
+fn count_contacts(design: Design) -> Map<(Int, Int), Int> {
+  var contacts = Map<(Int, Int), Int>()
+  for line in design.lines() {
+    for at in 1..line.size {
+      (a, b) = (design.plantings[line[at - 1]].variety, design.plantings[line[at]].variety)
+      contacts.increment((min(a, b), max(a, b)))
+    }
+  }
+
+  contacts
 }
 
 // The two lie on opposite sides of a line between rows, or between columns, that no variety
@@ -62,7 +80,17 @@ pub fn Layout.efficiency(self, a: Int, b: Int) -> F64 {
   first = @groups.get(a) else panic("only a variety with used plots is asked about")
   second = @groups.get(b) else panic("only a variety with used plots is asked about")
   uniform = first.own_variance(reference) + second.own_variance(reference)
-  uniform / difference_variance(@groups, a, b, reference, @covariance)
+
+  // A coarse surface can't show what a patch's plots have in common, so that's counted by their
+  // contacts. Varieties that touch each other as much as themselves get the same ground.
+  patchiness = @contact(a, a) + @contact(b, b) - @contact(a, b)
+  unseen = 2.0 * @coarseness * max(patchiness, 0.0)
+  uniform / (difference_variance(@groups, a, b, reference, @covariance) + unseen)
+}
+
+// The contacts between two varieties, for each pair of their plots.
+fn Layout.contact(self, a: Int, b: Int) -> F64 {
+  F64(@contacts.get((min(a, b), max(a, b))) else 0) / (@groups[a].count() * @groups[b].count())
 }
 
 // The bands that a field falls into when it's cut along each line that no variety crosses. Each

@@ -114,11 +114,21 @@ test "patches that a field can't compare aren't compared in a larger field aroun
   })
 
   (small, large) = (Layout.new(Design.new(inner)), Layout.new(Design.new(plantings)))
-  for a, _ in small.groups {
-    for b, _ in small.groups {
+
+  // A sliver at the field's edge isn't a patch.
+  patches = small.groups.filter((_, group) => group.plots.size >= 4).keys()
+  for a in patches {
+    for b in patches {
       expect small.efficiency(a, b) >= 0.5 or large.efficiency(a, b) < 0.5
     }
   }
+}
+
+test "a lone plot has no patch to be judged by, so a larger field can support its comparisons" {
+  set_time_limit(120s)
+  (side, is_supported) = each((44, false), (200, true))
+  layout = layout_of(List.filled_by(side * side, cell => cell), side)
+  expect (layout.efficiency(0, 12) >= 0.5) == is_supported
 }
 
 test "randomized blocks support comparisons in a field of any size" {

@@ -112,7 +112,7 @@ fn Axis.eigenvalue(self, frequency: Int) -> F64 {
 }
 
 // The coefficients are the splines, a row at a time, then the rows' trends, and then the columns'.
-pub type Surface { rows: Axis, columns: Axis }
+pub type Surface { rows: Axis, columns: Axis, spacing: Int }
 
 // Returns a surface over the smallest rectangle that holds these positions.
 pub fn Surface.covering(positions: [Position]) -> Surface {
@@ -122,7 +122,7 @@ pub fn Surface.covering(positions: [Position]) -> Surface {
   columns = Set.of(positions.map(position => position.column)).keys().sorted()
   var spacing = min_knot_spacing
   loop {
-    surface = Surface { rows: Axis(rows, spacing), columns: Axis(columns, spacing) }
+    surface = Surface { rows: Axis(rows, spacing), columns: Axis(columns, spacing), spacing }
 
     // This divides, since the product could overflow in a field with far-flung plots.
     if surface.rows.spline_count() <= max_splines / surface.columns.spline_count() {
@@ -132,6 +132,9 @@ pub fn Surface.covering(positions: [Position]) -> Surface {
     spacing += spacing.ceil_div(16)
   }
 }
+
+// The share of a small field's knots that this surface goes without, from 0 to nearly 1.
+pub fn Surface.coarseness(self) -> F64 { 1.0 - (F64(min_knot_spacing) / F64(@spacing)).powi(2) }
 
 fn Surface.spline_count(self) -> Size { @rows.spline_count() * @columns.spline_count() }
 
