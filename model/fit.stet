@@ -3,7 +3,7 @@
 import math
 import ./design { Design, Group, Planting, Solution, difference_variance }
 import ./matrix { Sparse }
-import ./reml
+import ./reml { Precision }
 import ./surface { Position }
 
 pub data Observation { planting: Planting, harvest: F64 }
@@ -68,7 +68,7 @@ pub type Fit {
   // The design is made from the observations, and from no other plots.
   claim identical(@design.plantings, @observations.map(observation => observation.planting))
 
-pub fn Fit.new(take observations: List<Observation>) -> Fit {
+pub fn Fit.new(take observations: List<Observation>, precision: Precision = :fine) -> Fit {
   require observations.size >= 2
   claim identical(result.observations, observations)
 
@@ -83,13 +83,18 @@ pub fn Fit.new(take observations: List<Observation>) -> Fit {
       noise_variance: result.noise_variance,
       noise_freedom: result.noise_freedom,
     },
-    reml.estimate(result.design, observations.map(each => result.scale.apply(each.harvest))),
+    reml.estimate(
+      result.design,
+      observations.map(each => result.scale.apply(each.harvest)),
+      precision,
+    ),
   )
 
   design = Design.new(observations.map(observation => observation.planting))
   scale = Scale.of_harvests(observations.map(observation => observation.harvest))
   yields = observations.map(observation => scale.apply(observation.harvest))
-  reml.Estimate { solution, noise_variance, noise_freedom } = reml.estimate(design, yields)
+  reml.Estimate { solution, noise_variance, noise_freedom } =
+    reml.estimate(design, yields, precision)
   baseline = Baseline.new(design, solution)
   Fit { observations, design, scale, solution, noise_variance, noise_freedom, baseline }
 }

@@ -14,8 +14,12 @@ const max_log_ratio = 13.8
 // Without this, yields that are all equal would have a deviance of minus infinity.
 const min_noise_variance = 1e-24
 
-// The search stops when its next step promises to lower the deviance by less than this.
-const tolerance = 1e-6
+// The search stops when its next step promises to lower the deviance by less than this, for each
+// plot. A rough one is good enough to tell mistakes from noise, and takes about half as many steps.
+pub table Precision | tolerance: F64 {
+  fine              | 1e-6
+  rough             | 1e-4
+}
 
 // No step changes a ratio's logarithm by more than this.
 const max_step = 3.0
@@ -28,7 +32,7 @@ pub data Estimate {
 }
 
 // The yields should be scaled to lie between 0 and 1.
-pub fn estimate(design: Design, yields: [F64]) -> Estimate {
+pub fn estimate(design: Design, yields: [F64], precision: Precision = :fine) -> Estimate {
   require yields.size >= 2
 
   var best = evaluate(design, yields, List.filled(1 + design.penalties.size, 0.0))
@@ -40,7 +44,7 @@ pub fn estimate(design: Design, yields: [F64]) -> Estimate {
   loop {
     logs = best.next_logs(strides)
     promised = best.promised_gain(logs)
-    if promised < tolerance { return best.estimate }
+    if promised < precision.tolerance * F64(yields.size) { return best.estimate }
 
     if evaluate(design, yields, logs) is some(next)
         and next.deviance < best.deviance - promised / 100.0 {

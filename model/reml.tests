@@ -69,6 +69,19 @@ test "on level soil the variances are close to those of an analysis of variance"
   expect (found.noise_variance / found.solution.ratios.variety / between).is_near(1.0, 0.05)
 }
 
+test "a rough search finds nearly the same noise and effects as a fine one" (seed: u32) {
+  var rng = random.new(seed)
+  plantings = blocks(20, 4)
+  effects = List.filled_by(20, _ => 0.1 * rng.normal())
+  yields = plantings.map(planting => 0.5 + effects[planting.variety] + 0.05 * rng.normal())
+  design = Design.new(plantings)
+  (fine, rough) = (estimate(design, yields), estimate(design, yields, :rough))
+  expect (rough.noise_variance / fine.noise_variance).is_near(1.0, 0.05)
+  for variety, effect in fine.solution.effects {
+    expect rough.solution.effects[variety].is_near(effect, 0.005)
+  }
+}
+
 test "the search ends on yields that have no noise" {
   plantings = blocks(5, 4)
   step = each(0.0, 0.25)
