@@ -7,7 +7,7 @@
 // surface, however many plots and varieties there are.
 
 import math
-import ./matrix { Matrix, Sparse }
+import ./matrix { Matrix, OuterSum, Sparse }
 import ./surface { Penalty, Position, Surface }
 
 pub data Planting { position: Position, variety: Int }
@@ -41,7 +41,7 @@ pub type Design {
   // The keys are variety numbers.
   pub readonly groups: Map<Int, Group>,
   // What's learned about the surface by comparing plots of the same variety.
-  within_varieties: Matrix,
+  within_varieties: OuterSum,
 }
   // Each variety that has plots has a group, which holds just those plots.
   claim every variety: Int {
@@ -74,7 +74,7 @@ pub fn Design.new(take plantings: List<Planting>) -> Design {
     plots_by_variety.get_or_insert(planting.variety, []).push(plot)
   }
 
-  var groups = Map<Int, Group>(), within_varieties = Matrix.zeros(surface.coefficient_count())
+  var groups = Map<Int, Group>(), within_varieties = OuterSum(surface.coefficient_count())
   for variety, plots in plots_by_variety {
     invariant every other: Int {
       groups.has(other) == (plots_by_variety.has(other) and not _rest.has(other))
@@ -83,8 +83,8 @@ pub fn Design.new(take plantings: List<Planting>) -> Design {
     invariant every other, group in groups { group.plots == plots_of(plantings, other) }
 
     group = Group { plots, weights: matrix.mean_of(plots.map(plot => weights[plot])) }
-    for plot in plots { within_varieties.add_outer(weights[plot], 1.0) }
-    within_varieties.add_outer(group.weights, -group.count())
+    for plot in plots { within_varieties.add(weights[plot], 1.0) }
+    within_varieties.add(group.weights, -group.count())
     groups[variety] = group
   }
 
@@ -127,17 +127,17 @@ pub data Covariance {
 pub fn Design.covariance(self, ratios: Ratios) -> Covariance? {
   var equations = copy @within_varieties
   for _, group in @groups {
-    equations.add_outer(group.weights, ratios.variety * group.trust(ratios))
+    equations.add(group.weights, ratios.variety * group.trust(ratios))
   }
 
   for k, penalty in @penalties {
-    for contrast in penalty.contrasts { equations.add_outer(contrast, ratios.surface[k]) }
+    for contrast in penalty.contrasts { equations.add(contrast, ratios.surface[k]) }
   }
 
-  inverse = try equations.inverse()
+  inverse = try equations.total().inverse()
   var soil_variances = Map<Int, F64>()
   for variety, group in @groups {
-    soil_variances[variety] = inverse.matrix.form(group.weights, group.weights)
+    soil_variances[variety] = inverse.matrix.square(group.weights)
   }
 
   Covariance { matrix: inverse.matrix, log_determinant: inverse.log_determinant, soil_variances }

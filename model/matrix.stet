@@ -14,35 +14,73 @@ pub fn Sparse.add_to(self, edit dense: [F64], scale: F64) {
   for term in @terms { dense[term.index] += scale * term.weight }
 }
 
-// Returns the mean of some vectors, with one term for each index.
+// Returns the mean of some vectors, with one term for each index. They're in order, which keeps a
+// pass over a matrix's row in the cache.
 pub fn mean_of(vectors: [Sparse]) -> Sparse {
   var totals = Map<Size, F64>()
   for vector in vectors {
     for term in vector.terms { totals.get_or_insert(term.index, 0.0) += term.weight }
   }
 
-  Sparse { terms: totals.map((index, total) => Term { index, weight: total / F64(vectors.size) }) }
+  terms = totals.map((index, total) => Term { index, weight: total / F64(vectors.size) })
+  Sparse { terms: terms.sorted_by(term => term.index) }
 }
 
 // Both triangles are stored, a row at a time.
 pub type Matrix { size: Size, cells: List<F64> }
 
-pub fn Matrix.zeros(size: Size) -> Matrix { Matrix { size, cells: List.filled(size * size, 0.0) } }
+fn Matrix.zeros(size: Size) -> Matrix { Matrix { size, cells: List.filled(size * size, 0.0) } }
 
 fn Matrix.row(self, index: Int) -> edit [F64] { @cells.chunk(index, @size) }
-
-// Adds scale · v v'.
-pub fn Matrix.add_outer(edit self, v: Sparse, scale: F64) {
-  for term in v.terms { v.add_to(edit @row(term.index), scale * term.weight) }
-}
 
 // Returns a' M b.
 pub fn Matrix.form(self, a: Sparse, b: Sparse) -> F64 {
   a.terms.sum(term => term.weight * b.dot(@row(term.index)))
 }
 
+// Returns v' M v, in half the time that `form` takes.
+pub fn Matrix.square(self, v: Sparse) -> F64 {
+  var total = 0.0
+  for at, term in v.terms {
+    row = @row(term.index)
+    earlier = v.terms[..at].sum(other => other.weight * row[other.index])
+    total += term.weight * (2.0 * earlier + term.weight * row[term.index])
+  }
+
+  total
+}
+
 pub fn Matrix.times(self, v: [F64]) -> List<F64> {
   List.filled_by(@size, i => math.dot(@row(i), v))
+}
+
+// A matrix that's being built. Each product goes into just one of its two cells, so the sum is
+// `half` plus its transpose.
+pub type OuterSum { half: Matrix }
+
+pub fn OuterSum.new(size: Size) -> OuterSum { OuterSum { half: Matrix.zeros(size) } }
+
+// Adds scale · v v'.
+pub fn OuterSum.add(edit self, v: Sparse, scale: F64) {
+  for at, term in v.terms {
+    edit row = @half.row(term.index)
+    factor = scale * term.weight
+    for other in v.terms[..at] { row[other.index] += factor * other.weight }
+    row[term.index] += factor * term.weight / 2.0
+  }
+}
+
+pub fn OuterSum.total(take self) -> Matrix {
+  var matrix = take @half
+  for i in 0..matrix.size {
+    for j in 0..=i {
+      cell = matrix.row(i)[j] + matrix.row(j)[i]
+      matrix.row(i)[j] = cell
+      matrix.row(j)[i] = cell
+    }
+  }
+
+  matrix
 }
 
 pub data Inverse {

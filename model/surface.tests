@@ -1,4 +1,4 @@
-import ./matrix { Matrix }
+import ./matrix { OuterSum }
 
 fn field(rows: Int, columns: Int) -> Surface {
   Surface.covering(List.filled_by(rows * columns, cell => {
@@ -67,17 +67,17 @@ test "the eigenvalues multiply to the penalties' determinant" {
     field(each(1, 2, 7), each(1, 4))
   }
 
-  var total = Matrix.zeros(surface.coefficient_count())
+  var sum = OuterSum(surface.coefficient_count())
   var eigenvalues = List.filled(surface.coefficient_count() - 1, 0.0)
   for k, penalty in surface.penalties() {
-    for contrast in penalty.contrasts { total.add_outer(contrast, F64(k + 2)) }
+    for contrast in penalty.contrasts { sum.add(contrast, F64(k + 2)) }
     for i, eigenvalue in penalty.eigenvalues { eigenvalues[i] += F64(k + 2) * eigenvalue }
   }
 
   // This gives the level surface an eigenvalue of 1.
   level = List.filled_by(surface.spline_count(), index => Term { index, weight: 1.0 })
-  total.add_outer(Sparse { terms: level }, 1.0 / F64(level.size))
+  sum.add(Sparse { terms: level }, 1.0 / F64(level.size))
 
-  inverse = total.inverse() else panic("only the level surface was free")
+  inverse = sum.total().inverse() else panic("only the level surface was free")
   expect inverse.log_determinant.is_near(eigenvalues.sum(value => value.ln()), 1e-9)
 }
