@@ -2,7 +2,7 @@
 
 import random { Rng }
 import ./fairfield { Options, analyze }
-import ./fields
+import ./fields { Stripes }
 import ./model/fit { Estimate }
 import ./trial { Plot }
 
@@ -132,41 +132,90 @@ fn Scores.support(self) -> F64 { F64(@differences.count) / F64(@comparisons) }
 
 type Ground = level | smooth | ledge | striped
 
-// Six varieties in a field of 15 rows by 12 columns, with plot noise of 2. Each fills two whole
-// columns, or else they're in randomized blocks.
-fn score_six(ground: Ground, is_in_columns: Bool) -> Scores {
-  var rng = random.new(7), scores = Scores {}
-  for _ in 0..100 {
-    order = fields.blocks(edit rng, 6, if is_in_columns { 2 } else { 30 })
-    layout = fields.planted(List.filled_by(180, cell => order[cell % order.size]), 12)
-    effects = List.filled_by(6, _ => 4.0 * rng.normal())
-    stripes = List.filled_by(15 + 12, _ => rng.normal())
-    plots = layout.map(plot => Plot {
-      ..plot,
-      harvest: 100.0 + effects[plot.variety] + ground.soil(plot, stripes) + 2.0 * rng.normal(),
-    })
+fn Ground.soil(self, plot: Plot, stripes: Stripes) -> F64 {
+  match self {
+    :level => 0.0
+    :smooth => fields.soil(plot)
+    :ledge => if plot.column < 5 { 0.0 } else { 10.0 }
+    :striped => fields.soil(plot) + stripes.at(plot)
+  }
+}
 
-    scores.add(plots, effects, plot => ground.soil(plot, stripes), variety => (variety + 1) % 6)
+// Varieties that differ by 4, in randomized blocks, with plot noise of 2.
+data Plan {
+  ground: Ground = :striped,
+  rows: Size = 15,
+  columns: Size = 12,
+  varieties: Size = 6,
+  // Whether each block gives a variety a whole column, and not one plot.
+  is_in_strips: Bool = false,
+  // Whether the library is given the rows as columns.
+  is_turned: Bool = false,
+}
+
+fn Plan.score(self, trials: Int, options: Options = Options {}, seed: Int = 7) -> Scores {
+  var rng = random.new(seed), scores = Scores { options }
+  size = @rows * @columns
+  for _ in 0..trials {
+    places = if @is_in_strips { @columns } else { size }
+    order = fields.blocks(edit rng, @varieties, places / @varieties)
+    layout = fields.planted(List.filled_by(size, cell => order[cell % places]), @columns)
+    effects = List.filled_by(@varieties, _ => 4.0 * rng.normal())
+    stripes = Stripes(edit rng, @rows, @columns)
+    plots = layout.map(plot => @turn(Plot {
+      ..plot,
+      harvest: 100.0 + effects[plot.variety] + @ground.soil(plot, stripes) + 2.0 * rng.normal(),
+    }))
+
+    scores.add(
+      plots,
+      effects,
+      plot => @ground.soil(@turn(plot), stripes),
+      v => (v + 1) % @varieties,
+    )
   }
 
   scores
 }
 
-// There's a stripe for each of the 15 rows, and then for each column.
-fn Ground.soil(self, plot: Plot, stripes: [F64]) -> F64 {
-  match self {
-    :level => 0.0
-    :smooth => fields.soil(plot)
-    :ledge => if plot.column < 5 { 0.0 } else { 10.0 }
-    :striped => fields.soil(plot) + stripes[plot.row] + stripes[15 + plot.column]
-  }
+fn Plan.turn(self, plot: Plot) -> Plot {
+  if @is_turned { Plot { ..plot, row: plot.column, column: plot.row } } else { plot }
+}
+
+const any_efficiency = Options { min_efficiency: 0.0 }
+
+test "strips get honest errors on striped soil, whether they're short or long" {
+  set_time_limit(240s)
+  (rows, trials) = each((15, 100), (200, 30))
+  plan = Plan { rows, is_in_strips: true, is_turned: each(false, true) }
+  scores = plan.score(trials, any_efficiency)
+  expect scores.yields.coverage() >= 0.88 and scores.differences.coverage() >= 0.88
+}
+
+test "strips beside a ledge get errors that are nearly honest" {
+  set_time_limit(120s)
+  scores = Plan { ground: :ledge, is_in_strips: true }.score(100, any_efficiency)
+  expect scores.yields.coverage() >= 0.75 and scores.differences.coverage() >= 0.75
+}
+
+test "randomized blocks stay honest and supported, and their fertility map has the stripes" {
+  set_time_limit(120s)
+  scores = Plan { ground: each(Ground.striped, :smooth), varieties: 60 }.score(40)
+  expect scores.yields.is_honest() and scores.differences.is_honest()
+  expect scores.fertility.coverage() >= 0.92 and scores.support() >= 0.9
+}
+
+test "in a single row, where stripes can't be told from noise, errors are honest" {
+  set_time_limit(120s)
+  scores = Plan { rows: 1, columns: 120, varieties: 40, is_turned: each(false, true) }.score(40)
+  expect scores.yields.is_honest() and scores.differences.is_honest()
 }
 
 test "in randomized blocks, yields and differences are honest on rough soil, but fertility isn't" {
   set_time_limit(120s)
   (ground, fertility) =
     each((Ground.level, 0.99), (Ground.smooth, 0.97), (Ground.striped, 0.88), (Ground.ledge, 0.76))
-  scores = score_six(ground, is_in_columns: false)
+  scores = Plan { ground }.score(100)
   expect scores.support() == 1.0 and scores.yields.is_honest() and scores.differences.is_honest()
   expect scores.fertility.coverage().is_near(fertility, 0.02)
 }
@@ -180,7 +229,7 @@ test "varieties that fill whole columns are supported, but only honest on smooth
     (Ground.ledge, 0.48, 0.5, 0.52),
   )
 
-  scores = score_six(ground, is_in_columns: true)
+  scores = Plan { ground, is_in_strips: true }.score(100)
   expect scores.support().is_near(0.97, 0.02)
   expect scores.differences.coverage().is_near(differences, 0.02)
   expect scores.yields.coverage().is_near(yields, 0.02)
@@ -243,7 +292,7 @@ test "a large field's surface misses a wave of 13 plots, and then only randomizi
   set_time_limit(120s)
   (is_in_patches, differences, yields, fertility) =
     each((false, 0.96, 0.96, 0.59), (true, 0.69, 0.87, 0.79))
-  options = if is_in_patches { Options { min_efficiency: 0.0 } } else { Options {} }
+  options = if is_in_patches { any_efficiency } else { Options {} }
   scores = score_large_field(is_in_patches, options)
   expect scores.support() > 0.99
   expect scores.differences.coverage().is_near(differences, 0.02)
