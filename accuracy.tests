@@ -192,6 +192,22 @@ test "strips get honest errors on striped soil, whether they're short or long" {
   expect scores.yields.coverage() >= 0.88 and scores.differences.coverage() >= 0.88
 }
 
+test "a strip's plots never pass for replicates, however many strips there are" (seed: u32) {
+  set_time_limit(120s)
+  var rng = random.new(seed)
+  varieties = [20, 40, 120, 400][rng.below(4)]
+  plan = Plan {
+    rows: rng.between(5, 40),
+    columns: varieties * rng.between(2, 3),
+    varieties,
+    is_in_strips: true,
+    is_turned: rng.chance(0.5),
+  }
+
+  scores = plan.score(Int(120).ceil_div(varieties), any_efficiency, rng.below(1_000_000))
+  expect scores.yields.coverage() > 0.8 and scores.differences.coverage() > 0.8
+}
+
 test "strips beside a ledge get errors that are nearly honest" {
   set_time_limit(120s)
   scores = Plan { ground: :ledge, is_in_strips: true }.score(100, any_efficiency)
