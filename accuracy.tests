@@ -227,22 +227,22 @@ test "in a single row, where stripes can't be told from noise, errors are honest
   expect scores.yields.is_honest() and scores.differences.is_honest()
 }
 
-test "in randomized blocks, yields and differences are honest on rough soil, but fertility isn't" {
+test "in randomized blocks, yields, differences and fertility are honest on rough soil too" {
   set_time_limit(120s)
   (ground, fertility) =
-    each((Ground.level, 0.99), (Ground.smooth, 0.97), (Ground.striped, 0.88), (Ground.ledge, 0.76))
+    each((Ground.level, 0.99), (Ground.smooth, 0.97), (Ground.striped, 0.96), (Ground.ledge, 0.97))
   scores = Plan { ground }.score(100)
   expect scores.support() == 1.0 and scores.yields.is_honest() and scores.differences.is_honest()
   expect scores.fertility.coverage().is_near(fertility, 0.02)
 }
 
-test "varieties that fill whole columns are supported, but only honest on smooth soil" {
+test "varieties that fill whole columns are supported, and honest unless there's a ledge" {
   set_time_limit(120s)
   (ground, differences, yields, fertility) = each(
-    (Ground.level, 0.96, 0.97, 1.0),
-    (Ground.smooth, 0.98, 0.97, 0.98),
-    (Ground.striped, 0.78, 0.82, 0.85),
-    (Ground.ledge, 0.48, 0.5, 0.52),
+    (Ground.level, 0.99, 0.99, 1.0),
+    (Ground.smooth, 0.99, 0.98, 0.98),
+    (Ground.striped, 0.92, 0.92, 0.95),
+    (Ground.ledge, 0.84, 0.83, 0.86),
   )
 
   scores = Plan { ground, is_in_strips: true }.score(100)
@@ -286,9 +286,9 @@ test "side by side, part of a better set's lead is taken for soil, and the error
   set_time_limit(120s)
   scores = score_two_sets(is_side_by_side: true)
   expect scores.support() == 1.0
-  expect scores.differences.coverage().is_near(0.49, 0.02)
-  expect scores.yields.coverage().is_near(0.73, 0.02)
-  expect scores.fertility.coverage().is_near(0.62, 0.02)
+  expect scores.differences.coverage().is_near(0.43, 0.02)
+  expect scores.yields.coverage().is_near(0.69, 0.02)
+  expect scores.fertility.coverage().is_near(0.64, 0.02)
 }
 
 // A field of 96 by 96 has knots five plots apart. Its varieties are in three randomized blocks, or
@@ -321,7 +321,7 @@ test "by default, a large field gives no difference between neighboring solid pa
   expect score_large_field(is_in_patches: true, Options {}).support() == 0.0
 }
 
-test "with just two plots of one variety to measure the noise, errors are too small" {
+test "a trial with just two plots of one variety to measure the noise is analyzed" {
   set_time_limit(120s)
   var rng = random.new(7), scores = Scores {}
   for _ in 0..40 {
@@ -332,7 +332,7 @@ test "with just two plots of one variety to measure the noise, errors are too sm
     scores.add(plots, effects, fields.soil, _ => none)
   }
 
-  expect scores.yields.coverage().is_near(0.86, 0.02)
+  expect scores.yields.coverage().is_near(0.94, 0.02)
 }
 
 test "a variety far beyond all the others leads, but is pulled back further than its error admits" {

@@ -69,6 +69,46 @@ test "a lost plot counts as if it had never been listed" (seed: u8) {
     == unlisted.fertility_map
 }
 
+test "a lost row changes no estimate, and has a fertility whose error allows for its stripe" {
+  var rng = random.new(each(0..5))
+  plots = fields.lose(fields.striped_trial(edit rng), plot => plot.row == 6)
+  (listed, unlisted) = (report_of(plots), report_of(plots.filter(plot => plot.row != 6)))
+  expect listed.varieties == unlisted.varieties
+  expect listed.fertility_map.filter(patch => patch.row != 6) == unlisted.fertility_map
+
+  errors =
+    listed.fertility_map.map(patch => patch.fertility?.standard_error else panic("it's inside"))
+  for index in 72..84 {
+    expect errors[index] > max(errors[index - 12], errors[index + 12])
+  }
+}
+
+test "the fertility map shows a stripe that's one row or one column wide" {
+  var rng = random.new(1)
+  var plots = fields.striped_trial(edit rng)
+  (step, is_on_stripe) = each(
+    (12, List.filled_by(180, at => at / 12 == 6)),
+    (1, List.filled_by(180, at => at % 12 == 6)),
+  )
+  before = report_of(plots).fertility_map
+  for index in 0..180 {
+    if is_on_stripe[index] {
+      plots[index].harvest = plots[index].harvest.map(h => h + 8.0)
+    }
+  }
+
+  after = report_of(plots).fertility_map
+  rises = List.filled_by(
+    180,
+    at => (after[at].fertility?.value else 0.0) - (before[at].fertility?.value else 0.0),
+  )
+  for index in 0..180 {
+    if is_on_stripe[index] {
+      expect (rises[index] - rises[index + step]).is_near(8.0, 2.0)
+    }
+  }
+}
+
 test "a yield of zero is a real yield" {
   var plots = fields.small_trial(1)
   plots[9].harvest = 0.0
@@ -226,11 +266,15 @@ test "a drowned row, column or corner is flagged, and is only left out on reques
 }
 
 test "a lower limit flags more plots, and asking to exclude them doesn't change which" {
-  plots = fields.small_trial(each(0..4))
+  seed = each(0..4)
+  plots = fields.small_trial(seed)
   kept = analyze(plots, Options { suspicion_limit: 2.0 }).report()
   excluded = analyze(plots, Options { suspicion_limit: 2.0, exclude_suspicious: true }).report()
   flags = kept.plots.map(result => result.is_suspicious)
-  expect flags.count(flag => flag) > report_of(plots).plots.count(result => result.is_suspicious)
+  more = flags.count(flag => flag) - report_of(plots).plots.count(result => result.is_suspicious)
+
+  // The first trial's worst plot is 1.99 errors from its prediction.
+  expect if seed == 0 { more == 0 } else { more > 0 }
   expect flags == excluded.plots.map(result => result.status is :excluded)
 }
 

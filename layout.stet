@@ -5,8 +5,9 @@ import ./model/design { Covariance, Design, Group, Planting, Ratios, difference_
 
 // The field that layouts are judged on. Its variety effects are as good as fixed, so a layout gets
 // no credit for assuming that varieties are alike. It may slope steeply, and its fertility changes
-// over a few plots by about as much as the plot noise.
-const reference = Ratios { variety: 1e-6, surface: [0.01, 1.0, 1.0] }
+// over a few plots by about as much as the plot noise. It has no stripes, which are left to the
+// standard errors.
+const reference = Ratios { variety: 1e-6, surface: [0.01, 1.0, 1.0, 1e9, 1e9] }
 
 pub type Layout {
   pub readonly plantings: ProofOnly<List<Planting>>,

@@ -4,7 +4,7 @@ import math
 import ./design { Design, Group, Planting, Solution, difference_variance }
 import ./matrix { Sparse }
 import ./reml { Precision }
-import ./surface { Position }
+import ./surface { Direction, Position }
 
 pub data Observation { planting: Planting, harvest: F64 }
 
@@ -158,10 +158,17 @@ pub fn Fit.fertility(self, position: Position) -> Estimate? {
   variance = @solution.covariance.matrix.form(weights, weights)
     - 2.0 * weights.dot(@baseline.covariances)
     + @baseline.variance
+    + @unseen_variance(position)
   Estimate {
     value: @scale.span * (weights.dot(@solution.coefficients) - @baseline.height),
     standard_error: @standard_error(variance),
   }
+}
+
+// A row or column with no used plots still has a stripe, of which only the variance is known.
+fn Fit.unseen_variance(self, position: Position) -> F64 {
+  unseen = Direction.all.filter(direction => @design.surface.lacks_stripe(position, direction))
+  unseen.sum(direction => 1.0 / @solution.ratios.surface[direction.penalty()])
 }
 
 // Returns, for each observation, how many standard errors it lies from what the others predict for
@@ -208,17 +215,17 @@ pub fn Fit.is_exceptional(self, variety: Int, limit: F64) -> Bool {
 }
 
 // Returns whether a plot that wasn't fitted lies within `limit` standard errors of its prediction.
-// Beyond the outermost plots, the soil is taken to be like the nearest.
 pub fn Fit.predicts(self, observation: Observation, limit: F64) -> Bool {
   Planting { position, variety } = observation.planting
-  weights = @design.surface.weights_at(@design.surface.nearest(position))
+  weights = @design.surface.weights_at(position)
 
   // A variety with no plots is predicted to be average.
   group = @design.groups.get(variety) else Group { plots: [], weights: Sparse { terms: [] } }
   height = weights.dot(@solution.coefficients) + (@solution.effects.get(variety) else 0.0)
   soil_variance = @solution.covariance.soil_variances.get(variety) else 0.0
   error = observation.harvest - (@scale.low + @scale.span * height)
-  error.abs() <= limit * @deviation(1.0 + @leverage(group, soil_variance, weights))
+  variance = 1.0 + @leverage(group, soil_variance, weights) + @unseen_variance(position)
+  error.abs() <= limit * @deviation(variance)
 }
 
 // The variance of the prediction for a variety at a position, in units of the noise's. For a fitted

@@ -53,6 +53,29 @@ test "fertility and its error match the textbook equations" (seed: u32) {
   }
 }
 
+test "a row with no plots is uncertain by a whole stripe, in the map and in a prediction" (
+  seed: u32,
+) {
+  var sample = plain.sample(seed)
+  for edit planting in sample.plantings { planting.position.row *= 2 }
+  fit = fit_of(sample)
+  position = Position { row: 1, column: 0 }
+  if not fit.design.surface.lacks_stripe(position, :row) { return }
+
+  model = fit.plain_of(fit.observations)
+  stripe = 1.0 / fit.solution.ratios.surface[3]
+  soil = plain.plus(plain.height(model.surface, position), fit.plain_baseline(), -1.0)
+  expected = fit.standard_error(1.0) * (model.variance(soil) + stripe).sqrt()
+  expect fit.fertility(position) is some(found) and found.standard_error.is_near(expected, 1e-6)
+
+  observation = Observation { planting: Planting { position, variety: 0 }, harvest: 90.0 }
+  prediction = model.plot(observation.planting)
+  surprise = (90.0 - model.value(prediction)).abs()
+    / (fit.noise_deviation() * (1.0 + model.variance(prediction) + stripe).sqrt())
+  expect fit.predicts(observation, surprise * 1.00001)
+  expect not fit.predicts(observation, surprise * 0.99999)
+}
+
 test "a plot's surprise is what solving again without it shows" (seed: u32, choice: u8) {
   fit = fit_of(plain.sample(seed))
   index = Int(choice) % fit.observations.size

@@ -24,7 +24,7 @@ pub fn sample(seed: u32) -> Sample {
     yields: plantings.map(_ => rng.float()),
     ratios: Ratios {
       variety: rng.normal().exp(),
-      surface: List.filled_by(3, _ => rng.normal().exp()),
+      surface: List.filled_by(5, _ => rng.normal().exp()),
     },
   }
 }

@@ -1,7 +1,7 @@
 import random
 import ./design { Planting }
 import ./plain
-import ./surface { Position }
+import ./surface { Direction, Position }
 
 fn logs_of(ratios: Ratios) -> List<F64> { ([ratios.variety] + ratios.surface).map(r => r.ln()) }
 
@@ -65,7 +65,10 @@ test "on level soil the variances are close to those of an analysis of variance"
   between = means.sum(mean => (mean - means.sum() / 40.0).powi(2)) / 39.0 - within / 6.0
 
   found = estimate(Design.new(plantings), yields)
-  expect (found.noise_variance / within).is_near(1.0, 0.05)
+
+  // That analysis has no stripes, so what the model gives them is part of its noise.
+  stripes = Direction.all.sum(direction => 1.0 / found.solution.ratios.surface[direction.penalty()])
+  expect (found.noise_variance * (1.0 + stripes) / within).is_near(1.0, 0.05)
   expect (found.noise_variance / found.solution.ratios.variety / between).is_near(1.0, 0.05)
 }
 

@@ -1,5 +1,6 @@
 // The shapes that a field's fertility can take: a tilted plane, plus a grid of quadratic B-splines
-// whose neighbors are held together by penalties (P-splines with first differences).
+// whose neighbors are held together by penalties (P-splines with first differences), plus a stripe
+// along each row and each column.
 //
 // The splines add up to 1 everywhere, and raising them all together isn't penalized, so they also
 // carry the trial's average yield.
@@ -8,6 +9,16 @@ import math { pi }
 import ./matrix { Sparse, Term }
 
 pub data Position { row: i32, column: i32 }
+
+pub type Direction = row | column
+
+// The number of the row, or of the column, that this is in.
+pub fn Position.line(self, direction: Direction) -> i32 {
+  match direction {
+    :row => @row
+    :column => @column
+  }
+}
 
 // Knots are this many plots apart, unless that would take more than `max_splines`. A fit's time
 // grows with the cube of their number, so a larger field gets a coarser surface.
@@ -19,13 +30,17 @@ const max_splines = 600
 // greatly across such a gap, so the bands of plots between them each get a level of their own.
 const max_gap_knots = 8
 
+// Stripes cost as much time as splines do. These many keep a trial of 600 plots under a second, and
+// one of 90,000 under half a minute.
+fn max_stripes(plot_count: Size) -> Int { (plot_count / 3).clamp(220, 750) }
+
 // A row or a column. Its place is its distance from the first, with long gaps shortened, and its
 // band is the number of those gaps before it.
 data Line { coordinate: Int, place: Int, band: Int }
 
 // One direction across the field. Its lines are those that have plots, in order. It has no segments
 // if there's only one.
-type Axis { lines: List<Line>, segments: Size }
+type Axis { lines: List<Line>, segments: Size, is_striped: Bool = false }
 
 // The coordinates are distinct, and in order.
 fn Axis.new(coordinates: [i32], spacing: Int) -> Axis {
@@ -102,8 +117,21 @@ fn Axis.trends_at(self, line: Line, first: Size) -> List<Term> {
   }
 }
 
-fn Axis.nearest(self, coordinate: Int) -> i32 {
-  i32(coordinate.clamp(@lines[0].coordinate, @last().coordinate))
+fn Axis.nearest(self, coordinate: Int) -> Line {
+  @line_at(coordinate.clamp(@lines[0].coordinate, @last().coordinate))
+}
+
+// A lone line's stripe can't be told from the average, nor a lone plot's from its noise.
+fn Axis.can_show_stripes(self, plot_count: Size) -> Bool { 1 < @lines.size <= plot_count * 2 / 3 }
+
+fn Axis.stripe_count(self) -> Size {
+  if @is_striped { @lines.size } else { 0 }
+}
+
+// Returns none for a line that has no plots.
+fn Axis.stripe_at(self, coordinate: Int) -> Size? {
+  index = @lines.partition_point(line => line.coordinate < coordinate)
+  if index < @stripe_count() and @lines[index].coordinate == coordinate { index } else { none }
 }
 
 // An eigenvalue of the penalty on differences between neighbors. Its eigenvectors are cosines.
@@ -111,7 +139,8 @@ fn Axis.eigenvalue(self, frequency: Int) -> F64 {
   2.0 - 2.0 * (pi * F64(frequency) / F64(@spline_count())).cos()
 }
 
-// The coefficients are the splines, a row at a time, then the rows' trends, and then the columns'.
+// The coefficients are the splines, a row at a time, then the trends, and then the stripes. The
+// rows' come before the columns'.
 pub type Surface { rows: Axis, columns: Axis, spacing: Int }
 
 // Returns a surface over the smallest rectangle that holds these positions.
@@ -122,14 +151,33 @@ pub fn Surface.covering(positions: [Position]) -> Surface {
   columns = Set.of(positions.map(position => position.column)).keys().sorted()
   var spacing = min_knot_spacing
   loop {
-    surface = Surface { rows: Axis(rows, spacing), columns: Axis(columns, spacing), spacing }
+    var surface = Surface { rows: Axis(rows, spacing), columns: Axis(columns, spacing), spacing }
 
     // This divides, since the product could overflow in a field with far-flung plots.
     if surface.rows.spline_count() <= max_splines / surface.columns.spline_count() {
+      surface.add_stripes(positions.size)
       return surface
     }
 
     spacing += spacing.ceil_div(16)
+  }
+}
+
+// If there isn't room for both directions, the one with fewer lines has the longer stripes, and
+// those matter more.
+fn Surface.add_stripes(edit self, plot_count: Size) {
+  var room = max_stripes(plot_count)
+  for direction in Direction.all.sorted_by(each => @axis(each).lines.size) {
+    edit axis = @axis(direction)
+    axis.is_striped = axis.lines.size <= room and axis.can_show_stripes(plot_count)
+    room -= axis.stripe_count()
+  }
+}
+
+fn Surface.axis(self, direction: Direction) -> edit Axis {
+  match direction {
+    :row => @rows
+    :column => @columns
   }
 }
 
@@ -142,23 +190,26 @@ fn Surface.spline(self, row: Int, column: Int) -> Size { row * @columns.spline_c
 
 fn Surface.trend_count(self) -> Size { @rows.trend_count() + @columns.trend_count() }
 
-pub fn Surface.coefficient_count(self) -> Size { @spline_count() + @trend_count() }
+fn Surface.first_stripe(self, direction: Direction) -> Size {
+  @spline_count() + @trend_count() + if direction is :column { @rows.stripe_count() } else { 0 }
+}
+
+pub fn Surface.coefficient_count(self) -> Size { @first_stripe(:column) + @columns.stripe_count() }
+
+// Returns whether the other lines have stripes, and this position's has no plots to show its own.
+pub fn Surface.lacks_stripe(self, position: Position, direction: Direction) -> Bool {
+  @axis(direction).is_striped and @axis(direction).stripe_at(position.line(direction)) is none
+}
 
 pub fn Surface.covers(self, position: Position) -> Bool {
   @rows.covers(position.row) and @columns.covers(position.column)
 }
 
-// Returns the nearest position that the surface covers.
-pub fn Surface.nearest(self, position: Position) -> Position {
-  Position { row: @rows.nearest(position.row), column: @columns.nearest(position.column) }
-}
-
-// The surface's height at a position is the dot product of this with its coefficients.
+// The surface's height at a position is the dot product of this with its coefficients. Beyond the
+// outermost plots, its smooth part is taken to be like the nearest.
 pub fn Surface.weights_at(self, position: Position) -> Sparse {
-  require @covers(position)
-
   var terms = List<Term>()
-  (row_line, column_line) = (@rows.line_at(position.row), @columns.line_at(position.column))
+  (row_line, column_line) = (@rows.nearest(position.row), @columns.nearest(position.column))
   across = @columns.splines_at(column_line)
   for row in @rows.splines_at(row_line) {
     for column in across {
@@ -171,6 +222,11 @@ pub fn Surface.weights_at(self, position: Position) -> Sparse {
 
   terms.append(@rows.trends_at(row_line, @spline_count()))
   terms.append(@columns.trends_at(column_line, @spline_count() + @rows.trend_count()))
+  for direction in Direction.all {
+    stripe = @axis(direction).stripe_at(position.line(direction)) else continue
+    terms.push(Term { index: @first_stripe(direction) + stripe, weight: 1.0 })
+  }
+
   Sparse { terms }
 }
 
@@ -183,17 +239,13 @@ pub data Penalty {
   eigenvalues: List<F64>,
 }
 
-// Returns the penalties on the trends, on changes from row to row, and on changes from column to
-// column. The last two are separate because plots are seldom square.
+// Returns the penalties on the trends, on changes from row to row, on changes from column to
+// column, on the rows' stripes and on the columns'. The directions are separate because plots are
+// seldom square.
 pub fn Surface.penalties(self) -> List<Penalty> {
-  trends = List.filled_by(@trend_count(), trend => @spline_count() + trend)
-  var tilt = Penalty {
-    contrasts: trends.map(index => Sparse { terms: [Term { index, weight: 1.0 }] }),
-    eigenvalues: trends.map(_ => 1.0),
-  }
-
-  var down = Penalty { contrasts: [], eigenvalues: trends.map(_ => 0.0) }
-  var across = Penalty { contrasts: [], eigenvalues: trends.map(_ => 0.0) }
+  zeros = List.filled(@coefficient_count() - 1, 0.0)
+  var down = Penalty { contrasts: [], eigenvalues: zeros }
+  var across = Penalty { contrasts: [], eigenvalues: zeros }
   for row in 0..@rows.spline_count() {
     for column in 0..@columns.spline_count() {
       here = @spline(row, column)
@@ -206,14 +258,28 @@ pub fn Surface.penalties(self) -> List<Penalty> {
       }
 
       if here > 0 {
-        tilt.eigenvalues.push(0.0)
-        down.eigenvalues.push(@rows.eigenvalue(row))
-        across.eigenvalues.push(@columns.eigenvalue(column))
+        down.eigenvalues[here - 1] = @rows.eigenvalue(row)
+        across.eigenvalues[here - 1] = @columns.eigenvalue(column)
       }
     }
   }
 
-  [tilt, down, across]
+  [@ridge(@spline_count(), @trend_count()), down, across]
+    + Direction.all.map(each => @ridge(@first_stripe(each), @axis(each).stripe_count()))
+}
+
+// Where the penalty on these stripes is in that list.
+pub fn Direction.penalty(self) -> Size { 3 + Int(self) }
+
+// Pulls each of `count` coefficients toward zero.
+fn Surface.ridge(self, first: Size, count: Size) -> Penalty {
+  var penalty = Penalty { contrasts: [], eigenvalues: List.filled(@coefficient_count() - 1, 0.0) }
+  for index in first..first + count {
+    penalty.contrasts.push(Sparse { terms: [Term { index, weight: 1.0 }] })
+    penalty.eigenvalues[index - 1] = 1.0
+  }
+
+  penalty
 }
 
 fn difference(a: Size, b: Size) -> Sparse {

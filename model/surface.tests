@@ -14,7 +14,7 @@ test "the splines add up to 1 at every plot, however far apart" (
   surface = Surface.covering(positions)
   expect surface.spline_count() <= max_splines
 
-  level = List.filled(surface.spline_count(), 1.0) + List.filled(surface.trend_count(), 0.0)
+  level = List.filled_by(surface.coefficient_count(), at => F64(Int(at < surface.spline_count())))
   for position in positions {
     expect surface.weights_at(position).dot(level).is_near(1.0, 1e-12)
   }
@@ -52,6 +52,46 @@ test "a long gap loses its middle, and parts two bands" {
   )
 
   expect axis.line_at(coordinate) == Line { coordinate, place, band }
+}
+
+fn Surface.stripes_at(self, position: Position) -> Set<Size> {
+  Set.of(
+    @weights_at(position).terms.map(term => term.index).filter(at => at >= @first_stripe(:row))
+  )
+}
+
+test "two plots share a stripe for a row and a stripe for a column, and for nothing else" {
+  surface = field(3, 4)
+  a = Position { row: i32(each(1..=3)), column: i32(each(1..=4)) }
+  b = Position { row: i32(each(1..=3)), column: i32(each(1..=4)) }
+  expect surface.stripes_at(a).intersection(surface.stripes_at(b)).size
+    == Int(a.row == b.row) + Int(a.column == b.column)
+}
+
+test "a row with no plots has no stripe, and doesn't borrow its neighbor's" {
+  surface = Surface.covering(List.filled_by(8, cell => {
+    Position { row: i32(cell / 4 * 2), column: i32(cell % 4) }
+  }))
+
+  position = Position { row: i32(each(-1, 1, 3)), column: 2 }
+  expect surface.stripes_at(position).size == 1
+  expect surface.lacks_stripe(position, :row) and not surface.lacks_stripe(position, :column)
+}
+
+test "stripes are fitted where they can be seen, as far as there's room for them" {
+  (rows, columns, stripes) = each(
+    (1, 120, (0, 0)),
+    (2, 10, (2, 10)),
+    (3, 200, (3, 200)),
+    (2, 300, (2, 0)),
+    (300, 300, (300, 300)),
+    (600, 150, (600, 150)),
+    (738, 12, (738, 12)),
+    (739, 12, (0, 12)),
+  )
+
+  surface = field(rows, columns)
+  expect (surface.rows.stripe_count(), surface.columns.stripe_count()) == stripes
 }
 
 test "a surface stops at its outermost plots" {
