@@ -192,10 +192,10 @@ test "strips get honest errors on striped soil, whether they're short or long" {
   expect scores.yields.coverage() >= 0.88 and scores.differences.coverage() >= 0.88
 }
 
-test "a strip's plots never pass for replicates, however many strips there are" (seed: u32) {
-  set_time_limit(120s)
-  var rng = random.new(seed)
-  varieties = [20, 40, 120, 400][rng.below(4)]
+test "a strip's plots never pass for replicates, however many strips there are" {
+  set_time_limit(240s)
+  varieties = each(20, 40, 120, 400)
+  var rng = random.new(varieties + each(0..4))
   plan = Plan {
     rows: rng.between(5, 40),
     columns: varieties * rng.between(2, 3),
@@ -240,9 +240,9 @@ test "varieties that fill whole columns are supported, and honest unless there's
   set_time_limit(120s)
   (ground, differences, yields, fertility) = each(
     (Ground.level, 0.99, 0.99, 1.0),
-    (Ground.smooth, 0.99, 0.98, 0.98),
-    (Ground.striped, 0.92, 0.92, 0.95),
-    (Ground.ledge, 0.84, 0.83, 0.86),
+    (Ground.smooth, 0.99, 0.99, 0.98),
+    (Ground.striped, 0.93, 0.93, 0.95),
+    (Ground.ledge, 0.86, 0.89, 0.86),
   )
 
   scores = Plan { ground, is_in_strips: true }.score(100)

@@ -4,6 +4,7 @@ import math
 import ./design { Design, Group, Planting, Solution, difference_variance }
 import ./matrix { Sparse }
 import ./reml { Precision }
+import ./striping { Striping }
 import ./surface { Direction, Position }
 
 pub data Observation { planting: Planting, harvest: F64 }
@@ -64,6 +65,8 @@ pub type Fit {
   noise_variance: F64,
   noise_freedom: F64,
   baseline: Baseline,
+  // There's one for each direction.
+  stripings: List<Striping>,
 }
   // The design is made from the observations, and from no other plots.
   claim identical(@design.plantings, @observations.map(observation => observation.planting))
@@ -77,26 +80,25 @@ pub fn Fit.new(take observations: List<Observation>, precision: Precision = :fin
 
   // The yields that the model is solved for are these harvests and no others, in the same order.
   claim identical(result.scale, Scale.of_harvests(observations.map(each => each.harvest)))
-  claim identical(
-    reml.Estimate {
-      solution: result.solution,
-      noise_variance: result.noise_variance,
-      noise_freedom: result.noise_freedom,
-    },
-    reml.estimate(
+  claim {
+    found = reml.estimate(
       result.design,
       observations.map(each => result.scale.apply(each.harvest)),
       precision,
-    ),
-  )
+    )
+    identical(result.solution, found.solution)
+      and identical(result.noise_variance, found.noise_variance)
+      and identical(result.noise_freedom, found.noise_freedom)
+  }
 
   design = Design.new(observations.map(observation => observation.planting))
   scale = Scale.of_harvests(observations.map(observation => observation.harvest))
   yields = observations.map(observation => scale.apply(observation.harvest))
-  reml.Estimate { solution, noise_variance, noise_freedom } =
-    reml.estimate(design, yields, precision)
+  estimate = reml.estimate(design, yields, precision)
+  stripings = Direction.all.map(direction => Striping(design, estimate, direction))
+  reml.Estimate { solution, noise_variance, noise_freedom, .. } = take estimate
   baseline = Baseline.new(design, solution)
-  Fit { observations, design, scale, solution, noise_variance, noise_freedom, baseline }
+  Fit { observations, design, scale, solution, noise_variance, noise_freedom, baseline, stripings }
 }
 
 // The model's variances are multiples of the noise's. This turns one into a standard deviation.
@@ -106,12 +108,33 @@ fn Fit.deviation(self, variance: F64) -> F64 {
 }
 
 // A small trial measures its own noise poorly, so its errors are widened until two of them reach as
-// far as Student's t says they should. This is the Cornish-Fisher series for that ratio.
-fn Fit.standard_error(self, variance: F64) -> F64 {
+// far as Student's t says they should. This is the Cornish-Fisher series for that ratio. `doubt` is
+// what other variances add to the reciprocal of the degrees of freedom.
+fn Fit.standard_error(self, variance: F64, doubt: F64 = 0.0) -> F64 {
   // A fit has a replicated variety, which gives the noise one degree of freedom unless the surface
   // takes it. Below that the series means nothing.
-  freedom = max(@noise_freedom, 1.0)
+  freedom = max(1.0 / (1.0 / max(@noise_freedom, 1.0) + doubt), 1.0)
   @deviation(variance) * (1.0 + 1.25 / freedom + 1.53 / freedom.powi(2) + 1.41 / freedom.powi(3))
+}
+
+// Returns the error of one variety's yield, or of the difference between two, given its variance in
+// the model. The more of it comes from stripes, the more it's widened for how poorly they're
+// measured (Satterthwaite's rule).
+fn Fit.variety_error(self, varieties: [Int], variance: F64) -> F64 {
+  own = varieties.sum(variety => @design.group(variety).own_variance(@solution.ratios))
+  unfitted =
+    @stripings.sum(each => if each.freedom is none { each.variance_in(varieties) } else { 0.0 })
+
+  // A stripe that other varieties' plots reveal is no longer in the soil's part of the variance.
+  soil = max(variance - own, 0.0)
+  var doubt = 0.0
+  for each in @stripings {
+    freedom = each.freedom else continue
+    share = min(each.variance_in(varieties), soil) / (own + soil + unfitted)
+    doubt += share * share / freedom
+  }
+
+  @standard_error(variance + unfitted, doubt)
 }
 
 pub fn Fit.average_yield(self) -> F64 { @scale.low + @scale.span * @baseline.height }
@@ -135,7 +158,7 @@ pub fn Fit.adjusted_yield(self, variety: Int) -> Estimate {
 
   // Nothing is higher than a NaN, so one would be ranked first.
   if value.is_nan() { panic("the model's equations have a finite solution") }
-  Estimate { value, standard_error: @standard_error(variance) }
+  Estimate { value, standard_error: @variety_error([variety], variance) }
 }
 
 // Returns how much more variety `a` yields than `b`.
@@ -145,7 +168,7 @@ pub fn Fit.difference(self, a: Int, b: Int) -> Estimate {
   variance = difference_variance(@design.groups, a, b, @solution.ratios, @solution.covariance)
   Estimate {
     value: @scale.span * (@solution.effects[a] - @solution.effects[b]),
-    standard_error: @standard_error(variance),
+    standard_error: @variety_error([a, b], variance),
   }
 }
 

@@ -1,3 +1,4 @@
+import random
 import ./plain { Plain, Sample }
 
 fn fit_of(sample: Sample) -> Fit {
@@ -19,9 +20,16 @@ fn Fit.plain_baseline(self) -> List<F64> {
   List.filled_by(heights[0].size, i => heights.sum(height => height[i]) / F64(heights.size))
 }
 
-fn Fit.agrees(self, found: Estimate, model: Plain, quantity: [F64]) -> Bool {
-  found.value.is_near(model.value(quantity), 1e-6)
-    and found.standard_error.is_near(@standard_error(1.0) * model.variance(quantity).sqrt(), 1e-6)
+// If the quantity is a variety's yield or a difference, `varieties` has those that it's about.
+fn Fit.agrees(self, found: Estimate, model: Plain, quantity: [F64], varieties: [Int] = []) -> Bool {
+  variance = model.variance(quantity)
+  error = if varieties.is_empty() {
+    @standard_error(variance)
+  } else {
+    @variety_error(varieties, variance)
+  }
+
+  found.value.is_near(model.value(quantity), 1e-6) and found.standard_error.is_near(error, 1e-6)
 }
 
 test "adjusted yields and their errors match the textbook equations" (seed: u32) {
@@ -31,7 +39,7 @@ test "adjusted yields and their errors match the textbook equations" (seed: u32)
   expect fit.average_yield().is_near(model.value(baseline), 1e-6)
   for variety, _ in fit.design.groups {
     quantity = plain.plus(baseline, plain.effect(model.surface, variety), 1.0)
-    expect fit.agrees(fit.adjusted_yield(variety), model, quantity)
+    expect fit.agrees(fit.adjusted_yield(variety), model, quantity, [variety])
   }
 }
 
@@ -163,7 +171,7 @@ test "differences and their errors match the textbook equations" (seed: u32) {
   for a, _ in fit.design.groups {
     for b, _ in fit.design.groups {
       quantity = plain.plus(plain.effect(model.surface, a), plain.effect(model.surface, b), -1.0)
-      expect fit.agrees(fit.difference(a, b), model, quantity)
+      expect fit.agrees(fit.difference(a, b), model, quantity, if a == b { [] } else { [a, b] })
     }
   }
 }
@@ -172,6 +180,43 @@ test "two standard errors reach as far as Student's t" {
   (noise_freedom, t) = each((5.0, 2.649), (10.0, 2.284), (100.0, 2.025))
   fit = Fit { ..fit_of(plain.sample(1)), noise_freedom }
   expect (2.0 * fit.standard_error(1.0) / fit.noise_deviation()).is_near(t, 0.01)
+}
+
+test "an error is wider than the equations say only for a variety that's crowded into lines" (
+  seed: u32,
+) {
+  fit = fit_of(plain.sample(seed))
+  for variety, group in fit.design.groups {
+    (variance, plain_error) = (4.0, 2.0 * fit.standard_error(1.0))
+    error = fit.variety_error([variety], variance)
+    positions = group.plots.map(plot => fit.observations[plot].planting.position)
+    is_scattered = Direction.all.all(direction => {
+      Set.of(positions.map(position => position.line(direction))).size == positions.size
+    })
+
+    expect if is_scattered { error.is_near(plain_error, 1e-9) } else { error > plain_error - 1e-9 }
+  }
+}
+
+test "two errors of a long strip reach as far as Student's t for the stripes' freedom" {
+  // Six varieties are in two columns each, and there's hardly any noise.
+  var rng = random.new(1)
+  stripes = List.filled_by(12, _ => rng.normal())
+  fit = Fit.new(List.filled_by(240, cell => Observation {
+    planting: Planting {
+      position: Position { row: i32(cell / 12), column: i32(cell % 12) },
+      variety: cell % 6,
+    },
+    harvest: 100.0 + 10.0 * F64(cell % 6) + stripes[cell % 12] + 0.01 * rng.normal(),
+  }))
+
+  columns = fit.stripings[1]
+  variance = columns.variance_in([0])
+
+  // Each variety's pair of columns gives one degree of freedom, and the prior gives one more. The
+  // doubt about the noise brings that down to 6.8.
+  expect columns.freedom is some(freedom) and freedom.is_near(7.0, 0.1)
+  expect (2.0 * fit.variety_error([0], variance) / fit.deviation(variance)).is_near(2.444, 0.01)
 }
 
 test "errors go on widening down to one degree of freedom, and no further" {

@@ -29,6 +29,8 @@ pub data Estimate {
   noise_variance: F64,
   // The degrees of freedom that the varieties and the surface leave for measuring the noise.
   noise_freedom: F64,
+  // The degrees of freedom that each of the surface's parts takes, in the order of its penalties.
+  surface_freedoms: List<F64>,
 }
 
 // The yields should be scaled to lie between 0 and 1.
@@ -104,6 +106,7 @@ fn evaluate(design: Design, yields: [F64], logs: [F64]) -> Candidate? {
       solution,
       noise_variance,
       noise_freedom: freedom - parts.sum(part => part.freedom),
+      surface_freedoms: parts[1..].map(part => part.freedom),
     },
   }
 }

@@ -32,7 +32,9 @@ const max_gap_knots = 8
 
 // Stripes cost as much time as splines do. These many keep a trial of 600 plots under a second, and
 // one of 90,000 under half a minute.
-fn max_stripes(plot_count: Size) -> Int { (plot_count / 3).clamp(220, 750) }
+fn max_stripes(plot_count: Size) -> Int {
+  if plot_count <= 700 { 220 } else { 750 }
+}
 
 // A row or a column. Its place is its distance from the first, with long gaps shortened, and its
 // band is the number of those gaps before it.
@@ -141,7 +143,7 @@ fn Axis.eigenvalue(self, frequency: Int) -> F64 {
 
 // The coefficients are the splines, a row at a time, then the trends, and then the stripes. The
 // rows' come before the columns'.
-pub type Surface { rows: Axis, columns: Axis, spacing: Int }
+pub type Surface { rows: Axis, columns: Axis, pub readonly spacing: Int }
 
 // Returns a surface over the smallest rectangle that holds these positions.
 pub fn Surface.covering(positions: [Position]) -> Surface {
@@ -196,9 +198,11 @@ fn Surface.first_stripe(self, direction: Direction) -> Size {
 
 pub fn Surface.coefficient_count(self) -> Size { @first_stripe(:column) + @columns.stripe_count() }
 
+pub fn Surface.is_striped(self, direction: Direction) -> Bool { @axis(direction).is_striped }
+
 // Returns whether the other lines have stripes, and this position's has no plots to show its own.
 pub fn Surface.lacks_stripe(self, position: Position, direction: Direction) -> Bool {
-  @axis(direction).is_striped and @axis(direction).stripe_at(position.line(direction)) is none
+  @is_striped(direction) and @axis(direction).stripe_at(position.line(direction)) is none
 }
 
 pub fn Surface.covers(self, position: Position) -> Bool {

@@ -1,0 +1,113 @@
+// What a fit has to know about stripes, beyond the solution of its equations.
+//
+// However long a strip is, it lies on just one stripe. So its error rests on the stripes' variance,
+// which a few strips measure poorly. And if the equations have no room for one direction's stripes,
+// those have to be measured afterward, from the residuals.
+
+import ./design { Design }
+import ./reml
+import ./surface { Direction }
+
+// The stripes along one direction.
+pub type Striping {
+  // The variance of a stripe, in units of the noise's.
+  variance: F64,
+  // The degrees of freedom that the equations measured it with, or none if they left it out.
+  pub readonly freedom: F64?,
+  // For each variety, how much likelier two of its plots are to share a line than chance makes it.
+  // That's about 0 if it's randomized, and nearly 1/k if it's in k strips.
+  crowding: Map<Int, F64>,
+}
+
+pub fn Striping.new(design: Design, estimate: reml.Estimate, direction: Direction) -> Striping {
+  lines = design.plantings.map(planting => planting.position.line(direction))
+  crowding = crowding_of(design, lines)
+  if design.surface.is_striped(direction) {
+    // The prior is worth one degree of freedom.
+    return Striping {
+      variance: 1.0 / estimate.solution.ratios.surface[direction.penalty()],
+      freedom: 1.0 + estimate.surface_freedoms[direction.penalty()],
+      crowding,
+    }
+  }
+
+  traces = traces_of(design, estimate.solution.residuals, lines)
+  Striping {
+    variance: unfitted_variance(design, estimate, traces.values()),
+    freedom: none,
+    crowding,
+  }
+}
+
+// The variance that stripes put in these varieties' mean yields, beyond what as much noise would.
+pub fn Striping.variance_in(self, varieties: [Int]) -> F64 {
+  @variance * varieties.sum(variety => @crowding[variety])
+}
+
+// `lines` has the line that each plot is in.
+fn crowding_of(design: Design, lines: [i32]) -> Map<Int, F64> {
+  var line_sizes = Map<i32, Int>(), crowding = Map<Int, F64>()
+  for line in lines { line_sizes.increment(line) }
+  for variety, group in design.groups {
+    var excess = 0.0
+    for line, strip in group.plots.group_by(plot => lines[plot]) {
+      by_chance = F64(line_sizes[line] - 1) / F64(lines.size)
+      excess += F64(strip.size) * (F64(strip.size - 1) / group.count() - by_chance)
+    }
+
+    crowding[variety] = max(excess, 0.0) / group.count()
+  }
+
+  crowding
+}
+
+// What one line's plots show of a stripe that wasn't fitted.
+data Trace {
+  plot_count: Int = 0,
+  // The sum of their residuals, each less its variety's mean residual.
+  total: F64 = 0.0,
+  // How many times the line's own stripe is in that total. It's also the total's noise variance.
+  own: F64 = 0.0,
+  // The sum of the squares of how many times each other line's stripe is in it, through those
+  // means.
+  others: F64 = 0.0,
+}
+
+// The variance that the total would get from stripes whose variance is 1.
+fn Trace.spread(self) -> F64 { @own * @own + @others }
+
+fn traces_of(design: Design, residuals: [F64], lines: [i32]) -> Map<i32, Trace> {
+  var traces = Map<i32, Trace>()
+  for _, group in design.groups {
+    mean = group.plots.sum(plot => residuals[plot]) / group.count()
+    strips = group.plots.group_by(plot => lines[plot])
+    squares = strips.map((_, strip) => F64(strip.size).powi(2)).sum()
+    for line, strip in strips {
+      (size, share) = (F64(strip.size), F64(strip.size) / group.count())
+      edit trace = traces.get_or_insert(line, Trace {})
+      trace.plot_count += strip.size
+      trace.total += strip.sum(plot => residuals[plot] - mean)
+      trace.own += size * (1.0 - share)
+      trace.others += share * share * (squares - size * size)
+    }
+  }
+
+  traces
+}
+
+// Measures stripes by how much more the lines' totals vary than noise explains. The fitted noise
+// has these stripes in it, so a line with one plot says nothing.
+fn unfitted_variance(design: Design, estimate: reml.Estimate, traces: [Trace]) -> F64 {
+  shared = traces.filter(trace => trace.plot_count > 1)
+  excess = shared.sum(trace => trace.total.powi(2) / estimate.noise_variance - trace.own)
+  weight = shared.sum(trace => trace.spread() - trace.own)
+
+  // With a knot for every few lines, the surface bends to follow that share of the stripes.
+  left = 1.0 - 1.0 / F64(design.surface.spacing)
+
+  // If no variety has two strips, stripes may be as large as the noise, or be half of what sets the
+  // varieties apart. That guess counts for as much as the longest line.
+  guess = max(1.0, 0.5 / estimate.solution.ratios.variety)
+  longest = F64(traces.map(trace => trace.plot_count).max() else panic("a fit has plots"))
+  (max(excess, 0.0) / left.powi(2) + guess * longest.powi(2)) / (weight + longest.powi(2))
+}
