@@ -130,7 +130,7 @@ fn Tally.is_honest(self) -> Bool { 0.92 < @coverage() < 0.98 }
 
 fn Scores.support(self) -> F64 { F64(@differences.count) / F64(@comparisons) }
 
-type Ground = level | smooth | ledge | striped
+type Ground = level | smooth | ledge | striped | only_striped
 
 fn Ground.soil(self, plot: Plot, stripes: Stripes) -> F64 {
   match self {
@@ -138,6 +138,7 @@ fn Ground.soil(self, plot: Plot, stripes: Stripes) -> F64 {
     :smooth => fields.soil(plot)
     :ledge => if plot.column < 5 { 0.0 } else { 10.0 }
     :striped => fields.soil(plot) + stripes.at(plot)
+    :only_striped => stripes.at(plot)
   }
 }
 
@@ -219,6 +220,27 @@ test "randomized blocks stay honest and supported, and their fertility map has t
   scores = Plan { ground: each(Ground.striped, :smooth), varieties: 60 }.score(40)
   expect scores.yields.is_honest() and scores.differences.is_honest()
   expect scores.fertility.coverage() >= 0.92 and scores.support() >= 0.9
+}
+
+test "a field with too many stripes to fit still has them in its map, and honest errors" {
+  set_time_limit(120s)
+  (varieties, is_in_strips) = each((4000, false), (500, true))
+  plan = Plan {
+    ground: :only_striped,
+    rows: 12,
+    columns: 1000,
+    varieties,
+    is_in_strips,
+    is_turned: each(false, true),
+  }
+
+  scores = plan.score(2, any_efficiency)
+  expect scores.yields.is_honest() and scores.differences.is_honest()
+  expect 0.92 < scores.fertility.coverage() < 0.99
+
+  // A map that left them out would have a mean squared error of 1.
+  expect scores.fertility.squares / F64(scores.fertility.count)
+    < if is_in_strips { 0.8 } else { 0.45 }
 }
 
 test "in a single row, where stripes can't be told from noise, errors are honest" {

@@ -178,12 +178,15 @@ pub fn Fit.fertility(self, position: Position) -> Estimate? {
   if not @design.surface.covers(position) { return none }
 
   weights = @design.surface.weights_at(position)
+  unfitted = Direction.all.map(each => @stripings[Int(each)].unfitted_stripe(position.line(each)))
   variance = @solution.covariance.matrix.form(weights, weights)
     - 2.0 * weights.dot(@baseline.covariances)
     + @baseline.variance
     + @unseen_variance(position)
+    + unfitted.sum(stripe => stripe.variance)
+  height = weights.dot(@solution.coefficients) + unfitted.sum(stripe => stripe.value)
   Estimate {
-    value: @scale.span * (weights.dot(@solution.coefficients) - @baseline.height),
+    value: @scale.span * (height - @baseline.height),
     standard_error: @standard_error(variance),
   }
 }

@@ -6,7 +6,7 @@
 
 import ./design { Design }
 import ./reml
-import ./surface { Direction }
+import ./surface { Direction, can_show_stripes }
 
 // The stripes along one direction.
 pub type Striping {
@@ -17,6 +17,8 @@ pub type Striping {
   // For each variety, how much likelier two of its plots are to share a line than chance makes it.
   // That's about 0 if it's randomized, and nearly 1/k if it's in k strips.
   crowding: Map<Int, F64>,
+  // This is empty if the stripes were fitted, or can't be seen at all.
+  traces: Map<i32, Trace> = Map(),
 }
 
 pub fn Striping.new(design: Design, estimate: reml.Estimate, direction: Direction) -> Striping {
@@ -36,12 +38,28 @@ pub fn Striping.new(design: Design, estimate: reml.Estimate, direction: Directio
     variance: unfitted_variance(design, estimate, traces.values()),
     freedom: none,
     crowding,
+    traces: if can_show_stripes(traces.size, lines.size) { traces } else { Map() },
   }
 }
 
 // The variance that stripes put in these varieties' mean yields, beyond what as much noise would.
 pub fn Striping.variance_in(self, varieties: [Int]) -> F64 {
   @variance * varieties.sum(variety => @crowding[variety])
+}
+
+// The variance is that of the value's error, in units of the noise's.
+pub data Stripe { value: F64, variance: F64 }
+
+// Returns the best prediction of a stripe that the equations left out, from its line's total.
+pub fn Striping.unfitted_stripe(self, line: i32) -> Stripe {
+  if @traces.is_empty() { return Stripe { value: 0.0, variance: 0.0 } }
+
+  // A line shows nothing unless it has a variety that's also in another.
+  trace = @traces.get(line) else Trace {}
+  if trace.own == 0.0 { return Stripe { value: 0.0, variance: @variance } }
+
+  gain = @variance * trace.own / (trace.own + @variance * trace.spread())
+  Stripe { value: gain * trace.total, variance: @variance * (1.0 - gain * trace.own) }
 }
 
 // `lines` has the line that each plot is in.

@@ -22,6 +22,18 @@ test "crowding is what going through every pair of plots gives" (seed: u32) {
   }
 }
 
+test "a single row's map gets no stripes from its noise" {
+  var rng = random.new(1)
+  design = Design.new(List.filled_by(30, cell => Planting {
+    position: Position { row: 0, column: i32(cell) },
+    variety: cell % 10,
+  }))
+
+  estimate = reml.estimate(design, List.filled_by(30, _ => rng.float()))
+  expect Striping(design, estimate, each(Direction.all)).unfitted_stripe(0)
+    == Stripe { value: 0.0, variance: 0.0 }
+}
+
 test "stripes that are too many to fit are measured, in strips and in randomized blocks" {
   set_time_limit(120s)
   (count, deviation) = (each(400, 3200), each(0.02, 0.05))

@@ -36,6 +36,11 @@ fn max_stripes(plot_count: Size) -> Int {
   if plot_count <= 700 { 220 } else { 750 }
 }
 
+// A lone line's stripe can't be told from the average, nor a lone plot's from its noise.
+pub fn can_show_stripes(line_count: Size, plot_count: Size) -> Bool {
+  1 < line_count <= plot_count * 2 / 3
+}
+
 // A row or a column. Its place is its distance from the first, with long gaps shortened, and its
 // band is the number of those gaps before it.
 data Line { coordinate: Int, place: Int, band: Int }
@@ -123,9 +128,6 @@ fn Axis.nearest(self, coordinate: Int) -> Line {
   @line_at(coordinate.clamp(@lines[0].coordinate, @last().coordinate))
 }
 
-// A lone line's stripe can't be told from the average, nor a lone plot's from its noise.
-fn Axis.can_show_stripes(self, plot_count: Size) -> Bool { 1 < @lines.size <= plot_count * 2 / 3 }
-
 fn Axis.stripe_count(self) -> Size {
   if @is_striped { @lines.size } else { 0 }
 }
@@ -171,7 +173,7 @@ fn Surface.add_stripes(edit self, plot_count: Size) {
   var room = max_stripes(plot_count)
   for direction in Direction.all.sorted_by(each => @axis(each).lines.size) {
     edit axis = @axis(direction)
-    axis.is_striped = axis.lines.size <= room and axis.can_show_stripes(plot_count)
+    axis.is_striped = axis.lines.size <= room and can_show_stripes(axis.lines.size, plot_count)
     room -= axis.stripe_count()
   }
 }
