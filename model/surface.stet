@@ -32,9 +32,7 @@ const max_gap_knots = 8
 
 // Stripes cost as much time as splines do. These many keep a trial of 600 plots under a second, and
 // one of 90,000 under half a minute.
-fn max_stripes(plot_count: Size) -> Int {
-  if plot_count <= 700 { 220 } else { 750 }
-}
+fn max_stripes(plot_count: Size) -> Int { (plot_count / 3).clamp(220, 750) }
 
 // A lone line's stripe can't be told from the average, nor a lone plot's from its noise.
 pub fn can_show_stripes(line_count: Size, plot_count: Size) -> Bool {

@@ -84,7 +84,8 @@ test "stripes are fitted where they can be seen, as far as there's room for them
     (2, 10, (2, 10)),
     (3, 200, (3, 200)),
     (2, 300, (2, 0)),
-    (3, 300, (3, 300)),
+    (3, 300, (3, 0)),
+    (4, 300, (4, 300)),
     (300, 300, (300, 300)),
     (600, 150, (600, 150)),
     (738, 12, (738, 12)),
