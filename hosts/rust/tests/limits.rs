@@ -1,0 +1,40 @@
+//! Holds the analysis to the owner's limits on its time, in the shapes of field that cost the most.
+
+use std::time::{Duration, Instant};
+use stet_fairfield::{analyze, Options, Plot};
+
+/// A striped field with about three plots of each variety, and 1 yield in 100 ten times too high.
+fn field(rows: i32, columns: i32) -> Vec<Plot> {
+    let mut state = 1_u64;
+    let mut uniform = || {
+        state = state.wrapping_mul(6364136223846793005).wrapping_add(1442695040888963407);
+        (state >> 11) as f64 / (1_u64 << 53) as f64
+    };
+    let plot = |cell: i32| {
+        let (row, column) = (cell / columns, cell % columns);
+        let variety = (uniform() * f64::from(rows * columns / 3)) as i64;
+        let soil = f64::from(row * 7 % 3 + column * 7 % 4) + 6.0 * (f64::from(column) / 20.0).sin();
+        let harvest = 100.0 + (variety % 11) as f64 + soil + 6.0 * uniform();
+        let slip = if uniform() < 0.01 { 10.0 } else { 1.0 };
+        Plot { row, column, variety, harvest: Some(slip * harvest) }
+    };
+    (0..rows * columns).map(plot).collect()
+}
+
+#[test]
+fn a_trial_of_600_plots_takes_under_a_second_and_one_of_90_000_under_half_a_minute() {
+    let small = [(30, 20), (3, 200), (2, 300), (1, 600)].map(|shape| (shape, 1));
+    let large = [(300, 300), (10, 9000)].map(|shape| (shape, 30));
+    for ((rows, columns), seconds) in small.into_iter().chain(large) {
+        let plots = field(rows, columns);
+
+        // It gets three tries, in case the machine was busy.
+        let is_in_time = (0..3).any(|_| {
+            let start = Instant::now();
+            analyze(&plots, &Options::with_defaults()).unwrap();
+            eprintln!("{rows} by {columns} took {:?}", start.elapsed());
+            start.elapsed() < Duration::from_secs(seconds)
+        });
+        assert!(is_in_time);
+    }
+}
