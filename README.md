@@ -48,32 +48,38 @@ hosts/rust is a small batch job that reads a CSV file, in which an empty yield i
 test/hosts.sh builds the crate and runs the job's tests.
 
 ## The model
-A plot's yield is a smooth surface, plus its variety's effect, plus noise. The surface is a plane and a two-dimensional P-spline, with its own smoothness along rows and along columns. Variety effects are random, so a variety with few plots is pulled further toward the average. The variances come from REML with a weak prior, which keeps them from collapsing to zero. Blocks, and stripes one row or column wide, have no terms of their own.
+A plot's yield is its soil, plus its variety's effect, plus noise. The soil is a smooth surface, plus a stripe along its row and another along its column, such as drills and harvesters leave. The surface is a plane and a two-dimensional P-spline, with its own smoothness along rows and along columns. Variety effects and stripes are random, so a variety with few plots is pulled further toward the average. The variances come from REML with a weak prior, which keeps them from collapsing to zero. Blocks have no terms of their own.
+
+However long a strip is, it lies on one stripe, and its variety's error says so. The fewer strips there are to measure the stripes by, the more that error is widened.
+
+The equations have room for 750 stripes, or for a third as many as there are plots, but at least 220. If both directions don't fit, the one with more lines is measured afterward, from the residuals. Those stripes are still in the fertility map and the errors, but the yields aren't adjusted for them, and `noise_deviation` includes them. Where lines have about one plot each, as in a single row, their stripes are just noise.
 
 A comparison holds a difference only if it's `Supported`. The other answers depend on where the used plots are, and not on their yields:
 - `NoPlots`: one of the two has no used plots.
 - `Separated`: they're on opposite sides of a line between rows or columns that no variety crosses, as in two trials side by side with no shared check.
-- `Confounded`: its efficiency is too low. That's the variance it would have on uniform soil, as a share of its variance on a fixed, uneven reference field. Randomized blocks typically score 0.7 to 0.9, and varieties in solid patches 0.3. The reference field is only as detailed as the surface. So in a field of over about 2,000 plots, efficiency also falls the more often a variety's plots are next to each other, along a row or a column. That refuses solid patches of 4 by 4 at any size.
+- `Confounded`: its efficiency is too low. That's the variance it would have on uniform soil, as a share of its variance on a fixed, uneven reference field. Randomized blocks typically score 0.7 to 0.9, and varieties in solid patches 0.3. The reference field is only as detailed as the surface. So in a field of over about 2,000 plots, or a very long one, efficiency also falls the more often a variety's plots are next to each other, along a row or a column. That refuses solid patches of 4 by 4 at any size. It also refuses many strips in such a field, though their errors are honest, so lower `min_efficiency` if you want those.
 
 Each ranked variety also carries its comparison with the leader. `Supported` doesn't mean that the difference is significant, so read its standard error.
 
-On one core, 600 plots take under 0.1 s. 90,000 plots of 30,000 varieties, with 1% bad yields, take about 8 s and 220 MB.
+On one core, 600 plots take under 0.1 s, or up to 0.6 s in two or three long rows with bad yields. 90,000 plots of 30,000 varieties, with 1% bad yields, take up to about 13 s and 330 MB.
 
 ## Where it can mislead
-**Randomize all the varieties together.** The standard errors assume that the soil is smooth, and that the varieties scatter around one average. In simulation, randomizing keeps yields and differences honest when either is untrue. Without it they can be badly overconfident, and nothing warns you: at least 97% of the comparisons in each row below were `Supported`. The table shows how often the truth was within two standard errors, which should be 95%, in a field of 15 rows by 12 columns (accuracy.tests).
+**Randomize all the varieties together.** The standard errors assume that the soil is smooth apart from its stripes, and that the varieties scatter around one average. In simulation, randomizing keeps yields and differences honest when either is untrue. Without it they can be overconfident, and nothing warns you: at least 97% of the comparisons in each row below were `Supported`. The table shows how often the truth was within two standard errors, which should be 95%, in a field of 15 rows by 12 columns (accuracy.tests).
 
 | Layout | Soil | Differences | Adjusted yields | Fertility |
 |-|-|-|-|-|
-| Six varieties in randomized blocks | smooth | 94% | 94% | 97% |
-| | striped | 96% | 96% | **88%** |
-| | a ledge | 94% | 94% | **76%** |
-| Six varieties that each fill two whole columns | smooth | 98% | 97% | 98% |
-| | striped | **78%** | **82%** | **85%** |
-| | a ledge | **48%** | **50%** | **52%** |
-| Two unequal sets, randomized together | smooth | 95% | 95% | 98% |
-| Two unequal sets, side by side | smooth | **49%** | **73%** | **62%** |
+| Six varieties in randomized blocks | smooth | 94% | 93% | 97% |
+| | striped | 95% | 94% | 96% |
+| | a ledge | 93% | 93% | 97% |
+| Six varieties that each fill two whole columns | smooth | 99% | 99% | 98% |
+| | striped | 93% | 93% | 95% |
+| | deeply striped | **83%** | **83%** | **83%** |
+| | a ledge | **86%** | **89%** | **86%** |
+| Two unequal sets, randomized together | smooth | 94% | 95% | 98% |
+| Two unequal sets, side by side | smooth | **43%** | **69%** | **64%** |
+| Two unequal sets, 1,000 columns apart | smooth | **35%** | **63%** | **50%** |
 
-Striped soil is the smooth one plus a random effect for each row and column, of half the plot noise. A ledge is a sudden step between two columns, of five times the noise. The sets have 27 varieties each in three replicates, share three checks, and are compared across sets. One is truly 10% better, with a variety deviation of 4% and noise of 3%. These are examples and not worst cases. The fertility map's errors are only honest on smooth soil.
+Striped soil is the smooth one plus a random effect for each row and column, of half the plot noise. Deep stripes are twice the noise. A ledge is a sudden step between two columns, of five times the noise. The sets have 27 varieties each in three replicates, share three checks, and are compared across sets. One is truly 10% better, with a variety deviation of 4% and noise of 3%. Part of its lead is taken for soil whenever the sets stand apart, and that also applies to fields that are far apart. These are examples and not worst cases.
 
 **A large field gets a coarser surface.** Beyond about 2,000 plots, soil that changes over a few plots counts as noise, even if it's smooth. This is the same smooth soil, a wave 13 plots long, in a field of 96 by 96. Larger fields do worse. The patches' differences are `Confounded`, and were only had by setting `min_efficiency` to 0.
 
@@ -82,30 +88,30 @@ Striped soil is the smooth one plus a random effect for each row and column, of 
 | Three randomized blocks | 96% | 96% | **59%** |
 | Solid patches of 4 by 4, each compared with the next | **69%** | **87%** | **79%** |
 
-The rule that refuses them sees only plots that are next to others of their variety. So a large field can still support what a small one refuses for varieties with one plot each and no checks, or for small sets that are mixed within their own patch.
+The rule that refuses them sees only plots that are next to others of their variety. So a large field can still support what a small one refuses for varieties with one plot each and no checks, or for small sets that are mixed within their own patch. And below 2,000 plots a borderline comparison, such as of patches of 3 by 3 that meet at a corner, can pass in a larger field, whose other plots help to measure the soil.
 
 **There's one spread for all the varieties, and one noise for all the plots.**
-- A variety far beyond all the others is pulled back too far, and its error doesn't show it. One that truly led 200 similar varieties by 15, in three plots, came first, but with a lead of 6 to 11 and an error of about 1.
-- If most varieties yield very little, the ordinary noise of the rest looks suspicious. With 28 of 40 varieties at 3% of a crop, 19% of the others' plots were flagged. Varieties that gave exactly zero don't have this effect.
-- A few repeated plots measure the noise poorly. With just one pair among 400 plots, 86% of the adjusted yields were within two standard errors.
+- A variety far beyond all the others is pulled back too far, and its error doesn't show it. One that truly led 200 similar varieties by 15, in three plots, came first, but with a lead of 7 to 11 and an error of about 1.
+- If most varieties yield very little, the ordinary noise of the rest looks suspicious. With 28 of 40 varieties at 3% of a crop, 20% of the others' plots were flagged. Varieties that gave exactly zero don't have this effect.
+- A few repeated plots measure the noise poorly. With just one pair among 400 plots, the errors rest largely on the prior. In the one setting that's tested, 94% of the adjusted yields were within two of them, but don't count on that.
 
 **One lucky plot can make a winner.** A flagged plot is kept unless you ask, and its variety is ranked with it. So before you trust the leader, see whether any of its plots is flagged, or set `exclude_suspicious`. This is how often an average variety led 50 simulated trials, with one of its plots multiplied. They have 20 varieties that differ by 4%, and plot noise of 2% (luck.tests).
 
 | Its plots | Multiplied by | Flagged | Led, with the plot kept | Led, with `exclude_suspicious` |
 |-|-|-|-|-|
-| 3 | 1.1 | 23 | 2 | 2 |
-| 3 | 1.3 | 50 | 38 | 0 |
+| 3 | 1.1 | 21 | 1 | 1 |
+| 3 | 1.3 | 50 | 36 | 0 |
 | 3 | 10 | 50 | 50 | 0 |
-| 2 | 1.1 | 22 | 8 | 3 |
-| 2 | 1.3 | 50 | 49 | 0 |
-| 1 | 1.15 | 9 | 47 | 38 |
+| 2 | 1.1 | 19 | 8 | 3 |
+| 2 | 1.3 | 50 | 48 | 0 |
+| 1 | 1.15 | 7 | 47 | 40 |
 | 1 | 2 | 50 | 50 | 0 |
 
 With only one plot, luck can't be told from merit unless it's far beyond all the varieties.
 
 **Flags find mistakes that are a minority.** Gross ones are found in up to about a tenth of the plots, and more can pass for noise. The same mistake in all of a variety's plots passes for merit. If it's in most of them, the sound plot may be the one that's flagged.
 
-**Drowned ground is only recognized by yields of exactly zero.** Two or more zeros that follow one another along a row or a column are judged by the rest of the trial, and are flagged unless it predicts that little. A row or a patch that's wrong in any other way, even one that gave almost nothing, can pass for soil. So pass such plots as lost.
+**Drowned ground is only recognized by yields of exactly zero.** Two or more zeros that follow one another along a row or a column are judged by the rest of the trial, and are flagged unless it predicts that little. A row, column or patch that's mostly wrong in any other way, even one that gave almost nothing, can pass for a stripe or for soil. So pass such plots as lost.
 
 ## What's proved
 The proofs cover every call that returns an answer or a refusal. They don't show that a call can't panic or run forever.
@@ -130,13 +136,13 @@ The proofs cover every call that returns an answer or a refusal. They don't show
 - `versus_leader` is what `compare` answers for that variety and the first in the list.
 
 ## What's only tested
-- The arithmetic. Yields, differences, efficiencies, fertility, their errors and the plots' residuals match the textbook mixed-model equations, solved plainly with the same surface and variances. The variances are tested to be a local optimum, and against an analysis of variance. Nothing has been compared with another statistics package, or run on real field data.
+- The arithmetic. Yields, differences, efficiencies, fertility, their errors and the plots' residuals match the textbook mixed-model equations, solved plainly with the same surface, stripes and variances. The widening of a strip's error, and stripes that are measured afterward, are tested by simulation. The variances are tested to be a local optimum, and against an analysis of variance. Nothing has been compared with another statistics package, or run on real field data.
 - That the report's fertility map, average yield and two deviations are the model's, and are near the truth in simulated trials.
-- The uncertainties. On one smooth soil, in four randomized layouts with varieties drawn around one average, a true yield or difference is within two standard errors 93% to 97% of the time. For fertility that falls to 90% in a field of 24 plots. "Where it can mislead" has the other cases that were tried.
+- The uncertainties. On one smooth soil, in four randomized layouts with varieties drawn around one average, a true yield or difference is within two standard errors 93% to 97% of the time, and fertility 93% to 98%. On striped soil, randomized blocks are honest too, and strips of 15 or 200 plots reach at least 88%, along rows or columns. "Where it can mislead" has the other cases that were tried.
 - That the best part of a smooth soil doesn't make a winner, even with plots far from the rest, and what one lucky plot can do.
 - Which plots are flagged: gross mistakes, even many or close together, and drowned rows, columns and patches, and not their neighbors, an outstanding variety or the survivors among dead ones.
 - The default options, and that with them varieties in solid patches are `Confounded` in a field of any size.
-- That odd trials get finite answers and no panic, and the Rust job.
+- That odd trials get finite answers and no panic, the limits on time, and the Rust job.
 
 ## What's checked at run time
 The options' ranges, indexes and sizes inside the model, that its equations can be solved, and that no adjusted yield is NaN. A failure comes back as an error.

@@ -130,7 +130,7 @@ fn Tally.is_honest(self) -> Bool { 0.92 < @coverage() < 0.98 }
 
 fn Scores.support(self) -> F64 { F64(@differences.count) / F64(@comparisons) }
 
-type Ground = level | smooth | ledge | striped | only_striped
+type Ground = level | smooth | ledge | striped | deeply_striped | only_striped
 
 fn Ground.soil(self, plot: Plot, stripes: Stripes) -> F64 {
   match self {
@@ -138,6 +138,7 @@ fn Ground.soil(self, plot: Plot, stripes: Stripes) -> F64 {
     :smooth => fields.soil(plot)
     :ledge => if plot.column < 5 { 0.0 } else { 10.0 }
     :striped => fields.soil(plot) + stripes.at(plot)
+    :deeply_striped => fields.soil(plot) + 4.0 * stripes.at(plot)
     :only_striped => stripes.at(plot)
   }
 }
@@ -258,12 +259,13 @@ test "in randomized blocks, yields, differences and fertility are honest on roug
   expect scores.fertility.coverage().is_near(fertility, 0.02)
 }
 
-test "varieties that fill whole columns are supported, and honest unless there's a ledge" {
+test "varieties that fill whole columns are supported, and honest unless the soil is very rough" {
   set_time_limit(120s)
   (ground, differences, yields, fertility) = each(
     (Ground.level, 0.99, 0.99, 1.0),
     (Ground.smooth, 0.99, 0.99, 0.98),
     (Ground.striped, 0.93, 0.93, 0.95),
+    (Ground.deeply_striped, 0.83, 0.83, 0.83),
     (Ground.ledge, 0.86, 0.89, 0.86),
   )
 
@@ -276,8 +278,9 @@ test "varieties that fill whole columns are supported, and honest unless there's
 
 // Two sets of 27 varieties share three checks, and the second set is truly 10% better. One has
 // three blocks on the left of a field of 15 by 12 and the other on the right, or else they're all
-// randomized together. Only varieties of different sets are compared.
-fn score_two_sets(is_side_by_side: Bool) -> Scores {
+// randomized together. There may be a gap between the field's halves. Only varieties of different
+// sets are compared.
+fn score_two_sets(is_side_by_side: Bool, gap: i32 = 0) -> Scores {
   var rng = random.new(7), scores = Scores {}
   for _ in 0..60 {
     left = fields.blocks(edit rng, 30, 3)
@@ -289,7 +292,12 @@ fn score_two_sets(is_side_by_side: Bool) -> Scores {
 
     if not is_side_by_side { rng.shuffle(edit varieties) }
     effects = List.filled_by(57, v => 4.0 * rng.normal() + if v < 30 { 0.0 } else { 10.0 })
-    plots = fields.harvested(edit rng, fields.planted(varieties, 12), effects, 3.0)
+    var layout = fields.planted(varieties, 12)
+    for edit plot in layout {
+      if plot.column >= 6 { plot.column += gap }
+    }
+
+    plots = fields.harvested(edit rng, layout, effects, 3.0)
     scores.add(plots, effects, fields.soil, v => if v < 30 { none } else { v - 27 })
   }
 
@@ -304,13 +312,14 @@ test "two unequal sets of varieties are compared honestly if they're randomized 
   expect scores.fertility.coverage().is_near(0.97, 0.02)
 }
 
-test "side by side, part of a better set's lead is taken for soil, and the errors don't show it" {
+test "side by side or far apart, part of a better set's lead passes for soil, unseen by the errors" {
   set_time_limit(120s)
-  scores = score_two_sets(is_side_by_side: true)
+  (gap, differences, yields, fertility) = each((0, 0.43, 0.69, 0.64), (1000, 0.35, 0.63, 0.5))
+  scores = score_two_sets(is_side_by_side: true, i32(gap))
   expect scores.support() == 1.0
-  expect scores.differences.coverage().is_near(0.43, 0.02)
-  expect scores.yields.coverage().is_near(0.69, 0.02)
-  expect scores.fertility.coverage().is_near(0.64, 0.02)
+  expect scores.differences.coverage().is_near(differences, 0.02)
+  expect scores.yields.coverage().is_near(yields, 0.02)
+  expect scores.fertility.coverage().is_near(fertility, 0.02)
 }
 
 // A field of 96 by 96 has knots five plots apart. Its varieties are in three randomized blocks, or
@@ -365,7 +374,7 @@ test "a variety far beyond all the others leads, but is pulled back further than
   leader = report.varieties[0].standing else panic("it has plots")
   lead = leader.adjusted_yield.value - report.average_yield
   expect report.varieties[0].variety == 0
-  expect 6.0 < lead < 11.0 and leader.adjusted_yield.standard_error < 1.1
+  expect 7.0 < lead < 11.0 and leader.adjusted_yield.standard_error < 1.1
 }
 
 test "beside many varieties that gave little, the larger noise of the sound ones gets them flagged" {
@@ -382,5 +391,5 @@ test "beside many varieties that gave little, the larger noise of the sound ones
     flagged += results.count(result => result.is_suspicious and result.plot.variety < 12)
   }
 
-  expect (F64(flagged) / F64(20 * 12 * 3)).is_near(0.19, 0.02)
+  expect (F64(flagged) / F64(20 * 12 * 3)).is_near(0.2, 0.02)
 }

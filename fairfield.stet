@@ -33,7 +33,7 @@ pub type PlotStatus =
 
 pub data PlotResult { plot: Plot, status: PlotStatus, is_suspicious: Bool }
 
-// The soil under one plot.
+// The soil under one plot, including the stripes along its row and its column.
 pub data Patch {
   row: i32,
   column: i32,
