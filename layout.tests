@@ -124,6 +124,18 @@ test "patches that a field can't compare aren't compared in a larger field aroun
   }
 }
 
+test "contacts add to a comparison's variance as worked out by hand, but only on a coarse surface" {
+  fine = layout_of([0, 0, 1, 1, 2, 2, 0, 0, 1, 1, 2, 2], 6)
+  coarse = Layout { ..fine, coarseness: 0.5 }
+  expect fine.coarseness == 0.0
+
+  // A patch has four contacts with itself and two with the next, among 16 pairs of plots. On
+  // uniform soil the variance is a half.
+  (other, contacts) = each((1, 6.0), (2, 8.0))
+  added = 0.5 / coarse.efficiency(0, other) - 0.5 / fine.efficiency(0, other)
+  expect added.is_near(contacts / 16.0, 1e-5)
+}
+
 test "a lone plot has no patch to be judged by, so a larger field can support its comparisons" {
   set_time_limit(120s)
   (side, is_supported) = each((44, false), (200, true))
