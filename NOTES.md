@@ -1,34 +1,37 @@
 # Notes
 
 ## Open questions
-- **Should rule 9 cover more than solid patches?** One simple rule refuses them at any size. Varieties with one plot each and no checks, and borderline patches in fields of under 2,000 plots, can still gain support from a larger field. Covering those would refuse comparisons that are supported today. README.md gives the limit.
-- **Should a row that's grossly wrong, but not zero, be flagged?** An inner row at a tenth of its yield now passes for a stripe, and was flagged before there were stripes. Telling the two apart takes a limit on how deep a real stripe can be, which we haven't guessed.
+None.
 
 ## Rules that must always hold
 1. A lost plot never counts as a zero yield. The estimates are the same as if it had never been listed, even when a whole row or column is lost.
 2. A variety's plot count is the number of its plots that were really used.
 3. A variety with no used plots gets no rank and no adjusted yield. Every other variety gets both.
 4. A suspicious plot is flagged, but it's only left out if I ask. No other harvested plot is ever left out.
-5. A variety doesn't win just because it stood on the best part of a smooth trend in the soil. The fewer plots it has, the further it's pulled toward the average. One lucky plot can still make a winner, since rule 4 keeps it. But a plot that's far from what the others predict is flagged, unless its variety's other plots bear it out. It has no effect on the estimates if I exclude it.
+5. A variety doesn't win just because it stood on the best part of a smooth trend in the soil. The fewer plots it has, the further it's pulled toward its own set's average, and those averages aren't pulled toward each other. One lucky plot can still make a winner, since rule 4 keeps it. But a plot that's far from what the others predict is flagged, unless its variety's other plots bear it out. It has no effect on the estimates if I exclude it.
 6. I'm never handed a difference between two varieties that the layout can't support.
 7. The uncertainties are honest: a true yield or difference is within two standard errors about 19 times in 20. That holds on average over a trial's varieties, with enough repeated plots to measure the noise, and outside the limits that README.md lists.
 8. A strip's many plots never pass for that many independent replicates.
-9. A layout that can't support a comparison doesn't come to support it just because the field around it is larger.
+9. Varieties in solid patches that a layout can't compare don't come to be compared just because the field around them is larger. That doesn't cover varieties with one plot each and no checks, or borderline patches in fields of under 2,000 plots.
+10. With no plots excluded, adding the same amount to every yield of one set raises its adjusted yields by that amount. No other variety's yield, no error and no fertility changes, apart from rounding.
+11. The rules above hold for sets too. A set's counts are of its ranked varieties and the plots that were really used, and it has an average exactly when it has such a plot. I'm never handed a difference between two sets that the layout can't support, and the errors of their averages and differences are honest.
 
 ## Other rules
 - A trial is refused if two plots share a position, or a yield is negative, not a number or over 1e300. NaN and -9 aren't taken to mean a lost plot.
+- Two different sets for one variety are refused even if it wasn't planted. Every other refusal comes first, and is judged as if no sets were named.
 - Excluding suspicious plots can leave no variety with two plots, and the trial is then refused for having no replication.
 - Rows and columns are evenly spaced coordinates, so a number that's skipped is a gap in the field. A gap of over eight knots counts as eight, and the parts on either side of it each get a level of their own.
 - The surface's knots are two plots apart in a field of up to about 2,000 positions, gaps included. Larger fields, and long strips, get wider spacing, and finer patterns then count as noise.
 - The fertility map has an entry for each listed plot, but no value outside the rectangle of the used plots. A lost row or column inside it gets the smooth soil's value, and an error that allows for its unknown stripe.
 - Adjusted yields are for the average soil of the used plots. One can be negative, if a variety gave almost nothing on rich soil.
 - Standard errors are widened in small trials, so that two of them reach as far as Student's t.
-- Exactly equal adjusted yields share a rank, and are listed by variety number. The first listed is the leader.
-- A variety keeps its rank even if its comparison with the leader is unsupported.
-- The same plots are flagged whether or not they're excluded. A variety's only plot can be flagged, if it's far outside the spread of all the varieties.
-- A variety that's far from all the others, in two or more plots that agree with each other, has none flagged. So the same mistake in all of its plots passes for merit.
+- Exactly equal adjusted yields share a rank, and are listed by variety number. The first listed is the leader. The same goes within a set.
+- A variety keeps its rank even if its comparison with the leader, or with its set's, is unsupported.
+- The same plots are flagged whether or not they're excluded. A variety's only plot can be flagged, if it's far outside the spread of its set's varieties.
+- A variety that's far from the rest of its set, in two or more plots that agree with each other, has none flagged. So the same mistake in all of its plots passes for merit.
 - Gross mistakes are found if they're up to about a tenth of the plots. More than that can pass for noise, and most of one row or column can pass for a stripe unless it's zeros.
 - The search for suspicious plots stops if it has flagged the last replicate, so lesser mistakes then go unflagged.
 - A replicated variety that yielded zero in every plot is left out of the search for suspicious plots, unless no other variety is replicated. It's still used in the estimates. But it's searched if all its plots are on drowned ground, which is a run of zeros along a row or column, no more than half of them from such varieties.
 - Neighboring zeros are flagged even if they're their varieties' only plots. If the rest of the trial has no replication without them, they can pass for soil.
-- Comparing a variety that was never planted is an error.
+- Drowned ground that holds all of a set's plots is judged by the trial's average yield.
+- Comparing a variety that was never planted is an error, and so is comparing a set that has no planted variety.
