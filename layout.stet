@@ -2,6 +2,7 @@
 // mistake soil for variety in just the layouts that need to be flagged.
 
 import ./model/design { Covariance, Design, Group, Planting, Ratios, difference_variance }
+import ./model/sets { Sets }
 
 // The field that layouts are judged on. Its variety effects are as good as fixed, so a layout gets
 // no credit for assuming that varieties are alike. It may slope steeply, and its fertility changes
@@ -24,7 +25,8 @@ pub type Layout {
 pub fn Layout.new(design: Design) -> Layout {
   claim identical(result.plantings, design.plantings)
 
-  covariance = design.covariance(reference) else panic("the reference ratios are moderate")
+  // Two varieties are judged alike, whatever their sets.
+  covariance = design.covariance(Sets {}, reference) else panic("the reference ratios are moderate")
   Layout {
     plantings: proof_only(design.plantings),
     row_zones: Zones.new(design.plantings.map(plot => (plot.variety, plot.position.row))),

@@ -33,7 +33,7 @@ test "efficiency matches the textbook equations" (seed: u32) {
   sample = plain.sample(seed)
   design = Design.new(sample.plantings)
   layout = Layout.new(design)
-  model = Plain.new(design.surface, sample.plantings, sample.yields, reference)
+  model = Plain.new(design.surface, Sets {}, sample.plantings, sample.yields, reference)
   for variety, group in design.groups {
     if variety == 0 { continue }
     difference =

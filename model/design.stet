@@ -1,19 +1,21 @@
 // The mixed model's equations. A plot's yield is
 //
-//     the surface's height there + its variety's effect + noise,
+//     the surface's height there + its set's average + its variety's effect + noise,
 //
-// where the effects and the surface's penalized contrasts are random. Each variety's equation
-// involves no other variety, so it's eliminated by hand. That leaves a system the size of the
-// surface, however many plots and varieties there are.
+// where the effects and the surface's penalized contrasts are random, and the averages are fixed.
+// Each variety's equation involves no other variety, so it's eliminated by hand, and then so is
+// each set's. That leaves a system the size of the surface, however many plots, varieties and sets
+// there are.
 
 import math
-import ./matrix { Matrix, OuterSum, Sparse }
+import ./matrix { Inverse, Matrix, OuterSum, Sparse }
+import ./sets { Sets }
 import ./surface { Penalty, Position, Surface }
 
 pub data Planting { position: Position, variety: Int }
 
 // Each is the noise variance divided by another of the model's variances. A larger ratio pulls
-// harder toward the average, or toward a level surface.
+// harder toward a set's average, or toward a level surface.
 pub data Ratios {
   variety: F64,
   // There's one for each of the surface's penalties.
@@ -25,10 +27,10 @@ pub data Group { plots: List<Size>, weights: Sparse }
 
 pub fn Group.count(self) -> F64 { F64(@plots.size) }
 
-// The share of its lead over the surface that a variety keeps. It's smaller with fewer plots.
+// The share of its lead over its set that a variety keeps. It's smaller with fewer plots.
 pub fn Group.trust(self, ratios: Ratios) -> F64 { @count() / (@count() + ratios.variety) }
 
-// What the variance of its effect would be if the surface were known, in units of the noise's.
+// What the variance of its effect would be if all else were known, in units of the noise's.
 pub fn Group.own_variance(self, ratios: Ratios) -> F64 { 1.0 / (@count() + ratios.variety) }
 
 // All that can be worked out from what was planted where, without any yields.
@@ -112,7 +114,44 @@ pub fn Design.lines(self) -> List<List<Int>> {
     + plots.group_by(plot => positions[plot].column).values()
 }
 
-// The errors in the surface, in units of the noise variance.
+// One set's varieties, and the errors in its average, in units of the noise variance.
+pub data Pool {
+  set: Int,
+  varieties: List<Int>,
+  // The mean of its varieties' weights, in which each counts by its trust.
+  weights: Sparse,
+  // What the variance of its average would be if the surface were known.
+  own_variance: F64,
+  // The variance of its mean soil, and that soil's covariance with each of the surface's
+  // coefficients.
+  soil_variance: F64 = 0.0,
+  covariances: List<F64> = [],
+}
+
+fn Design.pool(self, set: Int, varieties: [Int], ratios: Ratios) -> Pool {
+  total_trust = varieties.sum(variety => @groups[variety].trust(ratios))
+  var weights = List.filled(@surface.coefficient_count(), 0.0)
+  for variety in varieties {
+    group = @groups[variety]
+    group.weights.add_to(edit weights, group.trust(ratios) / total_trust)
+  }
+
+  own_variance = 1.0 / (ratios.variety * total_trust)
+  Pool { set, varieties: copy varieties, weights: Sparse.of(weights), own_variance }
+}
+
+// Returns the covariance of what the set's average variety would yield on two soils, given that of
+// the soils themselves.
+pub fn Pool.on_soils(self, a: Sparse, b: Sparse, soils: F64) -> F64 {
+  soils - a.dot(@covariances) - b.dot(@covariances) + @covariance_with(self)
+}
+
+// The covariance of two sets' averages.
+fn Pool.covariance_with(self, other: Pool) -> F64 {
+  if @set == other.set { @own_variance + @soil_variance } else { @weights.dot(other.covariances) }
+}
+
+// The errors in the surface and the sets' averages, in units of the noise variance.
 pub data Covariance {
   // This is of the surface's coefficients.
   matrix: Matrix,
@@ -121,26 +160,49 @@ pub data Covariance {
   // The variance of each variety's mean soil. It's kept because for a variety that's planted all
   // over the field, working it out takes a pass over the whole matrix.
   soil_variances: Map<Int, F64>,
+  sets: Sets,
+  // There's one for each set that has plots.
+  pools: Map<Int, Pool>,
+}
+
+pub fn Covariance.pool_of(self, variety: Int) -> read Pool { @pools[@sets.of(variety)] }
+
+// The variance of what an average member of its set would yield on a variety's plots.
+pub fn Covariance.ground_variance(self, variety: Int, group: Group) -> F64 {
+  @pool_of(variety).on_soils(group.weights, group.weights, @soil_variances[variety])
 }
 
 // Returns none if the ratios are so extreme that rounding swamps the equations.
-pub fn Design.covariance(self, ratios: Ratios) -> Covariance? {
+pub fn Design.covariance(self, sets: Sets, ratios: Ratios) -> Covariance? {
   var equations = copy @within_varieties
   for _, group in @groups {
     equations.add(group.weights, ratios.variety * group.trust(ratios))
+  }
+
+  var pools = Map<Int, Pool>()
+  for set, varieties in @groups.keys().group_by(variety => sets.of(variety)) {
+    pool = @pool(set, varieties, ratios)
+    equations.add(pool.weights, -1.0 / pool.own_variance)
+    pools[set] = pool
   }
 
   for k, penalty in @penalties {
     for contrast in penalty.contrasts { equations.add(contrast, ratios.surface[k]) }
   }
 
-  inverse = try equations.total().inverse()
+  // Raising the whole surface and lowering every average would change no yield. This settles that
+  // choice, by putting the surface at zero under the first plot.
+  equations.add(@weights[0], 1.0)
+
+  Inverse { matrix: covariances, log_determinant } = try equations.total().inverse()
   var soil_variances = Map<Int, F64>()
-  for variety, group in @groups {
-    soil_variances[variety] = inverse.matrix.square(group.weights)
+  for variety, group in @groups { soil_variances[variety] = covariances.square(group.weights) }
+  for _, edit pool in pools {
+    pool.covariances = covariances.times_sparse(pool.weights)
+    pool.soil_variance = pool.weights.dot(pool.covariances)
   }
 
-  Covariance { matrix: inverse.matrix, log_determinant: inverse.log_determinant, soil_variances }
+  Covariance { matrix: covariances, log_determinant, soil_variances, sets, pools }
 }
 
 // The best linear unbiased predictions for one choice of ratios.
@@ -148,38 +210,66 @@ pub data Solution {
   ratios: Ratios,
   covariance: Covariance,
   coefficients: List<F64>,
-  // The keys are variety numbers.
+  // The keys are set numbers. Each is what the set yields where the surface is at zero.
+  averages: Map<Int, F64>,
+  // The keys are variety numbers. Each is a lead over the variety's own set.
   effects: Map<Int, F64>,
   residuals: List<F64>,
 }
 
 // There's a yield for each planting, in the same order.
-pub fn Design.solve(self, yields: [F64], ratios: Ratios) -> Solution? {
+pub fn Design.solve(self, sets: Sets, yields: [F64], ratios: Ratios) -> Solution? {
   require yields.size == @weights.size
 
-  covariance = try @covariance(ratios)
-  var totals = List.filled(@surface.coefficient_count(), 0.0)
-  for _, group in @groups {
-    kept = group.trust(ratios) * group.mean(yields)
-    for plot in group.plots { @weights[plot].add_to(edit totals, yields[plot] - kept) }
-  }
-
-  coefficients = covariance.matrix.times(totals)
-  var effects = Map<Int, F64>(), residuals = List.filled(yields.size, 0.0)
-  for variety, group in @groups {
-    effect = group.trust(ratios) * (group.mean(yields) - group.weights.dot(coefficients))
-    effects[variety] = effect
-    for plot in group.plots {
-      residuals[plot] = yields[plot] - @weights[plot].dot(coefficients) - effect
+  covariance = try @covariance(sets, ratios)
+  var totals = List.filled(@surface.coefficient_count(), 0.0), averages = Map<Int, F64>()
+  for set, pool in covariance.pools {
+    averages[set] = @pooled_mean(pool, yields, ratios)
+    for variety in pool.varieties {
+      group = @groups[variety]
+      kept = averages[set] + group.trust(ratios) * (group.mean(yields) - averages[set])
+      for plot in group.plots { @weights[plot].add_to(edit totals, yields[plot] - kept) }
     }
   }
 
-  Solution { ratios, covariance, coefficients, effects, residuals }
+  coefficients = covariance.matrix.times(totals)
+  for set, edit average in averages { average -= covariance.pools[set].weights.dot(coefficients) }
+
+  var effects = Map<Int, F64>(), residuals = List.filled(yields.size, 0.0)
+  for variety, group in @groups {
+    average = averages[sets.of(variety)]
+    effect = group.trust(ratios) * (group.mean(yields) - average - group.weights.dot(coefficients))
+    effects[variety] = effect
+    for plot in group.plots {
+      residuals[plot] = yields[plot] - @weights[plot].dot(coefficients) - average - effect
+    }
+  }
+
+  Solution { ratios, covariance, coefficients, averages, effects, residuals }
+}
+
+// The mean of a set's varieties' mean yields, in which each counts by its trust.
+fn Design.pooled_mean(self, pool: Pool, yields: [F64], ratios: Ratios) -> F64 {
+  total = pool.varieties.sum(each => @groups[each].trust(ratios) * @groups[each].mean(yields))
+  total * ratios.variety * pool.own_variance
 }
 
 fn Group.mean(self, yields: [F64]) -> F64 { math.sum_of(@plots, plot => yields[plot]) / @count() }
 
-// Returns the variance of the error in the difference between two distinct varieties' effects, in
+// A variety is set against the soil of its own plots as far as it's trusted, and is taken to be
+// its set's average for the rest. So it inherits those shares of their errors.
+data Inheritance { trust: F64, weights: read Sparse, pool: read Pool }
+
+// `soils` is the covariance of the two varieties' mean soils.
+fn Inheritance.covariance_with(self, other: Inheritance, soils: F64) -> F64 {
+  (pull, other_pull) = (1.0 - @trust, 1.0 - other.trust)
+  @trust * other.trust * soils
+    + @trust * other_pull * @weights.dot(other.pool.covariances)
+    + pull * other.trust * other.weights.dot(@pool.covariances)
+    + pull * other_pull * @pool.covariance_with(other.pool)
+}
+
+// Returns the variance of the error in the difference between two distinct varieties' yields, in
 // units of the noise variance.
 pub fn difference_variance(
   groups: Map<Int, Group>,
@@ -188,11 +278,20 @@ pub fn difference_variance(
   ratios: Ratios,
   covariance: Covariance,
 ) -> F64 {
-  first = groups[a]
-  second = groups[b]
-  (trust_a, trust_b) = (first.trust(ratios), second.trust(ratios))
-  soil_variance = trust_a * trust_a * covariance.soil_variances[a]
-    + trust_b * trust_b * covariance.soil_variances[b]
-    - 2.0 * trust_a * trust_b * covariance.matrix.form(first.weights, second.weights)
-  first.own_variance(ratios) + second.own_variance(ratios) + soil_variance
+  first = Inheritance {
+    trust: groups[a].trust(ratios),
+    weights: groups[a].weights,
+    pool: covariance.pool_of(a),
+  }
+
+  second = Inheritance {
+    trust: groups[b].trust(ratios),
+    weights: groups[b].weights,
+    pool: covariance.pool_of(b),
+  }
+
+  inherited = first.covariance_with(first, covariance.soil_variances[a])
+    + second.covariance_with(second, covariance.soil_variances[b])
+    - 2.0 * first.covariance_with(second, covariance.matrix.form(first.weights, second.weights))
+  groups[a].own_variance(ratios) + groups[b].own_variance(ratios) + inherited
 }

@@ -1,28 +1,30 @@
-import ./plain { Plain }
+import ./plain { Plain, Sample }
 
-test "eliminating the varieties changes no answer" (seed: u32) {
-  sample = plain.sample(seed)
-  design = Design.new(sample.plantings)
-  solution = design.solve(sample.yields, sample.ratios) else panic("the ratios are moderate")
-  model = Plain.new(design.surface, sample.plantings, sample.yields, sample.ratios)
+test "eliminating the varieties and the sets changes no answer" (seed: u32) {
+  Sample { plantings, yields, ratios, sets } = plain.sample_in_sets(seed)
+  design = Design.new(plantings)
+  solution = design.solve(sets, yields, ratios) else panic("the ratios are moderate")
+  model = Plain.new(design.surface, sets, plantings, yields, ratios)
 
-  for plot, planting in sample.plantings {
-    height = plain.height(model.surface, planting.position)
-    effect = model.value(plain.effect(model.surface, planting.variety))
-    expect solution.effects[planting.variety].is_near(effect, 1e-9)
-    expect solution.residuals[plot].is_near(
-      sample.yields[plot] - model.value(height) - effect,
-      1e-9,
-    )
+  for plot, planting in plantings {
+    effect = plain.effect(model.surface, planting.variety)
+    expect solution.effects[planting.variety].is_near(model.value(effect), 1e-9)
+    expect solution.residuals[plot].is_near(yields[plot] - model.value(model.plot(planting)), 1e-9)
 
+    // This is what the set's average variety would yield there.
+    ground = plain.plus(model.plot(planting), effect, -1.0)
     weights = design.weights[plot]
-    expect solution.covariance.matrix.form(weights, weights).is_near(model.variance(height), 1e-9)
+    soil_variance = solution.covariance.matrix.form(weights, weights)
+    found = solution.covariance.pool_of(planting.variety).on_soils(weights, weights, soil_variance)
+    expect found.is_near(model.variance(ground), 1e-9)
   }
 }
 
-test "the varieties' effects add up to zero" (seed: u32) {
-  sample = plain.sample(seed)
-  solution = Design.new(sample.plantings).solve(sample.yields, sample.ratios)
+test "the effects of each set's varieties add up to zero" (seed: u32) {
+  sample = plain.sample_in_sets(seed)
+  solution = Design.new(sample.plantings).solve(sample.sets, sample.yields, sample.ratios)
     else panic("the ratios are moderate")
-  expect solution.effects.values().sum().is_near(0.0, 1e-9)
+  for _, pool in solution.covariance.pools {
+    expect pool.varieties.sum(variety => solution.effects[variety]).is_near(0.0, 1e-9)
+  }
 }

@@ -1,9 +1,10 @@
 // A fitted model, which answers questions in the units of the caller's yields.
 
 import math
-import ./design { Design, Group, Planting, Solution, difference_variance }
+import ./design { Design, Group, Planting, Pool, Solution, difference_variance }
 import ./matrix { Sparse }
 import ./reml { Precision }
+import ./sets { Sets }
 import ./striping { Striping }
 import ./surface { Direction, Position }
 
@@ -37,11 +38,12 @@ fn Scale.apply(self, harvest: F64) -> F64 {
   if @span == 0.0 { 0.0 } else { (harvest - @low) / @span }
 }
 
-// The surface's mean height over the plots, which is the yield of an average variety on average
-// soil. Everything is measured from here.
+// The surface's mean height over the plots, which is the trial's average soil. Everything is
+// measured from here.
 data Baseline {
   height: F64,
   variance: F64,
+  weights: Sparse,
   // Its covariance with each of the surface's coefficients.
   covariances: List<F64>,
 }
@@ -53,6 +55,7 @@ fn Baseline.new(design: Design, solution: Solution) -> Baseline {
   Baseline {
     height: math.dot(weights, solution.coefficients),
     variance: math.dot(weights, covariances),
+    weights: Sparse.of(weights),
     covariances,
   }
 }
@@ -83,6 +86,7 @@ pub fn Fit.new(take observations: List<Observation>, precision: Precision = :fin
   claim {
     found = reml.estimate(
       result.design,
+      Sets {},
       observations.map(each => result.scale.apply(each.harvest)),
       precision,
     )
@@ -94,7 +98,7 @@ pub fn Fit.new(take observations: List<Observation>, precision: Precision = :fin
   design = Design.new(observations.map(observation => observation.planting))
   scale = Scale.of_harvests(observations.map(observation => observation.harvest))
   yields = observations.map(observation => scale.apply(observation.harvest))
-  estimate = reml.estimate(design, yields, precision)
+  estimate = reml.estimate(design, Sets {}, yields, precision)
   stripings = Direction.all.map(direction => Striping(design, estimate, direction))
   reml.Estimate { solution, noise_variance, noise_freedom, .. } = take estimate
   baseline = Baseline.new(design, solution)
@@ -137,7 +141,9 @@ fn Fit.variety_error(self, varieties: [Int], variance: F64) -> F64 {
   @standard_error(variance + unfitted, doubt)
 }
 
-pub fn Fit.average_yield(self) -> F64 { @scale.low + @scale.span * @baseline.height }
+pub fn Fit.average_yield(self) -> F64 {
+  @scale.low + @scale.span * (@baseline.height + @solution.averages[0])
+}
 
 pub fn Fit.noise_deviation(self) -> F64 { @deviation(1.0) }
 
@@ -149,11 +155,12 @@ pub fn Fit.adjusted_yield(self, variety: Int) -> Estimate {
 
   group = @design.group(variety)
   trust = group.trust(@solution.ratios)
-  soil_variance = @solution.covariance.soil_variances[variety]
+  pool = @solution.covariance.pool_of(variety)
   variance = group.own_variance(@solution.ratios)
-    + @baseline.variance
-    - 2.0 * trust * group.weights.dot(@baseline.covariances)
-    + trust * trust * soil_variance
+    + pool.on_soils(@baseline.weights, @baseline.weights, @baseline.variance)
+    - 2.0 * trust
+      * pool.on_soils(@baseline.weights, group.weights, group.weights.dot(@baseline.covariances))
+    + trust * trust * @solution.covariance.ground_variance(variety, group)
   value = @average_yield() + @scale.span * @solution.effects[variety]
 
   // Nothing is higher than a NaN, so one would be ranked first.
@@ -202,11 +209,12 @@ fn Fit.unseen_variance(self, position: Position) -> F64 {
 pub fn Fit.surprises(self) -> List<F64> {
   var surprises = List.filled(@observations.size, 0.0)
   for variety, group in @design.groups {
-    soil_variance = @solution.covariance.soil_variances[variety]
+    pool = @solution.covariance.pool_of(variety)
+    ground_variance = @solution.covariance.ground_variance(variety, group)
     for plot in group.plots {
       surprises[plot] = @studentize(
         @solution.residuals[plot],
-        @leverage(group, soil_variance, @design.weights[plot]),
+        @leverage(pool, group, ground_variance, @design.weights[plot]),
       )
     }
   }
@@ -221,21 +229,21 @@ pub fn Fit.is_exceptional(self, variety: Int, limit: F64) -> Bool {
   group = @design.group(variety)
   if group.plots.size == 1 or @design.groups.size == 1 { return false }
 
-  covariance = @solution.covariance.matrix
-  soil_variance = @solution.covariance.soil_variances[variety]
+  pool = @solution.covariance.pool_of(variety)
+  ground_variance = @solution.covariance.ground_variance(variety, group)
   trust = group.trust(@solution.ratios)
   pull = 1.0 - trust
 
   // If all of the variety's yields rose by 1, the total of its residuals would rise by this much.
-  total_rise = group.count() * pull * (1.0 - group.count() * pull * soil_variance)
+  total_rise = group.count() * pull * (1.0 - group.count() * pull * ground_variance)
   total = math.sum_of(group.plots, plot => @solution.residuals[plot])
 
   // With no pull that total would be zero, so each residual gives up its share of it.
   @studentize(total, 1.0 - total_rise) > limit and group.plots.all(plot => {
-    soil = covariance.form(@design.weights[plot], group.weights) - trust * soil_variance
-    rise = pull * (1.0 - group.count() * soil)
+    ground = @on_soils(pool, @design.weights[plot], group.weights) - trust * ground_variance
+    rise = pull * (1.0 - group.count() * ground)
     share = rise / total_rise
-    leverage = @leverage(group, soil_variance, @design.weights[plot]) + share * rise
+    leverage = @leverage(pool, group, ground_variance, @design.weights[plot]) + share * rise
     @studentize(@solution.residuals[plot] - share * total, leverage) <= limit
   })
 }
@@ -246,28 +254,35 @@ pub fn Fit.predicts(self, observation: Observation, limit: F64) -> Bool {
   weights = @design.surface.weights_at(position)
 
   // A variety with no plots is predicted to be average.
+  pool = @solution.covariance.pool_of(variety)
   group = @design.groups.get(variety) else Group { plots: [], weights: Sparse { terms: [] } }
-  height = weights.dot(@solution.coefficients) + (@solution.effects.get(variety) else 0.0)
+  height = weights.dot(@solution.coefficients)
+    + @solution.averages[pool.set]
+    + (@solution.effects.get(variety) else 0.0)
   soil_variance = @solution.covariance.soil_variances.get(variety) else 0.0
+  ground_variance = pool.on_soils(group.weights, group.weights, soil_variance)
   error = observation.harvest - (@scale.low + @scale.span * height)
-  variance = 1.0 + @leverage(group, soil_variance, weights) + @unseen_variance(position)
+  variance = 1.0 + @leverage(pool, group, ground_variance, weights) + @unseen_variance(position)
   error.abs() <= limit * @deviation(variance)
 }
 
 // The variance of the prediction for a variety at a position, in units of the noise's. For a fitted
 // plot, it's also how much of a change in its yield the prediction would follow.
-fn Fit.leverage(self, group: Group, soil_variance: F64, weights: Sparse) -> F64 {
-  covariance = @solution.covariance.matrix
+fn Fit.leverage(self, pool: Pool, group: Group, ground_variance: F64, weights: Sparse) -> F64 {
   trust = group.trust(@solution.ratios)
   group.own_variance(@solution.ratios)
-    + trust * trust * soil_variance
-    + covariance.form(weights, weights)
-    - 2.0 * trust * covariance.form(weights, group.weights)
+    + trust * trust * ground_variance
+    + @on_soils(pool, weights, weights)
+    - 2.0 * trust * @on_soils(pool, weights, group.weights)
+}
+
+fn Fit.on_soils(self, pool: Pool, a: Sparse, b: Sparse) -> F64 {
+  pool.on_soils(a, b, @solution.covariance.matrix.form(a, b))
 }
 
 // A bad plot inflates the noise variance, so it's judged by the variance that the others give.
 fn Fit.studentize(self, residual: F64, leverage: F64) -> F64 {
-  freedom = F64(@observations.size - 1)
+  freedom = F64(@observations.size - @solution.averages.size)
 
   // In these cases the other plots can't predict this one, or can't measure the noise.
   if leverage >= 1.0 or freedom <= 1.0 { return 0.0 }

@@ -11,7 +11,7 @@ fn fit_of(sample: Sample) -> Fit {
 fn Fit.plain_of(self, observations: [Observation], unpulled: Int? = none) -> Plain {
   plantings = observations.map(observation => observation.planting)
   harvests = observations.map(observation => observation.harvest)
-  Plain.new(@design.surface, plantings, harvests, @solution.ratios, unpulled)
+  Plain.new(@design.surface, Sets {}, plantings, harvests, @solution.ratios, unpulled)
 }
 
 fn Fit.plain_baseline(self) -> List<F64> {

@@ -7,6 +7,11 @@ pub data Term { index: Size, weight: F64 }
 // A vector that's zero apart from its terms. Terms that share an index add up.
 pub data Sparse { terms: List<Term> }
 
+pub fn Sparse.of(dense: [F64]) -> Sparse {
+  terms = List.filled_by(dense.size, index => Term { index, weight: dense[index] })
+  Sparse { terms: terms.filter(term => term.weight != 0.0) }
+}
+
 pub fn Sparse.dot(self, dense: [F64]) -> F64 { @terms.sum(term => term.weight * dense[term.index]) }
 
 // Adds `scale` times this vector to a dense one.
@@ -52,6 +57,16 @@ pub fn Matrix.square(self, v: Sparse) -> F64 {
 
 pub fn Matrix.times(self, v: [F64]) -> List<F64> {
   List.filled_by(@size, i => math.dot(@row(i), v))
+}
+
+pub fn Matrix.times_sparse(self, v: Sparse) -> List<F64> {
+  var product = List.filled(@size, 0.0)
+  for term in v.terms {
+    row = @row(term.index)
+    for i, edit cell in product { cell += term.weight * row[i] }
+  }
+
+  product
 }
 
 // A matrix that's being built. Each product goes into just one of its two cells, so the sum is

@@ -49,6 +49,7 @@ test "outer products and squares are right for terms in any order, even repeated
   }
 
   expect matrix.square(w).is_near(matrix.form(w, w), 1e-9)
+  expect Sparse.of(dense).dot(matrix.times_sparse(w)).is_near(matrix.form(v, w), 1e-9)
 }
 
 test "a mean has one term for each index" {

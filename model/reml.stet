@@ -6,6 +6,7 @@
 
 import math
 import ./design { Design, Ratios, Solution }
+import ./sets { Sets }
 
 // Yields with no noise at all drive a ratio toward zero. Stopping at a millionth keeps the
 // equations solvable, and means that plot noise is a thousandth of the other variation.
@@ -27,17 +28,23 @@ const max_step = 3.0
 pub data Estimate {
   solution: Solution,
   noise_variance: F64,
-  // The degrees of freedom that the varieties and the surface leave for measuring the noise.
+  // The degrees of freedom that the sets, the varieties and the surface leave for measuring the
+  // noise.
   noise_freedom: F64,
   // The degrees of freedom that each of the surface's parts takes, in the order of its penalties.
   surface_freedoms: List<F64>,
 }
 
 // The yields should be scaled to lie between 0 and 1.
-pub fn estimate(design: Design, yields: [F64], precision: Precision = :fine) -> Estimate {
+pub fn estimate(
+  design: Design,
+  sets: Sets,
+  yields: [F64],
+  precision: Precision = :fine,
+) -> Estimate {
   require yields.size >= 2
 
-  var best = evaluate(design, yields, List.filled(1 + design.penalties.size, 0.0))
+  var best = evaluate(design, sets, yields, List.filled(1 + design.penalties.size, 0.0))
     else panic("the equations are well conditioned when every ratio is 1")
 
   // Fellner and Schall's steps go the right way but can crawl, so each ratio has a stride that
@@ -48,7 +55,7 @@ pub fn estimate(design: Design, yields: [F64], precision: Precision = :fine) -> 
     promised = best.promised_gain(logs)
     if promised < precision.tolerance * F64(yields.size) { return best.estimate }
 
-    if evaluate(design, yields, logs) is some(next)
+    if evaluate(design, sets, yields, logs) is some(next)
         and next.deviance < best.deviance - promised / 100.0 {
       for k, pull in next.pulls {
         is_same_way = pull.step() * best.pulls[k].step() > 0.0
@@ -88,13 +95,13 @@ fn Candidate.promised_gain(self, logs: [F64]) -> F64 {
   List.filled_by(logs.size, k => (@pulls[k].up - @pulls[k].down) * (logs[k] - @logs[k])).sum()
 }
 
-fn evaluate(design: Design, yields: [F64], logs: [F64]) -> Candidate? {
+fn evaluate(design: Design, sets: Sets, yields: [F64], logs: [F64]) -> Candidate? {
   ratios = Ratios { variety: logs[0].exp(), surface: logs[1..].map(log => log.exp()) }
-  solution = try design.solve(yields, ratios)
+  solution = try design.solve(sets, yields, ratios)
   parts = [variety_part(design, solution)] + surface_parts(design, solution)
 
-  // The average yield uses up one degree of freedom.
-  freedom = F64(yields.size - 1)
+  // Each set's average uses up one degree of freedom.
+  freedom = F64(yields.size - solution.averages.size)
   squares = math.dot(solution.residuals, solution.residuals) + parts.sum(part => part.squares)
   noise_variance = max(squares / freedom, min_noise_variance)
   prior = parts.sum(part => 2.0 * part.ratio.log1p() - part.ratio.ln())
@@ -119,8 +126,7 @@ fn variety_part(design: Design, solution: Solution) -> Part {
   var freedom = 0.0, squares = 0.0
   for variety, group in design.groups {
     trust = group.trust(solution.ratios)
-    soil_variance = solution.covariance.soil_variances[variety]
-    freedom += trust - ratio * trust * trust * soil_variance
+    freedom += trust - ratio * trust * trust * solution.covariance.ground_variance(variety, group)
     squares += ratio * solution.effects[variety].powi(2)
   }
 
@@ -143,6 +149,7 @@ fn surface_parts(design: Design, solution: Solution) -> List<Part> {
 fn log_determinant(design: Design, solution: Solution) -> F64 {
   var total = solution.covariance.log_determinant
   for _, group in design.groups { total += (group.count() / solution.ratios.variety).log1p() }
+  for _, pool in solution.covariance.pools { total -= pool.own_variance.ln() }
   total - total_eigenvalues(design, solution.ratios).sum(eigenvalue => eigenvalue.ln())
 }
 

@@ -5,31 +5,39 @@ import ./surface { Direction, Position }
 
 fn logs_of(ratios: Ratios) -> List<F64> { ([ratios.variety] + ratios.surface).map(r => r.ln()) }
 
-fn nudged_deviance(design: Design, yields: [F64], logs: [F64], k: Int, nudge: F64) -> F64 {
+fn nudged_deviance(
+  design: Design,
+  sets: Sets,
+  yields: [F64],
+  logs: [F64],
+  k: Int,
+  nudge: F64,
+) -> F64 {
   nudged = List.filled_by(logs.size, i => if i == k { logs[i] + nudge } else { logs[i] })
-  (evaluate(design, yields, nudged) else panic("the ratios are moderate")).deviance
+  (evaluate(design, sets, yields, nudged) else panic("the ratios are moderate")).deviance
 }
 
 test "the pulls give the deviance's slope" (seed: u32) {
-  sample = plain.sample(seed)
+  sample = plain.sample_in_sets(seed)
   design = Design.new(sample.plantings)
   logs = logs_of(sample.ratios)
-  candidate = evaluate(design, sample.yields, logs) else panic("the ratios are moderate")
+  candidate =
+    evaluate(design, sample.sets, sample.yields, logs) else panic("the ratios are moderate")
   for k, pull in candidate.pulls {
-    above = nudged_deviance(design, sample.yields, logs, k, 1e-4)
-    below = nudged_deviance(design, sample.yields, logs, k, -1e-4)
+    above = nudged_deviance(design, sample.sets, sample.yields, logs, k, 1e-4)
+    below = nudged_deviance(design, sample.sets, sample.yields, logs, k, -1e-4)
     expect ((above - below) / 2e-4).is_near(pull.down - pull.up, 1e-6)
   }
 }
 
 test "the search ends where no ratio can be improved" (seed: u32) {
-  sample = plain.sample(seed)
+  sample = plain.sample_in_sets(seed)
   design = Design.new(sample.plantings)
-  logs = logs_of(estimate(design, sample.yields).solution.ratios)
-  deviance = nudged_deviance(design, sample.yields, logs, 0, 0.0)
+  logs = logs_of(estimate(design, sample.sets, sample.yields).solution.ratios)
+  deviance = nudged_deviance(design, sample.sets, sample.yields, logs, 0, 0.0)
   for k in 0..logs.size {
     for nudge in [-0.2, 0.2] {
-      expect nudged_deviance(design, sample.yields, logs, k, nudge) > deviance - 1e-3
+      expect nudged_deviance(design, sample.sets, sample.yields, logs, k, nudge) > deviance - 1e-3
     }
   }
 }
@@ -64,7 +72,7 @@ test "on level soil the variances are close to those of an analysis of variance"
 
   between = means.sum(mean => (mean - means.sum() / 40.0).powi(2)) / 39.0 - within / 6.0
 
-  found = estimate(Design.new(plantings), yields)
+  found = estimate(Design.new(plantings), Sets {}, yields)
 
   // That analysis has no stripes, so what the model gives them is part of its noise.
   stripes = Direction.all.sum(direction => 1.0 / found.solution.ratios.surface[direction.penalty()])
@@ -78,7 +86,7 @@ test "a rough search finds nearly the same noise and effects as a fine one" (see
   effects = List.filled_by(20, _ => 0.1 * rng.normal())
   yields = plantings.map(planting => 0.5 + effects[planting.variety] + 0.05 * rng.normal())
   design = Design.new(plantings)
-  (fine, rough) = (estimate(design, yields), estimate(design, yields, :rough))
+  (fine, rough) = (estimate(design, Sets {}, yields), estimate(design, Sets {}, yields, :rough))
   expect (rough.noise_variance / fine.noise_variance).is_near(1.0, 0.05)
   for variety, effect in fine.solution.effects {
     expect rough.solution.effects[variety].is_near(effect, 0.005)
@@ -88,6 +96,10 @@ test "a rough search finds nearly the same noise and effects as a fine one" (see
 test "the search ends on yields that have no noise" {
   plantings = blocks(5, 4)
   step = each(0.0, 0.25)
-  found = estimate(Design.new(plantings), plantings.map(planting => step * F64(planting.variety)))
+  found = estimate(
+    Design.new(plantings),
+    Sets {},
+    plantings.map(planting => step * F64(planting.variety)),
+  )
   expect (found.solution.effects[4] - found.solution.effects[0]).is_near(4.0 * step, 1e-5)
 }

@@ -1,6 +1,7 @@
 import random
 import ./design { Planting }
 import ./plain
+import ./sets { Sets }
 import ./surface { Position }
 
 test "crowding is what going through every pair of plots gives" (seed: u32) {
@@ -29,7 +30,7 @@ test "a single row's map gets no stripes from its noise" {
     variety: cell % 10,
   }))
 
-  estimate = reml.estimate(design, List.filled_by(30, _ => rng.float()))
+  estimate = reml.estimate(design, Sets {}, List.filled_by(30, _ => rng.float()))
   expect Striping(design, estimate, each(Direction.all)).unfitted_stripe(0)
     == Stripe { value: 0.0, variance: 0.0 }
 }
@@ -52,7 +53,7 @@ test "stripes that are too many to fit are measured, in strips and in randomized
   })
 
   design = Design.new(plantings)
-  estimate = reml.estimate(design, yields)
+  estimate = reml.estimate(design, Sets {}, yields)
   striping = Striping(design, estimate, :column)
   expect striping.freedom is none
   expect ((striping.variance * estimate.noise_variance).sqrt() / deviation).is_near(1.0, 0.2)

@@ -2,8 +2,8 @@
 // whose neighbors are held together by penalties (P-splines with first differences), plus a stripe
 // along each row and each column.
 //
-// The splines add up to 1 everywhere, and raising them all together isn't penalized, so they also
-// carry the trial's average yield.
+// The splines add up to 1 everywhere, and raising them all together isn't penalized, so only
+// differences between the surface's heights mean anything.
 
 import math { pi }
 import ./matrix { Sparse, Term }
