@@ -46,7 +46,7 @@ fn fit_without(fit: Fit, positions: Set<Position>) -> Fit? {
   if positions.is_empty() { return none }
 
   rest = fit.observations.filter(observation => not positions.has(observation.planting.position))
-  if has_replication(rest) { Fit.new(rest, :rough) } else { none }
+  if has_replication(rest) { Fit.new(rest, fit.sets, :rough) } else { none }
 }
 
 // Returns two kinds of zeros that would mislead the search.

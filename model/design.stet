@@ -202,7 +202,7 @@ pub fn Design.covariance(self, sets: Sets, ratios: Ratios) -> Covariance? {
     pool.soil_variance = pool.weights.dot(pool.covariances)
   }
 
-  Covariance { matrix: covariances, log_determinant, soil_variances, sets, pools }
+  Covariance { matrix: covariances, log_determinant, soil_variances, sets: copy sets, pools }
 }
 
 // The best linear unbiased predictions for one choice of ratios.

@@ -25,17 +25,22 @@ pub spec fn is_replicated(observations: [Observation]) -> Bool {
 }
 
 // The model sees `(harvest - low) / span`, so its answers don't depend on the unit, and its squares
-// can't overflow.
-data Scale { low: F64, span: F64 }
+// can't overflow. Each set has its own low, so however far apart they are, none loses precision.
+data Scale { lows: Map<Int, F64>, span: F64 }
 
-fn Scale.of_harvests(harvests: [F64]) -> Scale {
-  low = harvests.min() else panic("a fit has plots")
-  high = harvests.max() else panic("a fit has plots")
-  Scale { low, span: high - low }
+fn Scale.new(observations: [Observation], sets: Sets) -> Scale {
+  var lows = Map<Int, F64>(), span = 0.0
+  for set, members in observations.group_by(each => sets.of(each.planting.variety)) {
+    harvests = members.map(each => each.harvest)
+    lows[set] = harvests.min() else panic("a group has members")
+    span = max(span, (harvests.max() else panic("a group has members")) - lows[set])
+  }
+
+  Scale { lows, span }
 }
 
-fn Scale.apply(self, harvest: F64) -> F64 {
-  if @span == 0.0 { 0.0 } else { (harvest - @low) / @span }
+fn Scale.apply(self, harvest: F64, set: Int) -> F64 {
+  if @span == 0.0 { 0.0 } else { (harvest - @lows[set]) / @span }
 }
 
 // The surface's mean height over the plots, which is the trial's average soil. Everything is
@@ -62,6 +67,7 @@ fn Baseline.new(design: Design, solution: Solution) -> Baseline {
 
 pub type Fit {
   pub readonly observations: List<Observation>,
+  pub readonly sets: Sets,
   pub readonly design: Design,
   scale: Scale,
   solution: Solution,
@@ -74,20 +80,24 @@ pub type Fit {
   // The design is made from the observations, and from no other plots.
   claim identical(@design.plantings, @observations.map(observation => observation.planting))
 
-pub fn Fit.new(take observations: List<Observation>, precision: Precision = :fine) -> Fit {
+pub fn Fit.new(
+  take observations: List<Observation>,
+  sets: Sets = Sets {},
+  precision: Precision = :fine,
+) -> Fit {
   require observations.size >= 2
-  claim identical(result.observations, observations)
+  claim identical(result.observations, observations) and identical(result.sets, sets)
 
-  // The design sees no yields, so nor does the layout check.
+  // The design sees no yields and no sets, so nor does the layout check.
   claim identical(result.design, Design.new(observations.map(each => each.planting)))
 
   // The yields that the model is solved for are these harvests and no others, in the same order.
-  claim identical(result.scale, Scale.of_harvests(observations.map(each => each.harvest)))
+  claim identical(result.scale, Scale.new(observations, sets))
   claim {
     found = reml.estimate(
       result.design,
-      Sets {},
-      observations.map(each => result.scale.apply(each.harvest)),
+      sets,
+      observations.map(each => result.scale.apply(each.harvest, sets.of(each.planting.variety))),
       precision,
     )
     identical(result.solution, found.solution)
@@ -96,13 +106,23 @@ pub fn Fit.new(take observations: List<Observation>, precision: Precision = :fin
   }
 
   design = Design.new(observations.map(observation => observation.planting))
-  scale = Scale.of_harvests(observations.map(observation => observation.harvest))
-  yields = observations.map(observation => scale.apply(observation.harvest))
-  estimate = reml.estimate(design, Sets {}, yields, precision)
+  scale = Scale.new(observations, sets)
+  yields = observations.map(each => scale.apply(each.harvest, sets.of(each.planting.variety)))
+  estimate = reml.estimate(design, sets, yields, precision)
   stripings = Direction.all.map(direction => Striping(design, estimate, direction))
   reml.Estimate { solution, noise_variance, noise_freedom, .. } = take estimate
   baseline = Baseline.new(design, solution)
-  Fit { observations, design, scale, solution, noise_variance, noise_freedom, baseline, stripings }
+  Fit {
+    observations,
+    sets: copy sets,
+    design,
+    scale,
+    solution,
+    noise_variance,
+    noise_freedom,
+    baseline,
+    stripings,
+  }
 }
 
 // The model's variances are multiples of the noise's. This turns one into a standard deviation.
@@ -141,8 +161,18 @@ fn Fit.variety_error(self, varieties: [Int], variance: F64) -> F64 {
   @standard_error(variance + unfitted, doubt)
 }
 
+// The mean of all the adjusted yields.
 pub fn Fit.average_yield(self) -> F64 {
-  @scale.low + @scale.span * (@baseline.height + @solution.averages[0])
+  shares = @solution.covariance.pools.map((set, pool) => {
+    F64(pool.varieties.size) / F64(@design.groups.size) * @mean_yield(set)
+  })
+
+  shares.sum()
+}
+
+// The mean of a set's adjusted yields, since its varieties' effects add up to zero.
+fn Fit.mean_yield(self, set: Int) -> F64 {
+  @scale.lows[set] + @scale.span * (@baseline.height + @solution.averages[set])
 }
 
 pub fn Fit.noise_deviation(self) -> F64 { @deviation(1.0) }
@@ -161,7 +191,7 @@ pub fn Fit.adjusted_yield(self, variety: Int) -> Estimate {
     - 2.0 * trust
       * pool.on_soils(@baseline.weights, group.weights, group.weights.dot(@baseline.covariances))
     + trust * trust * @solution.covariance.ground_variance(variety, group)
-  value = @average_yield() + @scale.span * @solution.effects[variety]
+  value = @mean_yield(pool.set) + @scale.span * @solution.effects[variety]
 
   // Nothing is higher than a NaN, so one would be ranked first.
   if value.is_nan() { panic("the model's equations have a finite solution") }
@@ -174,9 +204,15 @@ pub fn Fit.difference(self, a: Int, b: Int) -> Estimate {
 
   variance = difference_variance(@design.groups, a, b, @solution.ratios, @solution.covariance)
   Estimate {
-    value: @scale.span * (@solution.effects[a] - @solution.effects[b]),
+    value: @lead(@sets.of(a), @sets.of(b))
+      + @scale.span * (@solution.effects[a] - @solution.effects[b]),
     standard_error: @variety_error([a, b], variance),
   }
+}
+
+// How much higher one set's average is than another's.
+fn Fit.lead(self, a: Int, b: Int) -> F64 {
+  @scale.lows[a] - @scale.lows[b] + @scale.span * (@solution.averages[a] - @solution.averages[b])
 }
 
 // Returns how much more the soil at a position yields than the trial's average soil. It's none
@@ -186,9 +222,7 @@ pub fn Fit.fertility(self, position: Position) -> Estimate? {
 
   weights = @design.surface.weights_at(position)
   unfitted = Direction.all.map(each => @stripings[Int(each)].unfitted_stripe(position.line(each)))
-  variance = @solution.covariance.matrix.form(weights, weights)
-    - 2.0 * weights.dot(@baseline.covariances)
-    + @baseline.variance
+  variance = @fertility_variance(weights)
     + @unseen_variance(position)
     + unfitted.sum(stripe => stripe.variance)
   height = weights.dot(@solution.coefficients) + unfitted.sum(stripe => stripe.value)
@@ -196,6 +230,13 @@ pub fn Fit.fertility(self, position: Position) -> Estimate? {
     value: @scale.span * (height - @baseline.height),
     standard_error: @standard_error(variance),
   }
+}
+
+// The variance of the surface's height above the baseline.
+fn Fit.fertility_variance(self, weights: Sparse) -> F64 {
+  @solution.covariance.matrix.form(weights, weights)
+    - 2.0 * weights.dot(@baseline.covariances)
+    + @baseline.variance
 }
 
 // A row or column with no used plots still has a stripe, of which only the variance is known.
@@ -209,7 +250,10 @@ fn Fit.unseen_variance(self, position: Position) -> F64 {
 pub fn Fit.surprises(self) -> List<F64> {
   var surprises = List.filled(@observations.size, 0.0)
   for variety, group in @design.groups {
+    // Nothing predicts a set's only plot.
     pool = @solution.covariance.pool_of(variety)
+    if pool.varieties.size == 1 and group.plots.size == 1 { continue }
+
     ground_variance = @solution.covariance.ground_variance(variety, group)
     for plot in group.plots {
       surprises[plot] = @studentize(
@@ -224,12 +268,12 @@ pub fn Fit.surprises(self) -> List<F64> {
 
 // Returns whether a replicated variety, and not any one of its plots, is what's surprising. Its
 // plots together lie over `limit` standard errors from what the other varieties predict, and yet
-// each is within that of its prediction if the variety isn't pulled toward the average.
+// each is within that of its prediction if the variety isn't pulled toward its set's average.
 pub fn Fit.is_exceptional(self, variety: Int, limit: F64) -> Bool {
   group = @design.group(variety)
-  if group.plots.size == 1 or @design.groups.size == 1 { return false }
-
   pool = @solution.covariance.pool_of(variety)
+  if group.plots.size == 1 or pool.varieties.size == 1 { return false }
+
   ground_variance = @solution.covariance.ground_variance(variety, group)
   trust = group.trust(@solution.ratios)
   pull = 1.0 - trust
@@ -251,19 +295,30 @@ pub fn Fit.is_exceptional(self, variety: Int, limit: F64) -> Bool {
 // Returns whether a plot that wasn't fitted lies within `limit` standard errors of its prediction.
 pub fn Fit.predicts(self, observation: Observation, limit: F64) -> Bool {
   Planting { position, variety } = observation.planting
-  weights = @design.surface.weights_at(position)
+  (prediction, variance) = @prediction(variety, @design.surface.weights_at(position))
+  error = observation.harvest - prediction
+  error.abs() <= limit * @deviation(1.0 + variance + @unseen_variance(position))
+}
 
-  // A variety with no plots is predicted to be average.
-  pool = @solution.covariance.pool_of(variety)
+// Returns what a variety would yield on some soil, and that prediction's variance.
+fn Fit.prediction(self, variety: Int, weights: Sparse) -> (F64, F64) {
+  soil = weights.dot(@solution.coefficients) - @baseline.height
+
+  // A variety with no plots is predicted to be average for its set. If its set has none either,
+  // the trial's average stands in, as if that were known.
   group = @design.groups.get(variety) else Group { plots: [], weights: Sparse { terms: [] } }
-  height = weights.dot(@solution.coefficients)
-    + @solution.averages[pool.set]
-    + (@solution.effects.get(variety) else 0.0)
+  pool = @solution.covariance.pools.get(@sets.of(variety)) else {
+    variance = group.own_variance(@solution.ratios) + @fertility_variance(weights)
+    return (@average_yield() + @scale.span * soil, variance)
+  }
+
+  effect = @solution.effects.get(variety) else 0.0
   soil_variance = @solution.covariance.soil_variances.get(variety) else 0.0
   ground_variance = pool.on_soils(group.weights, group.weights, soil_variance)
-  error = observation.harvest - (@scale.low + @scale.span * height)
-  variance = 1.0 + @leverage(pool, group, ground_variance, weights) + @unseen_variance(position)
-  error.abs() <= limit * @deviation(variance)
+  (
+    @mean_yield(pool.set) + @scale.span * (soil + effect),
+    @leverage(pool, group, ground_variance, weights),
+  )
 }
 
 // The variance of the prediction for a variety at a position, in units of the noise's. For a fitted

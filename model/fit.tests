@@ -2,16 +2,19 @@ import random
 import ./plain { Plain, Sample }
 
 fn fit_of(sample: Sample) -> Fit {
-  Fit.new(List.filled_by(sample.yields.size, plot => {
-    Observation { planting: sample.plantings[plot], harvest: 40.0 + 25.0 * sample.yields[plot] }
-  }))
+  Fit.new(
+    List.filled_by(sample.yields.size, plot => {
+      Observation { planting: sample.plantings[plot], harvest: 40.0 + 25.0 * sample.yields[plot] }
+    }),
+    sample.sets,
+  )
 }
 
 // Solves the textbook equations on the unscaled harvests, with the fit's surface and ratios.
 fn Fit.plain_of(self, observations: [Observation], unpulled: Int? = none) -> Plain {
   plantings = observations.map(observation => observation.planting)
   harvests = observations.map(observation => observation.harvest)
-  Plain.new(@design.surface, Sets {}, plantings, harvests, @solution.ratios, unpulled)
+  Plain.new(@design.surface, @sets, plantings, harvests, @solution.ratios, unpulled)
 }
 
 fn Fit.plain_baseline(self) -> List<F64> {
@@ -33,14 +36,17 @@ fn Fit.agrees(self, found: Estimate, model: Plain, quantity: [F64], varieties: [
 }
 
 test "adjusted yields and their errors match the textbook equations" (seed: u32) {
-  fit = fit_of(plain.sample(seed))
+  fit = fit_of(plain.sample_in_sets(seed))
   model = fit.plain_of(fit.observations)
   baseline = fit.plain_baseline()
-  expect fit.average_yield().is_near(model.value(baseline), 1e-6)
+  var total = 0.0
   for variety, _ in fit.design.groups {
-    quantity = plain.plus(baseline, plain.effect(model.surface, variety), 1.0)
+    quantity = plain.plus(baseline, model.merit(variety), 1.0)
     expect fit.agrees(fit.adjusted_yield(variety), model, quantity, [variety])
+    total += model.value(quantity)
   }
+
+  expect fit.average_yield().is_near(total / F64(fit.design.groups.size), 1e-6)
 }
 
 test "replication takes two plots of one variety" {
@@ -51,7 +57,7 @@ test "replication takes two plots of one variety" {
 }
 
 test "fertility and its error match the textbook equations" (seed: u32) {
-  fit = fit_of(plain.sample(seed))
+  fit = fit_of(plain.sample_in_sets(seed))
   model = fit.plain_of(fit.observations)
   baseline = fit.plain_baseline()
   for observation in fit.observations {
@@ -64,7 +70,7 @@ test "fertility and its error match the textbook equations" (seed: u32) {
 test "a row with no plots is uncertain by a whole stripe, in the map and in a prediction" (
   seed: u32,
 ) {
-  var sample = plain.sample(seed)
+  var sample = plain.sample_in_sets(seed)
   for edit planting in sample.plantings { planting.position.row *= 2 }
   fit = fit_of(sample)
   position = Position { row: 1, column: 0 }
@@ -85,10 +91,16 @@ test "a row with no plots is uncertain by a whole stripe, in the map and in a pr
 }
 
 test "a plot's surprise is what solving again without it shows" (seed: u32, choice: u8) {
-  fit = fit_of(plain.sample(seed))
+  fit = fit_of(plain.sample_in_sets(seed))
   index = Int(choice) % fit.observations.size
   var others = copy fit.observations
   left_out = others.remove(index)
+  freedom = others.size - fit.solution.averages.size
+  set = fit.sets.of(left_out.planting.variety)
+  if freedom == 0 or not others.any(other => fit.sets.of(other.planting.variety) == set) {
+    expect fit.surprises()[index] == 0.0
+    return
+  }
 
   model = fit.plain_of(others)
   prediction = model.plot(left_out.planting)
@@ -96,7 +108,7 @@ test "a plot's surprise is what solving again without it shows" (seed: u32, choi
     other.harvest * (other.harvest - model.value(model.plot(other.planting)))
   })
 
-  variance = squares / F64(others.size - 1) * (1.0 + model.variance(prediction))
+  variance = squares / F64(freedom) * (1.0 + model.variance(prediction))
   surprise = (left_out.harvest - model.value(prediction)).abs() / variance.sqrt()
   expect fit.surprises()[index].is_near(surprise, 1e-5 * (1.0 + surprise))
 }
@@ -105,7 +117,7 @@ test "a plot that wasn't fitted is predicted as the textbook equations say" (
   seed: u32,
   choice: u8,
 ) {
-  fit = fit_of(plain.sample(seed))
+  fit = fit_of(plain.sample_in_sets(seed))
   model = fit.plain_of(fit.observations)
 
   // The variety may be one that has no plots.
@@ -116,8 +128,16 @@ test "a plot that wasn't fitted is predicted as the textbook equations say" (
   }
 
   prediction = model.plot(observation.planting)
-  surprise = (90.0 - model.value(prediction)).abs()
-    / (fit.noise_deviation() * (1.0 + model.variance(prediction)).sqrt())
+  var value = model.value(prediction), variance = model.variance(prediction)
+
+  // So may its set, and it's then an average variety of the trial.
+  if not fit.solution.averages.has(fit.sets.of(observation.planting.variety)) {
+    soil = plain.plus(plain.height(model.surface, position), fit.plain_baseline(), -1.0)
+    value = fit.average_yield() + model.value(soil)
+    variance = model.variance(soil) + 1.0 / fit.solution.ratios.variety
+  }
+
+  surprise = (90.0 - value).abs() / (fit.noise_deviation() * (1.0 + variance).sqrt())
   expect fit.predicts(observation, surprise * 1.00001)
   expect not fit.predicts(observation, surprise * 0.99999)
 }
@@ -131,13 +151,17 @@ fn Fit.plain_squares(self, observations: [Observation], unpulled: Int?) -> F64 {
 test "a variety is exceptional when its pull explains the misfit, and no one plot does" (
   seed: u32,
 ) {
-  var sample = plain.sample(seed)
+  var sample = plain.sample_in_sets(seed)
   for plot, planting in sample.plantings {
     if planting.variety == 0 { sample.yields[plot] += 2.0 }
   }
 
   fit = fit_of(sample)
-  if fit.design.groups.size == 1 { return }
+  freedom = fit.observations.size - fit.solution.averages.size - 1
+  if fit.solution.covariance.pool_of(0).varieties.size == 1 {
+    expect not fit.is_exceptional(0, 0.0)
+    return
+  }
 
   pulled = fit.plain_squares(fit.observations, none)
   unpulled = fit.plain_squares(fit.observations, 0)
@@ -151,7 +175,7 @@ test "a variety is exceptional when its pull explains the misfit, and no one plo
     else panic("variety 0 has two plots")
 
   [low, high] = [worst_gain, pulled - unpulled].map(gain => {
-    (max(gain, 0.0) / (pulled - gain) * F64(fit.observations.size - 2)).sqrt()
+    (max(gain, 0.0) / (pulled - gain) * F64(freedom)).sqrt()
   }) else panic("there are two")
 
   for limit in [low - 1e-3, low + 1e-3, high - 1e-3, high + 1e-3] {
@@ -166,11 +190,11 @@ test "a trial's only variety isn't exceptional" {
 }
 
 test "differences and their errors match the textbook equations" (seed: u32) {
-  fit = fit_of(plain.sample(seed))
+  fit = fit_of(plain.sample_in_sets(seed))
   model = fit.plain_of(fit.observations)
   for a, _ in fit.design.groups {
     for b, _ in fit.design.groups {
-      quantity = plain.plus(plain.effect(model.surface, a), plain.effect(model.surface, b), -1.0)
+      quantity = plain.plus(model.merit(a), model.merit(b), -1.0)
       expect fit.agrees(fit.difference(a, b), model, quantity, if a == b { [] } else { [a, b] })
     }
   }
@@ -185,7 +209,7 @@ test "two standard errors reach as far as Student's t" {
 test "an error is wider than the equations say only for a variety that's crowded into lines" (
   seed: u32,
 ) {
-  fit = fit_of(plain.sample(seed))
+  fit = fit_of(plain.sample_in_sets(seed))
   for variety, group in fit.design.groups {
     (variance, plain_error) = (4.0, 2.0 * fit.standard_error(1.0))
     error = fit.variety_error([variety], variance)

@@ -97,7 +97,7 @@ pub fn height(surface: Surface, position: Position) -> List<F64> {
 pub fn effect(surface: Surface, variety: Int) -> List<F64> { unknown(surface, variety) }
 
 // A variety's effect, and its set's lead.
-pub fn merit(surface: Surface, sets: Sets, variety: Int) -> List<F64> {
+fn merit(surface: Surface, sets: Sets, variety: Int) -> List<F64> {
   has_lead = sets.of(variety) != sets.of(0)
   plus(effect(surface, variety), unknown(surface, 6 + sets.of(variety)), F64(Int(has_lead)))
 }
@@ -107,9 +107,11 @@ fn unknown(surface: Surface, index: Int) -> List<F64> {
   List.filled_by(first + others, i => if i == first + index { 1.0 } else { 0.0 })
 }
 
+pub fn Plain.merit(self, variety: Int) -> List<F64> { merit(@surface, @sets, variety) }
+
 // What a plot would yield with no noise.
 pub fn Plain.plot(self, planting: Planting) -> List<F64> {
-  plus(height(@surface, planting.position), merit(@surface, @sets, planting.variety), 1.0)
+  plus(height(@surface, planting.position), @merit(planting.variety), 1.0)
 }
 
 pub fn Plain.value(self, quantity: [F64]) -> F64 { dot(quantity, @unknowns) }
