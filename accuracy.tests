@@ -283,13 +283,7 @@ test "varieties that fill whole columns are supported, and honest unless the soi
 fn score_two_sets(is_side_by_side: Bool, gap: i32 = 0) -> Scores {
   var rng = random.new(7), scores = Scores {}
   for _ in 0..60 {
-    left = fields.blocks(edit rng, 30, 3)
-    right = fields.blocks(edit rng, 30, 3).map(v => if v < 3 { v } else { v + 27 })
-    var varieties = List.filled_by(180, cell => {
-      place = cell / 12 * 6 + cell % 6
-      if cell % 12 < 6 { left[place] } else { right[place] }
-    })
-
+    var varieties = fields.side_by_side(edit rng)
     if not is_side_by_side { rng.shuffle(edit varieties) }
     effects = List.filled_by(57, v => 4.0 * rng.normal() + if v < 30 { 0.0 } else { 10.0 })
     var layout = fields.planted(varieties, 12)

@@ -5,10 +5,11 @@ part proofs/fairfield
 import ./comparison { Comparison, Efficiency }
 import ./layout { Layout, lie_apart }
 import ./model/fit { Estimate, Fit, Observation, has_replication, is_replicated }
+import ./model/sets { Sets }
 import ./model/surface { Position }
 import ./ranking { VarietyResult }
 import ./screening
-import ./trial { Plot, Problem }
+import ./trial { Membership, Plot, Problem }
 
 pub data Options {
   // Whether to leave suspicious plots out of the estimates. They're flagged either way.
@@ -50,9 +51,9 @@ pub data Report {
   plots: List<PlotResult>,
   // There's a patch for each of the caller's plots, in the same order, even if it was lost.
   fertility_map: List<Patch>,
-  // The yield of an average variety on average soil, which adjusted yields are pulled toward.
+  // The mean of all the adjusted yields.
   average_yield: F64,
-  // The standard deviation of the varieties' true yields.
+  // The standard deviation of the varieties' true yields, within their sets.
   variety_deviation: F64,
   // The standard deviation of what neither variety nor fertility explains in a plot.
   noise_deviation: F64,
@@ -72,30 +73,58 @@ pub type Analysis {
   claim every row in @report.plots { (row.status is :lost) == (row.plot.harvest is none) }
   claim every variety: Int { @planted.has(variety) == is_planted(@report.plots, variety) }
 
-// Estimates the field's fertility and the varieties' yields together.
+// Estimates the field's fertility and the varieties' yields together. All are in set 0.
 export fn analyze(plots: [Plot], options: Options) -> Analysis fails Problem {
+  claim if succeeds {
+    analyze_with_sets(plots, [], options) returns same and identical(result, same)
+  }
+
+  claim if fails problem {
+    analyze_with_sets(plots, [], options) fails same and problem == same
+  }
+
+  analyze_with_sets(plots, [], options)
+}
+
+// Does the same for varieties in sets. Each is pulled toward its own set's average. A pair may be
+// repeated, or name a variety that wasn't planted.
+export fn analyze_with_sets(plots: [Plot], pairs: [Membership], options: Options) -> Analysis
+    fails Problem {
   spec harvested = plots.filter_map(plot => plot.observation())
 
-  // A trial is refused for its first bad plot, or else for having no replication.
+  // A trial is refused for its first bad plot, or else for having no replication, or else for its
+  // first conflicting pair.
   claim if fails problem {
-    if trial.is_well_formed(plots) {
-      problem is :no_replication
-    } else {
+    if not trial.is_well_formed(plots) {
       trial.is_first_fault(problem, plots)
+    } else if problem is :conflicting_sets(variety) {
+      is_replicated(harvested) and trial.is_first_conflict(variety, pairs)
+    } else {
+      problem is :no_replication
     }
   }
 
-  claim if succeeds { trial.is_well_formed(plots) and is_replicated(harvested) }
+  claim if succeeds {
+    trial.is_well_formed(plots) and is_replicated(harvested) and trial.is_consistent(pairs)
+  }
 
   // The flags come from the harvested plots, whether or not they're to be excluded. Only taking
   // away the last replicate makes exclusion refuse a trial.
   claim if trial.is_well_formed(plots) and is_replicated(harvested) {
-    flagged = screening.find_suspicious(Fit.new(harvested), options.suspicion_limit)
+    named = trial.name_sets(pairs).0
+    flagged = screening.find_suspicious(Fit.new(harvested, named), options.suspicion_limit)
     remaining = remaining_after(harvested, flagged, options)
-    succeeds == is_replicated(remaining)
+    succeeds == (is_replicated(remaining) and trial.is_consistent(pairs))
+      and (if fails problem { (problem is :no_replication) == not is_replicated(remaining) })
       and if succeeds {
         has_flags(result.report.plots, flagged) and identical(result.fit.observations, remaining)
       }
+  }
+
+  // The model has the caller's sets, and so does the list of varieties.
+  claim if succeeds {
+    trial.follows(result.fit.sets, pairs)
+      and every row in result.report.varieties { row.set == result.fit.sets.of(row.variety) }
   }
 
   // Each plot is accounted for, and a harvested one is only left out if it's flagged and the caller
@@ -106,7 +135,7 @@ export fn analyze(plots: [Plot], options: Options) -> Analysis fails Problem {
   // caller's.
   claim if succeeds {
     identical(result.fit.observations, used_observations(result.report.plots))
-      and identical(result.fit, Fit.new(result.fit.observations))
+      and identical(result.fit, Fit.new(result.fit.observations, trial.name_sets(pairs).0))
       and identical(result.layout, Layout.new(result.fit.design))
       and identical(result.min_efficiency, options.min_efficiency)
   }
@@ -150,7 +179,12 @@ export fn analyze(plots: [Plot], options: Options) -> Analysis fails Problem {
   }
 
   trial.check(plots)
-  (rows, fit) = screen_and_fit(plots, options)
+
+  // A conflict is refused last, so the trial first has to be one that's accepted with no sets.
+  (sets, conflict) = trial.name_sets(pairs)
+  (rows, fit) = screen_and_fit(plots, sets, options)
+  if conflict is some(variety) { fail :conflicting_sets(variety) }
+
   prove every variety: Int {
     ranking.count_of(fit.observations, variety) == used_count(rows, variety)
   } by {
@@ -217,10 +251,11 @@ spec fn is_planted(rows: [PlotResult], variety: Int) -> Bool {
 }
 
 // Decides which plots to use, and fits the model to them.
-fn screen_and_fit(plots: [Plot], options: Options) -> (List<PlotResult>, Fit) fails Problem {
+fn screen_and_fit(plots: [Plot], sets: Sets, options: Options) -> (List<PlotResult>, Fit)
+    fails Problem {
   claim if succeeds {
     identical(result.1.observations, used_observations(result.0))
-      and identical(result.1, Fit.new(result.1.observations))
+      and identical(result.1, Fit.new(result.1.observations, sets))
   }
 
   claim if succeeds { accounts_for(result.0, plots, options) }
@@ -228,7 +263,7 @@ fn screen_and_fit(plots: [Plot], options: Options) -> (List<PlotResult>, Fit) fa
 
   spec harvested = plots.filter_map(plot => plot.observation())
   claim if is_replicated(harvested) {
-    flagged = screening.find_suspicious(Fit.new(harvested), options.suspicion_limit)
+    flagged = screening.find_suspicious(Fit.new(harvested, sets), options.suspicion_limit)
     remaining = remaining_after(harvested, flagged, options)
     succeeds == is_replicated(remaining)
       and if succeeds {
@@ -238,7 +273,7 @@ fn screen_and_fit(plots: [Plot], options: Options) -> (List<PlotResult>, Fit) fa
     fails
   }
 
-  full_fit = fit_trial(plots.filter_map(plot => plot.observation()))
+  full_fit = fit_trial(plots.filter_map(plot => plot.observation()), sets)
   suspicious = screening.find_suspicious(full_fit, options.suspicion_limit)
   var rows = List<PlotResult>(), kept = List<Observation>()
   for index, plot in plots {
@@ -255,12 +290,16 @@ fn screen_and_fit(plots: [Plot], options: Options) -> (List<PlotResult>, Fit) fa
     rows.push(row)
   }
 
-  if rows.any(row => row.status is :excluded) { (rows, fit_trial(kept)) } else { (rows, full_fit) }
+  if rows.any(row => row.status is :excluded) {
+    (rows, fit_trial(kept, sets))
+  } else {
+    (rows, full_fit)
+  }
 }
 
-fn fit_trial(take observations: List<Observation>) -> Fit fails Problem {
+fn fit_trial(take observations: List<Observation>, sets: Sets) -> Fit fails Problem {
   if not has_replication(observations) { fail :no_replication }
-  Fit.new(observations)
+  Fit.new(observations, sets)
 }
 
 fn plot_result(plot: Plot, is_suspicious: Bool, options: Options) -> PlotResult {

@@ -119,7 +119,7 @@ test "a yield of zero is a real yield" {
 
 test "a variety with no surviving plots is listed last, with no rank" {
   report = report_of(fields.lose(fields.small_trial(1), plot => plot.variety == 5))
-  expect report.varieties[11] == VarietyResult { variety: 5, plot_count: 0, standing: none }
+  expect report.varieties[11] == VarietyResult { variety: 5, set: 0, plot_count: 0, standing: none }
   for index, result in report.varieties[..11] { expect result.standing?.rank == index + 1 }
 }
 
@@ -299,7 +299,7 @@ test "a variety whose only plot is excluded gets no rank" {
   var plots = trial_with_typo(20)
   plots[20].variety = 99
   report = analyze(plots, Options { exclude_suspicious: true }).report()
-  expect report.result(99) == VarietyResult { variety: 99, plot_count: 0, standing: none }
+  expect report.result(99) == VarietyResult { variety: 99, set: 0, plot_count: 0, standing: none }
 }
 
 test "excluding suspicious plots keeps a variety that's far ahead in all of its plots" {

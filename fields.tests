@@ -1,7 +1,7 @@
 // Made-up trials whose truth is known.
 
 import random { Rng }
-import ./trial { Plot }
+import ./trial { Membership, Plot }
 
 // Lays out varieties a row at a time, with no harvests yet.
 pub fn planted(varieties: [Int], columns: Int) -> List<Plot> {
@@ -78,6 +78,22 @@ pub fn striped_trial(edit rng: Rng) -> List<Plot> {
   harvested(edit rng, layout, effects, 2.0).map(plot => {
     Plot { ..plot, harvest: plot.harvest.map(harvest => harvest + stripes.at(plot)) }
   })
+}
+
+// Two sets of varieties in a field of 15 by 12. Each has three blocks of 30 in its own six columns.
+// The first `checks` varieties are in the blocks of both, and the right's others start at 30.
+pub fn side_by_side(edit rng: Rng, checks: Int = 3) -> List<Int> {
+  left = blocks(edit rng, 30, 3)
+  right = blocks(edit rng, 30, 3).map(v => if v < checks { v } else { v + 30 - checks })
+  List.filled_by(180, cell => {
+    place = cell / 12 * 6 + cell % 6
+    if cell % 12 < 6 { left[place] } else { right[place] }
+  })
+}
+
+// Puts the varieties from `first` up to `end` in a set.
+pub fn named(first: Int, end: Int, set: Int) -> List<Membership> {
+  List.filled_by(end - first, at => Membership { variety: first + at, set })
 }
 
 pub fn drown(plots: [Plot], is_drowned: fn(Plot) -> Bool) -> List<Plot> {

@@ -17,6 +17,8 @@ pub data Standing {
 
 pub data VarietyResult {
   variety: Int,
+  // This is 0 unless the caller named another.
+  set: Int,
   // The number of its plots that the estimates used.
   plot_count: Size,
   // This is none if the variety has no used plots.
@@ -37,6 +39,7 @@ pub fn rank_varieties(
 
   claim every row in result { row.plot_count == count_of(fit.observations, row.variety) }
   claim every row in result { (row.standing is none) == (row.plot_count == 0) }
+  claim every row in result { row.set == fit.sets.of(row.variety) }
   claim is_ranked(result)
   claim every row in result {
     if row.standing is some(standing) {
@@ -51,6 +54,7 @@ pub fn rank_varieties(
   entries = best_first(count_plots(plots, fit.observations), fit)
   rows = entries.map(entry => VarietyResult {
     variety: entry.variety,
+    set: fit.sets.of(entry.variety),
     plot_count: entry.plot_count,
     standing: entry.adjusted.map(adjusted_yield => Standing {
       rank: 1 + count_higher(entries, adjusted_yield.value),

@@ -1,7 +1,8 @@
-// The plots that a caller passes in, and the checks that they have to pass.
+// The plots and sets that a caller passes in, and the checks that they have to pass.
 
 import ./model/design { Planting }
 import ./model/fit { Observation }
+import ./model/sets { Sets }
 import ./model/surface { Position }
 
 pub data Plot {
@@ -12,6 +13,9 @@ pub data Plot {
   // and gave nothing.
   harvest: F64?,
 }
+
+// Puts a variety in a set, such as a maturity or a family. One that no pair names is in set 0.
+pub data Membership { variety: Int, set: Int }
 
 // An adjusted yield can exceed every harvest, so this leaves room for it in an F64.
 const max_harvest = 1e300
@@ -24,6 +28,8 @@ pub type Problem =
   | repeated_position(Size)
   // No variety has two usable plots, so plot noise can't be told from variety differences.
   | no_replication
+  // This variety was given two different sets.
+  | conflicting_sets(Int)
 
 Problem is Shown {
   fn text(self) -> Text {
@@ -33,6 +39,7 @@ Problem is Shown {
       :repeated_position(index) =>
         "the plot at index {index} has the same row and column as an earlier one"
       :no_replication => "no variety has two usable plots, so noise can't be estimated"
+      :conflicting_sets(variety) => "variety {variety} was given two different sets"
     }
   }
 }
@@ -67,7 +74,7 @@ pub spec fn is_first_fault(problem: Problem, plots: [Plot]) -> Bool {
       index < plots.size and has_bad_harvest(plots[index]) and is_well_formed(plots[..index])
     :repeated_position(index) =>
       index < plots.size and repeats_position(plots, index) and is_well_formed(plots[..index])
-    :no_replication => false
+    :no_replication | :conflicting_sets(_) => false
   }
 }
 
@@ -105,4 +112,45 @@ pub fn check(plots: [Plot]) fails Problem {
     if positions.has(plot.position()) { fail :repeated_position(index) }
     positions.add(plot.position())
   }
+}
+
+// No variety is given two different sets.
+pub spec fn is_consistent(pairs: [Membership]) -> Bool {
+  every index in 0..pairs.size { not conflicts(pairs, index) }
+}
+
+// The variety is that of the first pair that disagrees with an earlier one.
+pub spec fn is_first_conflict(variety: Int, pairs: [Membership]) -> Bool {
+  any index in 0..pairs.size {
+    pairs[index].variety == variety and conflicts(pairs, index) and is_consistent(pairs[..index])
+  }
+}
+
+spec fn conflicts(pairs: [Membership], index: Int) -> Bool {
+  0 <= index < pairs.size and any earlier in 0..index {
+    pairs[earlier].variety == pairs[index].variety and pairs[earlier].set != pairs[index].set
+  }
+}
+
+// Each variety is in the set that the pairs give it, or in set 0 if they give none.
+pub spec fn follows(sets: Sets, pairs: [Membership]) -> Bool {
+  (every pair in pairs { sets.of(pair.variety) == pair.set }) and every variety: Int {
+    sets.of(variety) == 0 or pairs.any(pair => pair.variety == variety)
+  }
+}
+
+// Returns the sets. If the pairs conflict, it returns no sets and the variety at fault.
+pub fn name_sets(pairs: [Membership]) -> (Sets, Int?) {
+  claim (result.1 is none) == is_consistent(pairs)
+  claim match result.1 {
+    none => follows(result.0, pairs)
+    some(variety) => is_first_conflict(variety, pairs) and result.0.named.is_empty()
+  }
+
+  var named = Map<Int, Int>()
+  for pair in pairs {
+    if named.get_or_insert(pair.variety, pair.set) != pair.set { return (Sets {}, pair.variety) }
+  }
+
+  (Sets { named }, none)
 }

@@ -1,11 +1,17 @@
-// A law about two calls of `analyze`, and the lemmas that its proofs use.
+// A law about two calls of `analyze_with_sets`, and the lemmas that its proofs use.
 
 part of fairfield
 
 // Listing lost plots changes no estimate: they all come from the fit and the layout.
-pub proof fn lost_plots_change_nothing(plots: [Plot], others: [Plot], options: Options) {
+pub proof fn lost_plots_change_nothing(
+  plots: [Plot],
+  others: [Plot],
+  pairs: [Membership],
+  options: Options,
+) {
   require identical(others, plots.filter(plot => plot.harvest is not none))
-  claim if analyze(plots, options) returns listed and analyze(others, options) returns unlisted {
+  claim if analyze_with_sets(plots, pairs, options) returns listed
+      and analyze_with_sets(others, pairs, options) returns unlisted {
     identical(listed.fit, unlisted.fit) and identical(listed.layout, unlisted.layout)
   }
 

@@ -27,7 +27,7 @@ pub fn describe_problem(problem: Problem, line_numbers: &[usize]) -> String {
     let (index, fault) = match problem {
         Problem::BadHarvest(index) => (index, "the yield is negative, not a number or over 1e300"),
         Problem::RepeatedPosition(index) => (index, "an earlier plot has the same row and column"),
-        Problem::NoReplication => return problem.to_string(),
+        Problem::NoReplication | Problem::ConflictingSets(_) => return problem.to_string(),
     };
     format!("line {}: {fault}", line_numbers[index])
 }

@@ -21,7 +21,7 @@ pub fn write_varieties(out: &mut impl Write, report: &Report) -> Result<()> {
     let (average, noise) = (report.average_yield, report.noise_deviation);
     writeln!(out, "Average yield {average:.2}, plot noise {noise:.2}\n")?;
     writeln!(out, "rank  variety  plots  adjusted yield  versus the leader")?;
-    for VarietyResult { variety, plot_count, standing } in &report.varieties {
+    for VarietyResult { variety, plot_count, standing, .. } in &report.varieties {
         let Some(Standing { rank, adjusted_yield, versus_leader }) = standing else {
             writeln!(out, "   -  {variety:>7}  {plot_count:>5}   no used plots")?;
             continue;

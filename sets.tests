@@ -1,0 +1,143 @@
+// Sets of varieties, as a caller sees them. accuracy.tests measures their errors.
+
+import random { Rng }
+import ./fairfield { Analysis, Options, Report, analyze, analyze_with_sets }
+import ./fields
+import ./model/fit { Estimate }
+import ./ranking { Standing }
+import ./trial { Membership, Plot }
+
+fn pair(variety: Int, set: Int) -> Membership { Membership { variety, set } }
+
+fn report_of(plots: [Plot], pairs: [Membership]) -> Report {
+  analyze_with_sets(plots, pairs, Options {}).report()
+}
+
+fn standing(report: Report, variety: Int) -> Standing {
+  report.varieties.first_where(row => row.variety == variety)?.standing else panic("it's ranked")
+}
+
+// A Latin square of five varieties with no noise, and a lost plot each of varieties 6 and 7.
+fn square() -> List<Plot> {
+  plots = List.filled_by(25, cell => {
+    (row, column) = (cell / 5, cell % 5)
+    index = (row + 2 * column) % 5
+    harvest = [10.0, 12.0, 14.0, 20.0, 22.0][index]
+    Plot { row: i32(row), column: i32(column), variety: index + 1, harvest }
+  })
+
+  plots + List.filled_by(2, at => Plot { row: 5, column: i32(at), variety: 6 + at, harvest: none })
+}
+
+fn square_pairs() -> List<Membership> { fields.named(4, 7, 2) + [pair(7, 3), pair(99, 4)] }
+
+test "the list covers the whole trial, and gives each variety's set" {
+  report = report_of(square(), square_pairs())
+  expect report.varieties.map(row => row.variety) == [5, 4, 3, 2, 1, 6, 7]
+  expect report.varieties.map(row => row.set) == [2, 2, 0, 0, 0, 2, 3]
+  expect report.varieties.filter_map(row => row.standing?.rank) == [1, 2, 3, 4, 5]
+  expect report.average_yield.is_near(15.6, 0.005)
+}
+
+test "a repeated pair, or one for a variety that wasn't planted, changes nothing" {
+  extra = each(pair(4, 2), pair(1, 0), pair(98, 2), pair(98, -5))
+  expect report_of(square(), square_pairs() + [extra]) == report_of(square(), square_pairs())
+}
+
+test "two sets for one variety are refused, by the first pair that conflicts" {
+  (extra, variety): (List<Membership>, Int) =
+    each(([pair(4, 3)], 4), ([pair(4, 0)], 4), ([pair(99, 5)], 99), ([pair(7, 2), pair(4, 3)], 7))
+
+  expect report_of(square(), square_pairs() + extra) fails :conflicting_sets(named)
+    and named == variety
+}
+
+test "every other refusal comes before a conflict" {
+  conflicting = [pair(1, 1), pair(1, 2)]
+  var plots = square()
+  expect report_of(plots[..5], conflicting) fails :no_replication
+  expect report_of(plots + [plots[0]], conflicting) fails :repeated_position(27)
+  plots[3].harvest = -9.0
+  expect report_of(plots, conflicting) fails :bad_harvest(3)
+
+  // Here it's excluding a mistake that takes away the last replicate.
+  var rng = random.new(1)
+  layout = fields.planted(List.filled_by(36, cell => cell % 35), 6)
+  plots = fields.harvested(edit rng, layout, List.filled(35, 0.0), 2.0)
+  plots[35].harvest = 1000.0
+  expect analyze_with_sets(plots, conflicting, Options {
+    exclude_suspicious: true,
+  }) fails :no_replication
+}
+
+// Sets 1 and 2 stand side by side with three checks, and set 2 is better by 10.
+fn two_sets(edit rng: Rng) -> List<Plot> {
+  layout = fields.planted(fields.side_by_side(edit rng), 12)
+  effects = List.filled_by(57, v => 4.0 * rng.normal() + if v < 30 { 0.0 } else { 10.0 })
+  fields.harvested(edit rng, layout, effects, 3.0)
+}
+
+fn two_sets_pairs() -> List<Membership> { fields.named(3, 30, 1) + fields.named(30, 57, 2) }
+
+fn has_risen(before: Estimate?, after: Estimate?, rise: F64) -> Bool {
+  before is some(old_one)
+    and after is some(new_one)
+    and new_one.value.is_near(old_one.value + rise, 1e-4 * old_one.standard_error)
+    and new_one.standard_error.is_near(old_one.standard_error, 1e-4 * old_one.standard_error)
+}
+
+test "adding an amount to a set's yields raises its adjusted yields, and changes nothing else" {
+  var rng = random.new(each(0..3))
+  (plots, pairs, amount) = (two_sets(edit rng), two_sets_pairs(), each(50.0, -50.0, 1e9))
+  raised = plots.map(plot => {
+    Plot {
+      ..plot,
+      harvest: plot.harvest.map(h => if 3 <= plot.variety < 30 { h + amount } else { h }),
+    }
+  })
+
+  (before, after) = (report_of(plots, pairs), report_of(raised, pairs))
+  for row in before.varieties {
+    (was, now) = (standing(before, row.variety), standing(after, row.variety))
+    expect has_risen(
+      was.adjusted_yield,
+      now.adjusted_yield,
+      if row.set == 1 { amount } else { 0.0 },
+    )
+  }
+
+  for index, patch in before.fertility_map {
+    expect has_risen(patch.fertility, after.fertility_map[index].fertility, 0.0)
+  }
+}
+
+test "naming every variety as one set changes no estimate and no flag" {
+  var rng = random.new(1)
+  var plots = two_sets(edit rng)
+  plots[40].harvest = 10.0
+  (named, unnamed) = (report_of(plots, fields.named(0, 57, 8)), analyze(plots, Options {}).report())
+  expect named.plots == unnamed.plots and named.plots[40].is_suspicious
+  expect named.fertility_map == unnamed.fertility_map
+  expect named.varieties.map(row => row.standing) == unnamed.varieties.map(row => row.standing)
+}
+
+test "the layout judges two varieties alike, whatever their sets" {
+  var rng = random.new(1)
+  plots = two_sets(edit rng)
+  strict = Options { min_efficiency: 1.0 }
+  (named, unnamed) = (analyze_with_sets(plots, two_sets_pairs(), strict), analyze(plots, strict))
+  for variety in 1..57 {
+    expect named.compare(0, variety) is :confounded(_)
+    expect named.compare(0, variety) == unnamed.compare(0, variety)
+  }
+}
+
+test "a set's only ranked variety isn't pulled at all" {
+  var rng = random.new(1)
+  var plots = two_sets(edit rng)
+  plots[50].variety = 99
+  report = report_of(plots, [pair(99, 1)])
+  soil = report.fertility_map[50].fertility else panic("the plot is used")
+  expect plots[50].harvest is some(harvest)
+    and standing(report, 99).adjusted_yield.value.is_near(harvest - soil.value, 1e-6)
+}
