@@ -33,5 +33,6 @@ None.
 - The search for suspicious plots stops if it has flagged the last replicate, so lesser mistakes then go unflagged.
 - A replicated variety that yielded zero in every plot is left out of the search for suspicious plots, unless no other variety is replicated. It's still used in the estimates. But it's searched if all its plots are on drowned ground, which is a run of zeros along a row or column, no more than half of them from such varieties.
 - Neighboring zeros are flagged even if they're their varieties' only plots. If the rest of the trial has no replication without them, they can pass for soil.
+- A set's only plot is never flagged, unless it's drowned ground. If a set has just two plots and they disagree, both are flagged, since nothing says which is wrong.
 - Drowned ground that holds all of a set's plots is judged by the trial's average yield.
 - Comparing a variety that was never planted is an error, and so is comparing a set that has no planted variety.

@@ -1,5 +1,6 @@
 // Finds the plots whose yields look like mistakes.
 
+import ./model/design { Planting }
 import ./model/fit { Fit, has_replication }
 import ./model/surface { Position }
 
@@ -18,7 +19,7 @@ pub fn find_suspicious(fit: Fit, limit: F64) -> Set<Position> {
   limit_to_refit = max(limit, min_limit_to_refit)
   (dead, drowned) = sort_zeros(fit)
   var suspicious = Set<Position>(), rest = fit_without(fit, dead) else copy fit
-  if fit_without(rest, drowned) is some(dry) { (suspicious, rest) = (drowned, dry) }
+  if fit_without(rest, drowned) is some(dry) { (suspicious, rest) = (copy drowned, dry) }
 
   loop {
     var worst = worst_plots(rest, limit_to_refit)
@@ -31,11 +32,14 @@ pub fn find_suspicious(fit: Fit, limit: F64) -> Set<Position> {
 
   // A sound plot among bad ones may have been set aside along with them.
   var confirmed = worst_plots(rest, limit)
+  sets_left = rest.design.members(rest.sets)
   for observation in fit.observations {
-    position = observation.planting.position
-    if suspicious.has(position) and not rest.predicts(observation, limit) {
-      confirmed.add(position)
-    }
+    Planting { position, variety } = observation.planting
+    if not suspicious.has(position) { continue }
+
+    // Other sets can show that the ground gives nothing, but not what this set should have given.
+    can_judge = drowned.has(position) or sets_left.has(fit.sets.of(variety))
+    if not (can_judge and rest.predicts(observation, limit)) { confirmed.add(position) }
   }
 
   confirmed
@@ -87,16 +91,29 @@ fn worst_plots(fit: Fit, limit: F64) -> Set<Position> {
   surprises = suspicions(fit, limit)
   highest = surprises.max() else panic("a fit has plots")
   var worst = Set<Position>()
-  for _, group in fit.design.groups {
-    worst_first = group.plots.sorted_by(plot => -surprises[plot])
-    for plot in worst_first.first_items(group.plots.size.ceil_div(4)) {
-      if surprises[plot] > limit and surprises[plot] >= highest / 2.0 {
-        worst.add(fit.observations[plot].planting.position)
+  for _, varieties in fit.design.members(fit.sets) {
+    var plots = List<Size>(), taken = List<Size>()
+    for variety in varieties {
+      worst_first = fit.design.group(variety).plots.sorted_by(plot => -surprises[plot])
+      plots.extend(worst_first)
+      for plot in worst_first.first_items(worst_first.size.ceil_div(4)) {
+        if surprises[plot] > limit and surprises[plot] >= highest / 2.0 { taken.push(plot) }
       }
+    }
+
+    for plot in settle_small_set(plots, taken, surprises) {
+      worst.add(fit.observations[plot].planting.position)
     }
   }
 
   worst
+}
+
+// Only a set's own plots say what it should yield. If it has just two, nothing tells which is the
+// wrong one, so both go. If it has more, the least surprising stays, to judge the others by.
+fn settle_small_set(plots: [Size], taken: [Size], surprises: [F64]) -> List<Size> {
+  if plots.size == 2 and not taken.is_empty() { return copy plots }
+  copy taken.sorted_by(plot => -surprises[plot]).first_items(plots.size - 1)
 }
 
 // Many gross mistakes inflate the noise until none is over the limit. So this measures the noise by

@@ -1,9 +1,10 @@
 import random { Rng }
 import ./fields
+import ./model/sets { Sets }
 import ./trial { Plot }
 
-fn suspicious_plots(plots: [Plot], limit: F64 = 3.5) -> List<Int> {
-  found = find_suspicious(Fit.new(plots.filter_map(plot => plot.observation())), limit)
+fn suspicious_plots(plots: [Plot], limit: F64 = 3.5, sets: Sets = Sets {}) -> List<Int> {
+  found = find_suspicious(Fit.new(plots.filter_map(plot => plot.observation()), sets), limit)
   List.filled_by(plots.size, index => index).filter(index => found.has(plots[index].position()))
 }
 
@@ -269,4 +270,73 @@ test "the search stops once no replicate is left to measure the noise" {
 
   scale_harvest(edit plots[35], 100.0)
   expect suspicious_plots(plots) == [35]
+}
+
+// Gives the last plots of a shuffled trial to a set of wild varieties, numbered from 1000, which
+// yield `lead` more than the rest.
+fn with_wild_set(edit rng: Rng, varieties: [Int], lead: F64) -> (List<Plot>, Sets) {
+  var plots = faultless_trial(edit rng), sets = Sets {}
+  rng.shuffle(edit plots)
+  for index, variety in varieties {
+    plots[index].variety = 1000 + variety
+    plots[index].harvest = plots[index].harvest.map(harvest => harvest + lead)
+    sets.named[1000 + variety] = 1
+  }
+
+  (plots, sets)
+}
+
+test "a small set isn't suspicious for being far from the rest" {
+  var rng = random.new(each(0..3))
+  varieties: List<Int> = each([0], [0, 0], [0, 1], [0, 1, 2])
+  (plots, sets) = with_wild_set(edit rng, varieties, each(-60.0, 900.0))
+  expect suspicious_plots(plots, sets: sets).is_empty()
+}
+
+test "a mistake in a set of three or more plots is flagged, and the rest of them aren't" (
+  seed: u32,
+) {
+  set_time_limit(120s)
+  var rng = random.new(seed)
+  varieties = List.filled_by(rng.between(3, 5), _ => rng.below(5))
+  (sound, sets) = with_wild_set(edit rng, varieties, -60.0)
+  var plots = copy sound
+  scale_harvest(edit plots[0], [0.0, 0.1, 2.5, 10.0][rng.below(4)])
+  expect suspicious_plots(plots, sets: sets) == [0]
+}
+
+test "one round leaves a set of three a plot, though a mistake makes them all look wrong" {
+  expect settle_small_set([0, 1, 2], [0, 1, 2], [4.2, 4.1, 8.0]) == [2, 0]
+}
+
+test "if a set has just two plots and they disagree, both are flagged" {
+  var rng = random.new(each(0..3))
+  (sound, sets) = with_wild_set(edit rng, [0, each(0, 1)], -60.0)
+  var plots = copy sound
+
+  // The first of these makes it look like a plot of the other set.
+  scale_harvest(edit plots[each(0, 1)], each(2.5, 10.0))
+  expect suspicious_plots(plots, sets: sets) == [0, 1]
+}
+
+test "drowned ground is flagged however much of a set it holds" {
+  var plots = clean_trial(1)
+  for index in 0..12 { plots[index].variety = 40 + index }
+  sets = Sets { named: Map.of_pairs(List.filled_by(each(1, 2, 12, 14), at => (51 - at, 1))) }
+  plots = fields.drown(plots, plot => plot.row == 0)
+  expect suspicious_plots(plots, sets: sets) == zeros_in(plots)
+}
+
+test "neighboring zeros aren't flagged in a set that gives next to nothing" {
+  var plots = clean_trial(1)
+  for at, index in [0, 1, 30, 55, 80, 105] {
+    plots[index] = Plot {
+      ..plots[index],
+      variety: 40 + at,
+      harvest: max(fields.soil(plots[index]) - 3.0, 0.0),
+    }
+  }
+
+  sets = Sets { named: Map.of_pairs(List.filled_by(6, at => (40 + at, 1))) }
+  expect zeros_in(plots)[..2] == [0, 1] and suspicious_plots(plots, sets: sets).is_empty()
 }

@@ -141,3 +141,40 @@ test "a set's only ranked variety isn't pulled at all" {
   expect plots[50].harvest is some(harvest)
     and standing(report, 99).adjusted_yield.value.is_near(harvest - soil.value, 1e-6)
 }
+
+// Fifty-six varieties have three plots each, and twelve wild ones, which yield about 40, have one
+// each. Those fill the last row, unless all the plots are randomized together.
+fn wild_trial(edit rng: Rng, is_mixed: Bool) -> List<Plot> {
+  var varieties = fields.blocks(edit rng, 56, 3) + List.filled_by(12, at => 56 + at)
+  if is_mixed { rng.shuffle(edit varieties) }
+  effects = List.filled_by(68, v => 4.0 * rng.normal() - if v < 56 { 0.0 } else { 60.0 })
+  fields.harvested(edit rng, fields.planted(varieties, 12), effects, 3.0)
+}
+
+test "a wild plot that yields like a crop is flagged, and few others are" {
+  set_time_limit(120s)
+  var rng = random.new(1), found = 0, others = 0
+  for _ in 0..40 {
+    var plots = wild_trial(edit rng, is_mixed: true)
+    wrong = plots.find_where(plot => plot.variety == 56) else panic("it's planted")
+    plots[wrong].harvest = 100.0
+    results = report_of(plots, fields.named(56, 68, 1)).plots
+    found += Int(results[wrong].is_suspicious)
+    others += results.count(result => result.is_suspicious and result.plot.variety != 56)
+  }
+
+  expect found >= 36 and others < 40
+}
+
+test "a drowned row is flagged though it's all of a set, and excluding it is like losing it" {
+  var rng = random.new(each(0..10))
+  plots = fields.drown(wild_trial(edit rng, is_mixed: false), plot => plot.row == 14)
+  pairs = fields.named(56, 68, 1)
+  report = analyze_with_sets(plots, pairs, Options { exclude_suspicious: true }).report()
+  expect report.plots[168..].all(result => result.is_suspicious)
+
+  flagged =
+    Set.of(report.plots.filter(each => each.is_suspicious).map(each => each.plot.position()))
+  lost = report_of(fields.lose(plots, plot => flagged.has(plot.position())), pairs)
+  expect report.varieties == lost.varieties and report.fertility_map == lost.fertility_map
+}

@@ -106,6 +106,11 @@ pub fn Design.group(self, variety: Int) -> read Group {
   @groups.get(variety) else panic("only a variety with used plots is asked about")
 }
 
+// Returns the varieties of each set that has plots.
+pub fn Design.members(self, sets: Sets) -> Map<Int, List<Int>> {
+  @groups.keys().group_by(variety => sets.of(variety))
+}
+
 // Returns the plots of each row, and of each column, in their order along it.
 pub fn Design.lines(self) -> List<List<Int>> {
   positions = @plantings.map(planting => planting.position)
@@ -180,7 +185,7 @@ pub fn Design.covariance(self, sets: Sets, ratios: Ratios) -> Covariance? {
   }
 
   var pools = Map<Int, Pool>()
-  for set, varieties in @groups.keys().group_by(variety => sets.of(variety)) {
+  for set, varieties in @members(sets) {
     pool = @pool(set, varieties, ratios)
     equations.add(pool.weights, -1.0 / pool.own_variance)
     pools[set] = pool
