@@ -168,12 +168,14 @@ export fn analyze_with_sets(plots: [Plot], pairs: [Membership], options: Options
     }
   }
 
-  // Nothing is said about the leader that `compare` wouldn't say.
+  // Nothing is said about a leader that `compare` wouldn't say.
   claim if succeeds {
     every row in result.report.varieties {
       if row.standing is some(standing) {
         leader = result.report.varieties[0].variety
         identical(standing.versus_leader, result.compare(row.variety, leader))
+          and result.report.varieties.first_where(other => other.set == row.set) is some(first)
+          and identical(standing.versus_set_leader, result.compare(row.variety, first.variety))
       }
     }
   }

@@ -13,6 +13,9 @@ pub data Standing {
   // How it compares with the first variety in the list. A rank is a comparison too, and means
   // little unless this is supported.
   versus_leader: Comparison,
+  // These two are the same, among the varieties of its own set.
+  rank_in_set: Size,
+  versus_set_leader: Comparison,
 }
 
 pub data VarietyResult {
@@ -48,18 +51,32 @@ pub fn rank_varieties(
           standing.versus_leader,
           compare(fit, layout, min_efficiency, row.variety, result[0].variety),
         )
+        and result.first_where(other => other.set == row.set) is some(leader)
+        and identical(
+          standing.versus_set_leader,
+          compare(fit, layout, min_efficiency, row.variety, leader.variety),
+        )
     }
   }
 
   entries = best_first(count_plots(plots, fit.observations), fit)
+  by_set = entries.group_by(entry => entry.set)
   rows = entries.map(entry => VarietyResult {
     variety: entry.variety,
-    set: fit.sets.of(entry.variety),
+    set: entry.set,
     plot_count: entry.plot_count,
     standing: entry.adjusted.map(adjusted_yield => Standing {
       rank: 1 + count_higher(entries, adjusted_yield.value),
       adjusted_yield,
       versus_leader: compare(fit, layout, min_efficiency, entry.variety, entries[0].variety),
+      rank_in_set: 1 + count_higher(by_set[entry.set], adjusted_yield.value),
+      versus_set_leader: compare(
+        fit,
+        layout,
+        min_efficiency,
+        entry.variety,
+        by_set[entry.set][0].variety,
+      ),
     }),
   })
 
@@ -72,21 +89,31 @@ pub fn rank_varieties(
   rows
 }
 
-// The rows are in order, and a rank is one more than the number of higher adjusted yields.
+// The rows are in order, and a rank is one more than the number of higher adjusted yields, in the
+// trial or in the set.
 pub spec fn is_ranked(rows: [VarietyResult]) -> Bool {
   entries = rows.map(row => row.entry())
   is_in_order(entries) and every row in rows {
     if row.standing is some(own) {
       own.rank == 1 + entries.count(other => other.exceeds(own.adjusted_yield.value))
+        and own.rank_in_set
+          == 1 + entries.count(
+            other => other.set == row.set and other.exceeds(own.adjusted_yield.value)
+          )
     }
   }
 }
 
-// A variety's row, without its rank or its comparison.
-data Entry { variety: Int, plot_count: Size, adjusted: Estimate? }
+// A variety's row, without its ranks or its comparisons.
+data Entry { variety: Int, set: Int, plot_count: Size, adjusted: Estimate? }
 
 spec fn VarietyResult.entry(self) -> Entry {
-  Entry { variety: @variety, plot_count: @plot_count, adjusted: @standing?.adjusted_yield }
+  Entry {
+    variety: @variety,
+    set: @set,
+    plot_count: @plot_count,
+    adjusted: @standing?.adjusted_yield,
+  }
 }
 
 spec fn Entry.exceeds(self, value: F64) -> Bool { @adjusted is some(own) and own.value > value }
@@ -111,12 +138,14 @@ fn best_first(counts: Map<Int, Size>, fit: Fit) -> List<Entry> {
   claim every variety, _ in counts { result.count(entry => entry.variety == variety) == 1 }
   claim every entry in result {
     counts.get(entry.variety) == entry.plot_count
+      and entry.set == fit.sets.of(entry.variety)
       and (entry.adjusted is none) == (entry.plot_count == 0)
       and if entry.adjusted is some(own) { identical(own, fit.adjusted_yield(entry.variety)) }
   }
 
   entries = counts.map((variety, plot_count) => Entry {
     variety,
+    set: fit.sets.of(variety),
     plot_count,
     adjusted: if plot_count > 0 { fit.adjusted_yield(variety) } else { none },
   })

@@ -39,6 +39,27 @@ test "the list covers the whole trial, and gives each variety's set" {
   expect report.average_yield.is_near(15.6, 0.005)
 }
 
+test "a ranked variety has a rank in its set, and a comparison with the set's leader" {
+  report = report_of(square(), square_pairs())
+  expect report.varieties.map(row => row.standing?.rank_in_set) == [1, 2, 1, 2, 3, none, none]
+  (variety, difference) = each((5, 0.0), (4, -2.0), (3, 0.0), (1, -4.0))
+  expect standing(report, variety).versus_set_leader is :supported(by)
+    and by.value.is_near(difference, 0.005)
+}
+
+test "ties in a set share a rank, and the lowest number leads" {
+  // Varieties 2 and 3 are parted from the others, and from each other.
+  plots = fields.planted([1, 0, 1, 0, 3, 3, 2, 2], 8).map(plot => {
+    Plot { ..plot, harvest: if plot.variety < 2 { 9.0 } else { 7.5 } }
+  })
+
+  report = report_of(plots, fields.named(2, 4, 1))
+  expect report.varieties.map(row => row.standing?.rank) == [1, 1, 3, 3]
+  expect report.varieties.all(row => row.standing?.rank_in_set == 1)
+  expect standing(report, 2).versus_set_leader is :supported(_)
+  expect standing(report, 3).versus_set_leader == :separated
+}
+
 test "a repeated pair, or one for a variety that wasn't planted, changes nothing" {
   extra = each(pair(4, 2), pair(1, 0), pair(98, 2), pair(98, -5))
   expect report_of(square(), square_pairs() + [extra]) == report_of(square(), square_pairs())
@@ -104,6 +125,7 @@ test "adding an amount to a set's yields raises its adjusted yields, and changes
       now.adjusted_yield,
       if row.set == 1 { amount } else { 0.0 },
     )
+    expect was.rank_in_set == now.rank_in_set
   }
 
   for index, patch in before.fertility_map {
@@ -140,6 +162,30 @@ test "a set's only ranked variety isn't pulled at all" {
   soil = report.fertility_map[50].fertility else panic("the plot is used")
   expect plots[50].harvest is some(harvest)
     and standing(report, 99).adjusted_yield.value.is_near(harvest - soil.value, 1e-6)
+}
+
+// The same with no checks, and 30 varieties in each set.
+fn unlinked_sets(edit rng: Rng) -> Analysis {
+  layout = fields.planted(fields.side_by_side(edit rng, checks: 0), 12)
+  effects = List.filled_by(60, v => 4.0 * rng.normal() + if v < 30 { 0.0 } else { 10.0 })
+  plots = fields.harvested(edit rng, layout, effects, 3.0)
+  analyze_with_sets(plots, fields.named(0, 30, 1) + fields.named(30, 60, 2), Options {})
+}
+
+test "sets with no check in common are separated, and each is still ranked within itself" {
+  var rng = random.new(each(0..5))
+  analysis = unlinked_sets(edit rng)
+  for a in 0..30 {
+    for b in 30..60 { expect analysis.compare(a, b) == :separated }
+  }
+
+  rows = analysis.report().varieties
+  for set in [1, 2] {
+    ranks = rows.filter(row => row.set == set).filter_map(row => row.standing?.rank_in_set)
+    expect ranks == List.filled_by(30, at => at + 1)
+  }
+
+  expect rows.count(row => row.standing?.versus_set_leader is some(:supported(_))) >= 54
 }
 
 // Fifty-six varieties have three plots each, and twelve wild ones, which yield about 40, have one

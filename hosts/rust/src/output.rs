@@ -22,7 +22,7 @@ pub fn write_varieties(out: &mut impl Write, report: &Report) -> Result<()> {
     writeln!(out, "Average yield {average:.2}, plot noise {noise:.2}\n")?;
     writeln!(out, "rank  variety  plots  adjusted yield  versus the leader")?;
     for VarietyResult { variety, plot_count, standing, .. } in &report.varieties {
-        let Some(Standing { rank, adjusted_yield, versus_leader }) = standing else {
+        let Some(Standing { rank, adjusted_yield, versus_leader, .. }) = standing else {
             writeln!(out, "   -  {variety:>7}  {plot_count:>5}   no used plots")?;
             continue;
         };
