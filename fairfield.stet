@@ -9,6 +9,7 @@ import ./model/sets { Sets }
 import ./model/surface { Position }
 import ./ranking { VarietyResult }
 import ./screening
+import ./set_table { SetResult }
 import ./trial { Membership, Plot, Problem }
 
 pub data Options {
@@ -47,6 +48,8 @@ pub data Patch {
 pub data Report {
   // Each variety that was planted, best first. Those with no used plots come last.
   varieties: List<VarietyResult>,
+  // Each set that has a planted variety, by rising number.
+  sets: List<SetResult>,
   // There's a result for each of the caller's plots, in the same order.
   plots: List<PlotResult>,
   // There's a patch for each of the caller's plots, in the same order, even if it was lost.
@@ -199,8 +202,10 @@ export fn analyze_with_sets(plots: [Plot], pairs: [Membership], options: Options
   }
 
   layout = Layout.new(fit.design)
+  varieties = ranking.rank_varieties(plots, fit, layout, options.min_efficiency)
   report = Report {
-    varieties: ranking.rank_varieties(plots, fit, layout, options.min_efficiency),
+    sets: set_table.list_sets(varieties, fit),
+    varieties,
     plots: rows,
     fertility_map: plots.map(plot => {
       Patch { row: plot.row, column: plot.column, fertility: fit.fertility(plot.position()) }

@@ -5,6 +5,7 @@ import ./fairfield { Analysis, Options, Report, analyze, analyze_with_sets }
 import ./fields
 import ./model/fit { Estimate }
 import ./ranking { Standing }
+import ./set_table { SetResult }
 import ./trial { Membership, Plot }
 
 fn pair(variety: Int, set: Int) -> Membership { Membership { variety, set } }
@@ -45,6 +46,21 @@ test "a ranked variety has a rank in its set, and a comparison with the set's le
   (variety, difference) = each((5, 0.0), (4, -2.0), (3, 0.0), (1, -4.0))
   expect standing(report, variety).versus_set_leader is :supported(by)
     and by.value.is_near(difference, 0.005)
+}
+
+test "each set with a planted variety is listed by number, with its counts and its average" {
+  sets = report_of(square(), square_pairs()).sets
+  expect sets.map(row => (row.set, row.variety_count, row.plot_count))
+    == [(0, 3, 15), (2, 2, 10), (3, 0, 0)]
+  expect sets[0].average is some(first) and first.value.is_near(12.0, 0.005)
+  expect sets[1].average is some(second) and second.value.is_near(21.0, 0.005)
+  expect sets[2].average is none
+}
+
+test "with no sets named, set 0 holds the whole trial" {
+  report = analyze(square(), Options {}).report()
+  expect report.sets is [only] and (only.set, only.variety_count, only.plot_count) == (0, 5, 25)
+  expect report.sets[0].average?.value == report.average_yield
 }
 
 test "ties in a set share a rank, and the lowest number leads" {
@@ -126,6 +142,14 @@ test "adding an amount to a set's yields raises its adjusted yields, and changes
       if row.set == 1 { amount } else { 0.0 },
     )
     expect was.rank_in_set == now.rank_in_set
+  }
+
+  for index, row in before.sets {
+    expect has_risen(
+      row.average,
+      after.sets[index].average,
+      if row.set == 1 { amount } else { 0.0 },
+    )
   }
 
   for index, patch in before.fertility_map {
@@ -218,9 +242,11 @@ test "a drowned row is flagged though it's all of a set, and excluding it is lik
   pairs = fields.named(56, 68, 1)
   report = analyze_with_sets(plots, pairs, Options { exclude_suspicious: true }).report()
   expect report.plots[168..].all(result => result.is_suspicious)
+  expect report.sets[1] == SetResult { set: 1, variety_count: 0, plot_count: 0, average: none }
 
   flagged =
     Set.of(report.plots.filter(each => each.is_suspicious).map(each => each.plot.position()))
   lost = report_of(fields.lose(plots, plot => flagged.has(plot.position())), pairs)
+  expect report.sets == lost.sets
   expect report.varieties == lost.varieties and report.fertility_map == lost.fertility_map
 }

@@ -145,7 +145,7 @@ fn Fit.standard_error(self, variance: F64, doubt: F64 = 0.0) -> F64 {
 // the model. The more of it comes from stripes, the more it's widened for how poorly they're
 // measured (Satterthwaite's rule).
 fn Fit.variety_error(self, varieties: [Int], variance: F64) -> F64 {
-  own = varieties.sum(variety => @design.group(variety).own_variance(@solution.ratios))
+  own = @own_variance(varieties)
   unfitted =
     @stripings.sum(each => if each.freedom is none { each.variance_in(varieties) } else { 0.0 })
 
@@ -159,6 +159,10 @@ fn Fit.variety_error(self, varieties: [Int], variance: F64) -> F64 {
   }
 
   @standard_error(variance + unfitted, doubt)
+}
+
+fn Fit.own_variance(self, varieties: [Int]) -> F64 {
+  varieties.sum(variety => @design.group(variety).own_variance(@solution.ratios))
 }
 
 // The mean of all the adjusted yields.
@@ -208,6 +212,25 @@ pub fn Fit.difference(self, a: Int, b: Int) -> Estimate {
       + @scale.span * (@solution.effects[a] - @solution.effects[b]),
     standard_error: @variety_error([a, b], variance),
   }
+}
+
+// Returns the mean of a set's adjusted yields, as an estimate of the same varieties' true mean.
+pub fn Fit.set_average(self, set: Int) -> Estimate {
+  pool = @pool(set)
+  variance = @variance_on_known_soil(pool) + @fertility_variance(pool.weights)
+  Estimate { value: @mean_yield(set), standard_error: @standard_error(variance) }
+}
+
+fn Fit.pool(self, set: Int) -> read Pool {
+  @solution.covariance.pools.get(set) else panic("only a set with used plots is asked about")
+}
+
+// What the variance of a set's mean yield would be if the surface were known.
+fn Fit.variance_on_known_soil(self, pool: Pool) -> F64 {
+  count = F64(pool.varieties.size)
+  own = @own_variance(pool.varieties) / count
+  pull = @solution.ratios.variety * own
+  own / count + pull * pull * pool.own_variance
 }
 
 // How much higher one set's average is than another's.

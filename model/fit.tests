@@ -49,6 +49,21 @@ test "adjusted yields and their errors match the textbook equations" (seed: u32)
   expect fit.average_yield().is_near(total / F64(fit.design.groups.size), 1e-6)
 }
 
+// The mean merit of a set's varieties that have plots.
+fn Fit.plain_merit(self, model: Plain, set: Int) -> List<F64> {
+  merits = @design.groups.keys().filter(v => @sets.of(v) == set).map(v => model.merit(v))
+  List.filled_by(merits[0].size, i => merits.sum(merit => merit[i]) / F64(merits.size))
+}
+
+test "sets' averages and their errors match the textbook equations" (seed: u32) {
+  fit = fit_of(plain.sample_in_sets(seed))
+  model = fit.plain_of(fit.observations)
+  for set, _ in fit.solution.averages {
+    quantity = plain.plus(fit.plain_baseline(), fit.plain_merit(model, set), 1.0)
+    expect fit.agrees(fit.set_average(set), model, quantity)
+  }
+}
+
 test "replication takes two plots of one variety" {
   observations = fit_of(plain.sample(1)).observations
   expect has_replication(observations[..2])
