@@ -2,6 +2,7 @@
 // mistake soil for variety in just the layouts that need to be flagged.
 
 import ./model/design { Covariance, Design, Group, Planting, Ratios, difference_variance }
+import ./model/matrix { Sparse }
 import ./model/sets { Sets }
 
 // The field that layouts are judged on. Its variety effects are as good as fixed, so a layout gets
@@ -75,6 +76,17 @@ pub fn Layout.separates(self, a: Int, b: Int) -> Bool {
   @row_zones.of(a) != @row_zones.of(b) or @column_zones.of(a) != @column_zones.of(b)
 }
 
+// Returns whether any of the first varieties is separated from any of the second.
+pub fn Layout.separates_any(self, first: [Int], second: [Int]) -> Bool {
+  require not first.is_empty() and not second.is_empty()
+  claim result == any a in first {
+    any b in second { lie_apart(@plantings, a, b) }
+  }
+
+  // Otherwise they're all in one zone, so there's no need to try every pair.
+  first.any(a => @separates(a, second[0])) or second.any(b => @separates(first[0], b))
+}
+
 // Returns the variance that a comparison would have on uniform soil, as a share of what it has when
 // the soil must be estimated. This is 1 for two varieties that are spread over the same ground.
 pub fn Layout.efficiency(self, a: Int, b: Int) -> F64 {
@@ -94,6 +106,69 @@ pub fn Layout.efficiency(self, a: Int, b: Int) -> F64 {
 // The contacts between two varieties, for each pair of their plots.
 fn Layout.contact(self, a: Int, b: Int) -> F64 {
   F64(@contacts.get((min(a, b), max(a, b))) else 0) / (@groups[a].count() * @groups[b].count())
+}
+
+// Judges two sets by the pairs that have one variety from each.
+pub type SetLayout {
+  // The varieties of each set that has used plots.
+  pub readonly members: Map<Int, List<Int>>,
+  footprints: Map<Int, Footprint>,
+  // For two sets, the patchiness that their varieties lose by touching, added up over the pairs.
+  relief: Map<(Int, Int), F64>,
+  coarseness: F64,
+}
+
+// The parts of a comparison's variance, as means over one set's varieties.
+data Footprint {
+  uniform: F64,
+  soil_variance: F64,
+  patchiness: F64,
+  weights: Sparse,
+  // The covariance of that mean soil with each of the surface's coefficients.
+  covariances: List<F64>,
+}
+
+pub fn SetLayout.new(layout: Layout, design: Design, sets: Sets) -> SetLayout {
+  members = design.members(sets)
+  var footprints = Map<Int, Footprint>(), relief = Map<(Int, Int), F64>()
+  for set, varieties in members { footprints[set] = layout.footprint(varieties) }
+  for (a, b), _ in layout.contacts {
+    (first, second) = (sets.of(a), sets.of(b))
+    if first != second {
+      relief.get_or_insert((min(first, second), max(first, second)), 0.0) += min(
+        layout.contact(a, b),
+        layout.contact(a, a) + layout.contact(b, b),
+      )
+    }
+  }
+
+  SetLayout { members, footprints, relief, coarseness: layout.coarseness }
+}
+
+fn Layout.footprint(self, varieties: [Int]) -> Footprint {
+  count = F64(varieties.size)
+  weights = matrix.mean_of(varieties.map(variety => @groups[variety].weights))
+  Footprint {
+    uniform: varieties.sum(variety => @groups[variety].own_variance(reference)) / count,
+    soil_variance: varieties.sum(variety => @covariance.soil_variances[variety]) / count,
+    patchiness: varieties.sum(variety => @contact(variety, variety)) / count,
+    covariances: @covariance.matrix.times_sparse(weights),
+    weights,
+  }
+}
+
+// This is `Layout.efficiency`, with each of its two variances averaged over the pairs. So it lies
+// between the worst pair's and the best's. The sets are distinct, and have used plots.
+pub fn SetLayout.efficiency(self, a: Int, b: Int) -> F64 {
+  first = @footprints[a]
+  second = @footprints[b]
+  uniform = first.uniform + second.uniform
+  soil = first.soil_variance + second.soil_variance - 2.0 * first.weights.dot(second.covariances)
+
+  pair_count = F64(@members[a].size) * F64(@members[b].size)
+  relief = (@relief.get((min(a, b), max(a, b))) else 0.0) / pair_count
+  unseen = 2.0 * @coarseness * (first.patchiness + second.patchiness - relief)
+  uniform / (uniform + soil + unseen)
 }
 
 // The bands that a field falls into when it's cut along each line that no variety crosses. Each

@@ -43,6 +43,45 @@ test "efficiency matches the textbook equations" (seed: u32) {
   }
 }
 
+test "two sets are judged as going through every pair of their varieties does" (seed: u32) {
+  sample = plain.sample_in_sets(seed)
+  design = Design.new(sample.plantings)
+  layout = Layout { ..Layout.new(design), coarseness: each(0.0, 0.7) }
+  sets = SetLayout.new(layout, design, sample.sets)
+  for a, first in sets.members {
+    for b, second in sets.members {
+      if a == b { continue }
+      var uniform = 0.0, variance = 0.0, is_separated = false
+      for one in first {
+        for other in second {
+          own = 1.0 / design.groups[one].count() + 1.0 / design.groups[other].count()
+          uniform += own
+          variance += own / layout.efficiency(one, other)
+          is_separated = is_separated or layout.separates(one, other)
+        }
+      }
+
+      expect sets.efficiency(a, b).is_near(uniform / variance, 1e-5)
+      expect layout.separates_any(first, second) == is_separated
+    }
+  }
+}
+
+test "sets of solid patches are confounded in a field of any size, however they're mixed" {
+  set_time_limit(120s)
+  side = each(12, 48, 96)
+  design = Design.new(fields.planted(fields.solid_patches(side), side).map(plot => {
+    Planting { position: plot.position(), variety: plot.variety }
+  }))
+
+  // The sets are the halves of the field, or its bands of patches in turn.
+  (layout, across) = (Layout.new(design), side / 4)
+  for width in [across / 2, 1] {
+    named = Map.of_pairs(List.filled_by(across * across, v => (v, 1 + v % across / width % 2)))
+    expect SetLayout.new(layout, design, Sets { named }).efficiency(1, 2) < 0.5
+  }
+}
+
 test "randomized blocks support every comparison" {
   var rng = random.new(1)
   layout = layout_of(fields.blocks(edit rng, 30, each(2, 4)), each(10, 30, 120))
