@@ -1,10 +1,10 @@
 // Runs many made-up trials, and sets the answers beside the truth.
 
 import random { Rng }
-import ./fairfield { Options, analyze }
+import ./fairfield { Analysis, Options, analyze, analyze_with_sets }
 import ./fields { Stripes }
 import ./model/fit { Estimate }
-import ./trial { Plot }
+import ./trial { Membership, Plot }
 
 type Kind = small_blocks | large_blocks | strip | partly_replicated
 
@@ -26,21 +26,28 @@ table columns(kind: Kind) -> Int {
   :strip                              => 120
 }
 
-data Tally { count: Int = 0, covered: Int = 0, squares: F64 = 0.0 }
+data Tally { count: Int = 0, covered: Int = 0, total: F64 = 0.0, squares: F64 = 0.0 }
 
 fn Tally.add(edit self, estimate: Estimate, truth: F64) {
   @count += 1
   @covered += Int((estimate.value - truth).abs() <= 2.0 * estimate.standard_error)
+  @total += estimate.value - truth
   @squares += (estimate.value - truth).powi(2)
 }
 
 fn Tally.coverage(self) -> F64 { F64(@covered) / F64(@count) }
 
+fn Tally.bias(self) -> F64 { @total / F64(@count) }
+
 data Scores {
   options: Options = Options {},
+  pairs: List<Membership> = [],
   yields: Tally = Tally {},
   differences: Tally = Tally {},
   fertility: Tally = Tally {},
+  // These leave out set 0. Each other set is compared with the one before it.
+  set_averages: Tally = Tally {},
+  set_differences: Tally = Tally {},
   // The number of comparisons that were asked for, whether or not they were supported.
   comparisons: Int = 0,
   raw_squares: F64 = 0.0,
@@ -58,7 +65,8 @@ fn Scores.add(
   used = plots.filter(plot => plot.harvest is not none)
   average_soil = used.sum(soil) / F64(used.size)
 
-  analysis = analyze(plots, @options)
+  analysis = analyze_with_sets(plots, @pairs, @options)
+  @add_sets(analysis, effects, 100.0 + average_soil)
   report = analysis.report()
   for result in report.varieties {
     standing = result.standing else continue
@@ -78,6 +86,20 @@ fn Scores.add(
   for index, patch in report.fertility_map {
     fertility = patch.fertility else continue
     @fertility.add(fertility, soil(plots[index]) - average_soil)
+  }
+}
+
+// `base` is what a variety with no effect yields on the average soil.
+fn Scores.add_sets(edit self, analysis: Analysis, effects: [F64], base: F64) {
+  var merits = Map<Int, F64>()
+  for row in analysis.report().sets {
+    if row.set == 0 { continue }
+    members = @pairs.filter(pair => pair.set == row.set)
+    merits[row.set] = members.sum(pair => effects[pair.variety]) / F64(members.size)
+    @set_averages.add(row.average else panic("no plot is lost"), base + merits[row.set])
+    if row.set > 1 and analysis.compare_sets(row.set, row.set - 1) is :supported(difference) {
+      @set_differences.add(difference, merits[row.set] - merits[row.set - 1])
+    }
   }
 }
 
@@ -278,11 +300,21 @@ test "varieties that fill whole columns are supported, and honest unless the soi
 
 // Two sets of 27 varieties share three checks, and the second set is truly 10% better. One has
 // three blocks on the left of a field of 15 by 12 and the other on the right, or else they're all
-// randomized together. There may be a gap between the field's halves. Only varieties of different
-// sets are compared.
-fn score_two_sets(is_side_by_side: Bool, gap: i32 = 0) -> Scores {
+// randomized together. There may be a gap between the field's halves, and the soil beyond it may be
+// poorer by `drop`. Only varieties of different sets are compared.
+fn score_two_sets(
+  is_side_by_side: Bool,
+  gap: i32 = 0,
+  drop: F64 = 0.0,
+  is_named: Bool = false,
+  trials: Int = 60,
+) -> Scores {
   var rng = random.new(7), scores = Scores {}
-  for _ in 0..60 {
+  if is_named {
+    scores.pairs = fields.named(3, 30, 1) + fields.named(30, 57, 2)
+  }
+
+  for _ in 0..trials {
     var varieties = fields.side_by_side(edit rng)
     if not is_side_by_side { rng.shuffle(edit varieties) }
     effects = List.filled_by(57, v => 4.0 * rng.normal() + if v < 30 { 0.0 } else { 10.0 })
@@ -291,8 +323,19 @@ fn score_two_sets(is_side_by_side: Bool, gap: i32 = 0) -> Scores {
       if plot.column >= 6 { plot.column += gap }
     }
 
-    plots = fields.harvested(edit rng, layout, effects, 3.0)
-    scores.add(plots, effects, fields.soil, v => if v < 30 { none } else { v - 27 })
+    plots = fields.harvested(edit rng, layout, effects, 3.0).map(plot => {
+      Plot {
+        ..plot,
+        harvest: plot.harvest.map(harvest => harvest - drop * F64(Int(plot.column >= 6))),
+      }
+    })
+
+    scores.add(
+      plots,
+      effects,
+      plot => fields.soil(plot) - drop * F64(Int(plot.column >= 6)),
+      v => if v < 30 { none } else { v - 27 },
+    )
   }
 
   scores
@@ -314,6 +357,33 @@ test "side by side or far apart, part of a better set's lead passes for soil, un
   expect scores.differences.coverage().is_near(differences, 0.02)
   expect scores.yields.coverage().is_near(yields, 0.02)
   expect scores.fertility.coverage().is_near(fertility, 0.02)
+}
+
+test "named sets are compared honestly, side by side or far apart on poorer soil" {
+  set_time_limit(240s)
+  (gap, drop) = each((0, 0.0), (1000, 20.0))
+  scores = score_two_sets(is_side_by_side: true, i32(gap), drop, is_named: true, trials: 200)
+  expect scores.support() >= 0.9 and scores.set_differences.count == 200
+  expect scores.differences.is_honest() and scores.yields.is_honest()
+  expect scores.fertility.coverage() >= 0.9
+  expect scores.set_averages.coverage() >= 0.9 and scores.set_differences.coverage() >= 0.9
+  expect scores.set_differences.bias().abs() <= 1.0
+}
+
+test "a variety far beyond the others isn't pulled back if it's alone in its set" {
+  set_time_limit(120s)
+  var rng = random.new(7), tally = Tally {}
+  for _ in 0..100 {
+    layout = fields.planted(fields.blocks(edit rng, 60, 3), 12)
+    effects = List.filled_by(60, variety => if variety == 0 { 30.0 } else { 4.0 * rng.normal() })
+    plots = fields.harvested(edit rng, layout, effects, 3.0)
+    leader = analyze_with_sets(plots, fields.named(0, 1, 1), Options {}).report().varieties[0]
+    expect leader.variety == 0
+    standing = leader.standing else panic("it has plots")
+    tally.add(standing.adjusted_yield, 130.0 + layout.sum(fields.soil) / 180.0)
+  }
+
+  expect tally.bias().abs() <= 1.0 and tally.coverage() >= 0.9
 }
 
 // A field of 96 by 96 has knots five plots apart. Its varieties are in three randomized blocks, or

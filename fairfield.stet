@@ -3,7 +3,7 @@
 part proofs/fairfield
 
 import ./comparison { Comparison, Efficiency }
-import ./layout { Layout, lie_apart }
+import ./layout { Layout, SetLayout, lie_apart }
 import ./model/fit { Estimate, Fit, Observation, has_replication, is_replicated }
 import ./model/sets { Sets }
 import ./model/surface { Position }
@@ -67,6 +67,7 @@ pub type Analysis {
   report: Report,
   fit: Fit,
   layout: Layout,
+  set_layout: SetLayout,
   min_efficiency: Efficiency,
   planted: Set<Int>,
 }
@@ -220,7 +221,8 @@ export fn analyze_with_sets(plots: [Plot], pairs: [Membership], options: Options
 
   // So `compare` accepts each listed variety.
   prove every row in report.varieties { planted.has(row.variety) }
-  Analysis { report, fit, layout, min_efficiency: options.min_efficiency, planted }
+  set_layout = SetLayout.new(layout, fit.design, fit.sets)
+  Analysis { report, fit, layout, set_layout, min_efficiency: options.min_efficiency, planted }
 }
 
 spec fn accounts_for(rows: [PlotResult], plots: [Plot], options: Options) -> Bool {
@@ -359,4 +361,17 @@ export fn Analysis.compare(self, a: Int, b: Int) -> Comparison fails UnknownVari
   if not @planted.has(a) { fail UnknownVariety { variety: a } }
   if not @planted.has(b) { fail UnknownVariety { variety: b } }
   comparison.compare(@fit, @layout, @min_efficiency, a, b)
+}
+
+pub data UnknownSet { set: Int }
+
+UnknownSet is Shown {
+  fn text(self) -> Text { "set {@set} has no variety that was planted in this trial" }
+}
+
+// Returns how much higher set `a`'s average is than `b`'s, or why the trial can't say.
+export fn Analysis.compare_sets(self, a: Int, b: Int) -> Comparison fails UnknownSet {
+  if not @report.sets.any(row => row.set == a) { fail UnknownSet { set: a } }
+  if not @report.sets.any(row => row.set == b) { fail UnknownSet { set: b } }
+  comparison.compare_sets(@fit, @layout, @set_layout, @min_efficiency, a, b)
 }

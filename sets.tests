@@ -1,7 +1,7 @@
 // Sets of varieties, as a caller sees them. accuracy.tests measures their errors.
 
 import random { Rng }
-import ./fairfield { Analysis, Options, Report, analyze, analyze_with_sets }
+import ./fairfield { Analysis, Options, Report, UnknownSet, analyze, analyze_with_sets }
 import ./fields
 import ./model/fit { Estimate }
 import ./ranking { Standing }
@@ -55,6 +55,44 @@ test "each set with a planted variety is listed by number, with its counts and i
   expect sets[0].average is some(first) and first.value.is_near(12.0, 0.005)
   expect sets[1].average is some(second) and second.value.is_near(21.0, 0.005)
   expect sets[2].average is none
+}
+
+test "two sets are compared, unless one has no used plots or isn't listed" {
+  analysis = analyze_with_sets(square(), square_pairs(), Options {})
+  expect analysis.compare_sets(2, 0) is :supported(by) and by.value.is_near(9.0, 0.005)
+  expect analysis.compare_sets(2, 2) == :supported(Estimate { value: 0.0, standard_error: 0.0 })
+  for (a, b) in [(3, 0), (0, 3), (3, 3)] { expect analysis.compare_sets(a, b) == :no_plots }
+  for (a, b) in [(4, 0), (3, 4), (4, 4)] {
+    expect analysis.compare_sets(a, b) fails UnknownSet { set: 4 }
+  }
+}
+
+test "two sets of one variety each compare just as those varieties do" {
+  options = Options { min_efficiency: each(0.5, 1.0) }
+  analysis = analyze_with_sets(square(), [pair(1, 1), pair(4, 2), pair(6, 2)], options)
+  expect analysis.compare_sets(1, 2) == analysis.compare(1, 4)
+}
+
+test "one variety that stands apart separates its set from any other, but not from itself" {
+  plots = fields.planted([0, 1, 2, 2, 1, 0, 3, 3], 8).map(plot => Plot { ..plot, harvest: 5.0 })
+  analysis = analyze_with_sets(plots, fields.named(2, 4, 1), Options { min_efficiency: 0.0 })
+  expect analysis.compare_sets(0, 1) == :separated and analysis.compare_sets(1, 0) == :separated
+  expect analysis.compare_sets(1, 1) is :supported(_)
+}
+
+test "sets of solid patches are confounded, by the caller's minimum" {
+  var rng = random.new(1)
+  plots = fields.harvested(
+    edit rng,
+    fields.planted(fields.solid_patches(), 12),
+    List.filled(10, 0.0),
+    3.0,
+  )
+  pairs = [0, 3, 6].flat_map(left => [pair(left, 1), pair(left + 2, 2)])
+  :confounded(efficiency) = analyze_with_sets(plots, pairs, Options {}).compare_sets(1, 2)
+    else panic("they stand on different ground")
+  lenient = analyze_with_sets(plots, pairs, Options { min_efficiency: efficiency })
+  expect 0.0 < efficiency < 0.5 and lenient.compare_sets(1, 2) is :supported(_)
 }
 
 test "with no sets named, set 0 holds the whole trial" {
@@ -199,6 +237,7 @@ fn unlinked_sets(edit rng: Rng) -> Analysis {
 test "sets with no check in common are separated, and each is still ranked within itself" {
   var rng = random.new(each(0..5))
   analysis = unlinked_sets(edit rng)
+  expect analysis.compare_sets(1, 2) == :separated
   for a in 0..30 {
     for b in 30..60 { expect analysis.compare(a, b) == :separated }
   }

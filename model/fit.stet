@@ -221,6 +221,17 @@ pub fn Fit.set_average(self, set: Int) -> Estimate {
   Estimate { value: @mean_yield(set), standard_error: @standard_error(variance) }
 }
 
+// Returns how much higher set `a`'s average is than `b`'s.
+pub fn Fit.set_difference(self, a: Int, b: Int) -> Estimate {
+  if a == b { return Estimate { value: 0.0, standard_error: 0.0 } }
+
+  first = @pool(a)
+  second = @pool(b)
+  soil = first.soil_variance + second.soil_variance - 2.0 * first.weights.dot(second.covariances)
+  variance = @variance_on_known_soil(first) + @variance_on_known_soil(second) + soil
+  Estimate { value: @lead(a, b), standard_error: @standard_error(variance) }
+}
+
 fn Fit.pool(self, set: Int) -> read Pool {
   @solution.covariance.pools.get(set) else panic("only a set with used plots is asked about")
 }

@@ -55,12 +55,16 @@ fn Fit.plain_merit(self, model: Plain, set: Int) -> List<F64> {
   List.filled_by(merits[0].size, i => merits.sum(merit => merit[i]) / F64(merits.size))
 }
 
-test "sets' averages and their errors match the textbook equations" (seed: u32) {
+test "sets' averages, their differences and their errors match the textbook equations" (seed: u32) {
   fit = fit_of(plain.sample_in_sets(seed))
   model = fit.plain_of(fit.observations)
   for set, _ in fit.solution.averages {
     quantity = plain.plus(fit.plain_baseline(), fit.plain_merit(model, set), 1.0)
     expect fit.agrees(fit.set_average(set), model, quantity)
+    for other, _ in fit.solution.averages {
+      lead = plain.plus(fit.plain_merit(model, set), fit.plain_merit(model, other), -1.0)
+      expect fit.agrees(fit.set_difference(set, other), model, lead)
+    }
   }
 }
 
