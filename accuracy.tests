@@ -175,10 +175,16 @@ data Plan {
   is_in_strips: Bool = false,
   // Whether the library is given the rows as columns.
   is_turned: Bool = false,
+  // How many equal sets the varieties are named as, from set 1 up.
+  sets: Size = 0,
 }
 
 fn Plan.score(self, trials: Int, options: Options = Options {}, seed: Int = 7) -> Scores {
   var rng = random.new(seed), scores = Scores { options }
+  for set in 0..@sets {
+    scores.pairs += fields.named(set * @varieties / @sets, (set + 1) * @varieties / @sets, set + 1)
+  }
+
   size = @rows * @columns
   for _ in 0..trials {
     places = if @is_in_strips { @columns } else { size }
@@ -214,6 +220,13 @@ test "strips get honest errors on striped soil, whether they're short or long" {
   plan = Plan { rows, is_in_strips: true, is_turned: each(false, true) }
   scores = plan.score(trials, any_efficiency)
   expect scores.yields.coverage() >= 0.88 and scores.differences.coverage() >= 0.88
+}
+
+test "sets of strips get honest errors on striped soil, whether they're short or long" {
+  set_time_limit(240s)
+  (rows, trials) = each((15, 200), (200, 40))
+  scores = Plan { rows, is_in_strips: true, sets: 2 }.score(trials, any_efficiency)
+  expect scores.set_averages.coverage() >= 0.88 and scores.set_differences.coverage() >= 0.88
 }
 
 test "a strip's plots never pass for replicates, however many strips there are" {
@@ -264,6 +277,22 @@ test "a field with too many stripes to fit still has them in its map, and honest
   // A map that left them out would have a mean squared error of 1.
   expect scores.fertility.squares / F64(scores.fertility.count)
     < if is_in_strips { 0.8 } else { 0.45 }
+}
+
+test "sets of strips get honest errors when their stripes are too many to fit" {
+  set_time_limit(120s)
+  plan = Plan {
+    ground: :only_striped,
+    rows: 12,
+    columns: 1000,
+    varieties: 500,
+    is_in_strips: true,
+    sets: 100,
+  }
+
+  scores = plan.score(4, any_efficiency)
+  expect scores.yields.is_honest() and scores.differences.is_honest()
+  expect scores.set_averages.is_honest() and scores.set_differences.is_honest()
 }
 
 test "in a single row, where stripes can't be told from noise, errors are honest" {

@@ -109,7 +109,7 @@ pub fn Fit.new(
   scale = Scale.new(observations, sets)
   yields = observations.map(each => scale.apply(each.harvest, sets.of(each.planting.variety)))
   estimate = reml.estimate(design, sets, yields, precision)
-  stripings = Direction.all.map(direction => Striping(design, estimate, direction))
+  stripings = Direction.all.map(direction => Striping(design, sets, estimate, direction))
   reml.Estimate { solution, noise_variance, noise_freedom, .. } = take estimate
   baseline = Baseline.new(design, solution)
   Fit {
@@ -142,19 +142,31 @@ fn Fit.standard_error(self, variance: F64, doubt: F64 = 0.0) -> F64 {
 }
 
 // Returns the error of one variety's yield, or of the difference between two, given its variance in
-// the model. The more of it comes from stripes, the more it's widened for how poorly they're
-// measured (Satterthwaite's rule).
+// the model.
 fn Fit.variety_error(self, varieties: [Int], variance: F64) -> F64 {
-  own = @own_variance(varieties)
-  unfitted =
-    @stripings.sum(each => if each.freedom is none { each.variance_in(varieties) } else { 0.0 })
+  sets = varieties.map(variety => @sets.of(variety))
+  @striped_error(variance, @own_variance(varieties), each => each.variance_in(sets, varieties))
+}
+
+// The same for one set's average, or the difference between two.
+fn Fit.set_error(self, sets: [Int], variance: F64) -> F64 {
+  own = sets.sum(
+    set => @own_variance(@pool(set).varieties) / F64(@pool(set).varieties.size).powi(2)
+  )
+  @striped_error(variance, own, each => each.variance_in(sets))
+}
+
+// `own` is what the variance would be if all else were known. The more of it comes from stripes,
+// the more the error is widened for how poorly they're measured (Satterthwaite's rule).
+fn Fit.striped_error(self, variance: F64, own: F64, from_stripes: fn(Striping) -> F64) -> F64 {
+  unfitted = @stripings.sum(each => if each.freedom is none { from_stripes(each) } else { 0.0 })
 
   // A stripe that other varieties' plots reveal is no longer in the soil's part of the variance.
   soil = max(variance - own, 0.0)
   var doubt = 0.0
   for each in @stripings {
     freedom = each.freedom else continue
-    share = min(each.variance_in(varieties), soil) / (own + soil + unfitted)
+    share = min(from_stripes(each), soil) / (own + soil + unfitted)
     doubt += share * share / freedom
   }
 
@@ -218,7 +230,7 @@ pub fn Fit.difference(self, a: Int, b: Int) -> Estimate {
 pub fn Fit.set_average(self, set: Int) -> Estimate {
   pool = @pool(set)
   variance = @variance_on_known_soil(pool) + @fertility_variance(pool.weights)
-  Estimate { value: @mean_yield(set), standard_error: @standard_error(variance) }
+  Estimate { value: @mean_yield(set), standard_error: @set_error([set], variance) }
 }
 
 // Returns how much higher set `a`'s average is than `b`'s.
@@ -229,7 +241,7 @@ pub fn Fit.set_difference(self, a: Int, b: Int) -> Estimate {
   second = @pool(b)
   soil = first.soil_variance + second.soil_variance - 2.0 * first.weights.dot(second.covariances)
   variance = @variance_on_known_soil(first) + @variance_on_known_soil(second) + soil
-  Estimate { value: @lead(a, b), standard_error: @standard_error(variance) }
+  Estimate { value: @lead(a, b), standard_error: @set_error([a, b], variance) }
 }
 
 fn Fit.pool(self, set: Int) -> read Pool {

@@ -23,10 +23,20 @@ fn Fit.plain_baseline(self) -> List<F64> {
   List.filled_by(heights[0].size, i => heights.sum(height => height[i]) / F64(heights.size))
 }
 
-// If the quantity is a variety's yield or a difference, `varieties` has those that it's about.
-fn Fit.agrees(self, found: Estimate, model: Plain, quantity: [F64], varieties: [Int] = []) -> Bool {
+// If the quantity is a variety's yield or a difference, `varieties` has those that it's about. If
+// it's about sets, `sets` has those.
+fn Fit.agrees(
+  self,
+  found: Estimate,
+  model: Plain,
+  quantity: [F64],
+  varieties: [Int] = [],
+  sets: [Int] = [],
+) -> Bool {
   variance = model.variance(quantity)
-  error = if varieties.is_empty() {
+  error = if not sets.is_empty() {
+    @set_error(sets, variance)
+  } else if varieties.is_empty() {
     @standard_error(variance)
   } else {
     @variety_error(varieties, variance)
@@ -60,10 +70,10 @@ test "sets' averages, their differences and their errors match the textbook equa
   model = fit.plain_of(fit.observations)
   for set, _ in fit.solution.averages {
     quantity = plain.plus(fit.plain_baseline(), fit.plain_merit(model, set), 1.0)
-    expect fit.agrees(fit.set_average(set), model, quantity)
+    expect fit.agrees(fit.set_average(set), model, quantity, sets: [set])
     for other, _ in fit.solution.averages {
       lead = plain.plus(fit.plain_merit(model, set), fit.plain_merit(model, other), -1.0)
-      expect fit.agrees(fit.set_difference(set, other), model, lead)
+      expect fit.agrees(fit.set_difference(set, other), model, lead, sets: [set, other])
     }
   }
 }
@@ -228,7 +238,7 @@ test "two standard errors reach as far as Student's t" {
 test "an error is wider than the equations say only for a variety that's crowded into lines" (
   seed: u32,
 ) {
-  fit = fit_of(plain.sample_in_sets(seed))
+  fit = fit_of(plain.sample(seed))
   for variety, group in fit.design.groups {
     (variance, plain_error) = (4.0, 2.0 * fit.standard_error(1.0))
     error = fit.variety_error([variety], variance)
@@ -238,6 +248,18 @@ test "an error is wider than the equations say only for a variety that's crowded
     })
 
     expect if is_scattered { error.is_near(plain_error, 1e-9) } else { error > plain_error - 1e-9 }
+  }
+}
+
+test "the error of a set with one variety is that variety's" (seed: u32) {
+  named = Map.of_pairs(List.filled_by(6, variety => (variety, variety)))
+  fit = fit_of(Sample { ..plain.sample(seed), sets: Sets { named } })
+  for a, _ in fit.design.groups {
+    expect fit.set_average(a).standard_error.is_near(fit.adjusted_yield(a).standard_error, 1e-6)
+    for b, _ in fit.design.groups {
+      expect fit.set_difference(a, b).standard_error
+        .is_near(fit.difference(a, b).standard_error, 1e-6)
+    }
   }
 }
 
@@ -254,7 +276,7 @@ test "two errors of a long strip reach as far as Student's t for the stripes' fr
   }))
 
   columns = fit.stripings[1]
-  variance = columns.variance_in([0])
+  variance = columns.variance_in([0], [0])
 
   // Each variety's pair of columns gives one degree of freedom, and the prior gives one more. The
   // doubt about the noise brings that down to 6.8.

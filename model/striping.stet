@@ -6,6 +6,7 @@
 
 import ./design { Design }
 import ./reml
+import ./sets { Sets }
 import ./surface { Direction, can_show_stripes }
 
 // The stripes along one direction.
@@ -17,19 +18,32 @@ pub type Striping {
   // For each variety, how much likelier two of its plots are to share a line than chance makes it.
   // That's about 0 if it's randomized, and nearly 1/k if it's in k strips.
   crowding: Map<Int, F64>,
+  // The same for all of a set's plots, which can fill a few lines though none of its varieties
+  // does.
+  sets: Map<Int, SetCrowding>,
   // This is empty if the stripes were fitted, or can't be seen at all.
   traces: Map<i32, Trace> = Map(),
 }
 
-pub fn Striping.new(design: Design, estimate: reml.Estimate, direction: Direction) -> Striping {
+// `share` is the set's share of the trial's plots.
+data SetCrowding { crowding: F64, share: F64 }
+
+pub fn Striping.new(
+  design: Design,
+  sets: Sets,
+  estimate: reml.Estimate,
+  direction: Direction,
+) -> Striping {
   lines = design.plantings.map(planting => planting.position.line(direction))
   crowding = crowding_of(design, lines)
+  set_crowding = set_crowding_of(design, sets, lines)
   if design.surface.is_striped(direction) {
     // The prior is worth one degree of freedom.
     return Striping {
       variance: 1.0 / estimate.solution.ratios.surface[direction.penalty()],
       freedom: 1.0 + estimate.surface_freedoms[direction.penalty()],
       crowding,
+      sets: set_crowding,
     }
   }
 
@@ -38,13 +52,23 @@ pub fn Striping.new(design: Design, estimate: reml.Estimate, direction: Directio
     variance: unfitted_variance(design, estimate, traces.values()),
     freedom: none,
     crowding,
+    sets: set_crowding,
     traces: if can_show_stripes(traces.size, lines.size) { traces } else { Map() },
   }
 }
 
-// The variance that stripes put in these varieties' mean yields, beyond what as much noise would.
-pub fn Striping.variance_in(self, varieties: [Int]) -> F64 {
-  @variance * varieties.sum(variety => @crowding[variety])
+// Returns the variance that stripes put in a mean yield, or in the difference between two, beyond
+// what as much noise would. Each is of a set, or of a variety in it. A variety is pulled toward its
+// set's average, so it shares in the set's stripes.
+pub fn Striping.variance_in(self, sets: [Int], varieties: [Int] = []) -> F64 {
+  of_sets = match sets {
+    [set] => @sets[set].crowding
+    [a, b] if a == b => 0.0
+    // Chance includes a set's own lines, but the other set is off them altogether.
+    else => sets.sum(set => @sets[set].crowding / (1.0 - @sets[set].share))
+  }
+
+  @variance * max(of_sets, varieties.sum(variety => @crowding[variety]))
 }
 
 // The variance is that of the value's error, in units of the noise's.
@@ -64,19 +88,40 @@ pub fn Striping.unfitted_stripe(self, line: i32) -> Stripe {
 
 // `lines` has the line that each plot is in.
 fn crowding_of(design: Design, lines: [i32]) -> Map<Int, F64> {
-  var line_sizes = Map<i32, Int>(), crowding = Map<Int, F64>()
-  for line in lines { line_sizes.increment(line) }
-  for variety, group in design.groups {
-    var excess = 0.0
-    for line, strip in group.plots.group_by(plot => lines[plot]) {
-      by_chance = F64(line_sizes[line] - 1) / F64(lines.size)
-      excess += F64(strip.size) * (F64(strip.size - 1) / group.count() - by_chance)
-    }
+  sizes = line_sizes(lines)
+  Map.of_pairs(
+    design.groups.map((variety, group) => (variety, crowding_in(group.plots, lines, sizes)))
+  )
+}
 
-    crowding[variety] = max(excess, 0.0) / group.count()
+fn set_crowding_of(design: Design, sets: Sets, lines: [i32]) -> Map<Int, SetCrowding> {
+  sizes = line_sizes(lines)
+  Map.of_pairs(design.members(sets).map((set, varieties) => {
+    plots = varieties.flat_map(variety => design.group(variety).plots)
+    (
+      set,
+      SetCrowding {
+        crowding: crowding_in(plots, lines, sizes),
+        share: F64(plots.size) / F64(lines.size),
+      },
+    )
+  }))
+}
+
+fn line_sizes(lines: [i32]) -> Map<i32, Int> {
+  var sizes = Map<i32, Int>()
+  for line in lines { sizes.increment(line) }
+  sizes
+}
+
+fn crowding_in(plots: [Size], lines: [i32], sizes: Map<i32, Int>) -> F64 {
+  var excess = 0.0
+  for line, strip in plots.group_by(plot => lines[plot]) {
+    by_chance = F64(sizes[line] - 1) / F64(lines.size)
+    excess += F64(strip.size) * (F64(strip.size - 1) / F64(plots.size) - by_chance)
   }
 
-  crowding
+  max(excess, 0.0) / F64(plots.size)
 }
 
 // What one line's plots show of a stripe that wasn't fitted.

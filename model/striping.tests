@@ -1,7 +1,6 @@
 import random
 import ./design { Planting }
 import ./plain
-import ./sets { Sets }
 import ./surface { Position }
 
 test "crowding is what going through every pair of plots gives" (seed: u32) {
@@ -23,6 +22,23 @@ test "crowding is what going through every pair of plots gives" (seed: u32) {
   }
 }
 
+test "sets that fill whole columns have those columns' stripes, and so do their varieties" {
+  // Set 1 has the first column and set 2 the next two. Each variety has one plot, but for a check.
+  design = Design.new(List.filled_by(400, cell => Planting {
+    position: Position { row: i32(cell / 4), column: i32(cell % 4) },
+    variety: if cell % 4 == 3 { -1 } else { cell },
+  }))
+
+  sets = Sets { named: Map.of_pairs(List.filled_by(400, cell => (cell, 1 + Int(cell % 4 > 0)))) }
+  var rng = random.new(1)
+  estimate = reml.estimate(design, sets, List.filled_by(400, _ => rng.float()))
+  columns = Striping { ..Striping(design, sets, estimate, :column), variance: 1.0 }
+  expect columns.variance_in([1]).is_near(1.0 - 0.25, 0.01)
+  expect columns.variance_in([1, 2]).is_near(1.0 + 0.5, 0.02)
+  expect columns.variance_in([1, 2], [0, 1]) == columns.variance_in([1, 2])
+  expect columns.variance_in([2, 2], [1, 2]) == 0.0
+}
+
 test "a single row's map gets no stripes from its noise" {
   var rng = random.new(1)
   design = Design.new(List.filled_by(30, cell => Planting {
@@ -31,7 +47,7 @@ test "a single row's map gets no stripes from its noise" {
   }))
 
   estimate = reml.estimate(design, Sets {}, List.filled_by(30, _ => rng.float()))
-  expect Striping(design, estimate, each(Direction.all)).unfitted_stripe(0)
+  expect Striping(design, Sets {}, estimate, each(Direction.all)).unfitted_stripe(0)
     == Stripe { value: 0.0, variance: 0.0 }
 }
 
@@ -54,7 +70,7 @@ test "stripes that are too many to fit are measured, in strips and in randomized
 
   design = Design.new(plantings)
   estimate = reml.estimate(design, Sets {}, yields)
-  striping = Striping(design, estimate, :column)
+  striping = Striping(design, Sets {}, estimate, :column)
   expect striping.freedom is none
   expect ((striping.variance * estimate.noise_variance).sqrt() / deviation).is_near(1.0, 0.2)
 }
