@@ -4,9 +4,10 @@ mod input;
 mod output;
 
 use std::{env, error::Error, fs, io, io::Write, process::ExitCode};
-use stet_fairfield::{analyze, stet, Options};
+use stet_fairfield::{analyze_with_sets, stet, Options};
 
-const USAGE: &str = "usage: trial-report [--exclude-suspicious] PLOTS.csv [VARIETY:VARIETY ...]";
+const USAGE: &str =
+    "usage: trial-report [--exclude-suspicious] PLOTS.csv [VARIETY:VARIETY | setN:setN ...]";
 
 fn run(args: &[String]) -> Result<(), Box<dyn Error>> {
     let mut options = Options::with_defaults();
@@ -15,22 +16,30 @@ fn run(args: &[String]) -> Result<(), Box<dyn Error>> {
         return Err(USAGE.into());
     };
     let text = fs::read_to_string(path).map_err(|error| format!("can't read {path}: {error}"))?;
-    let (plots, line_numbers) = input::parse_plots(&text)?;
+    let trial = input::parse_trial(&text)?;
 
-    let analysis = analyze(&plots, &options).map_err(|error| match error {
-        stet::Error::Failed(problem) => input::describe_problem(problem, &line_numbers),
-        stet::Error::Call(error) => error.to_string(),
-    })?;
+    let analysis =
+        analyze_with_sets(&trial.plots, &trial.pairs, &options).map_err(|error| match error {
+            stet::Error::Failed(problem) => trial.describe(problem),
+            stet::Error::Call(error) => error.to_string(),
+        })?;
     let report = analysis.report()?;
     let mut comparisons = String::new();
     for pair in pairs {
-        let (a, b) = input::parse_pair(pair).ok_or(USAGE)?;
-        comparisons +=
-            &format!("\n{a} minus {b}: {}\n", output::describe(&analysis.compare(a, b)?));
+        let (names, comparison) = if let Some((a, b)) = input::parse_pair(pair, "set") {
+            (format!("set {a} minus set {b}"), analysis.compare_sets(a, b)?)
+        } else {
+            let (a, b) = input::parse_pair(pair, "").ok_or(USAGE)?;
+            (format!("{a} minus {b}"), analysis.compare(a, b)?)
+        };
+        comparisons += &format!("\n{names}: {}\n", output::describe(&comparison));
     }
 
     let out = &mut io::stdout().lock();
-    output::write_varieties(out, &report)?;
+    output::write_varieties(out, &report, trial.has_sets)?;
+    if trial.has_sets {
+        output::write_sets(out, &report)?;
+    }
     write!(out, "{comparisons}")?;
     output::write_suspicious(out, &report)?;
     output::write_fertility_map(out, &report)?;

@@ -1,8 +1,11 @@
 //! Prints the parts of an analysis as text.
 
 use std::collections::{BTreeMap, BTreeSet};
+use std::fmt::Display;
 use std::io::{Result, Write};
-use stet_fairfield::{Comparison, Estimate, Plot, PlotStatus, Report, Standing, VarietyResult};
+use stet_fairfield::{
+    Comparison, Estimate, Plot, PlotStatus, Report, SetResult, Standing, VarietyResult,
+};
 
 fn with_error(estimate: &Estimate) -> String {
     format!("{:.2} ± {:.2}", estimate.value, estimate.standard_error)
@@ -17,17 +20,41 @@ pub fn describe(comparison: &Comparison) -> String {
     }
 }
 
-pub fn write_varieties(out: &mut impl Write, report: &Report) -> Result<()> {
+pub fn write_varieties(out: &mut impl Write, report: &Report, has_sets: bool) -> Result<()> {
     let (average, noise) = (report.average_yield, report.noise_deviation);
     writeln!(out, "Average yield {average:.2}, plot noise {noise:.2}\n")?;
-    writeln!(out, "rank  variety  plots  adjusted yield  versus the leader")?;
-    for VarietyResult { variety, plot_count, standing, .. } in &report.varieties {
-        let Some(Standing { rank, adjusted_yield, versus_leader, .. }) = standing else {
-            writeln!(out, "   -  {variety:>7}  {plot_count:>5}   no used plots")?;
+    let in_set = |set: &dyn Display, rank: &dyn Display| {
+        if has_sets {
+            format!("  {set:>5}  {rank:>11}")
+        } else {
+            String::new()
+        }
+    };
+
+    let heading = in_set(&"set", &"rank in set");
+    writeln!(out, "rank  variety{heading}  plots  adjusted yield  versus the leader")?;
+    for VarietyResult { variety, set, plot_count, standing } in &report.varieties {
+        let Some(Standing { rank, adjusted_yield, versus_leader, rank_in_set, .. }) = standing
+        else {
+            let place = in_set(set, &"-");
+            writeln!(out, "   -  {variety:>7}{place}  {plot_count:>5}   no used plots")?;
             continue;
         };
+        let place = in_set(set, rank_in_set);
         let (adjusted, versus) = (with_error(adjusted_yield), describe(versus_leader));
-        writeln!(out, "{rank:>4}  {variety:>7}  {plot_count:>5}  {adjusted:>14}  {versus:>17}")?;
+        writeln!(
+            out,
+            "{rank:>4}  {variety:>7}{place}  {plot_count:>5}  {adjusted:>14}  {versus:>17}"
+        )?;
+    }
+    Ok(())
+}
+
+pub fn write_sets(out: &mut impl Write, report: &Report) -> Result<()> {
+    writeln!(out, "\n  set  varieties  plots   average yield")?;
+    for SetResult { set, variety_count, plot_count, average } in &report.sets {
+        let average = average.as_ref().map_or("no used plots".into(), with_error);
+        writeln!(out, "{set:>5}  {variety_count:>9}  {plot_count:>5}  {average:>14}")?;
     }
     Ok(())
 }

@@ -61,11 +61,16 @@ fn pairs_are_compared_on_request() {
     );
 }
 
-/// Runs the job on a file that it should refuse, and returns its message.
-fn refusal(name: &str, text: &str) -> String {
+/// Writes a file for the job to read, and returns its path.
+fn saved(name: &str, text: &str) -> String {
     let path = format!("{}/{name}.csv", env!("CARGO_TARGET_TMPDIR"));
     std::fs::write(&path, text).unwrap();
-    let output = run(&[&path]);
+    path
+}
+
+/// Runs the job on a file that it should refuse, and returns its message.
+fn refusal(name: &str, text: &str) -> String {
+    let output = run(&[&saved(name, text)]);
     assert_eq!((output.status.code(), output.stdout.len()), (Some(1), 0), "{output:?}");
     String::from_utf8(output.stderr).unwrap()
 }
@@ -100,4 +105,54 @@ fn any_fault_is_named_by_its_line_whatever_comes_before_it() {
 fn a_trial_with_no_replication_is_refused_as_a_whole() {
     let message = refusal("unreplicated", "row,column,variety,yield\n1,1,7,5\n1,2,8,6\n");
     assert_eq!(message, "no variety has two usable plots, so noise can't be estimated\n");
+}
+
+fn with_sets(ending: &str) -> String {
+    format!("row,column,variety,yield,set\n1,1,7,5,1\n1,2,8,6,\n2,1,8,6.5,0\n{ending}\n")
+}
+
+#[test]
+fn a_file_with_sets_gets_their_ranks_their_table_and_their_comparison() {
+    let path = saved("sets", &with_sets("2,2,7,5.5,1"));
+    let lines = printed(&[&path, "set0:set1", "8:7"]);
+    assert_eq!(lines[2], "rank variety set rank in set plots adjusted yield versus the leader");
+    assert!(lines[3].starts_with("1 8 0 1 2 6.25 ± "), "{lines:#?}");
+    assert!(lines[4].starts_with("2 7 1 1 2 5.25 ± "), "{lines:#?}");
+    assert_eq!(lines[6], "set varieties plots average yield");
+    assert!(lines[7].starts_with("0 1 2 6.25 ± "), "{lines:#?}");
+    assert!(lines[8].starts_with("1 1 2 5.25 ± "), "{lines:#?}");
+    assert!(lines[10].starts_with("set 0 minus set 1: 1.00 ± "), "{lines:#?}");
+    assert_eq!(lines[10].replace("set 0 minus set 1", "8 minus 7"), lines[12]);
+}
+
+#[test]
+fn a_lost_set_is_listed_and_an_unknown_one_is_an_error() {
+    let path = saved("lost-set", &with_sets("2,2,9,,-3"));
+    let lines = printed(&[&path, "set-3:set1"]);
+    assert_eq!(lines[5], "- 9 -3 - 0 no used plots");
+    assert_eq!(lines[8], "-3 0 0 no used plots");
+    assert_eq!(lines[12], "set -3 minus set 1: unsupported: no used plots");
+
+    let message = run(&[&path, "set1:set2"]).stderr;
+    assert_eq!(message, b"set 2 has no variety that was planted in this trial\n");
+    assert!(run(&[&path, "set1:7"]).stderr.starts_with(b"usage: "));
+}
+
+#[test]
+fn a_bad_set_or_a_conflict_is_named_by_its_line() {
+    let message = |ending| refusal("bad-set", &with_sets(ending));
+    for ending in ["2,2,7,5.5,2", "2,2,7,5.5,", "2,2,7,,2", "2,2,7,5.5,2\n3,1,8,6,2\n3,2,7,5,3"] {
+        assert_eq!(message(ending), "line 5: variety 7 was given two different sets\n");
+    }
+    for ending in ["2,2,7,5.5,x", "2,2,7,5.5,1.5", "2,2,7,5.5", "2,2,7,5.5,1,1"] {
+        assert!(message(ending).starts_with("line 5: "), "{ending}");
+    }
+    assert!(message("2,2,7,5.5,1\n\n3,1,7,5,0").starts_with("line 7: "));
+}
+
+#[test]
+fn a_file_with_no_column_of_sets_prints_nothing_about_them() {
+    let lines = printed(&["sample.csv"]);
+    assert_eq!(lines[2], "rank variety plots adjusted yield versus the leader");
+    assert!(!lines.iter().any(|line| line.contains("set")));
 }
