@@ -133,16 +133,26 @@ pub data Pool {
   covariances: List<F64> = [],
 }
 
-fn Design.pool(self, set: Int, varieties: [Int], ratios: Ratios) -> Pool {
-  total_trust = varieties.sum(variety => @groups[variety].trust(ratios))
-  var weights = List.filled(@surface.coefficient_count(), 0.0)
+// Adds to the equations what's learned about the surface by comparing one set's varieties.
+fn Design.pool(
+  self,
+  set: Int,
+  take varieties: List<Int>,
+  ratios: Ratios,
+  edit equations: OuterSum,
+) -> Pool {
+  var totals = List.filled(@surface.coefficient_count(), 0.0), total_worth = 0.0
   for variety in varieties {
     group = @groups[variety]
-    group.weights.add_to(edit weights, group.trust(ratios) / total_trust)
+    worth = ratios.variety * group.trust(ratios)
+    equations.add(group.weights, worth)
+    group.weights.add_to(edit totals, worth)
+    total_worth += worth
   }
 
-  own_variance = 1.0 / (ratios.variety * total_trust)
-  Pool { set, varieties: copy varieties, weights: Sparse.of(weights), own_variance }
+  weights = Sparse.of(totals.map(total => total / total_worth))
+  equations.add(weights, -total_worth)
+  Pool { set, varieties, weights, own_variance: 1.0 / total_worth }
 }
 
 // Returns the covariance of what the set's average variety would yield on two soils, given that of
@@ -179,16 +189,9 @@ pub fn Covariance.ground_variance(self, variety: Int, group: Group) -> F64 {
 
 // Returns none if the ratios are so extreme that rounding swamps the equations.
 pub fn Design.covariance(self, sets: Sets, ratios: Ratios) -> Covariance? {
-  var equations = copy @within_varieties
-  for _, group in @groups {
-    equations.add(group.weights, ratios.variety * group.trust(ratios))
-  }
-
-  var pools = Map<Int, Pool>()
+  var equations = copy @within_varieties, pools = Map<Int, Pool>()
   for set, varieties in @members(sets) {
-    pool = @pool(set, varieties, ratios)
-    equations.add(pool.weights, -1.0 / pool.own_variance)
-    pools[set] = pool
+    pools[set] = @pool(set, varieties, ratios, edit equations)
   }
 
   for k, penalty in @penalties {
@@ -229,12 +232,16 @@ pub fn Design.solve(self, sets: Sets, yields: [F64], ratios: Ratios) -> Solution
   covariance = try @covariance(sets, ratios)
   var totals = List.filled(@surface.coefficient_count(), 0.0), averages = Map<Int, F64>()
   for set, pool in covariance.pools {
-    averages[set] = @pooled_mean(pool, yields, ratios)
+    var pooled = 0.0
     for variety in pool.varieties {
       group = @groups[variety]
-      kept = averages[set] + group.trust(ratios) * (group.mean(yields) - averages[set])
+      kept = group.trust(ratios) * group.mean(yields)
       for plot in group.plots { @weights[plot].add_to(edit totals, yields[plot] - kept) }
+      pooled += ratios.variety * kept
     }
+
+    pool.weights.add_to(edit totals, -pooled)
+    averages[set] = pooled * pool.own_variance
   }
 
   coefficients = covariance.matrix.times(totals)
@@ -251,12 +258,6 @@ pub fn Design.solve(self, sets: Sets, yields: [F64], ratios: Ratios) -> Solution
   }
 
   Solution { ratios, covariance, coefficients, averages, effects, residuals }
-}
-
-// The mean of a set's varieties' mean yields, in which each counts by its trust.
-fn Design.pooled_mean(self, pool: Pool, yields: [F64], ratios: Ratios) -> F64 {
-  total = pool.varieties.sum(each => @groups[each].trust(ratios) * @groups[each].mean(yields))
-  total * ratios.variety * pool.own_variance
 }
 
 fn Group.mean(self, yields: [F64]) -> F64 { math.sum_of(@plots, plot => yields[plot]) / @count() }

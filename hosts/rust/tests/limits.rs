@@ -1,7 +1,7 @@
 //! Holds the analysis to the owner's limits on its time, in the shapes of field that cost the most.
 
 use std::time::{Duration, Instant};
-use stet_fairfield::{analyze, Options, Plot};
+use stet_fairfield::{analyze_with_sets, Membership, Options, Plot};
 
 /// A striped field with about three plots of each variety, and 1 yield in 100 ten times too high.
 fn field(rows: i32, columns: i32) -> Vec<Plot> {
@@ -27,14 +27,26 @@ fn a_trial_of_600_plots_takes_under_a_second_and_one_of_90_000_under_half_a_minu
     let large = [(300, 300), (10, 9000)].map(|shape| (shape, 30));
     for ((rows, columns), seconds) in small.into_iter().chain(large) {
         let plots = field(rows, columns);
+        for sets in [1, 100] {
+            // Sets that are spread over the whole field cost the most.
+            let pair = |plot: &Plot| Membership { variety: plot.variety, set: plot.variety % sets };
+            let pairs: Vec<Membership> = plots.iter().map(pair).collect();
 
-        // It gets three tries, in case the machine was busy.
-        let is_in_time = (0..3).any(|_| {
-            let start = Instant::now();
-            analyze(&plots, &Options::with_defaults()).unwrap();
-            eprintln!("{rows} by {columns} took {:?}", start.elapsed());
-            start.elapsed() < Duration::from_secs(seconds)
-        });
-        assert!(is_in_time);
+            // It gets three tries, in case the machine was busy.
+            let is_in_time = (0..3).any(|_| {
+                let start = Instant::now();
+                let analysis =
+                    analyze_with_sets(&plots, &pairs, &Options::with_defaults()).unwrap();
+                let listed = analysis.report().unwrap().sets;
+                for a in &listed {
+                    for b in &listed {
+                        analysis.compare_sets(a.set, b.set).unwrap();
+                    }
+                }
+                eprintln!("{rows} by {columns} in {sets} sets took {:?}", start.elapsed());
+                start.elapsed() < Duration::from_secs(seconds)
+            });
+            assert!(is_in_time);
+        }
     }
 }
