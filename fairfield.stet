@@ -3,7 +3,8 @@
 part proofs/fairfield
 
 import ./comparison { Comparison, Efficiency }
-import ./layout { Layout, SetLayout, lie_apart }
+import ./layout { Layout, SetLayout, lie_apart, sets_lie_apart }
+import ./model/design { are_members }
 import ./model/fit { Estimate, Fit, Observation, has_replication, is_replicated }
 import ./model/sets { Sets }
 import ./model/surface { Position }
@@ -74,6 +75,7 @@ pub type Analysis {
   // The model is given the used plots and no others, and the layout that's judged is theirs.
   claim identical(@fit.observations, used_observations(@report.plots))
   claim identical(@layout.plantings, @fit.design.plantings)
+  claim are_members(@set_layout.members, @fit.design.plantings, @fit.sets)
   claim every row in @report.plots { (row.status is :lost) == (row.plot.harvest is none) }
   claim every variety: Int { @planted.has(variety) == is_planted(@report.plots, variety) }
 
@@ -141,6 +143,10 @@ export fn analyze_with_sets(plots: [Plot], pairs: [Membership], options: Options
     identical(result.fit.observations, used_observations(result.report.plots))
       and identical(result.fit, Fit.new(result.fit.observations, trial.name_sets(pairs).0))
       and identical(result.layout, Layout.new(result.fit.design))
+      and identical(
+        result.set_layout,
+        SetLayout.new(result.layout, result.fit.design, result.fit.sets),
+      )
       and identical(result.min_efficiency, options.min_efficiency)
   }
 
@@ -172,14 +178,28 @@ export fn analyze_with_sets(plots: [Plot], pairs: [Membership], options: Options
     }
   }
 
+  claim if succeeds {
+    set_table.is_set_table(result.report.sets, result.report.varieties, result.fit)
+  }
+
   // Nothing is said about a leader that `compare` wouldn't say.
   claim if succeeds {
     every row in result.report.varieties {
       if row.standing is some(standing) {
         leader = result.report.varieties[0].variety
         identical(standing.versus_leader, result.compare(row.variety, leader))
-          and result.report.varieties.first_where(other => other.set == row.set) is some(first)
-          and identical(standing.versus_set_leader, result.compare(row.variety, first.variety))
+      }
+    }
+  }
+
+  claim if succeeds {
+    every row in result.report.varieties {
+      every at, leader in result.report.varieties {
+        if row.standing is some(standing)
+            and ranking.leads(result.report.varieties, at, row.set)
+            and result.compare(row.variety, leader.variety) returns answer {
+          identical(standing.versus_set_leader, answer)
+        }
       }
     }
   }
@@ -371,6 +391,30 @@ UnknownSet is Shown {
 
 // Returns how much higher set `a`'s average is than `b`'s, or why the trial can't say.
 export fn Analysis.compare_sets(self, a: Int, b: Int) -> Comparison fails UnknownSet {
+  spec plantings = used_observations(@report.plots).map(each => each.planting)
+  spec are_used = [a, b].all(set => plantings.any(each => @fit.sets.of(each.variety) == set))
+  spec are_apart = sets_lie_apart(plantings, @fit.sets, a, b)
+
+  claim succeeds == [a, b].all(set => @report.sets.any(row => row.set == set))
+  claim if succeeds { (result is :no_plots) == not are_used }
+  claim if succeeds and are_used and a == b {
+    result is :supported(by) and by.value == 0.0 and by.standard_error == 0.0
+  }
+
+  claim if succeeds and are_used and a != b {
+    (result is :separated) == are_apart
+      and if @set_layout.members[a] is [first] and @set_layout.members[b] is [second] {
+        identical(result, comparison.compare(@fit, @layout, @min_efficiency, first, second))
+      } else if result is :supported(difference) {
+        @set_layout.efficiency(a, b) >= @min_efficiency
+          and identical(difference, @fit.set_difference(a, b))
+      } else if result is :confounded(efficiency) {
+        identical(efficiency, @set_layout.efficiency(a, b)) and not efficiency >= @min_efficiency
+      } else {
+        are_apart
+      }
+  }
+
   if not @report.sets.any(row => row.set == a) { fail UnknownSet { set: a } }
   if not @report.sets.any(row => row.set == b) { fail UnknownSet { set: b } }
   comparison.compare_sets(@fit, @layout, @set_layout, @min_efficiency, a, b)

@@ -1,7 +1,9 @@
 // Judges which comparisons a layout can support. Nothing here sees a yield, because a fit can
 // mistake soil for variety in just the layouts that need to be flagged.
 
-import ./model/design { Covariance, Design, Group, Planting, Ratios, difference_variance }
+import ./model/design {
+  Covariance, Design, Group, Planting, Ratios, are_members, difference_variance,
+}
 import ./model/matrix { Sparse }
 import ./model/sets { Sets }
 
@@ -57,6 +59,17 @@ fn count_contacts(design: Design) -> Map<(Int, Int), Int> {
 // varieties.
 pub spec fn lie_apart(plantings: [Planting], a: Int, b: Int) -> Bool {
   are_parted(rows_of(plantings), a, b) or are_parted(columns_of(plantings), a, b)
+}
+
+// Some variety of one set lies apart from some variety of the other.
+pub spec fn sets_lie_apart(plantings: [Planting], sets: Sets, a: Int, b: Int) -> Bool {
+  any p in plantings {
+    any q in plantings {
+      sets.of(p.variety) == a
+        and sets.of(q.variety) == b
+        and lie_apart(plantings, p.variety, q.variety)
+    }
+  }
 }
 
 spec fn rows_of(plantings: [Planting]) -> [(Int, i32)] {
@@ -129,6 +142,8 @@ data Footprint {
 }
 
 pub fn SetLayout.new(layout: Layout, design: Design, sets: Sets) -> SetLayout {
+  claim are_members(result.members, design.plantings, sets)
+
   members = design.members(sets)
   var footprints = Map<Int, Footprint>(), relief = Map<(Int, Int), F64>()
   for set, varieties in members { footprints[set] = layout.footprint(varieties) }

@@ -51,16 +51,22 @@ pub fn rank_varieties(
           standing.versus_leader,
           compare(fit, layout, min_efficiency, row.variety, result[0].variety),
         )
-        and result.first_where(other => other.set == row.set) is some(leader)
-        and identical(
+    }
+  }
+
+  claim every row in result {
+    every at, leader in result {
+      if row.standing is some(standing) and leads(result, at, row.set) {
+        identical(
           standing.versus_set_leader,
           compare(fit, layout, min_efficiency, row.variety, leader.variety),
         )
+      }
     }
   }
 
   entries = best_first(count_plots(plots, fit.observations), fit)
-  by_set = entries.group_by(entry => entry.set)
+  by_set = split_by_set(entries)
   rows = entries.map(entry => VarietyResult {
     variety: entry.variety,
     set: entry.set,
@@ -82,11 +88,21 @@ pub fn rank_varieties(
 
   prove every index, row in rows { identical(row.entry(), entries[index]) }
   prove identical(rows.map(row => row.entry()), entries)
+  prove every row in rows {
+    rows.find_where(other => other.set == row.set)
+      == entries.find_where(other => other.set == row.set)
+  }
+
   prove every variety: Int {
     rows.count(row => row.variety == variety) == entries.count(entry => entry.variety == variety)
   }
 
   rows
+}
+
+// The row at this index is the set's first.
+pub spec fn leads(rows: [VarietyResult], at: Int, set: Int) -> Bool {
+  rows.find_where(row => row.set == set) == at
 }
 
 // The rows are in order, and a rank is one more than the number of higher adjusted yields, in the
@@ -154,6 +170,34 @@ fn best_first(counts: Map<Int, Size>, fit: Fit) -> List<Entry> {
   entries.sorted_by(entry => {
     (entry.adjusted is none, -(entry.adjusted?.value else 0.0), entry.variety)
   })
+}
+
+// Each set's entries keep their order, so its first is its leader.
+fn split_by_set(entries: [Entry]) -> Map<Int, List<Entry>> {
+  claim every entry in entries { result.has(entry.set) }
+  claim every set, own in result { is_share_of(own, entries, set) }
+
+  by_set = entries.group_by(entry => entry.set)
+  prove every set, own in by_set { is_share_of(own, entries, set) } by {
+    filtering_keeps_order(entries, set)
+  }
+
+  by_set
+}
+
+spec fn is_share_of(own: [Entry], entries: [Entry], set: Int) -> Bool {
+  (if is_in_order(entries) { is_in_order(own) })
+    and identical(own.first(), entries.first_where(entry => entry.set == set))
+    and every value: F64 {
+      own.count(entry => entry.exceeds(value))
+        == entries.count(entry => entry.set == set and entry.exceeds(value))
+    }
+}
+
+proof fn filtering_keeps_order(entries: [Entry], set: Int) {
+  claim is_share_of(entries.filter(entry => entry.set == set), entries, set)
+
+  if entries.size > 0 { filtering_keeps_order(entries[..entries.size - 1], set) }
 }
 
 fn count_higher(entries: [Entry], value: F64) -> Size {

@@ -148,7 +148,12 @@ pub fn name_sets(pairs: [Membership]) -> (Sets, Int?) {
   }
 
   var named = Map<Int, Int>()
-  for pair in pairs {
+  for index, pair in pairs {
+    invariant is_consistent(pairs[..index])
+    invariant every earlier in pairs[..index] { named.get(earlier.variety) == earlier.set }
+    invariant every variety, _ in named { pairs[..index].any(each => each.variety == variety) }
+
+    prove conflicts(pairs, index) == (named.get(pair.variety) is some(set) and set != pair.set)
     if named.get_or_insert(pair.variety, pair.set) != pair.set { return (Sets {}, pair.variety) }
   }
 

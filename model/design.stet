@@ -108,7 +108,23 @@ pub fn Design.group(self, variety: Int) -> read Group {
 
 // Returns the varieties of each set that has plots.
 pub fn Design.members(self, sets: Sets) -> Map<Int, List<Int>> {
+  claim are_members(result, @plantings, sets)
+
   @groups.keys().group_by(variety => sets.of(variety))
+}
+
+// Each variety that has plots is listed once, under its own set, and no set's list is empty.
+pub spec fn are_members(members: Map<Int, List<Int>>, plantings: [Planting], sets: Sets) -> Bool {
+  (every planting in plantings {
+    members.get(sets.of(planting.variety)) is some(varieties) and varieties.has(planting.variety)
+  })
+    and every set, varieties in members {
+      varieties.size > 0
+        and varieties.all_distinct(variety => variety)
+        and every variety in varieties {
+          sets.of(variety) == set and plantings.any(planting => planting.variety == variety)
+        }
+    }
 }
 
 // Returns the plots of each row, and of each column, in their order along it.

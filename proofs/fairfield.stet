@@ -2,7 +2,7 @@
 
 part of fairfield
 
-// Listing lost plots changes no estimate: they all come from the fit and the layout.
+// Listing lost plots changes no estimate: they all come from the fit and the layouts.
 pub proof fn lost_plots_change_nothing(
   plots: [Plot],
   others: [Plot],
@@ -12,7 +12,9 @@ pub proof fn lost_plots_change_nothing(
   require identical(others, plots.filter(plot => plot.harvest is not none))
   claim if analyze_with_sets(plots, pairs, options) returns listed
       and analyze_with_sets(others, pairs, options) returns unlisted {
-    identical(listed.fit, unlisted.fit) and identical(listed.layout, unlisted.layout)
+    identical(listed.fit, unlisted.fit)
+      and identical(listed.layout, unlisted.layout)
+      and identical(listed.set_layout, unlisted.set_layout)
   }
 
   same_harvests(plots)
