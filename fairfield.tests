@@ -486,6 +486,82 @@ test "every pair in an odd trial gets an answer, which is the same either way ro
   }
 }
 
+// Puts varieties 0 to 4 in these sets.
+fn odd_pairs(sets: [Few; 5]) -> List<Membership> {
+  List.filled_by(5, variety => Membership { variety, set: sets[variety] })
+}
+
+test "odd trials in sets get finite answers, and sets are judged without their yields" (
+  odd_plots: List<OddPlot>,
+  sets: [Few; 5],
+  exclude_suspicious: Bool,
+) {
+  (plots, pairs) = (odd_trial(odd_plots), odd_pairs(sets))
+  analysis = analyze_with_sets(plots, pairs, Options { exclude_suspicious }) catch :no_replication {
+    return
+  }
+
+  report = analysis.report()
+  for standing in report.varieties.filter_map(result => result.standing) {
+    expect is_sound(standing.adjusted_yield)
+    if standing.versus_leader is :supported(difference) { expect is_sound(difference) }
+  }
+
+  expect report.sets.filter_map(row => row.average).all(is_sound)
+  expect report.fertility_map.filter_map(patch => patch.fertility).all(is_sound)
+  expect report.average_yield.is_finite()
+
+  level_plots = report.plots.map(each => Plot {
+    ..each.plot,
+    harvest: if each.status is :used { 1.0 } else { none },
+  })
+
+  level = analyze_with_sets(level_plots, pairs, Options {})
+  for a in report.sets.map(row => row.set) {
+    for b in report.sets.map(row => row.set) {
+      (forward, backward) = (analysis.compare_sets(a, b), analysis.compare_sets(b, a))
+      match forward {
+        :supported(by) => {
+          expect is_sound(by) and backward is :supported(back) and back.value == -by.value
+          expect level.compare_sets(a, b) is :supported(_)
+        }
+        :confounded(share) => {
+          expect 0.0 < share < 0.5 and backward is :confounded(back) and back.is_near(share, 1e-6)
+          expect level.compare_sets(a, b) == forward
+        }
+        :no_plots | :separated => expect backward == forward and level.compare_sets(a, b) == forward
+      }
+    }
+  }
+}
+
+test "in any odd trial, raising one set's yields moves nothing but that set" (
+  odd_plots: List<OddPlot>,
+  sets: [Few; 5],
+) {
+  // Adding to these would lose them, or itself, in rounding.
+  plots = odd_trial(odd_plots.filter(odd => odd.harvest is not :tiny | :huge))
+  raised = plots.map(plot => {
+    Plot {
+      ..plot,
+      harvest: plot.harvest.map(h => if sets[plot.variety] == sets[0] { h + 1000.0 } else { h }),
+    }
+  })
+
+  before = analyze_with_sets(plots, odd_pairs(sets), Options {}).report() catch :no_replication {
+    return
+  }
+
+  after = analyze_with_sets(raised, odd_pairs(sets), Options {}).report()
+  expect after.fertility_map == before.fertility_map
+  for result in before.varieties {
+    was = result.standing?.adjusted_yield else continue
+    now = after.standing(result.variety).adjusted_yield
+    expect now.value.is_near(was.value + if result.set == sets[0] { 1000.0 } else { 0.0 }, 1e-9)
+    expect now.standard_error == was.standard_error
+  }
+}
+
 test "plots at the ends of the coordinates' range are analyzed" {
   var plots = fields.small_trial(1)
   (plots[0].row, plots[0].column) = (i32.min_value(), i32.max_value())
