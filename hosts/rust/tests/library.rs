@@ -1,6 +1,8 @@
 //! Calls the library as a batch job would.
 
-use stet_fairfield::{analyze, stet, Comparison, Options, Plot, Problem};
+use stet_fairfield::{
+    analyze, analyze_with_sets, stet, Comparison, Membership, Options, Plot, Problem,
+};
 
 fn strip(plots: &[(i64, Option<f64>)]) -> Vec<Plot> {
     let plot = |(column, &(variety, harvest))| Plot { row: 1, column, variety, harvest };
@@ -22,6 +24,24 @@ fn lost_plots_are_not_counted_or_ranked() {
 fn a_problem_arrives_as_its_own_type() {
     let result = analyze(&strip(&[(7, Some(5.0)), (7, Some(f64::NAN))]), &Options::with_defaults());
     assert!(matches!(result, Err(stet::Error::Failed(Problem::BadHarvest(1)))));
+}
+
+#[test]
+fn sets_are_named_by_pairs_and_compared_by_number() {
+    let plots = strip(&[(7, Some(5.0)), (8, Some(9.0)), (8, Some(9.0)), (7, Some(5.0))]);
+    let options = Options::with_defaults();
+    let pairs = [Membership { variety: 8, set: 1 }, Membership { variety: 8, set: 2 }];
+    let result = analyze_with_sets(&plots, &pairs, &options);
+    assert!(matches!(result, Err(stet::Error::Failed(Problem::ConflictingSets(8)))));
+
+    let analysis = analyze_with_sets(&plots, &pairs[..1], &options).unwrap();
+    let sets = analysis.report().unwrap().sets;
+    let averages: Vec<_> = sets.iter().map(|set| (set.set, set.average.unwrap().value)).collect();
+    assert_eq!(averages, [(0, 5.0), (1, 9.0)]);
+    assert_eq!(analysis.compare_sets(1, 0).unwrap(), analysis.compare(8, 7).unwrap());
+    assert!(
+        matches!(analysis.compare_sets(1, 2), Err(stet::Error::Failed(error)) if error.set == 2)
+    );
 }
 
 #[test]
