@@ -1,7 +1,7 @@
 # Notes
 
 ## Open questions
-None.
+- **Should sets in small patches be refused in a large field?** Beyond about 2,000 plots the surface misses fine soil, and a set's average takes it up. Families that were mixed within patches of 4 by 4, in a field of 96 by 96, were `Supported` with only 71% of their differences covered. The simple rules that refuse them also refuse large sets side by side, whose errors were honest, so we haven't added one. README.md gives the limit.
 
 ## Rules that must always hold
 1. A lost plot never counts as a zero yield. The estimates are the same as if it had never been listed, even when a whole row or column is lost.
@@ -24,6 +24,7 @@ None.
 - The surface's knots are two plots apart in a field of up to about 2,000 positions, gaps included. Larger fields, and long strips, get wider spacing, and finer patterns then count as noise.
 - The fertility map has an entry for each listed plot, but no value outside the rectangle of the used plots. A lost row or column inside it gets the smooth soil's value, and an error that allows for its unknown stripe.
 - Adjusted yields are for the average soil of the used plots. One can be negative, if a variety gave almost nothing on rich soil.
+- If no set has two ranked varieties, nothing measures the spread. It's then reported as equal to the noise, and pulls nothing.
 - Standard errors are widened in small trials, so that two of them reach as far as Student's t.
 - Exactly equal adjusted yields share a rank, and are listed by variety number. The first listed is the leader. The same goes within a set.
 - A variety keeps its rank even if its comparison with the leader, or with its set's, is unsupported.
@@ -34,5 +35,5 @@ None.
 - A replicated variety that yielded zero in every plot is left out of the search for suspicious plots, unless no other variety is replicated. It's still used in the estimates. But it's searched if all its plots are on drowned ground, which is a run of zeros along a row or column, no more than half of them from such varieties.
 - Neighboring zeros are flagged even if they're their varieties' only plots. If the rest of the trial has no replication without them, they can pass for soil.
 - A set's only plot is never flagged, unless it's drowned ground. If a set has just two plots and they disagree, both are flagged, since nothing says which is wrong.
-- Drowned ground that holds all of a set's plots is judged by the trial's average yield.
+- Drowned ground is judged by what its set gave elsewhere, so zeros in a set that gives next to nothing aren't flagged. If it holds all of a set's plots, it's judged by the trial's average yield.
 - Comparing a variety that was never planted is an error, and so is comparing a set that has no planted variety.

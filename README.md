@@ -1,6 +1,6 @@
 # fairfield
 
-A library for Rust that separates variety performance from fertility patterns in a grid of trial plots. You pass each plot's row, column, variety number and yield. You get back adjusted yields with standard errors and ranks, a fertility map, flags on suspicious plots, and comparisons between varieties where the layout supports them. It reads and writes no files, and selects nothing.
+A library for Rust that separates variety performance from fertility patterns in a grid of trial plots. You pass each plot's row, column, variety number and yield, and you may name sets of varieties. You get back adjusted yields with standard errors and ranks, a fertility map, flags on suspicious plots, and comparisons between varieties or sets where the layout supports them. It reads and writes no files, and selects nothing.
 
 ## Using it
 Build the crate, and add `stet_fairfield = { path = "dist/rust" }` to your Cargo.toml. `cargo doc` shows every type and field.
@@ -41,16 +41,44 @@ fn main() -> Result<(), Box<dyn std::error::Error>> {
 | `suspicion_limit` | 3.5 | Flag a plot that's over this many standard errors from what the others predict. It must be at least 2, where chance flags up to 1 clean plot in 20. |
 | `min_efficiency` | 0.5 | The least efficiency, from 0 to 1, that supports a comparison. |
 
+### Sets
+If your varieties come in unequal sets, such as maturities, families or checks, name them. Each variety is then pulled toward its own set's average, and a better set's lead isn't taken for soil.
+
+```rust
+use stet_fairfield::{analyze_with_sets, Membership};
+
+// A variety that isn't named is in set 0. Two different sets for one variety are refused.
+let pairs = [(8, 1), (9, 1)].map(|(variety, set)| Membership { variety, set });
+let analysis = analyze_with_sets(&plots, &pairs, &Options::with_defaults())?;
+let report = analysis.report()?;
+
+for result in report.varieties.iter().filter(|result| result.set == 1) {
+    let Some(standing) = &result.standing else { continue };
+    println!("{}: {} in its set, {:?}", result.variety, standing.rank_in_set, standing.versus_set_leader);
+}
+for set in &report.sets {
+    println!("set {}: {} varieties, {} plots, {:?}", set.set, set.variety_count, set.plot_count, set.average);
+}
+println!("set 1 - set 0: {:?}", analysis.compare_sets(1, 0)?);
+```
+
+A set's average is the mean of its ranked varieties' adjusted yields, and its error is for the true mean of those same varieties. `average_yield` is the mean of all the adjusted yields, and `variety_deviation` is the spread within sets.
+
+**Ranks across separated sets mean little.** The list and its ranks cover the whole trial, but with no check in common, nothing tells one set's lead from its soil. Go by `rank_in_set`, and plant the same checks among sets that you want to compare.
+
+### The batch job
 hosts/rust is a small batch job that reads a CSV file, in which an empty yield is a lost plot. If it refuses a plot, it names the file's line. In its sample, variety 107 has the best raw mean, and is really an average variety on rich soil.
 
     cargo run --release --manifest-path hosts/rust/Cargo.toml -- --exclude-suspicious hosts/rust/sample.csv 103:107
 
+The file may have a last column, `set`, where an empty cell means 0. The job then also prints each variety's set and its rank in it, and the table of sets. The argument `set1:set2` compares sets 1 and 2.
+
 test/hosts.sh builds the crate and runs the job's tests.
 
 ## The model
-A plot's yield is its soil, plus its variety's effect, plus noise. The soil is a smooth surface, plus a stripe along its row and another along its column, such as drills and harvesters leave. The surface is a plane and a two-dimensional P-spline, with its own smoothness along rows and along columns. Variety effects and stripes are random, so a variety with few plots is pulled further toward the average. The variances come from REML with a weak prior, which keeps them from collapsing to zero. Blocks have no terms of their own.
+A plot's yield is its soil, plus its set's average, plus its variety's effect, plus noise. The soil is a smooth surface, plus a stripe along its row and another along its column, such as drills and harvesters leave. The surface is a plane and a two-dimensional P-spline, with its own smoothness along rows and along columns. Variety effects and stripes are random, so a variety with few plots is pulled further toward its set's average. Those averages are fixed effects, so they aren't pulled at all, and nor is a set's only variety. The errors allow for estimating them. The variances come from REML with a weak prior, which keeps them from collapsing to zero. Blocks have no terms of their own.
 
-However long a strip is, it lies on one stripe, and its variety's error says so. The fewer strips there are to measure the stripes by, the more that error is widened.
+However long a strip is, it lies on one stripe, and its variety's error says so, as does its set's. The fewer strips there are to measure the stripes by, the more that error is widened.
 
 The equations have room for 750 stripes, or for a third as many as there are plots, but at least 220. If both directions don't fit, the one with more lines is measured afterward, from the residuals. Those stripes are still in the fertility map and the errors, but the yields aren't adjusted for them, and `noise_deviation` includes them. Where lines have about one plot each, as in a single row, their stripes are just noise.
 
@@ -59,12 +87,14 @@ A comparison holds a difference only if it's `Supported`. The other answers depe
 - `Separated`: they're on opposite sides of a line between rows or columns that no variety crosses, as in two trials side by side with no shared check.
 - `Confounded`: its efficiency is too low. That's the variance it would have on uniform soil, as a share of its variance on a fixed, uneven reference field. Randomized blocks typically score 0.7 to 0.9, and varieties in solid patches 0.3. The reference field is only as detailed as the surface. So in a field of over about 2,000 plots, or a very long one, efficiency also falls the more often a variety's plots are next to each other, along a row or a column. That refuses solid patches of 4 by 4 at any size. It also refuses many strips in such a field, though their errors are honest, so lower `min_efficiency` if you want those.
 
-Each ranked variety also carries its comparison with the leader. `Supported` doesn't mean that the difference is significant, so read its standard error.
+Two varieties are judged alike whatever their sets. Two sets get the same four answers, from the pairs that have one ranked variety of each. They're `Separated` if any pair is. Their efficiency is the pairs' mean variance on uniform soil, as a share of the pairs' mean variance on the reference field, so it lies between the worst pair's and the best's. A set against itself is `Supported`, at zero, if it has used plots.
 
-On one core, 600 plots take under 0.1 s, or up to 0.6 s in two or three long rows with bad yields. 90,000 plots of 30,000 varieties, with 1% bad yields, take up to about 13 s and 330 MB.
+Each ranked variety also carries its comparisons with the leader and with its set's leader. `Supported` doesn't mean that the difference is significant, so read its standard error.
+
+On one core, 600 plots take under 0.1 s, or up to 0.6 s in two or three long rows with bad yields. 90,000 plots of 30,000 varieties, with 1% bad yields, take up to about 15 s and 360 MB, with up to 100 sets. With a set for each variety, they took 20 s and 1.6 GB.
 
 ## Where it can mislead
-**Randomize all the varieties together.** The standard errors assume that the soil is smooth apart from its stripes, and that the varieties scatter around one average. In simulation, randomizing keeps yields and differences honest when either is untrue. Without it they can be overconfident, and nothing warns you: at least 97% of the comparisons in each row below were `Supported`. The table shows how often the truth was within two standard errors, which should be 95%, in a field of 15 rows by 12 columns (accuracy.tests).
+**Randomize all the varieties together, or name their sets.** The standard errors assume that the soil is smooth apart from its stripes, and that each set's varieties scatter around one average. In simulation, randomizing keeps yields and differences honest when either is untrue. Without it they can be overconfident, and nothing warns you: at least 97% of the comparisons in each row below were `Supported`. The table shows how often the truth was within two standard errors, which should be 95%, in a field of 15 rows by 12 columns (accuracy.tests).
 
 | Layout | Soil | Differences | Adjusted yields | Fertility |
 |-|-|-|-|-|
@@ -75,23 +105,28 @@ On one core, 600 plots take under 0.1 s, or up to 0.6 s in two or three long row
 | | striped | 93% | 93% | 95% |
 | | deeply striped | **83%** | **83%** | **83%** |
 | | a ledge | **86%** | **89%** | **86%** |
-| Two unequal sets, randomized together | smooth | 94% | 95% | 98% |
-| Two unequal sets, side by side | smooth | **43%** | **69%** | **64%** |
-| Two unequal sets, 1,000 columns apart | smooth | **35%** | **63%** | **50%** |
+| Two unequal sets, not named, randomized together | smooth | 94% | 95% | 98% |
+| Two unequal sets, not named, side by side | smooth | **43%** | **69%** | **64%** |
+| Two unequal sets, not named, 1,000 columns apart | smooth | **35%** | **63%** | **50%** |
+| Two unequal sets, named, side by side | smooth | 95% | 95% | 97% |
+| Two unequal sets, named, 1,000 columns apart | smooth, and 20% poorer under one | 95% | 95% | 96% |
 
-Striped soil is the smooth one plus a random effect for each row and column, of half the plot noise. Deep stripes are twice the noise. A ledge is a sudden step between two columns, of five times the noise. The sets have 27 varieties each in three replicates, share three checks, and are compared across sets. One is truly 10% better, with a variety deviation of 4% and noise of 3%. Part of its lead is taken for soil whenever the sets stand apart, and that also applies to fields that are far apart. These are examples and not worst cases.
+Striped soil is the smooth one plus a random effect for each row and column, of half the plot noise. Deep stripes are twice the noise. A ledge is a sudden step between two columns, of five times the noise. The sets have 27 varieties each in three replicates, share three checks, and are compared across sets. One is truly 10% better, with a variety deviation of 4% and noise of 3%. Unless they're named, part of its lead is taken for soil whenever the sets stand apart, and that also applies to fields that are far apart. When they're named, their averages and the difference between them were covered about 97% of the time. These are examples and not worst cases.
 
-**A large field gets a coarser surface.** Beyond about 2,000 plots, soil that changes over a few plots counts as noise, even if it's smooth. This is the same smooth soil, a wave 13 plots long, in a field of 96 by 96. Larger fields do worse. The patches' differences are `Confounded`, and were only had by setting `min_efficiency` to 0.
+**A large field gets a coarser surface.** Beyond about 2,000 plots, soil that changes over a few plots counts as noise, even if it's smooth. This is the same smooth soil, a wave 13 plots long, in a field of 96 by 96. Larger fields do worse. The solid patches' differences are `Confounded`, and were only had by setting `min_efficiency` to 0.
 
 | Layout | Differences | Adjusted yields | Fertility |
 |-|-|-|-|
 | Three randomized blocks | 96% | 96% | **59%** |
 | Solid patches of 4 by 4, each compared with the next | **69%** | **87%** | **79%** |
+| Named sets, each mixed within a patch of 4 by 4 with a check, each compared with the next | **90%** | 93% | **76%** |
 
-The rule that refuses them sees only plots that are next to others of their variety. So a large field can still support what a small one refuses for varieties with one plot each and no checks, or for small sets that are mixed within their own patch. And below 2,000 plots a borderline comparison, such as of patches of 3 by 3 that meet at a corner, can pass in a larger field, whose other plots help to measure the soil.
+Those sets' averages take up the soil that the surface misses. Their differences are `Supported`, but only **71%** were covered, against 94% in a field of 12 by 12. So in a large field, spread each small set over several places.
+
+The rule that refuses solid patches sees only plots that are next to others of their variety. So a large field can still support what a small one refuses for varieties with one plot each and no checks, or for small sets that are mixed within their own patch. And below 2,000 plots a borderline comparison, such as of patches of 3 by 3 that meet at a corner, can pass in a larger field, whose other plots help to measure the soil.
 
 **There's one spread for all the varieties, and one noise for all the plots.**
-- A variety far beyond all the others is pulled back too far, and its error doesn't show it. One that truly led 200 similar varieties by 15, in three plots, came first, but with a lead of 7 to 11 and an error of about 1.
+- A variety far beyond all the others is pulled back too far, and its error doesn't show it. One that truly led 200 similar varieties by 15, in three plots, came first, but with a lead of 7 to 11 and an error of about 1. If you know it beforehand, give it a set of its own.
 - If most varieties yield very little, the ordinary noise of the rest looks suspicious. With 28 of 40 varieties at 3% of a crop, 20% of the others' plots were flagged. Varieties that gave exactly zero don't have this effect.
 - A few repeated plots measure the noise poorly. With just one pair among 400 plots, the errors rest largely on the prior. In the one setting that's tested, 94% of the adjusted yields were within two of them, but don't count on that.
 
@@ -109,14 +144,14 @@ The rule that refuses them sees only plots that are next to others of their vari
 
 With only one plot, luck can't be told from merit unless it's far beyond all the varieties.
 
-**Flags find mistakes that are a minority.** Gross ones are found in up to about a tenth of the plots, and more can pass for noise. The same mistake in all of a variety's plots passes for merit. If it's in most of them, the sound plot may be the one that's flagged.
+**Flags find mistakes that are a minority.** Gross ones are found in up to about a tenth of the plots, and more can pass for noise. The same mistake in all of a variety's plots passes for merit. If it's in most of them, the sound plot may be the one that's flagged. A plot is judged with its own set, so a mistake in a set's only plot passes for merit too, and a mistake in one of its only two gets both flagged.
 
-**Drowned ground is only recognized by yields of exactly zero.** Two or more zeros that follow one another along a row or a column are judged by the rest of the trial, and are flagged unless it predicts that little. A row, column or patch that's mostly wrong in any other way, even one that gave almost nothing, can pass for a stripe or for soil. So pass such plots as lost.
+**Drowned ground is only recognized by yields of exactly zero.** Two or more zeros that follow one another along a row or a column are judged by the rest of the trial, even if they're all of a set's plots, and are flagged unless it predicts that little. A row, column or patch that's mostly wrong in any other way, even one that gave almost nothing, can pass for a stripe or for soil. So pass such plots as lost.
 
 ## What's proved
 The proofs cover every call that returns an answer or a refusal. They don't show that a call can't panic or run forever.
 
-**Refusals.** `analyze` refuses a trial exactly when a yield is negative, not a number or over 1e300, two plots share a position, or no variety has two plots left to use. For the first two it names the first plot at fault.
+**Refusals.** `analyze` refuses a trial exactly when a yield is negative, not a number or over 1e300, two plots share a position, or no variety has two plots left to use. For the first two it names the first plot at fault. `analyze_with_sets` refuses for the same reasons, and after those, exactly when a variety is given two sets. It names the variety of the first pair that conflicts. `analyze` is `analyze_with_sets` with no pairs, and all that follows holds for both.
 
 **Plots.**
 - Every plot is reported as used, lost or excluded. It's lost exactly when it has no yield, and excluded exactly when it's flagged and you asked for that.
@@ -129,19 +164,28 @@ The proofs cover every call that returns an answer or a refusal. They don't show
 - It has a rank and an adjusted yield exactly when that count isn't zero.
 - Its rank is one more than the number of varieties with a higher adjusted yield. The list runs from the highest down, with unranked varieties last, and ties go by variety number. This relies on a check, made on every call, that no adjusted yield is NaN.
 
+**Sets.**
+- Each variety is listed, and given to the model, with the set that you named, or else set 0. Its rank in its set is one more than the number of that set's varieties with a higher adjusted yield.
+- Each set with a planted variety is listed once, by rising number, and no other is. Its counts are of its ranked varieties and its used plots.
+- It has the model's average exactly when it has used plots. That this is the mean of its adjusted yields is only tested.
+
 **Comparisons.**
 - `compare` fails exactly when one of the two wasn't planted, and answers `NoPlots` exactly when both were and one has no used plots.
 - Otherwise it answers `Separated` exactly when they're on opposite sides of a line, between rows or columns, that no variety's used plots cross.
-- Otherwise it holds the model's difference if the efficiency reaches your `min_efficiency`, and is `Confounded` if not. The efficiency is worked out from the used plots' positions and varieties. That it's worked out rightly is only tested, and a high one doesn't rule out the cases in the table above.
-- `versus_leader` is what `compare` answers for that variety and the first in the list.
+- Otherwise it holds the model's difference if the efficiency reaches your `min_efficiency`, and is `Confounded` if not. The efficiency is worked out from the used plots' positions and varieties, without their sets. That it's worked out rightly is only tested, and a high one doesn't rule out the cases in the table above.
+- `versus_leader` is what `compare` answers for that variety and the first in the list, and `versus_set_leader` for it and the first of its set.
+- `compare_sets` fails exactly when one of the two isn't listed, and answers `NoPlots` exactly when both are and one has no used plots. Otherwise a set against itself is `Supported`, at zero.
+- Two different sets with used plots are `Separated` exactly when some ranked variety of one is separated from some of the other. If each has just one, the answer is what `compare` gives for those two.
+- Otherwise it holds the model's difference if the sets' efficiency reaches your `min_efficiency`, and is `Confounded` if not. That this efficiency is the pairs' is only tested.
 
 ## What's only tested
-- The arithmetic. Yields, differences, efficiencies, fertility, their errors and the plots' residuals match the textbook mixed-model equations, solved plainly with the same surface, stripes and variances. The widening of a strip's error, and stripes that are measured afterward, are tested by simulation. The variances are tested to be a local optimum, and against an analysis of variance. Nothing has been compared with another statistics package, or run on real field data.
+- The arithmetic. Yields, sets' averages, differences, efficiencies, fertility, their errors and the plots' residuals match the textbook mixed-model equations, solved plainly with the same surface, stripes and variances. The widening of a strip's error, and stripes that are measured afterward, are tested by simulation. The variances are tested to be a local optimum, and against an analysis of variance. Nothing has been compared with another statistics package, or run on real field data.
 - That the report's fertility map, average yield and two deviations are the model's, and are near the truth in simulated trials.
-- The uncertainties. On one smooth soil, in four randomized layouts with varieties drawn around one average, a true yield or difference is within two standard errors 93% to 97% of the time, and fertility 93% to 98%. On striped soil, randomized blocks are honest too, and strips of 15 or 200 plots reach at least 88%, along rows or columns. "Where it can mislead" has the other cases that were tried.
+- The uncertainties. On one smooth soil, in four randomized layouts with varieties drawn around one average, a true yield or difference is within two standard errors 93% to 97% of the time, and fertility 93% to 98%. On striped soil, randomized blocks are honest too, and strips of 15 or 200 plots reach at least 88%, along rows or columns. So do the averages of sets of such columns, and their differences. "Where it can mislead" has the other cases that were tried.
+- That adding an amount to one set's yields raises its adjusted yields and changes nothing else, and that a set's only variety isn't pulled.
 - That the best part of a smooth soil doesn't make a winner, even with plots far from the rest, and what one lucky plot can do.
-- Which plots are flagged: gross mistakes, even many or close together, and drowned rows, columns and patches, and not their neighbors, an outstanding variety or the survivors among dead ones.
-- The default options, and that with them varieties in solid patches are `Confounded` in a field of any size.
+- Which plots are flagged: gross mistakes, even many or close together, and drowned rows, columns and patches, and not their neighbors, an outstanding variety or the survivors among dead ones. In sets, a plot that's wrong for its own set, and not a small set that's far from the rest.
+- The default options, and that with them varieties in solid patches, and sets of them, are `Confounded` in a field of any size.
 - That odd trials get finite answers and no panic, the limits on time, and the Rust job.
 
 ## What's checked at run time

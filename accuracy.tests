@@ -390,12 +390,12 @@ test "side by side or far apart, part of a better set's lead passes for soil, un
 
 test "named sets are compared honestly, side by side or far apart on poorer soil" {
   set_time_limit(240s)
-  (gap, drop) = each((0, 0.0), (1000, 20.0))
+  (gap, drop, fertility) = each((0, 0.0, 0.97), (1000, 20.0, 0.96))
   scores = score_two_sets(is_side_by_side: true, i32(gap), drop, is_named: true, trials: 200)
   expect scores.support() >= 0.9 and scores.set_differences.count == 200
   expect scores.differences.is_honest() and scores.yields.is_honest()
-  expect scores.fertility.coverage() >= 0.9
-  expect scores.set_averages.coverage() >= 0.9 and scores.set_differences.coverage() >= 0.9
+  expect scores.fertility.coverage().is_near(fertility, 0.02)
+  expect scores.set_averages.is_honest() and scores.set_differences.is_honest()
   expect scores.set_differences.bias().abs() <= 1.0
 }
 
@@ -443,6 +443,45 @@ test "a large field's surface misses a wave of 13 plots, and then only randomizi
 test "by default, a large field gives no difference between neighboring solid patches" {
   set_time_limit(120s)
   expect score_large_field(is_in_patches: true, Options {}).support() == 0.0
+}
+
+// Each patch of four plots by four is a set, with two plots each of seven varieties and a check.
+// Each variety is compared with one in the next patch.
+fn score_families(side: Size, trials: Int) -> Scores {
+  var rng = random.new(7), scores = Scores {}
+  across = side / 4
+  for set in 0..across * across {
+    scores.pairs += fields.named(1 + set * 7, 8 + set * 7, set + 1)
+  }
+
+  for _ in 0..trials {
+    var varieties = List.filled(side * side, 0)
+    for set in 0..across * across {
+      var order = List.filled_by(16, at => if at < 14 { 1 + set * 7 + at / 2 } else { 0 })
+      rng.shuffle(edit order)
+      corner = set / across * 4 * side + set % across * 4
+      for at, variety in order { varieties[corner + at / 4 * side + at % 4] = variety }
+    }
+
+    effects =
+      List.filled_by(1 + across * across * 7, v => 4.0 * rng.normal() + 10.0 * F64((v + 6) / 7 % 3))
+    plots = fields.harvested(edit rng, fields.planted(varieties, side), effects, 2.0)
+    scores.add(plots, effects, fields.soil, v => (v + 7) % effects.size)
+  }
+
+  scores
+}
+
+test "sets in small patches are honest in a small field, but take up the soil that a large one misses" {
+  set_time_limit(120s)
+  (side, trials, differences, yields, fertility, set_differences) =
+    each((12, 100, 0.94, 0.95, 0.96, 0.94), (96, 1, 0.9, 0.93, 0.76, 0.71))
+  scores = score_families(side, trials)
+  expect scores.support() > 0.99 and scores.set_differences.count == trials * (side * side / 16 - 1)
+  expect scores.differences.coverage().is_near(differences, 0.02)
+  expect scores.yields.coverage().is_near(yields, 0.02)
+  expect scores.fertility.coverage().is_near(fertility, 0.02)
+  expect scores.set_differences.coverage().is_near(set_differences, 0.02)
 }
 
 test "a trial with just two plots of one variety to measure the noise is analyzed" {
