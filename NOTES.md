@@ -1,7 +1,7 @@
 # Notes
 
 ## Open questions
-- **Should sets in small patches be refused in a large field?** Beyond about 2,000 plots the surface misses fine soil, and a set's average takes it up. Families that were mixed within patches of 4 by 4, in a field of 96 by 96, were `Supported` with only 71% of their differences covered. The simple rules that refuse them also refuse large sets side by side, whose errors were honest, so we haven't added one. README.md gives the limit.
+None.
 
 ## Rules that must always hold
 1. A lost plot never counts as a zero yield. The estimates are the same as if it had never been listed, even when a whole row or column is lost.
@@ -13,8 +13,10 @@
 7. The uncertainties are honest: a true yield or difference is within two standard errors about 19 times in 20. That holds on average over a trial's varieties, with enough repeated plots to measure the noise, and outside the limits that README.md lists.
 8. A strip's many plots never pass for that many independent replicates.
 9. Varieties in solid patches that a layout can't compare don't come to be compared just because the field around them is larger. That doesn't cover varieties with one plot each and no checks, or borderline patches in fields of under 2,000 plots.
-10. With no plots excluded, adding the same amount to every yield of one set raises its adjusted yields by that amount. No other variety's yield, no error and no fertility changes, apart from rounding.
+10. With no plots excluded, adding the same amount to every yield of one set raises its adjusted yields by that amount. No other variety's yield, no error of a yield or a difference, and no fertility changes, apart from rounding.
 11. The rules above hold for sets too. A set's counts are of its ranked varieties and the plots that were really used, and it has an average exactly when it has such a plot. I'm never handed a difference between two sets that the layout can't support, and the errors of their averages and differences are honest.
+12. A variety's percentage of a set is a comparison too. I'm never handed one that the layout can't support, or one of an average that's no more than two of its standard errors above zero. Its error is honest, as in rule 7.
+13. A percentage and its error don't depend on the unit of the yields, apart from rounding.
 
 ## Other rules
 - A trial is refused if two plots share a position, or a yield is negative, not a number or over 1e300. NaN and -9 aren't taken to mean a lost plot.
@@ -37,3 +39,7 @@
 - A set's only plot is never flagged, unless it's drowned ground. If a set has just two plots and they disagree, both are flagged, since nothing says which is wrong.
 - Drowned ground is judged by what its set gave elsewhere, so zeros in a set that gives next to nothing aren't flagged. If it holds all of a set's plots, it's judged by the trial's average yield.
 - Comparing a variety that was never planted is an error, and so is comparing a set that has no planted variety.
+- Of the reasons for giving no percentage, having no used plots comes first, then the layout's, and last an average that's too near zero.
+- An average is also too near zero if it's so small beside the variety's yield that the percentage or its error would be over 1e308.
+- A percentage is negative if the variety's adjusted yield is.
+- The batch job refuses `--checks` if it's given twice. A set that's listed but has no used plots isn't refused, and each ranked variety's line says so.
