@@ -6,7 +6,7 @@
 
 import ./design { Design }
 import ./reml
-import ./sets { Sets }
+import ./sets { Contrast, Sets }
 import ./surface { Direction, can_show_stripes }
 
 // The stripes along one direction.
@@ -25,8 +25,14 @@ pub type Striping {
   traces: Map<i32, Trace> = Map(),
 }
 
-// `share` is the set's share of the trial's plots.
-data SetCrowding { crowding: F64, share: F64 }
+data SetCrowding {
+  crowding: F64,
+  // The set's share of the trial's plots.
+  share: F64,
+  variety_count: F64,
+  // The sum of its varieties' own crowding.
+  of_varieties: F64,
+}
 
 pub fn Striping.new(
   design: Design,
@@ -36,7 +42,7 @@ pub fn Striping.new(
 ) -> Striping {
   lines = design.plantings.map(planting => planting.position.line(direction))
   crowding = crowding_of(design, lines)
-  set_crowding = set_crowding_of(design, sets, lines)
+  set_crowding = set_crowding_of(design, sets, lines, crowding)
   if design.surface.is_striped(direction) {
     // The prior is worth one degree of freedom.
     return Striping {
@@ -71,6 +77,29 @@ pub fn Striping.variance_in(self, sets: [Int], varieties: [Int] = []) -> F64 {
   @variance * max(of_sets, varieties.sum(variety => @crowding[variety]))
 }
 
+// The same for a contrast, whose variety is in `own_set`. If both weights are 1 and the set has one
+// other variety, this agrees with their difference.
+pub fn Striping.variance_in_contrast(self, contrast: Contrast, own_set: Int) -> F64 {
+  Contrast { variety, weight, set, set_weight } = contrast
+  (first, second) = (@sets[own_set], @sets[set])
+  if own_set == set {
+    of_sets = (weight - set_weight).powi(2) * second.crowding
+    of_varieties =
+      contrast.variance_within(@crowding[variety], second.of_varieties, second.variety_count)
+    return @variance * max(of_sets, of_varieties)
+  }
+
+  of_sets = first.apart(weight, set_weight) + second.apart(set_weight, weight)
+  of_varieties = weight.powi(2) * @crowding[variety] + set_weight.powi(2) * second.crowding
+  @variance * max(of_sets, of_varieties)
+}
+
+// One set's part in a weighted difference with another. The higher its lines are, the lower the
+// rest are against the trial's average soil, and the other set is among the rest.
+fn SetCrowding.apart(self, weight: F64, other_weight: F64) -> F64 {
+  @crowding * weight * (weight + other_weight * @share / (1.0 - @share))
+}
+
 // The variance is that of the value's error, in units of the noise's.
 pub data Stripe { value: F64, variance: F64 }
 
@@ -94,7 +123,12 @@ fn crowding_of(design: Design, lines: [i32]) -> Map<Int, F64> {
   )
 }
 
-fn set_crowding_of(design: Design, sets: Sets, lines: [i32]) -> Map<Int, SetCrowding> {
+fn set_crowding_of(
+  design: Design,
+  sets: Sets,
+  lines: [i32],
+  crowding: Map<Int, F64>,
+) -> Map<Int, SetCrowding> {
   sizes = line_sizes(lines)
   Map.of_pairs(design.members(sets).map((set, varieties) => {
     plots = varieties.flat_map(variety => design.group(variety).plots)
@@ -103,6 +137,8 @@ fn set_crowding_of(design: Design, sets: Sets, lines: [i32]) -> Map<Int, SetCrow
       SetCrowding {
         crowding: crowding_in(plots, lines, sizes),
         share: F64(plots.size) / F64(lines.size),
+        variety_count: F64(varieties.size),
+        of_varieties: varieties.sum(variety => crowding[variety]),
       },
     )
   }))

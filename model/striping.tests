@@ -22,21 +22,61 @@ test "crowding is what going through every pair of plots gives" (seed: u32) {
   }
 }
 
-test "sets that fill whole columns have those columns' stripes, and so do their varieties" {
-  // Set 1 has the first column and set 2 the next two. Each variety has one plot, but for a check.
-  design = Design.new(List.filled_by(400, cell => Planting {
-    position: Position { row: i32(cell / 4), column: i32(cell % 4) },
-    variety: if cell % 4 == 3 { -1 } else { cell },
+// Lays out varieties a row at a time, and gives their columns stripes whose variance is 1.
+fn columns_of(varieties: [Int], count: Int, sets: Sets) -> Striping {
+  design = Design.new(List.filled_by(varieties.size, cell => Planting {
+    position: Position { row: i32(cell / count), column: i32(cell % count) },
+    variety: varieties[cell],
   }))
 
-  sets = Sets { named: Map.of_pairs(List.filled_by(400, cell => (cell, 1 + Int(cell % 4 > 0)))) }
   var rng = random.new(1)
-  estimate = reml.estimate(design, sets, List.filled_by(400, _ => rng.float()))
-  columns = Striping { ..Striping(design, sets, estimate, :column), variance: 1.0 }
+  estimate = reml.estimate(design, sets, varieties.map(_ => rng.float()))
+  Striping { ..Striping(design, sets, estimate, :column), variance: 1.0 }
+}
+
+// Set 1 has the first column and set 2 the next two. Each variety has one plot, but for a check.
+fn sets_in_columns() -> Striping {
+  sets = Sets { named: Map.of_pairs(List.filled_by(400, cell => (cell, 1 + Int(cell % 4 > 0)))) }
+  columns_of(List.filled_by(400, cell => if cell % 4 == 3 { -1 } else { cell }), 4, sets)
+}
+
+test "sets that fill whole columns have those columns' stripes, and so do their varieties" {
+  columns = sets_in_columns()
   expect columns.variance_in([1]).is_near(1.0 - 0.25, 0.01)
   expect columns.variance_in([1, 2]).is_near(1.0 + 0.5, 0.02)
   expect columns.variance_in([1, 2], [0, 1]) == columns.variance_in([1, 2])
   expect columns.variance_in([2, 2], [1, 2]) == 0.0
+}
+
+test "a contrast has the stripes of the columns that its two sets fill, as worked out by hand" {
+  (columns, set_weight) = (sets_in_columns(), each(0.0, 0.5, 1.0, 3.0))
+
+  // These are how much of each column's stripe is in it, measured from the mean of the four.
+  (variety, own_set, shares) = each(
+    (0, 1, [1.0, -set_weight / 2.0, -set_weight / 2.0, 0.0]),
+    (1, 2, [0.0, (1.0 - set_weight) / 2.0, (1.0 - set_weight) / 2.0, 0.0]),
+  )
+
+  expected = shares.sum(share => (share - shares.sum() / 4.0).powi(2))
+  contrast = Contrast { variety, weight: 1.0, set: 2, set_weight }
+  expect columns.variance_in_contrast(contrast, own_set).is_near(expected, 0.02 * expected)
+}
+
+test "a contrast between strips has the stripes of their difference, or of one strip's yield" {
+  // Varieties 0 and 1 are set 1, variety 2 is set 2, and they have one, two and three columns.
+  order = [0, 1, 2, 3, 4, 1, 2, 3, 4, 2]
+  sets = Sets { named: Map.of_pairs([(0, 1), (1, 1), (2, 2)]) }
+  columns = columns_of(List.filled_by(200, cell => order[cell % 10]), 10, sets)
+  (variety, set, set_weight, expected) = each(
+    (0, 1, 1.0, columns.variance_in([1, 1], [0, 1]) / 4.0),
+    (1, 1, 1.0, columns.variance_in([1, 1], [0, 1]) / 4.0),
+    (0, 2, 1.0, columns.variance_in([1, 2], [0, 2])),
+    (0, 1, 0.0, columns.variance_in([1], [0])),
+    (0, 2, 0.0, columns.variance_in([1], [0])),
+  )
+
+  contrast = Contrast { variety, weight: 1.0, set, set_weight }
+  expect columns.variance_in_contrast(contrast, sets.of(variety)).is_near(expected, 1e-12)
 }
 
 test "a single row's map gets no stripes from its noise" {
