@@ -143,6 +143,8 @@ pub data Pool {
   weights: Sparse,
   // What the variance of its average would be if the surface were known.
   own_variance: F64,
+  // The sum of its varieties' own variances.
+  variety_variances: F64,
   // The variance of its mean soil, and that soil's covariance with each of the surface's
   // coefficients.
   soil_variance: F64 = 0.0,
@@ -158,17 +160,19 @@ fn Design.pool(
   edit equations: OuterSum,
 ) -> Pool {
   var totals = List.filled(@surface.coefficient_count(), 0.0), total_worth = 0.0
+  var variety_variances = 0.0
   for variety in varieties {
     group = @groups[variety]
     worth = ratios.variety * group.trust(ratios)
     equations.add(group.weights, worth)
     group.weights.add_to(edit totals, worth)
     total_worth += worth
+    variety_variances += group.own_variance(ratios)
   }
 
   weights = Sparse.of(totals.map(total => total / total_worth))
   equations.add(weights, -total_worth)
-  Pool { set, varieties, weights, own_variance: 1.0 / total_worth }
+  Pool { set, varieties, weights, own_variance: 1.0 / total_worth, variety_variances }
 }
 
 // Returns the covariance of what the set's average variety would yield on two soils, given that of

@@ -4,7 +4,7 @@ import math
 import ./design { Design, Group, Planting, Pool, Solution, difference_variance }
 import ./matrix { Sparse }
 import ./reml { Precision }
-import ./sets { Sets }
+import ./sets { Contrast, Sets }
 import ./striping { Striping }
 import ./surface { Direction, Position }
 
@@ -150,10 +150,21 @@ fn Fit.variety_error(self, varieties: [Int], variance: F64) -> F64 {
 
 // The same for one set's average, or the difference between two.
 fn Fit.set_error(self, sets: [Int], variance: F64) -> F64 {
-  own = sets.sum(
-    set => @own_variance(@pool(set).varieties) / F64(@pool(set).varieties.size).powi(2)
-  )
+  own = sets.sum(set => @pool(set).variety_variances / F64(@pool(set).varieties.size).powi(2))
   @striped_error(variance, own, each => each.variance_in(sets))
+}
+
+// The same for a contrast.
+fn Fit.contrast_error(self, contrast: Contrast, variance: F64) -> F64 {
+  (pool, own_set) = (@pool(contrast.set), @sets.of(contrast.variety))
+  (alone, count) = (@own_variance([contrast.variety]), F64(pool.varieties.size))
+  own = if own_set == contrast.set {
+    contrast.variance_within(alone, pool.variety_variances, count)
+  } else {
+    contrast.weight.powi(2) * alone + (contrast.set_weight / count).powi(2) * pool.variety_variances
+  }
+
+  @striped_error(variance, own, each => each.variance_in_contrast(contrast, own_set))
 }
 
 // `own` is what the variance would be if all else were known. The more of it comes from stripes,
@@ -199,19 +210,23 @@ pub fn Fit.variety_deviation(self) -> F64 { @deviation(1.0 / @solution.ratios.va
 pub fn Fit.adjusted_yield(self, variety: Int) -> Estimate {
   claim not result.value.is_nan()
 
-  group = @design.group(variety)
-  trust = group.trust(@solution.ratios)
-  pool = @solution.covariance.pool_of(variety)
-  variance = group.own_variance(@solution.ratios)
-    + pool.on_soils(@baseline.weights, @baseline.weights, @baseline.variance)
-    - 2.0 * trust
-      * pool.on_soils(@baseline.weights, group.weights, group.weights.dot(@baseline.covariances))
-    + trust * trust * @solution.covariance.ground_variance(variety, group)
-  value = @mean_yield(pool.set) + @scale.span * @solution.effects[variety]
+  variance = @yield_variance(variety)
+  value = @mean_yield(@sets.of(variety)) + @scale.span * @solution.effects[variety]
 
   // Nothing is higher than a NaN, so one would be ranked first.
   if value.is_nan() { panic("the model's equations have a finite solution") }
   Estimate { value, standard_error: @variety_error([variety], variance) }
+}
+
+fn Fit.yield_variance(self, variety: Int) -> F64 {
+  group = @design.group(variety)
+  trust = group.trust(@solution.ratios)
+  pool = @solution.covariance.pool_of(variety)
+  group.own_variance(@solution.ratios)
+    + pool.on_soils(@baseline.weights, @baseline.weights, @baseline.variance)
+    - 2.0 * trust
+      * pool.on_soils(@baseline.weights, group.weights, group.weights.dot(@baseline.covariances))
+    + trust * trust * @solution.covariance.ground_variance(variety, group)
 }
 
 // Returns how much more variety `a` yields than `b`.
@@ -244,6 +259,55 @@ pub fn Fit.set_difference(self, a: Int, b: Int) -> Estimate {
   Estimate { value: @lead(a, b), standard_error: @set_error([a, b], variance) }
 }
 
+// Returns a variety's adjusted yield as a percentage of a set's average, which should be well above
+// zero. The set has some other variety.
+//
+// To first order, a ratio's error is that of the yield less that ratio of the average, divided
+// by the average (the delta method).
+pub fn Fit.percentage(self, variety: Int, set: Int) -> Estimate {
+  average = @mean_yield(set)
+  ratio = @adjusted_yield(variety).value / average
+
+  // Neither weight is over 1, so their squares can't overflow.
+  size = max(ratio.abs(), 1.0)
+  contrast = Contrast { variety, weight: 1.0 / size, set, set_weight: ratio / size }
+  error = @contrast_error(contrast, @contrast_variance(contrast))
+  Estimate { value: 100.0 * ratio, standard_error: 100.0 * (error / average) * size }
+}
+
+// This takes no pass over the set's varieties or the whole matrix, since it's asked of each
+// variety.
+fn Fit.contrast_variance(self, contrast: Contrast) -> F64 {
+  Contrast { variety, weight, set, set_weight } = contrast
+  (group, pool) = (@design.group(variety), @pool(set))
+  own_pool = @solution.covariance.pool_of(variety)
+  trust = group.trust(@solution.ratios)
+
+  // Any variety shares the errors in the soil with the set. One of its own is also part of its
+  // mean, and is pulled toward the same average as the rest.
+  var shared = trust * @soil_covariance(group.weights, pool)
+    + (1.0 - trust) * @soil_covariance(own_pool.weights, pool)
+  if own_pool.set == set {
+    total_pull = @solution.ratios.variety * pool.variety_variances
+    shared += (
+      group.own_variance(@solution.ratios) + (1.0 - trust) * total_pull * pool.own_variance
+    ) / F64(pool.varieties.size)
+  }
+
+  set_variance = @variance_on_known_soil(pool) + @soil_covariance(pool.weights, pool)
+  weight.powi(2) * @yield_variance(variety)
+    + set_weight.powi(2) * set_variance
+    - 2.0 * weight * set_weight * shared
+}
+
+// The covariance of some soil with a set's mean soil, when both are measured from the baseline.
+fn Fit.soil_covariance(self, weights: Sparse, pool: Pool) -> F64 {
+  weights.dot(pool.covariances)
+    - weights.dot(@baseline.covariances)
+    - pool.weights.dot(@baseline.covariances)
+    + @baseline.variance
+}
+
 fn Fit.pool(self, set: Int) -> read Pool {
   @solution.covariance.pools.get(set) else panic("only a set with used plots is asked about")
 }
@@ -251,7 +315,7 @@ fn Fit.pool(self, set: Int) -> read Pool {
 // What the variance of a set's mean yield would be if the surface were known.
 fn Fit.variance_on_known_soil(self, pool: Pool) -> F64 {
   count = F64(pool.varieties.size)
-  own = @own_variance(pool.varieties) / count
+  own = pool.variety_variances / count
   pull = @solution.ratios.variety * own
   own / count + pull * pull * pool.own_variance
 }

@@ -78,6 +78,51 @@ test "sets' averages, their differences and their errors match the textbook equa
   }
 }
 
+test "percentages and their errors match the textbook equations" (seed: u32) {
+  fit = fit_of(plain.sample_in_sets(seed))
+  model = fit.plain_of(fit.observations)
+  for set, _ in fit.solution.averages {
+    average = plain.plus(fit.plain_baseline(), fit.plain_merit(model, set), 1.0)
+    for variety, _ in fit.design.groups {
+      // A set's only variety has no error, which the caller says without asking the model.
+      if fit.pool(set).varieties == [variety] { continue }
+
+      own = plain.plus(fit.plain_baseline(), model.merit(variety), 1.0)
+      ratio = model.value(own) / model.value(average)
+      contrast = Contrast { variety, weight: 1.0, set, set_weight: ratio }
+      error = fit.contrast_error(contrast, model.variance(plain.plus(own, average, -ratio)))
+      found = fit.percentage(variety, set)
+      expect found.value.is_near(100.0 * ratio, 1e-6)
+      expect found.standard_error.is_near(100.0 * error / model.value(average), 1e-6)
+    }
+  }
+}
+
+test "a contrast's error is widened just as a yield's, an average's or a difference's is" (
+  seed: u32,
+) {
+  fit = fit_of(plain.sample_in_sets(seed))
+  for set, pool in fit.solution.covariance.pools {
+    for variety, _ in fit.design.groups {
+      both = Contrast { variety, weight: 1.0, set, set_weight: 1.0 }
+      expect fit.contrast_error(Contrast { ..both, set_weight: 0.0 }, 4.0)
+        .is_near(fit.variety_error([variety], 4.0), 1e-9)
+      if pool.varieties.filter(other => other != variety) is [other] {
+        count = F64(pool.varieties.size)
+        expect (count * fit.contrast_error(both, 4.0 / count.powi(2))).is_near(
+          fit.variety_error([variety, other], 4.0),
+          1e-9,
+        )
+      }
+
+      if not pool.varieties.has(variety) {
+        expect fit.contrast_error(Contrast { ..both, weight: 0.0 }, 4.0)
+          .is_near(fit.set_error([set], 4.0), 1e-9)
+      }
+    }
+  }
+}
+
 test "replication takes two plots of one variety" {
   observations = fit_of(plain.sample(1)).observations
   expect has_replication(observations[..2])
