@@ -121,13 +121,17 @@ fn Layout.contact(self, a: Int, b: Int) -> F64 {
   F64(@contacts.get((min(a, b), max(a, b))) else 0) / (@groups[a].count() * @groups[b].count())
 }
 
-// Judges two sets by the pairs that have one variety from each.
+// Judges two sets, or a variety and a set, by the pairs that have one variety from each.
 pub type SetLayout {
   // The varieties of each set that has used plots.
   pub readonly members: Map<Int, List<Int>>,
+  // The sets that have two varieties that are separated from each other.
+  divided: Set<Int>,
   footprints: Map<Int, Footprint>,
   // For two sets, the patchiness that their varieties lose by touching, added up over the pairs.
   relief: Map<(Int, Int), F64>,
+  // The same for a variety and a set, which may be its own.
+  variety_relief: Map<(Int, Int), F64>,
   coarseness: F64,
 }
 
@@ -147,17 +151,22 @@ pub fn SetLayout.new(layout: Layout, design: Design, sets: Sets) -> SetLayout {
   members = design.members(sets)
   var footprints = Map<Int, Footprint>(), relief = Map<(Int, Int), F64>()
   for set, varieties in members { footprints[set] = layout.footprint(varieties) }
+
+  var variety_relief = Map<(Int, Int), F64>()
   for (a, b), _ in layout.contacts {
+    lost = min(layout.contact(a, b), layout.contact(a, a) + layout.contact(b, b))
+    if a == b or lost == 0.0 { continue }
+
     (first, second) = (sets.of(a), sets.of(b))
+    variety_relief.get_or_insert((a, second), 0.0) += lost
+    variety_relief.get_or_insert((b, first), 0.0) += lost
     if first != second {
-      relief.get_or_insert((min(first, second), max(first, second)), 0.0) += min(
-        layout.contact(a, b),
-        layout.contact(a, a) + layout.contact(b, b),
-      )
+      relief.get_or_insert((min(first, second), max(first, second)), 0.0) += lost
     }
   }
 
-  SetLayout { members, footprints, relief, coarseness: layout.coarseness }
+  divided = Set.of(members.keys().filter(set => layout.separates_any(members[set], members[set])))
+  SetLayout { members, divided, footprints, relief, variety_relief, coarseness: layout.coarseness }
 }
 
 fn Layout.footprint(self, varieties: [Int]) -> Footprint {
@@ -184,6 +193,36 @@ pub fn SetLayout.efficiency(self, a: Int, b: Int) -> F64 {
   relief = (@relief.get((min(a, b), max(a, b))) else 0.0) / pair_count
   unseen = 2.0 * @coarseness * (first.patchiness + second.patchiness - relief)
   uniform / (uniform + soil + unseen)
+}
+
+// Returns whether a variety is separated from any of a set's. Both have used plots.
+pub fn SetLayout.separates_variety(self, layout: Layout, variety: Int, set: Int) -> Bool {
+  // No variety is in the same zone as all of a divided set. Any other set is all in one zone.
+  @divided.has(set) or layout.separates(variety, @members[set][0])
+}
+
+// The same as `efficiency`, for the pairs of one variety with each other variety of a set. There's
+// at least one pair. The variety is in `own_set`.
+pub fn SetLayout.variety_efficiency(
+  self,
+  layout: Layout,
+  variety: Int,
+  own_set: Int,
+  set: Int,
+) -> F64 {
+  (group, footprint, count) = (layout.groups[variety], @footprints[set], F64(@members[set].size))
+
+  // The set's means include a member's pair with itself, so both ends of that pair are taken out.
+  // It adds nothing to the soil's part.
+  weight = if own_set == set { 1.0 - 2.0 / count } else { 1.0 }
+  uniform = weight * group.own_variance(reference) + footprint.uniform
+  soil = layout.covariance.soil_variances[variety]
+    + footprint.soil_variance
+    - 2.0 * group.weights.dot(footprint.covariances)
+
+  relief = (@variety_relief.get((variety, set)) else 0.0) / count
+  patchiness = weight * layout.contact(variety, variety) + footprint.patchiness - relief
+  uniform / (uniform + soil + 2.0 * @coarseness * patchiness)
 }
 
 // The bands that a field falls into when it's cut along each line that no variety crosses. Each

@@ -67,6 +67,33 @@ test "two sets are judged as going through every pair of their varieties does" (
   }
 }
 
+test "a variety and a set are judged as going through its pairs with the set's others does" (
+  seed: u32,
+) {
+  sample = plain.sample_in_sets(seed)
+  design = Design.new(sample.plantings)
+  layout = Layout { ..Layout.new(design), coarseness: each(0.0, 0.7) }
+  sets = SetLayout.new(layout, design, sample.sets)
+  for set, members in sets.members {
+    for variety, group in design.groups {
+      others = members.filter(other => other != variety)
+      expect sets.separates_variety(layout, variety, set)
+        == others.any(other => layout.separates(variety, other))
+      if others.is_empty() { continue }
+
+      var uniform = 0.0, variance = 0.0
+      for other in others {
+        own = 1.0 / group.count() + 1.0 / design.groups[other].count()
+        uniform += own
+        variance += own / layout.efficiency(variety, other)
+      }
+
+      expect sets.variety_efficiency(layout, variety, sample.sets.of(variety), set)
+        .is_near(uniform / variance, 1e-5)
+    }
+  }
+}
+
 test "sets of solid patches are confounded in a field of any size, however they're mixed" {
   set_time_limit(120s)
   side = each(12, 48, 96)
