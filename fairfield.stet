@@ -8,6 +8,7 @@ import ./model/design { are_members }
 import ./model/fit { Estimate, Fit, Observation, has_replication, is_replicated }
 import ./model/sets { Sets }
 import ./model/surface { Position }
+import ./percentage { Percentage, percentage_of }
 import ./ranking { VarietyResult }
 import ./screening
 import ./set_table { SetResult }
@@ -418,4 +419,13 @@ export fn Analysis.compare_sets(self, a: Int, b: Int) -> Comparison fails Unknow
   if not @report.sets.any(row => row.set == a) { fail UnknownSet { set: a } }
   if not @report.sets.any(row => row.set == b) { fail UnknownSet { set: b } }
   comparison.compare_sets(@fit, @layout, @set_layout, @min_efficiency, a, b)
+}
+
+// Returns a variety's adjusted yield as a percentage of a set's average, or why there's none to
+// give. The variety may be in the set.
+export fn Analysis.percentage(self, variety: Int, set: Int) -> Percentage
+    fails UnknownVariety | UnknownSet {
+  if not @planted.has(variety) { fail UnknownVariety { variety } }
+  listed = @report.sets.first_where(row => row.set == set) else fail UnknownSet { set }
+  percentage_of(@fit, @layout, @set_layout, @min_efficiency, variety, listed)
 }

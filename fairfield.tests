@@ -535,6 +535,61 @@ test "odd trials in sets get finite answers, and sets are judged without their y
   }
 }
 
+test "in any odd trial, a percentage is finite, and is given just as its comparisons are" (
+  odd_plots: List<OddPlot>,
+  sets: [Few; 5],
+  exclude_suspicious: Bool,
+) {
+  (plots, pairs) = (odd_trial(odd_plots), odd_pairs(sets))
+  analysis = analyze_with_sets(plots, pairs, Options { exclude_suspicious }) catch :no_replication {
+    return
+  }
+
+  report = analysis.report()
+  for listed in report.sets {
+    members = report.varieties.filter(row => row.set == listed.set and row.standing is not none)
+    for row in report.varieties {
+      answer = analysis.percentage(row.variety, listed.set)
+      expect (answer is :no_plots) == (row.standing is none or members.is_empty())
+      (some(standing), some(average)) = (row.standing, listed.average) else continue
+
+      others = members.filter(other => other.variety != row.variety)
+      comparisons = others.map(other => analysis.compare(row.variety, other.variety))
+      is_supported = others.is_empty() or comparisons.any(each => each is :supported(_))
+      is_clear = average.value > 2.0 * average.standard_error
+      ratio = standing.adjusted_yield.value / average.value
+      expect (answer is :separated) == comparisons.has(:separated)
+      match answer {
+        :supported(percent) => {
+          expect is_supported and is_clear and is_sound(percent)
+          expect percent.value.is_near(100.0 * ratio, 1e-9 * percent.value.abs())
+        }
+        :confounded(share) =>
+          expect 0.0 < share < 0.5 and comparisons.any(each => each is :confounded(_))
+        :average_near_zero => expect is_supported and (not is_clear or ratio.abs() > 1e290)
+        :no_plots | :separated => {}
+      }
+    }
+  }
+}
+
+test "in any odd trial, the unit of the yields changes no percentage and no error" (
+  odd_plots: List<OddPlot>,
+  sets: [Few; 5],
+) {
+  // These can't be scaled both ways. Any other yield times a power of two isn't rounded at all.
+  plots = odd_trial(odd_plots.filter(odd => odd.harvest is not :tiny | :huge))
+  factor = each(2.0.powi(-900), 2.0.powi(980))
+  scaled = plots.map(plot => Plot { ..plot, harvest: plot.harvest.map(h => h * factor) })
+  before = analyze_with_sets(plots, odd_pairs(sets), Options {}) catch :no_replication { return }
+  after = analyze_with_sets(scaled, odd_pairs(sets), Options {})
+  for row in before.report().varieties {
+    for listed in before.report().sets {
+      expect after.percentage(row.variety, listed.set) == before.percentage(row.variety, listed.set)
+    }
+  }
+}
+
 test "in any odd trial, raising one set's yields moves nothing but that set" (
   odd_plots: List<OddPlot>,
   sets: [Few; 5],

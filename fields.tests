@@ -58,6 +58,18 @@ pub fn small_trial(seed: Int) -> List<Plot> {
   harvested(edit rng, plots, effects, 2.0)
 }
 
+// A Latin square of five varieties with no noise, and a lost plot each of varieties 6 and 7.
+pub fn square() -> List<Plot> {
+  plots = List.filled_by(25, cell => {
+    (row, column) = (cell / 5, cell % 5)
+    index = (row + 2 * column) % 5
+    harvest = [10.0, 12.0, 14.0, 20.0, 22.0][index]
+    Plot { row: i32(row), column: i32(column), variety: index + 1, harvest }
+  })
+
+  plots + List.filled_by(2, at => Plot { row: 5, column: i32(at), variety: 6 + at, harvest: none })
+}
+
 // What drills and harvesters leave: a random effect for each row and for each column.
 pub type Stripes { rows: List<F64>, columns: List<F64> }
 

@@ -210,6 +210,11 @@ pub fn SetLayout.variety_efficiency(
   own_set: Int,
   set: Int,
 ) -> F64 {
+  // What follows would give the same answer for a single pair, but only up to rounding.
+  if @members[set].size <= 2 and @members[set].filter(other => other != variety) is [other] {
+    return layout.efficiency(variety, other)
+  }
+
   (group, footprint, count) = (layout.groups[variety], @footprints[set], F64(@members[set].size))
 
   // The set's means include a member's pair with itself, so both ends of that pair are taken out.

@@ -2,7 +2,7 @@
 
 import random { Rng }
 import ./fairfield { Analysis, Options, Report, UnknownSet, analyze, analyze_with_sets }
-import ./fields
+import ./fields { square }
 import ./model/fit { Estimate }
 import ./ranking { Standing }
 import ./set_table { SetResult }
@@ -16,18 +16,6 @@ fn report_of(plots: [Plot], pairs: [Membership]) -> Report {
 
 fn standing(report: Report, variety: Int) -> Standing {
   report.varieties.first_where(row => row.variety == variety)?.standing else panic("it's ranked")
-}
-
-// A Latin square of five varieties with no noise, and a lost plot each of varieties 6 and 7.
-fn square() -> List<Plot> {
-  plots = List.filled_by(25, cell => {
-    (row, column) = (cell / 5, cell % 5)
-    index = (row + 2 * column) % 5
-    harvest = [10.0, 12.0, 14.0, 20.0, 22.0][index]
-    Plot { row: i32(row), column: i32(column), variety: index + 1, harvest }
-  })
-
-  plots + List.filled_by(2, at => Plot { row: 5, column: i32(at), variety: 6 + at, harvest: none })
 }
 
 fn square_pairs() -> List<Membership> { fields.named(4, 7, 2) + [pair(7, 3), pair(99, 4)] }

@@ -1,0 +1,54 @@
+// Gives a variety's yield as a percentage of a set's average, if the trial allows it.
+
+import ./comparison { Efficiency }
+import ./layout { Layout, SetLayout }
+import ./model/fit { Estimate, Fit }
+import ./set_table { SetResult }
+
+// A percentage compares the variety with the set's others, so it's refused as a comparison is. If
+// several reasons hold, the answer is the first of them.
+pub type Percentage =
+  // 100 times the variety's adjusted yield, divided by the set's average. The error is in points of
+  // percent.
+  | supported(Estimate)
+  // The variety or the set has no used plots.
+  | no_plots
+  // The variety is separated from some variety of the set.
+  | separated
+  // The efficiency of comparing it with the set's other varieties, which this holds, is below the
+  // caller's minimum.
+  | confounded(F64)
+  // The set's average is no more than two of its standard errors above zero, or is so small that
+  // the percentage would overflow.
+  | average_near_zero
+
+pub fn percentage_of(
+  fit: Fit,
+  layout: Layout,
+  set_layout: SetLayout,
+  min_efficiency: Efficiency,
+  variety: Int,
+  listed: SetResult,
+) -> Percentage {
+  average = listed.average else return :no_plots
+  if not fit.design.groups.has(variety) { return :no_plots }
+  if set_layout.separates_variety(layout, variety, listed.set) { return :separated }
+
+  is_alone = set_layout.members[listed.set] == [variety]
+  if not is_alone {
+    efficiency = set_layout.variety_efficiency(layout, variety, fit.sets.of(variety), listed.set)
+    if not efficiency >= min_efficiency { return :confounded(efficiency) }
+  }
+
+  if not average.value > 2.0 * average.standard_error { return :average_near_zero }
+  if is_alone {
+    return :supported(Estimate { value: 100.0, standard_error: 0.0 })
+  }
+
+  estimate = fit.percentage(variety, listed.set)
+  if estimate.value.is_finite() and estimate.standard_error.is_finite() {
+    :supported(estimate)
+  } else {
+    :average_near_zero
+  }
+}
