@@ -185,11 +185,8 @@ fn Plan.score(self, trials: Int, options: Options = Options {}, seed: Int = 7) -
     scores.pairs += fields.named(set * @varieties / @sets, (set + 1) * @varieties / @sets, set + 1)
   }
 
-  size = @rows * @columns
   for _ in 0..trials {
-    places = if @is_in_strips { @columns } else { size }
-    order = fields.blocks(edit rng, @varieties, places / @varieties)
-    layout = fields.planted(List.filled_by(size, cell => order[cell % places]), @columns)
+    layout = @layout(edit rng)
     effects = List.filled_by(@varieties, _ => 4.0 * rng.normal())
     stripes = Stripes(edit rng, @rows, @columns)
     plots = layout.map(plot => @turn(Plot {
@@ -206,6 +203,13 @@ fn Plan.score(self, trials: Int, options: Options = Options {}, seed: Int = 7) -
   }
 
   scores
+}
+
+fn Plan.layout(self, edit rng: Rng) -> List<Plot> {
+  size = @rows * @columns
+  places = if @is_in_strips { @columns } else { size }
+  order = fields.blocks(edit rng, @varieties, places / @varieties)
+  fields.planted(List.filled_by(size, cell => order[cell % places]), @columns)
 }
 
 fn Plan.turn(self, plot: Plot) -> Plot {
@@ -524,4 +528,71 @@ test "beside many varieties that gave little, the larger noise of the sound ones
   }
 
   expect (F64(flagged) / F64(20 * 12 * 3)).is_near(0.2, 0.02)
+}
+
+// The tests below are of percentages.
+
+// Returns the tallies of the other varieties' percentages of set 1, and of its own varieties'.
+// Those are the first `checks` varieties, and they yield about `level`. No plot gives less than
+// nothing.
+fn Plan.score_percentages(
+  self,
+  checks: Int,
+  level: F64,
+  noise: F64,
+  trials: Int,
+  options: Options = Options {},
+) -> (Tally, Tally) {
+  var rng = random.new(7), others = Tally {}, own = Tally {}
+  for _ in 0..trials {
+    layout = @layout(edit rng)
+    merits =
+      List.filled_by(@varieties, v => 4.0 * rng.normal() + if v < checks { level } else { 100.0 })
+    stripes = Stripes(edit rng, @rows, @columns)
+    plots = layout.map(plot => @turn(Plot {
+      ..plot,
+      harvest: max(merits[plot.variety] + @ground.soil(plot, stripes) + noise * rng.normal(), 0.0),
+    }))
+
+    soil = layout.sum(plot => @ground.soil(plot, stripes)) / F64(layout.size)
+    average = merits[..checks].sum() / F64(checks) + soil
+    analysis = analyze_with_sets(plots, fields.named(0, checks, 1), options)
+    for variety, merit in merits {
+      :supported(percent) = analysis.percentage(variety, 1) else continue
+      edit tally = if variety < checks { own } else { others }
+      tally.add(percent, 100.0 * ((merit + soil) / average))
+    }
+  }
+
+  (others, own)
+}
+
+test "percentages of the checks are within two errors of the truth about 19 times in 20" {
+  set_time_limit(240s)
+  (checks, level) = each((4, 100.0), (1, 100.0), (4, 50.0))
+  (others, own) = Plan { ground: :smooth, varieties: 60 }.score_percentages(checks, level, 3.0, 200)
+  expect others.is_honest() and others.count * 100 >= 200 * (60 - checks) * 99
+  expect if checks == 1 { own.coverage() == 1.0 } else { own.is_honest() }
+}
+
+test "a strip's percentage gets an honest error on striped soil, whether it's short or long" {
+  set_time_limit(240s)
+  (rows, trials, level) = each((15, 100, 100.0), (15, 100, 50.0), (200, 30, 100.0))
+  (others, own) =
+    Plan { rows, is_in_strips: true }.score_percentages(2, level, 2.0, trials, any_efficiency)
+  expect others.coverage() >= 0.88 and own.coverage() >= 0.88
+}
+
+test "a strip's percentage gets an honest error when the stripes are too many to fit" {
+  set_time_limit(240s)
+  plan = Plan { ground: :only_striped, rows: 12, columns: 1000, varieties: 500, is_in_strips: true }
+  (others, own) = plan.score_percentages(100, each(100.0, 50.0), 2.0, 4, any_efficiency)
+  expect others.is_honest() and own.is_honest()
+}
+
+test "percentages of a check that's only a few errors above zero are overconfident" {
+  set_time_limit(240s)
+  (level, coverage) = each((3.0, 0.82), (10.0, 0.92))
+  (others, _) = Plan { ground: :level, varieties: 60 }.score_percentages(1, level, 3.0, 300)
+  expect others.coverage().is_near(coverage, 0.02)
 }
