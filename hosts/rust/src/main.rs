@@ -3,17 +3,30 @@
 mod input;
 mod output;
 
+use output::Percentages;
 use std::{env, error::Error, fs, io, io::Write, process::ExitCode};
-use stet_fairfield::{analyze_with_sets, stet, Options};
+use stet_fairfield::{analyze_with_sets, stet, Analysis, Options, Report};
 
-const USAGE: &str =
-    "usage: trial-report [--exclude-suspicious] PLOTS.csv [VARIETY:VARIETY | setN:setN ...]";
+const USAGE: &str = "usage: trial-report [--exclude-suspicious] [--checks N] PLOTS.csv \
+    [VARIETY:VARIETY | setN:setN ...]";
 
-fn run(args: &[String]) -> Result<(), Box<dyn Error>> {
+fn run(mut args: &[String]) -> Result<(), Box<dyn Error>> {
     let mut options = Options::with_defaults();
-    options.exclude_suspicious = args.first().is_some_and(|arg| arg == "--exclude-suspicious");
-    let [path, pairs @ ..] = &args[usize::from(options.exclude_suspicious)..] else {
-        return Err(USAGE.into());
+    let mut checks: Option<i64> = None;
+    let (path, pairs) = loop {
+        match args {
+            [flag, rest @ ..] if flag == "--exclude-suspicious" && !options.exclude_suspicious => {
+                options.exclude_suspicious = true;
+                args = rest;
+            }
+            [flag, set, rest @ ..] if flag == "--checks" && checks.is_none() => {
+                let refusal = |_| format!("--checks needs the number of a set, not {set}");
+                checks = Some(set.parse().map_err(refusal)?);
+                args = rest;
+            }
+            [path, pairs @ ..] if path != "--checks" => break (path, pairs),
+            _ => return Err(USAGE.into()),
+        }
     };
     let text = fs::read_to_string(path).map_err(|error| format!("can't read {path}: {error}"))?;
     let trial = input::parse_trial(&text)?;
@@ -35,8 +48,10 @@ fn run(args: &[String]) -> Result<(), Box<dyn Error>> {
         comparisons += &format!("\n{names}: {}\n", output::describe(&comparison));
     }
 
+    let percentages = checks.map(|set| percentages_of(set, &analysis, &report)).transpose()?;
+
     let out = &mut io::stdout().lock();
-    output::write_varieties(out, &report, trial.has_sets)?;
+    output::write_varieties(out, &report, trial.has_sets, percentages.as_ref())?;
     if trial.has_sets {
         output::write_sets(out, &report)?;
     }
@@ -44,6 +59,15 @@ fn run(args: &[String]) -> Result<(), Box<dyn Error>> {
     output::write_suspicious(out, &report)?;
     output::write_fertility_map(out, &report)?;
     Ok(())
+}
+
+fn percentages_of(
+    set: i64,
+    analysis: &Analysis,
+    report: &Report,
+) -> Result<Percentages, Box<dyn Error>> {
+    let answers = report.varieties.iter().map(|result| analysis.percentage(result.variety, set));
+    Ok(Percentages { set, answers: answers.collect::<Result<_, _>>()? })
 }
 
 fn main() -> ExitCode {

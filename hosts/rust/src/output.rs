@@ -4,7 +4,7 @@ use std::collections::{BTreeMap, BTreeSet};
 use std::fmt::Display;
 use std::io::{Result, Write};
 use stet_fairfield::{
-    Comparison, Estimate, Plot, PlotStatus, Report, SetResult, Standing, VarietyResult,
+    Comparison, Estimate, Percentage, Plot, PlotStatus, Report, SetResult, Standing, VarietyResult,
 };
 
 fn with_error(estimate: &Estimate) -> String {
@@ -20,7 +20,31 @@ pub fn describe(comparison: &Comparison) -> String {
     }
 }
 
-pub fn write_varieties(out: &mut impl Write, report: &Report, has_sets: bool) -> Result<()> {
+/// A percentage of one set for each of the report's varieties, in the same order.
+pub struct Percentages {
+    pub set: i64,
+    pub answers: Vec<Percentage>,
+}
+
+/// Only a ranked variety's is printed, so it's the set that can lack plots.
+fn describe_percentage(percentage: &Percentage) -> String {
+    match percentage {
+        Percentage::Supported(percent) => {
+            format!("{:.1} ± {:.1}", percent.value, percent.standard_error)
+        }
+        Percentage::NoPlots => "unsupported: the set has no used plots".into(),
+        Percentage::Separated => describe(&Comparison::Separated),
+        Percentage::Confounded(efficiency) => describe(&Comparison::Confounded(*efficiency)),
+        Percentage::AverageNearZero => "unsupported: the set's average is too near zero".into(),
+    }
+}
+
+pub fn write_varieties(
+    out: &mut impl Write,
+    report: &Report,
+    has_sets: bool,
+    percentages: Option<&Percentages>,
+) -> Result<()> {
     let (average, noise) = (report.average_yield, report.noise_deviation);
     writeln!(out, "Average yield {average:.2}, plot noise {noise:.2}\n")?;
     let in_set = |set: &dyn Display, rank: &dyn Display| {
@@ -30,10 +54,15 @@ pub fn write_varieties(out: &mut impl Write, report: &Report, has_sets: bool) ->
             String::new()
         }
     };
+    let last_cell =
+        |text: Option<String>| text.map_or(String::new(), |text| format!("  {text:>12}"));
 
     let heading = in_set(&"set", &"rank in set");
-    writeln!(out, "rank  variety{heading}  plots  adjusted yield  versus the leader")?;
-    for VarietyResult { variety, set, plot_count, standing } in &report.varieties {
+    let last = last_cell(percentages.map(|column| format!("% of set {}", column.set)));
+    writeln!(out, "rank  variety{heading}  plots  adjusted yield  versus the leader{last}")?;
+    for (at, VarietyResult { variety, set, plot_count, standing }) in
+        report.varieties.iter().enumerate()
+    {
         let Some(Standing { rank, adjusted_yield, versus_leader, rank_in_set, .. }) = standing
         else {
             let place = in_set(set, &"-");
@@ -42,9 +71,10 @@ pub fn write_varieties(out: &mut impl Write, report: &Report, has_sets: bool) ->
         };
         let place = in_set(set, rank_in_set);
         let (adjusted, versus) = (with_error(adjusted_yield), describe(versus_leader));
+        let last = last_cell(percentages.map(|column| describe_percentage(&column.answers[at])));
         writeln!(
             out,
-            "{rank:>4}  {variety:>7}{place}  {plot_count:>5}  {adjusted:>14}  {versus:>17}"
+            "{rank:>4}  {variety:>7}{place}  {plot_count:>5}  {adjusted:>14}  {versus:>17}{last}"
         )?;
     }
     Ok(())

@@ -156,3 +156,98 @@ fn a_file_with_no_column_of_sets_prints_nothing_about_them() {
     assert_eq!(lines[2], "rank variety plots adjusted yield versus the leader");
     assert!(!lines.iter().any(|line| line.contains("set")));
 }
+
+/// A Latin square of varieties 1 to 5 with no noise, and a lost plot each of 6 and 7. If there are
+/// `sets`, there's one for each variety.
+fn square(name: &str, yields: [u8; 5], sets: Option<[i64; 7]>) -> String {
+    let mut text = format!("row,column,variety,yield{}\n", sets.map_or("", |_| ",set"));
+    for cell in 0..27 {
+        let (row, column) = (cell / 5, cell % 5);
+        let index = if row < 5 { (row + 2 * column) % 5 } else { 5 + column };
+        let harvest = yields.get(index).map_or(String::new(), u8::to_string);
+        let set = sets.map_or(String::new(), |sets| format!(",{}", sets[index]));
+        text += &format!("{row},{column},{},{harvest}{set}\n", index + 1);
+    }
+    saved(name, &text)
+}
+
+const YIELDS: [u8; 5] = [10, 12, 14, 20, 22];
+const SETS: Option<[i64; 7]> = Some([0, 0, 0, 2, 2, 2, 3]);
+
+#[test]
+fn checks_add_a_last_column_of_percentages_and_change_nothing_else() {
+    let path = square("checks", YIELDS, SETS);
+    let mut expected = printed(&[&path, "5:1"]);
+    let cells =
+        ["% of set 2", "104.8 ± 0.0", "95.2 ± 0.0", "66.7 ± 0.0", "57.1 ± 0.0", "47.6 ± 0.0"];
+    for (line, cell) in expected[2..].iter_mut().zip(cells) {
+        *line += &format!(" {cell}");
+    }
+
+    let lines = printed(&["--checks", "2", &path, "5:1"]);
+    assert_eq!(lines, expected);
+    assert!(lines[3].starts_with("1 5 ") && lines[7].starts_with("5 1 "), "{lines:#?}");
+    assert_eq!(lines[8], "- 6 2 - 0 no used plots");
+}
+
+#[test]
+fn with_no_column_of_sets_the_checks_are_set_0() {
+    let lines = printed(&["--checks", "0", &square("checks-no-sets", YIELDS, None)]);
+    assert_eq!(lines[2], "rank variety plots adjusted yield versus the leader % of set 0");
+    assert!(lines[3].starts_with("1 5 ") && lines[3].ends_with(" 141.0 ± 0.0"), "{lines:#?}");
+}
+
+#[test]
+fn the_two_options_go_in_either_order() {
+    let square = square("checks-order", YIELDS, SETS);
+    for (set, path) in [("2", square.as_str()), ("0", "sample.csv")] {
+        let lines = printed(&["--checks", set, "--exclude-suspicious", path]);
+        assert_eq!(lines, printed(&["--exclude-suspicious", "--checks", set, path]));
+        assert!(lines[2].ends_with(&format!(" % of set {set}")), "{lines:#?}");
+        assert_eq!(lines.iter().any(|line| line.ends_with(": excluded")), path == "sample.csv");
+    }
+}
+
+#[test]
+fn a_line_with_no_percentage_ends_with_the_reason() {
+    let strip = |name: &str, varieties: &[u8]| {
+        let line = |(at, variety): (usize, &u8)| format!("1,{at},{variety},{variety}\n");
+        let lines: String = varieties.iter().enumerate().map(line).collect();
+        saved(name, &format!("row,column,variety,yield\n{lines}"))
+    };
+    let lost = square("checks-lost", YIELDS, SETS);
+    let dead = square("checks-dead", [0, 12, 14, 20, 22], Some([-1, 0, 0, 0, 0, 0, 0]));
+    let apart = strip("checks-apart", &[7, 7, 8, 8]);
+    let patches = strip("checks-patches", &[7, 7, 7, 7, 7, 7, 7, 8, 7, 8, 8, 8, 8, 8, 8, 8]);
+    for (set, path, reason) in [
+        ("3", lost, "the set has no used plots"),
+        ("-1", dead, "the set's average is too near zero"),
+        ("0", apart, "in separate parts of the field"),
+        ("0", patches, "efficiency is 0."),
+    ] {
+        let leader = &printed(&["--checks", set, &path])[3];
+        let words = leader.trim_end_matches(|c: char| c.is_ascii_digit());
+        assert!(words.ends_with(&format!(" 0.00 ± 0.00 unsupported: {reason}")), "{leader}");
+    }
+}
+
+#[test]
+fn checks_that_are_missing_malformed_or_not_listed_are_refused() {
+    let path = square("checks-refused", YIELDS, SETS);
+    let not_a_number = "--checks needs the number of a set, not ";
+    let cases: [(&[&str], &str); 8] = [
+        (&["--checks", "4", &path], "set 4 has no variety that was planted in this trial\n"),
+        (&["--checks", "x", &path], not_a_number),
+        (&["--checks", "2.0", &path], not_a_number),
+        (&["--checks", &path], not_a_number),
+        (&["--checks", "--exclude-suspicious", &path], not_a_number),
+        (&["--checks"], "usage: "),
+        (&["--checks", "2", "--checks", "0", &path], "usage: "),
+        (&[&path, "--checks", "2"], "usage: "),
+    ];
+    for (args, message) in cases {
+        let output = run(args);
+        assert_eq!((output.status.code(), output.stdout.len()), (Some(1), 0), "{output:?}");
+        assert!(output.stderr.starts_with(message.as_bytes()), "{output:?}");
+    }
+}

@@ -1,7 +1,8 @@
 //! Calls the library as a batch job would.
 
 use stet_fairfield::{
-    analyze, analyze_with_sets, stet, Comparison, Membership, Options, Plot, Problem,
+    analyze, analyze_with_sets, stet, AnalysisPercentageFailure, Comparison, Estimate, Membership,
+    Options, Percentage, Plot, Problem,
 };
 
 fn strip(plots: &[(i64, Option<f64>)]) -> Vec<Plot> {
@@ -42,6 +43,22 @@ fn sets_are_named_by_pairs_and_compared_by_number() {
     assert!(
         matches!(analysis.compare_sets(1, 2), Err(stet::Error::Failed(error)) if error.set == 2)
     );
+}
+
+#[test]
+fn a_percentage_is_asked_for_by_variety_and_set() {
+    use {
+        stet::Error::Failed,
+        AnalysisPercentageFailure::{UnknownSet, UnknownVariety},
+    };
+
+    let plots = strip(&[(7, Some(4.0)), (8, Some(8.0)), (8, Some(8.0)), (7, Some(4.0))]);
+    let pairs = [Membership { variety: 8, set: 1 }];
+    let analysis = analyze_with_sets(&plots, &pairs, &Options::with_defaults()).unwrap();
+    let half = Estimate { value: 50.0, standard_error: 0.0 };
+    assert_eq!(analysis.percentage(7, 1).unwrap(), Percentage::Supported(half));
+    assert!(matches!(analysis.percentage(9, 2), Err(Failed(UnknownVariety(e))) if e.variety == 9));
+    assert!(matches!(analysis.percentage(7, 2), Err(Failed(UnknownSet(e))) if e.set == 2));
 }
 
 #[test]

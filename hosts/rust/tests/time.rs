@@ -1,7 +1,7 @@
 //! Sets the times of calls beside each other, so that the machine's speed doesn't matter.
 
 use std::time::{Duration, Instant};
-use stet_fairfield::{analyze, Options, Plot};
+use stet_fairfield::{analyze, analyze_with_sets, Membership, Options, Percentage, Plot};
 
 /// A field of 200 by 200, in which a tenth of the plots hold checks that yield `lead` more than the
 /// average. The checks are numbered from -1 down, and each other variety has one plot.
@@ -58,5 +58,24 @@ fn comparing_every_variety_with_any_other_is_quicker_than_the_analysis() {
             });
             assert!(taken < allowed, "{taken:?} for variety {other}, against {allowed:?}");
         }
+    }
+}
+
+#[test]
+fn every_variety_s_percentage_of_a_small_or_a_large_set_is_quicker_than_the_analysis() {
+    let plots = checked_field(11, 0.0);
+    let allowed = analysis_time(&plots);
+    let pairs: Vec<_> = (-11..0).map(|variety| Membership { variety, set: 1 }).collect();
+    let analysis = analyze_with_sets(&plots, &pairs, &Options::with_defaults()).unwrap();
+    let varieties = analysis.report().unwrap().varieties;
+    for set in [0, 1] {
+        let taken = time_of(|| {
+            for result in &varieties {
+                let answer = analysis.percentage(result.variety, set).unwrap();
+                assert!(matches!(answer, Percentage::Supported(_)), "{answer:?}");
+            }
+        });
+        eprintln!("set {set} took {taken:?}, against {allowed:?}");
+        assert!(taken < allowed, "{taken:?} for set {set}, against {allowed:?}");
     }
 }
