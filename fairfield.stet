@@ -3,7 +3,7 @@
 part proofs/fairfield
 
 import ./comparison { Comparison, Efficiency }
-import ./layout { Layout, SetLayout, lie_apart, sets_lie_apart }
+import ./layout { Layout, SetLayout, lie_apart, separates_from_members, sets_lie_apart }
 import ./model/design { are_members }
 import ./model/fit { Estimate, Fit, Observation, has_replication, is_replicated }
 import ./model/sets { Sets }
@@ -77,6 +77,8 @@ pub type Analysis {
   claim identical(@fit.observations, used_observations(@report.plots))
   claim identical(@layout.plantings, @fit.design.plantings)
   claim are_members(@set_layout.members, @fit.design.plantings, @fit.sets)
+  claim @set_layout.is_divided_as(@layout.plantings)
+  claim set_table.is_set_table(@report.sets, @report.varieties, @fit)
   claim every row in @report.plots { (row.status is :lost) == (row.plot.harvest is none) }
   claim every variety: Int { @planted.has(variety) == is_planted(@report.plots, variety) }
 
@@ -425,7 +427,68 @@ export fn Analysis.compare_sets(self, a: Int, b: Int) -> Comparison fails Unknow
 // give. The variety may be in the set.
 export fn Analysis.percentage(self, variety: Int, set: Int) -> Percentage
     fails UnknownVariety | UnknownSet {
+  spec rows = @report.plots
+  spec plantings = used_observations(rows).map(each => each.planting)
+  spec are_used = plantings.any(each => each.variety == variety)
+    and plantings.any(each => @fit.sets.of(each.variety) == set)
+  spec are_apart = any each in plantings {
+    @fit.sets.of(each.variety) == set and lie_apart(plantings, variety, each.variety)
+  }
+
+  claim succeeds == (is_planted(rows, variety) and @report.sets.any(row => row.set == set))
+  claim if fails problem {
+    match problem {
+      UnknownVariety(unknown) => unknown.variety == variety and not is_planted(rows, variety)
+      UnknownSet(unknown) => unknown.set == set and is_planted(rows, variety)
+    }
+  }
+
+  claim if succeeds { (result is :no_plots) == not are_used }
+  claim if succeeds and are_used { (result is :separated) == are_apart }
+  claim if succeeds {
+    @report.sets.first_where(row => row.set == set) is some(row)
+      and identical(
+        result,
+        percentage_of(@fit, @layout, @set_layout, @min_efficiency, variety, row),
+      )
+  }
+
+  // No percentage is infinite, or is of an average that the report can't tell from zero.
+  claim if succeeds and result is :supported(percent) {
+    percent.value.is_finite()
+      and percent.standard_error.is_finite()
+      and @report.sets.first_where(row => row.set == set)?.average is some(average)
+      and average.value > 2.0 * average.standard_error
+  }
+
+  // A percentage is no way around `compare`. If the set has just one other variety, it would give
+  // away their difference.
+  claim every other: Int {
+    if succeeds
+        and result is :supported(_)
+        and other != variety
+        and @set_layout.members.get(set) is some(members)
+        and (members == [other] or members == [variety, other] or members == [other, variety])
+        and comparison.compare(@fit, @layout, @min_efficiency, variety, other) returns answer {
+      answer is :supported(_)
+    }
+  }
+
   if not @planted.has(variety) { fail UnknownVariety { variety } }
   listed = @report.sets.first_where(row => row.set == set) else fail UnknownSet { set }
+
+  prove identical(plantings, @layout.plantings)
+  prove (listed.average is not none)
+      == plantings.any(each => @fit.sets.of(each.variety) == set) by {
+    set_table.counts_are_of_plantings(@fit.observations, @fit.sets, set)
+  }
+
+  prove @fit.design.groups.has(variety) == plantings.any(each => each.variety == variety)
+  prove if are_used and @set_layout.separates_variety(@layout, variety, set) returns answer {
+    answer == are_apart
+  } by {
+    separates_from_members(@set_layout, @layout, @fit.sets, variety, set)
+  }
+
   percentage_of(@fit, @layout, @set_layout, @min_efficiency, variety, listed)
 }

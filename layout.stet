@@ -147,6 +147,7 @@ data Footprint {
 
 pub fn SetLayout.new(layout: Layout, design: Design, sets: Sets) -> SetLayout {
   claim are_members(result.members, design.plantings, sets)
+  claim result.is_divided_as(layout.plantings)
 
   members = design.members(sets)
   var footprints = Map<Int, Footprint>(), relief = Map<(Int, Int), F64>()
@@ -167,6 +168,15 @@ pub fn SetLayout.new(layout: Layout, design: Design, sets: Sets) -> SetLayout {
 
   divided = Set.of(members.keys().filter(set => layout.separates_any(members[set], members[set])))
   SetLayout { members, divided, footprints, relief, variety_relief, coarseness: layout.coarseness }
+}
+
+// A set is marked as divided exactly when two of its varieties lie apart among these plots.
+pub spec fn SetLayout.is_divided_as(self, plantings: [Planting]) -> Bool {
+  every set, varieties in @members {
+    @divided.has(set) == any a in varieties {
+      any b in varieties { lie_apart(plantings, a, b) }
+    }
+  }
 }
 
 fn Layout.footprint(self, varieties: [Int]) -> Footprint {
@@ -197,8 +207,46 @@ pub fn SetLayout.efficiency(self, a: Int, b: Int) -> F64 {
 
 // Returns whether a variety is separated from any of a set's. Both have used plots.
 pub fn SetLayout.separates_variety(self, layout: Layout, variety: Int, set: Int) -> Bool {
+  claim if @is_divided_as(layout.plantings)
+      and @members.get(set) is some([first, ..])
+      and [variety, first].all(v => layout.plantings.any(each => each.variety == v)) {
+    result == any other in @members[set] { lie_apart(layout.plantings, variety, other) }
+  }
+
+  proof a_third_is_on_one_side(layout.plantings, variety)
+  proof if @members.get(set) is some([first, ..]) {
+    a_third_is_on_one_side(layout.plantings, first)
+  }
+
   // No variety is in the same zone as all of a divided set. Any other set is all in one zone.
   @divided.has(set) or layout.separates(variety, @members[set][0])
+}
+
+pub proof fn separates_from_members(
+  set_layout: SetLayout,
+  layout: Layout,
+  sets: Sets,
+  variety: Int,
+  set: Int,
+) {
+  require are_members(set_layout.members, layout.plantings, sets)
+    and set_layout.is_divided_as(layout.plantings)
+  require layout.plantings.any(each => each.variety == variety)
+  require layout.plantings.any(each => sets.of(each.variety) == set)
+  claim if set_layout.separates_variety(layout, variety, set) returns answer {
+    answer == any each in layout.plantings {
+      sets.of(each.variety) == set and lie_apart(layout.plantings, variety, each.variety)
+    }
+  }
+}
+
+// If two varieties lie apart, any planted one lies apart from at least one of them.
+proof fn a_third_is_on_one_side(plantings: [Planting], third: Int) {
+  claim every a: Int, b: Int {
+    if plantings.any(each => each.variety == third) and lie_apart(plantings, a, b) {
+      lie_apart(plantings, third, a) or lie_apart(plantings, third, b)
+    }
+  }
 }
 
 // The same as `efficiency`, for the pairs of one variety with each other variety of a set. There's
@@ -210,6 +258,15 @@ pub fn SetLayout.variety_efficiency(
   own_set: Int,
   set: Int,
 ) -> F64 {
+  claim every other: Int {
+    if other != variety
+        and (@members[set] == [other]
+          or @members[set] == [variety, other]
+          or @members[set] == [other, variety]) {
+      identical(result, layout.efficiency(variety, other))
+    }
+  }
+
   // What follows would give the same answer for a single pair, but only up to rounding.
   if @members[set].size <= 2 and @members[set].filter(other => other != variety) is [other] {
     return layout.efficiency(variety, other)

@@ -30,6 +30,36 @@ pub fn percentage_of(
   variety: Int,
   listed: SetResult,
 ) -> Percentage {
+  spec are_used = listed.average is not none and fit.design.groups.has(variety)
+  claim (result is :no_plots) == not are_used
+  claim if are_used {
+    (result is :separated) == set_layout.separates_variety(layout, variety, listed.set)
+  }
+
+  claim if listed.average is some(whole) and result is not :no_plots | :separated {
+    is_only = set_layout.members[listed.set] == [variety]
+    share = if is_only {
+      1.0
+    } else {
+      set_layout.variety_efficiency(layout, variety, fit.sets.of(variety), listed.set)
+    }
+
+    if not share >= min_efficiency {
+      result is :confounded(given) and identical(given, share)
+    } else if not whole.value > 2.0 * whole.standard_error {
+      result is :average_near_zero
+    } else if is_only {
+      result is :supported(percent) and percent.value == 100.0 and percent.standard_error == 0.0
+    } else {
+      modeled = fit.percentage(variety, listed.set)
+      if modeled.value.is_finite() and modeled.standard_error.is_finite() {
+        result is :supported(percent) and identical(percent, modeled)
+      } else {
+        result is :average_near_zero
+      }
+    }
+  }
+
   average = listed.average else return :no_plots
   if not fit.design.groups.has(variety) { return :no_plots }
   if set_layout.separates_variety(layout, variety, listed.set) { return :separated }

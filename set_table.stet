@@ -60,3 +60,12 @@ fn count_plots(observations: [Observation], sets: Sets) -> Map<Int, Size> {
 spec fn count_in(observations: [Observation], sets: Sets, set: Int) -> Int {
   observations.count(each => sets.of(each.planting.variety) == set)
 }
+
+pub proof fn counts_are_of_plantings(observations: [Observation], sets: Sets, set: Int) {
+  claim (count_in(observations, sets, set) != 0)
+    == observations.map(each => each.planting).any(each => sets.of(each.variety) == set)
+
+  if observations.size > 0 {
+    counts_are_of_plantings(observations[..observations.size - 1], sets, set)
+  }
+}

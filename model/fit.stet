@@ -265,6 +265,10 @@ pub fn Fit.set_difference(self, a: Int, b: Int) -> Estimate {
 // To first order, a ratio's error is that of the yield less that ratio of the average, divided
 // by the average (the delta method).
 pub fn Fit.percentage(self, variety: Int, set: Int) -> Estimate {
+  claim if @set_average(set) returns whole {
+    identical(result.value, 100.0 * (@adjusted_yield(variety).value / whole.value))
+  }
+
   average = @mean_yield(set)
   ratio = @adjusted_yield(variety).value / average
 
