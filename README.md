@@ -1,6 +1,6 @@
 # fairfield
 
-A library for Rust that separates variety performance from fertility patterns in a grid of trial plots. You pass each plot's row, column, variety number and yield, and you may name sets of varieties. You get back adjusted yields with standard errors and ranks, a fertility map, flags on suspicious plots, and comparisons between varieties or sets where the layout supports them. It reads and writes no files, and selects nothing.
+A library for Rust that separates variety performance from fertility patterns in a grid of trial plots. You pass each plot's row, column, variety number and yield, and you may name sets of varieties. You get back adjusted yields with standard errors and ranks, a fertility map, flags on suspicious plots, and comparisons between varieties or sets, and percentages of the checks, where the layout supports them. It reads and writes no files, and selects nothing.
 
 ## Using it
 Build the crate, and add `stet_fairfield = { path = "dist/rust" }` to your Cargo.toml. `cargo doc` shows every type and field.
@@ -66,12 +66,41 @@ A set's average is the mean of its ranked varieties' adjusted yields, and its er
 
 **Ranks across separated sets mean little.** The list and its ranks cover the whole trial, but with no check in common, nothing tells one set's lead from its soil. Go by `rank_in_set`, and plant the same checks among sets that you want to compare.
 
+### Percentages of the checks
+Put the checks in a set, and ask for any variety's percentage of it.
+
+```rust
+use stet_fairfield::Percentage;
+
+// Varieties 8 and 9 are set 1, as above.
+match analysis.percentage(7, 1)? {
+    Percentage::Supported(of) => println!("7 is {:.1} ± {:.1}% of the checks", of.value, of.standard_error),
+    why => println!("there's no percentage to give: {why:?}"),
+}
+```
+
+That's 100 times its adjusted yield, divided by the set's average. Its error is in points of percent, and allows for the errors of both and for what they share. A check is part of its own set's average, so a set's only ranked variety is exactly 100, with no error. A variety that wasn't planted is an error, and after that so is a set that isn't listed.
+
+A percentage is a comparison, so the layout has to support it. If there's none, the answer is the first of these that holds:
+- `NoPlots`: the variety or the set has no used plots.
+- `Separated`: the variety is separated from some ranked variety of the set. So if a set is itself in separate parts of the field, nothing is a percentage of it.
+- `Confounded`: its efficiency against the set's other varieties is below `min_efficiency`.
+- `AverageNearZero`: the set's average is no more than two of its standard errors above zero, even for its own varieties, or the percentage would overflow.
+
 ### The batch job
 hosts/rust is a small batch job that reads a CSV file, in which an empty yield is a lost plot. If it refuses a plot, it names the file's line. In its sample, variety 107 has the best raw mean, and is really an average variety on rich soil.
 
     cargo run --release --manifest-path hosts/rust/Cargo.toml -- --exclude-suspicious hosts/rust/sample.csv 103:107
 
 The file may have a last column, `set`, where an empty cell means 0. The job then also prints each variety's set and its rank in it, and the table of sets. The argument `set1:set2` compares sets 1 and 2.
+
+`--checks N`, before the file, adds a last column with each ranked variety's percentage of set N, or the reason that it has none. With no `set` column, all are in set 0. The job fails if that set isn't listed.
+
+    cargo run --release --manifest-path hosts/rust/Cargo.toml -- --checks 0 hosts/rust/sample.csv
+
+    rank  variety  plots  adjusted yield  versus the leader    % of set 0
+       1      103      6     8.02 ± 0.18        0.00 ± 0.00   109.2 ± 2.4
+       2      108      6     7.79 ± 0.19       -0.23 ± 0.26   106.1 ± 2.5
 
 test/hosts.sh builds the crate and runs the job's tests.
 
@@ -87,11 +116,11 @@ A comparison holds a difference only if it's `Supported`. The other answers depe
 - `Separated`: they're on opposite sides of a line between rows or columns that no variety crosses, as in two trials side by side with no shared check.
 - `Confounded`: its efficiency is too low. That's the variance it would have on uniform soil, as a share of its variance on a fixed, uneven reference field. Randomized blocks typically score 0.7 to 0.9, and varieties in solid patches 0.3. The reference field is only as detailed as the surface. So in a field of over about 2,000 plots, or a very long one, efficiency also falls the more often a variety's plots are next to each other, along a row or a column. That refuses solid patches of 4 by 4 at any size. It also refuses many strips in such a field, though their errors are honest, so lower `min_efficiency` if you want those.
 
-Two varieties are judged alike whatever their sets. Two sets get the same four answers, from the pairs that have one ranked variety of each. They're `Separated` if any pair is. Their efficiency is the pairs' mean variance on uniform soil, as a share of the pairs' mean variance on the reference field, so it lies between the worst pair's and the best's. A set against itself is `Supported`, at zero, if it has used plots.
+Two varieties are judged alike whatever their sets. Two sets get the same four answers, from the pairs that have one ranked variety of each. They're `Separated` if any pair is. Their efficiency is the pairs' mean variance on uniform soil, as a share of the pairs' mean variance on the reference field, so it lies between the worst pair's and the best's. A set against itself is `Supported`, at zero, if it has used plots. A percentage is judged in the same way, from the pairs of its variety with each other ranked variety of the set.
 
 Each ranked variety also carries its comparisons with the leader and with its set's leader. `Supported` doesn't mean that the difference is significant, so read its standard error.
 
-On one core, 600 plots take under 0.1 s, or up to 0.6 s in two or three long rows with bad yields. 90,000 plots of 30,000 varieties, with 1% bad yields, take up to about 15 s and 360 MB, with up to 100 sets. With a set for each variety, they took 20 s and 1.6 GB.
+On one core, 600 plots take under 0.1 s, or up to 0.6 s in two or three long rows with bad yields. 90,000 plots of 30,000 varieties, with 1% bad yields, take up to about 15 s and 360 MB, with up to 100 sets. With a set for each variety, they took 20 s and 1.6 GB. A percentage for each of those varieties adds about half a second.
 
 ## Where it can mislead
 **Randomize all the varieties together, or name their sets.** The standard errors assume that the soil is smooth apart from its stripes, and that each set's varieties scatter around one average. In simulation, randomizing keeps yields and differences honest when either is untrue. Without it they can be overconfident, and nothing warns you: at least 97% of the comparisons in each row below were `Supported`. The table shows how often the truth was within two standard errors, which should be 95%, in a field of 15 rows by 12 columns (accuracy.tests).
@@ -129,6 +158,8 @@ The rule that refuses solid patches sees only plots that are next to others of t
 - A variety far beyond all the others is pulled back too far, and its error doesn't show it. One that truly led 200 similar varieties by 15, in three plots, came first, but with a lead of 7 to 11 and an error of about 1. If you know it beforehand, give it a set of its own.
 - If most varieties yield very little, the ordinary noise of the rest looks suspicious. With 28 of 40 varieties at 3% of a crop, 20% of the others' plots were flagged. Varieties that gave exactly zero don't have this effect.
 - A few repeated plots measure the noise poorly. With just one pair among 400 plots, the errors rest largely on the prior. In the one setting that's tested, 94% of the adjusted yields were within two of them, but don't count on that.
+
+**A percentage of checks that barely yielded is overconfident.** Its error is a first-order one (the delta method), which needs the set's average to be well above zero. With plot noise of 3 and one check in three plots, 95% of the percentages were within two errors if the check yielded about 100, 92% at about 10, and **82%** of those that were given at about 3 (accuracy.tests). A percentage also rests on an adjusted yield and an average, so their limits above are its limits too.
 
 **One lucky plot can make a winner.** A flagged plot is kept unless you ask, and its variety is ranked with it. So before you trust the leader, see whether any of its plots is flagged, or set `exclude_suspicious`. This is how often an average variety led 50 simulated trials, with one of its plots multiplied. They have 20 varieties that differ by 4%, and plot noise of 2% (luck.tests).
 
@@ -178,11 +209,18 @@ The proofs cover every call that returns an answer or a refusal. They don't show
 - Two different sets with used plots are `Separated` exactly when some ranked variety of one is separated from some of the other. If each has just one, the answer is what `compare` gives for those two.
 - Otherwise it holds the model's difference if the sets' efficiency reaches your `min_efficiency`, and is `Confounded` if not. That this efficiency is the pairs' is only tested.
 
+**Percentages.**
+- `percentage` fails exactly when the variety wasn't planted or the set isn't listed, and names the variety if it wasn't planted, or else the set. Otherwise it answers `NoPlots` exactly when either has no used plots.
+- Otherwise it answers `Separated` exactly when the variety is separated from some ranked variety of the set.
+- Otherwise it's `Confounded` exactly when the set has another ranked variety and the efficiency doesn't reach your `min_efficiency`. If the set has just one other, there's never a percentage where `compare` refuses those two. For larger sets, that the efficiency is the pairs' is only tested.
+- Otherwise it's `AverageNearZero` if the set's reported average is no more than two of its errors above zero. If it's more, a set's only ranked variety is exactly 100, with an error of 0. Any other gets 100 times its adjusted yield over that average, with the model's error, or `AverageNearZero` if either of those isn't finite. That the error is right is only tested.
+
 ## What's only tested
-- The arithmetic. Yields, sets' averages, differences, efficiencies, fertility, their errors and the plots' residuals match the textbook mixed-model equations, solved plainly with the same surface, stripes and variances. The widening of a strip's error, and stripes that are measured afterward, are tested by simulation. The variances are tested to be a local optimum, and against an analysis of variance. Nothing has been compared with another statistics package, or run on real field data.
+- The arithmetic. Yields, sets' averages, differences, percentages, efficiencies, fertility, their errors and the plots' residuals match the textbook mixed-model equations, solved plainly with the same surface, stripes and variances. The widening of a strip's error, and stripes that are measured afterward, are tested by simulation. The variances are tested to be a local optimum, and against an analysis of variance. Nothing has been compared with another statistics package, or run on real field data.
 - That the report's fertility map, average yield and two deviations are the model's, and are near the truth in simulated trials.
 - The uncertainties. On one smooth soil, in four randomized layouts with varieties drawn around one average, a true yield or difference is within two standard errors 93% to 97% of the time, and fertility 93% to 98%. On striped soil, randomized blocks are honest too, and strips of 15 or 200 plots reach at least 88%, along rows or columns. So do the averages of sets of such columns, and their differences. "Where it can mislead" has the other cases that were tried.
-- That adding an amount to one set's yields raises its adjusted yields and changes nothing else, and that a set's only variety isn't pulled.
+- That percentages and their errors don't depend on the unit, and that the errors are honest. In randomized blocks, about 95% were within two of them, with four checks, with one, and with four that yield half as much as the rest. In strips on striped soil, at least 88% were.
+- That adding an amount to one set's yields raises its adjusted yields and changes no other yield, no error of one and no fertility, and that a set's only variety isn't pulled.
 - That the best part of a smooth soil doesn't make a winner, even with plots far from the rest, and what one lucky plot can do.
 - Which plots are flagged: gross mistakes, even many or close together, and drowned rows, columns and patches, and not their neighbors, an outstanding variety or the survivors among dead ones. In sets, a plot that's wrong for its own set, and not a small set that's far from the rest.
 - The default options, and that with them varieties in solid patches, and sets of them, are `Confounded` in a field of any size.
