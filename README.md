@@ -180,43 +180,51 @@ With only one plot, luck can't be told from merit unless it's far beyond all the
 **Drowned ground is only recognized by yields of exactly zero.** Two or more zeros that follow one another along a row or a column are judged by the rest of the trial, even if they're all of a set's plots, and are flagged unless it predicts that little. A row, column or patch that's mostly wrong in any other way, even one that gave almost nothing, can pass for a stripe or for soil. So pass such plots as lost.
 
 ## What's proved
-The proofs cover every call that returns an answer or a refusal. They don't show that a call can't panic or run forever.
+The proofs are about which plots are used, what's listed, and when an answer is given or refused. **They don't show that the estimates are right.** You're proved to get the adjusted yields, sets' averages, differences and percentages that the model worked out, with their errors. But the model's arithmetic is only tested, and so are the efficiencies and the search for suspicious plots. Nor do the proofs show that a call can't panic or run forever.
 
-**Refusals.** `analyze` refuses a trial exactly when a yield is negative, not a number or over 1e300, two plots share a position, or no variety has two plots left to use. For the first two it names the first plot at fault. `analyze_with_sets` refuses for the same reasons, and after those, exactly when a variety is given two sets. It names the variety of the first pair that conflicts. `analyze` is `analyze_with_sets` with no pairs, and all that follows holds for both.
+**Refusals.**
+- A trial is refused if a yield is negative, not a number or over 1e300, or if two plots share a position, even a lost one. The first plot at fault is named.
+- Failing that, it's refused if no variety has two plots left to use.
+- Failing that, it's refused if a variety is given two sets. The variety of the first pair that conflicts is named.
+- No other trial is refused. `analyze` is `analyze_with_sets` with no pairs, so all these rules hold for both.
 
 **Plots.**
 - Every plot is reported as used, lost or excluded. It's lost exactly when it has no yield, and excluded exactly when it's flagged and you asked for that.
-- The flags are those that the search for suspicious plots gives when it's handed all the harvested plots, whether or not you exclude them. That the search finds the right plots is only tested.
-- The model's design and yields are made from the used plots and no others, each with its own position, variety and harvest. So a lost plot never enters it as a zero. Solving the model is only tested.
-- The fitted model, and the layout that's judged, are exactly the same whether or not lost plots are listed. A lost plot that repeats a position is still refused.
+- The search for suspicious plots is given all the harvested plots, and the same ones are flagged whether or not you exclude them.
+- The model is given the used plots and no others, each with its own position, variety and yield. So a lost plot never enters it as a zero.
+- Listing lost plots changes nothing in the model, or in how the layout is judged.
 
 **Varieties.**
 - Each planted variety is listed once, and no other is. Its plot count is its number of used plots.
 - It has a rank and an adjusted yield exactly when that count isn't zero.
-- Its rank is one more than the number of varieties with a higher adjusted yield. The list runs from the highest down, with unranked varieties last, and ties go by variety number. This relies on a check, made on every call, that no adjusted yield is NaN.
+- Its rank is one more than the number of varieties with a higher adjusted yield, and its rank in its set counts only that set's.
+- The list runs from the highest yield down, with ties by variety number and unranked varieties last. That no adjusted yield is NaN, which would upset the order, is checked on every call.
 
 **Sets.**
-- Each variety is listed, and given to the model, with the set that you named, or else set 0. Its rank in its set is one more than the number of that set's varieties with a higher adjusted yield.
+- Each variety is in the set that you named, or else in set 0, both in the report and in the model.
 - Each set with a planted variety is listed once, by rising number, and no other is. Its counts are of its ranked varieties and its used plots.
-- It has the model's average exactly when it has used plots. That this is the mean of its adjusted yields is only tested.
+- A set has an average exactly when it has used plots.
 
-**Comparisons.**
-- `compare` fails exactly when one of the two wasn't planted, and answers `NoPlots` exactly when both were and one has no used plots.
-- Otherwise it answers `Separated` exactly when they're on opposite sides of a line, between rows or columns, that no variety's used plots cross.
-- Otherwise it holds the model's difference if the efficiency reaches your `min_efficiency`, and is `Confounded` if not. The efficiency is worked out from the used plots' positions and varieties, without their sets. That it's worked out rightly is only tested, and a high one doesn't rule out the cases in the table above.
-- `versus_leader` is what `compare` answers for that variety and the first in the list, and `versus_set_leader` for it and the first of its set.
-- `compare_sets` fails exactly when one of the two isn't listed, and answers `NoPlots` exactly when both are and one has no used plots. Otherwise a set against itself is `Supported`, at zero.
-- Two different sets with used plots are `Separated` exactly when some ranked variety of one is separated from some of the other. If each has just one, the answer is what `compare` gives for those two.
-- Otherwise it holds the model's difference if the sets' efficiency reaches your `min_efficiency`, and is `Confounded` if not. That this efficiency is the pairs' is only tested.
+**Comparisons and percentages.** `compare`, `compare_sets` and `percentage` each give the first of these answers that applies:
+1. An error, if a variety wasn't planted or a set isn't listed. If both are wrong, `percentage` names the variety.
+2. `NoPlots`, if either of the two has no used plots.
+3. `Separated`, if they're on opposite sides of a line, between rows or columns, that no variety's used plots cross. A set is separated if any of its ranked varieties is.
+4. `Confounded`, if the efficiency doesn't reach your `min_efficiency`. Reaching it doesn't rule out the cases in "Where it can mislead".
+5. For a percentage, `AverageNearZero`, if the set's reported average is no more than two of its errors above zero, or if the percentage or its error wouldn't be finite.
+6. `Supported`. A percentage is then 100 times the variety's adjusted yield, divided by the set's average.
 
-**Percentages.**
-- `percentage` fails exactly when the variety wasn't planted or the set isn't listed, and names the variety if it wasn't planted, or else the set. Otherwise it answers `NoPlots` exactly when either has no used plots.
-- Otherwise it answers `Separated` exactly when the variety is separated from some ranked variety of the set.
-- Otherwise it's `Confounded` exactly when the set has another ranked variety and the efficiency doesn't reach your `min_efficiency`. If the set has just one other, there's never a percentage where `compare` refuses those two. For larger sets, that the efficiency is the pairs' is only tested.
-- Otherwise it's `AverageNearZero` if the set's reported average is no more than two of its errors above zero. If it's more, a set's only ranked variety is exactly 100, with an error of 0. Any other gets 100 times its adjusted yield over that average, with the model's error, or `AverageNearZero` if either of those isn't finite. That the error is right is only tested.
+A set is never `Separated` from itself or `Confounded` with itself, and that difference is zero. A set's only ranked variety is never `Confounded` with its set, and its percentage is exactly 100, with an error of 0.
+
+These answers agree with `compare`:
+- `versus_leader` is what it gives for that variety and the first in the list, and `versus_set_leader` for that variety and the first of its set.
+- Two sets that have one ranked variety each get what it gives for those two.
+- If a set has just one ranked variety besides the one that you ask about, there's no percentage where it refuses those two.
+
+The efficiency of two varieties depends only on the used plots' positions and varieties, and not on yields or sets.
 
 ## What's only tested
 - The arithmetic. Yields, sets' averages, differences, percentages, efficiencies, fertility, their errors and the plots' residuals match the textbook mixed-model equations, solved plainly with the same surface, stripes and variances. The widening of a strip's error, and stripes that are measured afterward, are tested by simulation. The variances are tested to be a local optimum, and against an analysis of variance. Nothing has been compared with another statistics package, or run on real field data.
+- That a set's average is the mean of its adjusted yields, and that an efficiency for a set is that of its pairs of varieties.
 - That the report's fertility map, average yield and two deviations are the model's, and are near the truth in simulated trials.
 - The uncertainties. On one smooth soil, in four randomized layouts with varieties drawn around one average, a true yield or difference is within two standard errors 93% to 97% of the time, and fertility 93% to 98%. On striped soil, randomized blocks are honest too, and strips of 15 or 200 plots reach at least 88%, along rows or columns. So do the averages of sets of such columns, and their differences. "Where it can mislead" has the other cases that were tried.
 - That percentages and their errors don't depend on the unit, and that the errors are honest. In randomized blocks, about 95% were within two of them, with four checks, with one, and with four that yield half as much as the rest. In strips on striped soil, at least 88% were.
