@@ -1,5 +1,60 @@
 # Reviews
 
+## 2027-01-09, of c9afba4
+A second review, of the same code as the one below. I found three more bugs, none of them in what's proved. The program is unchanged.
+
+**What I tried.** I looked where that review didn't: trials of up to 100 fields, in a line, a diagonal or a grid, ragged edges, wide lost bands, wide strips, trials of 2 to 20 varieties, mistakes with two replicates or in tiny sets, and drowned ground in noisy trials. These found nothing:
+- Calling the crate from eight Rust threads at once, with a shared analysis and small stacks, gave the same answers as one thread, and memory stayed under 13 MB over 6,000 analyses.
+- Options out of range were refused, and the extreme rows, columns, varieties and sets were accepted.
+- Ten kinds of yields, such as heavy-tailed, whole numbers, all equal or a tenth wrong, took at most 23 s for 90,000 plots.
+
+### Bugs, worst first
+All three use this script, make2.py. "Covered" means within two errors of the truth, which should be 95%.
+
+```python
+import random, sys
+kind, g = sys.argv[1], random.Random(int(sys.argv[2]))
+def blocks(count, times): return [v for _ in range(times) for v in g.sample(range(count), count)]
+plots = []
+if kind == "fields":  # 16 fields of 20 varieties in two blocks, on a grid of 4 by 4
+    for field in range(16):
+        odd = int(field == 5)
+        plots += [[field // 4 * 1000 + i // 8, field % 4 * 1000 + i % 8, 100 * odd + v,
+                   96 + v % 5 * 2 + 20 * odd, odd] for i, v in enumerate(blocks(20, 2))]
+if kind == "last":  # 27 varieties in three blocks, ten to a row
+    plots = [[i // 10, i % 10, v, 96 + v % 5 * 2, 0] for i, v in enumerate(blocks(27, 3))]
+if kind == "pairs":  # two varieties in ten pairs
+    plots = [[i // 2, i % 2, v, 100 + 3 * v, 0] for i, v in enumerate(blocks(2, 10))]
+for plot in plots: plot[3] += g.gauss(0, 3)
+if kind == "last": plots[-1][3] *= 10
+print("row,column,variety,yield,set")
+for plot in plots: print(*plot, sep=",")
+```
+
+**1. A far-off field that shares no variety with any other is compared with them, and its soil is given as merit.**
+- Input: `python3 make2.py fields 0`, run with `--checks 0` and `set1:set0`. The fields are 1,000 rows or columns apart, with 640 plots in all. Fifteen grow set 0. One in the middle grows only set 1, which is exactly as good, on soil that gives 20 more.
+- Right answer: no difference and no percentage between the sets (rules 6, 11 and 12). Nothing tells that field's soil from its varieties, and the same trial is refused on a grid of 2 by 2 or 3 by 3.
+- What it did: `set 1 minus set 0: 20.86 ± 0.51`, where the truth is 0, and its best variety was `125.9 ± 1.7` percent, where the truth is 104. Over 100 seeds, all 100 differences and 1,951 of the 2,000 percentages were `Supported`, and none was covered. With one block in each field, a grid of 3 by 3 does it too.
+- This isn't bug 2 below, where the difference is refused. Nor is it README.md's warning for large fields, which starts at about 2,000 plots.
+
+**2. A gross mistake that's alone in its row isn't flagged, and moves every adjusted yield.**
+- Input: `python3 make2.py last 0`, run with `--exclude-suspicious`. The 81 plots are ten to a row, so the last is alone in its row. It reads 973 for 97.3, and its variety's other plots gave 102 and 99.
+- Right answer: it's flagged and excluded (rule 5), which gives an average yield of 100.09, and the leader `106.04 ± 1.39`. The same slip in the plot before it was flagged with all 100 seeds.
+- What it did: `Suspicious plots: 0`, an average yield of 110.88, the leader at `116.03 ± 1.50`, and a fertility of +862 under that plot. Over 100 seeds it was never flagged, and none of the 2,700 adjusted yields was covered. A zero there isn't flagged either.
+- It also happens when the rest of a row or a column was lost, and with 801 plots in nine rows. With 11 or more rows, the mistake was found. README.md excuses a row that's "mostly wrong", but this is one plot, and rule 5 says that it's flagged.
+
+**3. Small, well replicated trials get errors that are too small.**
+- Input: `python3 make2.py pairs SEED`, with `1:0`. Two varieties that differ by 3 are in ten randomized pairs, on level soil with noise of 3.
+- Right answer: about 95% covered (rule 7), as a paired t interval on the same plots was. README.md lists no limit for such a trial, and NOTES.md says that small trials' errors reach as far as Student's t.
+- What it did: 86% of the 3,911 differences given in 4,000 seeds were covered, so it missed nearly three times too often. Seed 3 gives `-0.14 ± 0.91`. The reported noise averaged 2.37. With 20 pairs, 89% were covered. With 2 to 6 varieties drawn around one average, in 10 to 24 plots, 88% to 92% were.
+
+### Gaps for the owner to decide
+Each follows from something in README.md or NOTES.md, and could hurt a user.
+- **A strip that's several columns wide passes for several replicates.** Two equal varieties were in four strips each, 50 plots long, and each strip's soil differed by as much as the noise. Of the `Supported` differences, 92% were covered with strips one column wide, 72% with two and 62% with three. README.md's lowest figure for strips is 83%, and it says that refused strips' errors are honest. Here those varieties' yields were covered as little as 51% of the time.
+- **Drowned zeros are kept in a noisy trial.** With a variety deviation and noise of 20% each, about 3 in 10 of a drowned row's zeros went unflagged. At 15% each, some did in a quarter of the trials.
+- **The fertility map is overconfident across a wide lost band.** With the middle 30 of 60 columns lost, 81% of the lost plots' values were covered on a plain slope. With 44 lost, 73% were, and 41% on a broad hump.
+- **With two replicates and very unequal varieties, the sound plot can be the one that's excluded.** With a variety deviation of 30%, a halved or doubled plot was kept while a sound one was excluded in about 15% of the trials.
+
 ## 2027-01-09, of 33c2050
 I found three bugs, none of them in what's proved. The program is unchanged.
 
