@@ -146,6 +146,24 @@ test "the report's deviations and average are those that the trial was made with
   expect report.average_yield.is_near(100.0 + average_effect + layout.sum(fields.soil) / 600.0, 0.4)
 }
 
+test "a mistake that's alone in its row moves no yield once it's excluded" {
+  set_time_limit(240s)
+  (columns, factor) = each((10, 10.0), (10, 0.0), (20, 2.0), (20, 0.1))
+  var rng = random.new(7), yields = Tally {}
+  for _ in 0..50 {
+    layout = fields.planted(fields.blocks(edit rng, 27, 3), columns)
+    var plots = fields.on_level_soil(edit rng, layout)
+    plots[80].harvest = plots[80].harvest.map(harvest => harvest * factor)
+    report = analyze(plots, Options { exclude_suspicious: true }).report()
+    expect report.average_yield.is_near(100.0, 1.5)
+    for row in report.varieties {
+      yields.add(row.standing?.adjusted_yield else panic("it has plots"), fields.merit(row.variety))
+    }
+  }
+
+  expect yields.coverage() >= 0.9
+}
+
 // The tests below mark where rule 7 in NOTES.md holds and where it doesn't. README.md quotes them.
 
 fn Tally.is_honest(self) -> Bool { 0.92 < @coverage() < 0.98 }

@@ -50,6 +50,19 @@ pub fn harvested(edit rng: Rng, plots: [Plot], effects: [F64], noise: F64) -> Li
   })
 }
 
+// What a variety truly yields in `on_level_soil`.
+pub fn merit(variety: Int) -> F64 { 96.0 + 2.0 * F64(variety % 5) }
+
+// Gives each plot its variety's merit, plus noise of 3.
+pub fn on_level_soil(edit rng: Rng, plots: [Plot]) -> List<Plot> {
+  plots.map(plot => Plot { ..plot, harvest: merit(plot.variety) + 3.0 * rng.normal() })
+}
+
+// Swaps the rows and the columns.
+pub fn turned(plots: [Plot]) -> List<Plot> {
+  plots.map(plot => Plot { ..plot, row: plot.column, column: plot.row })
+}
+
 // Twelve varieties in four blocks, in a field of six rows.
 pub fn small_trial(seed: Int) -> List<Plot> {
   var rng = random.new(seed)

@@ -32,6 +32,34 @@ test "a mistake in a corner is flagged, though the surface can bend to meet it" 
   expect suspicious_plots(plots) == [0]
 }
 
+test "a mistake in the last row's only plot is flagged, and a sound plot there isn't" {
+  set_time_limit(240s)
+  (columns, is_turned, factor) = (each(10, 20), each(false, true), each(10.0, 2.0, 0.1, 0.0, 1.0))
+  var rng = random.new(1), flagged = 0
+  for _ in 0..100 {
+    layout = fields.planted(fields.blocks(edit rng, 27, 3), columns)
+    var plots =
+      fields.on_level_soil(edit rng, if is_turned { fields.turned(layout) } else { layout })
+    scale_harvest(edit plots[80], factor)
+    flagged += Int(suspicious_plots(plots).has(80))
+  }
+
+  expect if factor == 1.0 { flagged <= 2 } else { flagged >= 98 }
+}
+
+test "a mistake in the only plot that's left of its row is flagged" {
+  set_time_limit(120s)
+  var rng = random.new(1), flagged = 0
+  for _ in 0..100 {
+    field = fields.on_level_soil(edit rng, fields.planted(fields.blocks(edit rng, 24, 3), 9))
+    var plots = fields.lose(field, plot => plot.row == 3 and plot.column != 4)
+    scale_harvest(edit plots[31], 10.0)
+    flagged += Int(suspicious_plots(plots).has(31))
+  }
+
+  expect flagged >= 98
+}
+
 test "two mistakes side by side on the field's edge are flagged, and their neighbors aren't" {
   var rng = random.new(244)
   var plots = faultless_trial(edit rng)
