@@ -118,6 +118,52 @@ test "no merit, however high or low, costs a replicated variety more than one pl
   expect Set.of(flagged).size == flagged.size
 }
 
+// Moves up to three plots of different varieties to rows or columns of their own, at any distance
+// from a field of 1 to 12 rows. Returns the trial and their indexes.
+fn trial_with_lone_plots(edit rng: Rng) -> (List<Plot>, List<Int>) {
+  (count, rows) = (rng.between(30, 50), rng.between(1, 12))
+  varieties = fields.blocks(edit rng, count, 3)
+  columns = varieties.size.ceil_div(rows)
+  var plots = fields.planted(varieties, columns), lone = List<Int>()
+  var last_row = rows - 1, last_column = columns - 1
+  for variety in 0..rng.between(1, 3) {
+    index = varieties.find(variety) else panic("it's in each block")
+
+    // Beyond a single row, neighbors would be a patch, which can pass for soil if it's all wrong.
+    near = if rows == 1 and last_column >= columns { 3 } else { 1 }
+    distance = [near, near, near + rng.between(1, 14), 1000][rng.below(4)]
+    if rng.chance(0.5) {
+      last_row += distance
+      plots[index].row = i32(last_row)
+    } else {
+      last_column += distance
+      plots[index].column = i32(last_column)
+    }
+
+    lone.push(index)
+  }
+
+  // The noise is always 2, up or down, so it can't get a plot flagged by itself.
+  for edit plot in plots {
+    plot.harvest = 100.0 + 0.5 * F64(plot.variety % 5) + if rng.chance(0.5) { 2.0 } else { -2.0 }
+  }
+
+  (if rng.chance(0.5) { fields.turned(plots) } else { plots }, lone.sorted())
+}
+
+test "of plots that are alone in their lines, just the gross mistakes are flagged" (seed: u32) {
+  set_time_limit(120s)
+  var rng = random.new(seed)
+  (sound, lone) = trial_with_lone_plots(edit rng)
+  var plots = copy sound
+  bad = lone.filter(_ => rng.chance(0.7))
+  for index in bad {
+    scale_harvest(edit plots[index], [0.0, 0.1, 2.0, 10.0][rng.below(4)])
+  }
+
+  expect suspicious_plots(plots) == bad
+}
+
 test "a few gross mistakes close together get no sound plot flagged" (seed: u32) {
   set_time_limit(120s)
   var rng = random.new(seed)
