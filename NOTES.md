@@ -8,7 +8,7 @@ None.
 2. A variety's plot count is the number of its plots that were really used.
 3. A variety with no used plots gets no rank and no adjusted yield. Every other variety gets both.
 4. A suspicious plot is flagged, but it's only left out if I ask. No other harvested plot is ever left out.
-5. A variety doesn't win just because it stood on the best part of a smooth trend in the soil. The fewer plots it has, the further it's pulled toward its own set's average, and those averages aren't pulled toward each other. One lucky plot can still make a winner, since rule 4 keeps it. But a plot that's far from what the others predict is flagged, unless its variety's other plots bear it out. It has no effect on the estimates if I exclude it.
+5. A variety doesn't win just because it stood on the best part of a smooth trend in the soil. The fewer plots it has, the further it's pulled toward its own set's average, and those averages aren't pulled toward each other. One lucky plot can still make a winner, since rule 4 keeps it. But a plot that's far from what the others predict is flagged, unless its variety's other plots bear it out. A gross mistake never escapes a flag just because it's alone in its row or column. A flagged plot has no effect on the estimates if I exclude it.
 6. I'm never handed a difference between two varieties that the layout can't support.
 7. The uncertainties are honest: a true yield or difference is within two standard errors about 19 times in 20. That holds on average over a trial's varieties, with enough repeated plots to measure the noise, and outside the limits that README.md lists.
 8. A strip's many plots never pass for that many independent replicates.
@@ -32,7 +32,8 @@ None.
 - A variety keeps its rank even if its comparison with the leader, or with its set's, is unsupported.
 - The same plots are flagged whether or not they're excluded. A variety's only plot can be flagged, if it's far outside the spread of its set's varieties.
 - A variety that's far from the rest of its set, in two or more plots that agree with each other, has none flagged. So the same mistake in all of its plots passes for merit.
-- Gross mistakes are found if they're up to about a tenth of the plots. More than that can pass for noise, and most of one row or column can pass for a stripe unless it's zeros.
+- Gross mistakes are found if they're up to about a tenth of the plots. More than that can pass for noise, and two or more that are most of one row or column can pass for a stripe unless they're zeros.
+- A plot that's alone in its row or column is judged by how uneven the other plots show the soil to be. That includes one that's far from all the rest, so it can be flagged for standing on very different soil.
 - The search for suspicious plots stops if it has flagged the last replicate, so lesser mistakes then go unflagged.
 - A replicated variety that yielded zero in every plot is left out of the search for suspicious plots, unless no other variety is replicated. It's still used in the estimates. But it's searched if all its plots are on drowned ground, which is a run of zeros along a row or column, no more than half of them from such varieties.
 - Neighboring zeros are flagged even if they're their varieties' only plots. If the rest of the trial has no replication without them, they can pass for soil.

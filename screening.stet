@@ -2,7 +2,7 @@
 
 import ./model/design { Planting }
 import ./model/fit { Fit, has_replication }
-import ./model/surface { Position }
+import ./model/surface { Direction, Position, Surface, can_show_stripes, cut }
 
 // Chance puts many clean plots over any lower limit. Setting those aside would shrink the noise,
 // and so put more over the limit, until most of the trial was suspicious.
@@ -24,6 +24,7 @@ pub fn find_suspicious(fit: Fit, limit: F64) -> Set<Position> {
   loop {
     var worst = worst_plots(rest, limit_to_refit)
     if worst.is_empty() { worst = hidden_plots(rest, limit_to_refit) }
+    if worst.is_empty() { worst = worst_lone_plots(rest, limit_to_refit) }
     if worst.is_empty() { break }
 
     suspicious.add_all(worst)
@@ -141,6 +142,33 @@ fn hidden_plots(fit: Fit, limit: F64) -> Set<Position> {
 
 // The standard deviation of the plots about the soil.
 fn scatter(fit: Fit) -> F64 { fit.noise_deviation().hypot(fit.variety_deviation()) }
+
+// A mistake that's alone in its row or column passes for a stripe or a bend in the soil, which then
+// looks so uneven that nothing there is surprising. So such plots get no say in how uneven it is.
+fn worst_lone_plots(fit: Fit, limit: F64) -> Set<Position> {
+  lone = lone_plots(fit.design.plantings.map(planting => planting.position), fit.design.surface)
+  others = fit.observations.filter(each => not lone.has(each.planting.position))
+
+  // The soil can be measured with no replication, but not if each set has just one plot.
+  set_count = Set.of(others.map(each => fit.sets.of(each.planting.variety))).size
+  if lone.is_empty() or others.size <= set_count { return Set() }
+
+  judge = fit.with_ratios_of(Fit.new(others, fit.sets, :rough)) else return Set()
+  worst_plots(judge, limit).intersection(lone)
+}
+
+// Where most lines have one plot, there are no stripes to hide in. A plot is then only alone if no
+// other is within a knot of it.
+fn lone_plots(positions: [Position], surface: Surface) -> Set<Position> {
+  Set.of(Direction.all.flat_map(direction => {
+    var parts = cut(positions, direction, 0)
+    if not can_show_stripes(parts.size, positions.size) {
+      parts = cut(positions, direction, surface.spacing)
+    }
+
+    parts.filter(part => part.size == 1).map(part => part[0])
+  }))
+}
 
 // Returns the plots' surprises, but zero for those of an exceptional variety. They're only far from
 // their predictions because it was pulled toward the average.

@@ -164,6 +164,25 @@ test "of plots that are alone in their lines, just the gross mistakes are flagge
   expect suspicious_plots(plots) == bad
 }
 
+test "a lone mistake is flagged even if it's one of the only two plots that a variety has" {
+  var rng = random.new(each(0..5))
+  var plots = fields.on_level_soil(edit rng, fields.planted(List.filled_by(41, at => at % 40), 10))
+  scale_harvest(edit plots[40], 10.0)
+  expect suspicious_plots(plots) == [40]
+}
+
+test "a lone plot isn't suspicious for following a steep slope, or for its variety's merit" {
+  var rng = random.new(each(0..5))
+  (slope, merit) = each((20.0, 0.0), (0.0, 40.0))
+  layout = fields.planted(fields.blocks(edit rng, 27, 3), 20)
+  plots = fields.on_level_soil(edit rng, layout).map(plot => {
+    rise = slope * F64(plot.row) + if plot.variety == layout[80].variety { merit } else { 0.0 }
+    Plot { ..plot, harvest: plot.harvest.map(harvest => harvest + rise) }
+  })
+
+  expect not suspicious_plots(plots).has(80)
+}
+
 test "a few gross mistakes close together get no sound plot flagged" (seed: u32) {
   set_time_limit(120s)
   var rng = random.new(seed)

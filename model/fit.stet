@@ -109,6 +109,26 @@ pub fn Fit.new(
   scale = Scale.new(observations, sets)
   yields = observations.map(each => scale.apply(each.harvest, sets.of(each.planting.variety)))
   estimate = reml.estimate(design, sets, yields, precision)
+  Fit.of_estimate(observations, sets, design, scale, estimate)
+}
+
+// Fits the same plots again, with the variance ratios that another fit found. Returns none if
+// they're too extreme for these plots.
+pub fn Fit.with_ratios_of(self, other: Fit) -> Fit? {
+  yields = @observations.map(each => @scale.apply(each.harvest, @sets.of(each.planting.variety)))
+  estimate = try reml.estimate_at(@design, @sets, yields, other.solution.ratios)
+  Fit.of_estimate(@observations, @sets, @design, @scale, estimate)
+}
+
+fn Fit.of_estimate(
+  take observations: List<Observation>,
+  sets: Sets,
+  take design: Design,
+  take scale: Scale,
+  take estimate: reml.Estimate,
+) -> Fit {
+  proved require identical(design.plantings, observations.map(each => each.planting))
+
   stripings = Direction.all.map(direction => Striping(design, sets, estimate, direction))
   reml.Estimate { solution, noise_variance, noise_freedom, .. } = take estimate
   baseline = Baseline.new(design, solution)

@@ -123,6 +123,17 @@ test "a contrast's error is widened just as a yield's, an average's or a differe
   }
 }
 
+test "a fit with another's ratios matches the textbook equations for those ratios" (seed: u32) {
+  sample = plain.sample_in_sets(seed)
+  other = fit_of(Sample { ..sample, yields: sample.yields.reversed() })
+  fit = fit_of(sample).with_ratios_of(other) else panic("the design is the same")
+  model = other.plain_of(fit.observations)
+  for variety, _ in fit.design.groups {
+    quantity = plain.plus(fit.plain_baseline(), model.merit(variety), 1.0)
+    expect fit.agrees(fit.adjusted_yield(variety), model, quantity, [variety])
+  }
+}
+
 test "replication takes two plots of one variety" {
   observations = fit_of(plain.sample(1)).observations
   expect has_replication(observations[..2])

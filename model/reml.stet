@@ -69,6 +69,12 @@ pub fn estimate(
   }
 }
 
+// Takes the ratios as given. Returns none if they're too extreme for this design.
+pub fn estimate_at(design: Design, sets: Sets, yields: [F64], ratios: Ratios) -> Estimate? {
+  logs = ([ratios.variety] + ratios.surface).map(ratio => ratio.ln())
+  evaluate(design, sets, yields, logs)?.estimate
+}
+
 // The deviance's slope along a ratio's logarithm is `down - up`. Both are positive.
 data Pull { up: F64, down: F64 }
 

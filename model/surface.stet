@@ -20,6 +20,18 @@ pub fn Position.line(self, direction: Direction) -> i32 {
   }
 }
 
+// Splits some plots at each gap between their rows, or their columns, that's over `max_gap`.
+pub fn cut(positions: [Position], direction: Direction, max_gap: Int) -> List<List<Position>> {
+  var parts = List<List<Position>>(), reach = Int.min_value()
+  for position in positions.sorted_by(each => each.line(direction)) {
+    if position.line(direction) > reach { parts.push([]) }
+    parts[parts.size - 1].push(position)
+    reach = position.line(direction) + max_gap
+  }
+
+  parts
+}
+
 // Knots are this many plots apart, unless that would take more than `max_splines`. A fit's time
 // grows with the cube of their number, so a larger field gets a coarser surface.
 const min_knot_spacing = 2
