@@ -1,0 +1,64 @@
+// Trials in several far-apart fields, as a caller sees them.
+
+import random { Rng }
+import ./fairfield { Options, analyze, analyze_with_sets }
+import ./fields
+import ./trial { Plot }
+
+// A square grid of fields, whose corners are 1,000 apart. Each has blocks of varieties 0 to 19,
+// eight to a row. But one near the middle has 100 to 119, on soil that gives 20 more.
+fn grid(edit rng: Rng, side: Int, blocks: Int) -> List<Plot> {
+  var plots = List<Plot>()
+  for at in 0..side * side {
+    field = fields.on_level_soil(edit rng, fields.planted(fields.blocks(edit rng, 20, blocks), 8))
+    is_odd = at == (side - 1) / 2 * (side + 1)
+    plots.append(field.map(plot => Plot {
+      row: plot.row + i32(at / side * 1000),
+      column: plot.column + i32(at % side * 1000),
+      variety: plot.variety + 100 * Int(is_odd),
+      harvest: plot.harvest.map(harvest => harvest + 20.0 * F64(Int(is_odd))),
+    }))
+  }
+
+  plots
+}
+
+test "a far-off field that shares no variety isn't compared with the others" {
+  set_time_limit(120s)
+  (side, blocks) = each((4, 2), (5, 2), (3, 1))
+  var rng = random.new(1)
+  plots = grid(edit rng, side, blocks)
+  named = analyze_with_sets(plots, fields.named(100, 120, 1), Options {})
+  expect named.compare(100, 0) == :separated and named.compare(1, 0) is :supported(_)
+  expect named.compare_sets(1, 0) == :separated and named.percentage(104, 0) == :separated
+
+  // No option makes such a comparison acceptable.
+  unnamed = analyze(plots, Options { min_efficiency: 0.0 })
+  expect unnamed.compare(100, 0) == :separated and unnamed.compare(1, 0) is :supported(_)
+}
+
+fn is_in_odd_field(plot: Plot) -> Bool { plot.row / 1000 == 1 and plot.column / 1000 == 1 }
+
+// Has the odd field of a grid of 4 by 4 grow varieties 0 to 2, in place of 100 to 102.
+fn with_checks(plot: Plot) -> Plot {
+  if 100 <= plot.variety < 103 { Plot { ..plot, variety: plot.variety - 100 } } else { plot }
+}
+
+// Has the first field grow varieties 100 to 102, in place of 0 to 2.
+fn with_guests(plot: Plot) -> Plot {
+  is_swapped = plot.row < 1000 and plot.column < 1000 and plot.variety < 3
+  if is_swapped { Plot { ..plot, variety: plot.variety + 100 } } else { plot }
+}
+
+test "three shared varieties link a far-off field, until their plots there are lost" {
+  set_time_limit(120s)
+  var rng = random.new(1)
+  has_checks = each(true, false)
+  plots =
+    grid(edit rng, 4, 2).map(plot => if has_checks { with_checks(plot) } else { with_guests(plot) })
+  pairs = fields.named(100, 120, 1)
+  expect analyze_with_sets(plots, pairs, Options {}).compare_sets(1, 0) is :supported(_)
+
+  unlinked = fields.lose(plots, plot => is_in_odd_field(plot) and plot.variety % 100 < 3)
+  expect analyze_with_sets(unlinked, pairs, Options {}).compare_sets(1, 0) == :separated
+}
