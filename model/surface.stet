@@ -78,6 +78,10 @@ fn Axis.new(coordinates: [i32], spacing: Int) -> Axis {
 
 fn Axis.last(self) -> Line { @lines.last() else panic("a surface needs a plot") }
 
+fn Axis.gaps(self) -> List<Int> {
+  List.filled_by(@lines.size - 1, at => @lines[at + 1].coordinate - @lines[at].coordinate)
+}
+
 fn Axis.covers(self, coordinate: Int) -> Bool {
   @lines[0].coordinate <= coordinate <= @last().coordinate
 }
@@ -197,6 +201,16 @@ fn Surface.axis(self, direction: Direction) -> edit Axis {
 
 // The share of a small field's knots that this surface goes without, from 0 to nearly 1.
 pub fn Surface.coarseness(self) -> F64 { 1.0 - (F64(min_knot_spacing) / F64(@spacing)).powi(2) }
+
+// Returns the widest gap that doesn't cut the ground into separate fields.
+//
+// Many far-apart fields spread the knots until none of their gaps is long. So the knots are counted
+// as they'd be in one square field of as many plots, if that puts them closer together.
+pub fn Surface.max_gap_in_field(self, plot_count: Size) -> Int {
+  pitch = (@rows.gaps() + @columns.gaps()).min() else return 0
+  side = (plot_count.isqrt() - 1) * pitch
+  max_gap_knots * side.ceil_div(max_splines.isqrt() - 2).clamp(min_knot_spacing, @spacing)
+}
 
 fn Surface.spline_count(self) -> Size { @rows.spline_count() * @columns.spline_count() }
 

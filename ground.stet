@@ -1,0 +1,31 @@
+// The fields that long gaps cut a trial's ground into.
+
+import ./model/design { Design, Planting }
+import ./model/surface { Position, cut }
+
+// Says which field each used plot is in. The first field is number 0, and its plots aren't listed.
+pub type Ground { numbers: Map<Position, Int> }
+
+// Each part is cut again by itself, since a gap in it may be hidden by another part's plots.
+pub fn Ground.new(design: Design) -> Ground {
+  max_gap = design.surface.max_gap_in_field(design.plantings.size)
+  var numbers = Map<Position, Int>(), count = 0
+  var pending: List<List<Position>> = [design.plantings.map(planting => planting.position)]
+  while pending.pop() is some(positions) {
+    parts = cut(positions, :row, max_gap).flat_map(band => cut(band, :column, max_gap))
+    if parts.size > 1 {
+      pending.append(parts)
+      continue
+    }
+
+    if count > 0 {
+      for position in positions { numbers[position] = count }
+    }
+
+    count += 1
+  }
+
+  Ground { numbers }
+}
+
+pub fn Ground.field_of(self, planting: Planting) -> Int { @numbers.get(planting.position) else 0 }
