@@ -77,7 +77,7 @@ pub type Analysis {
   claim identical(@fit.observations, used_observations(@report.plots))
   claim identical(@layout.plantings, @fit.design.plantings)
   claim are_members(@set_layout.members, @fit.design.plantings, @fit.sets)
-  claim @set_layout.is_divided_as(@layout.plantings)
+  claim @set_layout.is_divided_as(@layout.plantings, @layout.ground)
   claim set_table.is_set_table(@report.sets, @report.varieties, @fit)
   claim every row in @report.plots { (row.status is :lost) == (row.plot.harvest is none) }
   claim every variety: Int { @planted.has(variety) == is_planted(@report.plots, variety) }
@@ -359,7 +359,8 @@ UnknownVariety is Shown {
 export fn Analysis.compare(self, a: Int, b: Int) -> Comparison fails UnknownVariety {
   spec rows = @report.plots
   spec are_used = [a, b].all(v => rows.any(row => row.status is :used and row.plot.variety == v))
-  spec are_apart = lie_apart(used_observations(rows).map(each => each.planting), a, b)
+  spec are_apart =
+    lie_apart(used_observations(rows).map(each => each.planting), @layout.ground, a, b)
 
   claim succeeds == (is_planted(rows, a) and is_planted(rows, b))
   claim if succeeds {
@@ -396,7 +397,7 @@ UnknownSet is Shown {
 export fn Analysis.compare_sets(self, a: Int, b: Int) -> Comparison fails UnknownSet {
   spec plantings = used_observations(@report.plots).map(each => each.planting)
   spec are_used = [a, b].all(set => plantings.any(each => @fit.sets.of(each.variety) == set))
-  spec are_apart = sets_lie_apart(plantings, @fit.sets, a, b)
+  spec are_apart = sets_lie_apart(plantings, @layout.ground, @fit.sets, a, b)
 
   claim succeeds == [a, b].all(set => @report.sets.any(row => row.set == set))
   claim if succeeds { (result is :no_plots) == not are_used }
@@ -432,7 +433,8 @@ export fn Analysis.percentage(self, variety: Int, set: Int) -> Percentage
   spec are_used = plantings.any(each => each.variety == variety)
     and plantings.any(each => @fit.sets.of(each.variety) == set)
   spec are_apart = any each in plantings {
-    @fit.sets.of(each.variety) == set and lie_apart(plantings, variety, each.variety)
+    @fit.sets.of(each.variety) == set
+      and lie_apart(plantings, @layout.ground, variety, each.variety)
   }
 
   claim succeeds == (is_planted(rows, variety) and @report.sets.any(row => row.set == set))

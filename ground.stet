@@ -1,4 +1,4 @@
-// The fields that long gaps cut a trial's ground into.
+// The fields that long gaps cut a trial's ground into, and the varieties that link them.
 
 import ./model/design { Design, Planting }
 import ./model/surface { Position, cut }
@@ -29,3 +29,20 @@ pub fn Ground.new(design: Design) -> Ground {
 }
 
 pub fn Ground.field_of(self, planting: Planting) -> Int { @numbers.get(planting.position) else 0 }
+
+// No chain of shared varieties leads from one's fields to the other's. That's so if the varieties
+// can be sorted into groups that share no field, with these two in different groups.
+pub spec fn are_unlinked(plantings: [Planting], ground: Ground, a: Int, b: Int) -> Bool {
+  any groups: Map<Int, Int> {
+    share_no_field(groups, plantings, ground) and groups.get(a) != groups.get(b)
+  }
+}
+
+// The map gives each variety's group.
+spec fn share_no_field(groups: Map<Int, Int>, plantings: [Planting], ground: Ground) -> Bool {
+  every p in plantings {
+    every q in plantings {
+      ground.field_of(p) != ground.field_of(q) or groups.get(p.variety) == groups.get(q.variety)
+    }
+  }
+}

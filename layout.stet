@@ -1,6 +1,7 @@
 // Judges which comparisons a layout can support. Nothing here sees a yield, because a fit can
 // mistake soil for variety in just the layouts that need to be flagged.
 
+import ./ground { Ground, are_unlinked }
 import ./model/design {
   Covariance, Design, Group, Planting, Ratios, are_members, difference_variance,
 }
@@ -15,6 +16,7 @@ const reference = Ratios { variety: 1e-6, surface: [0.01, 1.0, 1.0, 1e9, 1e9] }
 
 pub type Layout {
   pub readonly plantings: ProofOnly<List<Planting>>,
+  pub readonly ground: ProofOnly<Ground>,
   row_zones: Zones,
   column_zones: Zones,
   groups: Map<Int, Group>,
@@ -27,11 +29,14 @@ pub type Layout {
 
 pub fn Layout.new(design: Design) -> Layout {
   claim identical(result.plantings, design.plantings)
+  claim identical(result.ground, Ground.new(design))
 
   // Two varieties are judged alike, whatever their sets.
   covariance = design.covariance(Sets {}, reference) else panic("the reference ratios are moderate")
+  ground = Ground.new(design)
   Layout {
     plantings: proof_only(design.plantings),
+    ground: proof_only(ground),
     row_zones: Zones.new(design.plantings.map(plot => (plot.variety, plot.position.row))),
     column_zones: Zones.new(design.plantings.map(plot => (plot.variety, plot.position.column))),
     groups: design.groups,
@@ -55,19 +60,27 @@ fn count_contacts(design: Design) -> Map<(Int, Int), Int> {
 }
 
 // The two lie on opposite sides of a line between rows, or between columns, that no variety
-// has plots on both sides of. A change in the soil there would look exactly like a change in the
-// varieties.
-pub spec fn lie_apart(plantings: [Planting], a: Int, b: Int) -> Bool {
-  are_parted(rows_of(plantings), a, b) or are_parted(columns_of(plantings), a, b)
+// has plots on both sides of, or in fields that no shared varieties link. A change in the soil
+// there would look exactly like a change in the varieties.
+pub spec fn lie_apart(plantings: [Planting], ground: Ground, a: Int, b: Int) -> Bool {
+  are_parted(rows_of(plantings), a, b)
+    or are_parted(columns_of(plantings), a, b)
+    or are_unlinked(plantings, ground, a, b)
 }
 
 // Some variety of one set lies apart from some variety of the other.
-pub spec fn sets_lie_apart(plantings: [Planting], sets: Sets, a: Int, b: Int) -> Bool {
+pub spec fn sets_lie_apart(
+  plantings: [Planting],
+  ground: Ground,
+  sets: Sets,
+  a: Int,
+  b: Int,
+) -> Bool {
   any p in plantings {
     any q in plantings {
       sets.of(p.variety) == a
         and sets.of(q.variety) == b
-        and lie_apart(plantings, p.variety, q.variety)
+        and lie_apart(plantings, ground, p.variety, q.variety)
     }
   }
 }
@@ -81,7 +94,7 @@ spec fn columns_of(plantings: [Planting]) -> [(Int, i32)] {
 }
 
 pub fn Layout.separates(self, a: Int, b: Int) -> Bool {
-  claim result == lie_apart(@plantings, a, b)
+  claim result == lie_apart(@plantings, @ground, a, b)
 
   // The same lemma covers both directions across the field.
   proof zones_differ_when_parted(@row_zones, rows_of(@plantings), a, b)
@@ -93,7 +106,7 @@ pub fn Layout.separates(self, a: Int, b: Int) -> Bool {
 pub fn Layout.separates_any(self, first: [Int], second: [Int]) -> Bool {
   require not first.is_empty() and not second.is_empty()
   claim result == any a in first {
-    any b in second { lie_apart(@plantings, a, b) }
+    any b in second { lie_apart(@plantings, @ground, a, b) }
   }
 
   // Otherwise they're all in one zone, so there's no need to try every pair.
@@ -147,7 +160,7 @@ data Footprint {
 
 pub fn SetLayout.new(layout: Layout, design: Design, sets: Sets) -> SetLayout {
   claim are_members(result.members, design.plantings, sets)
-  claim result.is_divided_as(layout.plantings)
+  claim result.is_divided_as(layout.plantings, layout.ground)
 
   members = design.members(sets)
   var footprints = Map<Int, Footprint>(), relief = Map<(Int, Int), F64>()
@@ -171,10 +184,10 @@ pub fn SetLayout.new(layout: Layout, design: Design, sets: Sets) -> SetLayout {
 }
 
 // A set is marked as divided exactly when two of its varieties lie apart among these plots.
-pub spec fn SetLayout.is_divided_as(self, plantings: [Planting]) -> Bool {
+pub spec fn SetLayout.is_divided_as(self, plantings: [Planting], ground: Ground) -> Bool {
   every set, varieties in @members {
     @divided.has(set) == any a in varieties {
-      any b in varieties { lie_apart(plantings, a, b) }
+      any b in varieties { lie_apart(plantings, ground, a, b) }
     }
   }
 }
@@ -207,15 +220,16 @@ pub fn SetLayout.efficiency(self, a: Int, b: Int) -> F64 {
 
 // Returns whether a variety is separated from any of a set's. Both have used plots.
 pub fn SetLayout.separates_variety(self, layout: Layout, variety: Int, set: Int) -> Bool {
-  claim if @is_divided_as(layout.plantings)
+  claim if @is_divided_as(layout.plantings, layout.ground)
       and @members.get(set) is some([first, ..])
       and [variety, first].all(v => layout.plantings.any(each => each.variety == v)) {
-    result == any other in @members[set] { lie_apart(layout.plantings, variety, other) }
+    result
+      == any other in @members[set] { lie_apart(layout.plantings, layout.ground, variety, other) }
   }
 
-  proof a_third_is_on_one_side(layout.plantings, variety)
+  proof a_third_is_on_one_side(layout.plantings, layout.ground, variety)
   proof if @members.get(set) is some([first, ..]) {
-    a_third_is_on_one_side(layout.plantings, first)
+    a_third_is_on_one_side(layout.plantings, layout.ground, first)
   }
 
   // No variety is in the same zone as all of a divided set. Any other set is all in one zone.
@@ -230,21 +244,22 @@ pub proof fn separates_from_members(
   set: Int,
 ) {
   require are_members(set_layout.members, layout.plantings, sets)
-    and set_layout.is_divided_as(layout.plantings)
+    and set_layout.is_divided_as(layout.plantings, layout.ground)
   require layout.plantings.any(each => each.variety == variety)
   require layout.plantings.any(each => sets.of(each.variety) == set)
   claim if set_layout.separates_variety(layout, variety, set) returns answer {
     answer == any each in layout.plantings {
-      sets.of(each.variety) == set and lie_apart(layout.plantings, variety, each.variety)
+      sets.of(each.variety) == set
+        and lie_apart(layout.plantings, layout.ground, variety, each.variety)
     }
   }
 }
 
 // If two varieties lie apart, any planted one lies apart from at least one of them.
-proof fn a_third_is_on_one_side(plantings: [Planting], third: Int) {
+proof fn a_third_is_on_one_side(plantings: [Planting], ground: Ground, third: Int) {
   claim every a: Int, b: Int {
-    if plantings.any(each => each.variety == third) and lie_apart(plantings, a, b) {
-      lie_apart(plantings, third, a) or lie_apart(plantings, third, b)
+    if plantings.any(each => each.variety == third) and lie_apart(plantings, ground, a, b) {
+      lie_apart(plantings, ground, third, a) or lie_apart(plantings, ground, third, b)
     }
   }
 }
