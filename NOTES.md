@@ -1,7 +1,7 @@
 # Notes
 
 ## Open questions
-None.
+- Is 16 plots the right gap to part two fields in a small trial? Many far-apart fields spread the surface's knots until none of their gaps is eight knots long, so fields are cut by the knots of one compact field, as below. An unlinked field that's closer than that is still compared with those around it.
 
 ## Rules that must always hold
 1. A lost plot never counts as a zero yield. The estimates are the same as if it had never been listed, even when a whole row or column is lost.
@@ -9,7 +9,7 @@ None.
 3. A variety with no used plots gets no rank and no adjusted yield. Every other variety gets both.
 4. A suspicious plot is flagged, but it's only left out if I ask. No other harvested plot is ever left out.
 5. A variety doesn't win just because it stood on the best part of a smooth trend in the soil. The fewer plots it has, the further it's pulled toward its own set's average, and those averages aren't pulled toward each other. One lucky plot can still make a winner, since rule 4 keeps it. But a plot that's far from what the others predict is flagged, unless its variety's other plots bear it out. A gross mistake never escapes a flag just because it's alone in its row or column. A flagged plot has no effect on the estimates if I exclude it.
-6. I'm never handed a difference between two varieties that the layout can't support.
+6. I'm never handed a difference between two varieties that the layout can't support. In particular, I'm never handed a difference or a percentage across far-apart fields that no shared variety links, directly or through other fields.
 7. The uncertainties are honest: a true yield or difference is within two standard errors about 19 times in 20. That holds on average over a trial's varieties, with enough repeated plots to measure the noise, and outside the limits that README.md lists.
 8. A strip's many plots never pass for that many independent replicates.
 9. Varieties in solid patches that a layout can't compare don't come to be compared just because the field around them is larger. That doesn't cover varieties with one plot each and no checks, or borderline patches in fields of under 2,000 plots.
@@ -23,6 +23,7 @@ None.
 - Two different sets for one variety are refused even if it wasn't planted. Every other refusal comes first, and is judged as if no sets were named.
 - Excluding suspicious plots can leave no variety with two plots, and the trial is then refused for having no replication.
 - Rows and columns are evenly spaced coordinates, so a number that's skipped is a gap in the field. A gap of over eight knots counts as eight, and the parts on either side of it each get a level of their own.
+- Such long gaps also cut the ground into fields, and so does one that only runs through a part that's already cut off. For this the knots are never counted as further apart than in one square field of as many used plots, with lines as far apart as the trial's closest two. So with up to about 2,000 plots, numbered one by one, a gap is long if its two sides are over 16 rows or columns apart, however many fields there are.
 - The surface's knots are two plots apart in a field of up to about 2,000 positions, gaps included. Larger fields, and long strips, get wider spacing, and finer patterns then count as noise.
 - The fertility map has an entry for each listed plot, but no value outside the rectangle of the used plots. A lost row or column inside it gets the smooth soil's value, and an error that allows for its unknown stripe.
 - Adjusted yields are for the average soil of the used plots. One can be negative, if a variety gave almost nothing on rich soil.

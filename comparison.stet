@@ -11,8 +11,9 @@ pub type Comparison =
   | supported(Estimate)
   // At least one of them has no used plots.
   | no_plots
-  // They lie on opposite sides of a line between rows or columns that no variety crosses. For two
-  // sets, that's so of some variety of each.
+  // They lie on opposite sides of a line between rows or columns that no variety crosses, or in
+  // far-apart fields that no shared varieties link. For two sets, that's so of some variety of
+  // each.
   | separated
   // They stand on such different ground that the comparison's efficiency, which this holds, is
   // below the caller's minimum.

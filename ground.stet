@@ -46,3 +46,51 @@ spec fn share_no_field(groups: Map<Int, Int>, plantings: [Planting], ground: Gro
     }
   }
 }
+
+// Each variety is mapped to the lowest one that it's linked to.
+pub type Links { lowest: Map<Int, Int> }
+
+// Each variety is in a group. The groups share no field, and none of them could be split and still
+// share none.
+pub spec fn Links.follow(self, plantings: [Planting], ground: Ground) -> Bool {
+  plantings.all(plot => @lowest.has(plot.variety))
+    and share_no_field(@lowest, plantings, ground)
+    and are_linked(@lowest, plantings, ground)
+}
+
+// Each variety is linked to the one that it's mapped to.
+spec fn are_linked(lowest: Map<Int, Int>, plantings: [Planting], ground: Ground) -> Bool {
+  every variety, other in lowest { not are_unlinked(plantings, ground, variety, other) }
+}
+
+pub fn Links.new(plantings: [Planting], ground: Ground) -> Links {
+  claim result.follow(plantings, ground)
+
+  // One variety stands for each field, and is paired with the variety of each plot there.
+  hosts = Map.of(plantings, plot => (ground.field_of(plot), plot.variety))
+  pairs = plantings.map(plot => (plot.variety, hosts[ground.field_of(plot)]))
+  var lowest = Map.of(plantings, plot => (plot.variety, plot.variety))
+  varieties = lowest.keys().sorted()
+
+  // Each round joins whole groups, so even a long chain of fields takes only a few.
+  while pairs.any(((a, b)) => lowest[a] != lowest[b]) {
+    invariant are_linked(lowest, plantings, ground)
+
+    for (a, b) in pairs {
+      invariant are_linked(lowest, plantings, ground)
+
+      (low, high) = (min(lowest[a], lowest[b]), max(lowest[a], lowest[b]))
+      lowest[high] = min(lowest[high], low)
+    }
+
+    for variety in varieties {
+      invariant are_linked(lowest, plantings, ground)
+
+      lowest[variety] = lowest[lowest[variety]]
+    }
+  }
+
+  Links { lowest }
+}
+
+pub fn Links.join(self, a: Int, b: Int) -> Bool { @lowest[a] == @lowest[b] }

@@ -55,3 +55,21 @@ test "a few plots in a row are cut at each gap of over 16, however sparse they a
   plantings = rectangles(List.filled_by(columns.size, at => (0, columns[..=at].sum(), 1, 1)))
   expect fields_of(plantings).size == 1 + columns[1..].count(gap => gap > 16)
 }
+
+test "a long chain of fields is linked from end to end, in any order, until it's broken" {
+  var rng = random.new(1), order = List.filled_by(2001, variety => variety)
+  if each(false, true) { rng.shuffle(edit order) }
+
+  // Each field has two plots, and shares a variety with the next.
+  var plantings = List.filled_by(4000, at => Planting {
+    position: Position { row: i32(at / 2 * 1000), column: i32(at % 2) },
+    variety: order[(at + 1) / 2],
+  })
+
+  ground = Ground.new(Design.new(plantings))
+  expect Links.new(plantings, ground).join(order[0], order[2000])
+
+  _ = plantings.remove(2000)
+  links = Links.new(plantings, ground)
+  for at, variety in order { expect links.join(order[0], variety) == (at <= 1000) }
+}

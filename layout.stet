@@ -1,7 +1,7 @@
 // Judges which comparisons a layout can support. Nothing here sees a yield, because a fit can
 // mistake soil for variety in just the layouts that need to be flagged.
 
-import ./ground { Ground, are_unlinked }
+import ./ground { Ground, Links, are_unlinked }
 import ./model/design {
   Covariance, Design, Group, Planting, Ratios, are_members, difference_variance,
 }
@@ -19,6 +19,7 @@ pub type Layout {
   pub readonly ground: ProofOnly<Ground>,
   row_zones: Zones,
   column_zones: Zones,
+  links: Links,
   groups: Map<Int, Group>,
   covariance: Covariance,
   coarseness: F64,
@@ -26,6 +27,7 @@ pub type Layout {
   contacts: Map<(Int, Int), Int>,
 }
   claim @row_zones.divide(rows_of(@plantings)) and @column_zones.divide(columns_of(@plantings))
+  claim @links.follow(@plantings, @ground)
 
 pub fn Layout.new(design: Design) -> Layout {
   claim identical(result.plantings, design.plantings)
@@ -39,6 +41,7 @@ pub fn Layout.new(design: Design) -> Layout {
     ground: proof_only(ground),
     row_zones: Zones.new(design.plantings.map(plot => (plot.variety, plot.position.row))),
     column_zones: Zones.new(design.plantings.map(plot => (plot.variety, plot.position.column))),
+    links: Links.new(design.plantings, ground),
     groups: design.groups,
     covariance,
     coarseness: design.surface.coarseness(),
@@ -99,7 +102,9 @@ pub fn Layout.separates(self, a: Int, b: Int) -> Bool {
   // The same lemma covers both directions across the field.
   proof zones_differ_when_parted(@row_zones, rows_of(@plantings), a, b)
   proof zones_differ_when_parted(@column_zones, columns_of(@plantings), a, b)
-  @row_zones.of(a) != @row_zones.of(b) or @column_zones.of(a) != @column_zones.of(b)
+  @row_zones.of(a) != @row_zones.of(b)
+    or @column_zones.of(a) != @column_zones.of(b)
+    or not @links.join(a, b)
 }
 
 // Returns whether any of the first varieties is separated from any of the second.
