@@ -26,18 +26,27 @@ table columns(kind: Kind) -> Int {
   :strip                              => 120
 }
 
-data Tally { count: Int = 0, covered: Int = 0, total: F64 = 0.0, squares: F64 = 0.0 }
+data Tally {
+  count: Int = 0,
+  covered: Int = 0,
+  total: F64 = 0.0,
+  squares: F64 = 0.0,
+  errors: F64 = 0.0,
+}
 
 fn Tally.add(edit self, estimate: Estimate, truth: F64) {
   @count += 1
   @covered += Int((estimate.value - truth).abs() <= 2.0 * estimate.standard_error)
   @total += estimate.value - truth
   @squares += (estimate.value - truth).powi(2)
+  @errors += estimate.standard_error
 }
 
 fn Tally.coverage(self) -> F64 { F64(@covered) / F64(@count) }
 
 fn Tally.bias(self) -> F64 { @total / F64(@count) }
+
+fn Tally.mean_error(self) -> F64 { @errors / F64(@count) }
 
 data Scores {
   options: Options = Options {},
@@ -51,6 +60,8 @@ data Scores {
   // The number of comparisons that were asked for, whether or not they were supported.
   comparisons: Int = 0,
   raw_squares: F64 = 0.0,
+  // The sum of the trials' noise deviations.
+  noise: F64 = 0.0,
 }
 
 // Analyzes a trial, given the true effect of each variety and the true soil of each plot. Each
@@ -68,6 +79,7 @@ fn Scores.add(
   analysis = analyze_with_sets(plots, @pairs, @options)
   @add_sets(analysis, effects, 100.0 + average_soil)
   report = analysis.report()
+  @noise += report.noise_deviation
   for result in report.varieties {
     standing = result.standing else continue
     truth = 100.0 + average_soil + effects[result.variety]
@@ -232,6 +244,50 @@ fn Plan.layout(self, edit rng: Rng) -> List<Plot> {
 
 fn Plan.turn(self, plot: Plot) -> Plot {
   if @is_turned { Plot { ..plot, row: plot.column, column: plot.row } } else { plot }
+}
+
+// Scores trials in randomized blocks on level soil, with plot noise of 3.
+fn score_level(
+  blocks: Int,
+  columns: Int,
+  trials: Int,
+  draw_effects: fn(edit Rng) -> List<F64>,
+) -> Scores {
+  var rng = random.new(7), scores = Scores {}
+  for _ in 0..trials {
+    effects = draw_effects(edit rng)
+    plots = fields.planted(fields.blocks(edit rng, effects.size, blocks), columns).map(plot => {
+      Plot { ..plot, harvest: 100.0 + effects[plot.variety] + 3.0 * rng.normal() }
+    })
+
+    scores.add(plots, effects, _ => 0.0, v => (v + 1) % effects.size)
+  }
+
+  scores
+}
+
+fn drawn_effects(edit rng: Rng, count: Size) -> List<F64> {
+  List.filled_by(count, _ => 4.0 * rng.normal())
+}
+
+test "two varieties in ten or twenty pairs get errors that are honest, and no wider" {
+  set_time_limit(240s)
+  scores = score_level(each(10, 20), 2, 2000, _ => [0.0, 3.0])
+  expect scores.differences.is_honest() and scores.differences.mean_error() < 1.9
+  expect scores.support() >= 0.95 and (scores.noise / 2000.0).is_near(3.0, 0.3)
+}
+
+test "a few varieties in a few blocks get honest errors" {
+  set_time_limit(240s)
+  (count, blocks) = each((3, 4), (4, 4), (6, 3))
+  scores = score_level(blocks, count, 2000, rng => drawn_effects(edit rng, count))
+  expect scores.differences.is_honest() and scores.yields.is_honest()
+}
+
+test "sixty varieties in three blocks get errors that are honest, and no wider" {
+  set_time_limit(120s)
+  differences = score_level(3, 12, 100, rng => drawn_effects(edit rng, 60)).differences
+  expect 0.93 < differences.coverage() < 0.98 and differences.mean_error() < 2.45
 }
 
 const any_efficiency = Options { min_efficiency: 0.0 }
