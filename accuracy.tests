@@ -195,12 +195,13 @@ fn Ground.soil(self, plot: Plot, stripes: Stripes) -> F64 {
   }
 }
 
-// Varieties that differ by 4, in randomized blocks, with plot noise of 2.
+// Varieties in randomized blocks, with plot noise of 2.
 data Plan {
   ground: Ground = :striped,
   rows: Size = 15,
   columns: Size = 12,
   varieties: Size = 6,
+  variety_deviation: F64 = 4.0,
   // Whether each block gives a variety a whole column, and not one plot.
   is_in_strips: Bool = false,
   // Whether the library is given the rows as columns.
@@ -217,7 +218,7 @@ fn Plan.score(self, trials: Int, options: Options = Options {}, seed: Int = 7) -
 
   for _ in 0..trials {
     layout = @layout(edit rng)
-    effects = List.filled_by(@varieties, _ => 4.0 * rng.normal())
+    effects = List.filled_by(@varieties, _ => @variety_deviation * rng.normal())
     stripes = Stripes(edit rng, @rows, @columns)
     plots = layout.map(plot => @turn(Plot {
       ..plot,
@@ -288,6 +289,25 @@ test "sixty varieties in three blocks get errors that are honest, and no wider" 
   set_time_limit(120s)
   differences = score_level(3, 12, 100, rng => drawn_effects(edit rng, 60)).differences
   expect 0.93 < differences.coverage() < 0.98 and differences.mean_error() < 2.45
+}
+
+test "any small trial in blocks gets honest errors, whatever its shape, soil and varieties" {
+  set_time_limit(240s)
+  var rng = random.new(each(0..24))
+  varieties = rng.between(2, 8)
+  blocks = max(rng.between(12, 32) / varieties, 3)
+  (rows, columns) = [(blocks, varieties), (1, blocks * varieties)][Int(rng.chance(0.2))]
+  plan = Plan {
+    ground: [Ground.level, :smooth, :striped, :only_striped][rng.below(4)],
+    rows,
+    columns,
+    varieties,
+    variety_deviation: [1.0, 2.0, 4.0, 12.0][rng.below(4)],
+    is_turned: rng.chance(0.5),
+  }
+
+  scores = plan.score(1000, seed: rng.below(1_000_000))
+  expect scores.differences.is_honest() and scores.yields.is_honest()
 }
 
 const any_efficiency = Options { min_efficiency: 0.0 }
@@ -620,8 +640,10 @@ fn Plan.score_percentages(
   var rng = random.new(7), others = Tally {}, own = Tally {}
   for _ in 0..trials {
     layout = @layout(edit rng)
-    merits =
-      List.filled_by(@varieties, v => 4.0 * rng.normal() + if v < checks { level } else { 100.0 })
+    merits = List.filled_by(
+      @varieties,
+      v => @variety_deviation * rng.normal() + if v < checks { level } else { 100.0 },
+    )
     stripes = Stripes(edit rng, @rows, @columns)
     plots = layout.map(plot => @turn(Plot {
       ..plot,
@@ -647,6 +669,13 @@ test "percentages of the checks are within two errors of the truth about 19 time
   (others, own) = Plan { ground: :smooth, varieties: 60 }.score_percentages(checks, level, 3.0, 200)
   expect others.is_honest() and others.count * 100 >= 200 * (60 - checks) * 99
   expect if checks == 1 { own.coverage() == 1.0 } else { own.is_honest() }
+}
+
+test "percentages are honest in a small trial too" {
+  set_time_limit(240s)
+  (varieties, rows, checks) = each((2, 10, 1), (4, 4, 1), (6, 3, 2))
+  plan = Plan { ground: :level, rows, columns: varieties, varieties }
+  expect plan.score_percentages(checks, 100.0, 3.0, 1000).0.is_honest()
 }
 
 test "a strip's percentage gets an honest error on striped soil, whether it's short or long" {
