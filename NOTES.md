@@ -10,7 +10,7 @@
 4. A suspicious plot is flagged, but it's only left out if I ask. No other harvested plot is ever left out.
 5. A variety doesn't win just because it stood on the best part of a smooth trend in the soil. The fewer plots it has, the further it's pulled toward its own set's average, and those averages aren't pulled toward each other. One lucky plot can still make a winner, since rule 4 keeps it. But a plot that's far from what the others predict is flagged, unless its variety's other plots bear it out. A gross mistake never escapes a flag just because it's alone in its row or column. A flagged plot has no effect on the estimates if I exclude it.
 6. I'm never handed a difference between two varieties that the layout can't support. In particular, I'm never handed a difference or a percentage across far-apart fields that no shared variety links, directly or through other fields.
-7. The uncertainties are honest: a true yield or difference is within two standard errors about 19 times in 20. That holds on average over a trial's varieties, with enough repeated plots to measure the noise, and outside the limits that README.md lists.
+7. The uncertainties are honest: a true yield or difference is within two standard errors about 19 times in 20. That holds in small, well replicated trials too, on average over a trial's varieties, with enough repeated plots to measure the noise, and outside the limits that README.md lists.
 8. A strip's many plots never pass for that many independent replicates.
 9. Varieties in solid patches that a layout can't compare don't come to be compared just because the field around them is larger. That doesn't cover varieties with one plot each and no checks, or borderline patches in fields of under 2,000 plots.
 10. With no plots excluded, adding the same amount to every yield of one set raises its adjusted yields by that amount. No other variety's yield, no error of a yield or a difference, and no fertility changes, apart from rounding.
@@ -28,7 +28,7 @@
 - The fertility map has an entry for each listed plot, but no value outside the rectangle of the used plots. A lost row or column inside it gets the smooth soil's value, and an error that allows for its unknown stripe.
 - Adjusted yields are for the average soil of the used plots. One can be negative, if a variety gave almost nothing on rich soil.
 - If no set has two ranked varieties, nothing measures the spread. It's then reported as equal to the noise, and pulls nothing.
-- Standard errors are widened in small trials, so that two of them reach as far as Student's t.
+- Standard errors are widened in small trials, so that two of them reach as far as Student's t. They also allow for the noise that such a trial's soil takes up, as the reported noise does, and for how little a few varieties say about their spread. Neither of those changes an estimate or a flag.
 - Exactly equal adjusted yields share a rank, and are listed by variety number. The first listed is the leader. The same goes within a set.
 - A variety keeps its rank even if its comparison with the leader, or with its set's, is unsupported.
 - The same plots are flagged whether or not they're excluded. A variety's only plot can be flagged, if it's far outside the spread of its set's varieties.

@@ -133,15 +133,12 @@ fn hidden_plots(fit: Fit, limit: F64) -> Set<Position> {
     }
   }
 
-  if fit_without(fit, standing_out) is some(rest) and scatter(rest) < scatter(fit) / 2.0 {
+  if fit_without(fit, standing_out) is some(rest) and rest.scatter() < fit.scatter() / 2.0 {
     worst_plots(fit, lowered_limit).intersection(standing_out)
   } else {
     Set()
   }
 }
-
-// The standard deviation of the plots about the soil.
-fn scatter(fit: Fit) -> F64 { fit.noise_deviation().hypot(fit.variety_deviation()) }
 
 // A mistake that's alone in its row or column passes for a stripe or a bend in the soil, which then
 // looks so uneven that nothing there is surprising. So such plots get no say in how uneven it is.

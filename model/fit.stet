@@ -73,6 +73,8 @@ pub type Fit {
   solution: Solution,
   noise_variance: F64,
   noise_freedom: F64,
+  noise_correction: F64,
+  pull_doubt: F64,
   baseline: Baseline,
   // There's one for each direction.
   stripings: List<Striping>,
@@ -130,6 +132,7 @@ fn Fit.of_estimate(
   proved require identical(design.plantings, observations.map(each => each.planting))
 
   stripings = Direction.all.map(direction => Striping(design, sets, estimate, direction))
+  (noise_correction, pull_doubt) = (estimate.noise_correction(), estimate.pull_doubt(design))
   reml.Estimate { solution, noise_variance, noise_freedom, .. } = take estimate
   baseline = Baseline.new(design, solution)
   Fit {
@@ -140,6 +143,8 @@ fn Fit.of_estimate(
     solution,
     noise_variance,
     noise_freedom,
+    noise_correction,
+    pull_doubt,
     baseline,
     stripings,
   }
@@ -158,7 +163,8 @@ fn Fit.standard_error(self, variance: F64, doubt: F64 = 0.0) -> F64 {
   // A fit has a replicated variety, which gives the noise one degree of freedom unless the surface
   // takes it. Below that the series means nothing.
   freedom = max(1.0 / (1.0 / max(@noise_freedom, 1.0) + doubt), 1.0)
-  @deviation(variance) * (1.0 + 1.25 / freedom + 1.53 / freedom.powi(2) + 1.41 / freedom.powi(3))
+  @deviation(@noise_correction * variance)
+    * (1.0 + 1.25 / freedom + 1.53 / freedom.powi(2) + 1.41 / freedom.powi(3))
 }
 
 // Returns the error of one variety's yield, or of the difference between two, given its variance in
@@ -187,8 +193,9 @@ fn Fit.contrast_error(self, contrast: Contrast, variance: F64) -> F64 {
   @striped_error(variance, own, each => each.variance_in_contrast(contrast, own_set))
 }
 
-// `own` is what the variance would be if all else were known. The more of it comes from stripes,
-// the more the error is widened for how poorly they're measured (Satterthwaite's rule).
+// `own` is what the variance would be if all else were known, even how far to pull a variety. The
+// more of the variance comes from stripes, the more the error is widened for how poorly they're
+// measured (Satterthwaite's rule).
 fn Fit.striped_error(self, variance: F64, own: F64, from_stripes: fn(Striping) -> F64) -> F64 {
   unfitted = @stripings.sum(each => if each.freedom is none { from_stripes(each) } else { 0.0 })
 
@@ -201,7 +208,7 @@ fn Fit.striped_error(self, variance: F64, own: F64, from_stripes: fn(Striping) -
     doubt += share * share / freedom
   }
 
-  @standard_error(variance + unfitted, doubt)
+  @standard_error(variance + unfitted + @pull_doubt * own, doubt)
 }
 
 fn Fit.own_variance(self, varieties: [Int]) -> F64 {
@@ -222,9 +229,17 @@ fn Fit.mean_yield(self, set: Int) -> F64 {
   @scale.lows[set] + @scale.span * (@baseline.height + @solution.averages[set])
 }
 
-pub fn Fit.noise_deviation(self) -> F64 { @deviation(1.0) }
+pub fn Fit.noise_deviation(self) -> F64 { @deviation(@noise_correction) }
 
-pub fn Fit.variety_deviation(self) -> F64 { @deviation(1.0 / @solution.ratios.variety) }
+pub fn Fit.variety_deviation(self) -> F64 {
+  // Nothing measures it if each set has just one variety.
+  if @design.groups.size == @solution.averages.size { return @noise_deviation() }
+
+  @deviation(1.0 / @solution.ratios.variety)
+}
+
+// The standard deviation of the plots about the soil.
+pub fn Fit.scatter(self) -> F64 { @deviation(1.0 + 1.0 / @solution.ratios.variety) }
 
 // Returns what a variety would yield on the trial's average soil.
 pub fn Fit.adjusted_yield(self, variety: Int) -> Estimate {

@@ -73,7 +73,8 @@ test "sets' averages, their differences and their errors match the textbook equa
     expect fit.agrees(fit.set_average(set), model, quantity, sets: [set])
     for other, _ in fit.solution.averages {
       lead = plain.plus(fit.plain_merit(model, set), fit.plain_merit(model, other), -1.0)
-      expect fit.agrees(fit.set_difference(set, other), model, lead, sets: [set, other])
+      sets: List<Int> = if set == other { [] } else { [set, other] }
+      expect fit.agrees(fit.set_difference(set, other), model, lead, sets: sets)
     }
   }
 }
@@ -170,7 +171,7 @@ test "a row with no plots is uncertain by a whole stripe, in the map and in a pr
   observation = Observation { planting: Planting { position, variety: 0 }, harvest: 90.0 }
   prediction = model.plot(observation.planting)
   surprise = (90.0 - model.value(prediction)).abs()
-    / (fit.noise_deviation() * (1.0 + model.variance(prediction) + stripe).sqrt())
+    / fit.deviation(1.0 + model.variance(prediction) + stripe)
   expect fit.predicts(observation, surprise * 1.00001)
   expect not fit.predicts(observation, surprise * 0.99999)
 }
@@ -222,7 +223,7 @@ test "a plot that wasn't fitted is predicted as the textbook equations say" (
     variance = model.variance(soil) + 1.0 / fit.solution.ratios.variety
   }
 
-  surprise = (90.0 - value).abs() / (fit.noise_deviation() * (1.0 + variance).sqrt())
+  surprise = (90.0 - value).abs() / fit.deviation(1.0 + variance)
   expect fit.predicts(observation, surprise * 1.00001)
   expect not fit.predicts(observation, surprise * 0.99999)
 }
@@ -291,12 +292,13 @@ test "two standard errors reach as far as Student's t" {
   expect (2.0 * fit.standard_error(1.0) / fit.noise_deviation()).is_near(t, 0.01)
 }
 
-test "an error is wider than the equations say only for a variety that's crowded into lines" (
+test "beyond the doubt about its pull, an error is only wider for a variety that's crowded into lines" (
   seed: u32,
 ) {
   fit = fit_of(plain.sample(seed))
   for variety, group in fit.design.groups {
-    (variance, plain_error) = (4.0, 2.0 * fit.standard_error(1.0))
+    variance = 4.0
+    plain_error = fit.standard_error(variance + fit.pull_doubt * fit.own_variance([variety]))
     error = fit.variety_error([variety], variance)
     positions = group.plots.map(plot => fit.observations[plot].planting.position)
     is_scattered = Direction.all.all(direction => {
@@ -319,6 +321,14 @@ test "the error of a set with one variety is that variety's" (seed: u32) {
   }
 }
 
+test "if each set has one variety, nothing is pulled, and the spread is given as the noise" (
+  seed: u32,
+) {
+  named = Map.of_pairs(List.filled_by(6, variety => (variety, variety)))
+  fit = fit_of(Sample { ..plain.sample(seed), sets: Sets { named } })
+  expect fit.pull_doubt == 0.0 and fit.variety_deviation() == fit.noise_deviation()
+}
+
 test "two errors of a long strip reach as far as Student's t for the stripes' freedom" {
   // Six varieties are in two columns each, and there's hardly any noise.
   var rng = random.new(1)
@@ -337,7 +347,8 @@ test "two errors of a long strip reach as far as Student's t for the stripes' fr
   // Each variety's pair of columns gives one degree of freedom, and the prior gives one more. The
   // doubt about the noise brings that down to 6.8.
   expect columns.freedom is some(freedom) and freedom.is_near(7.0, 0.1)
-  expect (2.0 * fit.variety_error([0], variance) / fit.deviation(variance)).is_near(2.444, 0.01)
+  deviation = fit.noise_deviation() * variance.sqrt()
+  expect (2.0 * fit.variety_error([0], variance) / deviation).is_near(2.444, 0.01)
 }
 
 test "errors go on widening down to one degree of freedom, and no further" {

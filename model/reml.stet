@@ -25,14 +25,46 @@ pub table Precision | tolerance: F64 {
 // No step changes a ratio's logarithm by more than this.
 const max_step = 3.0
 
+// The degrees of freedom that the noise loses to a part of the soil that only the prior holds up.
+// This was measured in simulated trials of 6 to 180 plots, on level and on uneven soil.
+const noise_per_held_part = 4.0
+
 pub data Estimate {
   solution: Solution,
   noise_variance: F64,
   // The degrees of freedom that the sets, the varieties and the surface leave for measuring the
   // noise.
   noise_freedom: F64,
+  // The degrees of freedom that the varieties' effects take.
+  variety_freedom: F64,
   // The degrees of freedom that each of the surface's parts takes, in the order of its penalties.
   surface_freedoms: List<F64>,
+}
+
+// The prior keeps each part of the soil from vanishing, so on level ground they take up some of the
+// noise. That's little in a large trial, but a third of its variance in 20 plots. This returns what
+// to multiply that variance by, to give it back.
+pub fn Estimate.noise_correction(self) -> F64 {
+  // The prior's slope is near 1 for a part that it's holding up, and near -1 for a large one.
+  held_up = @solution.ratios.surface.sum(ratio => (ratio - 1.0) / (ratio + 1.0))
+  freedom = @solution.residuals.size - @solution.averages.size
+  1.0 + noise_per_held_part * max(held_up, 0.0) / F64(freedom)
+}
+
+// The equations take the varieties' ratio as known, but a few varieties say little about how far to
+// pull them. This returns the share that adds to their own variances, on average over the trial. It
+// follows Prasad and Rao, with the prior's degree of freedom added to the varieties'.
+pub fn Estimate.pull_doubt(self, design: Design) -> F64 {
+  var total = 0.0
+  for variety, group in design.groups {
+    // A set's only variety isn't pulled.
+    if @solution.covariance.pool_of(variety).varieties.size == 1 { continue }
+
+    trust = group.trust(@solution.ratios)
+    total += trust * (1.0 - trust)
+  }
+
+  4.0 * total / F64(design.groups.size) / (1.0 + @variety_freedom)
 }
 
 // The yields should be scaled to lie between 0 and 1.
@@ -119,6 +151,7 @@ fn evaluate(design: Design, sets: Sets, yields: [F64], logs: [F64]) -> Candidate
       solution,
       noise_variance,
       noise_freedom: freedom - parts.sum(part => part.freedom),
+      variety_freedom: parts[0].freedom,
       surface_freedoms: parts[1..].map(part => part.freedom),
     },
   }

@@ -80,6 +80,20 @@ test "on level soil the variances are close to those of an analysis of variance"
   expect (found.noise_variance / found.solution.ratios.variety / between).is_near(1.0, 0.05)
 }
 
+test "the corrections for a small trial are as worked out by hand" {
+  design = Design.new(blocks(2, 10))
+  yields = List.filled_by(20, plot => F64(plot % 3) / 2.0)
+  (stripes, correction) = each((3.0, 1.0 + 4.0 * 2.5 / 19.0), (0.001, 1.0))
+  ratios = Ratios { variety: 10.0, surface: [3.0, 3.0, 3.0, stripes, stripes] }
+  found = estimate_at(design, Sets {}, yields, ratios) else panic("the ratios are moderate")
+  expect found.noise_correction().is_near(correction, 1e-9)
+
+  // Each variety keeps half of its lead, and their one difference takes half a degree of freedom,
+  // less what the soil takes of it.
+  expect 0.45 < found.variety_freedom <= 0.5
+  expect found.pull_doubt(design).is_near(1.0 / (1.0 + found.variety_freedom), 1e-9)
+}
+
 test "a rough search finds nearly the same noise and effects as a fine one" (seed: u32) {
   var rng = random.new(seed)
   plantings = blocks(20, 4)
