@@ -311,6 +311,26 @@ test "excluding suspicious plots keeps a variety that's far ahead in all of its 
   expect report.result(7).plot_count == 3 and report.standing(7).rank == 1
 }
 
+test "two plots that agree are kept, and their variety's odd one is excluded" {
+  set_time_limit(120s)
+  (harvests, odd, place) = each(
+    ([130.0, 131.0, 100.0], 2, 0),
+    ([60.0, 61.0, 100.0], 2, 29),
+    ([130.0, 100.0, 101.0], 0, -1),
+  )
+  var rng = random.new(1), right = 0
+  for _ in 0..100 {
+    var plots = fields.on_level_soil(edit rng, fields.planted(fields.blocks(edit rng, 30, 3), 6))
+    own = List.filled_by(90, index => index).filter(index => plots[index].variety == 7)
+    for at, index in own { plots[index].harvest = harvests[at] }
+    report = analyze(plots, Options { exclude_suspicious: true }).report()
+    is_placed = place < 0 or report.varieties[place].variety == 7
+    right += Int(is_placed and own.filter(index => report.plots[index].is_suspicious) == [own[odd]])
+  }
+
+  expect right >= 95
+}
+
 test "excluding suspicious plots keeps the few varieties that survived a frost" {
   var rng = random.new(1)
   layout = fields.planted(fields.blocks(edit rng, 40, 3), 12)
