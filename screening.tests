@@ -118,6 +118,38 @@ test "no merit, however high or low, costs a replicated variety more than one pl
   expect Set.of(flagged).size == flagged.size
 }
 
+test "when most of a variety's plots agree, just its others are flagged" (seed: u32) {
+  set_time_limit(120s)
+  var rng = random.new(seed)
+  (count, replicates) = (rng.between(20, 40), rng.between(3, 7))
+  slope = rng.float()
+  var plots = fields.planted(fields.blocks(edit rng, count, replicates), 12)
+  for edit plot in plots {
+    plot.harvest = quiet_harvest(edit rng, plot) + slope * F64(plot.row)
+  }
+
+  // Most of variety 0's plots have one lead. Each of the others has any that's far from it, such as
+  // none at all.
+  leads = rng.sample([-90.0, -60.0, -30.0, 30.0, 60.0, 900.0], 2)
+  var own = List.filled_by(plots.size, index => index).filter(index => plots[index].variety == 0)
+  rng.shuffle(edit own)
+  odd = own[..rng.between(0, (replicates - 1) / 2)]
+  for index in own {
+    lead = if not odd.has(index) { leads[0] } else if rng.chance(0.7) { 0.0 } else { leads[1] }
+    plots[index].harvest = plots[index].harvest.map(harvest => harvest + lead)
+  }
+
+  // It may be in a small set.
+  sets = Sets { named: Map.of_pairs(List.filled_by(rng.below(4), variety => (variety, 1))) }
+  found = suspicious_plots(plots, [3.5, 5.0][rng.below(2)], sets)
+  expect found.filter(index => own.has(index)) == odd.sorted()
+}
+
+// The noise is always 2, up or down, so it can't get a plot flagged by itself.
+fn quiet_harvest(edit rng: Rng, plot: Plot) -> F64 {
+  100.0 + 0.5 * F64(plot.variety % 5) + if rng.chance(0.5) { 2.0 } else { -2.0 }
+}
+
 // Moves up to three plots of different varieties to rows or columns of their own, at any distance
 // from a field of 1 to 12 rows. Returns the trial and their indexes.
 fn trial_with_lone_plots(edit rng: Rng) -> (List<Plot>, List<Int>) {
@@ -143,11 +175,7 @@ fn trial_with_lone_plots(edit rng: Rng) -> (List<Plot>, List<Int>) {
     lone.push(index)
   }
 
-  // The noise is always 2, up or down, so it can't get a plot flagged by itself.
-  for edit plot in plots {
-    plot.harvest = 100.0 + 0.5 * F64(plot.variety % 5) + if rng.chance(0.5) { 2.0 } else { -2.0 }
-  }
-
+  for edit plot in plots { plot.harvest = quiet_harvest(edit rng, plot) }
   (if rng.chance(0.5) { fields.turned(plots) } else { plots }, lone.sorted())
 }
 
