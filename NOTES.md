@@ -32,7 +32,8 @@
 - Exactly equal adjusted yields share a rank, and are listed by variety number. The first listed is the leader. The same goes within a set.
 - A variety keeps its rank even if its comparison with the leader, or with its set's, is unsupported.
 - The same plots are flagged whether or not they're excluded. A variety's only plot can be flagged, if it's far outside the spread of its set's varieties.
-- A variety that's far from the rest of its set, in two or more plots that agree with each other, has none flagged. So the same mistake in all of its plots passes for merit.
+- When most of a variety's plots agree with each other, none of those is flagged, and the rest are judged against them. So the same mistake in most of its plots passes for merit. They're the closest two of three, three of four or five and so on, and they agree if each is within `suspicion_limit` errors of their mean, after allowing for the soil. If they're also that near their set's average, the usual prediction judges all of the variety's plots, so one at the edge of agreement can still be flagged.
+- Zeros count among a variety's plots, but are never part of that majority, and aren't judged by it.
 - Gross mistakes are found if they're up to about a tenth of the plots. More than that can pass for noise, and two or more that are most of one row or column can pass for a stripe unless they're zeros.
 - A plot that's alone in its row or column is judged by how uneven the other plots show the soil to be. That includes one that's far from all the rest, so it can be flagged for standing on very different soil.
 - The search for suspicious plots stops if it has flagged the last replicate, so lesser mistakes then go unflagged.

@@ -1,7 +1,7 @@
 // Finds the plots whose yields look like mistakes.
 
 import ./model/design { Planting }
-import ./model/fit { Fit, has_replication }
+import ./model/fit { Fit, Observation, has_replication }
 import ./model/surface { Direction, Position, Surface, can_show_stripes, cut }
 
 // Chance puts many clean plots over any lower limit. Setting those aside would shrink the noise,
@@ -28,7 +28,7 @@ pub fn find_suspicious(fit: Fit, limit: F64) -> Set<Position> {
     if worst.is_empty() { break }
 
     suspicious.add_all(worst)
-    rest = fit_without(rest, worst) else return suspicious
+    rest = fit_without(rest, worst) else return heed_majorities(fit, rest, suspicious, limit)
   }
 
   // A sound plot among bad ones may have been set aside along with them.
@@ -43,7 +43,42 @@ pub fn find_suspicious(fit: Fit, limit: F64) -> Set<Position> {
     if not (can_judge and rest.predicts(observation, limit)) { confirmed.add(position) }
   }
 
-  confirmed
+  heed_majorities(fit, rest, confirmed, limit)
+}
+
+// A prediction leans toward the set's average, so it sides with an odd plot that looks ordinary,
+// against others of its variety that agree. This lets those others decide, except about zeros.
+// `rest` is the search's last fit.
+fn heed_majorities(fit: Fit, rest: Fit, take flagged: Set<Position>, limit: F64) -> Set<Position> {
+  for _, group in fit.design.groups {
+    plots = group.plots.map(plot => fit.observations[plot]).filter(each => each.harvest != 0.0)
+    count = group.plots.size / 2 + 1
+    if count == 1 or plots.size < count { continue }
+
+    // If the majority is ordinary too, the prediction has already judged the others by it.
+    majority = closest_together(rest, plots, count)
+    reading = rest.reading_of(majority)
+    if rest.is_ordinary(reading, limit) { continue }
+    if not majority.all(each => rest.agrees_with(reading, each, limit)) { continue }
+
+    for each in plots {
+      if rest.agrees_with(reading, each, limit) {
+        _ = flagged.swap_remove(each.planting.position)
+      } else {
+        flagged.add(each.planting.position)
+      }
+    }
+  }
+
+  flagged
+}
+
+// Returns the `count` plots whose yields span the least, once their soil is allowed for.
+fn closest_together(fit: Fit, plots: [Observation], count: Size) -> List<Observation> {
+  sorted = plots.map(each => (fit.leveled_harvest(each), each)).sorted_by(pair => pair.0)
+  spans = List.filled_by(plots.size - count + 1, at => sorted[at + count - 1].0 - sorted[at].0)
+  first = spans.find_min_by(span => span) else panic("there are enough plots")
+  sorted[first..first + count].map(pair => pair.1)
 }
 
 // Returns none if there's nothing to leave out, or if that would leave no replication.

@@ -145,6 +145,48 @@ test "when most of a variety's plots agree, just its others are flagged" (seed: 
   expect found.filter(index => own.has(index)) == odd.sorted()
 }
 
+// Gives variety 7's three plots these harvests, in a level trial, and returns which are flagged.
+fn flags_for(edit rng: Rng, harvests: [F64], count: Int = 30, limit: F64 = 3.5) -> List<Bool> {
+  var plots = fields.on_level_soil(edit rng, fields.planted(fields.blocks(edit rng, count, 3), 6))
+  own = List.filled_by(plots.size, index => index).filter(index => plots[index].variety == 7)
+  for at, index in own { plots[index].harvest = harvests[at] }
+  found = suspicious_plots(plots, limit)
+  own.map(index => found.has(index))
+}
+
+test "plots that agree outvote the odd one at a low limit too" {
+  var rng = random.new(each(0..10))
+  expect flags_for(edit rng, [130.0, 131.0, 100.0], limit: 2.0) == [false, false, true]
+}
+
+test "plots that are far from each other outvote nothing" {
+  var rng = random.new(each(0..10))
+  expect flags_for(edit rng, [130.0, 160.0, 100.0]) == [true, true, false]
+}
+
+test "in a trial of ten varieties, the odd plot seldom hides in the noise that it makes" {
+  var rng = random.new(1), found = 0
+  for _ in 0..100 {
+    flags = flags_for(edit rng, [130.0, 131.0, 100.0], count: 10)
+    expect not flags[0] and not flags[1]
+    found += Int(flags[2])
+  }
+
+  expect found >= 85
+}
+
+test "zeros are no majority, and no majority decides about a zero" {
+  var rng = random.new(1)
+  var plots = fields.on_level_soil(edit rng, fields.planted(fields.blocks(edit rng, 30, 3), 6))
+  own = List.filled_by(90, index => index).filter(index => plots[index].variety == 7)
+  (harvests, zeros) = each(([0.0, 0.0, 100.0], 2), ([0.0, 2.0, 3.0], 1), ([0.0, 130.0, 131.0], 1))
+  for at, index in own { plots[index].harvest = harvests[at] }
+  fit = Fit.new(plots.filter_map(plot => plot.observation()))
+  positions = own[..zeros].map(index => plots[index].position())
+  flagged = if each(false, true) { Set.of(positions) } else { Set<Position>() }
+  expect heed_majorities(fit, fit, flagged, 3.5) == flagged
+}
+
 // The noise is always 2, up or down, so it can't get a plot flagged by itself.
 fn quiet_harvest(edit rng: Rng, plot: Plot) -> F64 {
   100.0 + 0.5 * F64(plot.variety % 5) + if rng.chance(0.5) { 2.0 } else { -2.0 }

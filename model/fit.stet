@@ -449,6 +449,74 @@ pub fn Fit.predicts(self, observation: Observation, limit: F64) -> Bool {
   error.abs() <= limit * @deviation(1.0 + variance + @unseen_variance(position))
 }
 
+// Returns what a plot would have yielded on the trial's average soil. It needn't have been fitted.
+pub fn Fit.leveled_harvest(self, observation: Observation) -> F64 {
+  weights = @design.surface.weights_at(observation.planting.position)
+  observation.harvest - @scale.span * (weights.dot(@solution.coefficients) - @baseline.height)
+}
+
+// What some plots of one variety say that it yields, with no pull toward its set's average.
+pub type Reading {
+  set: Int,
+  positions: Set<Position>,
+  // These are the means of the plots' leveled harvests, and of the surface's weights under them.
+  value: F64,
+  weights: Sparse,
+  soil_variance: F64,
+  // What the value's variance would be if the surface were known.
+  own_variance: F64,
+  // The noise's deviation, as the other varieties show it.
+  noise: F64,
+}
+
+// There's at least one plot, and they needn't have been fitted.
+pub fn Fit.reading_of(self, plots: [Observation]) -> Reading {
+  (positions, count) = (plots.map(each => each.planting.position), F64(plots.size))
+  weights = matrix.mean_of(positions.map(position => @design.surface.weights_at(position)))
+  Reading {
+    set: @sets.of(plots[0].planting.variety),
+    positions: Set.of(positions),
+    value: plots.sum(each => @leveled_harvest(each) / count),
+    soil_variance: @solution.covariance.matrix.square(weights),
+    weights,
+    own_variance: positions.sum(position => 1.0 + @unseen_variance(position)) / count.powi(2),
+    noise: @noise_without(plots[0].planting.variety),
+  }
+}
+
+// A variety whose plots disagree inflates the noise, and in a small trial that would excuse them.
+fn Fit.noise_without(self, variety: Int) -> F64 {
+  group = @design.groups.get(variety) else return @deviation(1.0)
+  freedom = @observations.size - @solution.averages.size
+  if freedom <= 2 * group.plots.size { return @deviation(1.0) }
+
+  own_squares = math.sum_of(group.plots, plot => @solution.residuals[plot].powi(2))
+    + @solution.ratios.variety * @solution.effects[variety].powi(2)
+  @deviation((F64(freedom) - own_squares / @noise_variance) / F64(freedom - group.plots.size))
+}
+
+// Returns whether a reading is within `limit` standard errors of an average variety of its set.
+pub fn Fit.is_ordinary(self, reading: Reading, limit: F64) -> Bool {
+  pool = @solution.covariance.pools.get(reading.set) else return false
+  variance = 1.0 / @solution.ratios.variety
+    + reading.own_variance
+    + pool.on_soils(reading.weights, reading.weights, reading.soil_variance)
+  (reading.value - @mean_yield(reading.set)).abs() <= limit * reading.noise * variance.sqrt()
+}
+
+// Returns whether a plot is within `limit` standard errors of a reading, which it may be part of.
+pub fn Fit.agrees_with(self, reading: Reading, observation: Observation, limit: F64) -> Bool {
+  position = observation.planting.position
+  weights = @design.surface.weights_at(position)
+  soil = @solution.covariance.matrix.square(weights)
+    + reading.soil_variance
+    - 2.0 * @solution.covariance.matrix.form(weights, reading.weights)
+
+  share = if reading.positions.has(position) { 1.0 / F64(reading.positions.size) } else { 0.0 }
+  variance = (1.0 - 2.0 * share) * (1.0 + @unseen_variance(position)) + reading.own_variance + soil
+  (@leveled_harvest(observation) - reading.value).abs() <= limit * reading.noise * variance.sqrt()
+}
+
 // Returns what a variety would yield on some soil, and that prediction's variance.
 fn Fit.prediction(self, variety: Int, weights: Sparse) -> (F64, F64) {
   soil = weights.dot(@solution.coefficients) - @baseline.height

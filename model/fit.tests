@@ -269,6 +269,34 @@ test "a variety is exceptional when its pull explains the misfit, and no one plo
   }
 }
 
+test "a reading is set beside a plot, and beside its set, as the textbook equations say" (
+  seed: u32,
+) {
+  fit = fit_of(plain.sample_in_sets(seed))
+  model = fit.plain_of(fit.observations)
+
+  // The first two plots are variety 0's.
+  reading = fit.reading_of(fit.observations[..2])
+  [first, second] =
+    fit.observations[..2].map(each => model.plot(each.planting)) else panic("there are two")
+  both = plain.plus(first, second, 1.0).map(total => total / 2.0)
+  harvest = (fit.observations[0].harvest + fit.observations[1].harvest) / 2.0
+  for plot in fit.design.group(0).plots {
+    observation = fit.observations[plot]
+    soil = plain.plus(model.plot(observation.planting), both, -1.0)
+    variance = model.variance(soil) + if plot < 2 { 0.5 } else { 1.5 }
+    errors =
+      (observation.harvest - harvest - model.value(soil)).abs() / (reading.noise * variance.sqrt())
+    expect fit.agrees_with(reading, observation, errors + 1e-5)
+    expect not fit.agrees_with(reading, observation, errors - 1e-5)
+  }
+
+  ground = plain.plus(both, plain.effect(model.surface, 0), -1.0)
+  spread = model.variance(ground) + 0.5 + 1.0 / fit.solution.ratios.variety
+  lead = (harvest - model.value(ground)).abs() / (reading.noise * spread.sqrt())
+  expect fit.is_ordinary(reading, lead + 1e-5) and not fit.is_ordinary(reading, lead - 1e-5)
+}
+
 test "a trial's only variety isn't exceptional" {
   var sample = plain.sample(1)
   for edit planting in sample.plantings { planting.variety = 0 }
