@@ -223,6 +223,32 @@ fn sets_that_are_randomized_together_get_no_warning_even_beside_a_lost_one() {
     }
 }
 
+#[test]
+fn the_warning_is_printed_just_when_the_layout_refuses_some_set_against_the_leader_s() {
+    let (mut draws, mut seen) = (Draws(1), [0; 3]);
+    for _ in 0..200 {
+        // Each of three sets has two varieties, and its own stretch of a row, which may overlap.
+        let stride = draws.below(10);
+        let mut text = format!("{HEADER}1,0,6,,3\n");
+        let mut plots: Vec<_> =
+            (0..24).map(|at| (at / 8 * stride + draws.below(8), at / 4)).collect();
+        plots.sort_by_key(|(place, _)| *place);
+        for (column, (_, variety)) in plots.iter().enumerate() {
+            text += &format!("0,{column},{variety},{},{}\n", 90 + draws.below(20), variety / 2);
+        }
+
+        let path = saved("any-sets", &text);
+        let leader = printed(&[&path])[3].split(' ').nth(2).unwrap().to_owned();
+        let pairs = [0, 1, 2, 3].map(|set| format!("set{set}:set{leader}"));
+        let lines = printed(&[&path, &pairs[0], &pairs[1], &pairs[2], &pairs[3]]);
+        let has = |why| lines.iter().any(|line| line.contains(" minus ") && line.contains(why));
+        let kind = if has("separate parts") { 1 } else { 2 * usize::from(has("efficiency")) };
+        assert_eq!(under_sets(&lines), [WARNING][..usize::from(kind > 0)], "{text}");
+        seen[kind] += 1;
+    }
+    assert!(seen.iter().all(|&count| count >= 10), "{seen:?}");
+}
+
 /// A Latin square of varieties 1 to 5 with no noise, and a lost plot each of 6 and 7. If there are
 /// `sets`, there's one for each variety.
 fn square(name: &str, yields: [u8; 5], sets: Option<[i64; 7]>) -> String {
