@@ -14,7 +14,7 @@
 8. A strip's many plots never pass for that many independent replicates.
 9. Varieties in solid patches that a layout can't compare don't come to be compared just because the field around them is larger. That doesn't cover varieties with one plot each and no checks, or borderline patches in fields of under 2,000 plots.
 10. With no plots excluded, adding the same amount to every yield of one set raises its adjusted yields by that amount. No other variety's yield, no error of a yield or a difference, and no fertility changes, apart from rounding.
-11. The rules above hold for sets too. A set's counts are of its ranked varieties and the plots that were really used, and it has an average exactly when it has such a plot. I'm never handed a difference between two sets that the layout can't support, and the errors of their averages and differences are honest.
+11. The rules above hold for sets too. A set's counts are of its ranked varieties and the plots that were really used, and it has an average exactly when it has such a plot. I'm never handed a difference between two sets that the layout can't support, and the errors of their differences are honest. So are those of their averages, if each set can be compared with the leader's. If one can't, I still get the averages, and the batch job warns me.
 12. A variety's percentage of a set is a comparison too. I'm never handed one that the layout can't support, or one of an average that's no more than two of its standard errors above zero. Its error is honest, as in rule 7.
 13. A percentage and its error don't depend on the unit of the yields, apart from rounding.
 

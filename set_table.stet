@@ -11,7 +11,8 @@ pub data SetResult {
   // The number of its plots that the estimates used.
   plot_count: Size,
   // The mean of its ranked varieties' adjusted yields. The error is for the mean true yield of
-  // those same varieties. This is none if the set has no used plots.
+  // those same varieties. This is none if the set has no used plots. If some set is separated from
+  // the leader's, or confounded with it, the averages may include soil that their errors leave out.
   average: Estimate?,
 }
 

@@ -5,7 +5,7 @@ mod output;
 
 use output::Percentages;
 use std::{env, error::Error, fs, io, io::Write, process::ExitCode};
-use stet_fairfield::{analyze_with_sets, stet, Analysis, Options, Report};
+use stet_fairfield::{analyze_with_sets, stet, Analysis, Comparison, Options, Report};
 
 const USAGE: &str = "usage: trial-report [--exclude-suspicious] [--checks N] PLOTS.csv \
     [VARIETY:VARIETY | setN:setN ...]";
@@ -53,12 +53,23 @@ fn run(mut args: &[String]) -> Result<(), Box<dyn Error>> {
     let out = &mut io::stdout().lock();
     output::write_varieties(out, &report, trial.has_sets, percentages.as_ref())?;
     if trial.has_sets {
-        output::write_sets(out, &report)?;
+        output::write_sets(out, &report, has_sets_apart(&analysis, &report)?)?;
     }
     write!(out, "{comparisons}")?;
     output::write_suspicious(out, &report)?;
     output::write_fertility_map(out, &report)?;
     Ok(())
+}
+
+/// Returns whether the layout refuses to compare some set with the leader's.
+fn has_sets_apart(analysis: &Analysis, report: &Report) -> Result<bool, Box<dyn Error>> {
+    for listed in &report.sets {
+        let comparison = analysis.compare_sets(listed.set, report.varieties[0].set)?;
+        if matches!(comparison, Comparison::Separated | Comparison::Confounded(_)) {
+            return Ok(true);
+        }
+    }
+    Ok(false)
 }
 
 fn percentages_of(

@@ -80,11 +80,17 @@ pub fn write_varieties(
     Ok(())
 }
 
-pub fn write_sets(out: &mut impl Write, report: &Report) -> Result<()> {
+pub fn write_sets(out: &mut impl Write, report: &Report, are_apart: bool) -> Result<()> {
     writeln!(out, "\n  set  varieties  plots   average yield")?;
     for SetResult { set, variety_count, plot_count, average } in &report.sets {
         let average = average.as_ref().map_or("no used plots".into(), with_error);
         writeln!(out, "{set:>5}  {variety_count:>9}  {plot_count:>5}  {average:>14}")?;
+    }
+    if are_apart {
+        writeln!(
+            out,
+            "Some sets can't be compared, so their yields and averages may include their soil."
+        )?;
     }
     Ok(())
 }

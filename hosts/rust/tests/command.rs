@@ -132,7 +132,10 @@ fn a_lost_set_is_listed_and_an_unknown_one_is_an_error() {
     let lines = printed(&[&path, "set-3:set1"]);
     assert_eq!(lines[5], "- 9 -3 - 0 no used plots");
     assert_eq!(lines[8], "-3 0 0 no used plots");
-    assert_eq!(lines[12], "set -3 minus set 1: unsupported: no used plots");
+
+    // Three plots are too few to tell the other two sets from a slope.
+    assert_eq!(lines[11], WARNING);
+    assert_eq!(lines[13], "set -3 minus set 1: unsupported: no used plots");
 
     let message = run(&[&path, "set1:set2"]).stderr;
     assert_eq!(message, b"set 2 has no variety that was planted in this trial\n");
