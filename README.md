@@ -64,7 +64,20 @@ println!("set 1 - set 0: {:?}", analysis.compare_sets(1, 0)?);
 
 A set's average is the mean of its ranked varieties' adjusted yields, and its error is for the true mean of those same varieties. `average_yield` is the mean of all the adjusted yields, and `variety_deviation` is the spread within sets.
 
-**Ranks across separated sets mean little.** The list and its ranks cover the whole trial, but with no check in common, nothing tells one set's lead from its soil. Go by `rank_in_set`, and plant the same checks among sets that you want to compare.
+**Sets that can't be compared have yields and averages that may include their soil.** With no check in common, nothing tells one set's lead from its soil. You still get the adjusted yields, the averages and the ranks over the whole trial, but their errors don't allow for that. Two equal sets, in fields that differ by 20, are listed at about 110 and 90, each ± 2. Go by `rank_in_set` and by the comparisons that are supported, and plant the same checks among sets that you want to compare.
+
+This limit applies if any set's comparison with the leader's set is `Separated` or `Confounded`:
+
+```rust
+let leading_set = report.varieties[0].set;
+for set in &report.sets {
+    if let Comparison::Separated | Comparison::Confounded(_) = analysis.compare_sets(set.set, leading_set)? {
+        println!("set {} can't be compared, so yields and averages may include their soil", set.set);
+    }
+}
+```
+
+The same can happen within a set, or with no sets named. Some variety's `versus_leader` is then `Separated` or `Confounded`.
 
 ### Percentages of the checks
 Put the checks in a set, and ask for any variety's percentage of it.
@@ -92,20 +105,33 @@ hosts/rust is a small batch job that reads a CSV file, in which an empty yield i
 
     cargo run --release --manifest-path hosts/rust/Cargo.toml -- --exclude-suspicious hosts/rust/sample.csv 103:107
 
-The file may have a last column, `set`, where an empty cell means 0. The job then also prints each variety's set and its rank in it, and the table of sets. The argument `set1:set2` compares sets 1 and 2.
+The file may have a last column, `set`, where an empty cell means 0. The job then also prints each variety's set and its rank in it, and the table of sets. The argument `set1:set2` compares sets 1 and 2. If any set is separated from the leader's or confounded with it, this line follows the table:
+
+    Some sets can't be compared, so their yields and averages may include their soil.
 
 `--checks N`, before the file, adds a last column with each ranked variety's percentage of set N, or the reason that it has none. With no `set` column, all are in set 0. The job fails if that set isn't listed.
 
     cargo run --release --manifest-path hosts/rust/Cargo.toml -- --checks 0 hosts/rust/sample.csv
 
     rank  variety  plots  adjusted yield  versus the leader    % of set 0
-       1      103      6     8.02 ± 0.18        0.00 ± 0.00   109.2 ± 2.4
-       2      108      6     7.79 ± 0.19       -0.23 ± 0.26   106.1 ± 2.5
+       1      103      6     8.02 ± 0.19        0.00 ± 0.00   109.2 ± 2.4
+       2      108      6     7.79 ± 0.19       -0.23 ± 0.27   106.1 ± 2.5
 
 test/hosts.sh builds the crate and runs the job's tests.
 
 ## The model
 A plot's yield is its soil, plus its set's average, plus its variety's effect, plus noise. The soil is a smooth surface, plus a stripe along its row and another along its column, such as drills and harvesters leave. The surface is a plane and a two-dimensional P-spline, with its own smoothness along rows and along columns. Variety effects and stripes are random, so a variety with few plots is pulled further toward its set's average. Those averages are fixed effects, so they aren't pulled at all, and nor is a set's only variety. The errors allow for estimating them. The variances come from REML with a weak prior, which keeps them from collapsing to zero. Blocks have no terms of their own.
+
+In a small trial, that prior lets the soil take up some of the noise, so the errors and `noise_deviation` are raised to give it back. The errors also allow for how little a few varieties say about how far to pull them, and for Student's t. This is how differences fared on level soil, with plot noise of 3 (accuracy.tests).
+
+| Trial | Within two errors | Average error | Reported noise |
+|-|-|-|-|
+| 2 varieties in 10 pairs | 94% | 1.50 | 2.8 |
+| 2 varieties in 20 pairs | 95% | 1.00 | 2.8 |
+| 3 varieties in 4 blocks | 95% | 2.59 | 2.8 |
+| 4 varieties in 4 blocks | 95% | 2.44 | 2.8 |
+| 6 varieties in 3 blocks | 94% | 2.72 | 2.7 |
+| 60 varieties in 3 blocks | 96% | 2.33 | 3.0 |
 
 However long a strip is, it lies on one stripe, and its variety's error says so, as does its set's. The fewer strips there are to measure the stripes by, the more that error is widened.
 
@@ -113,34 +139,36 @@ The equations have room for 750 stripes, or for a third as many as there are plo
 
 A comparison holds a difference only if it's `Supported`. The other answers depend on where the used plots are, and not on their yields:
 - `NoPlots`: one of the two has no used plots.
-- `Separated`: they're on opposite sides of a line between rows or columns that no variety crosses, as in two trials side by side with no shared check.
+- `Separated`: they're on opposite sides of a line between rows or columns that no variety crosses, as in two trials side by side with no shared check. Or they're in far-apart fields that no shared varieties' used plots link, directly or through other fields. Fields are parted by gaps of over 16 rows or columns, or by longer ones in a trial of over about 2,000 plots (NOTES.md).
 - `Confounded`: its efficiency is too low. That's the variance it would have on uniform soil, as a share of its variance on a fixed, uneven reference field. Randomized blocks typically score 0.7 to 0.9, and varieties in solid patches 0.3. The reference field is only as detailed as the surface. So in a field of over about 2,000 plots, or a very long one, efficiency also falls the more often a variety's plots are next to each other, along a row or a column. That refuses solid patches of 4 by 4 at any size. It also refuses many strips in such a field, though their errors are honest, so lower `min_efficiency` if you want those.
 
 Two varieties are judged alike whatever their sets. Two sets get the same four answers, from the pairs that have one ranked variety of each. They're `Separated` if any pair is. Their efficiency is the pairs' mean variance on uniform soil, as a share of the pairs' mean variance on the reference field, so it lies between the worst pair's and the best's. A set against itself is `Supported`, at zero, if it has used plots. A percentage is judged in the same way, from the pairs of its variety with each other ranked variety of the set.
 
 Each ranked variety also carries its comparisons with the leader and with its set's leader. `Supported` doesn't mean that the difference is significant, so read its standard error.
 
-On one core, 600 plots take under 0.1 s, or up to 0.6 s in two or three long rows with bad yields. 90,000 plots of 30,000 varieties, with 1% bad yields, take up to about 15 s and 360 MB, with up to 100 sets. With a set for each variety, they took 20 s and 1.6 GB. A percentage for each of those varieties adds about half a second.
+On one core, 600 plots take under 0.1 s, or up to 0.6 s in two or three long rows with bad yields. 90,000 plots of 30,000 varieties, with 1% bad yields, take up to about 15 s and 360 MB, with up to 100 sets. With a set for each variety, they took 20 s and 1.6 GB. A percentage for each of those varieties adds about half a second. A plot that's alone in its row or column adds up to a third to these times.
 
 ## Where it can mislead
 **Randomize all the varieties together, or name their sets.** The standard errors assume that the soil is smooth apart from its stripes, and that each set's varieties scatter around one average. In simulation, randomizing keeps yields and differences honest when either is untrue. Without it they can be overconfident, and nothing warns you: at least 97% of the comparisons in each row below were `Supported`. The table shows how often the truth was within two standard errors, which should be 95%, in a field of 15 rows by 12 columns (accuracy.tests).
 
 | Layout | Soil | Differences | Adjusted yields | Fertility |
 |-|-|-|-|-|
-| Six varieties in randomized blocks | smooth | 94% | 93% | 97% |
+| Six varieties in randomized blocks | smooth | 94% | 94% | 97% |
 | | striped | 95% | 94% | 96% |
-| | a ledge | 93% | 93% | 97% |
+| | a ledge | 93% | 93% | 98% |
 | Six varieties that each fill two whole columns | smooth | 99% | 99% | 98% |
-| | striped | 93% | 93% | 95% |
+| | striped | 93% | 94% | 95% |
 | | deeply striped | **83%** | **83%** | **83%** |
-| | a ledge | **86%** | **89%** | **86%** |
+| | a ledge | **88%** | **90%** | **87%** |
 | Two unequal sets, not named, randomized together | smooth | 94% | 95% | 98% |
-| Two unequal sets, not named, side by side | smooth | **43%** | **69%** | **64%** |
-| Two unequal sets, not named, 1,000 columns apart | smooth | **35%** | **63%** | **50%** |
-| Two unequal sets, named, side by side | smooth | 95% | 95% | 97% |
-| Two unequal sets, named, 1,000 columns apart | smooth, and 20% poorer under one | 95% | 95% | 96% |
+| Two unequal sets, not named, side by side | smooth | **44%** | **69%** | **64%** |
+| Two unequal sets, not named, 1,000 columns apart | smooth | **36%** | **64%** | **50%** |
+| Two unequal sets, named, side by side | smooth | 95% | 95% | 98% |
+| Two unequal sets, named, 1,000 columns apart | smooth, and 20% poorer under one | 95% | 95% | 97% |
 
 Striped soil is the smooth one plus a random effect for each row and column, of half the plot noise. Deep stripes are twice the noise. A ledge is a sudden step between two columns, of five times the noise. The sets have 27 varieties each in three replicates, share three checks, and are compared across sets. One is truly 10% better, with a variety deviation of 4% and noise of 3%. Unless they're named, part of its lead is taken for soil whenever the sets stand apart, and that also applies to fields that are far apart. When they're named, their averages and the difference between them were covered about 97% of the time. These are examples and not worst cases.
+
+**A far-off field needs more than a few links.** One field among sixteen grew its own set and three shared checks, on soil that gave 20 more. The set's lead was `Supported`, but was too high by about one error on average (far_fields.tests). And if a field that shares nothing is too near its neighbors to be parted from them, a step in its soil passes for merit.
 
 **A large field gets a coarser surface.** Beyond about 2,000 plots, soil that changes over a few plots counts as noise, even if it's smooth. This is the same smooth soil, a wave 13 plots long, in a field of 96 by 96. Larger fields do worse. The solid patches' differences are `Confounded`, and were only had by setting `min_efficiency` to 0.
 
@@ -175,12 +203,12 @@ The rule that refuses solid patches sees only plots that are next to others of t
 
 With only one plot, luck can't be told from merit unless it's far beyond all the varieties.
 
-**Flags find mistakes that are a minority.** Gross ones are found in up to about a tenth of the plots, and more can pass for noise. The same mistake in all of a variety's plots passes for merit. If it's in most of them, the sound plot may be the one that's flagged. A plot is judged with its own set, so a mistake in a set's only plot passes for merit too, and a mistake in one of its only two gets both flagged.
+**Flags find mistakes that are a minority.** Gross ones are found in up to about a tenth of the plots, and more can pass for noise. A plot that's alone in its row or column is judged like any other, even if it's far from the rest and stands on different soil. When most of a variety's plots agree with each other, none of those is flagged, and the rest are judged against them. So **the same mistake in most of a variety's plots passes for merit,** and its sound plots are the ones that are flagged. Zeros have no part in that rule. With fewer than about ten varieties, the odd plot often isn't flagged either. A plot is judged with its own set, so a mistake in a set's only plot passes for merit too, and a mistake in one of its only two gets both flagged.
 
-**Drowned ground is only recognized by yields of exactly zero.** Two or more zeros that follow one another along a row or a column are judged by the rest of the trial, even if they're all of a set's plots, and are flagged unless it predicts that little. A row, column or patch that's mostly wrong in any other way, even one that gave almost nothing, can pass for a stripe or for soil. So pass such plots as lost.
+**Drowned ground is only recognized by yields of exactly zero.** Two or more zeros that follow one another along a row or a column are judged by the rest of the trial, even if they're all of a set's plots, and are flagged unless it predicts that little. A row, column or patch of several plots that's mostly wrong in any other way, even one that gave almost nothing, can pass for a stripe or for soil. So pass such plots as lost.
 
 ## What's proved
-The proofs are about which plots are used, what's listed, and when an answer is given or refused. **They don't show that the estimates are right.** You're proved to get the adjusted yields, sets' averages, differences and percentages that the model worked out, with their errors. But the model's arithmetic is only tested, and so are the efficiencies and the search for suspicious plots. Nor do the proofs show that a call can't panic or run forever.
+The proofs are about which plots are used, what's listed, and when an answer is given or refused. **They don't show that the estimates are right.** You're proved to get the adjusted yields, sets' averages, differences and percentages that the model worked out, with their errors. But the model's arithmetic is only tested, and so are the efficiencies, the cutting of the ground into fields and the search for suspicious plots. Nor do the proofs show that a call can't panic or run forever.
 
 **Refusals.**
 - A trial is refused if a yield is negative, not a number or over 1e300, or if two plots share a position, even a lost one. The first plot at fault is named.
@@ -208,7 +236,7 @@ The proofs are about which plots are used, what's listed, and when an answer is 
 **Comparisons and percentages.** `compare`, `compare_sets` and `percentage` each give the first of these answers that applies:
 1. An error, if a variety wasn't planted or a set isn't listed. If both are wrong, `percentage` names the variety.
 2. `NoPlots`, if either of the two has no used plots.
-3. `Separated`, if they're on opposite sides of a line, between rows or columns, that no variety's used plots cross. A set is separated if any of its ranked varieties is.
+3. `Separated`, if they're on opposite sides of a line, between rows or columns, that no variety's used plots cross, or if no shared varieties' used plots link their fields, directly or through other fields. Finding the fields is only tested. A set is separated if any of its ranked varieties is.
 4. `Confounded`, if the efficiency doesn't reach your `min_efficiency`. Reaching it doesn't rule out the cases in "Where it can mislead".
 5. For a percentage, `AverageNearZero`, if the set's reported average is no more than two of its errors above zero, or if the percentage or its error wouldn't be finite.
 6. `Supported`. A percentage is then 100 times the variety's adjusted yield, divided by the set's average.
@@ -226,13 +254,14 @@ The efficiency of two varieties depends only on the used plots' positions and va
 - The arithmetic. Yields, sets' averages, differences, percentages, efficiencies, fertility, their errors and the plots' residuals match the textbook mixed-model equations, solved plainly with the same surface, stripes and variances. The widening of a strip's error, and stripes that are measured afterward, are tested by simulation. The variances are tested to be a local optimum, and against an analysis of variance. Nothing has been compared with another statistics package, or run on real field data.
 - That a set's average is the mean of its adjusted yields, and that an efficiency for a set is that of its pairs of varieties.
 - That the report's fertility map, average yield and two deviations are the model's, and are near the truth in simulated trials.
-- The uncertainties. On one smooth soil, in four randomized layouts with varieties drawn around one average, a true yield or difference is within two standard errors 93% to 97% of the time, and fertility 93% to 98%. On striped soil, randomized blocks are honest too, and strips of 15 or 200 plots reach at least 88%, along rows or columns. So do the averages of sets of such columns, and their differences. "Where it can mislead" has the other cases that were tried.
+- The uncertainties. On one smooth soil, in four randomized layouts with varieties drawn around one average, a true yield or difference is within two standard errors 93% to 97% of the time, and fertility 93% to 98%. In small trials of 2 to 8 varieties in blocks, on level, smooth or striped soil, it's 92% to 98%. On striped soil, randomized blocks are honest too, and strips of 15 or 200 plots reach at least 88%, along rows or columns. So do the averages of sets of such columns, and their differences. "Where it can mislead" has the other cases that were tried.
 - That percentages and their errors don't depend on the unit, and that the errors are honest. In randomized blocks, about 95% were within two of them, with four checks, with one, and with four that yield half as much as the rest. In strips on striped soil, at least 88% were.
 - That adding an amount to one set's yields raises its adjusted yields and changes no other yield, no error of one and no fertility, and that a set's only variety isn't pulled.
 - That the best part of a smooth soil doesn't make a winner, even with plots far from the rest, and what one lucky plot can do.
-- Which plots are flagged: gross mistakes, even many or close together, and drowned rows, columns and patches, and not their neighbors, an outstanding variety or the survivors among dead ones. In sets, a plot that's wrong for its own set, and not a small set that's far from the rest.
+- Which plots are flagged: gross mistakes, even many, close together or alone in a row or column, a variety's odd plots and not those that agree, and drowned rows, columns and patches, and not their neighbors, an outstanding variety or the survivors among dead ones. In sets, a plot that's wrong for its own set, and not a small set that's far from the rest.
+- Where long gaps cut the ground into fields, in grids of up to 144.
 - The default options, and that with them varieties in solid patches, and sets of them, are `Confounded` in a field of any size.
-- That odd trials get finite answers and no panic, the limits on time, and the Rust job.
+- That odd trials get finite answers and no panic, the limits on time, and the Rust job, with its warning about sets.
 
 ## What's checked at run time
 The options' ranges, indexes and sizes inside the model, that its equations can be solved, and that no adjusted yield is NaN. A failure comes back as an error.

@@ -415,7 +415,7 @@ test "varieties that fill whole columns are supported, and honest unless the soi
     (Ground.smooth, 0.99, 0.99, 0.98),
     (Ground.striped, 0.93, 0.93, 0.95),
     (Ground.deeply_striped, 0.83, 0.83, 0.83),
-    (Ground.ledge, 0.86, 0.89, 0.86),
+    (Ground.ledge, 0.88, 0.9, 0.87),
   )
 
   scores = Plan { ground, is_in_strips: true }.score(100)
@@ -478,7 +478,7 @@ test "two unequal sets of varieties are compared honestly if they're randomized 
 
 test "side by side or far apart, part of a better set's lead passes for soil, unseen by the errors" {
   set_time_limit(120s)
-  (gap, differences, yields, fertility) = each((0, 0.43, 0.69, 0.64), (1000, 0.35, 0.63, 0.5))
+  (gap, differences, yields, fertility) = each((0, 0.44, 0.69, 0.64), (1000, 0.36, 0.64, 0.5))
   scores = score_two_sets(is_side_by_side: true, i32(gap))
   expect scores.support() == 1.0
   expect scores.differences.coverage().is_near(differences, 0.02)

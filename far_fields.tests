@@ -62,3 +62,19 @@ test "three shared varieties link a far-off field, until their plots there are l
   unlinked = fields.lose(plots, plot => is_in_odd_field(plot) and plot.variety % 100 < 3)
   expect analyze_with_sets(unlinked, pairs, Options {}).compare_sets(1, 0) == :separated
 }
+
+test "a far-off field that only three checks link still has some of its soil taken for merit" {
+  set_time_limit(240s)
+  var rng = random.new(1), total = 0.0
+  for _ in 0..40 {
+    plots = grid(edit rng, 4, 2).map(with_checks)
+    analysis = analyze_with_sets(plots, fields.named(100, 120, 1), Options {})
+    :supported(lead) = analysis.compare_sets(1, 0) else panic("the checks link them")
+
+    // Set 1 lacks the first three varieties, which are a little below the average.
+    total += (lead.value - 6.0 / 17.0) / lead.standard_error
+  }
+
+  // The lead is too high by about one error.
+  expect (total / 40.0).is_near(1.0, 0.3)
+}
