@@ -146,7 +146,7 @@ Two varieties are judged alike whatever their sets. Two sets get the same four a
 
 Each ranked variety also carries its comparisons with the leader and with its set's leader. `Supported` doesn't mean that the difference is significant, so read its standard error.
 
-On one core, 600 plots take under 0.1 s, or up to 0.6 s in two or three long rows with bad yields. 90,000 plots of 30,000 varieties, with 1% bad yields, take up to about 15 s and 360 MB, with up to 100 sets. With a set for each variety, they took 20 s and 1.6 GB. A percentage for each of those varieties adds about half a second. A plot that's alone in its row or column adds up to a third to these times.
+On one core, 600 plots take under 0.1 s, or up to 0.6 s in two or three long rows with bad yields. 90,000 plots of 30,000 varieties, with 1% bad yields, take up to about 15 s and 360 MB, with up to 100 sets. With a set for each variety, they took 20 s and 1.6 GB. A percentage for each of those varieties adds about half a second. A plot that's alone in its row or column adds about a third to these times.
 
 ## Where it can mislead
 **Randomize all the varieties together, or name their sets.** The standard errors assume that the soil is smooth apart from its stripes, and that each set's varieties scatter around one average. In simulation, randomizing keeps yields and differences honest when either is untrue. Without it they can be overconfident, and nothing warns you: at least 97% of the comparisons in each row below were `Supported`. The table shows how often the truth was within two standard errors, which should be 95%, in a field of 15 rows by 12 columns (accuracy.tests).
