@@ -1,5 +1,5 @@
-// What one lucky plot can do for an average variety (rule 5 in NOTES.md). A flagged plot is kept
-// unless the caller asks, so it can make a winner.
+// What one lucky plot can do for an average variety (rules 4 and 5 in NOTES.md). A flagged plot is
+// kept unless the caller asks, so it can make a winner.
 
 import random
 import ./fairfield { Options, analyze }
