@@ -37,6 +37,25 @@ test "a far-off field that shares no variety isn't compared with the others" {
   expect unnamed.compare(100, 0) == :separated and unnamed.compare(1, 0) is :supported(_)
 }
 
+test "an unlinked field is separated from neighbors that are 17 away, but not 16" {
+  var rng = random.new(1), plots = List<Plot>()
+  gap = each(16, 17)
+  for at in 0..9 {
+    field = fields.on_level_soil(edit rng, fields.planted(fields.blocks(edit rng, 20, 2), 8))
+    plots.append(field.map(plot => Plot {
+      ..plot,
+      row: plot.row + i32(at / 3 * (4 + gap)),
+      column: plot.column + i32(at % 3 * (7 + gap)),
+      variety: plot.variety + 100 * Int(at == 4),
+    }))
+  }
+
+  analysis = analyze(plots, Options {})
+  across = analysis.compare(100, 0)
+  expect if gap == 17 { across is :separated } else { across is :supported(_) }
+  expect analysis.compare(1, 0) is :supported(_)
+}
+
 fn is_in_odd_field(plot: Plot) -> Bool { plot.row / 1000 == 1 and plot.column / 1000 == 1 }
 
 // Has the odd field of a grid of 4 by 4 grow varieties 0 to 2, in place of 100 to 102.

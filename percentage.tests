@@ -49,6 +49,20 @@ test "a variety that gave nothing is 0 percent of a set, but nothing is a percen
   expect analysis.percentage(each(1, 5), 1) == :average_near_zero
 }
 
+test "a variety that gave nothing on rich soil has a negative yield and a negative percentage" {
+  var plots = square()[..25].map(plot => {
+    Plot { ..plot, harvest: plot.harvest.map(harvest => harvest + 10.0 * F64(plot.column)) }
+  })
+
+  plots[14] = Plot { row: 2, column: 4, variety: 8, harvest: 0.0 }
+  analysis = analysis_of(plots, named(8, 9, 1))
+  report = analysis.report()
+  last = report.varieties[5]
+  expect last.variety == 8 and last.standing?.adjusted_yield.value.to_fixed(2) == "-20.00"
+  expect report.sets[0].average?.value.to_fixed(2) == "35.60"
+  expect analysis.percentage(8, 0) is :supported(percent) and percent.value.to_fixed(2) == "-56.18"
+}
+
 test "a trial that gave nothing at all has no percentages" {
   expect analysis_of(fields.drown(square()[..25], _ => true), []).percentage(1, 0)
     == :average_near_zero

@@ -145,9 +145,10 @@ test "when most of a variety's plots agree, just its others are flagged" (seed: 
   expect found.filter(index => own.has(index)) == odd.sorted()
 }
 
-// Gives variety 7's three plots these harvests, in a level trial, and returns which are flagged.
+// Gives variety 7 these harvests, in a level trial with a block for each, and returns their flags.
 fn flags_for(edit rng: Rng, harvests: [F64], count: Int = 30, limit: F64 = 3.5) -> List<Bool> {
-  var plots = fields.on_level_soil(edit rng, fields.planted(fields.blocks(edit rng, count, 3), 6))
+  layout = fields.planted(fields.blocks(edit rng, count, harvests.size), 6)
+  var plots = fields.on_level_soil(edit rng, layout)
   own = List.filled_by(plots.size, index => index).filter(index => plots[index].variety == 7)
   for at, index in own { plots[index].harvest = harvests[at] }
   found = suspicious_plots(plots, limit)
@@ -157,6 +158,18 @@ fn flags_for(edit rng: Rng, harvests: [F64], count: Int = 30, limit: F64 = 3.5) 
 test "plots that agree outvote the odd one at a low limit too" {
   var rng = random.new(each(0..10))
   expect flags_for(edit rng, [130.0, 131.0, 100.0], limit: 2.0) == [false, false, true]
+}
+
+test "three plots of four are a majority, and two aren't" {
+  set_time_limit(120s)
+  (harvests, expected) = each(
+    ([130.0, 131.0, 100.0, 101.0], [true, true, false, false]),
+    ([130.0, 131.0, 129.0, 100.0], [false, false, false, true]),
+  )
+
+  var rng = random.new(1), right = 0
+  for _ in 0..100 { right += Int(flags_for(edit rng, harvests) == expected) }
+  expect right >= 95
 }
 
 test "plots that are far from each other outvote nothing" {

@@ -24,6 +24,27 @@ fn the_best_variety_wins_and_a_lost_one_has_no_rank() {
 }
 
 #[test]
+fn the_table_of_varieties_is_lined_up() {
+    let table = "\
+Average yield 7.34, plot noise 0.41
+
+rank  variety  plots  adjusted yield  versus the leader    % of set 0
+   1      103      6     8.02 ± 0.19        0.00 ± 0.00   109.2 ± 2.4
+   2      108      6     7.79 ± 0.19       -0.23 ± 0.27   106.1 ± 2.5
+   3      105      5     7.63 ± 0.22       -0.39 ± 0.30   103.9 ± 2.8
+   4      107      3     7.42 ± 0.26       -0.60 ± 0.31   101.1 ± 3.2
+   5      101      6     7.39 ± 0.18       -0.63 ± 0.26   100.7 ± 2.4
+   6      104      6     7.28 ± 0.18       -0.74 ± 0.26    99.2 ± 2.3
+   7      109      8     7.10 ± 0.17       -0.92 ± 0.25    96.8 ± 2.2
+   8      102      6     6.75 ± 0.18       -1.27 ± 0.26    91.9 ± 2.4
+   9      106      7     6.69 ± 0.18       -1.33 ± 0.26    91.2 ± 2.3
+   -      110      0   no used plots
+";
+    let text = String::from_utf8(run(&["--checks", "0", "sample.csv"]).stdout).unwrap();
+    assert!(text.starts_with(table), "{text}");
+}
+
+#[test]
 fn a_missing_file_is_an_error() {
     let output = run(&["missing.csv"]);
     assert_eq!(output.status.code(), Some(1));
@@ -106,6 +127,29 @@ fn any_fault_is_named_by_its_line_whatever_comes_before_it() {
 fn a_trial_with_no_replication_is_refused_as_a_whole() {
     let message = refusal("unreplicated", "row,column,variety,yield\n1,1,7,5\n1,2,8,6\n");
     assert_eq!(message, "no variety has two usable plots, so noise can't be estimated\n");
+}
+
+#[test]
+fn a_file_with_no_plots_is_refused() {
+    assert_eq!(
+        refusal("empty", ""),
+        "the first line has to be row,column,variety,yield or row,column,variety,yield,set\n"
+    );
+    assert_eq!(
+        refusal("header-only", "row,column,variety,yield\n"),
+        "no variety has two usable plots, so noise can't be estimated\n"
+    );
+}
+
+#[test]
+fn with_no_arguments_the_job_gives_its_usage() {
+    let output = run(&[]);
+    assert_eq!((output.status.code(), output.stdout.len()), (Some(1), 0), "{output:?}");
+    assert_eq!(
+        String::from_utf8(output.stderr).unwrap(),
+        "usage: trial-report [--exclude-suspicious] [--checks N] PLOTS.csv \
+            [VARIETY:VARIETY | setN:setN ...]\n"
+    );
 }
 
 fn with_sets(ending: &str) -> String {
@@ -268,6 +312,28 @@ fn square(name: &str, yields: [u8; 5], sets: Option<[i64; 7]>) -> String {
 
 const YIELDS: [u8; 5] = [10, 12, 14, 20, 22];
 const SETS: Option<[i64; 7]> = Some([0, 0, 0, 2, 2, 2, 3]);
+
+#[test]
+fn the_map_has_a_dot_for_each_place_in_a_lost_last_row() {
+    let lines = printed(&[&square("lost-row", YIELDS, None)]);
+    assert_eq!(lines.last().unwrap(), "5 . . . . .");
+}
+
+#[test]
+fn varieties_rows_and_columns_may_be_negative() {
+    let original = std::fs::read_to_string(square("positive", YIELDS, None)).unwrap();
+    let mut text = String::from("row,column,variety,yield\n");
+    for line in original.lines().skip(1) {
+        let cells: Vec<&str> = line.split(',').collect();
+        let [row, column, variety] = [0, 1, 2].map(|at| cells[at].parse::<i64>().unwrap());
+        text += &format!("{},{},{},{}\n", row - 9, column - 9, -variety, cells[3]);
+    }
+
+    let lines = printed(&[&saved("negative", &text), "-5:-1"]);
+    for expected in ["-5 minus -1: 12.00 ± 0.00", "-9 -8 -7 -6 -5"] {
+        assert!(lines.iter().any(|line| line == expected), "{lines:#?}");
+    }
+}
 
 #[test]
 fn checks_add_a_last_column_of_percentages_and_change_nothing_else() {

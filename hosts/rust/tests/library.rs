@@ -71,6 +71,23 @@ fn an_option_outside_its_range_is_refused() {
 }
 
 #[test]
+fn the_least_efficiency_is_from_0_to_1() {
+    let plot = |cell: i32| {
+        let (row, column) = (cell / 5, cell % 5);
+        let index = (row + 2 * column) % 5;
+        let harvest = Some([10.0, 12.0, 14.0, 20.0, 22.0][index as usize]);
+        Plot { row, column, variety: i64::from(index + 1), harvest }
+    };
+    let square: Vec<Plot> = (0..25).map(plot).collect();
+    let with =
+        |min_efficiency| analyze(&square, &Options { min_efficiency, ..Options::with_defaults() });
+    for outside in [-0.1, 1.5, f64::NAN] {
+        assert!(matches!(with(outside), Err(stet::Error::Call(_))), "{outside}");
+    }
+    assert!(with(0.0).is_ok() && with(1.0).is_ok());
+}
+
+#[test]
 fn varieties_at_opposite_ends_of_a_strip_are_separated() {
     let plots = strip(&[(7, Some(5.0)), (7, Some(5.2)), (8, Some(9.0)), (8, Some(9.1))]);
     let analysis = analyze(&plots, &Options::with_defaults()).unwrap();
