@@ -1,9 +1,9 @@
 // A fitted model, which answers questions in the units of the caller's yields.
 
 import math
-import ./design { Design, Group, Planting, Pool, Solution, difference_variance }
+import ./design { Covariance, Design, Group, Planting, Pool, Ratios, Solution, difference_variance }
 import ./matrix { Sparse }
-import ./reml { Precision }
+import ./reml { Model, Precision }
 import ./sets { Contrast, Sets }
 import ./striping { Striping }
 import ./surface { Direction, Position }
@@ -70,11 +70,8 @@ pub type Fit {
   pub readonly sets: Sets,
   pub readonly design: Design,
   scale: Scale,
-  solution: Solution,
-  noise_variance: F64,
-  noise_freedom: F64,
-  noise_correction: F64,
-  pull_doubt: F64,
+  model: Model,
+  corrections: Corrections,
   baseline: Baseline,
   // There's one for each direction.
   stripings: List<Striping>,
@@ -95,65 +92,62 @@ pub fn Fit.new(
 
   // The yields that the model is solved for are these harvests and no others, in the same order.
   claim identical(result.scale, Scale.new(observations, sets))
-  claim {
-    found = reml.estimate(
+  claim identical(
+    result.model,
+    reml.estimate(
       result.design,
       sets,
       observations.map(each => result.scale.apply(each.harvest, sets.of(each.planting.variety))),
       precision,
-    )
-    identical(result.solution, found.solution)
-      and identical(result.noise_variance, found.noise_variance)
-      and identical(result.noise_freedom, found.noise_freedom)
-  }
+    ),
+  )
 
   design = Design.new(observations.map(observation => observation.planting))
   scale = Scale.new(observations, sets)
   yields = observations.map(each => scale.apply(each.harvest, sets.of(each.planting.variety)))
-  estimate = reml.estimate(design, sets, yields, precision)
-  Fit.of_estimate(observations, sets, design, scale, estimate)
+  model = reml.estimate(design, sets, yields, precision)
+  Fit.of_model(observations, sets, design, scale, model)
 }
 
 // Fits the same plots again, with the variance ratios that another fit found. Returns none if
 // they're too extreme for these plots.
 pub fn Fit.with_ratios_of(self, other: Fit) -> Fit? {
   yields = @observations.map(each => @scale.apply(each.harvest, @sets.of(each.planting.variety)))
-  estimate = try reml.estimate_at(@design, @sets, yields, other.solution.ratios)
-  Fit.of_estimate(@observations, @sets, @design, @scale, estimate)
+  model = try reml.estimate_at(@design, @sets, yields, other.ratios())
+  Fit.of_model(@observations, @sets, @design, @scale, model)
 }
 
-fn Fit.of_estimate(
+fn Fit.of_model(
   take observations: List<Observation>,
   sets: Sets,
   take design: Design,
   take scale: Scale,
-  take estimate: reml.Estimate,
+  take model: Model,
 ) -> Fit {
   proved require identical(design.plantings, observations.map(each => each.planting))
 
-  stripings = Direction.all.map(direction => Striping(design, sets, estimate, direction))
-  (noise_correction, pull_doubt) = (estimate.noise_correction(), estimate.pull_doubt(design))
-  reml.Estimate { solution, noise_variance, noise_freedom, .. } = take estimate
-  baseline = Baseline.new(design, solution)
-  Fit {
-    observations,
-    sets: copy sets,
-    design,
-    scale,
-    solution,
-    noise_variance,
-    noise_freedom,
-    noise_correction,
-    pull_doubt,
-    baseline,
-    stripings,
-  }
+  stripings = Direction.all.map(direction => Striping(design, sets, model, direction))
+  corrections = Corrections.new(design, model)
+  baseline = Baseline.new(design, model.solution)
+  Fit { observations, sets: copy sets, design, scale, model, corrections, baseline, stripings }
+}
+
+fn Fit.ratios(self) -> read Ratios { @model.solution.ratios }
+
+fn Fit.covariance(self) -> read Covariance { @model.solution.covariance }
+
+// What the errors of a small trial have to allow for. These are the same for every answer, so
+// they're worked out once.
+data Corrections { noise: F64, pull: F64 }
+
+fn Corrections.new(design: Design, model: Model) -> Corrections {
+  Corrections { noise: model.noise_correction(), pull: model.pull_doubt(design) }
 }
 
 // The model's variances are multiples of the noise's. This turns one into a standard deviation.
 fn Fit.deviation(self, variance: F64) -> F64 {
   // Rounding can take a variance of zero just below it.
-  @scale.span * (@noise_variance * max(variance, 0.0)).sqrt()
+  @scale.span * (@model.noise_variance * max(variance, 0.0)).sqrt()
 }
 
 // A small trial measures its own noise poorly, so its errors are widened until two of them reach as
@@ -162,8 +156,8 @@ fn Fit.deviation(self, variance: F64) -> F64 {
 fn Fit.standard_error(self, variance: F64, doubt: F64 = 0.0) -> F64 {
   // A fit has a replicated variety, which gives the noise one degree of freedom unless the surface
   // takes it. Below that the series means nothing.
-  freedom = max(1.0 / (1.0 / max(@noise_freedom, 1.0) + doubt), 1.0)
-  @deviation(@noise_correction * variance)
+  freedom = max(1.0 / (1.0 / max(@model.noise_freedom, 1.0) + doubt), 1.0)
+  @deviation(@corrections.noise * variance)
     * (1.0 + 1.25 / freedom + 1.53 / freedom.powi(2) + 1.41 / freedom.powi(3))
 }
 
@@ -208,16 +202,16 @@ fn Fit.striped_error(self, variance: F64, own: F64, from_stripes: fn(Striping) -
     doubt += share * share / freedom
   }
 
-  @standard_error(variance + unfitted + @pull_doubt * own, doubt)
+  @standard_error(variance + unfitted + @corrections.pull * own, doubt)
 }
 
 fn Fit.own_variance(self, varieties: [Int]) -> F64 {
-  varieties.sum(variety => @design.group(variety).own_variance(@solution.ratios))
+  varieties.sum(variety => @design.group(variety).own_variance(@ratios()))
 }
 
 // The mean of all the adjusted yields.
 pub fn Fit.average_yield(self) -> F64 {
-  shares = @solution.covariance.pools.map((set, pool) => {
+  shares = @covariance().pools.map((set, pool) => {
     F64(pool.varieties.size) / F64(@design.groups.size) * @mean_yield(set)
   })
 
@@ -226,27 +220,27 @@ pub fn Fit.average_yield(self) -> F64 {
 
 // The mean of a set's adjusted yields, since its varieties' effects add up to zero.
 fn Fit.mean_yield(self, set: Int) -> F64 {
-  @scale.lows[set] + @scale.span * (@baseline.height + @solution.averages[set])
+  @scale.lows[set] + @scale.span * (@baseline.height + @model.solution.averages[set])
 }
 
-pub fn Fit.noise_deviation(self) -> F64 { @deviation(@noise_correction) }
+pub fn Fit.noise_deviation(self) -> F64 { @deviation(@corrections.noise) }
 
 pub fn Fit.variety_deviation(self) -> F64 {
   // Nothing measures it if each set has just one variety.
-  if @design.groups.size == @solution.averages.size { return @noise_deviation() }
+  if @design.groups.size == @model.solution.averages.size { return @noise_deviation() }
 
-  @deviation(1.0 / @solution.ratios.variety)
+  @deviation(1.0 / @ratios().variety)
 }
 
 // The standard deviation of the plots about the soil.
-pub fn Fit.scatter(self) -> F64 { @deviation(1.0 + 1.0 / @solution.ratios.variety) }
+pub fn Fit.scatter(self) -> F64 { @deviation(1.0 + 1.0 / @ratios().variety) }
 
 // Returns what a variety would yield on the trial's average soil.
 pub fn Fit.adjusted_yield(self, variety: Int) -> Estimate {
   claim not result.value.is_nan()
 
   variance = @yield_variance(variety)
-  value = @mean_yield(@sets.of(variety)) + @scale.span * @solution.effects[variety]
+  value = @mean_yield(@sets.of(variety)) + @scale.span * @model.solution.effects[variety]
 
   // Nothing is higher than a NaN, so one would be ranked first.
   if value.is_nan() { panic("the model's equations have a finite solution") }
@@ -255,23 +249,23 @@ pub fn Fit.adjusted_yield(self, variety: Int) -> Estimate {
 
 fn Fit.yield_variance(self, variety: Int) -> F64 {
   group = @design.group(variety)
-  trust = group.trust(@solution.ratios)
-  pool = @solution.covariance.pool_of(variety)
-  group.own_variance(@solution.ratios)
+  trust = group.trust(@ratios())
+  pool = @covariance().pool_of(variety)
+  group.own_variance(@ratios())
     + pool.on_soils(@baseline.weights, @baseline.weights, @baseline.variance)
     - 2.0 * trust
       * pool.on_soils(@baseline.weights, group.weights, group.weights.dot(@baseline.covariances))
-    + trust * trust * @solution.covariance.ground_variance(variety, group)
+    + trust * trust * @covariance().ground_variance(variety, group)
 }
 
 // Returns how much more variety `a` yields than `b`.
 pub fn Fit.difference(self, a: Int, b: Int) -> Estimate {
   if a == b { return Estimate { value: 0.0, standard_error: 0.0 } }
 
-  variance = difference_variance(@design.groups, a, b, @solution.ratios, @solution.covariance)
+  variance = difference_variance(@design.groups, a, b, @ratios(), @covariance())
   Estimate {
     value: @lead(@sets.of(a), @sets.of(b))
-      + @scale.span * (@solution.effects[a] - @solution.effects[b]),
+      + @scale.span * (@model.solution.effects[a] - @model.solution.effects[b]),
     standard_error: @variety_error([a, b], variance),
   }
 }
@@ -319,18 +313,17 @@ pub fn Fit.percentage(self, variety: Int, set: Int) -> Estimate {
 fn Fit.contrast_variance(self, contrast: Contrast) -> F64 {
   Contrast { variety, weight, set, set_weight } = contrast
   (group, pool) = (@design.group(variety), @pool(set))
-  own_pool = @solution.covariance.pool_of(variety)
-  trust = group.trust(@solution.ratios)
+  own_pool = @covariance().pool_of(variety)
+  trust = group.trust(@ratios())
 
   // Any variety shares the errors in the soil with the set. One of its own is also part of its
   // mean, and is pulled toward the same average as the rest.
   var shared = trust * @soil_covariance(group.weights, pool)
     + (1.0 - trust) * @soil_covariance(own_pool.weights, pool)
   if own_pool.set == set {
-    total_pull = @solution.ratios.variety * pool.variety_variances
-    shared += (
-      group.own_variance(@solution.ratios) + (1.0 - trust) * total_pull * pool.own_variance
-    ) / F64(pool.varieties.size)
+    total_pull = @ratios().variety * pool.variety_variances
+    shared += (group.own_variance(@ratios()) + (1.0 - trust) * total_pull * pool.own_variance)
+      / F64(pool.varieties.size)
   }
 
   set_variance = @variance_on_known_soil(pool) + @soil_covariance(pool.weights, pool)
@@ -348,20 +341,22 @@ fn Fit.soil_covariance(self, weights: Sparse, pool: Pool) -> F64 {
 }
 
 fn Fit.pool(self, set: Int) -> read Pool {
-  @solution.covariance.pools.get(set) else panic("only a set with used plots is asked about")
+  @covariance().pools.get(set) else panic("only a set with used plots is asked about")
 }
 
 // What the variance of a set's mean yield would be if the surface were known.
 fn Fit.variance_on_known_soil(self, pool: Pool) -> F64 {
   count = F64(pool.varieties.size)
   own = pool.variety_variances / count
-  pull = @solution.ratios.variety * own
+  pull = @ratios().variety * own
   own / count + pull * pull * pool.own_variance
 }
 
 // How much higher one set's average is than another's.
 fn Fit.lead(self, a: Int, b: Int) -> F64 {
-  @scale.lows[a] - @scale.lows[b] + @scale.span * (@solution.averages[a] - @solution.averages[b])
+  @scale.lows[a]
+    - @scale.lows[b]
+    + @scale.span * (@model.solution.averages[a] - @model.solution.averages[b])
 }
 
 // Returns how much more the soil at a position yields than the trial's average soil. It's none
@@ -374,7 +369,7 @@ pub fn Fit.fertility(self, position: Position) -> Estimate? {
   variance = @fertility_variance(weights)
     + @unseen_variance(position)
     + unfitted.sum(stripe => stripe.variance)
-  height = weights.dot(@solution.coefficients) + unfitted.sum(stripe => stripe.value)
+  height = weights.dot(@model.solution.coefficients) + unfitted.sum(stripe => stripe.value)
   Estimate {
     value: @scale.span * (height - @baseline.height),
     standard_error: @standard_error(variance),
@@ -383,7 +378,7 @@ pub fn Fit.fertility(self, position: Position) -> Estimate? {
 
 // The variance of the surface's height above the baseline.
 fn Fit.fertility_variance(self, weights: Sparse) -> F64 {
-  @solution.covariance.matrix.form(weights, weights)
+  @covariance().matrix.form(weights, weights)
     - 2.0 * weights.dot(@baseline.covariances)
     + @baseline.variance
 }
@@ -391,7 +386,7 @@ fn Fit.fertility_variance(self, weights: Sparse) -> F64 {
 // A row or column with no used plots still has a stripe, of which only the variance is known.
 fn Fit.unseen_variance(self, position: Position) -> F64 {
   unseen = Direction.all.filter(direction => @design.surface.lacks_stripe(position, direction))
-  unseen.sum(direction => 1.0 / @solution.ratios.surface[direction.penalty()])
+  unseen.sum(direction => 1.0 / @ratios().surface[direction.penalty()])
 }
 
 // Returns, for each observation, how many standard errors it lies from what the others predict for
@@ -400,13 +395,13 @@ pub fn Fit.surprises(self) -> List<F64> {
   var surprises = List.filled(@observations.size, 0.0)
   for variety, group in @design.groups {
     // Nothing predicts a set's only plot.
-    pool = @solution.covariance.pool_of(variety)
+    pool = @covariance().pool_of(variety)
     if pool.varieties.size == 1 and group.plots.size == 1 { continue }
 
-    ground_variance = @solution.covariance.ground_variance(variety, group)
+    ground_variance = @covariance().ground_variance(variety, group)
     for plot in group.plots {
       surprises[plot] = @studentize(
-        @solution.residuals[plot],
+        @model.solution.residuals[plot],
         @leverage(pool, group, ground_variance, @design.weights[plot]),
       )
     }
@@ -420,16 +415,16 @@ pub fn Fit.surprises(self) -> List<F64> {
 // each is within that of its prediction if the variety isn't pulled toward its set's average.
 pub fn Fit.is_exceptional(self, variety: Int, limit: F64) -> Bool {
   group = @design.group(variety)
-  pool = @solution.covariance.pool_of(variety)
+  pool = @covariance().pool_of(variety)
   if group.plots.size == 1 or pool.varieties.size == 1 { return false }
 
-  ground_variance = @solution.covariance.ground_variance(variety, group)
-  trust = group.trust(@solution.ratios)
+  ground_variance = @covariance().ground_variance(variety, group)
+  trust = group.trust(@ratios())
   pull = 1.0 - trust
 
   // If all of the variety's yields rose by 1, the total of its residuals would rise by this much.
   total_rise = group.count() * pull * (1.0 - group.count() * pull * ground_variance)
-  total = math.sum_of(group.plots, plot => @solution.residuals[plot])
+  total = math.sum_of(group.plots, plot => @model.solution.residuals[plot])
 
   // With no pull that total would be zero, so each residual gives up its share of it.
   @studentize(total, 1.0 - total_rise) > limit and group.plots.all(plot => {
@@ -437,7 +432,7 @@ pub fn Fit.is_exceptional(self, variety: Int, limit: F64) -> Bool {
     rise = pull * (1.0 - group.count() * ground)
     share = rise / total_rise
     leverage = @leverage(pool, group, ground_variance, @design.weights[plot]) + share * rise
-    @studentize(@solution.residuals[plot] - share * total, leverage) <= limit
+    @studentize(@model.solution.residuals[plot] - share * total, leverage) <= limit
   })
 }
 
@@ -452,7 +447,7 @@ pub fn Fit.predicts(self, observation: Observation, limit: F64) -> Bool {
 // Returns what a plot would have yielded on the trial's average soil. It needn't have been fitted.
 pub fn Fit.leveled_harvest(self, observation: Observation) -> F64 {
   weights = @design.surface.weights_at(observation.planting.position)
-  observation.harvest - @scale.span * (weights.dot(@solution.coefficients) - @baseline.height)
+  observation.harvest - @scale.span * (weights.dot(@model.solution.coefficients) - @baseline.height)
 }
 
 // What some plots of one variety say that it yields, with no pull toward its set's average.
@@ -477,7 +472,7 @@ pub fn Fit.reading_of(self, plots: [Observation]) -> Reading {
     set: @sets.of(plots[0].planting.variety),
     positions: Set.of(positions),
     value: plots.sum(each => @leveled_harvest(each) / count),
-    soil_variance: @solution.covariance.matrix.square(weights),
+    soil_variance: @covariance().matrix.square(weights),
     weights,
     own_variance: positions.sum(position => 1.0 + @unseen_variance(position)) / count.powi(2),
     noise: @noise_without(plots[0].planting.variety),
@@ -487,18 +482,18 @@ pub fn Fit.reading_of(self, plots: [Observation]) -> Reading {
 // A variety whose plots disagree inflates the noise, and in a small trial that would excuse them.
 fn Fit.noise_without(self, variety: Int) -> F64 {
   group = @design.groups.get(variety) else return @deviation(1.0)
-  freedom = @observations.size - @solution.averages.size
+  freedom = @observations.size - @model.solution.averages.size
   if freedom <= 2 * group.plots.size { return @deviation(1.0) }
 
-  own_squares = math.sum_of(group.plots, plot => @solution.residuals[plot].powi(2))
-    + @solution.ratios.variety * @solution.effects[variety].powi(2)
-  @deviation((F64(freedom) - own_squares / @noise_variance) / F64(freedom - group.plots.size))
+  own_squares = math.sum_of(group.plots, plot => @model.solution.residuals[plot].powi(2))
+    + @ratios().variety * @model.solution.effects[variety].powi(2)
+  @deviation((F64(freedom) - own_squares / @model.noise_variance) / F64(freedom - group.plots.size))
 }
 
 // Returns whether a reading is within `limit` standard errors of an average variety of its set.
 pub fn Fit.is_ordinary(self, reading: Reading, limit: F64) -> Bool {
-  pool = @solution.covariance.pools.get(reading.set) else return false
-  variance = 1.0 / @solution.ratios.variety
+  pool = @covariance().pools.get(reading.set) else return false
+  variance = 1.0 / @ratios().variety
     + reading.own_variance
     + pool.on_soils(reading.weights, reading.weights, reading.soil_variance)
   (reading.value - @mean_yield(reading.set)).abs() <= limit * reading.noise * variance.sqrt()
@@ -508,9 +503,9 @@ pub fn Fit.is_ordinary(self, reading: Reading, limit: F64) -> Bool {
 pub fn Fit.agrees_with(self, reading: Reading, observation: Observation, limit: F64) -> Bool {
   position = observation.planting.position
   weights = @design.surface.weights_at(position)
-  soil = @solution.covariance.matrix.square(weights)
+  soil = @covariance().matrix.square(weights)
     + reading.soil_variance
-    - 2.0 * @solution.covariance.matrix.form(weights, reading.weights)
+    - 2.0 * @covariance().matrix.form(weights, reading.weights)
 
   share = if reading.positions.has(position) { 1.0 / F64(reading.positions.size) } else { 0.0 }
   variance = (1.0 - 2.0 * share) * (1.0 + @unseen_variance(position)) + reading.own_variance + soil
@@ -519,18 +514,18 @@ pub fn Fit.agrees_with(self, reading: Reading, observation: Observation, limit: 
 
 // Returns what a variety would yield on some soil, and that prediction's variance.
 fn Fit.prediction(self, variety: Int, weights: Sparse) -> (F64, F64) {
-  soil = weights.dot(@solution.coefficients) - @baseline.height
+  soil = weights.dot(@model.solution.coefficients) - @baseline.height
 
   // A variety with no plots is predicted to be average for its set. If its set has none either,
   // the trial's average stands in, as if that were known.
   group = @design.groups.get(variety) else Group { plots: [], weights: Sparse { terms: [] } }
-  pool = @solution.covariance.pools.get(@sets.of(variety)) else {
-    variance = group.own_variance(@solution.ratios) + @fertility_variance(weights)
+  pool = @covariance().pools.get(@sets.of(variety)) else {
+    variance = group.own_variance(@ratios()) + @fertility_variance(weights)
     return (@average_yield() + @scale.span * soil, variance)
   }
 
-  effect = @solution.effects.get(variety) else 0.0
-  soil_variance = @solution.covariance.soil_variances.get(variety) else 0.0
+  effect = @model.solution.effects.get(variety) else 0.0
+  soil_variance = @covariance().soil_variances.get(variety) else 0.0
   ground_variance = pool.on_soils(group.weights, group.weights, soil_variance)
   (
     @mean_yield(pool.set) + @scale.span * (soil + effect),
@@ -541,26 +536,26 @@ fn Fit.prediction(self, variety: Int, weights: Sparse) -> (F64, F64) {
 // The variance of the prediction for a variety at a position, in units of the noise's. For a fitted
 // plot, it's also how much of a change in its yield the prediction would follow.
 fn Fit.leverage(self, pool: Pool, group: Group, ground_variance: F64, weights: Sparse) -> F64 {
-  trust = group.trust(@solution.ratios)
-  group.own_variance(@solution.ratios)
+  trust = group.trust(@ratios())
+  group.own_variance(@ratios())
     + trust * trust * ground_variance
     + @on_soils(pool, weights, weights)
     - 2.0 * trust * @on_soils(pool, weights, group.weights)
 }
 
 fn Fit.on_soils(self, pool: Pool, a: Sparse, b: Sparse) -> F64 {
-  pool.on_soils(a, b, @solution.covariance.matrix.form(a, b))
+  pool.on_soils(a, b, @covariance().matrix.form(a, b))
 }
 
 // A bad plot inflates the noise variance, so it's judged by the variance that the others give.
 fn Fit.studentize(self, residual: F64, leverage: F64) -> F64 {
-  freedom = F64(@observations.size - @solution.averages.size)
+  freedom = F64(@observations.size - @model.solution.averages.size)
 
   // In these cases the other plots can't predict this one, or can't measure the noise.
   if leverage >= 1.0 or freedom <= 1.0 { return 0.0 }
 
   own_squares = residual * residual / (1.0 - leverage)
-  other_squares = freedom * @noise_variance - own_squares
+  other_squares = freedom * @model.noise_variance - own_squares
   if other_squares <= 0.0 { return F64.infinity() }
   (own_squares / (other_squares / (freedom - 1.0))).sqrt()
 }

@@ -14,7 +14,7 @@ fn fit_of(sample: Sample) -> Fit {
 fn Fit.plain_of(self, observations: [Observation], unpulled: Int? = none) -> Plain {
   plantings = observations.map(observation => observation.planting)
   harvests = observations.map(observation => observation.harvest)
-  Plain.new(@design.surface, @sets, plantings, harvests, @solution.ratios, unpulled)
+  Plain.new(@design.surface, @sets, plantings, harvests, @ratios(), unpulled)
 }
 
 fn Fit.plain_baseline(self) -> List<F64> {
@@ -68,10 +68,10 @@ fn Fit.plain_merit(self, model: Plain, set: Int) -> List<F64> {
 test "sets' averages, their differences and their errors match the textbook equations" (seed: u32) {
   fit = fit_of(plain.sample_in_sets(seed))
   model = fit.plain_of(fit.observations)
-  for set, _ in fit.solution.averages {
+  for set, _ in fit.model.solution.averages {
     quantity = plain.plus(fit.plain_baseline(), fit.plain_merit(model, set), 1.0)
     expect fit.agrees(fit.set_average(set), model, quantity, sets: [set])
-    for other, _ in fit.solution.averages {
+    for other, _ in fit.model.solution.averages {
       lead = plain.plus(fit.plain_merit(model, set), fit.plain_merit(model, other), -1.0)
       sets: List<Int> = if set == other { [] } else { [set, other] }
       expect fit.agrees(fit.set_difference(set, other), model, lead, sets: sets)
@@ -82,7 +82,7 @@ test "sets' averages, their differences and their errors match the textbook equa
 test "percentages and their errors match the textbook equations" (seed: u32) {
   fit = fit_of(plain.sample_in_sets(seed))
   model = fit.plain_of(fit.observations)
-  for set, _ in fit.solution.averages {
+  for set, _ in fit.model.solution.averages {
     average = plain.plus(fit.plain_baseline(), fit.plain_merit(model, set), 1.0)
     for variety, _ in fit.design.groups {
       // A set's only variety has no error, which the caller says without asking the model.
@@ -103,7 +103,7 @@ test "a contrast's error is widened just as a yield's, an average's or a differe
   seed: u32,
 ) {
   fit = fit_of(plain.sample_in_sets(seed))
-  for set, pool in fit.solution.covariance.pools {
+  for set, pool in fit.covariance().pools {
     for variety, _ in fit.design.groups {
       both = Contrast { variety, weight: 1.0, set, set_weight: 1.0 }
       expect fit.contrast_error(Contrast { ..both, set_weight: 0.0 }, 4.0)
@@ -163,7 +163,7 @@ test "a row with no plots is uncertain by a whole stripe, in the map and in a pr
   if not fit.design.surface.lacks_stripe(position, :row) { return }
 
   model = fit.plain_of(fit.observations)
-  stripe = 1.0 / fit.solution.ratios.surface[3]
+  stripe = 1.0 / fit.ratios().surface[3]
   soil = plain.plus(plain.height(model.surface, position), fit.plain_baseline(), -1.0)
   expected = fit.standard_error(1.0) * (model.variance(soil) + stripe).sqrt()
   expect fit.fertility(position) is some(found) and found.standard_error.is_near(expected, 1e-6)
@@ -181,7 +181,7 @@ test "a plot's surprise is what solving again without it shows" (seed: u32, choi
   index = Int(choice) % fit.observations.size
   var others = copy fit.observations
   left_out = others.remove(index)
-  freedom = others.size - fit.solution.averages.size
+  freedom = others.size - fit.model.solution.averages.size
   set = fit.sets.of(left_out.planting.variety)
   if freedom == 0 or not others.any(other => fit.sets.of(other.planting.variety) == set) {
     expect fit.surprises()[index] == 0.0
@@ -217,10 +217,10 @@ test "a plot that wasn't fitted is predicted as the textbook equations say" (
   var value = model.value(prediction), variance = model.variance(prediction)
 
   // So may its set, and it's then an average variety of the trial.
-  if not fit.solution.averages.has(fit.sets.of(observation.planting.variety)) {
+  if not fit.model.solution.averages.has(fit.sets.of(observation.planting.variety)) {
     soil = plain.plus(plain.height(model.surface, position), fit.plain_baseline(), -1.0)
     value = fit.average_yield() + model.value(soil)
-    variance = model.variance(soil) + 1.0 / fit.solution.ratios.variety
+    variance = model.variance(soil) + 1.0 / fit.ratios().variety
   }
 
   surprise = (90.0 - value).abs() / fit.deviation(1.0 + variance)
@@ -243,8 +243,8 @@ test "a variety is exceptional when its pull explains the misfit, and no one plo
   }
 
   fit = fit_of(sample)
-  freedom = fit.observations.size - fit.solution.averages.size - 1
-  if fit.solution.covariance.pool_of(0).varieties.size == 1 {
+  freedom = fit.observations.size - fit.model.solution.averages.size - 1
+  if fit.covariance().pool_of(0).varieties.size == 1 {
     expect not fit.is_exceptional(0, 0.0)
     return
   }
@@ -292,7 +292,7 @@ test "a reading is set beside a plot, and beside its set, as the textbook equati
   }
 
   ground = plain.plus(both, plain.effect(model.surface, 0), -1.0)
-  spread = model.variance(ground) + 0.5 + 1.0 / fit.solution.ratios.variety
+  spread = model.variance(ground) + 0.5 + 1.0 / fit.ratios().variety
   lead = (harvest - model.value(ground)).abs() / (reading.noise * spread.sqrt())
   expect fit.is_ordinary(reading, lead + 1e-5) and not fit.is_ordinary(reading, lead - 1e-5)
 }
@@ -316,7 +316,8 @@ test "differences and their errors match the textbook equations" (seed: u32) {
 
 test "two standard errors reach as far as Student's t" {
   (noise_freedom, t) = each((5.0, 2.649), (10.0, 2.284), (100.0, 2.025))
-  fit = Fit { ..fit_of(plain.sample(1)), noise_freedom }
+  var fit = fit_of(plain.sample(1))
+  fit.model.noise_freedom = noise_freedom
   expect (2.0 * fit.standard_error(1.0) / fit.noise_deviation()).is_near(t, 0.01)
 }
 
@@ -326,7 +327,7 @@ test "beyond the doubt about its pull, an error is only wider for a variety that
   fit = fit_of(plain.sample(seed))
   for variety, group in fit.design.groups {
     variance = 4.0
-    plain_error = fit.standard_error(variance + fit.pull_doubt * fit.own_variance([variety]))
+    plain_error = fit.standard_error(variance + fit.corrections.pull * fit.own_variance([variety]))
     error = fit.variety_error([variety], variance)
     positions = group.plots.map(plot => fit.observations[plot].planting.position)
     is_scattered = Direction.all.all(direction => {
@@ -354,7 +355,7 @@ test "if each set has one variety, nothing is pulled, and the spread is given as
 ) {
   named = Map.of_pairs(List.filled_by(6, variety => (variety, variety)))
   fit = fit_of(Sample { ..plain.sample(seed), sets: Sets { named } })
-  expect fit.pull_doubt == 0.0 and fit.variety_deviation() == fit.noise_deviation()
+  expect fit.corrections.pull == 0.0 and fit.variety_deviation() == fit.noise_deviation()
 }
 
 test "two errors of a long strip reach as far as Student's t for the stripes' freedom" {
@@ -382,7 +383,7 @@ test "two errors of a long strip reach as far as Student's t for the stripes' fr
 test "errors go on widening down to one degree of freedom, and no further" {
   fit = fit_of(plain.sample(1))
   errors = [4.0, 3.0, 2.0, 1.0, 0.0].map(noise_freedom => {
-    Fit { ..fit, noise_freedom }.standard_error(1.0)
+    Fit { ..fit, model: Model { ..fit.model, noise_freedom } }.standard_error(1.0)
   })
 
   expect errors[0] < errors[1] < errors[2] < errors[3] and errors[3] == errors[4]

@@ -29,7 +29,8 @@ const max_step = 3.0
 // This was measured in simulated trials of 6 to 180 plots, on level and on uneven soil.
 const noise_per_held_part = 4.0
 
-pub data Estimate {
+// The model at one choice of ratios: its solution, and how well it measured its variances.
+pub data Model {
   solution: Solution,
   noise_variance: F64,
   // The degrees of freedom that the sets, the varieties and the surface leave for measuring the
@@ -44,7 +45,7 @@ pub data Estimate {
 // The prior keeps each part of the soil from vanishing, so on level ground they take up some of the
 // noise. That's little in a large trial, but a third of its variance in 20 plots. This returns what
 // to multiply that variance by, to give it back.
-pub fn Estimate.noise_correction(self) -> F64 {
+pub fn Model.noise_correction(self) -> F64 {
   // The prior's slope is near 1 for a part that it's holding up, and near -1 for a large one.
   held_up = @solution.ratios.surface.sum(ratio => (ratio - 1.0) / (ratio + 1.0))
   freedom = @solution.residuals.size - @solution.averages.size
@@ -54,7 +55,7 @@ pub fn Estimate.noise_correction(self) -> F64 {
 // The equations take the varieties' ratio as known, but a few varieties say little about how far to
 // pull them. This returns the share that adds to their own variances, on average over the trial. It
 // follows Prasad and Rao, with the prior's degree of freedom added to the varieties'.
-pub fn Estimate.pull_doubt(self, design: Design) -> F64 {
+pub fn Model.pull_doubt(self, design: Design) -> F64 {
   var total = 0.0
   for variety, group in design.groups {
     // A set's only variety isn't pulled.
@@ -68,12 +69,7 @@ pub fn Estimate.pull_doubt(self, design: Design) -> F64 {
 }
 
 // The yields should be scaled to lie between 0 and 1.
-pub fn estimate(
-  design: Design,
-  sets: Sets,
-  yields: [F64],
-  precision: Precision = :fine,
-) -> Estimate {
+pub fn estimate(design: Design, sets: Sets, yields: [F64], precision: Precision = :fine) -> Model {
   require yields.size >= 2
 
   var best = evaluate(design, sets, yields, List.filled(1 + design.penalties.size, 0.0))
@@ -85,7 +81,7 @@ pub fn estimate(
   loop {
     logs = best.next_logs(strides)
     promised = best.promised_gain(logs)
-    if promised < precision.tolerance * F64(yields.size) { return best.estimate }
+    if promised < precision.tolerance * F64(yields.size) { return best.model }
 
     if evaluate(design, sets, yields, logs) is some(next)
         and next.deviance < best.deviance - promised / 100.0 {
@@ -102,9 +98,9 @@ pub fn estimate(
 }
 
 // Takes the ratios as given. Returns none if they're too extreme for this design.
-pub fn estimate_at(design: Design, sets: Sets, yields: [F64], ratios: Ratios) -> Estimate? {
+pub fn estimate_at(design: Design, sets: Sets, yields: [F64], ratios: Ratios) -> Model? {
   logs = ([ratios.variety] + ratios.surface).map(ratio => ratio.ln())
-  evaluate(design, sets, yields, logs)?.estimate
+  evaluate(design, sets, yields, logs)?.model
 }
 
 // The deviance's slope along a ratio's logarithm is `down - up`. Both are positive.
@@ -120,7 +116,7 @@ fn Pull.new(ratio: F64, freedom: F64, squares: F64) -> Pull {
 fn Pull.step(self) -> F64 { (@up / @down).ln() }
 
 // One point in the search. Its lists have the varieties' ratio first, and then the surface's.
-data Candidate { logs: List<F64>, pulls: List<Pull>, deviance: F64, estimate: Estimate }
+data Candidate { logs: List<F64>, pulls: List<Pull>, deviance: F64, model: Model }
 
 fn Candidate.next_logs(self, strides: [F64]) -> List<F64> {
   List.filled_by(@logs.size, k => {
@@ -147,7 +143,7 @@ fn evaluate(design: Design, sets: Sets, yields: [F64], logs: [F64]) -> Candidate
     logs,
     pulls: parts.map(part => Pull(part.ratio, part.freedom, part.squares / noise_variance)),
     deviance: freedom * noise_variance.ln() + log_determinant(design, solution) + prior,
-    estimate: Estimate {
+    model: Model {
       solution,
       noise_variance,
       noise_freedom: freedom - parts.sum(part => part.freedom),

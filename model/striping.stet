@@ -37,7 +37,7 @@ data SetCrowding {
 pub fn Striping.new(
   design: Design,
   sets: Sets,
-  estimate: reml.Estimate,
+  model: reml.Model,
   direction: Direction,
 ) -> Striping {
   lines = design.plantings.map(planting => planting.position.line(direction))
@@ -46,16 +46,16 @@ pub fn Striping.new(
   if design.surface.is_striped(direction) {
     // The prior is worth one degree of freedom.
     return Striping {
-      variance: 1.0 / estimate.solution.ratios.surface[direction.penalty()],
-      freedom: 1.0 + estimate.surface_freedoms[direction.penalty()],
+      variance: 1.0 / model.solution.ratios.surface[direction.penalty()],
+      freedom: 1.0 + model.surface_freedoms[direction.penalty()],
       crowding,
       sets: set_crowding,
     }
   }
 
-  traces = traces_of(design, estimate.solution.residuals, lines)
+  traces = traces_of(design, model.solution.residuals, lines)
   Striping {
-    variance: unfitted_variance(design, estimate, traces.values()),
+    variance: unfitted_variance(design, model, traces.values()),
     freedom: none,
     crowding,
     sets: set_crowding,
@@ -196,9 +196,9 @@ fn traces_of(design: Design, residuals: [F64], lines: [i32]) -> Map<i32, Trace> 
 
 // Measures stripes by how much more the lines' totals vary than noise explains. The fitted noise
 // has these stripes in it, so a line with one plot says nothing.
-fn unfitted_variance(design: Design, estimate: reml.Estimate, traces: [Trace]) -> F64 {
+fn unfitted_variance(design: Design, model: reml.Model, traces: [Trace]) -> F64 {
   shared = traces.filter(trace => trace.plot_count > 1)
-  excess = shared.sum(trace => trace.total.powi(2) / estimate.noise_variance - trace.own)
+  excess = shared.sum(trace => trace.total.powi(2) / model.noise_variance - trace.own)
   weight = shared.sum(trace => trace.spread() - trace.own)
 
   // With a knot for every few lines, the surface bends to follow that share of the stripes.
@@ -206,7 +206,7 @@ fn unfitted_variance(design: Design, estimate: reml.Estimate, traces: [Trace]) -
 
   // If no variety has two strips, stripes may be as large as the noise, or be half of what sets the
   // varieties apart. That guess counts for as much as the longest line.
-  guess = max(1.0, 0.5 / estimate.solution.ratios.variety)
+  guess = max(1.0, 0.5 / model.solution.ratios.variety)
   longest = F64(traces.map(trace => trace.plot_count).max() else panic("a fit has plots"))
   (max(excess, 0.0) / left.powi(2) + guess * longest.powi(2)) / (weight + longest.powi(2))
 }

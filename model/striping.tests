@@ -30,8 +30,8 @@ fn columns_of(varieties: [Int], count: Int, sets: Sets) -> Striping {
   }))
 
   var rng = random.new(1)
-  estimate = reml.estimate(design, sets, varieties.map(_ => rng.float()))
-  Striping { ..Striping(design, sets, estimate, :column), variance: 1.0 }
+  model = reml.estimate(design, sets, varieties.map(_ => rng.float()))
+  Striping { ..Striping(design, sets, model, :column), variance: 1.0 }
 }
 
 // Set 1 has the first column and set 2 the next two. Each variety has one plot, but for a check.
@@ -86,8 +86,8 @@ test "a single row's map gets no stripes from its noise" {
     variety: cell % 10,
   }))
 
-  estimate = reml.estimate(design, Sets {}, List.filled_by(30, _ => rng.float()))
-  expect Striping(design, Sets {}, estimate, each(Direction.all)).unfitted_stripe(0)
+  model = reml.estimate(design, Sets {}, List.filled_by(30, _ => rng.float()))
+  expect Striping(design, Sets {}, model, each(Direction.all)).unfitted_stripe(0)
     == Stripe { value: 0.0, variance: 0.0 }
 }
 
@@ -109,8 +109,8 @@ test "stripes that are too many to fit are measured, in strips and in randomized
   })
 
   design = Design.new(plantings)
-  estimate = reml.estimate(design, Sets {}, yields)
-  striping = Striping(design, Sets {}, estimate, :column)
+  model = reml.estimate(design, Sets {}, yields)
+  striping = Striping(design, Sets {}, model, :column)
   expect striping.freedom is none
-  expect ((striping.variance * estimate.noise_variance).sqrt() / deviation).is_near(1.0, 0.2)
+  expect ((striping.variance * model.noise_variance).sqrt() / deviation).is_near(1.0, 0.2)
 }
