@@ -1,5 +1,7 @@
 // A fitted model, which answers questions in the units of the caller's yields.
 
+part errors
+
 import math
 import ./design { Covariance, Design, Group, Planting, Pool, Ratios, Solution, difference_variance }
 import ./matrix { Sparse }
@@ -136,77 +138,10 @@ fn Fit.ratios(self) -> read Ratios { @model.solution.ratios }
 
 fn Fit.covariance(self) -> read Covariance { @model.solution.covariance }
 
-// What the errors of a small trial have to allow for. These are the same for every answer, so
-// they're worked out once.
-data Corrections { noise: F64, pull: F64 }
-
-fn Corrections.new(design: Design, model: Model) -> Corrections {
-  Corrections { noise: model.noise_correction(), pull: model.pull_doubt(design) }
-}
-
 // The model's variances are multiples of the noise's. This turns one into a standard deviation.
 fn Fit.deviation(self, variance: F64) -> F64 {
   // Rounding can take a variance of zero just below it.
   @scale.span * (@model.noise_variance * max(variance, 0.0)).sqrt()
-}
-
-// A small trial measures its own noise poorly, so its errors are widened until two of them reach as
-// far as Student's t says they should. This is the Cornish-Fisher series for that ratio. `doubt` is
-// what other variances add to the reciprocal of the degrees of freedom.
-fn Fit.standard_error(self, variance: F64, doubt: F64 = 0.0) -> F64 {
-  // A fit has a replicated variety, which gives the noise one degree of freedom unless the surface
-  // takes it. Below that the series means nothing.
-  freedom = max(1.0 / (1.0 / max(@model.noise_freedom, 1.0) + doubt), 1.0)
-  @deviation(@corrections.noise * variance)
-    * (1.0 + 1.25 / freedom + 1.53 / freedom.powi(2) + 1.41 / freedom.powi(3))
-}
-
-// Returns the error of one variety's yield, or of the difference between two, given its variance in
-// the model.
-fn Fit.variety_error(self, varieties: [Int], variance: F64) -> F64 {
-  sets = varieties.map(variety => @sets.of(variety))
-  @striped_error(variance, @own_variance(varieties), each => each.variance_in(sets, varieties))
-}
-
-// The same for one set's average, or the difference between two.
-fn Fit.set_error(self, sets: [Int], variance: F64) -> F64 {
-  own = sets.sum(set => @pool(set).variety_variances / F64(@pool(set).varieties.size).powi(2))
-  @striped_error(variance, own, each => each.variance_in(sets))
-}
-
-// The same for a contrast.
-fn Fit.contrast_error(self, contrast: Contrast, variance: F64) -> F64 {
-  (pool, own_set) = (@pool(contrast.set), @sets.of(contrast.variety))
-  (alone, count) = (@own_variance([contrast.variety]), F64(pool.varieties.size))
-  own = if own_set == contrast.set {
-    contrast.variance_within(alone, pool.variety_variances, count)
-  } else {
-    contrast.weight.powi(2) * alone + (contrast.set_weight / count).powi(2) * pool.variety_variances
-  }
-
-  @striped_error(variance, own, each => each.variance_in_contrast(contrast, own_set))
-}
-
-// `own` is what the variance would be if all else were known, even how far to pull a variety. The
-// more of the variance comes from stripes, the more the error is widened for how poorly they're
-// measured (Satterthwaite's rule).
-fn Fit.striped_error(self, variance: F64, own: F64, from_stripes: fn(Striping) -> F64) -> F64 {
-  unfitted = @stripings.sum(each => if each.freedom is none { from_stripes(each) } else { 0.0 })
-
-  // A stripe that other varieties' plots reveal is no longer in the soil's part of the variance.
-  soil = max(variance - own, 0.0)
-  var doubt = 0.0
-  for each in @stripings {
-    freedom = each.freedom else continue
-    share = min(from_stripes(each), soil) / (own + soil + unfitted)
-    doubt += share * share / freedom
-  }
-
-  @standard_error(variance + unfitted + @corrections.pull * own, doubt)
-}
-
-fn Fit.own_variance(self, varieties: [Int]) -> F64 {
-  varieties.sum(variety => @design.group(variety).own_variance(@ratios()))
 }
 
 // The mean of all the adjusted yields.
@@ -244,7 +179,7 @@ pub fn Fit.adjusted_yield(self, variety: Int) -> Estimate {
 
   // Nothing is higher than a NaN, so one would be ranked first.
   if value.is_nan() { panic("the model's equations have a finite solution") }
-  Estimate { value, standard_error: @variety_error([variety], variance) }
+  Estimate { value, standard_error: @standard_error(:varieties([variety]), variance) }
 }
 
 fn Fit.yield_variance(self, variety: Int) -> F64 {
@@ -266,7 +201,7 @@ pub fn Fit.difference(self, a: Int, b: Int) -> Estimate {
   Estimate {
     value: @lead(@sets.of(a), @sets.of(b))
       + @scale.span * (@model.solution.effects[a] - @model.solution.effects[b]),
-    standard_error: @variety_error([a, b], variance),
+    standard_error: @standard_error(:varieties([a, b]), variance),
   }
 }
 
@@ -274,7 +209,7 @@ pub fn Fit.difference(self, a: Int, b: Int) -> Estimate {
 pub fn Fit.set_average(self, set: Int) -> Estimate {
   pool = @pool(set)
   variance = @variance_on_known_soil(pool) + @fertility_variance(pool.weights)
-  Estimate { value: @mean_yield(set), standard_error: @set_error([set], variance) }
+  Estimate { value: @mean_yield(set), standard_error: @standard_error(:sets([set]), variance) }
 }
 
 // Returns how much higher set `a`'s average is than `b`'s.
@@ -285,7 +220,7 @@ pub fn Fit.set_difference(self, a: Int, b: Int) -> Estimate {
   second = @pool(b)
   soil = first.soil_variance + second.soil_variance - 2.0 * first.weights.dot(second.covariances)
   variance = @variance_on_known_soil(first) + @variance_on_known_soil(second) + soil
-  Estimate { value: @lead(a, b), standard_error: @set_error([a, b], variance) }
+  Estimate { value: @lead(a, b), standard_error: @standard_error(:sets([a, b]), variance) }
 }
 
 // Returns a variety's adjusted yield as a percentage of a set's average, which should be well above
@@ -304,7 +239,7 @@ pub fn Fit.percentage(self, variety: Int, set: Int) -> Estimate {
   // Neither weight is over 1, so their squares can't overflow.
   size = max(ratio.abs(), 1.0)
   contrast = Contrast { variety, weight: 1.0 / size, set, set_weight: ratio / size }
-  error = @contrast_error(contrast, @contrast_variance(contrast))
+  error = @standard_error(:contrast(contrast), @contrast_variance(contrast))
   Estimate { value: 100.0 * ratio, standard_error: 100.0 * (error / average) * size }
 }
 
@@ -372,7 +307,7 @@ pub fn Fit.fertility(self, position: Position) -> Estimate? {
   height = weights.dot(@model.solution.coefficients) + unfitted.sum(stripe => stripe.value)
   Estimate {
     value: @scale.span * (height - @baseline.height),
-    standard_error: @standard_error(variance),
+    standard_error: @standard_error(:fertility, variance),
   }
 }
 

@@ -23,27 +23,12 @@ fn Fit.plain_baseline(self) -> List<F64> {
   List.filled_by(heights[0].size, i => heights.sum(height => height[i]) / F64(heights.size))
 }
 
-// If the quantity is a variety's yield or a difference, `varieties` has those that it's about. If
-// it's about sets, `sets` has those.
-fn Fit.agrees(
-  self,
-  found: Estimate,
-  model: Plain,
-  quantity: [F64],
-  varieties: [Int] = [],
-  sets: [Int] = [],
-) -> Bool {
-  variance = model.variance(quantity)
-  error = if not sets.is_empty() {
-    @set_error(sets, variance)
-  } else if varieties.is_empty() {
-    @standard_error(variance)
-  } else {
-    @variety_error(varieties, variance)
-  }
-
+fn Fit.agrees(self, found: Estimate, model: Plain, quantity: [F64], subject: Subject) -> Bool {
+  error = @standard_error(subject, model.variance(quantity))
   found.value.is_near(model.value(quantity), 1e-6) and found.standard_error.is_near(error, 1e-6)
 }
+
+const exactly_zero = Estimate { value: 0.0, standard_error: 0.0 }
 
 test "adjusted yields and their errors match the textbook equations" (seed: u32) {
   fit = fit_of(plain.sample_in_sets(seed))
@@ -52,7 +37,7 @@ test "adjusted yields and their errors match the textbook equations" (seed: u32)
   var total = 0.0
   for variety, _ in fit.design.groups {
     quantity = plain.plus(baseline, model.merit(variety), 1.0)
-    expect fit.agrees(fit.adjusted_yield(variety), model, quantity, [variety])
+    expect fit.agrees(fit.adjusted_yield(variety), model, quantity, :varieties([variety]))
     total += model.value(quantity)
   }
 
@@ -70,11 +55,15 @@ test "sets' averages, their differences and their errors match the textbook equa
   model = fit.plain_of(fit.observations)
   for set, _ in fit.model.solution.averages {
     quantity = plain.plus(fit.plain_baseline(), fit.plain_merit(model, set), 1.0)
-    expect fit.agrees(fit.set_average(set), model, quantity, sets: [set])
+    expect fit.agrees(fit.set_average(set), model, quantity, :sets([set]))
     for other, _ in fit.model.solution.averages {
       lead = plain.plus(fit.plain_merit(model, set), fit.plain_merit(model, other), -1.0)
-      sets: List<Int> = if set == other { [] } else { [set, other] }
-      expect fit.agrees(fit.set_difference(set, other), model, lead, sets: sets)
+      found = fit.set_difference(set, other)
+      expect if set == other {
+        found == exactly_zero
+      } else {
+        fit.agrees(found, model, lead, :sets([set, other]))
+      }
     }
   }
 }
@@ -91,7 +80,8 @@ test "percentages and their errors match the textbook equations" (seed: u32) {
       own = plain.plus(fit.plain_baseline(), model.merit(variety), 1.0)
       ratio = model.value(own) / model.value(average)
       contrast = Contrast { variety, weight: 1.0, set, set_weight: ratio }
-      error = fit.contrast_error(contrast, model.variance(plain.plus(own, average, -ratio)))
+      error =
+        fit.standard_error(:contrast(contrast), model.variance(plain.plus(own, average, -ratio)))
       found = fit.percentage(variety, set)
       expect found.value.is_near(100.0 * ratio, 1e-6)
       expect found.standard_error.is_near(100.0 * error / model.value(average), 1e-6)
@@ -106,19 +96,19 @@ test "a contrast's error is widened just as a yield's, an average's or a differe
   for set, pool in fit.covariance().pools {
     for variety, _ in fit.design.groups {
       both = Contrast { variety, weight: 1.0, set, set_weight: 1.0 }
-      expect fit.contrast_error(Contrast { ..both, set_weight: 0.0 }, 4.0)
-        .is_near(fit.variety_error([variety], 4.0), 1e-9)
+      expect fit.standard_error(:contrast(Contrast { ..both, set_weight: 0.0 }), 4.0)
+        .is_near(fit.standard_error(:varieties([variety]), 4.0), 1e-9)
       if pool.varieties.filter(other => other != variety) is [other] {
         count = F64(pool.varieties.size)
-        expect (count * fit.contrast_error(both, 4.0 / count.powi(2))).is_near(
-          fit.variety_error([variety, other], 4.0),
+        expect (count * fit.standard_error(:contrast(both), 4.0 / count.powi(2))).is_near(
+          fit.standard_error(:varieties([variety, other]), 4.0),
           1e-9,
         )
       }
 
       if not pool.varieties.has(variety) {
-        expect fit.contrast_error(Contrast { ..both, weight: 0.0 }, 4.0)
-          .is_near(fit.set_error([set], 4.0), 1e-9)
+        expect fit.standard_error(:contrast(Contrast { ..both, weight: 0.0 }), 4.0)
+          .is_near(fit.standard_error(:sets([set]), 4.0), 1e-9)
       }
     }
   }
@@ -131,7 +121,7 @@ test "a fit with another's ratios matches the textbook equations for those ratio
   model = other.plain_of(fit.observations)
   for variety, _ in fit.design.groups {
     quantity = plain.plus(fit.plain_baseline(), model.merit(variety), 1.0)
-    expect fit.agrees(fit.adjusted_yield(variety), model, quantity, [variety])
+    expect fit.agrees(fit.adjusted_yield(variety), model, quantity, :varieties([variety]))
   }
 }
 
@@ -149,7 +139,8 @@ test "fertility and its error match the textbook equations" (seed: u32) {
   for observation in fit.observations {
     position = observation.planting.position
     quantity = plain.plus(plain.height(model.surface, position), baseline, -1.0)
-    expect fit.agrees(fit.fertility(position) else panic("a plot is there"), model, quantity)
+    found = fit.fertility(position) else panic("a plot is there")
+    expect fit.agrees(found, model, quantity, :fertility)
   }
 }
 
@@ -165,7 +156,7 @@ test "a row with no plots is uncertain by a whole stripe, in the map and in a pr
   model = fit.plain_of(fit.observations)
   stripe = 1.0 / fit.ratios().surface[3]
   soil = plain.plus(plain.height(model.surface, position), fit.plain_baseline(), -1.0)
-  expected = fit.standard_error(1.0) * (model.variance(soil) + stripe).sqrt()
+  expected = fit.standard_error(:fertility, 1.0) * (model.variance(soil) + stripe).sqrt()
   expect fit.fertility(position) is some(found) and found.standard_error.is_near(expected, 1e-6)
 
   observation = Observation { planting: Planting { position, variety: 0 }, harvest: 90.0 }
@@ -309,7 +300,12 @@ test "differences and their errors match the textbook equations" (seed: u32) {
   for a, _ in fit.design.groups {
     for b, _ in fit.design.groups {
       quantity = plain.plus(model.merit(a), model.merit(b), -1.0)
-      expect fit.agrees(fit.difference(a, b), model, quantity, if a == b { [] } else { [a, b] })
+      found = fit.difference(a, b)
+      expect if a == b {
+        found == exactly_zero
+      } else {
+        fit.agrees(found, model, quantity, :varieties([a, b]))
+      }
     }
   }
 }
@@ -318,7 +314,7 @@ test "two standard errors reach as far as Student's t" {
   (noise_freedom, t) = each((5.0, 2.649), (10.0, 2.284), (100.0, 2.025))
   var fit = fit_of(plain.sample(1))
   fit.model.noise_freedom = noise_freedom
-  expect (2.0 * fit.standard_error(1.0) / fit.noise_deviation()).is_near(t, 0.01)
+  expect (2.0 * fit.standard_error(:fertility, 1.0) / fit.noise_deviation()).is_near(t, 0.01)
 }
 
 test "beyond the doubt about its pull, an error is only wider for a variety that's crowded into lines" (
@@ -327,8 +323,9 @@ test "beyond the doubt about its pull, an error is only wider for a variety that
   fit = fit_of(plain.sample(seed))
   for variety, group in fit.design.groups {
     variance = 4.0
-    plain_error = fit.standard_error(variance + fit.corrections.pull * fit.own_variance([variety]))
-    error = fit.variety_error([variety], variance)
+    from_pull = fit.corrections.pull * group.own_variance(fit.ratios())
+    plain_error = fit.standard_error(:fertility, variance + from_pull)
+    error = fit.standard_error(:varieties([variety]), variance)
     positions = group.plots.map(plot => fit.observations[plot].planting.position)
     is_scattered = Direction.all.all(direction => {
       Set.of(positions.map(position => position.line(direction))).size == positions.size
@@ -377,13 +374,13 @@ test "two errors of a long strip reach as far as Student's t for the stripes' fr
   // doubt about the noise brings that down to 6.8.
   expect columns.freedom is some(freedom) and freedom.is_near(7.0, 0.1)
   deviation = fit.noise_deviation() * variance.sqrt()
-  expect (2.0 * fit.variety_error([0], variance) / deviation).is_near(2.444, 0.01)
+  expect (2.0 * fit.standard_error(:varieties([0]), variance) / deviation).is_near(2.444, 0.01)
 }
 
 test "errors go on widening down to one degree of freedom, and no further" {
   fit = fit_of(plain.sample(1))
   errors = [4.0, 3.0, 2.0, 1.0, 0.0].map(noise_freedom => {
-    Fit { ..fit, model: Model { ..fit.model, noise_freedom } }.standard_error(1.0)
+    Fit { ..fit, model: Model { ..fit.model, noise_freedom } }.standard_error(:fertility, 1.0)
   })
 
   expect errors[0] < errors[1] < errors[2] < errors[3] and errors[3] == errors[4]
