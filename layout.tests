@@ -240,7 +240,7 @@ test "contacts add to a comparison's variance as worked out by hand, but only on
   expect added.is_near(contacts / 16.0, 1e-5)
 }
 
-test "a lone plot has no patch to be judged by, so a larger field can support its comparisons" {
+test "an unreplicated variety has no patch to be judged by, so a larger field can compare it" {
   set_time_limit(120s)
   (side, is_supported) = each((44, false), (200, true))
   layout = layout_of(List.filled_by(side * side, cell => cell), side)

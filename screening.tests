@@ -481,10 +481,6 @@ test "a mistake in a set of three or more plots is flagged, and the rest of them
   expect suspicious_plots(plots, sets: sets) == [0]
 }
 
-test "one round leaves a set of three a plot, though a mistake makes them all look wrong" {
-  expect settle_small_set([0, 1, 2], [0, 1, 2], [4.2, 4.1, 8.0]) == [2, 0]
-}
-
 test "if a set has just two plots and they disagree, both are flagged" {
   var rng = random.new(each(0..3))
   (sound, sets) = with_wild_set(edit rng, [0, each(0, 1)], -60.0)

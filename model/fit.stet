@@ -111,6 +111,15 @@ pub fn Fit.new(
   Fit.of_model(observations, sets, design, scale, model)
 }
 
+// Fits the rest of the plots, roughly. Returns none if there's nothing to leave out, or if that
+// would leave no replication.
+pub fn Fit.without(self, positions: Set<Position>) -> Fit? {
+  if positions.is_empty() { return none }
+
+  rest = @observations.filter(observation => not positions.has(observation.planting.position))
+  if has_replication(rest) { Fit.new(rest, @sets, :rough) } else { none }
+}
+
 // Fits the same plots again, with the variance ratios that another fit found. Returns none if
 // they're too extreme for these plots.
 pub fn Fit.with_ratios_of(self, other: Fit) -> Fit? {

@@ -1,5 +1,5 @@
 // How far plots are from what a fit expects of them. The search for suspicious plots asks these
-// questions, and screening.stet decides what to flag.
+// questions, and decides what to flag.
 
 part of fit
 
