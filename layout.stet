@@ -7,12 +7,20 @@ import ./model/design {
 }
 import ./model/matrix { Sparse }
 import ./model/sets { Sets }
+import ./model/surface { SoilPart }
 
 // The field that layouts are judged on. Its variety effects are as good as fixed, so a layout gets
-// no credit for assuming that varieties are alike. It may slope steeply, and its fertility changes
-// over a few plots by about as much as the plot noise. It has no stripes, which are left to the
-// standard errors.
-const reference = Ratios { variety: 1e-6, surface: [0.01, 1.0, 1.0, 1e9, 1e9] }
+// no credit for assuming that varieties are alike.
+const reference = Ratios { variety: 1e-6, surface: SoilPart.all.map(reference_ratio) }
+
+// Each is the plot noise's variance divided by this part's. The field may slope steeply, and its
+// fertility changes over a few plots by about as much as the noise. It has no stripes, which are
+// left to the standard errors.
+table reference_ratio(part: SoilPart) -> F64 {
+  :trends                          => 0.01
+  :changes_down or :changes_across => 1.0
+  :row_stripes or :column_stripes  => 1e9
+}
 
 pub type Layout {
   pub readonly plantings: ProofOnly<List<Planting>>,

@@ -10,7 +10,7 @@
 import math
 import ./matrix { Inverse, Matrix, OuterSum, Sparse }
 import ./sets { Sets }
-import ./surface { Penalty, Position, Surface }
+import ./surface { Direction, Penalty, Position, Surface }
 
 pub data Planting { position: Position, variety: Int }
 
@@ -18,8 +18,13 @@ pub data Planting { position: Position, variety: Int }
 // harder toward a set's average, or toward a level surface.
 pub data Ratios {
   variety: F64,
-  // There's one for each of the surface's penalties.
+  // There's one for each part of the soil, in the order of `SoilPart.all`.
   surface: List<F64>,
+}
+
+// The variance of one stripe, in units of the noise's.
+pub fn Ratios.stripe_variance(self, direction: Direction) -> F64 {
+  1.0 / @surface[Int(direction.stripes())]
 }
 
 // One variety's plots, and the mean of the surface's weights over them.

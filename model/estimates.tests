@@ -1,4 +1,5 @@
 import ./plain { Plain, Sample }
+import ./surface { SoilPart }
 
 const exactly_zero = Estimate { value: 0.0, standard_error: 0.0 }
 
@@ -99,7 +100,7 @@ test "a row with no plots is uncertain by a whole stripe, in the map and in a pr
   if not fit.design.surface.lacks_stripe(position, :row) { return }
 
   model = fit.plain_of(fit.observations)
-  stripe = 1.0 / fit.ratios().surface[3]
+  stripe = 1.0 / fit.ratios().surface[Int(SoilPart.row_stripes)]
   soil = plain.plus(plain.height(model.surface, position), fit.plain_baseline(), -1.0)
   expected = fit.standard_error(:fertility, 1.0) * (model.variance(soil) + stripe).sqrt()
   expect fit.fertility(position) is some(found) and found.standard_error.is_near(expected, 1e-6)

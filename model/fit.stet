@@ -172,5 +172,5 @@ fn Fit.fertility_variance(self, weights: Sparse) -> F64 {
 // A row or column with no used plots still has a stripe, of which only the variance is known.
 fn Fit.unseen_variance(self, position: Position) -> F64 {
   unseen = Direction.all.filter(direction => @design.surface.lacks_stripe(position, direction))
-  unseen.sum(direction => 1.0 / @ratios().surface[direction.penalty()])
+  unseen.sum(direction => @ratios().stripe_variance(direction))
 }

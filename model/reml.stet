@@ -38,7 +38,7 @@ pub data Model {
   noise_freedom: F64,
   // The degrees of freedom that the varieties' effects take.
   variety_freedom: F64,
-  // The degrees of freedom that each of the surface's parts takes, in the order of its penalties.
+  // The degrees of freedom that each part of the soil takes, in the order of `SoilPart.all`.
   surface_freedoms: List<F64>,
 }
 

@@ -75,7 +75,7 @@ test "on level soil the variances are close to those of an analysis of variance"
   found = estimate(Design.new(plantings), Sets {}, yields)
 
   // That analysis has no stripes, so what the model gives them is part of its noise.
-  stripes = Direction.all.sum(direction => 1.0 / found.solution.ratios.surface[direction.penalty()])
+  stripes = Direction.all.sum(direction => found.solution.ratios.stripe_variance(direction))
   expect (found.noise_variance * (1.0 + stripes) / within).is_near(1.0, 0.05)
   expect (found.noise_variance / found.solution.ratios.variety / between).is_near(1.0, 0.05)
 }

@@ -46,8 +46,8 @@ pub fn Striping.new(
   if design.surface.is_striped(direction) {
     // The prior is worth one degree of freedom.
     return Striping {
-      variance: 1.0 / model.solution.ratios.surface[direction.penalty()],
-      freedom: 1.0 + model.surface_freedoms[direction.penalty()],
+      variance: model.solution.ratios.stripe_variance(direction),
+      freedom: 1.0 + model.surface_freedoms[Int(direction.stripes())],
       crowding,
       sets: set_crowding,
     }

@@ -269,37 +269,44 @@ pub data Penalty {
   eigenvalues: List<F64>,
 }
 
-// Returns the penalties on the trends, on changes from row to row, on changes from column to
-// column, on the rows' stripes and on the columns'. The directions are separate because plots are
-// seldom square.
+// Each of these has its own penalty, and so its own variance. The splines' changes from row to row
+// and from column to column are separate because plots are seldom square.
+pub type SoilPart = trends | changes_down | changes_across | row_stripes | column_stripes
+
+pub fn Direction.stripes(self) -> SoilPart {
+  match self {
+    :row => :row_stripes
+    :column => :column_stripes
+  }
+}
+
+// Returns a penalty for each part of the soil, in the order of `SoilPart.all`.
 pub fn Surface.penalties(self) -> List<Penalty> {
-  zeros = List.filled(@coefficient_count() - 1, 0.0)
-  var down = Penalty { contrasts: [], eigenvalues: zeros }
-  var across = Penalty { contrasts: [], eigenvalues: zeros }
+  SoilPart.all.map(part => match part {
+    :trends => @ridge(@spline_count(), @trend_count())
+    :changes_down => @changes(:row)
+    :changes_across => @changes(:column)
+    :row_stripes => @ridge(@first_stripe(:row), @rows.stripe_count())
+    :column_stripes => @ridge(@first_stripe(:column), @columns.stripe_count())
+  })
+}
+
+// Pulls each spline toward the one in the row, or the column, before it.
+fn Surface.changes(self, direction: Direction) -> Penalty {
+  var penalty = Penalty { contrasts: [], eigenvalues: List.filled(@coefficient_count() - 1, 0.0) }
   for row in 0..@rows.spline_count() {
     for column in 0..@columns.spline_count() {
       here = @spline(row, column)
-      if row > 0 {
-        down.contrasts.push(difference(here, @spline(row - 1, column)))
-      }
-
-      if column > 0 {
-        across.contrasts.push(difference(here, @spline(row, column - 1)))
-      }
-
+      (along, step) = if direction is :row { (row, @columns.spline_count()) } else { (column, 1) }
+      if along > 0 { penalty.contrasts.push(difference(here, here - step)) }
       if here > 0 {
-        down.eigenvalues[here - 1] = @rows.eigenvalue(row)
-        across.eigenvalues[here - 1] = @columns.eigenvalue(column)
+        penalty.eigenvalues[here - 1] = @axis(direction).eigenvalue(along)
       }
     }
   }
 
-  [@ridge(@spline_count(), @trend_count()), down, across]
-    + Direction.all.map(each => @ridge(@first_stripe(each), @axis(each).stripe_count()))
+  penalty
 }
-
-// Where the penalty on these stripes is in that list.
-pub fn Direction.penalty(self) -> Size { 3 + Int(self) }
 
 // Pulls each of `count` coefficients toward zero.
 fn Surface.ridge(self, first: Size, count: Size) -> Penalty {
