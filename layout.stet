@@ -1,26 +1,15 @@
 // Judges which comparisons a layout can support. Nothing here sees a yield, because a fit can
 // mistake soil for variety in just the layouts that need to be flagged.
 
+part layout/efficiency
+
 import ./ground { Ground, Links, are_unlinked }
 import ./model/design {
-  Covariance, Design, Group, Planting, Ratios, are_members, difference_variance,
+  Covariance, Design, Group, Planting, Ratios, are_members, inherited_variance,
 }
 import ./model/matrix { Sparse }
 import ./model/sets { Sets }
 import ./model/surface { SoilPart }
-
-// The field that layouts are judged on. Its variety effects are as good as fixed, so a layout gets
-// no credit for assuming that varieties are alike.
-const reference = Ratios { variety: 1e-6, surface: SoilPart.all.map(reference_ratio) }
-
-// Each is the plot noise's variance divided by this part's. The field may slope steeply, and its
-// fertility changes over a few plots by about as much as the noise. It has no stripes, which are
-// left to the standard errors.
-table reference_ratio(part: SoilPart) -> F64 {
-  :trends                          => 0.01
-  :changes_down or :changes_across => 1.0
-  :row_stripes or :column_stripes  => 1e9
-}
 
 pub type Layout {
   pub readonly plantings: ProofOnly<List<Planting>>,
@@ -28,11 +17,7 @@ pub type Layout {
   row_zones: Zones,
   column_zones: Zones,
   links: Links,
-  groups: Map<Int, Group>,
-  covariance: Covariance,
-  coarseness: F64,
-  // How often a plot of one variety is next to a plot of another, or of its own.
-  contacts: Map<(Int, Int), Int>,
+  placement: Placement,
 }
   claim @row_zones.divide(rows_of(@plantings)) and @column_zones.divide(columns_of(@plantings))
   claim @links.follow(@plantings, @ground)
@@ -41,8 +26,6 @@ pub fn Layout.new(design: Design) -> Layout {
   claim identical(result.plantings, design.plantings)
   claim identical(result.ground, Ground.new(design))
 
-  // Two varieties are judged alike, whatever their sets.
-  covariance = design.covariance(Sets {}, reference) else panic("the reference ratios are moderate")
   ground = Ground.new(design)
   Layout {
     plantings: proof_only(design.plantings),
@@ -50,24 +33,8 @@ pub fn Layout.new(design: Design) -> Layout {
     row_zones: Zones.new(design.plantings.map(plot => (plot.variety, plot.position.row))),
     column_zones: Zones.new(design.plantings.map(plot => (plot.variety, plot.position.column))),
     links: Links.new(design.plantings, ground),
-    groups: design.groups,
-    covariance,
-    coarseness: design.surface.coarseness(),
-    contacts: count_contacts(design),
+    placement: Placement.new(design),
   }
-}
-
-// A plot is next to the nearest used plots on either side of it, along its row and its column.
-fn count_contacts(design: Design) -> Map<(Int, Int), Int> {
-  var contacts = Map<(Int, Int), Int>()
-  for line in design.lines() {
-    for at in 1..line.size {
-      (a, b) = (design.plantings[line[at - 1]].variety, design.plantings[line[at]].variety)
-      contacts.increment((min(a, b), max(a, b)))
-    }
-  }
-
-  contacts
 }
 
 // The two lie on opposite sides of a line between rows, or between columns, that no variety
@@ -126,49 +93,13 @@ pub fn Layout.separates_any(self, first: [Int], second: [Int]) -> Bool {
   first.any(a => @separates(a, second[0])) or second.any(b => @separates(first[0], b))
 }
 
-// Returns the variance that a comparison would have on uniform soil, as a share of what it has when
-// the soil must be estimated. This is 1 for two varieties that are spread over the same ground.
-pub fn Layout.efficiency(self, a: Int, b: Int) -> F64 {
-  if a == b { return 1.0 }
-
-  first = @groups.get(a) else panic("only a variety with used plots is asked about")
-  second = @groups.get(b) else panic("only a variety with used plots is asked about")
-  uniform = first.own_variance(reference) + second.own_variance(reference)
-
-  // A coarse surface can't show what a patch's plots have in common, so that's counted by their
-  // contacts. Varieties that touch each other as much as themselves get the same ground.
-  patchiness = @contact(a, a) + @contact(b, b) - @contact(a, b)
-  unseen = 2.0 * @coarseness * max(patchiness, 0.0)
-  uniform / (difference_variance(@groups, a, b, reference, @covariance) + unseen)
-}
-
-// The contacts between two varieties, for each pair of their plots.
-fn Layout.contact(self, a: Int, b: Int) -> F64 {
-  F64(@contacts.get((min(a, b), max(a, b))) else 0) / (@groups[a].count() * @groups[b].count())
-}
-
 // Judges two sets, or a variety and a set, by the pairs that have one variety from each.
 pub type SetLayout {
   // The varieties of each set that has used plots.
   pub readonly members: Map<Int, List<Int>>,
   // The sets that have two varieties that are separated from each other.
   divided: Set<Int>,
-  footprints: Map<Int, Footprint>,
-  // For two sets, the patchiness that their varieties lose by touching, added up over the pairs.
-  relief: Map<(Int, Int), F64>,
-  // The same for a variety and a set, which may be its own.
-  variety_relief: Map<(Int, Int), F64>,
-  coarseness: F64,
-}
-
-// The parts of a comparison's variance, as means over one set's varieties.
-data Footprint {
-  uniform: F64,
-  soil_variance: F64,
-  patchiness: F64,
-  weights: Sparse,
-  // The covariance of that mean soil with each of the surface's coefficients.
-  covariances: List<F64>,
+  placement: SetPlacement,
 }
 
 pub fn SetLayout.new(layout: Layout, design: Design, sets: Sets) -> SetLayout {
@@ -176,24 +107,9 @@ pub fn SetLayout.new(layout: Layout, design: Design, sets: Sets) -> SetLayout {
   claim result.is_divided_as(layout.plantings, layout.ground)
 
   members = design.members(sets)
-  var footprints = Map<Int, Footprint>(), relief = Map<(Int, Int), F64>()
-  for set, varieties in members { footprints[set] = layout.footprint(varieties) }
-
-  var variety_relief = Map<(Int, Int), F64>()
-  for (a, b), _ in layout.contacts {
-    lost = min(layout.contact(a, b), layout.contact(a, a) + layout.contact(b, b))
-    if a == b or lost == 0.0 { continue }
-
-    (first, second) = (sets.of(a), sets.of(b))
-    variety_relief.get_or_insert((a, second), 0.0) += lost
-    variety_relief.get_or_insert((b, first), 0.0) += lost
-    if first != second {
-      relief.get_or_insert((min(first, second), max(first, second)), 0.0) += lost
-    }
-  }
-
   divided = Set.of(members.keys().filter(set => layout.separates_any(members[set], members[set])))
-  SetLayout { members, divided, footprints, relief, variety_relief, coarseness: layout.coarseness }
+  placement = SetPlacement.new(layout.placement, members, sets)
+  SetLayout { members, divided, placement }
 }
 
 // A set is marked as divided exactly when two of its varieties lie apart among these plots.
@@ -203,32 +119,6 @@ pub spec fn SetLayout.is_divided_as(self, plantings: [Planting], ground: Ground)
       any b in varieties { lie_apart(plantings, ground, a, b) }
     }
   }
-}
-
-fn Layout.footprint(self, varieties: [Int]) -> Footprint {
-  count = F64(varieties.size)
-  weights = matrix.mean_of(varieties.map(variety => @groups[variety].weights))
-  Footprint {
-    uniform: varieties.sum(variety => @groups[variety].own_variance(reference)) / count,
-    soil_variance: varieties.sum(variety => @covariance.soil_variances[variety]) / count,
-    patchiness: varieties.sum(variety => @contact(variety, variety)) / count,
-    covariances: @covariance.matrix.times_sparse(weights),
-    weights,
-  }
-}
-
-// This is `Layout.efficiency`, with each of its two variances averaged over the pairs. So it lies
-// between the worst pair's and the best's. The sets are distinct, and have used plots.
-pub fn SetLayout.efficiency(self, a: Int, b: Int) -> F64 {
-  first = @footprints[a]
-  second = @footprints[b]
-  uniform = first.uniform + second.uniform
-  soil = first.soil_variance + second.soil_variance - 2.0 * first.weights.dot(second.covariances)
-
-  pair_count = F64(@members[a].size) * F64(@members[b].size)
-  relief = (@relief.get((min(a, b), max(a, b))) else 0.0) / pair_count
-  unseen = 2.0 * @coarseness * (first.patchiness + second.patchiness - relief)
-  uniform / (uniform + soil + unseen)
 }
 
 // Returns whether a variety is separated from any of a set's. Both have used plots.
@@ -275,44 +165,6 @@ proof fn a_third_is_on_one_side(plantings: [Planting], ground: Ground, third: In
       lie_apart(plantings, ground, third, a) or lie_apart(plantings, ground, third, b)
     }
   }
-}
-
-// The same as `efficiency`, for the pairs of one variety with each other variety of a set. There's
-// at least one pair. The variety is in `own_set`.
-pub fn SetLayout.variety_efficiency(
-  self,
-  layout: Layout,
-  variety: Int,
-  own_set: Int,
-  set: Int,
-) -> F64 {
-  claim every other: Int {
-    if other != variety
-        and (@members[set] == [other]
-          or @members[set] == [variety, other]
-          or @members[set] == [other, variety]) {
-      identical(result, layout.efficiency(variety, other))
-    }
-  }
-
-  // What follows would give the same answer for a single pair, but only up to rounding.
-  if @members[set].size <= 2 and @members[set].filter(other => other != variety) is [other] {
-    return layout.efficiency(variety, other)
-  }
-
-  (group, footprint, count) = (layout.groups[variety], @footprints[set], F64(@members[set].size))
-
-  // The set's means include a member's pair with itself, so both ends of that pair are taken out.
-  // It adds nothing to the soil's part.
-  weight = if own_set == set { 1.0 - 2.0 / count } else { 1.0 }
-  uniform = weight * group.own_variance(reference) + footprint.uniform
-  soil = layout.covariance.soil_variances[variety]
-    + footprint.soil_variance
-    - 2.0 * group.weights.dot(footprint.covariances)
-
-  relief = (@variety_relief.get((variety, set)) else 0.0) / count
-  patchiness = weight * layout.contact(variety, variety) + footprint.patchiness - relief
-  uniform / (uniform + soil + 2.0 * @coarseness * patchiness)
 }
 
 // The bands that a field falls into when it's cut along each line that no variety crosses. Each

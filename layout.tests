@@ -12,6 +12,10 @@ fn layout_of(varieties: [Int], columns: Int) -> Layout {
   })))
 }
 
+fn Layout.with_coarseness(self, coarseness: F64) -> Layout {
+  Layout { ..self, placement: Placement { ..@placement, coarseness } }
+}
+
 type Small = Int where 0 <= it < 8
 
 test "zones agree with trying every line" (pairs: List<(Small, Small)>) {
@@ -46,7 +50,7 @@ test "efficiency matches the textbook equations" (seed: u32) {
 test "two sets are judged as going through every pair of their varieties does" (seed: u32) {
   sample = plain.sample_in_sets(seed)
   design = Design.new(sample.plantings)
-  layout = Layout { ..Layout.new(design), coarseness: each(0.0, 0.7) }
+  layout = Layout.new(design).with_coarseness(each(0.0, 0.7))
   sets = SetLayout.new(layout, design, sample.sets)
   for a, first in sets.members {
     for b, second in sets.members {
@@ -72,7 +76,7 @@ test "a variety and a set are judged as going through its pairs with the set's o
 ) {
   sample = plain.sample_in_sets(seed)
   design = Design.new(sample.plantings)
-  layout = Layout { ..Layout.new(design), coarseness: each(0.0, 0.7) }
+  layout = Layout.new(design).with_coarseness(each(0.0, 0.7))
   sets = SetLayout.new(layout, design, sample.sets)
   for set, members in sets.members {
     for variety, group in design.groups {
@@ -162,8 +166,8 @@ test "no two varieties are compared across fields that no shared variety links" 
   }
 
   layout = Layout.new(Design.new(plantings))
-  for a, _ in layout.groups {
-    for b, _ in layout.groups {
+  for a, _ in layout.placement.groups {
+    for b, _ in layout.placement.groups {
       is_linked = linked.any(group => group.has(a) and group.has(b))
       is_parted = layout.row_zones.of(a) != layout.row_zones.of(b)
         or layout.column_zones.of(a) != layout.column_zones.of(b)
@@ -220,7 +224,7 @@ test "patches that a field can't compare aren't compared in a larger field aroun
   (small, large) = (Layout.new(Design.new(inner)), Layout.new(Design.new(plantings)))
 
   // A sliver at the field's edge isn't a patch.
-  patches = small.groups.filter((_, group) => group.plots.size >= 4).keys()
+  patches = small.placement.groups.filter((_, group) => group.plots.size >= 4).keys()
   for a in patches {
     for b in patches {
       expect small.efficiency(a, b) >= 0.5 or large.efficiency(a, b) < 0.5
@@ -230,8 +234,8 @@ test "patches that a field can't compare aren't compared in a larger field aroun
 
 test "contacts add to a comparison's variance as worked out by hand, but only on a coarse surface" {
   fine = layout_of([0, 0, 1, 1, 2, 2, 0, 0, 1, 1, 2, 2], 6)
-  coarse = Layout { ..fine, coarseness: 0.5 }
-  expect fine.coarseness == 0.0
+  coarse = fine.with_coarseness(0.5)
+  expect fine.placement.coarseness == 0.0
 
   // A patch has four contacts with itself and two with the next, among 16 pairs of plots. On
   // uniform soil the variance is a half.

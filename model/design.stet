@@ -300,9 +300,9 @@ fn Inheritance.covariance_with(self, other: Inheritance, soils: F64) -> F64 {
     + pull * other_pull * @pool.covariance_with(other.pool)
 }
 
-// Returns the variance of the error in the difference between two distinct varieties' yields, in
-// units of the noise variance.
-pub fn difference_variance(
+// Returns what the errors in the soil and the sets' averages add to the variance of the difference
+// between two distinct varieties' yields, beyond their own. It's in units of the noise variance.
+pub fn inherited_variance(
   groups: Map<Int, Group>,
   a: Int,
   b: Int,
@@ -321,8 +321,7 @@ pub fn difference_variance(
     pool: covariance.pool_of(b),
   }
 
-  inherited = first.covariance_with(first, covariance.soil_variances[a])
+  first.covariance_with(first, covariance.soil_variances[a])
     + second.covariance_with(second, covariance.soil_variances[b])
     - 2.0 * first.covariance_with(second, covariance.matrix.form(first.weights, second.weights))
-  groups[a].own_variance(ratios) + groups[b].own_variance(ratios) + inherited
 }

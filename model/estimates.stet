@@ -49,7 +49,9 @@ fn Fit.yield_variance(self, variety: Int) -> F64 {
 pub fn Fit.difference(self, a: Int, b: Int) -> Estimate {
   if a == b { return Estimate { value: 0.0, standard_error: 0.0 } }
 
-  variance = difference_variance(@design.groups, a, b, @ratios(), @covariance())
+  variance = @design.group(a).own_variance(@ratios())
+    + @design.group(b).own_variance(@ratios())
+    + inherited_variance(@design.groups, a, b, @ratios(), @covariance())
   Estimate {
     value: @lead(@sets.of(a), @sets.of(b))
       + @scale.span * (@model.solution.effects[a] - @model.solution.effects[b]),

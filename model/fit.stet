@@ -5,7 +5,7 @@
 part estimates, errors, judging
 
 import math
-import ./design { Covariance, Design, Group, Planting, Pool, Ratios, Solution, difference_variance }
+import ./design { Covariance, Design, Group, Planting, Pool, Ratios, Solution, inherited_variance }
 import ./matrix { Sparse }
 import ./reml { Model, Precision }
 import ./sets { Contrast, Sets }
