@@ -1,7 +1,7 @@
 // The fields that long gaps cut a trial's ground into, and the varieties that link them.
 
-import ./model/design { Design, Planting }
-import ./model/surface { Position, cut }
+import ../model/design { Design, Planting }
+import ../model/surface { Position, cut }
 
 // Says which field each used plot is in. The first field is number 0, and its plots aren't listed.
 pub type Ground { numbers: Map<Position, Int> }
