@@ -2,9 +2,8 @@
 
 part proofs/fairfield
 
-import ./comparison { Comparison, Efficiency }
+import ./comparison { Comparer, Comparison, Efficiency }
 import ./layout { Layout, SetLayout, lie_apart, separates_from_members, sets_lie_apart }
-import ./model/design { are_members }
 import ./model/fit { Estimate, Fit, Observation, has_replication, is_replicated }
 import ./model/sets { Sets }
 import ./model/surface { Position }
@@ -65,20 +64,10 @@ pub data Report {
 }
 
 // An analyzed trial.
-pub type Analysis {
-  report: Report,
-  fit: Fit,
-  layout: Layout,
-  set_layout: SetLayout,
-  min_efficiency: Efficiency,
-  planted: Set<Int>,
-}
+pub type Analysis { report: Report, comparer: Comparer, planted: Set<Int> }
   // The model is given the used plots and no others, and the layout that's judged is theirs.
-  claim identical(@fit.observations, used_observations(@report.plots))
-  claim identical(@layout.plantings, @fit.design.plantings)
-  claim are_members(@set_layout.members, @fit.design.plantings, @fit.sets)
-  claim @set_layout.is_divided_as(@layout.plantings, @layout.ground)
-  claim set_table.is_set_table(@report.sets, @report.varieties, @fit)
+  claim identical(@comparer.fit.observations, used_observations(@report.plots))
+  claim set_table.is_set_table(@report.sets, @report.varieties, @comparer.fit)
   claim every row in @report.plots { (row.status is :lost) == (row.plot.harvest is none) }
   claim every variety: Int { @planted.has(variety) == is_planted(@report.plots, variety) }
 
@@ -126,14 +115,16 @@ export fn analyze_with_sets(plots: [Plot], pairs: [Membership], options: Options
     succeeds == (is_replicated(remaining) and trial.is_consistent(pairs))
       and (if fails problem { (problem is :no_replication) == not is_replicated(remaining) })
       and if succeeds {
-        has_flags(result.report.plots, flagged) and identical(result.fit.observations, remaining)
+        has_flags(result.report.plots, flagged)
+          and identical(result.comparer.fit.observations, remaining)
       }
   }
 
   // The model has the caller's sets, and so does the list of varieties.
   claim if succeeds {
-    trial.follows(result.fit.sets, pairs)
-      and every row in result.report.varieties { row.set == result.fit.sets.of(row.variety) }
+    trial.follows(result.comparer.fit.sets, pairs) and every row in result.report.varieties {
+      row.set == result.comparer.fit.sets.of(row.variety)
+    }
   }
 
   // Each plot is accounted for, and a harvested one is only left out if it's flagged and the caller
@@ -143,14 +134,17 @@ export fn analyze_with_sets(plots: [Plot], pairs: [Membership], options: Options
   // The estimates and the efficiencies come from the used plots alone, and the minimum is the
   // caller's.
   claim if succeeds {
-    identical(result.fit.observations, used_observations(result.report.plots))
-      and identical(result.fit, Fit.new(result.fit.observations, trial.name_sets(pairs).0))
-      and identical(result.layout, Layout.new(result.fit.design))
+    identical(result.comparer.fit.observations, used_observations(result.report.plots))
       and identical(
-        result.set_layout,
-        SetLayout.new(result.layout, result.fit.design, result.fit.sets),
+        result.comparer.fit,
+        Fit.new(result.comparer.fit.observations, trial.name_sets(pairs).0),
       )
-      and identical(result.min_efficiency, options.min_efficiency)
+      and identical(result.comparer.layout, Layout.new(result.comparer.fit.design))
+      and identical(
+        result.comparer.set_layout,
+        SetLayout.new(result.comparer.layout, result.comparer.fit.design, result.comparer.fit.sets),
+      )
+      and identical(result.comparer.min_efficiency, options.min_efficiency)
   }
 
   // Each planted variety is listed once, with its number of used plots, and is ranked unless that's
@@ -176,13 +170,13 @@ export fn analyze_with_sets(plots: [Plot], pairs: [Membership], options: Options
   claim if succeeds {
     ranking.is_ranked(result.report.varieties) and every row in result.report.varieties {
       if row.standing is some(standing) {
-        identical(standing.adjusted_yield, result.fit.adjusted_yield(row.variety))
+        identical(standing.adjusted_yield, result.comparer.fit.adjusted_yield(row.variety))
       }
     }
   }
 
   claim if succeeds {
-    set_table.is_set_table(result.report.sets, result.report.varieties, result.fit)
+    set_table.is_set_table(result.report.sets, result.report.varieties, result.comparer.fit)
   }
 
   // Nothing is said about a leader that `compare` wouldn't say.
@@ -225,18 +219,22 @@ export fn analyze_with_sets(plots: [Plot], pairs: [Membership], options: Options
       and (used_count(rows, variety) == 0 or is_planted(rows, variety))
   }
 
-  layout = Layout.new(fit.design)
-  varieties = ranking.rank_varieties(plots, fit, layout, options.min_efficiency)
+  comparer = Comparer.new(fit, options.min_efficiency)
+  varieties = ranking.rank_varieties(plots, comparer)
   report = Report {
-    sets: set_table.list_sets(varieties, fit),
+    sets: set_table.list_sets(varieties, comparer.fit),
     varieties,
     plots: rows,
     fertility_map: plots.map(plot => {
-      Patch { row: plot.row, column: plot.column, fertility: fit.fertility(plot.position()) }
+      Patch {
+        row: plot.row,
+        column: plot.column,
+        fertility: comparer.fit.fertility(plot.position()),
+      }
     }),
-    average_yield: fit.average_yield(),
-    variety_deviation: fit.variety_deviation(),
-    noise_deviation: fit.noise_deviation(),
+    average_yield: comparer.fit.average_yield(),
+    variety_deviation: comparer.fit.variety_deviation(),
+    noise_deviation: comparer.fit.noise_deviation(),
   }
 
   planted = Set.of(report.plots.map(row => row.plot.variety))
@@ -244,8 +242,7 @@ export fn analyze_with_sets(plots: [Plot], pairs: [Membership], options: Options
 
   // So `compare` accepts each listed variety.
   prove every row in report.varieties { planted.has(row.variety) }
-  set_layout = SetLayout.new(layout, fit.design, fit.sets)
-  Analysis { report, fit, layout, set_layout, min_efficiency: options.min_efficiency, planted }
+  Analysis { report, comparer, planted }
 }
 
 spec fn accounts_for(rows: [PlotResult], plots: [Plot], options: Options) -> Bool {
@@ -360,12 +357,10 @@ export fn Analysis.compare(self, a: Int, b: Int) -> Comparison fails UnknownVari
   spec rows = @report.plots
   spec are_used = [a, b].all(v => rows.any(row => row.status is :used and row.plot.variety == v))
   spec are_apart =
-    lie_apart(used_observations(rows).map(each => each.planting), @layout.ground, a, b)
+    lie_apart(used_observations(rows).map(each => each.planting), @comparer.layout.ground, a, b)
 
   claim succeeds == (is_planted(rows, a) and is_planted(rows, b))
-  claim if succeeds {
-    identical(result, comparison.compare(@fit, @layout, @min_efficiency, a, b))
-  }
+  claim if succeeds { identical(result, @comparer.compare(a, b)) }
 
   claim if succeeds {
     match result {
@@ -373,18 +368,18 @@ export fn Analysis.compare(self, a: Int, b: Int) -> Comparison fails UnknownVari
       :separated => are_used and are_apart
       :confounded(efficiency) => are_used
         and not are_apart
-        and identical(efficiency, @layout.efficiency(a, b))
-        and not efficiency >= @min_efficiency
+        and identical(efficiency, @comparer.layout.efficiency(a, b))
+        and not efficiency >= @comparer.min_efficiency
       :supported(difference) => are_used
         and not are_apart
-        and @layout.efficiency(a, b) >= @min_efficiency
-        and identical(difference, @fit.difference(a, b))
+        and @comparer.layout.efficiency(a, b) >= @comparer.min_efficiency
+        and identical(difference, @comparer.fit.difference(a, b))
     }
   }
 
   if not @planted.has(a) { fail UnknownVariety { variety: a } }
   if not @planted.has(b) { fail UnknownVariety { variety: b } }
-  comparison.compare(@fit, @layout, @min_efficiency, a, b)
+  @comparer.compare(a, b)
 }
 
 pub data UnknownSet { set: Int }
@@ -396,8 +391,9 @@ UnknownSet is Shown {
 // Returns how much higher set `a`'s average is than `b`'s, or why the trial can't say.
 export fn Analysis.compare_sets(self, a: Int, b: Int) -> Comparison fails UnknownSet {
   spec plantings = used_observations(@report.plots).map(each => each.planting)
-  spec are_used = [a, b].all(set => plantings.any(each => @fit.sets.of(each.variety) == set))
-  spec are_apart = sets_lie_apart(plantings, @layout.ground, @fit.sets, a, b)
+  spec are_used =
+    [a, b].all(set => plantings.any(each => @comparer.fit.sets.of(each.variety) == set))
+  spec are_apart = sets_lie_apart(plantings, @comparer.layout.ground, @comparer.fit.sets, a, b)
 
   claim succeeds == [a, b].all(set => @report.sets.any(row => row.set == set))
   claim if succeeds { (result is :no_plots) == not are_used }
@@ -407,21 +403,23 @@ export fn Analysis.compare_sets(self, a: Int, b: Int) -> Comparison fails Unknow
 
   claim if succeeds and are_used and a != b {
     (result is :separated) == are_apart
-      and if @set_layout.members[a] is [first] and @set_layout.members[b] is [second] {
-        identical(result, comparison.compare(@fit, @layout, @min_efficiency, first, second))
-      } else if result is :supported(difference) {
-        @set_layout.efficiency(a, b) >= @min_efficiency
-          and identical(difference, @fit.set_difference(a, b))
-      } else if result is :confounded(efficiency) {
-        identical(efficiency, @set_layout.efficiency(a, b)) and not efficiency >= @min_efficiency
-      } else {
-        are_apart
-      }
+      and if @comparer.set_layout.members[a] is [first]
+          and @comparer.set_layout.members[b] is [second] {
+            identical(result, @comparer.compare(first, second))
+          } else if result is :supported(difference) {
+            @comparer.set_layout.efficiency(a, b) >= @comparer.min_efficiency
+              and identical(difference, @comparer.fit.set_difference(a, b))
+          } else if result is :confounded(efficiency) {
+            identical(efficiency, @comparer.set_layout.efficiency(a, b))
+              and not efficiency >= @comparer.min_efficiency
+          } else {
+            are_apart
+          }
   }
 
   if not @report.sets.any(row => row.set == a) { fail UnknownSet { set: a } }
   if not @report.sets.any(row => row.set == b) { fail UnknownSet { set: b } }
-  comparison.compare_sets(@fit, @layout, @set_layout, @min_efficiency, a, b)
+  @comparer.compare_sets(a, b)
 }
 
 // Returns a variety's adjusted yield as a percentage of a set's average, or why there's none to
@@ -431,10 +429,10 @@ export fn Analysis.percentage(self, variety: Int, set: Int) -> Percentage
   spec rows = @report.plots
   spec plantings = used_observations(rows).map(each => each.planting)
   spec are_used = plantings.any(each => each.variety == variety)
-    and plantings.any(each => @fit.sets.of(each.variety) == set)
+    and plantings.any(each => @comparer.fit.sets.of(each.variety) == set)
   spec are_apart = any each in plantings {
-    @fit.sets.of(each.variety) == set
-      and lie_apart(plantings, @layout.ground, variety, each.variety)
+    @comparer.fit.sets.of(each.variety) == set
+      and lie_apart(plantings, @comparer.layout.ground, variety, each.variety)
   }
 
   claim succeeds == (is_planted(rows, variety) and @report.sets.any(row => row.set == set))
@@ -449,10 +447,7 @@ export fn Analysis.percentage(self, variety: Int, set: Int) -> Percentage
   claim if succeeds and are_used { (result is :separated) == are_apart }
   claim if succeeds {
     @report.sets.first_where(row => row.set == set) is some(row)
-      and identical(
-        result,
-        percentage_of(@fit, @layout, @set_layout, @min_efficiency, variety, row),
-      )
+      and identical(result, percentage_of(@comparer, variety, row))
   }
 
   // No percentage is infinite, or is of an average that the report can't tell from zero.
@@ -469,9 +464,9 @@ export fn Analysis.percentage(self, variety: Int, set: Int) -> Percentage
     if succeeds
         and result is :supported(_)
         and other != variety
-        and @set_layout.members.get(set) is some(members)
+        and @comparer.set_layout.members.get(set) is some(members)
         and (members == [other] or members == [variety, other] or members == [other, variety])
-        and comparison.compare(@fit, @layout, @min_efficiency, variety, other) returns answer {
+        and @comparer.compare(variety, other) returns answer {
       answer is :supported(_)
     }
   }
@@ -479,18 +474,19 @@ export fn Analysis.percentage(self, variety: Int, set: Int) -> Percentage
   if not @planted.has(variety) { fail UnknownVariety { variety } }
   listed = @report.sets.first_where(row => row.set == set) else fail UnknownSet { set }
 
-  prove identical(plantings, @layout.plantings)
+  prove identical(plantings, @comparer.layout.plantings)
   prove (listed.average is not none)
-      == plantings.any(each => @fit.sets.of(each.variety) == set) by {
-    set_table.counts_are_of_plantings(@fit.observations, @fit.sets, set)
+      == plantings.any(each => @comparer.fit.sets.of(each.variety) == set) by {
+    set_table.counts_are_of_plantings(@comparer.fit.observations, @comparer.fit.sets, set)
   }
 
-  prove @fit.design.groups.has(variety) == plantings.any(each => each.variety == variety)
-  prove if are_used and @set_layout.separates_variety(@layout, variety, set) returns answer {
+  prove @comparer.fit.design.groups.has(variety) == plantings.any(each => each.variety == variety)
+  prove if are_used
+      and @comparer.set_layout.separates_variety(@comparer.layout, variety, set) returns answer {
     answer == are_apart
   } by {
-    separates_from_members(@set_layout, @layout, @fit.sets, variety, set)
+    separates_from_members(@comparer.set_layout, @comparer.layout, @comparer.fit.sets, variety, set)
   }
 
-  percentage_of(@fit, @layout, @set_layout, @min_efficiency, variety, listed)
+  percentage_of(@comparer, variety, listed)
 }

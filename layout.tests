@@ -1,7 +1,6 @@
 import random
 import ./fields
 import ./model/design { Planting }
-import ./model/plain { Plain }
 import ./model/surface { Position }
 
 fn layout_of(varieties: [Int], columns: Int) -> Layout {

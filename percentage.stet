@@ -1,8 +1,7 @@
 // Gives a variety's yield as a percentage of a set's average, if the trial allows it.
 
-import ./comparison { Efficiency }
-import ./layout { Layout, SetLayout }
-import ./model/fit { Estimate, Fit }
+import ./comparison { Comparer }
+import ./model/fit { Estimate }
 import ./set_table { SetResult }
 
 // A percentage compares the variety with the set's others, so it's refused as a comparison is. If
@@ -22,18 +21,13 @@ pub type Percentage =
   // the percentage would overflow.
   | average_near_zero
 
-pub fn percentage_of(
-  fit: Fit,
-  layout: Layout,
-  set_layout: SetLayout,
-  min_efficiency: Efficiency,
-  variety: Int,
-  listed: SetResult,
-) -> Percentage {
+pub fn percentage_of(comparer: Comparer, variety: Int, listed: SetResult) -> Percentage {
+  spec fit = comparer.fit
+  spec set_layout = comparer.set_layout
   spec are_used = listed.average is not none and fit.design.groups.has(variety)
   claim (result is :no_plots) == not are_used
   claim if are_used {
-    (result is :separated) == set_layout.separates_variety(layout, variety, listed.set)
+    (result is :separated) == set_layout.separates_variety(comparer.layout, variety, listed.set)
   }
 
   claim if listed.average is some(whole) and result is not :no_plots | :separated {
@@ -41,10 +35,10 @@ pub fn percentage_of(
     share = if is_only {
       1.0
     } else {
-      set_layout.variety_efficiency(layout, variety, fit.sets.of(variety), listed.set)
+      set_layout.variety_efficiency(comparer.layout, variety, fit.sets.of(variety), listed.set)
     }
 
-    if not share >= min_efficiency {
+    if not share >= comparer.min_efficiency {
       result is :confounded(given) and identical(given, share)
     } else if not whole.value > 2.0 * whole.standard_error {
       result is :average_near_zero
@@ -61,13 +55,13 @@ pub fn percentage_of(
   }
 
   average = listed.average else return :no_plots
-  if not fit.design.groups.has(variety) { return :no_plots }
-  if set_layout.separates_variety(layout, variety, listed.set) { return :separated }
+  if not comparer.fit.design.groups.has(variety) { return :no_plots }
+  if comparer.separates_from_set(variety, listed.set) { return :separated }
 
-  is_alone = set_layout.members[listed.set] == [variety]
+  is_alone = comparer.set_layout.members[listed.set] == [variety]
   if not is_alone {
-    efficiency = set_layout.variety_efficiency(layout, variety, fit.sets.of(variety), listed.set)
-    if not efficiency >= min_efficiency { return :confounded(efficiency) }
+    efficiency = comparer.efficiency_against_set(variety, listed.set)
+    if not efficiency >= comparer.min_efficiency { return :confounded(efficiency) }
   }
 
   if not average.value > 2.0 * average.standard_error { return :average_near_zero }
@@ -75,7 +69,7 @@ pub fn percentage_of(
     return :supported(Estimate { value: 100.0, standard_error: 0.0 })
   }
 
-  estimate = fit.percentage(variety, listed.set)
+  estimate = comparer.fit.percentage(variety, listed.set)
   if estimate.value.is_finite() and estimate.standard_error.is_finite() {
     :supported(estimate)
   } else {

@@ -1,7 +1,6 @@
 // The table of varieties, with their plot counts and ranks.
 
-import ./comparison { Comparison, Efficiency, compare }
-import ./layout { Layout }
+import ./comparison { Comparer, Comparison }
 import ./model/fit { Estimate, Fit, Observation }
 import ./trial { Plot }
 
@@ -29,12 +28,8 @@ pub data VarietyResult {
 }
 
 // Lists each variety once, best first. Those with no used plots come last.
-pub fn rank_varieties(
-  plots: [Plot],
-  fit: Fit,
-  layout: Layout,
-  min_efficiency: Efficiency,
-) -> List<VarietyResult> {
+pub fn rank_varieties(plots: [Plot], comparer: Comparer) -> List<VarietyResult> {
+  spec fit = comparer.fit
   claim every plot in plots { result.count(row => row.variety == plot.variety) == 1 }
   claim every row in result {
     row.plot_count > 0 or plots.any(p => p.variety == row.variety)
@@ -47,25 +42,19 @@ pub fn rank_varieties(
   claim every row in result {
     if row.standing is some(standing) {
       identical(standing.adjusted_yield, fit.adjusted_yield(row.variety))
-        and identical(
-          standing.versus_leader,
-          compare(fit, layout, min_efficiency, row.variety, result[0].variety),
-        )
+        and identical(standing.versus_leader, comparer.compare(row.variety, result[0].variety))
     }
   }
 
   claim every row in result {
     every at, leader in result {
       if row.standing is some(standing) and leads(result, at, row.set) {
-        identical(
-          standing.versus_set_leader,
-          compare(fit, layout, min_efficiency, row.variety, leader.variety),
-        )
+        identical(standing.versus_set_leader, comparer.compare(row.variety, leader.variety))
       }
     }
   }
 
-  entries = best_first(count_plots(plots, fit.observations), fit)
+  entries = best_first(count_by_variety(plots, comparer.fit.observations), comparer.fit)
   by_set = split_by_set(entries)
   rows = entries.map(entry => VarietyResult {
     variety: entry.variety,
@@ -74,15 +63,9 @@ pub fn rank_varieties(
     standing: entry.adjusted.map(adjusted_yield => Standing {
       rank: 1 + count_higher(entries, adjusted_yield.value),
       adjusted_yield,
-      versus_leader: compare(fit, layout, min_efficiency, entry.variety, entries[0].variety),
+      versus_leader: comparer.compare(entry.variety, entries[0].variety),
       rank_in_set: 1 + count_higher(by_set[entry.set], adjusted_yield.value),
-      versus_set_leader: compare(
-        fit,
-        layout,
-        min_efficiency,
-        entry.variety,
-        by_set[entry.set][0].variety,
-      ),
+      versus_set_leader: comparer.compare(entry.variety, by_set[entry.set][0].variety),
     }),
   })
 
@@ -207,7 +190,7 @@ fn count_higher(entries: [Entry], value: F64) -> Size {
 }
 
 // Counts the observations of each variety, including those that were planted and have none.
-fn count_plots(plots: [Plot], observations: [Observation]) -> Map<Int, Size> {
+fn count_by_variety(plots: [Plot], observations: [Observation]) -> Map<Int, Size> {
   claim every plot in plots { result.has(plot.variety) }
   claim every variety, count in result { count > 0 or plots.any(plot => plot.variety == variety) }
   claim every variety, count in result { count == count_of(observations, variety) }

@@ -20,7 +20,7 @@ pub data SetResult {
 pub fn list_sets(varieties: [VarietyResult], fit: Fit) -> List<SetResult> {
   claim is_set_table(result, varieties, fit)
 
-  plot_counts = count_plots(fit.observations, fit.sets)
+  plot_counts = count_by_set(fit.observations, fit.sets)
   results = varieties.group_by(row => row.set).map((set, rows) => SetResult {
     set,
     variety_count: rows.count(row => row.standing is not none),
@@ -46,7 +46,7 @@ pub spec fn is_set_table(sets: [SetResult], varieties: [VarietyResult], fit: Fit
     }
 }
 
-fn count_plots(observations: [Observation], sets: Sets) -> Map<Int, Size> {
+fn count_by_set(observations: [Observation], sets: Sets) -> Map<Int, Size> {
   claim every set: Int {
     (result.get(set) else 0) == count_in(observations, sets, set)
   }

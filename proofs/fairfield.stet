@@ -12,9 +12,7 @@ pub proof fn lost_plots_change_nothing(
   require identical(others, plots.filter(plot => plot.harvest is not none))
   claim if analyze_with_sets(plots, pairs, options) returns listed
       and analyze_with_sets(others, pairs, options) returns unlisted {
-    identical(listed.fit, unlisted.fit)
-      and identical(listed.layout, unlisted.layout)
-      and identical(listed.set_layout, unlisted.set_layout)
+    identical(listed.comparer, unlisted.comparer)
   }
 
   same_harvests(plots)
