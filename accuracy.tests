@@ -1,9 +1,10 @@
 // Runs many made-up trials, and sets the answers beside the truth.
 
 import random { Rng }
-import ./fairfield { Analysis, Options, analyze, analyze_with_sets }
+import ./fairfield { Analysis, analyze, analyze_with_sets }
 import ./fields { Stripes }
 import ./model/fit { Estimate }
+import ./options { Options }
 import ./trial { Membership, Plot }
 
 type Kind = small_blocks | large_blocks | strip | partly_replicated

@@ -2,66 +2,20 @@
 
 part proofs/fairfield
 
-import ./comparison { Comparer, Comparison, Efficiency }
+import ./comparison { Comparer, Comparison }
 import ./layout { Layout, SetLayout, lie_apart, separates_from_members, sets_lie_apart }
-import ./model/fit { Estimate, Fit, Observation, has_replication, is_replicated }
-import ./model/sets { Sets }
-import ./model/surface { Position }
+import ./model/fit { Fit, is_replicated }
+import ./options { Options }
 import ./percentage { Percentage, percentage_of }
-import ./ranking { VarietyResult }
+import ./plot_table {
+  PlotResult, accounts_for, has_flags, is_planted, remaining_after, screen_and_fit, used_count,
+  used_observations,
+}
+import ./ranking
+import ./report { Report }
 import ./screening
-import ./set_table { SetResult }
+import ./set_table
 import ./trial { Membership, Plot, Problem }
-
-pub data Options {
-  // Whether to leave suspicious plots out of the estimates. They're flagged either way.
-  exclude_suspicious: Bool = false,
-  // A plot is suspicious if it's more than this many standard errors from what the others predict.
-  suspicion_limit: SuspicionLimit = 3.5,
-  // The least efficiency that supports a comparison. At 0.5, not knowing the soil may at most
-  // double the comparison's variance.
-  min_efficiency: Efficiency = 0.5,
-}
-
-// At 2, chance alone puts about 1 clean plot in 20 over the limit.
-pub type SuspicionLimit = F64 where it >= 2.0
-
-pub type PlotStatus =
-  // Its harvest went into the estimates.
-  | used
-  // It has no harvest.
-  | lost
-  // It's suspicious, and the caller asked to exclude such plots.
-  | excluded
-
-pub data PlotResult { plot: Plot, status: PlotStatus, is_suspicious: Bool }
-
-// The soil under one plot, including the stripes along its row and its column.
-pub data Patch {
-  row: i32,
-  column: i32,
-  // How much more it yields than the average soil of the used plots. It's none for a plot that's
-  // outside their rectangle.
-  fertility: Estimate?,
-}
-
-// Yields, errors and deviations are all in the unit of the caller's harvests.
-pub data Report {
-  // Each variety that was planted, best first. Those with no used plots come last.
-  varieties: List<VarietyResult>,
-  // Each set that has a planted variety, by rising number.
-  sets: List<SetResult>,
-  // There's a result for each of the caller's plots, in the same order.
-  plots: List<PlotResult>,
-  // There's a patch for each of the caller's plots, in the same order, even if it was lost.
-  fertility_map: List<Patch>,
-  // The mean of all the adjusted yields.
-  average_yield: F64,
-  // The standard deviation of the varieties' true yields, within their sets.
-  variety_deviation: F64,
-  // The standard deviation of what neither variety nor fertility explains in a plot.
-  noise_deviation: F64,
-}
 
 // An analyzed trial.
 pub type Analysis { report: Report, comparer: Comparer, planted: Set<Int> }
@@ -220,124 +174,13 @@ export fn analyze_with_sets(plots: [Plot], pairs: [Membership], options: Options
   }
 
   comparer = Comparer.new(fit, options.min_efficiency)
-  varieties = ranking.rank_varieties(plots, comparer)
-  report = Report {
-    sets: set_table.list_sets(varieties, comparer.fit),
-    varieties,
-    plots: rows,
-    fertility_map: plots.map(plot => {
-      Patch {
-        row: plot.row,
-        column: plot.column,
-        fertility: comparer.fit.fertility(plot.position()),
-      }
-    }),
-    average_yield: comparer.fit.average_yield(),
-    variety_deviation: comparer.fit.variety_deviation(),
-    noise_deviation: comparer.fit.noise_deviation(),
-  }
-
+  report = Report.new(plots, rows, comparer)
   planted = Set.of(report.plots.map(row => row.plot.variety))
   prove every variety: Int { planted.has(variety) == is_planted(report.plots, variety) }
 
   // So `compare` accepts each listed variety.
   prove every row in report.varieties { planted.has(row.variety) }
   Analysis { report, comparer, planted }
-}
-
-spec fn accounts_for(rows: [PlotResult], plots: [Plot], options: Options) -> Bool {
-  rows.size == plots.size and every index, row in rows {
-    identical(row.plot, plots[index])
-      and (row.status is :lost) == (row.plot.harvest is none)
-      and (row.status is :excluded) == (row.is_suspicious and options.exclude_suspicious)
-  }
-}
-
-spec fn has_flags(rows: [PlotResult], flagged: Set<Position>) -> Bool {
-  every row in rows {
-    row.is_suspicious == (row.plot.harvest is not none and flagged.has(row.plot.position()))
-  }
-}
-
-spec fn remaining_after(
-  harvested: [Observation],
-  flagged: Set<Position>,
-  options: Options,
-) -> [Observation] {
-  harvested.filter(each => not (options.exclude_suspicious and flagged.has(each.planting.position)))
-}
-
-spec fn used_observations(rows: [PlotResult]) -> [Observation] {
-  rows.filter_map(row => if row.status is :used { row.plot.observation() } else { none })
-}
-
-spec fn used_count(rows: [PlotResult], variety: Int) -> Int {
-  rows.count(row => row.status is :used and row.plot.variety == variety)
-}
-
-spec fn is_planted(rows: [PlotResult], variety: Int) -> Bool {
-  rows.any(row => row.plot.variety == variety)
-}
-
-// Decides which plots to use, and fits the model to them.
-fn screen_and_fit(plots: [Plot], sets: Sets, options: Options) -> (List<PlotResult>, Fit)
-    fails Problem {
-  claim if succeeds {
-    identical(result.1.observations, used_observations(result.0))
-      and identical(result.1, Fit.new(result.1.observations, sets))
-  }
-
-  claim if succeeds { accounts_for(result.0, plots, options) }
-  claim if fails problem { problem is :no_replication }
-
-  spec harvested = plots.filter_map(plot => plot.observation())
-  claim if is_replicated(harvested) {
-    flagged = screening.find_suspicious(Fit.new(harvested, sets), options.suspicion_limit)
-    remaining = remaining_after(harvested, flagged, options)
-    succeeds == is_replicated(remaining)
-      and if succeeds {
-        has_flags(result.0, flagged) and identical(result.1.observations, remaining)
-      }
-  } else {
-    fails
-  }
-
-  full_fit = fit_trial(plots.filter_map(plot => plot.observation()), sets)
-  suspicious = screening.find_suspicious(full_fit, options.suspicion_limit)
-  var rows = List<PlotResult>(), kept = List<Observation>()
-  for index, plot in plots {
-    invariant rows.any(row => row.status is :excluded)
-      or identical(kept, plots[..index].filter_map(p => p.observation()))
-    invariant identical(
-      kept,
-      remaining_after(plots[..index].filter_map(p => p.observation()), suspicious, options),
-    )
-    invariant has_flags(rows, suspicious)
-
-    row = plot_result(plot, suspicious.has(plot.position()), options)
-    if row.status is :used and plot.observation() is some(observation) { kept.push(observation) }
-    rows.push(row)
-  }
-
-  if rows.any(row => row.status is :excluded) {
-    (rows, fit_trial(kept, sets))
-  } else {
-    (rows, full_fit)
-  }
-}
-
-fn fit_trial(take observations: List<Observation>, sets: Sets) -> Fit fails Problem {
-  if not has_replication(observations) { fail :no_replication }
-  Fit.new(observations, sets)
-}
-
-fn plot_result(plot: Plot, is_suspicious: Bool, options: Options) -> PlotResult {
-  if plot.harvest is none {
-    return PlotResult { plot, status: :lost, is_suspicious: false }
-  }
-
-  is_excluded = is_suspicious and options.exclude_suspicious
-  PlotResult { plot, status: if is_excluded { :excluded } else { :used }, is_suspicious }
 }
 
 export fn Analysis.report(self) -> Report {

@@ -1,6 +1,7 @@
 import random
 import ./fields
-import ./ranking { Standing }
+import ./model/fit { Estimate }
+import ./ranking { Standing, VarietyResult }
 
 fn report_of(plots: [Plot]) -> Report { analyze(plots, Options {}).report() }
 

@@ -1,8 +1,9 @@
 // Trials in several far-apart fields, as a caller sees them.
 
 import random { Rng }
-import ./fairfield { Options, analyze, analyze_with_sets }
+import ./fairfield { analyze, analyze_with_sets }
 import ./fields
+import ./options { Options }
 import ./trial { Plot }
 
 // A square grid of fields, whose corners are 1,000 apart. Each has blocks of varieties 0 to 19,

@@ -2,8 +2,9 @@
 // kept unless the caller asks, so it can make a winner.
 
 import random
-import ./fairfield { Options, analyze }
+import ./fairfield { analyze }
 import ./fields
+import ./options { Options }
 
 // Each is a number of trials.
 data Outcomes {

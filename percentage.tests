@@ -1,8 +1,9 @@
 // Percentages, as a caller sees them. accuracy.tests measures their errors.
 
 import random
-import ./fairfield { Analysis, Options, UnknownSet, UnknownVariety, analyze_with_sets }
+import ./fairfield { Analysis, UnknownSet, UnknownVariety, analyze_with_sets }
 import ./fields { named, square }
+import ./options { Options }
 import ./trial { Membership, Plot }
 
 fn analysis_of(plots: [Plot], pairs: [Membership]) -> Analysis {

@@ -1,10 +1,12 @@
 // Sets of varieties, as a caller sees them. accuracy.tests measures their errors.
 
 import random { Rng }
-import ./fairfield { Analysis, Options, Report, UnknownSet, analyze, analyze_with_sets }
+import ./fairfield { Analysis, UnknownSet, analyze, analyze_with_sets }
 import ./fields { square }
 import ./model/fit { Estimate }
+import ./options { Options }
 import ./ranking { Standing }
+import ./report { Report }
 import ./set_table { SetResult }
 import ./trial { Membership, Plot }
 
