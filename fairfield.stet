@@ -17,14 +17,6 @@ import ./screening
 import ./set_table
 import ./trial { Membership, Plot, Problem }
 
-// An analyzed trial.
-pub type Analysis { report: Report, comparer: Comparer, planted: Set<Int> }
-  // The model is given the used plots and no others, and the layout that's judged is theirs.
-  claim identical(@comparer.fit.observations, used_observations(@report.plots))
-  claim set_table.is_set_table(@report.sets, @report.varieties, @comparer.fit)
-  claim every row in @report.plots { (row.status is :lost) == (row.plot.harvest is none) }
-  claim every variety: Int { @planted.has(variety) == is_planted(@report.plots, variety) }
-
 // Estimates the field's fertility and the varieties' yields together. All are in set 0.
 export fn analyze(plots: [Plot], options: Options) -> Analysis fails Problem {
   claim if succeeds {
@@ -43,27 +35,18 @@ export fn analyze(plots: [Plot], options: Options) -> Analysis fails Problem {
 export fn analyze_with_sets(plots: [Plot], pairs: [Membership], options: Options) -> Analysis
     fails Problem {
   spec harvested = plots.filter_map(plot => plot.observation())
+  spec named = trial.name_sets(pairs).0
+  spec can_screen = trial.is_well_formed(plots) and is_replicated(harvested)
 
-  // A trial is refused for its first bad plot, or else for having no replication, or else for its
-  // first conflicting pair.
-  claim if fails problem {
-    if not trial.is_well_formed(plots) {
-      trial.is_first_fault(problem, plots)
-    } else if problem is :conflicting_sets(variety) {
-      is_replicated(harvested) and trial.is_first_conflict(variety, pairs)
-    } else {
-      problem is :no_replication
-    }
-  }
-
+  // A refusal is for the first problem, and an analysis accounts for every plot.
+  claim if fails problem { trial.is_first_problem(problem, plots, pairs) }
   claim if succeeds {
-    trial.is_well_formed(plots) and is_replicated(harvested) and trial.is_consistent(pairs)
+    can_screen and accounts_for(result.report.plots, plots, options)
   }
 
   // The flags come from the harvested plots, whether or not they're to be excluded. Only taking
   // away the last replicate makes exclusion refuse a trial.
-  claim if trial.is_well_formed(plots) and is_replicated(harvested) {
-    named = trial.name_sets(pairs).0
+  claim if can_screen {
     flagged = screening.find_suspicious(Fit.new(harvested, named), options.suspicion_limit)
     remaining = remaining_after(harvested, flagged, options)
     succeeds == (is_replicated(remaining) and trial.is_consistent(pairs))
@@ -74,85 +57,11 @@ export fn analyze_with_sets(plots: [Plot], pairs: [Membership], options: Options
       }
   }
 
-  // The model has the caller's sets, and so does the list of varieties.
+  // The model has the caller's sets and minimum. The claims on Analysis say the rest.
   claim if succeeds {
-    trial.follows(result.comparer.fit.sets, pairs) and every row in result.report.varieties {
-      row.set == result.comparer.fit.sets.of(row.variety)
-    }
-  }
-
-  // Each plot is accounted for, and a harvested one is only left out if it's flagged and the caller
-  // asked.
-  claim if succeeds { accounts_for(result.report.plots, plots, options) }
-
-  // The estimates and the efficiencies come from the used plots alone, and the minimum is the
-  // caller's.
-  claim if succeeds {
-    identical(result.comparer.fit.observations, used_observations(result.report.plots))
-      and identical(
-        result.comparer.fit,
-        Fit.new(result.comparer.fit.observations, trial.name_sets(pairs).0),
-      )
-      and identical(result.comparer.layout, Layout.new(result.comparer.fit.design))
-      and identical(
-        result.comparer.set_layout,
-        SetLayout.new(result.comparer.layout, result.comparer.fit.design, result.comparer.fit.sets),
-      )
-      and identical(result.comparer.min_efficiency, options.min_efficiency)
-  }
-
-  // Each planted variety is listed once, with its number of used plots, and is ranked unless that's
-  // zero. No other variety is listed.
-  claim if succeeds {
-    every row in result.report.varieties { is_planted(result.report.plots, row.variety) }
-  }
-
-  claim if succeeds {
-    every plot in plots {
-      result.report.varieties.count(row => row.variety == plot.variety) == 1
-    }
-  }
-
-  claim if succeeds {
-    every row in result.report.varieties {
-      row.plot_count == used_count(result.report.plots, row.variety)
-        and (row.standing is none) == (row.plot_count == 0)
-    }
-  }
-
-  // The varieties are listed and ranked by the model's adjusted yields.
-  claim if succeeds {
-    ranking.is_ranked(result.report.varieties) and every row in result.report.varieties {
-      if row.standing is some(standing) {
-        identical(standing.adjusted_yield, result.comparer.fit.adjusted_yield(row.variety))
-      }
-    }
-  }
-
-  claim if succeeds {
-    set_table.is_set_table(result.report.sets, result.report.varieties, result.comparer.fit)
-  }
-
-  // Nothing is said about a leader that `compare` wouldn't say.
-  claim if succeeds {
-    every row in result.report.varieties {
-      if row.standing is some(standing) {
-        leader = result.report.varieties[0].variety
-        identical(standing.versus_leader, result.compare(row.variety, leader))
-      }
-    }
-  }
-
-  claim if succeeds {
-    every row in result.report.varieties {
-      every at, leader in result.report.varieties {
-        if row.standing is some(standing)
-            and ranking.leads(result.report.varieties, at, row.set)
-            and result.compare(row.variety, leader.variety) returns answer {
-          identical(standing.versus_set_leader, answer)
-        }
-      }
-    }
+    fit = Fit.new(result.comparer.fit.observations, named)
+    trial.follows(fit.sets, pairs)
+      and identical(result.comparer, Comparer.new(fit, options.min_efficiency))
   }
 
   trial.check(plots)
@@ -162,29 +71,68 @@ export fn analyze_with_sets(plots: [Plot], pairs: [Membership], options: Options
   (rows, fit) = screen_and_fit(plots, sets, options)
   if conflict is some(variety) { fail :conflicting_sets(variety) }
 
+  Analysis.new(rows, Comparer.new(fit, options.min_efficiency))
+}
+
+// An analyzed trial.
+pub type Analysis { report: Report, comparer: Comparer, planted: Set<Int> }
+  // The model is given the used plots and no others.
+  claim identical(@comparer.fit.observations, used_observations(@report.plots))
+  claim every row in @report.plots { (row.status is :lost) == (row.plot.harvest is none) }
+  claim every variety: Int { @planted.has(variety) == is_planted(@report.plots, variety) }
+
+  // Each planted variety is listed once, with its number of used plots. No other is listed.
+  claim every each in @report.plots {
+    @report.varieties.count(row => row.variety == each.plot.variety) == 1
+  }
+
+  claim every row in @report.varieties {
+    is_planted(@report.plots, row.variety)
+      and row.plot_count == used_count(@report.plots, row.variety)
+  }
+
+  claim ranking.is_ranked(@report.varieties)
+  claim ranking.has_answers_of(@report.varieties, @comparer)
+  claim set_table.is_set_table(@report.sets, @report.varieties, @comparer.fit)
+
+fn Analysis.new(take rows: List<PlotResult>, take comparer: Comparer) -> Analysis {
+  proved require identical(comparer.fit.observations, used_observations(rows))
+  proved require every row in rows { (row.status is :lost) == (row.plot.harvest is none) }
+  claim identical(result.report.plots, rows) and identical(result.comparer, comparer)
+
   prove every variety: Int {
-    ranking.count_of(fit.observations, variety) == used_count(rows, variety)
+    ranking.count_of(comparer.fit.observations, variety) == used_count(rows, variety)
   } by {
     counts_agree(rows, variety)
   }
 
-  prove every variety: Int {
-    is_planted(rows, variety) == plots.any(plot => plot.variety == variety)
-      and (used_count(rows, variety) == 0 or is_planted(rows, variety))
-  }
+  prove every variety: Int { used_count(rows, variety) == 0 or is_planted(rows, variety) }
 
-  comparer = Comparer.new(fit, options.min_efficiency)
-  report = Report.new(plots, rows, comparer)
-  planted = Set.of(report.plots.map(row => row.plot.variety))
-  prove every variety: Int { planted.has(variety) == is_planted(report.plots, variety) }
-
-  // So `compare` accepts each listed variety.
-  prove every row in report.varieties { planted.has(row.variety) }
-  Analysis { report, comparer, planted }
+  planted = Set.of(rows.map(row => row.plot.variety))
+  prove every variety: Int { planted.has(variety) == is_planted(rows, variety) }
+  Analysis { report: Report.new(rows, comparer), comparer, planted }
 }
 
 export fn Analysis.report(self) -> Report {
   claim identical(result, @report)
+
+  // Nothing is said about a leader that `compare` wouldn't say.
+  claim every row in result.varieties {
+    if row.standing is some(standing)
+        and @compare(row.variety, result.varieties[0].variety) returns answer {
+      identical(standing.versus_leader, answer)
+    }
+  }
+
+  claim every row in result.varieties {
+    every at, leader in result.varieties {
+      if row.standing is some(standing)
+          and ranking.leads(result.varieties, at, row.set)
+          and @compare(row.variety, leader.variety) returns answer {
+        identical(standing.versus_set_leader, answer)
+      }
+    }
+  }
 
   @report
 }
@@ -197,10 +145,11 @@ UnknownVariety is Shown {
 
 // Returns how much more variety `a` yields than `b`, or why the trial can't say.
 export fn Analysis.compare(self, a: Int, b: Int) -> Comparison fails UnknownVariety {
+  spec layout = @comparer.layout
   spec rows = @report.plots
   spec are_used = [a, b].all(v => rows.any(row => row.status is :used and row.plot.variety == v))
   spec are_apart =
-    lie_apart(used_observations(rows).map(each => each.planting), @comparer.layout.ground, a, b)
+    lie_apart(used_observations(rows).map(each => each.planting), layout.ground, a, b)
 
   claim succeeds == (is_planted(rows, a) and is_planted(rows, b))
   claim if succeeds { identical(result, @comparer.compare(a, b)) }
@@ -211,11 +160,11 @@ export fn Analysis.compare(self, a: Int, b: Int) -> Comparison fails UnknownVari
       :separated => are_used and are_apart
       :confounded(efficiency) => are_used
         and not are_apart
-        and identical(efficiency, @comparer.layout.efficiency(a, b))
+        and identical(efficiency, layout.efficiency(a, b))
         and not efficiency >= @comparer.min_efficiency
       :supported(difference) => are_used
         and not are_apart
-        and @comparer.layout.efficiency(a, b) >= @comparer.min_efficiency
+        and layout.efficiency(a, b) >= @comparer.min_efficiency
         and identical(difference, @comparer.fit.difference(a, b))
     }
   }
@@ -233,10 +182,11 @@ UnknownSet is Shown {
 
 // Returns how much higher set `a`'s average is than `b`'s, or why the trial can't say.
 export fn Analysis.compare_sets(self, a: Int, b: Int) -> Comparison fails UnknownSet {
+  spec fit = @comparer.fit
+  spec set_layout = @comparer.set_layout
   spec plantings = used_observations(@report.plots).map(each => each.planting)
-  spec are_used =
-    [a, b].all(set => plantings.any(each => @comparer.fit.sets.of(each.variety) == set))
-  spec are_apart = sets_lie_apart(plantings, @comparer.layout.ground, @comparer.fit.sets, a, b)
+  spec are_used = [a, b].all(set => plantings.any(each => fit.sets.of(each.variety) == set))
+  spec are_apart = sets_lie_apart(plantings, @comparer.layout.ground, fit.sets, a, b)
 
   claim succeeds == [a, b].all(set => @report.sets.any(row => row.set == set))
   claim if succeeds { (result is :no_plots) == not are_used }
@@ -246,18 +196,17 @@ export fn Analysis.compare_sets(self, a: Int, b: Int) -> Comparison fails Unknow
 
   claim if succeeds and are_used and a != b {
     (result is :separated) == are_apart
-      and if @comparer.set_layout.members[a] is [first]
-          and @comparer.set_layout.members[b] is [second] {
-            identical(result, @comparer.compare(first, second))
-          } else if result is :supported(difference) {
-            @comparer.set_layout.efficiency(a, b) >= @comparer.min_efficiency
-              and identical(difference, @comparer.fit.set_difference(a, b))
-          } else if result is :confounded(efficiency) {
-            identical(efficiency, @comparer.set_layout.efficiency(a, b))
-              and not efficiency >= @comparer.min_efficiency
-          } else {
-            are_apart
-          }
+      and if set_layout.members[a] is [first] and set_layout.members[b] is [second] {
+        identical(result, @comparer.compare(first, second))
+      } else if result is :supported(difference) {
+        set_layout.efficiency(a, b) >= @comparer.min_efficiency
+          and identical(difference, fit.set_difference(a, b))
+      } else if result is :confounded(efficiency) {
+        identical(efficiency, set_layout.efficiency(a, b))
+          and not efficiency >= @comparer.min_efficiency
+      } else {
+        are_apart
+      }
   }
 
   if not @report.sets.any(row => row.set == a) { fail UnknownSet { set: a } }
@@ -269,13 +218,15 @@ export fn Analysis.compare_sets(self, a: Int, b: Int) -> Comparison fails Unknow
 // give. The variety may be in the set.
 export fn Analysis.percentage(self, variety: Int, set: Int) -> Percentage
     fails UnknownVariety | UnknownSet {
+  spec fit = @comparer.fit
+  spec layout = @comparer.layout
+  spec set_layout = @comparer.set_layout
   spec rows = @report.plots
   spec plantings = used_observations(rows).map(each => each.planting)
   spec are_used = plantings.any(each => each.variety == variety)
-    and plantings.any(each => @comparer.fit.sets.of(each.variety) == set)
+    and plantings.any(each => fit.sets.of(each.variety) == set)
   spec are_apart = any each in plantings {
-    @comparer.fit.sets.of(each.variety) == set
-      and lie_apart(plantings, @comparer.layout.ground, variety, each.variety)
+    fit.sets.of(each.variety) == set and lie_apart(plantings, layout.ground, variety, each.variety)
   }
 
   claim succeeds == (is_planted(rows, variety) and @report.sets.any(row => row.set == set))
@@ -307,7 +258,7 @@ export fn Analysis.percentage(self, variety: Int, set: Int) -> Percentage
     if succeeds
         and result is :supported(_)
         and other != variety
-        and @comparer.set_layout.members.get(set) is some(members)
+        and set_layout.members.get(set) is some(members)
         and (members == [other] or members == [variety, other] or members == [other, variety])
         and @comparer.compare(variety, other) returns answer {
       answer is :supported(_)
@@ -317,18 +268,16 @@ export fn Analysis.percentage(self, variety: Int, set: Int) -> Percentage
   if not @planted.has(variety) { fail UnknownVariety { variety } }
   listed = @report.sets.first_where(row => row.set == set) else fail UnknownSet { set }
 
-  prove identical(plantings, @comparer.layout.plantings)
-  prove (listed.average is not none)
-      == plantings.any(each => @comparer.fit.sets.of(each.variety) == set) by {
-    set_table.counts_are_of_plantings(@comparer.fit.observations, @comparer.fit.sets, set)
+  prove identical(plantings, layout.plantings)
+  prove (listed.average is not none) == plantings.any(each => fit.sets.of(each.variety) == set) by {
+    set_table.counts_are_of_plantings(fit.observations, fit.sets, set)
   }
 
-  prove @comparer.fit.design.groups.has(variety) == plantings.any(each => each.variety == variety)
-  prove if are_used
-      and @comparer.set_layout.separates_variety(@comparer.layout, variety, set) returns answer {
+  prove fit.design.groups.has(variety) == plantings.any(each => each.variety == variety)
+  prove if are_used and set_layout.separates_variety(layout, variety, set) returns answer {
     answer == are_apart
   } by {
-    separates_from_members(@comparer.set_layout, @comparer.layout, @comparer.fit.sets, variety, set)
+    separates_from_members(set_layout, layout, fit.sets, variety, set)
   }
 
   percentage_of(@comparer, variety, listed)

@@ -29,30 +29,17 @@ pub data VarietyResult {
 
 // Lists each variety once, best first. Those with no used plots come last.
 pub fn rank_varieties(plots: [Plot], comparer: Comparer) -> List<VarietyResult> {
-  spec fit = comparer.fit
   claim every plot in plots { result.count(row => row.variety == plot.variety) == 1 }
   claim every row in result {
     row.plot_count > 0 or plots.any(p => p.variety == row.variety)
   }
 
-  claim every row in result { row.plot_count == count_of(fit.observations, row.variety) }
-  claim every row in result { (row.standing is none) == (row.plot_count == 0) }
-  claim every row in result { row.set == fit.sets.of(row.variety) }
-  claim is_ranked(result)
   claim every row in result {
-    if row.standing is some(standing) {
-      identical(standing.adjusted_yield, fit.adjusted_yield(row.variety))
-        and identical(standing.versus_leader, comparer.compare(row.variety, result[0].variety))
-    }
+    row.plot_count == count_of(comparer.fit.observations, row.variety)
   }
 
-  claim every row in result {
-    every at, leader in result {
-      if row.standing is some(standing) and leads(result, at, row.set) {
-        identical(standing.versus_set_leader, comparer.compare(row.variety, leader.variety))
-      }
-    }
-  }
+  claim is_ranked(result)
+  claim has_answers_of(result, comparer)
 
   entries = best_first(count_by_variety(plots, comparer.fit.observations), comparer.fit)
   by_set = split_by_set(entries)
@@ -71,6 +58,14 @@ pub fn rank_varieties(plots: [Plot], comparer: Comparer) -> List<VarietyResult> 
 
   prove every index, row in rows { identical(row.entry(), entries[index]) }
   prove identical(rows.map(row => row.entry()), entries)
+  prove every entry in entries { is_share_of(by_set[entry.set], entries, entry.set) }
+  prove every entry in entries {
+    if entry.adjusted is some(own) {
+      count_higher(by_set[entry.set], own.value)
+        == entries.count(other => other.set == entry.set and other.exceeds(own.value))
+    }
+  }
+
   prove every row in rows {
     rows.find_where(other => other.set == row.set)
       == entries.find_where(other => other.set == row.set)
@@ -81,6 +76,26 @@ pub fn rank_varieties(plots: [Plot], comparer: Comparer) -> List<VarietyResult> 
   }
 
   rows
+}
+
+// Each variety has the model's set, and its adjusted yield unless it has no used plots. It's then
+// compared with the first in the list, and with the first of its set.
+pub spec fn has_answers_of(rows: [VarietyResult], comparer: Comparer) -> Bool {
+  (every row in rows {
+    row.set == comparer.fit.sets.of(row.variety)
+      and (row.standing is none) == (row.plot_count == 0)
+      and if row.standing is some(standing) {
+        identical(standing.adjusted_yield, comparer.fit.adjusted_yield(row.variety))
+          and identical(standing.versus_leader, comparer.compare(row.variety, rows[0].variety))
+      }
+  })
+    and every row in rows {
+      every at, leader in rows {
+        if row.standing is some(standing) and leads(rows, at, row.set) {
+          identical(standing.versus_set_leader, comparer.compare(row.variety, leader.variety))
+        }
+      }
+    }
 }
 
 // The row at this index is the set's first.

@@ -5,7 +5,6 @@ import ./model/fit { Estimate }
 import ./plot_table { PlotResult }
 import ./ranking { VarietyResult }
 import ./set_table { SetResult }
-import ./trial { Plot }
 
 // The soil under one plot, including the stripes along its row and its column.
 pub data Patch {
@@ -34,9 +33,9 @@ pub data Report {
   noise_deviation: F64,
 }
 
-// There's a row for each plot.
-pub fn Report.new(plots: [Plot], take rows: List<PlotResult>, comparer: Comparer) -> Report {
+pub fn Report.new(take rows: List<PlotResult>, comparer: Comparer) -> Report {
   fit = comparer.fit
+  plots = rows.map(row => row.plot)
   varieties = ranking.rank_varieties(plots, comparer)
   Report {
     sets: set_table.list_sets(varieties, fit),

@@ -1,7 +1,7 @@
 // The plots and sets that a caller passes in, and the checks that they have to pass.
 
 import ./model/design { Planting }
-import ./model/fit { Observation }
+import ./model/fit { Observation, is_replicated }
 import ./model/sets { Sets }
 import ./model/surface { Position }
 
@@ -68,7 +68,7 @@ pub spec fn is_well_formed(plots: [Plot]) -> Bool {
 }
 
 // The problem names a plot that has that fault, and no earlier plot has any.
-pub spec fn is_first_fault(problem: Problem, plots: [Plot]) -> Bool {
+spec fn is_first_fault(problem: Problem, plots: [Plot]) -> Bool {
   match problem {
     :bad_harvest(index) =>
       index < plots.size and has_bad_harvest(plots[index]) and is_well_formed(plots[..index])
@@ -120,7 +120,7 @@ pub spec fn is_consistent(pairs: [Membership]) -> Bool {
 }
 
 // The variety is that of the first pair that disagrees with an earlier one.
-pub spec fn is_first_conflict(variety: Int, pairs: [Membership]) -> Bool {
+spec fn is_first_conflict(variety: Int, pairs: [Membership]) -> Bool {
   any index in 0..pairs.size {
     pairs[index].variety == variety and conflicts(pairs, index) and is_consistent(pairs[..index])
   }
@@ -158,4 +158,17 @@ pub fn name_sets(pairs: [Membership]) -> (Sets, Int?) {
   }
 
   (Sets { named }, none)
+}
+
+// A trial is refused for its first bad plot, or else for having no replication, or else for its
+// first conflicting pair.
+pub spec fn is_first_problem(problem: Problem, plots: [Plot], pairs: [Membership]) -> Bool {
+  if not is_well_formed(plots) {
+    is_first_fault(problem, plots)
+  } else if problem is :conflicting_sets(variety) {
+    is_replicated(plots.filter_map(plot => plot.observation()))
+      and is_first_conflict(variety, pairs)
+  } else {
+    problem is :no_replication
+  }
 }
