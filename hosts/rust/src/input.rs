@@ -85,12 +85,6 @@ impl Trial {
     }
 }
 
-/// Reads two numbers that each follow `prefix`, as in `103:107` or `set1:set2`.
-pub fn parse_pair(text: &str, prefix: &str) -> Option<(i64, i64)> {
-    let (a, b) = text.split_once(':')?;
-    Some((a.strip_prefix(prefix)?.parse().ok()?, b.strip_prefix(prefix)?.parse().ok()?))
-}
-
 #[cfg(test)]
 mod tests {
     use super::*;

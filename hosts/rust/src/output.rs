@@ -1,5 +1,6 @@
 //! Prints the parts of an analysis as text.
 
+use crate::args::Pair;
 use std::collections::{BTreeMap, BTreeSet};
 use std::fmt::Display;
 use std::io::{Result, Write};
@@ -11,7 +12,7 @@ fn with_error(estimate: &Estimate) -> String {
     format!("{:.2} ± {:.2}", estimate.value, estimate.standard_error)
 }
 
-pub fn describe(comparison: &Comparison) -> String {
+fn describe(comparison: &Comparison) -> String {
     match comparison {
         Comparison::Supported(difference) => with_error(difference),
         Comparison::NoPlots => "unsupported: no used plots".into(),
@@ -91,6 +92,17 @@ pub fn write_sets(out: &mut impl Write, report: &Report, are_apart: bool) -> Res
             out,
             "Some sets can't be compared, so their yields and averages may include their soil."
         )?;
+    }
+    Ok(())
+}
+
+pub fn write_comparisons(out: &mut impl Write, comparisons: &[(Pair, Comparison)]) -> Result<()> {
+    for (pair, comparison) in comparisons {
+        let answer = describe(comparison);
+        match pair {
+            Pair::Varieties(a, b) => writeln!(out, "\n{a} minus {b}: {answer}")?,
+            Pair::Sets(a, b) => writeln!(out, "\nset {a} minus set {b}: {answer}")?,
+        }
     }
     Ok(())
 }
