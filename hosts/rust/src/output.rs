@@ -2,10 +2,9 @@
 
 use crate::args::Pair;
 use std::collections::{BTreeMap, BTreeSet};
-use std::fmt::Display;
 use std::io::{Result, Write};
 use stet_fairfield::{
-    Comparison, Estimate, Percentage, Plot, PlotStatus, Report, SetResult, Standing, VarietyResult,
+    Comparison, Estimate, Percentage, Plot, PlotStatus, Report, SetResult, VarietyResult,
 };
 
 fn with_error(estimate: &Estimate) -> String {
@@ -40,45 +39,91 @@ fn describe_percentage(percentage: &Percentage) -> String {
     }
 }
 
+/// A column of the table of varieties.
+enum Column<'a> {
+    Rank,
+    Variety,
+    Set,
+    RankInSet,
+    Plots,
+    AdjustedYield,
+    VersusLeader,
+    Percent(&'a Percentages),
+}
+
+impl Column<'_> {
+    fn heading(&self) -> String {
+        match self {
+            Column::Rank => "rank".into(),
+            Column::Variety => "variety".into(),
+            Column::Set => "set".into(),
+            Column::RankInSet => "rank in set".into(),
+            Column::Plots => "plots".into(),
+            Column::AdjustedYield => "adjusted yield".into(),
+            Column::VersusLeader => "versus the leader".into(),
+            Column::Percent(percentages) => format!("% of set {}", percentages.set),
+        }
+    }
+
+    fn width(&self) -> usize {
+        match self {
+            Column::Rank => 4,
+            Column::Set | Column::Plots => 5,
+            Column::Variety => 7,
+            Column::RankInSet => 11,
+            Column::Percent(_) => 12,
+            Column::AdjustedYield => 14,
+            Column::VersusLeader => 17,
+        }
+    }
+
+    /// Returns the cell of the report's variety at this index, or none if its line has ended.
+    fn cell(&self, index: usize, result: &VarietyResult) -> Option<String> {
+        Some(match (self, &result.standing) {
+            (Column::Variety, _) => result.variety.to_string(),
+            (Column::Set, _) => result.set.to_string(),
+            (Column::Plots, _) => result.plot_count.to_string(),
+            (Column::Rank, Some(standing)) => standing.rank.to_string(),
+            (Column::RankInSet, Some(standing)) => standing.rank_in_set.to_string(),
+            (Column::AdjustedYield, Some(standing)) => with_error(&standing.adjusted_yield),
+            (Column::VersusLeader, Some(standing)) => describe(&standing.versus_leader),
+            (Column::Percent(of), Some(_)) => describe_percentage(&of.answers[index]),
+            (Column::Rank | Column::RankInSet, None) => "-".into(),
+            (Column::AdjustedYield, None) => "no used plots".into(),
+            (Column::VersusLeader | Column::Percent(_), None) => return None,
+        })
+    }
+}
+
 pub fn write_varieties(
     out: &mut impl Write,
     report: &Report,
     has_sets: bool,
     percentages: Option<&Percentages>,
 ) -> Result<()> {
+    let mut columns = vec![Column::Rank, Column::Variety];
+    if has_sets {
+        columns.extend([Column::Set, Column::RankInSet]);
+    }
+    columns.extend([Column::Plots, Column::AdjustedYield, Column::VersusLeader]);
+    columns.extend(percentages.map(Column::Percent));
+
     let (average, noise) = (report.average_yield, report.noise_deviation);
     writeln!(out, "Average yield {average:.2}, plot noise {noise:.2}\n")?;
-    let in_set = |set: &dyn Display, rank: &dyn Display| {
-        if has_sets {
-            format!("  {set:>5}  {rank:>11}")
-        } else {
-            String::new()
-        }
-    };
-    let last_cell =
-        |text: Option<String>| text.map_or(String::new(), |text| format!("  {text:>12}"));
-
-    let heading = in_set(&"set", &"rank in set");
-    let last = last_cell(percentages.map(|column| format!("% of set {}", column.set)));
-    writeln!(out, "rank  variety{heading}  plots  adjusted yield  versus the leader{last}")?;
-    for (at, VarietyResult { variety, set, plot_count, standing }) in
-        report.varieties.iter().enumerate()
-    {
-        let Some(Standing { rank, adjusted_yield, versus_leader, rank_in_set, .. }) = standing
-        else {
-            let place = in_set(set, &"-");
-            writeln!(out, "   -  {variety:>7}{place}  {plot_count:>5}   no used plots")?;
-            continue;
-        };
-        let place = in_set(set, rank_in_set);
-        let (adjusted, versus) = (with_error(adjusted_yield), describe(versus_leader));
-        let last = last_cell(percentages.map(|column| describe_percentage(&column.answers[at])));
-        writeln!(
-            out,
-            "{rank:>4}  {variety:>7}{place}  {plot_count:>5}  {adjusted:>14}  {versus:>17}{last}"
-        )?;
+    write_line(out, &columns, |column| Some(column.heading()))?;
+    for (index, result) in report.varieties.iter().enumerate() {
+        write_line(out, &columns, |column| column.cell(index, result))?;
     }
     Ok(())
+}
+
+fn write_line(
+    out: &mut impl Write,
+    columns: &[Column],
+    cell: impl Fn(&Column) -> Option<String>,
+) -> Result<()> {
+    let padded = |column| Some(format!("{:>1$}", cell(column)?, column.width()));
+    writeln!(out, "{}", columns.iter().map_while(padded).collect::<Vec<_>>().join("  "))
 }
 
 pub fn write_sets(out: &mut impl Write, report: &Report, are_apart: bool) -> Result<()> {
