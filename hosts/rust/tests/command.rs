@@ -1,6 +1,9 @@
 //! Runs the built batch job. In sample.csv, variety 103 is really the best, 107 is average but
 //! stands on the best soil, and every plot of 110 was lost.
 
+mod common;
+
+use common::Draws;
 use std::ops::Range;
 use std::process::{Command, Output};
 
@@ -215,29 +218,25 @@ fn under_sets(lines: &[String]) -> Vec<&str> {
     rest.take_while(|line| !line.is_empty()).map(String::as_str).collect()
 }
 
-/// Numbers that a seed repeats.
-struct Draws(u64);
-
-impl Draws {
-    fn below(&mut self, end: usize) -> usize {
-        self.0 = self.0.wrapping_mul(6364136223846793005).wrapping_add(1442695040888963407);
-        (self.0 >> 33) as usize % end
+/// Returns the lines of three randomized blocks on level soil. Each 30 varieties are a set.
+fn field(
+    draws: &mut Draws,
+    varieties: Range<usize>,
+    left: usize,
+    width: usize,
+    soil: f64,
+) -> String {
+    let (mut order, mut text): (Vec<_>, _) = (varieties.collect(), String::new());
+    for cell in 0..3 * order.len() {
+        let at = cell % order.len();
+        let other = at + draws.below(order.len() - at);
+        order.swap(at, other);
+        let (row, column, variety) = (cell / width, left + cell % width, order[at]);
+        let noise = draws.below(101) as f64 / 10.0 - 5.0;
+        let harvest = 96.0 + 2.0 * (variety % 5) as f64 + soil + noise;
+        text += &format!("{row},{column},{variety},{harvest},{}\n", 1 + variety / 30);
     }
-
-    /// Returns the lines of three randomized blocks on level soil. Each 30 varieties are a set.
-    fn field(&mut self, varieties: Range<usize>, left: usize, width: usize, soil: f64) -> String {
-        let (mut order, mut text): (Vec<_>, _) = (varieties.collect(), String::new());
-        for cell in 0..3 * order.len() {
-            let at = cell % order.len();
-            let other = at + self.below(order.len() - at);
-            order.swap(at, other);
-            let (row, column, variety) = (cell / width, left + cell % width, order[at]);
-            let noise = self.below(101) as f64 / 10.0 - 5.0;
-            let harvest = 96.0 + 2.0 * (variety % 5) as f64 + soil + noise;
-            text += &format!("{row},{column},{variety},{harvest},{}\n", 1 + variety / 30);
-        }
-        text
-    }
+    text
 }
 
 const HEADER: &str = "row,column,variety,yield,set\n";
@@ -245,7 +244,7 @@ const HEADER: &str = "row,column,variety,yield,set\n";
 #[test]
 fn sets_in_separate_fields_keep_their_averages_and_get_a_warning() {
     let mut draws = Draws(1);
-    let plots = draws.field(0..30, 0, 6, 10.0) + &draws.field(30..60, 1000, 6, -10.0);
+    let plots = field(&mut draws, 0..30, 0, 6, 10.0) + &field(&mut draws, 30..60, 1000, 6, -10.0);
     let lines = printed(&[&saved("sets-apart", &format!("{HEADER}{plots}"))]);
     for (start, level) in [("1 30 90 ", 110.0), ("2 30 90 ", 90.0)] {
         let row = lines.iter().find_map(|line| line.strip_prefix(start)).unwrap();
@@ -263,7 +262,7 @@ fn sets_in_separate_fields_keep_their_averages_and_get_a_warning() {
 
 #[test]
 fn sets_that_are_randomized_together_get_no_warning_even_beside_a_lost_one() {
-    let plots = Draws(1).field(0..60, 0, 12, 0.0);
+    let plots = field(&mut Draws(1), 0..60, 0, 12, 0.0);
     for lost in ["", "15,0,60,,3\n15,1,60,,3\n"] {
         let lines = printed(&[&saved("sets-together", &format!("{HEADER}{plots}{lost}"))]);
         assert!(!lines.iter().any(|line| line == WARNING), "{lines:#?}");

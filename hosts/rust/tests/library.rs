@@ -1,5 +1,8 @@
 //! Calls the library as a batch job would.
 
+mod common;
+
+use common::Draws;
 use stet_fairfield::{
     analyze, analyze_with_sets, stet, AnalysisPercentageFailure, Comparison, Estimate, Membership,
     Options, Percentage, Plot, Problem,
@@ -107,16 +110,12 @@ fn varieties_that_barely_overlap_are_confounded_by_default() {
 
 #[test]
 fn a_field_of_40_000_plots_is_analyzed() {
-    let mut state = 1_u64;
-    let mut uniform = || {
-        state = state.wrapping_mul(6364136223846793005).wrapping_add(1442695040888963407);
-        (state >> 11) as f64 / (1_u64 << 53) as f64
-    };
+    let mut draws = Draws(1);
     let effect = |variety: i64| (variety % 11 - 5) as f64;
     let plot = |cell: i32| {
-        let (row, column, variety) = (cell / 200, cell % 200, (uniform() * 10_000.0) as i64);
+        let (row, column, variety) = (cell / 200, cell % 200, (draws.uniform() * 10_000.0) as i64);
         let soil = 10.0 * (f64::from(row + 2 * column) / 60.0).sin();
-        let harvest = 100.0 + effect(variety) + soil + 2.0 * (uniform() - 0.5);
+        let harvest = 100.0 + effect(variety) + soil + 2.0 * (draws.uniform() - 0.5);
         Plot { row, column, variety, harvest: (cell % 19 != 0).then_some(harvest) }
     };
     let plots: Vec<Plot> = (0..40_000).map(plot).collect();

@@ -1,21 +1,20 @@
 //! Holds the analysis to the owner's limits on its time, in the shapes of field that cost the most.
 
+mod common;
+
+use common::Draws;
 use std::time::{Duration, Instant};
 use stet_fairfield::{analyze_with_sets, Membership, Options, Plot};
 
 /// A striped field with about three plots of each variety, and 1 yield in 100 ten times too high.
 fn field(rows: i32, columns: i32) -> Vec<Plot> {
-    let mut state = 1_u64;
-    let mut uniform = || {
-        state = state.wrapping_mul(6364136223846793005).wrapping_add(1442695040888963407);
-        (state >> 11) as f64 / (1_u64 << 53) as f64
-    };
+    let mut draws = Draws(1);
     let plot = |cell: i32| {
         let (row, column) = (cell / columns, cell % columns);
-        let variety = (uniform() * f64::from(rows * columns / 3)) as i64;
+        let variety = (draws.uniform() * f64::from(rows * columns / 3)) as i64;
         let soil = f64::from(row * 7 % 3 + column * 7 % 4) + 6.0 * (f64::from(column) / 20.0).sin();
-        let harvest = 100.0 + (variety % 11) as f64 + soil + 6.0 * uniform();
-        let slip = if uniform() < 0.01 { 10.0 } else { 1.0 };
+        let harvest = 100.0 + (variety % 11) as f64 + soil + 6.0 * draws.uniform();
+        let slip = if draws.uniform() < 0.01 { 10.0 } else { 1.0 };
         Plot { row, column, variety, harvest: Some(slip * harvest) }
     };
     (0..rows * columns).map(plot).collect()

@@ -1,21 +1,20 @@
 //! Sets the times of calls beside each other, so that the machine's speed doesn't matter.
 
+mod common;
+
+use common::Draws;
 use std::time::{Duration, Instant};
 use stet_fairfield::{analyze, analyze_with_sets, Membership, Options, Percentage, Plot};
 
 /// A field of 200 by 200, in which a tenth of the plots hold checks that yield `lead` more than the
 /// average. The checks are numbered from -1 down, and each other variety has one plot.
 fn checked_field(checks: i64, lead: f64) -> Vec<Plot> {
-    let mut state = 1_u64;
-    let mut uniform = || {
-        state = state.wrapping_mul(6364136223846793005).wrapping_add(1442695040888963407);
-        (state >> 11) as f64 / (1_u64 << 53) as f64
-    };
+    let mut draws = Draws(1);
     let plot = |cell: i32| {
-        let (is_check, merit) = (uniform() < 0.1, 10.0 * (uniform() - 0.5));
+        let (is_check, merit) = (draws.uniform() < 0.1, 10.0 * (draws.uniform() - 0.5));
         let cell_number = i64::from(cell);
         let variety = if is_check { -1 - cell_number % checks } else { cell_number };
-        let harvest = 100.0 + if is_check { lead } else { merit } + 4.0 * (uniform() - 0.5);
+        let harvest = 100.0 + if is_check { lead } else { merit } + 4.0 * (draws.uniform() - 0.5);
         Plot { row: cell / 200, column: cell % 200, variety, harvest: Some(harvest) }
     };
     (0..40_000).map(plot).collect()
