@@ -2,7 +2,7 @@
 
 import random { Rng }
 import ./fairfield { Analysis, analyze, analyze_with_sets }
-import ./fields { Stripes }
+import ./helpers { Stripes }
 import ./model/fit { Estimate }
 import ./options { Options }
 import ./trial { Membership, Plot }
@@ -11,8 +11,8 @@ type Kind = small_blocks | large_blocks | strip | partly_replicated
 
 fn Kind.varieties(self, edit rng: Rng) -> List<Int> {
   match self {
-    :small_blocks => fields.blocks(edit rng, 8, 3)
-    :large_blocks | :strip => fields.blocks(edit rng, 40, 3)
+    :small_blocks => helpers.blocks(edit rng, 8, 3)
+    :large_blocks | :strip => helpers.blocks(edit rng, 40, 3)
     :partly_replicated => {
       var varieties = List.filled_by(120, cell => cell % 90)
       rng.shuffle(edit varieties)
@@ -120,11 +120,11 @@ fn Scores.add_sets(edit self, analysis: Analysis, effects: [F64], base: F64) {
 fn score(kind: Kind, variety_deviation: F64, trials: Int) -> Scores {
   var rng = random.new(7), scores = Scores {}
   for _ in 0..trials {
-    layout = fields.planted(kind.varieties(edit rng), columns(kind))
+    layout = helpers.planted(kind.varieties(edit rng), columns(kind))
     effects = List.filled_by(90, _ => variety_deviation * rng.normal())
-    plots = fields.lose(fields.harvested(edit rng, layout, effects, 2.0), _ => rng.chance(0.1))
+    plots = helpers.lose(helpers.harvested(edit rng, layout, effects, 2.0), _ => rng.chance(0.1))
     count = Set.of(plots.map(plot => plot.variety)).size
-    scores.add(plots, effects, fields.soil, variety => (variety + 1) % count)
+    scores.add(plots, effects, helpers.soil, variety => (variety + 1) % count)
   }
 
   scores
@@ -148,15 +148,18 @@ test "adjusted yields beat raw means, and are within two errors of the truth abo
 test "the report's deviations and average are those that the trial was made with" {
   (variety_deviation, noise) = each((6.0, 2.0), (2.0, 3.0))
   var rng = random.new(each(0..3))
-  layout = fields.planted(fields.blocks(edit rng, 100, 6), 20)
+  layout = helpers.planted(helpers.blocks(edit rng, 100, 6), 20)
   effects = List.filled_by(100, _ => variety_deviation * rng.normal())
-  report = analyze(fields.harvested(edit rng, layout, effects, noise), Options {}).report()
+  report = analyze(helpers.harvested(edit rng, layout, effects, noise), Options {}).report()
 
   average_effect = effects.sum() / 100.0
   spread = (effects.sum(effect => (effect - average_effect).powi(2)) / 99.0).sqrt()
   expect (report.variety_deviation / spread).is_near(1.0, 0.15)
   expect (report.noise_deviation / noise).is_near(1.0, 0.1)
-  expect report.average_yield.is_near(100.0 + average_effect + layout.sum(fields.soil) / 600.0, 0.4)
+  expect report.average_yield.is_near(
+    100.0 + average_effect + layout.sum(helpers.soil) / 600.0,
+    0.4,
+  )
 }
 
 test "a mistake that's alone in its row moves no yield once it's excluded" {
@@ -164,13 +167,16 @@ test "a mistake that's alone in its row moves no yield once it's excluded" {
   (columns, factor) = each((10, 10.0), (10, 0.0), (20, 2.0), (20, 0.1))
   var rng = random.new(7), yields = Tally {}
   for _ in 0..50 {
-    layout = fields.planted(fields.blocks(edit rng, 27, 3), columns)
-    var plots = fields.on_level_soil(edit rng, layout)
+    layout = helpers.planted(helpers.blocks(edit rng, 27, 3), columns)
+    var plots = helpers.on_level_soil(edit rng, layout)
     plots[80].harvest = plots[80].harvest.map(harvest => harvest * factor)
     report = analyze(plots, Options { exclude_suspicious: true }).report()
     expect report.average_yield.is_near(100.0, 1.5)
     for row in report.varieties {
-      yields.add(row.standing?.adjusted_yield else panic("it has plots"), fields.merit(row.variety))
+      yields.add(
+        row.standing?.adjusted_yield else panic("it has plots"),
+        helpers.merit(row.variety),
+      )
     }
   }
 
@@ -183,22 +189,22 @@ fn Tally.is_honest(self) -> Bool { 0.92 < @coverage() < 0.98 }
 
 fn Scores.support(self) -> F64 { F64(@differences.count) / F64(@comparisons) }
 
-type Ground = level | smooth | ledge | striped | deeply_striped | only_striped
+type Soil = level | smooth | ledge | striped | deeply_striped | only_striped
 
-fn Ground.soil(self, plot: Plot, stripes: Stripes) -> F64 {
+fn Soil.at(self, plot: Plot, stripes: Stripes) -> F64 {
   match self {
     :level => 0.0
-    :smooth => fields.soil(plot)
+    :smooth => helpers.soil(plot)
     :ledge => if plot.column < 5 { 0.0 } else { 10.0 }
-    :striped => fields.soil(plot) + stripes.at(plot)
-    :deeply_striped => fields.soil(plot) + 4.0 * stripes.at(plot)
+    :striped => helpers.soil(plot) + stripes.at(plot)
+    :deeply_striped => helpers.soil(plot) + 4.0 * stripes.at(plot)
     :only_striped => stripes.at(plot)
   }
 }
 
 // Varieties in randomized blocks, with plot noise of 2.
 data Plan {
-  ground: Ground = :striped,
+  soil: Soil = :striped,
   rows: Size = 15,
   columns: Size = 12,
   varieties: Size = 6,
@@ -214,7 +220,7 @@ data Plan {
 fn Plan.score(self, trials: Int, options: Options = Options {}, seed: Int = 7) -> Scores {
   var rng = random.new(seed), scores = Scores { options }
   for set in 0..@sets {
-    scores.pairs += fields.named(set * @varieties / @sets, (set + 1) * @varieties / @sets, set + 1)
+    scores.pairs += helpers.named(set * @varieties / @sets, (set + 1) * @varieties / @sets, set + 1)
   }
 
   for _ in 0..trials {
@@ -223,15 +229,10 @@ fn Plan.score(self, trials: Int, options: Options = Options {}, seed: Int = 7) -
     stripes = Stripes(edit rng, @rows, @columns)
     plots = layout.map(plot => @turn(Plot {
       ..plot,
-      harvest: 100.0 + effects[plot.variety] + @ground.soil(plot, stripes) + 2.0 * rng.normal(),
+      harvest: 100.0 + effects[plot.variety] + @soil.at(plot, stripes) + 2.0 * rng.normal(),
     }))
 
-    scores.add(
-      plots,
-      effects,
-      plot => @ground.soil(@turn(plot), stripes),
-      v => (v + 1) % @varieties,
-    )
+    scores.add(plots, effects, plot => @soil.at(@turn(plot), stripes), v => (v + 1) % @varieties)
   }
 
   scores
@@ -240,8 +241,8 @@ fn Plan.score(self, trials: Int, options: Options = Options {}, seed: Int = 7) -
 fn Plan.layout(self, edit rng: Rng) -> List<Plot> {
   size = @rows * @columns
   places = if @is_in_strips { @columns } else { size }
-  order = fields.blocks(edit rng, @varieties, places / @varieties)
-  fields.planted(List.filled_by(size, cell => order[cell % places]), @columns)
+  order = helpers.blocks(edit rng, @varieties, places / @varieties)
+  helpers.planted(List.filled_by(size, cell => order[cell % places]), @columns)
 }
 
 fn Plan.turn(self, plot: Plot) -> Plot {
@@ -258,7 +259,7 @@ fn score_level(
   var rng = random.new(7), scores = Scores {}
   for _ in 0..trials {
     effects = draw_effects(edit rng)
-    plots = fields.planted(fields.blocks(edit rng, effects.size, blocks), columns).map(plot => {
+    plots = helpers.planted(helpers.blocks(edit rng, effects.size, blocks), columns).map(plot => {
       Plot { ..plot, harvest: 100.0 + effects[plot.variety] + 3.0 * rng.normal() }
     })
 
@@ -299,7 +300,7 @@ test "any small trial in blocks gets honest errors, whatever its shape, soil and
   blocks = max(rng.between(12, 32) / varieties, 3)
   (rows, columns) = [(blocks, varieties), (1, blocks * varieties)][Int(rng.chance(0.2))]
   plan = Plan {
-    ground: [Ground.level, :smooth, :striped, :only_striped][rng.below(4)],
+    soil: [Soil.level, :smooth, :striped, :only_striped][rng.below(4)],
     rows,
     columns,
     varieties,
@@ -346,13 +347,13 @@ test "a strip's plots never pass for replicates, however many strips there are" 
 
 test "strips beside a ledge get errors that are nearly honest" {
   set_time_limit(120s)
-  scores = Plan { ground: :ledge, is_in_strips: true }.score(100, any_efficiency)
+  scores = Plan { soil: :ledge, is_in_strips: true }.score(100, any_efficiency)
   expect scores.yields.coverage() >= 0.75 and scores.differences.coverage() >= 0.75
 }
 
 test "randomized blocks stay honest and supported, and their fertility map has the stripes" {
   set_time_limit(120s)
-  scores = Plan { ground: each(Ground.striped, :smooth), varieties: 60 }.score(40)
+  scores = Plan { soil: each(Soil.striped, :smooth), varieties: 60 }.score(40)
   expect scores.yields.is_honest() and scores.differences.is_honest()
   expect scores.fertility.coverage() >= 0.92 and scores.support() >= 0.9
 }
@@ -361,7 +362,7 @@ test "a field with too many stripes to fit still has them in its map, and honest
   set_time_limit(120s)
   (varieties, is_in_strips) = each((4000, false), (500, true))
   plan = Plan {
-    ground: :only_striped,
+    soil: :only_striped,
     rows: 12,
     columns: 1000,
     varieties,
@@ -381,7 +382,7 @@ test "a field with too many stripes to fit still has them in its map, and honest
 test "sets of strips get honest errors when their stripes are too many to fit" {
   set_time_limit(120s)
   plan = Plan {
-    ground: :only_striped,
+    soil: :only_striped,
     rows: 12,
     columns: 1000,
     varieties: 500,
@@ -402,24 +403,24 @@ test "in a single row, where stripes can't be told from noise, errors are honest
 
 test "in randomized blocks, yields, differences and fertility are honest on rough soil too" {
   set_time_limit(120s)
-  (ground, fertility) =
-    each((Ground.level, 0.99), (Ground.smooth, 0.97), (Ground.striped, 0.96), (Ground.ledge, 0.97))
-  scores = Plan { ground }.score(100)
+  (soil, fertility) =
+    each((Soil.level, 0.99), (Soil.smooth, 0.97), (Soil.striped, 0.96), (Soil.ledge, 0.97))
+  scores = Plan { soil }.score(100)
   expect scores.support() == 1.0 and scores.yields.is_honest() and scores.differences.is_honest()
   expect scores.fertility.coverage().is_near(fertility, 0.02)
 }
 
 test "varieties that fill whole columns are supported, and honest unless the soil is very rough" {
   set_time_limit(120s)
-  (ground, differences, yields, fertility) = each(
-    (Ground.level, 0.99, 0.99, 1.0),
-    (Ground.smooth, 0.99, 0.99, 0.98),
-    (Ground.striped, 0.93, 0.93, 0.95),
-    (Ground.deeply_striped, 0.83, 0.83, 0.83),
-    (Ground.ledge, 0.88, 0.9, 0.87),
+  (soil, differences, yields, fertility) = each(
+    (Soil.level, 0.99, 0.99, 1.0),
+    (Soil.smooth, 0.99, 0.99, 0.98),
+    (Soil.striped, 0.93, 0.93, 0.95),
+    (Soil.deeply_striped, 0.83, 0.83, 0.83),
+    (Soil.ledge, 0.88, 0.9, 0.87),
   )
 
-  scores = Plan { ground, is_in_strips: true }.score(100)
+  scores = Plan { soil, is_in_strips: true }.score(100)
   expect scores.support().is_near(0.97, 0.02)
   expect scores.differences.coverage().is_near(differences, 0.02)
   expect scores.yields.coverage().is_near(yields, 0.02)
@@ -439,19 +440,19 @@ fn score_two_sets(
 ) -> Scores {
   var rng = random.new(7), scores = Scores {}
   if is_named {
-    scores.pairs = fields.named(3, 30, 1) + fields.named(30, 57, 2)
+    scores.pairs = helpers.named(3, 30, 1) + helpers.named(30, 57, 2)
   }
 
   for _ in 0..trials {
-    var varieties = fields.side_by_side(edit rng)
+    var varieties = helpers.side_by_side(edit rng)
     if not is_side_by_side { rng.shuffle(edit varieties) }
     effects = List.filled_by(57, v => 4.0 * rng.normal() + if v < 30 { 0.0 } else { 10.0 })
-    var layout = fields.planted(varieties, 12)
+    var layout = helpers.planted(varieties, 12)
     for edit plot in layout {
       if plot.column >= 6 { plot.column += gap }
     }
 
-    plots = fields.harvested(edit rng, layout, effects, 3.0).map(plot => {
+    plots = helpers.harvested(edit rng, layout, effects, 3.0).map(plot => {
       Plot {
         ..plot,
         harvest: plot.harvest.map(harvest => harvest - drop * F64(Int(plot.column >= 6))),
@@ -461,7 +462,7 @@ fn score_two_sets(
     scores.add(
       plots,
       effects,
-      plot => fields.soil(plot) - drop * F64(Int(plot.column >= 6)),
+      plot => helpers.soil(plot) - drop * F64(Int(plot.column >= 6)),
       v => if v < 30 { none } else { v - 27 },
     )
   }
@@ -502,13 +503,13 @@ test "a variety far beyond the others isn't pulled back if it's alone in its set
   set_time_limit(120s)
   var rng = random.new(7), tally = Tally {}
   for _ in 0..100 {
-    layout = fields.planted(fields.blocks(edit rng, 60, 3), 12)
+    layout = helpers.planted(helpers.blocks(edit rng, 60, 3), 12)
     effects = List.filled_by(60, variety => if variety == 0 { 30.0 } else { 4.0 * rng.normal() })
-    plots = fields.harvested(edit rng, layout, effects, 3.0)
-    leader = analyze_with_sets(plots, fields.named(0, 1, 1), Options {}).report().varieties[0]
+    plots = helpers.harvested(edit rng, layout, effects, 3.0)
+    leader = analyze_with_sets(plots, helpers.named(0, 1, 1), Options {}).report().varieties[0]
     expect leader.variety == 0
     standing = leader.standing else panic("it has plots")
-    tally.add(standing.adjusted_yield, 130.0 + layout.sum(fields.soil) / 180.0)
+    tally.add(standing.adjusted_yield, 130.0 + layout.sum(helpers.soil) / 180.0)
   }
 
   expect tally.bias().abs() <= 1.0 and tally.coverage() >= 0.9
@@ -518,12 +519,12 @@ test "a variety far beyond the others isn't pulled back if it's alone in its set
 // else in solid patches of four plots by four. Each is compared with the next.
 fn score_large_field(is_in_patches: Bool, options: Options) -> Scores {
   var rng = random.new(7), scores = Scores { options }
-  var varieties = fields.blocks(edit rng, 3072, 3)
-  if is_in_patches { varieties = fields.solid_patches(96) }
+  var varieties = helpers.blocks(edit rng, 3072, 3)
+  if is_in_patches { varieties = helpers.solid_patches(96) }
 
   effects = List.filled_by(3072, _ => 4.0 * rng.normal())
-  plots = fields.harvested(edit rng, fields.planted(varieties, 96), effects, 2.0)
-  scores.add(plots, effects, fields.soil, v => if v % 24 == 23 or v >= 576 { none } else { v + 1 })
+  plots = helpers.harvested(edit rng, helpers.planted(varieties, 96), effects, 2.0)
+  scores.add(plots, effects, helpers.soil, v => if v % 24 == 23 or v >= 576 { none } else { v + 1 })
   scores
 }
 
@@ -550,7 +551,7 @@ fn score_families(side: Size, trials: Int) -> Scores {
   var rng = random.new(7), scores = Scores {}
   across = side / 4
   for set in 0..across * across {
-    scores.pairs += fields.named(1 + set * 7, 8 + set * 7, set + 1)
+    scores.pairs += helpers.named(1 + set * 7, 8 + set * 7, set + 1)
   }
 
   for _ in 0..trials {
@@ -564,8 +565,8 @@ fn score_families(side: Size, trials: Int) -> Scores {
 
     effects =
       List.filled_by(1 + across * across * 7, v => 4.0 * rng.normal() + 10.0 * F64((v + 6) / 7 % 3))
-    plots = fields.harvested(edit rng, fields.planted(varieties, side), effects, 2.0)
-    scores.add(plots, effects, fields.soil, v => (v + 7) % effects.size)
+    plots = helpers.harvested(edit rng, helpers.planted(varieties, side), effects, 2.0)
+    scores.add(plots, effects, helpers.soil, v => (v + 7) % effects.size)
   }
 
   scores
@@ -590,8 +591,8 @@ test "a trial with just two plots of one variety to measure the noise is analyze
     var varieties = List.filled_by(400, cell => cell % 399)
     rng.shuffle(edit varieties)
     effects = List.filled_by(399, _ => 4.0 * rng.normal())
-    plots = fields.harvested(edit rng, fields.planted(varieties, 20), effects, 2.0)
-    scores.add(plots, effects, fields.soil, _ => none)
+    plots = helpers.harvested(edit rng, helpers.planted(varieties, 20), effects, 2.0)
+    scores.add(plots, effects, helpers.soil, _ => none)
   }
 
   expect scores.yields.coverage().is_near(0.94, 0.02)
@@ -599,9 +600,9 @@ test "a trial with just two plots of one variety to measure the noise is analyze
 
 test "a variety far beyond all the others leads, but is pulled back further than its error admits" {
   var rng = random.new(each(0..5))
-  layout = fields.planted(fields.blocks(edit rng, 200, 3), 20)
+  layout = helpers.planted(helpers.blocks(edit rng, 200, 3), 20)
   effects = List.filled_by(200, variety => if variety == 0 { 15.0 } else { rng.normal() })
-  report = analyze(fields.harvested(edit rng, layout, effects, 2.0), Options {}).report()
+  report = analyze(helpers.harvested(edit rng, layout, effects, 2.0), Options {}).report()
   leader = report.varieties[0].standing else panic("it has plots")
   lead = leader.adjusted_yield.value - report.average_yield
   expect report.varieties[0].variety == 0
@@ -612,8 +613,9 @@ test "beside many varieties that gave little, the larger noise of the sound ones
   set_time_limit(120s)
   var rng = random.new(7), flagged = 0
   for _ in 0..20 {
-    layout = fields.planted(fields.blocks(edit rng, 40, 3), 12)
-    var plots = fields.harvested(edit rng, layout, List.filled_by(40, _ => 4.0 * rng.normal()), 2.0)
+    layout = helpers.planted(helpers.blocks(edit rng, 40, 3), 12)
+    var plots =
+      helpers.harvested(edit rng, layout, List.filled_by(40, _ => 4.0 * rng.normal()), 2.0)
     for edit plot in plots {
       if plot.variety >= 12 { plot.harvest = plot.harvest.map(harvest => 0.03 * harvest) }
     }
@@ -648,12 +650,12 @@ fn Plan.score_percentages(
     stripes = Stripes(edit rng, @rows, @columns)
     plots = layout.map(plot => @turn(Plot {
       ..plot,
-      harvest: max(merits[plot.variety] + @ground.soil(plot, stripes) + noise * rng.normal(), 0.0),
+      harvest: max(merits[plot.variety] + @soil.at(plot, stripes) + noise * rng.normal(), 0.0),
     }))
 
-    soil = layout.sum(plot => @ground.soil(plot, stripes)) / F64(layout.size)
+    soil = layout.sum(plot => @soil.at(plot, stripes)) / F64(layout.size)
     average = merits[..checks].sum() / F64(checks) + soil
-    analysis = analyze_with_sets(plots, fields.named(0, checks, 1), options)
+    analysis = analyze_with_sets(plots, helpers.named(0, checks, 1), options)
     for variety, merit in merits {
       :supported(percent) = analysis.percentage(variety, 1) else continue
       edit tally = if variety < checks { own } else { others }
@@ -667,7 +669,7 @@ fn Plan.score_percentages(
 test "percentages of the checks are within two errors of the truth about 19 times in 20" {
   set_time_limit(240s)
   (checks, level) = each((4, 100.0), (1, 100.0), (4, 50.0))
-  (others, own) = Plan { ground: :smooth, varieties: 60 }.score_percentages(checks, level, 3.0, 200)
+  (others, own) = Plan { soil: :smooth, varieties: 60 }.score_percentages(checks, level, 3.0, 200)
   expect others.is_honest() and others.count * 100 >= 200 * (60 - checks) * 99
   expect if checks == 1 { own.coverage() == 1.0 } else { own.is_honest() }
 }
@@ -675,7 +677,7 @@ test "percentages of the checks are within two errors of the truth about 19 time
 test "percentages are honest in a small trial too" {
   set_time_limit(240s)
   (varieties, rows, checks) = each((2, 10, 1), (4, 4, 1), (6, 3, 2))
-  plan = Plan { ground: :level, rows, columns: varieties, varieties }
+  plan = Plan { soil: :level, rows, columns: varieties, varieties }
   expect plan.score_percentages(checks, 100.0, 3.0, 1000).0.is_honest()
 }
 
@@ -689,7 +691,7 @@ test "a strip's percentage gets an honest error on striped soil, whether it's sh
 
 test "a strip's percentage gets an honest error when the stripes are too many to fit" {
   set_time_limit(240s)
-  plan = Plan { ground: :only_striped, rows: 12, columns: 1000, varieties: 500, is_in_strips: true }
+  plan = Plan { soil: :only_striped, rows: 12, columns: 1000, varieties: 500, is_in_strips: true }
   (others, own) = plan.score_percentages(100, each(100.0, 50.0), 2.0, 4, any_efficiency)
   expect others.is_honest() and own.is_honest()
 }
@@ -697,6 +699,6 @@ test "a strip's percentage gets an honest error when the stripes are too many to
 test "percentages of a check that's only a few errors above zero are overconfident" {
   set_time_limit(240s)
   (level, coverage) = each((3.0, 0.82), (10.0, 0.92))
-  (others, _) = Plan { ground: :level, varieties: 60 }.score_percentages(1, level, 3.0, 300)
+  (others, _) = Plan { soil: :level, varieties: 60 }.score_percentages(1, level, 3.0, 300)
   expect others.coverage().is_near(coverage, 0.02)
 }

@@ -1,5 +1,5 @@
 import random
-import ./fields
+import ./helpers
 import ./model/fit { Estimate }
 import ./ranking { Standing, VarietyResult }
 
@@ -23,11 +23,11 @@ fn mean_harvest(plots: [Plot], variety: Int) -> F64 {
 // Variety 20 is average and gets the four best plots. Variety 0 is really the best.
 fn trial_with_favored_variety(seed: Int) -> List<Plot> {
   var rng = random.new(seed)
-  var plots = fields.planted(fields.blocks(edit rng, 20, 5), 10)
-  plots.sort_by(plot => -fields.soil(plot))
+  var plots = helpers.planted(helpers.blocks(edit rng, 20, 5), 10)
+  plots.sort_by(plot => -helpers.soil(plot))
   for edit plot in plots[..4] { plot.variety = 20 }
   effects = List.filled_by(21, variety => if variety == 0 { 4.0 } else { 0.0 })
-  fields.harvested(edit rng, plots, effects, 0.7)
+  helpers.harvested(edit rng, plots, effects, 0.7)
 }
 
 test "a variety doesn't win by standing on the best soil" {
@@ -44,7 +44,7 @@ test "the best soil makes no winner when one plot is far from the rest" {
 
 test "a variety with one plot is pulled further toward the average than one with many" {
   var rng = random.new(3)
-  var plots = fields.planted(fields.blocks(edit rng, 20, 5), 10)
+  var plots = helpers.planted(helpers.blocks(edit rng, 20, 5), 10)
   plots[44].variety = 20
   for edit plot in plots {
     noisy = 100.0 + F64(plot.variety % 5 - 2) + 2.0 * rng.normal()
@@ -58,7 +58,7 @@ test "a variety with one plot is pulled further toward the average than one with
 }
 
 test "a lost plot counts as if it had never been listed" (seed: u8) {
-  plots = fields.lose(fields.small_trial(seed), plot => plot.row == 0 or plot.column == 3)
+  plots = helpers.lose(helpers.small_trial(seed), plot => plot.row == 0 or plot.column == 3)
   listed = report_of(plots)
   unlisted = report_of(plots.filter(plot => plot.harvest is not none))
   expect listed.varieties.filter(result => result.plot_count > 0) == unlisted.varieties
@@ -72,7 +72,7 @@ test "a lost plot counts as if it had never been listed" (seed: u8) {
 
 test "a lost row changes no estimate, and has a fertility whose error allows for its stripe" {
   var rng = random.new(each(0..5))
-  plots = fields.lose(fields.striped_trial(edit rng), plot => plot.row == 6)
+  plots = helpers.lose(helpers.striped_trial(edit rng), plot => plot.row == 6)
   (listed, unlisted) = (report_of(plots), report_of(plots.filter(plot => plot.row != 6)))
   expect listed.varieties == unlisted.varieties
   expect listed.fertility_map.filter(patch => patch.row != 6) == unlisted.fertility_map
@@ -86,7 +86,7 @@ test "a lost row changes no estimate, and has a fertility whose error allows for
 
 test "the fertility map shows a stripe that's one row or one column wide" {
   var rng = random.new(1)
-  var plots = fields.striped_trial(edit rng)
+  var plots = helpers.striped_trial(edit rng)
   (step, is_on_stripe) = each(
     (12, List.filled_by(180, at => at / 12 == 6)),
     (1, List.filled_by(180, at => at % 12 == 6)),
@@ -111,7 +111,7 @@ test "the fertility map shows a stripe that's one row or one column wide" {
 }
 
 test "a yield of zero is a real yield" {
-  var plots = fields.small_trial(1)
+  var plots = helpers.small_trial(1)
   plots[9].harvest = 0.0
   report = report_of(plots)
   expect report.result(plots[9].variety).plot_count == 4
@@ -119,31 +119,31 @@ test "a yield of zero is a real yield" {
 }
 
 test "a variety with no surviving plots is listed last, with no rank" {
-  report = report_of(fields.lose(fields.small_trial(1), plot => plot.variety == 5))
+  report = report_of(helpers.lose(helpers.small_trial(1), plot => plot.variety == 5))
   expect report.varieties[11] == VarietyResult { variety: 5, set: 0, plot_count: 0, standing: none }
   for index, result in report.varieties[..11] { expect result.standing?.rank == index + 1 }
 }
 
 test "equal yields share the first rank" {
   harvest = each(0.0, 7.5)
-  report = report_of(fields.small_trial(1).map(plot => Plot { ..plot, harvest }))
+  report = report_of(helpers.small_trial(1).map(plot => Plot { ..plot, harvest }))
   for variety in 0..12 {
     expect report.standing(variety).rank == 1 and report.adjusted(variety) == harvest
   }
 }
 
 test "tied varieties are listed by number, and the first is the leader" {
-  analysis = analyze(fields.small_trial(1).map(plot => Plot { ..plot, harvest: 7.5 }), Options {})
+  analysis = analyze(helpers.small_trial(1).map(plot => Plot { ..plot, harvest: 7.5 }), Options {})
   expect analysis.report().varieties.map(result => result.variety) == List.filled_by(12, v => v)
 
   // Variety 1 is planted first, and variety 0 is parted from it.
-  plots = fields.planted([1, 1, 0, 0], 4).map(plot => Plot { ..plot, harvest: 7.5 })
+  plots = helpers.planted([1, 1, 0, 0], 4).map(plot => Plot { ..plot, harvest: 7.5 })
   expect report_of(plots).standing(0).versus_leader is :supported(_)
   expect report_of(plots).standing(1).versus_leader == :separated
 }
 
 test "the unit, the order of the plots and the field's orientation change nothing" {
-  plots = fields.small_trial(2)
+  plots = helpers.small_trial(2)
   unit = each(1e-200, 1000.0, 1e297)
   changed = plots.reversed().map(plot => Plot {
     row: plot.column - 50,
@@ -160,20 +160,20 @@ test "the unit, the order of the plots and the field's orientation change nothin
 
 test "the fertility map follows the soil, even under lost plots" {
   var rng = random.new(each(0..3))
-  layout = fields.planted(fields.blocks(edit rng, 40, 4), 16)
+  layout = helpers.planted(helpers.blocks(edit rng, 40, 4), 16)
   effects = List.filled_by(40, _ => 4.0 * rng.normal())
-  plots = fields.lose(fields.harvested(edit rng, layout, effects, 1.0), plot => {
+  plots = helpers.lose(helpers.harvested(edit rng, layout, effects, 1.0), plot => {
     plot.row == 4 and plot.column % 2 == 1
   })
 
   used = plots.filter(plot => plot.harvest is not none)
-  average_soil = used.sum(fields.soil) / F64(used.size)
+  average_soil = used.sum(helpers.soil) / F64(used.size)
   var squares = 0.0
   for index, patch in report_of(plots).fertility_map {
     plot = plots[index]
     expect (patch.row, patch.column) == (plot.row, plot.column)
     fertility = patch.fertility else panic("every plot is inside the field")
-    squares += (fertility.value - (fields.soil(plot) - average_soil)).powi(2)
+    squares += (fertility.value - (helpers.soil(plot) - average_soil)).powi(2)
   }
 
   // The soil's own standard deviation is nearly 5.
@@ -182,7 +182,7 @@ test "the fertility map follows the soil, even under lost plots" {
 
 test "the fertility map doesn't guess beyond the last used plot" {
   (row, column) = each((5, -1), (0, -1), (-1, 7), (-1, 0))
-  plots = fields.lose(fields.small_trial(1), plot => plot.row == row or plot.column == column)
+  plots = helpers.lose(helpers.small_trial(1), plot => plot.row == row or plot.column == column)
   report = report_of(plots)
   expect report.fertility_map.size == 48
   for patch in report.fertility_map {
@@ -191,14 +191,14 @@ test "the fertility map doesn't guess beyond the last used plot" {
 }
 
 test "a trial needs a variety with two surviving plots" {
-  plots = fields.small_trial(1)
-  expect analyze(fields.lose(plots, plot => plot.row > 0), Options {}) fails :no_replication
-  expect analyze(fields.lose(plots, _ => true), Options {}) fails :no_replication
+  plots = helpers.small_trial(1)
+  expect analyze(helpers.lose(plots, plot => plot.row > 0), Options {}) fails :no_replication
+  expect analyze(helpers.lose(plots, _ => true), Options {}) fails :no_replication
   expect analyze([], Options {}) fails :no_replication
 }
 
 test "a bad plot is refused by its index in the caller's list, where lost plots count" {
-  var plots = fields.small_trial(1)
+  var plots = helpers.small_trial(1)
   plots[0].harvest = none
   expect analyze(plots + [plots[0]], Options {}) fails :repeated_position(48)
 
@@ -207,7 +207,7 @@ test "a bad plot is refused by its index in the caller's list, where lost plots 
 }
 
 fn trial_with_typo(index: Int) -> List<Plot> {
-  var plots = fields.small_trial(4)
+  var plots = helpers.small_trial(4)
   plots[index].harvest = 1000.0
   plots
 }
@@ -251,7 +251,7 @@ test "a drowned row, column or corner is flagged, and is only left out on reques
   flood = each(Flood.all)
   var rng = random.new(1), sound_flags = 0
   for _ in 0..10 {
-    plots = fields.drown(fields.striped_trial(edit rng), plot => flood.covers(plot))
+    plots = helpers.drown(helpers.striped_trial(edit rng), plot => flood.covers(plot))
     kept = report_of(plots).plots
     expect kept.all(result => result.status is :used)
     expect kept.all(result => result.is_suspicious or not flood.covers(result.plot))
@@ -259,7 +259,7 @@ test "a drowned row, column or corner is flagged, and is only left out on reques
 
     flagged = Set.of(kept.filter(each => each.is_suspicious).map(each => each.plot.position()))
     excluded = analyze(plots, Options { exclude_suspicious: true }).report()
-    lost = report_of(fields.lose(plots, plot => flagged.has(plot.position())))
+    lost = report_of(helpers.lose(plots, plot => flagged.has(plot.position())))
     expect excluded.varieties == lost.varieties and excluded.fertility_map == lost.fertility_map
   }
 
@@ -268,7 +268,7 @@ test "a drowned row, column or corner is flagged, and is only left out on reques
 
 test "a lower limit flags more plots, and asking to exclude them doesn't change which" {
   seed = each(0..4)
-  plots = fields.small_trial(seed)
+  plots = helpers.small_trial(seed)
   kept = analyze(plots, Options { suspicion_limit: 2.0 }).report()
   excluded = analyze(plots, Options { suspicion_limit: 2.0, exclude_suspicious: true }).report()
   flags = kept.plots.map(result => result.is_suspicious)
@@ -281,16 +281,16 @@ test "a lower limit flags more plots, and asking to exclude them doesn't change 
 
 test "the lowest limit flags about 1 clean plot in 20" {
   var rng = random.new(1)
-  layout = fields.planted(fields.blocks(edit rng, 200, 3), 20)
-  plots = fields.harvested(edit rng, layout, List.filled_by(200, _ => 4.0 * rng.normal()), 2.0)
+  layout = helpers.planted(helpers.blocks(edit rng, 200, 3), 20)
+  plots = helpers.harvested(edit rng, layout, List.filled_by(200, _ => 4.0 * rng.normal()), 2.0)
   report = analyze(plots, Options { suspicion_limit: 2.0 }).report()
   expect 15 <= report.plots.count(result => result.is_suspicious) <= 40
 }
 
 test "a mistake in the only repeated variety is flagged, and excluding it refuses the trial" {
   var rng = random.new(1)
-  layout = fields.planted(List.filled_by(36, cell => cell % 35), 6)
-  var plots = fields.harvested(edit rng, layout, List.filled(35, 0.0), 2.0)
+  layout = helpers.planted(List.filled_by(36, cell => cell % 35), 6)
+  var plots = helpers.harvested(edit rng, layout, List.filled(35, 0.0), 2.0)
   plots[35].harvest = 1000.0
   expect report_of(plots).plots[35].is_suspicious
   expect analyze(plots, Options { exclude_suspicious: true }) fails :no_replication
@@ -305,9 +305,9 @@ test "a variety whose only plot is excluded gets no rank" {
 
 test "excluding suspicious plots keeps a variety that's far ahead in all of its plots" {
   var rng = random.new(1)
-  layout = fields.planted(fields.blocks(edit rng, 200, 3), 20)
+  layout = helpers.planted(helpers.blocks(edit rng, 200, 3), 20)
   effects = List.filled_by(200, variety => if variety == 7 { 15.0 } else { rng.normal() })
-  plots = fields.harvested(edit rng, layout, effects, 2.0)
+  plots = helpers.harvested(edit rng, layout, effects, 2.0)
   report = analyze(plots, Options { exclude_suspicious: true }).report()
   expect report.result(7).plot_count == 3 and report.standing(7).rank == 1
 }
@@ -321,7 +321,7 @@ test "two plots that agree are kept, and their variety's odd one is excluded" {
   )
   var rng = random.new(1), right = 0
   for _ in 0..100 {
-    var plots = fields.on_level_soil(edit rng, fields.planted(fields.blocks(edit rng, 30, 3), 6))
+    var plots = helpers.on_level_soil(edit rng, helpers.planted(helpers.blocks(edit rng, 30, 3), 6))
     own = List.filled_by(90, index => index).filter(index => plots[index].variety == 7)
     for at, index in own { plots[index].harvest = harvests[at] }
     report = analyze(plots, Options { exclude_suspicious: true }).report()
@@ -334,8 +334,8 @@ test "two plots that agree are kept, and their variety's odd one is excluded" {
 
 test "excluding suspicious plots keeps the few varieties that survived a frost" {
   var rng = random.new(1)
-  layout = fields.planted(fields.blocks(edit rng, 40, 3), 12)
-  var plots = fields.harvested(edit rng, layout, List.filled(40, 0.0), 2.0)
+  layout = helpers.planted(helpers.blocks(edit rng, 40, 3), 12)
+  var plots = helpers.harvested(edit rng, layout, List.filled(40, 0.0), 2.0)
   for edit plot in plots {
     if plot.variety >= 6 { plot.harvest = 0.0 }
   }
@@ -345,7 +345,7 @@ test "excluding suspicious plots keeps the few varieties that survived a frost" 
 }
 
 test "a supported comparison is the difference between the adjusted yields" {
-  analysis = analyze(fields.small_trial(1), Options {})
+  analysis = analyze(helpers.small_trial(1), Options {})
   report = analysis.report()
   :supported(difference) = analysis.compare(3, 8) else panic("the blocks are randomized")
   expect difference.value.is_near(report.adjusted(3) - report.adjusted(8), 1e-9)
@@ -356,7 +356,7 @@ test "a supported comparison is the difference between the adjusted yields" {
 }
 
 test "a variety that was lost can't be compared, and one that wasn't planted is a mistake" {
-  analysis = analyze(fields.lose(fields.small_trial(1), plot => plot.variety == 5), Options {})
+  analysis = analyze(helpers.lose(helpers.small_trial(1), plot => plot.variety == 5), Options {})
   expect analysis.compare(5, 6) == :no_plots
   expect analysis.compare(6, 5) == :no_plots
   expect analysis.compare(6, 77) fails UnknownVariety { variety: 77 }
@@ -365,11 +365,12 @@ test "a variety that was lost can't be compared, and one that wasn't planted is 
 
 test "losing the one plot that links two trials separates them" {
   var rng = random.new(1)
-  varieties = fields.blocks(edit rng, 10, 3) + fields.blocks(edit rng, 10, 3).map(v => v + 10) + [0]
-  plots = fields.harvested(edit rng, fields.planted(varieties, 10), List.filled(20, 0.0), 1.0)
+  varieties =
+    helpers.blocks(edit rng, 10, 3) + helpers.blocks(edit rng, 10, 3).map(v => v + 10) + [0]
+  plots = helpers.harvested(edit rng, helpers.planted(varieties, 10), List.filled(20, 0.0), 1.0)
   expect analyze(plots, Options {}).compare(1, 11) is :supported(_)
 
-  analysis = analyze(fields.lose(plots, plot => plot.row == 6), Options {})
+  analysis = analyze(helpers.lose(plots, plot => plot.row == 6), Options {})
   expect analysis.compare(1, 11) == :separated
   expect analysis.report().varieties.count(result => result.standing?.versus_leader == :separated)
     == 10
@@ -377,8 +378,8 @@ test "losing the one plot that links two trials separates them" {
 
 test "two trials are separated whether the line between them runs along rows or columns" {
   var rng = random.new(1)
-  varieties = fields.blocks(edit rng, 10, 3) + fields.blocks(edit rng, 10, 3).map(v => v + 10)
-  var plots = fields.harvested(edit rng, fields.planted(varieties, 10), List.filled(20, 0.0), 1.0)
+  varieties = helpers.blocks(edit rng, 10, 3) + helpers.blocks(edit rng, 10, 3).map(v => v + 10)
+  var plots = helpers.harvested(edit rng, helpers.planted(varieties, 10), List.filled(20, 0.0), 1.0)
   if each(false, true) {
     plots = plots.map(p => Plot { ..p, row: p.column, column: p.row })
   }
@@ -400,7 +401,7 @@ test "the default options are those in the README" {
 test "by default, varieties in solid patches get no difference from each other or the leader" {
   var rng = random.new(1)
   effects = List.filled_by(10, variety => if variety == 4 { 30.0 } else { 0.0 })
-  plots = fields.harvested(edit rng, fields.planted(fields.solid_patches(), 12), effects, 2.0)
+  plots = helpers.harvested(edit rng, helpers.planted(helpers.solid_patches(), 12), effects, 2.0)
   analysis = analyze(plots, Options {})
   report = analysis.report()
   expect report.varieties[0].variety == 4
@@ -415,7 +416,7 @@ test "by default, varieties in solid patches get no difference from each other o
 }
 
 test "the caller chooses how much efficiency is enough" {
-  plots = fields.small_trial(1)
+  plots = helpers.small_trial(1)
   :confounded(efficiency) = analyze(plots, Options { min_efficiency: 1.0 }).compare(3, 8)
     else panic("no real layout is perfect")
   expect analyze(plots, Options { min_efficiency: efficiency }).compare(3, 8) is :supported(_)
@@ -639,7 +640,7 @@ test "in any odd trial, raising one set's yields moves nothing but that set" (
 }
 
 test "plots at the ends of the coordinates' range are analyzed" {
-  var plots = fields.small_trial(1)
+  var plots = helpers.small_trial(1)
   (plots[0].row, plots[0].column) = (i32.min_value(), i32.max_value())
   (plots[1].row, plots[1].column) = (i32.max_value(), i32.min_value())
   report = report_of(plots)
@@ -650,7 +651,7 @@ test "plots that are any distance away don't blur a field's soil or its layout" 
   set_time_limit(120s)
   var rng = random.new(seed)
   effects = List.filled_by(10, _ => 4.0 * rng.normal())
-  field = fields.harvested(edit rng, fields.planted(fields.solid_patches(), 12), effects, 2.0)
+  field = helpers.harvested(edit rng, helpers.planted(helpers.solid_patches(), 12), effects, 2.0)
 
   // The check gets one or two more plots, from 10 to a billion rows or columns away.
   var plots = copy field

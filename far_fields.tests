@@ -2,7 +2,7 @@
 
 import random { Rng }
 import ./fairfield { analyze, analyze_with_sets }
-import ./fields
+import ./helpers
 import ./options { Options }
 import ./trial { Plot }
 
@@ -11,7 +11,8 @@ import ./trial { Plot }
 fn grid(edit rng: Rng, side: Int, blocks: Int) -> List<Plot> {
   var plots = List<Plot>()
   for at in 0..side * side {
-    field = fields.on_level_soil(edit rng, fields.planted(fields.blocks(edit rng, 20, blocks), 8))
+    field =
+      helpers.on_level_soil(edit rng, helpers.planted(helpers.blocks(edit rng, 20, blocks), 8))
     is_odd = at == (side - 1) / 2 * (side + 1)
     plots.append(field.map(plot => Plot {
       row: plot.row + i32(at / side * 1000),
@@ -29,7 +30,7 @@ test "a far-off field that shares no variety isn't compared with the others" {
   (side, blocks) = each((4, 2), (5, 2), (3, 1))
   var rng = random.new(1)
   plots = grid(edit rng, side, blocks)
-  named = analyze_with_sets(plots, fields.named(100, 120, 1), Options {})
+  named = analyze_with_sets(plots, helpers.named(100, 120, 1), Options {})
   expect named.compare(100, 0) == :separated and named.compare(1, 0) is :supported(_)
   expect named.compare_sets(1, 0) == :separated and named.percentage(104, 0) == :separated
 
@@ -42,7 +43,7 @@ test "an unlinked field is separated from neighbors that are 17 away, but not 16
   var rng = random.new(1), plots = List<Plot>()
   gap = each(16, 17)
   for at in 0..9 {
-    field = fields.on_level_soil(edit rng, fields.planted(fields.blocks(edit rng, 20, 2), 8))
+    field = helpers.on_level_soil(edit rng, helpers.planted(helpers.blocks(edit rng, 20, 2), 8))
     plots.append(field.map(plot => Plot {
       ..plot,
       row: plot.row + i32(at / 3 * (4 + gap)),
@@ -76,10 +77,10 @@ test "three shared varieties link a far-off field, until their plots there are l
   has_checks = each(true, false)
   plots =
     grid(edit rng, 4, 2).map(plot => if has_checks { with_checks(plot) } else { with_guests(plot) })
-  pairs = fields.named(100, 120, 1)
+  pairs = helpers.named(100, 120, 1)
   expect analyze_with_sets(plots, pairs, Options {}).compare_sets(1, 0) is :supported(_)
 
-  unlinked = fields.lose(plots, plot => is_in_odd_field(plot) and plot.variety % 100 < 3)
+  unlinked = helpers.lose(plots, plot => is_in_odd_field(plot) and plot.variety % 100 < 3)
   expect analyze_with_sets(unlinked, pairs, Options {}).compare_sets(1, 0) == :separated
 }
 
@@ -88,7 +89,7 @@ test "a far-off field that only three checks link still has some of its soil tak
   var rng = random.new(1), total = 0.0
   for _ in 0..40 {
     plots = grid(edit rng, 4, 2).map(with_checks)
-    analysis = analyze_with_sets(plots, fields.named(100, 120, 1), Options {})
+    analysis = analyze_with_sets(plots, helpers.named(100, 120, 1), Options {})
     :supported(lead) = analysis.compare_sets(1, 0) else panic("the checks link them")
 
     // Set 1 lacks the first three varieties, which are a little below the average.

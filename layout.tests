@@ -1,10 +1,10 @@
 import random
-import ./fields
+import ./helpers
 import ./model/design { Planting }
 import ./model/surface { Position }
 
 fn layout_of(varieties: [Int], columns: Int) -> Layout {
-  plots = fields.planted(varieties, columns)
+  plots = helpers.planted(varieties, columns)
   Layout.new(Design.new(plots.map(plot => Planting {
     position: plot.position(),
     variety: plot.variety,
@@ -14,7 +14,7 @@ fn layout_of(varieties: [Int], columns: Int) -> Layout {
 test "sets of solid patches are confounded in a field of any size, however they're mixed" {
   set_time_limit(120s)
   side = each(12, 48, 96)
-  design = Design.new(fields.planted(fields.solid_patches(side), side).map(plot => {
+  design = Design.new(helpers.planted(helpers.solid_patches(side), side).map(plot => {
     Planting { position: plot.position(), variety: plot.variety }
   }))
 
@@ -28,7 +28,7 @@ test "sets of solid patches are confounded in a field of any size, however they'
 
 test "randomized blocks support every comparison" {
   var rng = random.new(1)
-  layout = layout_of(fields.blocks(edit rng, 30, each(2, 4)), each(10, 30, 120))
+  layout = layout_of(helpers.blocks(edit rng, 30, each(2, 4)), each(10, 30, 120))
   for a in 0..30 {
     for b in 0..30 {
       expect not layout.separates(a, b) and layout.efficiency(a, b) > 0.5
@@ -42,7 +42,7 @@ test "scattered checks support comparing varieties that have one plot each" {
 }
 
 test "varieties in solid patches are confounded with the soil, even if a check spans the field" {
-  layout = layout_of(fields.solid_patches(), 12)
+  layout = layout_of(helpers.solid_patches(), 12)
   for a in 0..9 {
     for b in 0..a {
       expect not layout.separates(a, b) and layout.efficiency(a, b) < 0.5
@@ -53,7 +53,7 @@ test "varieties in solid patches are confounded with the soil, even if a check s
 test "neighboring solid patches are confounded in a field of any size" {
   set_time_limit(120s)
   side = each(44, 48, 96, 200)
-  layout = layout_of(fields.solid_patches(side), side)
+  layout = layout_of(helpers.solid_patches(side), side)
   across = side / 4
   for a in 0..across * across {
     if a % across > 0 {
@@ -110,7 +110,7 @@ test "randomized blocks support comparisons in a field of any size" {
   side = each(44, 48, 96, 200)
   count = each(6, (side * side).ceil_div(3))
   layout =
-    layout_of(fields.blocks(edit rng, count, (side * side).ceil_div(count))[..side * side], side)
+    layout_of(helpers.blocks(edit rng, count, (side * side).ceil_div(count))[..side * side], side)
   supported = List.filled_by(count, a => (a, (a + 1) % count)).count(((a, b)) => {
     not layout.separates(a, b) and layout.efficiency(a, b) >= 0.5
   })

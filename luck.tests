@@ -3,7 +3,7 @@
 
 import random
 import ./fairfield { analyze }
-import ./fields
+import ./helpers
 import ./options { Options }
 
 // Each is a number of trials.
@@ -19,9 +19,9 @@ data Outcomes {
 fn outcomes_of(plot_count: Int, factor: F64) -> Outcomes {
   var rng = random.new(5), outcomes = Outcomes {}
   for _ in 0..50 {
-    layout = fields.planted(fields.blocks(edit rng, 20, 3), 10)
+    layout = helpers.planted(helpers.blocks(edit rng, 20, 3), 10)
     effects = List.filled_by(20, variety => if variety == 0 { 0.0 } else { 4.0 * rng.normal() })
-    var plots = fields.harvested(edit rng, layout, effects, 2.0)
+    var plots = helpers.harvested(edit rng, layout, effects, 2.0)
     var own = List.filled_by(60, index => index).filter(index => plots[index].variety == 0)
     rng.shuffle(edit own)
     for index in own[plot_count..] { plots[index].harvest = none }

@@ -2,7 +2,7 @@
 
 import random
 import ./fairfield { Analysis, UnknownSet, UnknownVariety, analyze_with_sets }
-import ./fields { named, square }
+import ./helpers { named, square }
 import ./options { Options }
 import ./trial { Membership, Plot }
 
@@ -45,7 +45,7 @@ test "a set's only ranked variety is exactly 100 percent of it, with no error" {
 }
 
 test "a variety that gave nothing is 0 percent of a set, but nothing is a percentage of it" {
-  analysis = analysis_of(fields.drown(square(), plot => plot.variety == 1), named(1, 2, 1))
+  analysis = analysis_of(helpers.drown(square(), plot => plot.variety == 1), named(1, 2, 1))
   expect is_close(analysis.percentage(1, 0), 0.0) and is_close(analysis.percentage(5, 0), 129.41)
   expect analysis.percentage(each(1, 5), 1) == :average_near_zero
 }
@@ -65,13 +65,13 @@ test "a variety that gave nothing on rich soil has a negative yield and a negati
 }
 
 test "a trial that gave nothing at all has no percentages" {
-  expect analysis_of(fields.drown(square()[..25], _ => true), []).percentage(1, 0)
+  expect analysis_of(helpers.drown(square()[..25], _ => true), []).percentage(1, 0)
     == :average_near_zero
 }
 
 test "an average has to be over two of its standard errors above zero" {
   // Variety 0 has one plot, so changing its yield moves its set's average and not the error.
-  var plots = fields.small_trial(1).map(plot => Plot { ..plot, variety: plot.variety + 1 })
+  var plots = helpers.small_trial(1).map(plot => Plot { ..plot, variety: plot.variety + 1 })
   (plots[20].variety, plots[20].harvest) = (0, 100.0)
   options = Options { min_efficiency: 0.0 }
   average = analyze_with_sets(plots, named(0, 1, 1), options).report().sets[1].average
@@ -95,7 +95,7 @@ test "a percentage isn't capped, and is only refused for its size if it would ov
 }
 
 test "one variety that stands apart separates every variety from its set" {
-  plots = fields.planted([0, 1, 2, 2, 1, 0, 3, 3], 8).map(plot => Plot { ..plot, harvest: 5.0 })
+  plots = helpers.planted([0, 1, 2, 2, 1, 0, 3, 3], 8).map(plot => Plot { ..plot, harvest: 5.0 })
   analysis = analyze_with_sets(plots, named(2, 4, 1), Options { min_efficiency: 0.0 })
   for variety in 0..4 { expect analysis.percentage(variety, 1) == :separated }
   expect analysis.percentage(3, 0) == :separated and is_close(analysis.percentage(2, 0), 100.0)
@@ -103,8 +103,8 @@ test "one variety that stands apart separates every variety from its set" {
 
 test "a solid patch is confounded with a set of them, by the caller's minimum" {
   var rng = random.new(1)
-  layout = fields.planted(fields.solid_patches(), 12)
-  plots = fields.harvested(edit rng, layout, List.filled(10, 0.0), 3.0)
+  layout = helpers.planted(helpers.solid_patches(), 12)
+  plots = helpers.harvested(edit rng, layout, List.filled(10, 0.0), 3.0)
   (pairs, variety) = (named(0, 3, 1), each(0, 7))
   :confounded(efficiency) =
     analysis_of(plots, pairs).percentage(variety, 1) else panic("they stand on different ground")
@@ -113,7 +113,7 @@ test "a solid patch is confounded with a set of them, by the caller's minimum" {
 }
 
 test "with one other variety in the set, the layout is judged just as for their difference" {
-  plots = fields.small_trial(1)
+  plots = helpers.small_trial(1)
   analysis =
     analyze_with_sets(plots, named(0, 1, 1) + named(1, 3, 2), Options { min_efficiency: 1.0 })
   (variety, set, other) = each((5, 1, 0), (1, 2, 2), (2, 2, 1))
@@ -122,7 +122,7 @@ test "with one other variety in the set, the layout is judged just as for their 
 }
 
 test "a check's excluded plot counts no more than a lost one, or one that was never listed" {
-  var plots = fields.small_trial(1)
+  var plots = helpers.small_trial(1)
   wrong = plots.find_where(plot => plot.variety == 0) else panic("it's planted")
   plots[wrong].harvest = 1000.0
   excluded = analyze_with_sets(plots, named(0, 3, 1), Options { exclude_suspicious: true })
@@ -140,9 +140,9 @@ test "a check's excluded plot counts no more than a lost one, or one that was ne
 // Sixty varieties in three blocks, of which the first two are checks.
 fn checked_trial(seed: Int) -> List<Plot> {
   var rng = random.new(seed)
-  layout = fields.planted(fields.blocks(edit rng, 60, 3), 12)
+  layout = helpers.planted(helpers.blocks(edit rng, 60, 3), 12)
   effects = List.filled_by(60, _ => 4.0 * rng.normal())
-  fields.harvested(edit rng, layout, effects, 3.0)
+  helpers.harvested(edit rng, layout, effects, 3.0)
 }
 
 fn percent_of_checks(analysis: Analysis, variety: Int) -> Estimate {

@@ -1,5 +1,5 @@
 import random { Rng }
-import ./fields
+import ./helpers
 import ./model/sets { Sets }
 import ./trial { Plot }
 
@@ -10,9 +10,9 @@ fn suspicious_plots(plots: [Plot], limit: F64 = 3.5, sets: Sets = Sets {}) -> Li
 
 fn clean_trial(seed: Int) -> List<Plot> {
   var rng = random.new(seed)
-  layout = fields.planted(fields.blocks(edit rng, 40, 3), 12)
+  layout = helpers.planted(helpers.blocks(edit rng, 40, 3), 12)
   effects = List.filled_by(40, _ => 4.0 * rng.normal())
-  fields.harvested(edit rng, layout, effects, 2.0)
+  helpers.harvested(edit rng, layout, effects, 2.0)
 }
 
 fn scale_harvest(edit plot: Plot, factor: F64) { plot.harvest = plot.harvest.map(h => h * factor) }
@@ -26,8 +26,8 @@ test "a misplaced decimal point is flagged, and its neighbors and replicates are
 
 test "a mistake in a corner is flagged, though the surface can bend to meet it" {
   var rng = random.new(each(0..5))
-  layout = fields.planted(fields.blocks(edit rng, 60, 2), 12)
-  var plots = fields.harvested(edit rng, layout, List.filled_by(60, _ => 4.0 * rng.normal()), 2.0)
+  layout = helpers.planted(helpers.blocks(edit rng, 60, 2), 12)
+  var plots = helpers.harvested(edit rng, layout, List.filled_by(60, _ => 4.0 * rng.normal()), 2.0)
   scale_harvest(edit plots[0], 10.0)
   expect suspicious_plots(plots) == [0]
 }
@@ -37,9 +37,9 @@ test "a mistake in the last row's only plot is flagged, and a sound plot there i
   (columns, is_turned, factor) = (each(10, 20), each(false, true), each(10.0, 2.0, 0.1, 0.0, 1.0))
   var rng = random.new(1), flagged = 0
   for _ in 0..100 {
-    layout = fields.planted(fields.blocks(edit rng, 27, 3), columns)
+    layout = helpers.planted(helpers.blocks(edit rng, 27, 3), columns)
     var plots =
-      fields.on_level_soil(edit rng, if is_turned { fields.turned(layout) } else { layout })
+      helpers.on_level_soil(edit rng, if is_turned { helpers.turned(layout) } else { layout })
     scale_harvest(edit plots[80], factor)
     flagged += Int(suspicious_plots(plots).has(80))
   }
@@ -51,8 +51,8 @@ test "a mistake in the only plot that's left of its row is flagged" {
   set_time_limit(120s)
   var rng = random.new(1), flagged = 0
   for _ in 0..100 {
-    field = fields.on_level_soil(edit rng, fields.planted(fields.blocks(edit rng, 24, 3), 9))
-    var plots = fields.lose(field, plot => plot.row == 3 and plot.column != 4)
+    field = helpers.on_level_soil(edit rng, helpers.planted(helpers.blocks(edit rng, 24, 3), 9))
+    var plots = helpers.lose(field, plot => plot.row == 3 and plot.column != 4)
     scale_harvest(edit plots[31], 10.0)
     flagged += Int(suspicious_plots(plots).has(31))
   }
@@ -94,7 +94,7 @@ test "a variety that's outstanding in every plot isn't suspicious" {
 // deviations, so it can't get a plot flagged by itself.
 fn faultless_trial(edit rng: Rng) -> List<Plot> {
   count = rng.between(60, 150)
-  layout = fields.planted(fields.blocks(edit rng, count, rng.between(2, 4)), 12)
+  layout = helpers.planted(helpers.blocks(edit rng, count, rng.between(2, 4)), 12)
   effects = List.filled_by(count, _ => 2.0 * rng.float())
   layout.map(plot => Plot {
     ..plot,
@@ -123,7 +123,7 @@ test "when most of a variety's plots agree, just its others are flagged" (seed: 
   var rng = random.new(seed)
   (count, replicates) = (rng.between(20, 40), rng.between(3, 7))
   slope = rng.float()
-  var plots = fields.planted(fields.blocks(edit rng, count, replicates), 12)
+  var plots = helpers.planted(helpers.blocks(edit rng, count, replicates), 12)
   for edit plot in plots {
     plot.harvest = quiet_harvest(edit rng, plot) + slope * F64(plot.row)
   }
@@ -147,8 +147,8 @@ test "when most of a variety's plots agree, just its others are flagged" (seed: 
 
 // Gives variety 7 these harvests, in a level trial with a block for each, and returns their flags.
 fn flags_for(edit rng: Rng, harvests: [F64], count: Int = 30, limit: F64 = 3.5) -> List<Bool> {
-  layout = fields.planted(fields.blocks(edit rng, count, harvests.size), 6)
-  var plots = fields.on_level_soil(edit rng, layout)
+  layout = helpers.planted(helpers.blocks(edit rng, count, harvests.size), 6)
+  var plots = helpers.on_level_soil(edit rng, layout)
   own = List.filled_by(plots.size, index => index).filter(index => plots[index].variety == 7)
   for at, index in own { plots[index].harvest = harvests[at] }
   found = suspicious_plots(plots, limit)
@@ -190,7 +190,7 @@ test "in a trial of ten varieties, the odd plot seldom hides in the noise that i
 
 test "zeros are no majority, and no majority decides about a zero" {
   var rng = random.new(1)
-  var plots = fields.on_level_soil(edit rng, fields.planted(fields.blocks(edit rng, 30, 3), 6))
+  var plots = helpers.on_level_soil(edit rng, helpers.planted(helpers.blocks(edit rng, 30, 3), 6))
   own = List.filled_by(90, index => index).filter(index => plots[index].variety == 7)
   (harvests, zeros) = each(([0.0, 0.0, 100.0], 2), ([0.0, 2.0, 3.0], 1), ([0.0, 130.0, 131.0], 1))
   for at, index in own { plots[index].harvest = harvests[at] }
@@ -209,9 +209,9 @@ fn quiet_harvest(edit rng: Rng, plot: Plot) -> F64 {
 // from a field of 1 to 12 rows. Returns the trial and their indexes.
 fn trial_with_lone_plots(edit rng: Rng) -> (List<Plot>, List<Int>) {
   (count, rows) = (rng.between(30, 50), rng.between(1, 12))
-  varieties = fields.blocks(edit rng, count, 3)
+  varieties = helpers.blocks(edit rng, count, 3)
   columns = varieties.size.ceil_div(rows)
-  var plots = fields.planted(varieties, columns), lone = List<Int>()
+  var plots = helpers.planted(varieties, columns), lone = List<Int>()
   var last_row = rows - 1, last_column = columns - 1
   for variety in 0..rng.between(1, 3) {
     index = varieties.find(variety) else panic("it's in each block")
@@ -231,7 +231,7 @@ fn trial_with_lone_plots(edit rng: Rng) -> (List<Plot>, List<Int>) {
   }
 
   for edit plot in plots { plot.harvest = quiet_harvest(edit rng, plot) }
-  (if rng.chance(0.5) { fields.turned(plots) } else { plots }, lone.sorted())
+  (if rng.chance(0.5) { helpers.turned(plots) } else { plots }, lone.sorted())
 }
 
 test "of plots that are alone in their lines, just the gross mistakes are flagged" (seed: u32) {
@@ -249,7 +249,8 @@ test "of plots that are alone in their lines, just the gross mistakes are flagge
 
 test "a lone mistake is flagged even if it's one of the only two plots that a variety has" {
   var rng = random.new(each(0..5))
-  var plots = fields.on_level_soil(edit rng, fields.planted(List.filled_by(41, at => at % 40), 10))
+  var plots =
+    helpers.on_level_soil(edit rng, helpers.planted(List.filled_by(41, at => at % 40), 10))
   scale_harvest(edit plots[40], 10.0)
   expect suspicious_plots(plots) == [40]
 }
@@ -257,8 +258,8 @@ test "a lone mistake is flagged even if it's one of the only two plots that a va
 test "a lone plot isn't suspicious for following a steep slope, or for its variety's merit" {
   var rng = random.new(each(0..5))
   (slope, merit) = each((20.0, 0.0), (0.0, 40.0))
-  layout = fields.planted(fields.blocks(edit rng, 27, 3), 20)
-  plots = fields.on_level_soil(edit rng, layout).map(plot => {
+  layout = helpers.planted(helpers.blocks(edit rng, 27, 3), 20)
+  plots = helpers.on_level_soil(edit rng, layout).map(plot => {
     rise = slope * F64(plot.row) + if plot.variety == layout[80].variety { merit } else { 0.0 }
     Plot { ..plot, harvest: plot.harvest.map(harvest => harvest + rise) }
   })
@@ -291,8 +292,8 @@ test "drowned ground of any shape is flagged, wherever it lies" (seed: u32) {
   (height, width) = [(1, 12), (rows, 1), (rng.between(2, 4), rng.between(2, 4))][rng.below(3)]
   (top, left) = (rng.below(rows - height + 1) * rng.below(2), rng.below(13 - width) * rng.below(2))
   drowned =
-    fields.drown(field, plot => 0 <= plot.row - top < height and 0 <= plot.column - left < width)
-  plots = fields.lose(drowned, _ => rng.chance(0.05))
+    helpers.drown(field, plot => 0 <= plot.row - top < height and 0 <= plot.column - left < width)
+  plots = helpers.lose(drowned, _ => rng.chance(0.05))
   expect suspicious_plots(plots) == zeros_in(plots)
 }
 
@@ -303,20 +304,20 @@ fn zeros_in(plots: [Plot]) -> List<Int> {
 test "a drowned column is flagged even if it holds all of a variety's plots" {
   var plots = clean_trial(1)
   for index in [4, 52, 64] { plots[index].variety = 40 }
-  plots = fields.drown(plots, plot => plot.column == 4)
+  plots = helpers.drown(plots, plot => plot.column == 4)
   expect suspicious_plots(plots) == zeros_in(plots)
 }
 
 test "a drowned row is flagged even if its varieties have no other plots" {
   var plots = clean_trial(1)
   for index in 0..12 { plots[index].variety = 40 + index }
-  plots = fields.drown(plots, plot => plot.row == 0)
+  plots = helpers.drown(plots, plot => plot.row == 0)
   expect suspicious_plots(plots) == zeros_in(plots)
 }
 
 test "zeros aren't flagged where the soil runs down to nothing" {
   var rng = random.new(each(0..5))
-  plots = fields.planted(fields.blocks(edit rng, 40, 3), 12).map(plot => {
+  plots = helpers.planted(helpers.blocks(edit rng, 40, 3), 12).map(plot => {
     Plot { ..plot, harvest: max(F64(plot.row) - 1.0 + 2.0 * rng.normal(), 0.0) }
   })
 
@@ -385,7 +386,7 @@ test "varieties that gave nothing, however many, change no other plot's flag" (s
   survivors = rng.between(1, 59)
   scale_harvest(edit plots[rng.below(plots.size)], 10.0)
 
-  absent = fields.lose(plots, plot => plot.variety >= survivors)
+  absent = helpers.lose(plots, plot => plot.variety >= survivors)
   dead = absent.map(plot => Plot { ..plot, harvest: plot.harvest else 0.0 })
   expect suspicious_plots(dead) == suspicious_plots(absent)
 }
@@ -400,8 +401,8 @@ test "at any limit, about as many clean plots are flagged as chance puts beyond 
   set_time_limit(120s)
   var rng = random.new(seed)
   count = rng.between(50, 150)
-  layout = fields.planted(fields.blocks(edit rng, count, rng.between(2, 4)), 12)
-  plots = fields.harvested(edit rng, layout, List.filled_by(count, _ => 4.0 * rng.normal()), 2.0)
+  layout = helpers.planted(helpers.blocks(edit rng, count, rng.between(2, 4)), 12)
+  plots = helpers.harvested(edit rng, layout, List.filled_by(count, _ => 4.0 * rng.normal()), 2.0)
 
   // These are the tails of the normal distribution.
   (limit, tail) = [(2.0, 0.0455), (2.2, 0.0278), (2.5, 0.0124), (3.0, 0.0027)][rng.below(4)]
@@ -417,8 +418,8 @@ test "yields with no noise aren't suspicious" {
 
 test "several mistakes in a much-repeated check are found in one round" {
   var rng = random.new(4)
-  layout = fields.planted(fields.blocks(edit rng, 3, 40), 12)
-  var plots = fields.harvested(edit rng, layout, [0.0, 3.0, 6.0], 2.0)
+  layout = helpers.planted(helpers.blocks(edit rng, 3, 40), 12)
+  var plots = helpers.harvested(edit rng, layout, [0.0, 3.0, 6.0], 2.0)
   checks = List.filled_by(120, index => index).filter(index => plots[index].variety == 0)
   bad: List<Int> = [checks[3], checks[20], checks[35]]
   for index in bad { scale_harvest(edit plots[index], 0.1) }
@@ -429,8 +430,8 @@ test "several mistakes in a much-repeated check are found in one round" {
 
 test "one round takes only the worse of a variety's two plots" {
   var rng = random.new(1)
-  layout = fields.planted(fields.blocks(edit rng, 60, 2), 12)
-  var plots = fields.harvested(edit rng, layout, List.filled_by(60, _ => 8.0 * rng.normal()), 2.0)
+  layout = helpers.planted(helpers.blocks(edit rng, 60, 2), 12)
+  var plots = helpers.harvested(edit rng, layout, List.filled_by(60, _ => 8.0 * rng.normal()), 2.0)
   scale_harvest(edit plots[30], 1.3)
   fit = Fit.new(plots.filter_map(plot => plot.observation()))
   expect fit.design.group(plots[30].variety).plots.all(plot => fit.surprises()[plot] > 3.5)
@@ -439,8 +440,8 @@ test "one round takes only the worse of a variety's two plots" {
 
 test "the search stops once no replicate is left to measure the noise" {
   var rng = random.new(1)
-  layout = fields.planted(List.filled_by(36, cell => cell % 35), 6)
-  var plots = fields.harvested(edit rng, layout, List.filled(35, 0.0), 2.0)
+  layout = helpers.planted(List.filled_by(36, cell => cell % 35), 6)
+  var plots = helpers.harvested(edit rng, layout, List.filled(35, 0.0), 2.0)
   scale_harvest(edit plots[20], 2.0)
   expect suspicious_plots(plots) == [20]
 
@@ -495,7 +496,7 @@ test "drowned ground is flagged however much of a set it holds" {
   var plots = clean_trial(1)
   for index in 0..12 { plots[index].variety = 40 + index }
   sets = Sets { named: Map.of_pairs(List.filled_by(each(1, 2, 12, 14), at => (51 - at, 1))) }
-  plots = fields.drown(plots, plot => plot.row == 0)
+  plots = helpers.drown(plots, plot => plot.row == 0)
   expect suspicious_plots(plots, sets: sets) == zeros_in(plots)
 }
 
@@ -505,7 +506,7 @@ test "neighboring zeros aren't flagged in a set that gives next to nothing" {
     plots[index] = Plot {
       ..plots[index],
       variety: 40 + at,
-      harvest: max(fields.soil(plots[index]) - 3.0, 0.0),
+      harvest: max(helpers.soil(plots[index]) - 3.0, 0.0),
     }
   }
 

@@ -2,7 +2,7 @@
 
 import random { Rng }
 import ./fairfield { Analysis, UnknownSet, analyze, analyze_with_sets }
-import ./fields { square }
+import ./helpers { square }
 import ./model/fit { Estimate }
 import ./options { Options }
 import ./ranking { Standing }
@@ -20,7 +20,7 @@ fn standing(report: Report, variety: Int) -> Standing {
   report.varieties.first_where(row => row.variety == variety)?.standing else panic("it's ranked")
 }
 
-fn square_pairs() -> List<Membership> { fields.named(4, 7, 2) + [pair(7, 3), pair(99, 4)] }
+fn square_pairs() -> List<Membership> { helpers.named(4, 7, 2) + [pair(7, 3), pair(99, 4)] }
 
 test "the list covers the whole trial, and gives each variety's set" {
   report = report_of(square(), square_pairs())
@@ -64,17 +64,17 @@ test "two sets of one variety each compare just as those varieties do" {
 }
 
 test "one variety that stands apart separates its set from any other, but not from itself" {
-  plots = fields.planted([0, 1, 2, 2, 1, 0, 3, 3], 8).map(plot => Plot { ..plot, harvest: 5.0 })
-  analysis = analyze_with_sets(plots, fields.named(2, 4, 1), Options { min_efficiency: 0.0 })
+  plots = helpers.planted([0, 1, 2, 2, 1, 0, 3, 3], 8).map(plot => Plot { ..plot, harvest: 5.0 })
+  analysis = analyze_with_sets(plots, helpers.named(2, 4, 1), Options { min_efficiency: 0.0 })
   expect analysis.compare_sets(0, 1) == :separated and analysis.compare_sets(1, 0) == :separated
   expect analysis.compare_sets(1, 1) is :supported(_)
 }
 
 test "sets of solid patches are confounded, by the caller's minimum" {
   var rng = random.new(1)
-  plots = fields.harvested(
+  plots = helpers.harvested(
     edit rng,
-    fields.planted(fields.solid_patches(), 12),
+    helpers.planted(helpers.solid_patches(), 12),
     List.filled(10, 0.0),
     3.0,
   )
@@ -93,11 +93,11 @@ test "with no sets named, set 0 holds the whole trial" {
 
 test "ties in a set share a rank, and the lowest number leads" {
   // Varieties 2 and 3 are parted from the others, and from each other.
-  plots = fields.planted([1, 0, 1, 0, 3, 3, 2, 2], 8).map(plot => {
+  plots = helpers.planted([1, 0, 1, 0, 3, 3, 2, 2], 8).map(plot => {
     Plot { ..plot, harvest: if plot.variety < 2 { 9.0 } else { 7.5 } }
   })
 
-  report = report_of(plots, fields.named(2, 4, 1))
+  report = report_of(plots, helpers.named(2, 4, 1))
   expect report.varieties.map(row => row.standing?.rank) == [1, 1, 3, 3]
   expect report.varieties.all(row => row.standing?.rank_in_set == 1)
   expect standing(report, 2).versus_set_leader is :supported(_)
@@ -127,8 +127,8 @@ test "every other refusal comes before a conflict" {
 
   // Here it's excluding a mistake that takes away the last replicate.
   var rng = random.new(1)
-  layout = fields.planted(List.filled_by(36, cell => cell % 35), 6)
-  plots = fields.harvested(edit rng, layout, List.filled(35, 0.0), 2.0)
+  layout = helpers.planted(List.filled_by(36, cell => cell % 35), 6)
+  plots = helpers.harvested(edit rng, layout, List.filled(35, 0.0), 2.0)
   plots[35].harvest = 1000.0
   expect analyze_with_sets(plots, conflicting, Options {
     exclude_suspicious: true,
@@ -137,12 +137,12 @@ test "every other refusal comes before a conflict" {
 
 // Sets 1 and 2 stand side by side with three checks, and set 2 is better by 10.
 fn two_sets(edit rng: Rng) -> List<Plot> {
-  layout = fields.planted(fields.side_by_side(edit rng), 12)
+  layout = helpers.planted(helpers.side_by_side(edit rng), 12)
   effects = List.filled_by(57, v => 4.0 * rng.normal() + if v < 30 { 0.0 } else { 10.0 })
-  fields.harvested(edit rng, layout, effects, 3.0)
+  helpers.harvested(edit rng, layout, effects, 3.0)
 }
 
-fn two_sets_pairs() -> List<Membership> { fields.named(3, 30, 1) + fields.named(30, 57, 2) }
+fn two_sets_pairs() -> List<Membership> { helpers.named(3, 30, 1) + helpers.named(30, 57, 2) }
 
 fn has_risen(before: Estimate?, after: Estimate?, rise: F64) -> Bool {
   before is some(old_one)
@@ -189,7 +189,8 @@ test "naming every variety as one set changes no estimate and no flag" {
   var rng = random.new(1)
   var plots = two_sets(edit rng)
   plots[40].harvest = 10.0
-  (named, unnamed) = (report_of(plots, fields.named(0, 57, 8)), analyze(plots, Options {}).report())
+  (named, unnamed) =
+    (report_of(plots, helpers.named(0, 57, 8)), analyze(plots, Options {}).report())
   expect named.plots == unnamed.plots and named.plots[40].is_suspicious
   expect named.fertility_map == unnamed.fertility_map
   expect named.varieties.map(row => row.standing) == unnamed.varieties.map(row => row.standing)
@@ -218,10 +219,10 @@ test "a set's only ranked variety isn't pulled at all" {
 
 // The same with no checks, and 30 varieties in each set.
 fn unlinked_sets(edit rng: Rng) -> Analysis {
-  layout = fields.planted(fields.side_by_side(edit rng, checks: 0), 12)
+  layout = helpers.planted(helpers.side_by_side(edit rng, checks: 0), 12)
   effects = List.filled_by(60, v => 4.0 * rng.normal() + if v < 30 { 0.0 } else { 10.0 })
-  plots = fields.harvested(edit rng, layout, effects, 3.0)
-  analyze_with_sets(plots, fields.named(0, 30, 1) + fields.named(30, 60, 2), Options {})
+  plots = helpers.harvested(edit rng, layout, effects, 3.0)
+  analyze_with_sets(plots, helpers.named(0, 30, 1) + helpers.named(30, 60, 2), Options {})
 }
 
 test "sets with no check in common are separated, and each is still ranked within itself" {
@@ -244,10 +245,10 @@ test "sets with no check in common are separated, and each is still ranked withi
 // Fifty-six varieties have three plots each, and twelve wild ones, which yield about 40, have one
 // each. Those fill the last row, unless all the plots are randomized together.
 fn wild_trial(edit rng: Rng, is_mixed: Bool) -> List<Plot> {
-  var varieties = fields.blocks(edit rng, 56, 3) + List.filled_by(12, at => 56 + at)
+  var varieties = helpers.blocks(edit rng, 56, 3) + List.filled_by(12, at => 56 + at)
   if is_mixed { rng.shuffle(edit varieties) }
   effects = List.filled_by(68, v => 4.0 * rng.normal() - if v < 56 { 0.0 } else { 60.0 })
-  fields.harvested(edit rng, fields.planted(varieties, 12), effects, 3.0)
+  helpers.harvested(edit rng, helpers.planted(varieties, 12), effects, 3.0)
 }
 
 test "a wild plot that yields like a crop is flagged, and few others are" {
@@ -257,7 +258,7 @@ test "a wild plot that yields like a crop is flagged, and few others are" {
     var plots = wild_trial(edit rng, is_mixed: true)
     wrong = plots.find_where(plot => plot.variety == 56) else panic("it's planted")
     plots[wrong].harvest = 100.0
-    results = report_of(plots, fields.named(56, 68, 1)).plots
+    results = report_of(plots, helpers.named(56, 68, 1)).plots
     found += Int(results[wrong].is_suspicious)
     others += results.count(result => result.is_suspicious and result.plot.variety != 56)
   }
@@ -267,15 +268,15 @@ test "a wild plot that yields like a crop is flagged, and few others are" {
 
 test "a drowned row is flagged though it's all of a set, and excluding it is like losing it" {
   var rng = random.new(each(0..10))
-  plots = fields.drown(wild_trial(edit rng, is_mixed: false), plot => plot.row == 14)
-  pairs = fields.named(56, 68, 1)
+  plots = helpers.drown(wild_trial(edit rng, is_mixed: false), plot => plot.row == 14)
+  pairs = helpers.named(56, 68, 1)
   report = analyze_with_sets(plots, pairs, Options { exclude_suspicious: true }).report()
   expect report.plots[168..].all(result => result.is_suspicious)
   expect report.sets[1] == SetResult { set: 1, variety_count: 0, plot_count: 0, average: none }
 
   flagged =
     Set.of(report.plots.filter(each => each.is_suspicious).map(each => each.plot.position()))
-  lost = report_of(fields.lose(plots, plot => flagged.has(plot.position())), pairs)
+  lost = report_of(helpers.lose(plots, plot => flagged.has(plot.position())), pairs)
   expect report.sets == lost.sets
   expect report.varieties == lost.varieties and report.fertility_map == lost.fertility_map
 }

@@ -1,10 +1,10 @@
 import random
-import ../fields
+import ../helpers
 import ../model/surface { Position }
 
 test "two trials side by side are separated until a variety is in both" {
   var rng = random.new(1)
-  var varieties = fields.blocks(edit rng, 10, 3) + fields.blocks(edit rng, 10, 3).map(v => v + 10)
+  var varieties = helpers.blocks(edit rng, 10, 3) + helpers.blocks(edit rng, 10, 3).map(v => v + 10)
   expect layout_of(varieties, 10).separates(0, 10)
   expect not layout_of(varieties, 10).separates(0, 9)
 
@@ -22,10 +22,10 @@ test "no two varieties are compared across fields that no shared variety links" 
   shift = rng.below(20)
   for at in 0..side * side {
     family = 3 * rng.below(3)
-    var varieties = fields.blocks(edit rng, 3, 2).map(variety => family + variety)
+    var varieties = helpers.blocks(edit rng, 3, 2).map(variety => family + variety)
     if rng.below(side * side) == 0 { varieties.push(rng.below(9)) }
     (top, left) = (at / side * distance, at % side * distance + at / side * shift)
-    for plot in fields.planted(varieties, 3) {
+    for plot in helpers.planted(varieties, 3) {
       position = Position { row: plot.row + i32(top), column: plot.column + i32(left) }
       plantings.push(Planting { position, variety: plot.variety })
     }
