@@ -167,8 +167,7 @@ test "a mistake that's alone in its row moves no yield once it's excluded" {
   (columns, factor) = each((10, 10.0), (10, 0.0), (20, 2.0), (20, 0.1))
   var rng = random.new(7), yields = Tally {}
   for _ in 0..50 {
-    layout = helpers.planted(helpers.blocks(edit rng, 27, 3), columns)
-    var plots = helpers.on_level_soil(edit rng, layout)
+    var plots = helpers.level_trial(edit rng, 27, 3, columns)
     plots[80].harvest = plots[80].harvest.map(harvest => harvest * factor)
     report = analyze(plots, Options { exclude_suspicious: true }).report()
     expect report.average_yield.is_near(100.0, 1.5)
@@ -613,9 +612,7 @@ test "beside many varieties that gave little, the larger noise of the sound ones
   set_time_limit(120s)
   var rng = random.new(7), flagged = 0
   for _ in 0..20 {
-    layout = helpers.planted(helpers.blocks(edit rng, 40, 3), 12)
-    var plots =
-      helpers.harvested(edit rng, layout, List.filled_by(40, _ => 4.0 * rng.normal()), 2.0)
+    var plots = helpers.block_trial(edit rng, 40, 3, 12)
     for edit plot in plots {
       if plot.variety >= 12 { plot.harvest = plot.harvest.map(harvest => 0.03 * harvest) }
     }

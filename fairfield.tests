@@ -1,19 +1,13 @@
 import random
-import ./helpers
+import ./helpers { report_of, standing_of }
 import ./model/fit { Estimate }
-import ./ranking { Standing, VarietyResult }
-
-fn report_of(plots: [Plot]) -> Report { analyze(plots, Options {}).report() }
+import ./ranking { VarietyResult }
 
 fn Report.result(self, variety: Int) -> VarietyResult {
   @varieties.first_where(result => result.variety == variety) else panic("it was planted")
 }
 
-fn Report.standing(self, variety: Int) -> Standing {
-  @result(variety).standing else panic("it has used plots")
-}
-
-fn Report.adjusted(self, variety: Int) -> F64 { @standing(variety).adjusted_yield.value }
+fn Report.adjusted(self, variety: Int) -> F64 { standing_of(self, variety).adjusted_yield.value }
 
 fn mean_harvest(plots: [Plot], variety: Int) -> F64 {
   harvests = plots.filter(plot => plot.variety == variety).filter_map(plot => plot.harvest)
@@ -53,8 +47,8 @@ test "a variety with one plot is pulled further toward the average than one with
 
   report = report_of(plots)
   expect report.average_yield < report.adjusted(20) < report.adjusted(0) - 1.0 < 104.0
-  expect report.standing(20).adjusted_yield.standard_error
-    > report.standing(0).adjusted_yield.standard_error
+  expect standing_of(report, 20).adjusted_yield.standard_error
+    > standing_of(report, 0).adjusted_yield.standard_error
 }
 
 test "a lost plot counts as if it had never been listed" (seed: u8) {
@@ -128,7 +122,7 @@ test "equal yields share the first rank" {
   harvest = each(0.0, 7.5)
   report = report_of(helpers.small_trial(1).map(plot => Plot { ..plot, harvest }))
   for variety in 0..12 {
-    expect report.standing(variety).rank == 1 and report.adjusted(variety) == harvest
+    expect standing_of(report, variety).rank == 1 and report.adjusted(variety) == harvest
   }
 }
 
@@ -138,8 +132,8 @@ test "tied varieties are listed by number, and the first is the leader" {
 
   // Variety 1 is planted first, and variety 0 is parted from it.
   plots = helpers.planted([1, 1, 0, 0], 4).map(plot => Plot { ..plot, harvest: 7.5 })
-  expect report_of(plots).standing(0).versus_leader is :supported(_)
-  expect report_of(plots).standing(1).versus_leader == :separated
+  expect standing_of(report_of(plots), 0).versus_leader is :supported(_)
+  expect standing_of(report_of(plots), 1).versus_leader == :separated
 }
 
 test "the unit, the order of the plots and the field's orientation change nothing" {
@@ -160,9 +154,7 @@ test "the unit, the order of the plots and the field's orientation change nothin
 
 test "the fertility map follows the soil, even under lost plots" {
   var rng = random.new(each(0..3))
-  layout = helpers.planted(helpers.blocks(edit rng, 40, 4), 16)
-  effects = List.filled_by(40, _ => 4.0 * rng.normal())
-  plots = helpers.lose(helpers.harvested(edit rng, layout, effects, 1.0), plot => {
+  plots = helpers.lose(helpers.block_trial(edit rng, 40, 4, 16, noise: 1.0), plot => {
     plot.row == 4 and plot.column % 2 == 1
   })
 
@@ -281,16 +273,13 @@ test "a lower limit flags more plots, and asking to exclude them doesn't change 
 
 test "the lowest limit flags about 1 clean plot in 20" {
   var rng = random.new(1)
-  layout = helpers.planted(helpers.blocks(edit rng, 200, 3), 20)
-  plots = helpers.harvested(edit rng, layout, List.filled_by(200, _ => 4.0 * rng.normal()), 2.0)
+  plots = helpers.block_trial(edit rng, 200, 3, 20)
   report = analyze(plots, Options { suspicion_limit: 2.0 }).report()
   expect 15 <= report.plots.count(result => result.is_suspicious) <= 40
 }
 
 test "a mistake in the only repeated variety is flagged, and excluding it refuses the trial" {
-  var rng = random.new(1)
-  layout = helpers.planted(List.filled_by(36, cell => cell % 35), 6)
-  var plots = helpers.harvested(edit rng, layout, List.filled(35, 0.0), 2.0)
+  var plots = helpers.one_pair_trial()
   plots[35].harvest = 1000.0
   expect report_of(plots).plots[35].is_suspicious
   expect analyze(plots, Options { exclude_suspicious: true }) fails :no_replication
@@ -309,7 +298,7 @@ test "excluding suspicious plots keeps a variety that's far ahead in all of its 
   effects = List.filled_by(200, variety => if variety == 7 { 15.0 } else { rng.normal() })
   plots = helpers.harvested(edit rng, layout, effects, 2.0)
   report = analyze(plots, Options { exclude_suspicious: true }).report()
-  expect report.result(7).plot_count == 3 and report.standing(7).rank == 1
+  expect report.result(7).plot_count == 3 and standing_of(report, 7).rank == 1
 }
 
 test "two plots that agree are kept, and their variety's odd one is excluded" {
@@ -321,7 +310,7 @@ test "two plots that agree are kept, and their variety's odd one is excluded" {
   )
   var rng = random.new(1), right = 0
   for _ in 0..100 {
-    var plots = helpers.on_level_soil(edit rng, helpers.planted(helpers.blocks(edit rng, 30, 3), 6))
+    var plots = helpers.level_trial(edit rng, 30, 3, 6)
     own = List.filled_by(90, index => index).filter(index => plots[index].variety == 7)
     for at, index in own { plots[index].harvest = harvests[at] }
     report = analyze(plots, Options { exclude_suspicious: true }).report()
@@ -380,9 +369,7 @@ test "two trials are separated whether the line between them runs along rows or 
   var rng = random.new(1)
   varieties = helpers.blocks(edit rng, 10, 3) + helpers.blocks(edit rng, 10, 3).map(v => v + 10)
   var plots = helpers.harvested(edit rng, helpers.planted(varieties, 10), List.filled(20, 0.0), 1.0)
-  if each(false, true) {
-    plots = plots.map(p => Plot { ..p, row: p.column, column: p.row })
-  }
+  if each(false, true) { plots = helpers.turned(plots) }
 
   // No option makes such a comparison acceptable.
   analysis = analyze(plots, Options { min_efficiency: 0.0 })
@@ -406,7 +393,7 @@ test "by default, varieties in solid patches get no difference from each other o
   report = analysis.report()
   expect report.varieties[0].variety == 4
   for a in 0..9 {
-    expect (report.standing(a).versus_leader is :confounded(_)) == (a != 4)
+    expect (standing_of(report, a).versus_leader is :confounded(_)) == (a != 4)
     for b in 0..9 {
       if a != b {
         expect analysis.compare(a, b) is :confounded(share) and 0.0 < share < 0.5
@@ -633,7 +620,7 @@ test "in any odd trial, raising one set's yields moves nothing but that set" (
   expect after.fertility_map == before.fertility_map
   for result in before.varieties {
     was = result.standing?.adjusted_yield else continue
-    now = after.standing(result.variety).adjusted_yield
+    now = standing_of(after, result.variety).adjusted_yield
     expect now.value.is_near(was.value + if result.set == sets[0] { 1000.0 } else { 0.0 }, 1e-9)
     expect now.standard_error == was.standard_error
   }
@@ -644,7 +631,7 @@ test "plots at the ends of the coordinates' range are analyzed" {
   (plots[0].row, plots[0].column) = (i32.min_value(), i32.max_value())
   (plots[1].row, plots[1].column) = (i32.max_value(), i32.min_value())
   report = report_of(plots)
-  for variety in 0..12 { expect is_sound(report.standing(variety).adjusted_yield) }
+  for variety in 0..12 { expect is_sound(standing_of(report, variety).adjusted_yield) }
 }
 
 test "plots that are any distance away don't blur a field's soil or its layout" (seed: u32) {

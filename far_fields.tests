@@ -6,19 +6,26 @@ import ./helpers
 import ./options { Options }
 import ./trial { Plot }
 
-// A square grid of fields, whose corners are 1,000 apart. Each has blocks of varieties 0 to 19,
-// eight to a row. But one near the middle has 100 to 119, on soil that gives 20 more.
-fn grid(edit rng: Rng, side: Int, blocks: Int) -> List<Plot> {
+// A square grid of fields, whose corners are `down` rows and `across` columns apart. Each has
+// blocks of varieties 0 to 19, eight to a row. But one near the middle has 100 to 119, on soil that
+// gives `richer_by` more.
+fn grid(
+  edit rng: Rng,
+  side: Int,
+  blocks: Int,
+  down: Int = 1000,
+  across: Int = 1000,
+  richer_by: F64 = 20.0,
+) -> List<Plot> {
   var plots = List<Plot>()
   for at in 0..side * side {
-    field =
-      helpers.on_level_soil(edit rng, helpers.planted(helpers.blocks(edit rng, 20, blocks), 8))
+    field = helpers.level_trial(edit rng, 20, blocks, 8)
     is_odd = at == (side - 1) / 2 * (side + 1)
     plots.append(field.map(plot => Plot {
-      row: plot.row + i32(at / side * 1000),
-      column: plot.column + i32(at % side * 1000),
+      row: plot.row + i32(at / side * down),
+      column: plot.column + i32(at % side * across),
       variety: plot.variety + 100 * Int(is_odd),
-      harvest: plot.harvest.map(harvest => harvest + 20.0 * F64(Int(is_odd))),
+      harvest: plot.harvest.map(harvest => harvest + richer_by * F64(Int(is_odd))),
     }))
   }
 
@@ -40,18 +47,9 @@ test "a far-off field that shares no variety isn't compared with the others" {
 }
 
 test "an unlinked field is separated from neighbors that are 17 away, but not 16" {
-  var rng = random.new(1), plots = List<Plot>()
+  var rng = random.new(1)
   gap = each(16, 17)
-  for at in 0..9 {
-    field = helpers.on_level_soil(edit rng, helpers.planted(helpers.blocks(edit rng, 20, 2), 8))
-    plots.append(field.map(plot => Plot {
-      ..plot,
-      row: plot.row + i32(at / 3 * (4 + gap)),
-      column: plot.column + i32(at % 3 * (7 + gap)),
-      variety: plot.variety + 100 * Int(at == 4),
-    }))
-  }
-
+  plots = grid(edit rng, 3, 2, down: 4 + gap, across: 7 + gap, richer_by: 0.0)
   analysis = analyze(plots, Options {})
   across = analysis.compare(100, 0)
   expect if gap == 17 { across is :separated } else { across is :supported(_) }

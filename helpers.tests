@@ -1,6 +1,10 @@
-// Made-up trials whose truth is known.
+// What the tests share: made-up trials whose truth is known, and ways to change and analyze them.
 
 import random { Rng }
+import ./fairfield { Analysis, analyze_with_sets }
+import ./options { Options }
+import ./ranking { Standing }
+import ./report { Report }
 import ./trial { Membership, Plot }
 
 // Lays out varieties a row at a time, with no harvests yet.
@@ -63,12 +67,39 @@ pub fn turned(plots: [Plot]) -> List<Plot> {
   plots.map(plot => Plot { ..plot, row: plot.column, column: plot.row })
 }
 
+// Randomized blocks on the smooth soil, of varieties whose effects have a deviation of 4.
+pub fn block_trial(
+  edit rng: Rng,
+  count: Size,
+  replicates: Int,
+  columns: Int,
+  noise: F64 = 2.0,
+) -> List<Plot> {
+  layout = planted(blocks(edit rng, count, replicates), columns)
+  harvested(edit rng, layout, List.filled_by(count, _ => 4.0 * rng.normal()), noise)
+}
+
+// Randomized blocks on level soil.
+pub fn level_trial(edit rng: Rng, count: Int, replicates: Int, columns: Int) -> List<Plot> {
+  on_level_soil(edit rng, planted(blocks(edit rng, count, replicates), columns))
+}
+
 // Twelve varieties in four blocks, in a field of six rows.
 pub fn small_trial(seed: Int) -> List<Plot> {
   var rng = random.new(seed)
-  plots = planted(blocks(edit rng, 12, 4), 8)
-  effects = List.filled_by(12, _ => 4.0 * rng.normal())
-  harvested(edit rng, plots, effects, 2.0)
+  block_trial(edit rng, 12, 4, 8)
+}
+
+// Three blocks, twelve plots to a row.
+pub fn three_blocks(seed: Int, count: Size = 40, noise: F64 = 2.0) -> List<Plot> {
+  var rng = random.new(seed)
+  block_trial(edit rng, count, 3, 12, noise)
+}
+
+// Thirty-five equal varieties, of which only variety 0 is repeated, in the first and last plots.
+pub fn one_pair_trial() -> List<Plot> {
+  var rng = random.new(1)
+  harvested(edit rng, planted(List.filled_by(36, cell => cell % 35), 6), List.filled(35, 0.0), 2.0)
 }
 
 // A Latin square of five varieties with no noise, and a lost plot each of varieties 6 and 7.
@@ -127,4 +158,16 @@ pub fn drown(plots: [Plot], is_drowned: fn(Plot) -> Bool) -> List<Plot> {
 
 pub fn lose(plots: [Plot], is_lost: fn(Plot) -> Bool) -> List<Plot> {
   plots.map(plot => if is_lost(plot) { Plot { ..plot, harvest: none } } else { plot })
+}
+
+pub fn analysis_of(plots: [Plot], pairs: [Membership] = []) -> Analysis {
+  analyze_with_sets(plots, pairs, Options {})
+}
+
+pub fn report_of(plots: [Plot], pairs: [Membership] = []) -> Report {
+  analysis_of(plots, pairs).report()
+}
+
+pub fn standing_of(report: Report, variety: Int) -> Standing {
+  report.varieties.first_where(row => row.variety == variety)?.standing else panic("it's ranked")
 }

@@ -2,13 +2,9 @@
 
 import random
 import ./fairfield { Analysis, UnknownSet, UnknownVariety, analyze_with_sets }
-import ./helpers { named, square }
+import ./helpers { analysis_of, named, square, three_blocks }
 import ./options { Options }
 import ./trial { Membership, Plot }
-
-fn analysis_of(plots: [Plot], pairs: [Membership]) -> Analysis {
-  analyze_with_sets(plots, pairs, Options {})
-}
 
 fn square_in_sets() -> Analysis { analysis_of(square(), named(4, 7, 2) + named(7, 8, 3)) }
 
@@ -137,21 +133,13 @@ test "a check's excluded plot counts no more than a lost one, or one that was ne
   }
 }
 
-// Sixty varieties in three blocks, of which the first two are checks.
-fn checked_trial(seed: Int) -> List<Plot> {
-  var rng = random.new(seed)
-  layout = helpers.planted(helpers.blocks(edit rng, 60, 3), 12)
-  effects = List.filled_by(60, _ => 4.0 * rng.normal())
-  helpers.harvested(edit rng, layout, effects, 3.0)
-}
-
 fn percent_of_checks(analysis: Analysis, variety: Int) -> Estimate {
   :supported(percent) = analysis.percentage(variety, 1) else panic("the blocks are randomized")
   percent
 }
 
 test "two checks add up to 200 percent, and each has half the error of their difference" {
-  analysis = analysis_of(checked_trial(each(0..10)), named(0, 2, 1))
+  analysis = analysis_of(three_blocks(each(0..10), 60, noise: 3.0), named(0, 2, 1))
   (first, second) = (percent_of_checks(analysis, 0), percent_of_checks(analysis, 1))
   expect (first.value + second.value).is_near(200.0, 1e-9)
 
@@ -164,7 +152,7 @@ test "two checks add up to 200 percent, and each has half the error of their dif
 }
 
 test "percentages and their errors don't depend on the unit" {
-  (plots, factor) = (checked_trial(0), each(1000.0, 1e290, 1e-290))
+  (plots, factor) = (three_blocks(0, 60, noise: 3.0), each(1000.0, 1e290, 1e-290))
   scaled = plots.map(plot => Plot { ..plot, harvest: plot.harvest.map(h => h * factor) })
   (before, after) = (analysis_of(plots, named(0, 2, 1)), analysis_of(scaled, named(0, 2, 1)))
   for variety in 0..60 {

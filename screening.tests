@@ -1,5 +1,5 @@
 import random { Rng }
-import ./helpers
+import ./helpers { three_blocks }
 import ./model/sets { Sets }
 import ./trial { Plot }
 
@@ -8,17 +8,10 @@ fn suspicious_plots(plots: [Plot], limit: F64 = 3.5, sets: Sets = Sets {}) -> Li
   List.filled_by(plots.size, index => index).filter(index => found.has(plots[index].position()))
 }
 
-fn clean_trial(seed: Int) -> List<Plot> {
-  var rng = random.new(seed)
-  layout = helpers.planted(helpers.blocks(edit rng, 40, 3), 12)
-  effects = List.filled_by(40, _ => 4.0 * rng.normal())
-  helpers.harvested(edit rng, layout, effects, 2.0)
-}
-
 fn scale_harvest(edit plot: Plot, factor: F64) { plot.harvest = plot.harvest.map(h => h * factor) }
 
 test "a misplaced decimal point is flagged, and its neighbors and replicates aren't" {
-  var plots = clean_trial(1)
+  var plots = three_blocks(1)
   index = each(0, 53, 119)
   scale_harvest(edit plots[index], each(0.1, 10.0, 1e30))
   expect suspicious_plots(plots) == [index]
@@ -26,8 +19,7 @@ test "a misplaced decimal point is flagged, and its neighbors and replicates are
 
 test "a mistake in a corner is flagged, though the surface can bend to meet it" {
   var rng = random.new(each(0..5))
-  layout = helpers.planted(helpers.blocks(edit rng, 60, 2), 12)
-  var plots = helpers.harvested(edit rng, layout, List.filled_by(60, _ => 4.0 * rng.normal()), 2.0)
+  var plots = helpers.block_trial(edit rng, 60, 2, 12)
   scale_harvest(edit plots[0], 10.0)
   expect suspicious_plots(plots) == [0]
 }
@@ -37,9 +29,8 @@ test "a mistake in the last row's only plot is flagged, and a sound plot there i
   (columns, is_turned, factor) = (each(10, 20), each(false, true), each(10.0, 2.0, 0.1, 0.0, 1.0))
   var rng = random.new(1), flagged = 0
   for _ in 0..100 {
-    layout = helpers.planted(helpers.blocks(edit rng, 27, 3), columns)
-    var plots =
-      helpers.on_level_soil(edit rng, if is_turned { helpers.turned(layout) } else { layout })
+    var plots = helpers.level_trial(edit rng, 27, 3, columns)
+    if is_turned { plots = helpers.turned(plots) }
     scale_harvest(edit plots[80], factor)
     flagged += Int(suspicious_plots(plots).has(80))
   }
@@ -51,7 +42,7 @@ test "a mistake in the only plot that's left of its row is flagged" {
   set_time_limit(120s)
   var rng = random.new(1), flagged = 0
   for _ in 0..100 {
-    field = helpers.on_level_soil(edit rng, helpers.planted(helpers.blocks(edit rng, 24, 3), 9))
+    field = helpers.level_trial(edit rng, 24, 3, 9)
     var plots = helpers.lose(field, plot => plot.row == 3 and plot.column != 4)
     scale_harvest(edit plots[31], 10.0)
     flagged += Int(suspicious_plots(plots).has(31))
@@ -68,21 +59,21 @@ test "two mistakes side by side on the field's edge are flagged, and their neigh
 }
 
 test "a gross mistake doesn't hide a lesser one" {
-  var plots = clean_trial(2)
+  var plots = three_blocks(2)
   scale_harvest(edit plots[20], 100.0)
   scale_harvest(edit plots[77], 0.8)
   expect suspicious_plots(plots) == [20, 77]
 }
 
 test "lost plots that were recorded as zero are flagged, even if they're a tenth of the trial" {
-  var plots = clean_trial(1)
+  var plots = three_blocks(1)
   zeros = List.filled_by(12, n => n * 41 % 120).sorted()
   for index in zeros { plots[index].harvest = 0.0 }
   expect suspicious_plots(plots) == zeros
 }
 
 test "a variety that's outstanding in every plot isn't suspicious" {
-  var plots = clean_trial(3)
+  var plots = three_blocks(3)
   for edit plot in plots {
     if plot.variety == 7 { plot.harvest = plot.harvest.map(harvest => harvest + 40.0) }
   }
@@ -147,8 +138,7 @@ test "when most of a variety's plots agree, just its others are flagged" (seed: 
 
 // Gives variety 7 these harvests, in a level trial with a block for each, and returns their flags.
 fn flags_for(edit rng: Rng, harvests: [F64], count: Int = 30, limit: F64 = 3.5) -> List<Bool> {
-  layout = helpers.planted(helpers.blocks(edit rng, count, harvests.size), 6)
-  var plots = helpers.on_level_soil(edit rng, layout)
+  var plots = helpers.level_trial(edit rng, count, harvests.size, 6)
   own = List.filled_by(plots.size, index => index).filter(index => plots[index].variety == 7)
   for at, index in own { plots[index].harvest = harvests[at] }
   found = suspicious_plots(plots, limit)
@@ -190,7 +180,7 @@ test "in a trial of ten varieties, the odd plot seldom hides in the noise that i
 
 test "zeros are no majority, and no majority decides about a zero" {
   var rng = random.new(1)
-  var plots = helpers.on_level_soil(edit rng, helpers.planted(helpers.blocks(edit rng, 30, 3), 6))
+  var plots = helpers.level_trial(edit rng, 30, 3, 6)
   own = List.filled_by(90, index => index).filter(index => plots[index].variety == 7)
   (harvests, zeros) = each(([0.0, 0.0, 100.0], 2), ([0.0, 2.0, 3.0], 1), ([0.0, 130.0, 131.0], 1))
   for at, index in own { plots[index].harvest = harvests[at] }
@@ -302,14 +292,14 @@ fn zeros_in(plots: [Plot]) -> List<Int> {
 }
 
 test "a drowned column is flagged even if it holds all of a variety's plots" {
-  var plots = clean_trial(1)
+  var plots = three_blocks(1)
   for index in [4, 52, 64] { plots[index].variety = 40 }
   plots = helpers.drown(plots, plot => plot.column == 4)
   expect suspicious_plots(plots) == zeros_in(plots)
 }
 
 test "a drowned row is flagged even if its varieties have no other plots" {
-  var plots = clean_trial(1)
+  var plots = three_blocks(1)
   for index in 0..12 { plots[index].variety = 40 + index }
   plots = helpers.drown(plots, plot => plot.row == 0)
   expect suspicious_plots(plots) == zeros_in(plots)
@@ -325,7 +315,7 @@ test "zeros aren't flagged where the soil runs down to nothing" {
 }
 
 test "a variety that all but failed isn't suspicious for its zeros" {
-  var plots = clean_trial(1)
+  var plots = three_blocks(1)
   for (index, harvest) in [(3, 0.0), (50, 0.0), (100, 3.0)] {
     plots[index] = Plot { ..plots[index], variety: 40, harvest }
   }
@@ -369,7 +359,7 @@ test "a mistake other than zero can pass for a stripe, if it's in most of a row"
   found = suspicious_plots(plots)
   expect bad.filter(index => not found.has(index)).map(index => plots[index].row) == [37, 37, 37]
 
-  var slipped = clean_trial(1)
+  var slipped = three_blocks(1)
   for edit plot in slipped[48..60] { scale_harvest(edit plot, 0.1) }
   expect suspicious_plots(slipped).is_empty()
 }
@@ -393,7 +383,7 @@ test "varieties that gave nothing, however many, change no other plot's flag" (s
 
 test "under one clean plot in 300 is flagged" {
   var flagged = 0
-  for seed in 100..130 { flagged += suspicious_plots(clean_trial(seed)).size }
+  for seed in 100..130 { flagged += suspicious_plots(three_blocks(seed)).size }
   expect flagged * 300 < 30 * 120
 }
 
@@ -401,8 +391,7 @@ test "at any limit, about as many clean plots are flagged as chance puts beyond 
   set_time_limit(120s)
   var rng = random.new(seed)
   count = rng.between(50, 150)
-  layout = helpers.planted(helpers.blocks(edit rng, count, rng.between(2, 4)), 12)
-  plots = helpers.harvested(edit rng, layout, List.filled_by(count, _ => 4.0 * rng.normal()), 2.0)
+  plots = helpers.block_trial(edit rng, count, rng.between(2, 4), 12)
 
   // These are the tails of the normal distribution.
   (limit, tail) = [(2.0, 0.0455), (2.2, 0.0278), (2.5, 0.0124), (3.0, 0.0027)][rng.below(4)]
@@ -412,7 +401,7 @@ test "at any limit, about as many clean plots are flagged as chance puts beyond 
 
 test "yields with no noise aren't suspicious" {
   step = each(0.0, 0.1)
-  plots = clean_trial(1).map(plot => Plot { ..plot, harvest: 3.3 + step * F64(plot.variety) })
+  plots = three_blocks(1).map(plot => Plot { ..plot, harvest: 3.3 + step * F64(plot.variety) })
   expect suspicious_plots(plots).is_empty()
 }
 
@@ -439,9 +428,7 @@ test "one round takes only the worse of a variety's two plots" {
 }
 
 test "the search stops once no replicate is left to measure the noise" {
-  var rng = random.new(1)
-  layout = helpers.planted(List.filled_by(36, cell => cell % 35), 6)
-  var plots = helpers.harvested(edit rng, layout, List.filled(35, 0.0), 2.0)
+  var plots = helpers.one_pair_trial()
   scale_harvest(edit plots[20], 2.0)
   expect suspicious_plots(plots) == [20]
 
@@ -493,7 +480,7 @@ test "if a set has just two plots and they disagree, both are flagged" {
 }
 
 test "drowned ground is flagged however much of a set it holds" {
-  var plots = clean_trial(1)
+  var plots = three_blocks(1)
   for index in 0..12 { plots[index].variety = 40 + index }
   sets = Sets { named: Map.of_pairs(List.filled_by(each(1, 2, 12, 14), at => (51 - at, 1))) }
   plots = helpers.drown(plots, plot => plot.row == 0)
@@ -501,7 +488,7 @@ test "drowned ground is flagged however much of a set it holds" {
 }
 
 test "neighboring zeros aren't flagged in a set that gives next to nothing" {
-  var plots = clean_trial(1)
+  var plots = three_blocks(1)
   for at, index in [0, 1, 30, 55, 80, 105] {
     plots[index] = Plot {
       ..plots[index],

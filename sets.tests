@@ -2,23 +2,13 @@
 
 import random { Rng }
 import ./fairfield { Analysis, UnknownSet, analyze, analyze_with_sets }
-import ./helpers { square }
+import ./helpers { report_of, square, standing_of }
 import ./model/fit { Estimate }
 import ./options { Options }
-import ./ranking { Standing }
-import ./report { Report }
 import ./set_table { SetResult }
 import ./trial { Membership, Plot }
 
 fn pair(variety: Int, set: Int) -> Membership { Membership { variety, set } }
-
-fn report_of(plots: [Plot], pairs: [Membership]) -> Report {
-  analyze_with_sets(plots, pairs, Options {}).report()
-}
-
-fn standing(report: Report, variety: Int) -> Standing {
-  report.varieties.first_where(row => row.variety == variety)?.standing else panic("it's ranked")
-}
 
 fn square_pairs() -> List<Membership> { helpers.named(4, 7, 2) + [pair(7, 3), pair(99, 4)] }
 
@@ -34,7 +24,7 @@ test "a ranked variety has a rank in its set, and a comparison with the set's le
   report = report_of(square(), square_pairs())
   expect report.varieties.map(row => row.standing?.rank_in_set) == [1, 2, 1, 2, 3, none, none]
   (variety, difference) = each((5, 0.0), (4, -2.0), (3, 0.0), (1, -4.0))
-  expect standing(report, variety).versus_set_leader is :supported(by)
+  expect standing_of(report, variety).versus_set_leader is :supported(by)
     and by.value.is_near(difference, 0.005)
 }
 
@@ -100,8 +90,8 @@ test "ties in a set share a rank, and the lowest number leads" {
   report = report_of(plots, helpers.named(2, 4, 1))
   expect report.varieties.map(row => row.standing?.rank) == [1, 1, 3, 3]
   expect report.varieties.all(row => row.standing?.rank_in_set == 1)
-  expect standing(report, 2).versus_set_leader is :supported(_)
-  expect standing(report, 3).versus_set_leader == :separated
+  expect standing_of(report, 2).versus_set_leader is :supported(_)
+  expect standing_of(report, 3).versus_set_leader == :separated
 }
 
 test "a repeated pair, or one for a variety that wasn't planted, changes nothing" {
@@ -126,9 +116,7 @@ test "every other refusal comes before a conflict" {
   expect report_of(plots, conflicting) fails :bad_harvest(3)
 
   // Here it's excluding a mistake that takes away the last replicate.
-  var rng = random.new(1)
-  layout = helpers.planted(List.filled_by(36, cell => cell % 35), 6)
-  plots = helpers.harvested(edit rng, layout, List.filled(35, 0.0), 2.0)
+  plots = helpers.one_pair_trial()
   plots[35].harvest = 1000.0
   expect analyze_with_sets(plots, conflicting, Options {
     exclude_suspicious: true,
@@ -163,7 +151,7 @@ test "adding an amount to a set's yields raises its adjusted yields, and changes
 
   (before, after) = (report_of(plots, pairs), report_of(raised, pairs))
   for row in before.varieties {
-    (was, now) = (standing(before, row.variety), standing(after, row.variety))
+    (was, now) = (standing_of(before, row.variety), standing_of(after, row.variety))
     expect has_risen(
       was.adjusted_yield,
       now.adjusted_yield,
@@ -214,7 +202,7 @@ test "a set's only ranked variety isn't pulled at all" {
   report = report_of(plots, [pair(99, 1)])
   soil = report.fertility_map[50].fertility else panic("the plot is used")
   expect plots[50].harvest is some(harvest)
-    and standing(report, 99).adjusted_yield.value.is_near(harvest - soil.value, 1e-6)
+    and standing_of(report, 99).adjusted_yield.value.is_near(harvest - soil.value, 1e-6)
 }
 
 // The same with no checks, and 30 varieties in each set.
