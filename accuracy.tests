@@ -168,7 +168,7 @@ test "a mistake that's alone in its row moves no yield once it's excluded" {
   var rng = random.new(7), yields = Tally {}
   for _ in 0..50 {
     var plots = helpers.level_trial(edit rng, 27, 3, columns)
-    plots[80].harvest = plots[80].harvest.map(harvest => harvest * factor)
+    helpers.scale_harvest(edit plots[80], factor)
     report = analyze(plots, Options { exclude_suspicious: true }).report()
     expect report.average_yield.is_near(100.0, 1.5)
     for row in report.varieties {
@@ -451,12 +451,8 @@ fn score_two_sets(
       if plot.column >= 6 { plot.column += gap }
     }
 
-    plots = helpers.harvested(edit rng, layout, effects, 3.0).map(plot => {
-      Plot {
-        ..plot,
-        harvest: plot.harvest.map(harvest => harvest - drop * F64(Int(plot.column >= 6))),
-      }
-    })
+    field = helpers.harvested(edit rng, layout, effects, 3.0)
+    plots = helpers.raised(field, plot => -drop * F64(Int(plot.column >= 6)))
 
     scores.add(
       plots,
@@ -614,7 +610,7 @@ test "beside many varieties that gave little, the larger noise of the sound ones
   for _ in 0..20 {
     var plots = helpers.block_trial(edit rng, 40, 3, 12)
     for edit plot in plots {
-      if plot.variety >= 12 { plot.harvest = plot.harvest.map(harvest => 0.03 * harvest) }
+      if plot.variety >= 12 { helpers.scale_harvest(edit plot, 0.03) }
     }
 
     results = analyze(plots, Options {}).report().plots

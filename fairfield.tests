@@ -87,9 +87,7 @@ test "the fertility map shows a stripe that's one row or one column wide" {
   )
   before = report_of(plots).fertility_map
   for index in 0..180 {
-    if is_on_stripe[index] {
-      plots[index].harvest = plots[index].harvest.map(h => h + 8.0)
-    }
+    if is_on_stripe[index] { helpers.raise_harvest(edit plots[index], 8.0) }
   }
 
   after = report_of(plots).fertility_map
@@ -139,14 +137,9 @@ test "tied varieties are listed by number, and the first is the leader" {
 test "the unit, the order of the plots and the field's orientation change nothing" {
   plots = helpers.small_trial(2)
   unit = each(1e-200, 1000.0, 1e297)
-  changed = plots.reversed().map(plot => Plot {
-    row: plot.column - 50,
-    column: -plot.row,
-    variety: plot.variety,
-    harvest: plot.harvest.map(harvest => harvest * unit),
-  })
+  moved = plots.reversed().map(plot => Plot { ..plot, row: plot.column - 50, column: -plot.row })
 
-  (before, after) = (report_of(plots), report_of(changed))
+  (before, after) = (report_of(plots), report_of(helpers.scaled(moved, unit)))
   for variety in 0..12 {
     expect (after.adjusted(variety) / unit).is_near(before.adjusted(variety), 1e-6)
   }
@@ -244,14 +237,14 @@ test "a drowned row, column or corner is flagged, and is only left out on reques
   var rng = random.new(1), sound_flags = 0
   for _ in 0..10 {
     plots = helpers.drown(helpers.striped_trial(edit rng), plot => flood.covers(plot))
-    kept = report_of(plots).plots
+    report = report_of(plots)
+    kept = report.plots
     expect kept.all(result => result.status is :used)
     expect kept.all(result => result.is_suspicious or not flood.covers(result.plot))
     sound_flags += kept.count(result => result.is_suspicious and not flood.covers(result.plot))
 
-    flagged = Set.of(kept.filter(each => each.is_suspicious).map(each => each.plot.position()))
     excluded = analyze(plots, Options { exclude_suspicious: true }).report()
-    lost = report_of(helpers.lose(plots, plot => flagged.has(plot.position())))
+    lost = report_of(helpers.lose_flagged(report))
     expect excluded.varieties == lost.varieties and excluded.fertility_map == lost.fertility_map
   }
 
@@ -311,8 +304,7 @@ test "two plots that agree are kept, and their variety's odd one is excluded" {
   var rng = random.new(1), right = 0
   for _ in 0..100 {
     var plots = helpers.level_trial(edit rng, 30, 3, 6)
-    own = List.filled_by(90, index => index).filter(index => plots[index].variety == 7)
-    for at, index in own { plots[index].harvest = harvests[at] }
+    own = helpers.set_harvests(edit plots, 7, harvests)
     report = analyze(plots, Options { exclude_suspicious: true }).report()
     is_placed = place < 0 or report.varieties[place].variety == 7
     right += Int(is_placed and own.filter(index => report.plots[index].is_suspicious) == [own[odd]])
@@ -324,10 +316,8 @@ test "two plots that agree are kept, and their variety's odd one is excluded" {
 test "excluding suspicious plots keeps the few varieties that survived a frost" {
   var rng = random.new(1)
   layout = helpers.planted(helpers.blocks(edit rng, 40, 3), 12)
-  var plots = helpers.harvested(edit rng, layout, List.filled(40, 0.0), 2.0)
-  for edit plot in plots {
-    if plot.variety >= 6 { plot.harvest = 0.0 }
-  }
+  field = helpers.harvested(edit rng, layout, List.filled(40, 0.0), 2.0)
+  plots = helpers.drown(field, plot => plot.variety >= 6)
 
   report = analyze(plots, Options { exclude_suspicious: true }).report()
   for variety in 0..6 { expect report.result(variety).plot_count == 3 }
@@ -589,7 +579,7 @@ test "in any odd trial, the unit of the yields changes no percentage and no erro
   // These can't be scaled both ways. Any other yield times a power of two isn't rounded at all.
   plots = odd_trial(odd_plots.filter(odd => odd.harvest is not :tiny | :huge))
   factor = each(2.0.powi(-900), 2.0.powi(980))
-  scaled = plots.map(plot => Plot { ..plot, harvest: plot.harvest.map(h => h * factor) })
+  scaled = helpers.scaled(plots, factor)
   before = analyze_with_sets(plots, odd_pairs(sets), Options {}) catch :no_replication { return }
   after = analyze_with_sets(scaled, odd_pairs(sets), Options {})
   for row in before.report().varieties {
@@ -605,12 +595,7 @@ test "in any odd trial, raising one set's yields moves nothing but that set" (
 ) {
   // Adding to these would lose them, or itself, in rounding.
   plots = odd_trial(odd_plots.filter(odd => odd.harvest is not :tiny | :huge))
-  raised = plots.map(plot => {
-    Plot {
-      ..plot,
-      harvest: plot.harvest.map(h => if sets[plot.variety] == sets[0] { h + 1000.0 } else { h }),
-    }
-  })
+  raised = helpers.raised(plots, plot => if sets[plot.variety] == sets[0] { 1000.0 } else { 0.0 })
 
   before = analyze_with_sets(plots, odd_pairs(sets), Options {}).report() catch :no_replication {
     return

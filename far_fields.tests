@@ -19,13 +19,14 @@ fn grid(
 ) -> List<Plot> {
   var plots = List<Plot>()
   for at in 0..side * side {
-    field = helpers.level_trial(edit rng, 20, blocks, 8)
     is_odd = at == (side - 1) / 2 * (side + 1)
+    level = helpers.level_trial(edit rng, 20, blocks, 8)
+    field = helpers.raised(level, _ => if is_odd { richer_by } else { 0.0 })
     plots.append(field.map(plot => Plot {
+      ..plot,
       row: plot.row + i32(at / side * down),
       column: plot.column + i32(at % side * across),
       variety: plot.variety + 100 * Int(is_odd),
-      harvest: plot.harvest.map(harvest => harvest + richer_by * F64(Int(is_odd))),
     }))
   }
 

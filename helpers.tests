@@ -131,9 +131,7 @@ pub fn striped_trial(edit rng: Rng) -> List<Plot> {
   layout = planted(blocks(edit rng, 60, 3), 12)
   effects = List.filled_by(60, _ => 4.0 * rng.normal())
   stripes = Stripes(edit rng, 15, 12)
-  harvested(edit rng, layout, effects, 2.0).map(plot => {
-    Plot { ..plot, harvest: plot.harvest.map(harvest => harvest + stripes.at(plot)) }
-  })
+  raised(harvested(edit rng, layout, effects, 2.0), plot => stripes.at(plot))
 }
 
 // Two sets of varieties in a field of 15 by 12. Each has three blocks of 30 in its own six columns.
@@ -152,12 +150,55 @@ pub fn named(first: Int, end: Int, set: Int) -> List<Membership> {
   List.filled_by(end - first, at => Membership { variety: first + at, set })
 }
 
+pub fn indexes_where(plots: [Plot], is_wanted: fn(Plot) -> Bool) -> List<Int> {
+  List.filled_by(plots.size, index => index).filter(index => is_wanted(plots[index]))
+}
+
+pub fn indexes_of(plots: [Plot], variety: Int) -> List<Int> {
+  indexes_where(plots, plot => plot.variety == variety)
+}
+
+// Gives a variety's plots these harvests, in order, and returns their indexes.
+pub fn set_harvests(edit plots: [Plot], variety: Int, harvests: [F64]) -> List<Int> {
+  own = indexes_of(plots, variety)
+  for at, index in own { plots[index].harvest = harvests[at] }
+  own
+}
+
+// These four leave a lost plot lost.
+pub fn scale_harvest(edit plot: Plot, factor: F64) {
+  plot.harvest = plot.harvest.map(harvest => harvest * factor)
+}
+
+pub fn raise_harvest(edit plot: Plot, amount: F64) {
+  plot.harvest = plot.harvest.map(harvest => harvest + amount)
+}
+
+pub fn scaled(take plots: List<Plot>, factor: F64) -> List<Plot> {
+  for edit plot in plots { scale_harvest(edit plot, factor) }
+  plots
+}
+
+pub fn raised(take plots: List<Plot>, amount: fn(Plot) -> F64) -> List<Plot> {
+  for edit plot in plots { raise_harvest(edit plot, amount(plot)) }
+  plots
+}
+
 pub fn drown(plots: [Plot], is_drowned: fn(Plot) -> Bool) -> List<Plot> {
   plots.map(plot => if is_drowned(plot) { Plot { ..plot, harvest: 0.0 } } else { plot })
 }
 
 pub fn lose(plots: [Plot], is_lost: fn(Plot) -> Bool) -> List<Plot> {
   plots.map(plot => if is_lost(plot) { Plot { ..plot, harvest: none } } else { plot })
+}
+
+// Loses the plots that the report flagged.
+pub fn lose_flagged(report: Report) -> List<Plot> {
+  report.plots.map(row => if row.is_suspicious {
+    Plot { ..row.plot, harvest: none }
+  } else {
+    row.plot
+  })
 }
 
 pub fn analysis_of(plots: [Plot], pairs: [Membership] = []) -> Analysis {

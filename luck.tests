@@ -22,11 +22,11 @@ fn outcomes_of(plot_count: Int, factor: F64) -> Outcomes {
     layout = helpers.planted(helpers.blocks(edit rng, 20, 3), 10)
     effects = List.filled_by(20, variety => if variety == 0 { 0.0 } else { 4.0 * rng.normal() })
     var plots = helpers.harvested(edit rng, layout, effects, 2.0)
-    var own = List.filled_by(60, index => index).filter(index => plots[index].variety == 0)
+    var own = helpers.indexes_of(plots, 0)
     rng.shuffle(edit own)
     for index in own[plot_count..] { plots[index].harvest = none }
     lucky = own[0]
-    plots[lucky].harvest = plots[lucky].harvest.map(harvest => harvest * factor)
+    helpers.scale_harvest(edit plots[lucky], factor)
 
     kept = analyze(plots, Options {}).report()
     screened = analyze(plots, Options { exclude_suspicious: true }).report()

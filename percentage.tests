@@ -47,10 +47,7 @@ test "a variety that gave nothing is 0 percent of a set, but nothing is a percen
 }
 
 test "a variety that gave nothing on rich soil has a negative yield and a negative percentage" {
-  var plots = square()[..25].map(plot => {
-    Plot { ..plot, harvest: plot.harvest.map(harvest => harvest + 10.0 * F64(plot.column)) }
-  })
-
+  var plots = helpers.raised(square()[..25], plot => 10.0 * F64(plot.column))
   plots[14] = Plot { row: 2, column: 4, variety: 8, harvest: 0.0 }
   analysis = analysis_of(plots, named(8, 9, 1))
   report = analysis.report()
@@ -153,7 +150,7 @@ test "two checks add up to 200 percent, and each has half the error of their dif
 
 test "percentages and their errors don't depend on the unit" {
   (plots, factor) = (three_blocks(0, 60, noise: 3.0), each(1000.0, 1e290, 1e-290))
-  scaled = plots.map(plot => Plot { ..plot, harvest: plot.harvest.map(h => h * factor) })
+  scaled = helpers.scaled(plots, factor)
   (before, after) = (analysis_of(plots, named(0, 2, 1)), analysis_of(scaled, named(0, 2, 1)))
   for variety in 0..60 {
     (was, now) = (percent_of_checks(before, variety), percent_of_checks(after, variety))

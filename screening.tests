@@ -1,14 +1,16 @@
 import random { Rng }
-import ./helpers { three_blocks }
+import ./helpers { indexes_of, indexes_where, raise_harvest, scale_harvest, three_blocks }
 import ./model/sets { Sets }
 import ./trial { Plot }
 
-fn suspicious_plots(plots: [Plot], limit: F64 = 3.5, sets: Sets = Sets {}) -> List<Int> {
-  found = find_suspicious(Fit.new(plots.filter_map(plot => plot.observation()), sets), limit)
-  List.filled_by(plots.size, index => index).filter(index => found.has(plots[index].position()))
+fn fit_of(plots: [Plot], sets: Sets = Sets {}) -> Fit {
+  Fit.new(plots.filter_map(plot => plot.observation()), sets)
 }
 
-fn scale_harvest(edit plot: Plot, factor: F64) { plot.harvest = plot.harvest.map(h => h * factor) }
+fn suspicious_plots(plots: [Plot], limit: F64 = 3.5, sets: Sets = Sets {}) -> List<Int> {
+  found = find_suspicious(fit_of(plots, sets), limit)
+  indexes_where(plots, plot => found.has(plot.position()))
+}
 
 test "a misplaced decimal point is flagged, and its neighbors and replicates aren't" {
   var plots = three_blocks(1)
@@ -74,10 +76,7 @@ test "lost plots that were recorded as zero are flagged, even if they're a tenth
 
 test "a variety that's outstanding in every plot isn't suspicious" {
   var plots = three_blocks(3)
-  for edit plot in plots {
-    if plot.variety == 7 { plot.harvest = plot.harvest.map(harvest => harvest + 40.0) }
-  }
-
+  for index in indexes_of(plots, 7) { raise_harvest(edit plots[index], 40.0) }
   expect suspicious_plots(plots).is_empty()
 }
 
@@ -99,9 +98,7 @@ test "no merit, however high or low, costs a replicated variety more than one pl
   var plots = faultless_trial(edit rng)
   for variety in 0..rng.between(1, 3) {
     merit = (4.5 * rng.float()).exp() * if rng.chance(0.5) { 1.0 } else { -1.0 }
-    for edit plot in plots {
-      if plot.variety == variety { plot.harvest = plot.harvest.map(harvest => harvest + merit) }
-    }
+    for index in indexes_of(plots, variety) { raise_harvest(edit plots[index], merit) }
   }
 
   // Slight merit and high noise together can take one plot over the limit.
@@ -122,12 +119,12 @@ test "when most of a variety's plots agree, just its others are flagged" (seed: 
   // Most of variety 0's plots have one lead. Each of the others has any that's far from it, such as
   // none at all.
   leads = rng.sample([-90.0, -60.0, -30.0, 30.0, 60.0, 900.0], 2)
-  var own = List.filled_by(plots.size, index => index).filter(index => plots[index].variety == 0)
+  var own = indexes_of(plots, 0)
   rng.shuffle(edit own)
   odd = own[..rng.between(0, (replicates - 1) / 2)]
   for index in own {
     lead = if not odd.has(index) { leads[0] } else if rng.chance(0.7) { 0.0 } else { leads[1] }
-    plots[index].harvest = plots[index].harvest.map(harvest => harvest + lead)
+    raise_harvest(edit plots[index], lead)
   }
 
   // It may be in a small set.
@@ -139,8 +136,7 @@ test "when most of a variety's plots agree, just its others are flagged" (seed: 
 // Gives variety 7 these harvests, in a level trial with a block for each, and returns their flags.
 fn flags_for(edit rng: Rng, harvests: [F64], count: Int = 30, limit: F64 = 3.5) -> List<Bool> {
   var plots = helpers.level_trial(edit rng, count, harvests.size, 6)
-  own = List.filled_by(plots.size, index => index).filter(index => plots[index].variety == 7)
-  for at, index in own { plots[index].harvest = harvests[at] }
+  own = helpers.set_harvests(edit plots, 7, harvests)
   found = suspicious_plots(plots, limit)
   own.map(index => found.has(index))
 }
@@ -181,10 +177,9 @@ test "in a trial of ten varieties, the odd plot seldom hides in the noise that i
 test "zeros are no majority, and no majority decides about a zero" {
   var rng = random.new(1)
   var plots = helpers.level_trial(edit rng, 30, 3, 6)
-  own = List.filled_by(90, index => index).filter(index => plots[index].variety == 7)
   (harvests, zeros) = each(([0.0, 0.0, 100.0], 2), ([0.0, 2.0, 3.0], 1), ([0.0, 130.0, 131.0], 1))
-  for at, index in own { plots[index].harvest = harvests[at] }
-  fit = Fit.new(plots.filter_map(plot => plot.observation()))
+  own = helpers.set_harvests(edit plots, 7, harvests)
+  fit = fit_of(plots)
   positions = own[..zeros].map(index => plots[index].position())
   flagged = if each(false, true) { Set.of(positions) } else { Set<Position>() }
   expect heed_majorities(fit, fit, flagged, 3.5) == flagged
@@ -248,10 +243,9 @@ test "a lone mistake is flagged even if it's one of the only two plots that a va
 test "a lone plot isn't suspicious for following a steep slope, or for its variety's merit" {
   var rng = random.new(each(0..5))
   (slope, merit) = each((20.0, 0.0), (0.0, 40.0))
-  layout = helpers.planted(helpers.blocks(edit rng, 27, 3), 20)
-  plots = helpers.on_level_soil(edit rng, layout).map(plot => {
-    rise = slope * F64(plot.row) + if plot.variety == layout[80].variety { merit } else { 0.0 }
-    Plot { ..plot, harvest: plot.harvest.map(harvest => harvest + rise) }
+  level = helpers.level_trial(edit rng, 27, 3, 20)
+  plots = helpers.raised(level, plot => {
+    slope * F64(plot.row) + if plot.variety == level[80].variety { merit } else { 0.0 }
   })
 
   expect not suspicious_plots(plots).has(80)
@@ -287,9 +281,7 @@ test "drowned ground of any shape is flagged, wherever it lies" (seed: u32) {
   expect suspicious_plots(plots) == zeros_in(plots)
 }
 
-fn zeros_in(plots: [Plot]) -> List<Int> {
-  List.filled_by(plots.size, index => index).filter(index => plots[index].harvest == 0.0)
-}
+fn zeros_in(plots: [Plot]) -> List<Int> { indexes_where(plots, plot => plot.harvest == 0.0) }
 
 test "a drowned column is flagged even if it holds all of a variety's plots" {
   var plots = three_blocks(1)
@@ -409,11 +401,11 @@ test "several mistakes in a much-repeated check are found in one round" {
   var rng = random.new(4)
   layout = helpers.planted(helpers.blocks(edit rng, 3, 40), 12)
   var plots = helpers.harvested(edit rng, layout, [0.0, 3.0, 6.0], 2.0)
-  checks = List.filled_by(120, index => index).filter(index => plots[index].variety == 0)
+  checks = indexes_of(plots, 0)
   bad: List<Int> = [checks[3], checks[20], checks[35]]
   for index in bad { scale_harvest(edit plots[index], 0.1) }
 
-  expect worst_plots(Fit.new(plots.filter_map(plot => plot.observation())), 3.5).size == 3
+  expect worst_plots(fit_of(plots), 3.5).size == 3
   expect suspicious_plots(plots) == bad
 }
 
@@ -422,7 +414,7 @@ test "one round takes only the worse of a variety's two plots" {
   layout = helpers.planted(helpers.blocks(edit rng, 60, 2), 12)
   var plots = helpers.harvested(edit rng, layout, List.filled_by(60, _ => 8.0 * rng.normal()), 2.0)
   scale_harvest(edit plots[30], 1.3)
-  fit = Fit.new(plots.filter_map(plot => plot.observation()))
+  fit = fit_of(plots)
   expect fit.design.group(plots[30].variety).plots.all(plot => fit.surprises()[plot] > 3.5)
   expect worst_plots(fit, 3.5) == Set.of([plots[30].position()])
 }
@@ -443,7 +435,7 @@ fn with_wild_set(edit rng: Rng, varieties: [Int], lead: F64) -> (List<Plot>, Set
   rng.shuffle(edit plots)
   for index, variety in varieties {
     plots[index].variety = 1000 + variety
-    plots[index].harvest = plots[index].harvest.map(harvest => harvest + lead)
+    raise_harvest(edit plots[index], lead)
     sets.named[1000 + variety] = 1
   }
 

@@ -142,12 +142,7 @@ fn has_risen(before: Estimate?, after: Estimate?, rise: F64) -> Bool {
 test "adding an amount to a set's yields raises its adjusted yields, and changes nothing else" {
   var rng = random.new(each(0..3))
   (plots, pairs, amount) = (two_sets(edit rng), two_sets_pairs(), each(50.0, -50.0, 1e9))
-  raised = plots.map(plot => {
-    Plot {
-      ..plot,
-      harvest: plot.harvest.map(h => if 3 <= plot.variety < 30 { h + amount } else { h }),
-    }
-  })
+  raised = helpers.raised(plots, plot => if 3 <= plot.variety < 30 { amount } else { 0.0 })
 
   (before, after) = (report_of(plots, pairs), report_of(raised, pairs))
   for row in before.varieties {
@@ -262,9 +257,7 @@ test "a drowned row is flagged though it's all of a set, and excluding it is lik
   expect report.plots[168..].all(result => result.is_suspicious)
   expect report.sets[1] == SetResult { set: 1, variety_count: 0, plot_count: 0, average: none }
 
-  flagged =
-    Set.of(report.plots.filter(each => each.is_suspicious).map(each => each.plot.position()))
-  lost = report_of(helpers.lose(plots, plot => flagged.has(plot.position())), pairs)
+  lost = report_of(helpers.lose_flagged(report), pairs)
   expect report.sets == lost.sets
   expect report.varieties == lost.varieties and report.fertility_map == lost.fertility_map
 }
