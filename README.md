@@ -126,12 +126,12 @@ In a small trial, that prior lets the soil take up some of the noise, so the err
 
 | Trial | Within two errors | Average error | Reported noise |
 |-|-|-|-|
-| 2 varieties in 10 pairs | 94% | 1.50 | 2.8 |
-| 2 varieties in 20 pairs | 95% | 1.00 | 2.8 |
-| 3 varieties in 4 blocks | 95% | 2.59 | 2.8 |
-| 4 varieties in 4 blocks | 95% | 2.44 | 2.8 |
+| 2 varieties in 10 pairs | 94% | 1.49 | 2.7 |
+| 2 varieties in 20 pairs | 94% | 1.01 | 2.9 |
+| 3 varieties in 4 blocks | 94% | 2.59 | 2.8 |
+| 4 varieties in 4 blocks | 94% | 2.43 | 2.8 |
 | 6 varieties in 3 blocks | 94% | 2.72 | 2.7 |
-| 60 varieties in 3 blocks | 96% | 2.33 | 3.0 |
+| 60 varieties in 3 blocks | 96% | 2.34 | 3.0 |
 
 However long a strip is, it lies on one stripe, and its variety's error says so, as does its set's. The fewer strips there are to measure the stripes by, the more that error is widened.
 
@@ -254,7 +254,7 @@ The efficiency of two varieties depends only on the used plots' positions and va
 - The arithmetic. Yields, sets' averages, differences, percentages, efficiencies, fertility, their errors and the plots' residuals match the textbook mixed-model equations, solved plainly with the same surface, stripes and variances. The widening of a strip's error, and stripes that are measured afterward, are tested by simulation. The variances are tested to be a local optimum, and against an analysis of variance. Nothing has been compared with another statistics package, or run on real field data.
 - That a set's average is the mean of its adjusted yields, and that an efficiency for a set is that of its pairs of varieties.
 - That the report's fertility map, average yield and two deviations are the model's, and are near the truth in simulated trials.
-- The uncertainties. On one smooth soil, in four randomized layouts with varieties drawn around one average, a true yield or difference is within two standard errors 93% to 97% of the time, and fertility 93% to 98%. In small trials of 2 to 8 varieties in blocks, on level, smooth or striped soil, it's 92% to 98%. On striped soil, randomized blocks are honest too, and strips of 15 or 200 plots reach at least 88%, along rows or columns. So do the averages of sets of such columns, and their differences. "Where it can mislead" has the other cases that were tried.
+- The uncertainties. On one smooth soil, in four randomized layouts with varieties drawn around one average, a true yield or difference is within two standard errors 94% to 96% of the time, and fertility 94% to 98%. In small trials of 2 to 8 varieties in blocks, on level, smooth or striped soil, it's 92% to 98%. On striped soil, randomized blocks are honest too, and strips of 15 or 200 plots reach at least 88%, along rows or columns. So do the averages of sets of such columns, and their differences. "Where it can mislead" has the other cases that were tried.
 - That percentages and their errors don't depend on the unit, and that the errors are honest. In randomized blocks, about 95% were within two of them, with four checks, with one, and with four that yield half as much as the rest. In strips on striped soil, at least 88% were.
 - That adding an amount to one set's yields raises its adjusted yields and changes no other yield, no error of one and no fertility, and that a set's only variety isn't pulled.
 - That the best part of a smooth soil doesn't make a winner, even with plots far from the rest, and what one lucky plot can do.

@@ -7,26 +7,6 @@ import ./model/fit { Estimate }
 import ./options { Options }
 import ./trial { Membership, Plot }
 
-type Kind = small_blocks | large_blocks | strip | partly_replicated
-
-fn Kind.varieties(self, edit rng: Rng) -> List<Int> {
-  match self {
-    :small_blocks => helpers.blocks(edit rng, 8, 3)
-    :large_blocks | :strip => helpers.blocks(edit rng, 40, 3)
-    :partly_replicated => {
-      var varieties = List.filled_by(120, cell => cell % 90)
-      rng.shuffle(edit varieties)
-      varieties
-    }
-  }
-}
-
-table columns(kind: Kind) -> Int {
-  :small_blocks                       => 4
-  :large_blocks or :partly_replicated => 12
-  :strip                              => 120
-}
-
 data Tally {
   count: Int = 0,
   covered: Int = 0,
@@ -49,6 +29,8 @@ fn Tally.bias(self) -> F64 { @total / F64(@count) }
 
 fn Tally.mean_error(self) -> F64 { @errors / F64(@count) }
 
+fn Tally.is_honest(self) -> Bool { 0.92 < @coverage() < 0.98 }
+
 data Scores {
   options: Options = Options {},
   pairs: List<Membership> = [],
@@ -58,6 +40,10 @@ data Scores {
   // These leave out set 0. Each other set is compared with the one before it.
   set_averages: Tally = Tally {},
   set_differences: Tally = Tally {},
+  // If set 1 is the checks, these are the other varieties' percentages of it, and its own.
+  checks: Size = 0,
+  percentages: Tally = Tally {},
+  own_percentages: Tally = Tally {},
   // The number of comparisons that were asked for, whether or not they were supported.
   comparisons: Int = 0,
   raw_squares: F64 = 0.0,
@@ -65,29 +51,25 @@ data Scores {
   noise: F64 = 0.0,
 }
 
+fn Scores.support(self) -> F64 { F64(@differences.count) / F64(@comparisons) }
+
 // Analyzes a trial, given the true effect of each variety and the true soil of each plot. Each
 // variety is compared with its `rival`, if it has one.
-fn Scores.add(
-  edit self,
-  plots: [Plot],
-  effects: [F64],
-  soil: fn(Plot) -> F64,
-  rival: fn(Int) -> Int?,
-) {
-  used = plots.filter(plot => plot.harvest is not none)
-  average_soil = used.sum(soil) / F64(used.size)
+fn Scores.add(edit self, plots: [Plot], effects: [F64], soils: [F64], rival: fn(Int) -> Int?) {
+  used = helpers.indexes_where(plots, plot => plot.harvest is not none)
+  average_soil = used.sum(index => soils[index]) / F64(used.size)
 
   analysis = analyze_with_sets(plots, @pairs, @options)
   @add_sets(analysis, effects, 100.0 + average_soil)
+  if @checks > 0 { @add_percentages(analysis, effects, 100.0 + average_soil) }
+
   report = analysis.report()
   @noise += report.noise_deviation
   for result in report.varieties {
     standing = result.standing else continue
     truth = 100.0 + average_soil + effects[result.variety]
     @yields.add(standing.adjusted_yield, truth)
-
-    harvests = plots.filter(plot => plot.variety == result.variety).filter_map(plot => plot.harvest)
-    @raw_squares += (harvests.sum() / F64(harvests.size) - truth).powi(2)
+    @raw_squares += (helpers.mean_harvest(plots, result.variety) - truth).powi(2)
 
     other = rival(result.variety) else continue
     @comparisons += 1
@@ -98,7 +80,7 @@ fn Scores.add(
 
   for index, patch in report.fertility_map {
     fertility = patch.fertility else continue
-    @fertility.add(fertility, soil(plots[index]) - average_soil)
+    @fertility.add(fertility, soils[index] - average_soil)
   }
 }
 
@@ -116,33 +98,125 @@ fn Scores.add_sets(edit self, analysis: Analysis, effects: [F64], base: F64) {
   }
 }
 
-// A tenth of the plots are lost at random.
-fn score(kind: Kind, variety_deviation: F64, trials: Int) -> Scores {
-  var rng = random.new(7), scores = Scores {}
+fn Scores.add_percentages(edit self, analysis: Analysis, effects: [F64], base: F64) {
+  average = base + effects[..@checks].sum() / F64(@checks)
+  for variety, effect in effects {
+    :supported(percent) = analysis.percentage(variety, 1) else continue
+    edit tally = if variety < @checks { @own_percentages } else { @percentages }
+    tally.add(percent, 100.0 * ((base + effect) / average))
+  }
+}
+
+type Soil = level | smooth | ledge | striped | deeply_striped | only_striped
+
+fn Soil.at(self, plot: Plot, stripes: Stripes) -> F64 {
+  match self {
+    :level => 0.0
+    :smooth => helpers.soil(plot)
+    :ledge => if plot.column < 5 { 0.0 } else { 10.0 }
+    :striped => helpers.soil(plot) + stripes.at(plot)
+    :deeply_striped => helpers.soil(plot) + 4.0 * stripes.at(plot)
+    :only_striped => stripes.at(plot)
+  }
+}
+
+// A kind of trial, with its varieties in randomized blocks. If its plots don't make whole blocks,
+// the first varieties get one more plot than the rest, and all are randomized together.
+data Plan {
+  soil: Soil = :striped,
+  rows: Size = 15,
+  columns: Size = 12,
+  varieties: Size = 6,
+  variety_deviation: F64 = 4.0,
+  // What's added to the first few varieties' effects.
+  leads: List<F64> = [],
+  noise: F64 = 2.0,
+  // The chance that a plot is lost.
+  loss: F64 = 0.0,
+  // Whether each block gives a variety a whole column, and not one plot.
+  is_in_strips: Bool = false,
+  // Whether the library is given the rows as columns.
+  is_turned: Bool = false,
+  // How many equal sets the varieties are named as, from set 1 up.
+  sets: Size = 0,
+  // Or else, how many of the first varieties are checks, which are named as set 1.
+  checks: Size = 0,
+}
+
+// Varieties in whole blocks on level soil, with plot noise of 3.
+fn level_plan(varieties: Size, blocks: Size, columns: Size) -> Plan {
+  Plan { soil: :level, rows: varieties * blocks / columns, columns, varieties, noise: 3.0 }
+}
+
+// The checks yield about `level`, and the rest about 100.
+fn Plan.with_checks(self, checks: Size, level: F64) -> Plan {
+  Plan { ..self, checks, leads: List.filled(checks, level - 100.0) }
+}
+
+// Draws trials and scores them. Each variety is compared with the next.
+fn Plan.score(self, trials: Int, options: Options = Options {}, seed: Int = 7) -> Scores {
+  var rng = random.new(seed), scores = Scores { options, pairs: @pairs(), checks: @checks }
   for _ in 0..trials {
-    layout = helpers.planted(kind.varieties(edit rng), columns(kind))
-    effects = List.filled_by(90, _ => variety_deviation * rng.normal())
-    plots = helpers.lose(helpers.harvested(edit rng, layout, effects, 2.0), _ => rng.chance(0.1))
-    count = Set.of(plots.map(plot => plot.variety)).size
-    scores.add(plots, effects, helpers.soil, variety => (variety + 1) % count)
+    var plots = @layout(edit rng)
+    var effects = List.filled_by(@varieties, _ => @variety_deviation * rng.normal())
+    for variety, lead in @leads { effects[variety] += lead }
+
+    stripes = Stripes(edit rng, @rows, @columns)
+    soils = plots.map(plot => @soil.at(plot, stripes))
+    for index, edit plot in plots {
+      // No plot gives less than nothing.
+      plot.harvest = max(100.0 + effects[plot.variety] + soils[index] + @noise * rng.normal(), 0.0)
+    }
+
+    if @loss > 0.0 { plots = helpers.lose(plots, _ => rng.chance(@loss)) }
+    if @is_turned { plots = helpers.turned(plots) }
+    scores.add(plots, effects, soils, variety => (variety + 1) % @varieties)
   }
 
   scores
 }
 
+fn Plan.pairs(self) -> List<Membership> {
+  var pairs = helpers.named(0, @checks, 1)
+  for set in 0..@sets {
+    pairs += helpers.named(set * @varieties / @sets, (set + 1) * @varieties / @sets, set + 1)
+  }
+
+  pairs
+}
+
+fn Plan.layout(self, edit rng: Rng) -> List<Plot> {
+  size = @rows * @columns
+  places = if @is_in_strips { @columns } else { size }
+  order = if places % @varieties == 0 {
+    helpers.blocks(edit rng, @varieties, places / @varieties)
+  } else {
+    helpers.partly_replicated(edit rng, @varieties, places)
+  }
+
+  helpers.planted(List.filled_by(size, cell => order[cell % places]), @columns)
+}
+
+const any_efficiency = Options { min_efficiency: 0.0 }
+
 test "adjusted yields beat raw means, and are within two errors of the truth about 19 times in 20" {
   set_time_limit(120s)
-  kind = each(Kind.all)
-  scores = score(kind, each(1.0, 4.0), if kind is :small_blocks { 200 } else { 40 })
+
+  // These are small blocks, large blocks, a single row, and a partly replicated trial.
+  (varieties, rows, columns) = each((8, 6, 4), (40, 10, 12), (40, 1, 120), (90, 10, 12))
+  variety_deviation = each(1.0, 4.0)
+  plan = Plan { soil: :smooth, rows, columns, varieties, variety_deviation, loss: 0.1 }
+  is_small = varieties == 8
+  scores = plan.score(if is_small { 200 } else { 40 })
   expect 0.92 < scores.yields.coverage() < 0.98
   expect 0.92 < scores.differences.coverage() < 0.98
 
   // A very small field has too few plots to follow the soil's wave, and smooths some of it away.
-  expect (if kind is :small_blocks { 0.88 } else { 0.92 }) < scores.fertility.coverage() < 0.98
+  expect (if is_small { 0.88 } else { 0.92 }) < scores.fertility.coverage() < 0.98
 
   // These layouts are randomized, so few of their comparisons should be refused.
   expect scores.differences.count * 10 > scores.yields.count * 9
-  expect scores.yields.squares < scores.raw_squares * if kind is :small_blocks { 0.9 } else { 0.4 }
+  expect scores.yields.squares < scores.raw_squares * if is_small { 0.9 } else { 0.4 }
 }
 
 test "the report's deviations and average are those that the trial was made with" {
@@ -184,97 +258,10 @@ test "a mistake that's alone in its row moves no yield once it's excluded" {
 
 // The tests below mark where rule 7 in NOTES.md holds and where it doesn't. README.md quotes them.
 
-fn Tally.is_honest(self) -> Bool { 0.92 < @coverage() < 0.98 }
-
-fn Scores.support(self) -> F64 { F64(@differences.count) / F64(@comparisons) }
-
-type Soil = level | smooth | ledge | striped | deeply_striped | only_striped
-
-fn Soil.at(self, plot: Plot, stripes: Stripes) -> F64 {
-  match self {
-    :level => 0.0
-    :smooth => helpers.soil(plot)
-    :ledge => if plot.column < 5 { 0.0 } else { 10.0 }
-    :striped => helpers.soil(plot) + stripes.at(plot)
-    :deeply_striped => helpers.soil(plot) + 4.0 * stripes.at(plot)
-    :only_striped => stripes.at(plot)
-  }
-}
-
-// Varieties in randomized blocks, with plot noise of 2.
-data Plan {
-  soil: Soil = :striped,
-  rows: Size = 15,
-  columns: Size = 12,
-  varieties: Size = 6,
-  variety_deviation: F64 = 4.0,
-  // Whether each block gives a variety a whole column, and not one plot.
-  is_in_strips: Bool = false,
-  // Whether the library is given the rows as columns.
-  is_turned: Bool = false,
-  // How many equal sets the varieties are named as, from set 1 up.
-  sets: Size = 0,
-}
-
-fn Plan.score(self, trials: Int, options: Options = Options {}, seed: Int = 7) -> Scores {
-  var rng = random.new(seed), scores = Scores { options }
-  for set in 0..@sets {
-    scores.pairs += helpers.named(set * @varieties / @sets, (set + 1) * @varieties / @sets, set + 1)
-  }
-
-  for _ in 0..trials {
-    layout = @layout(edit rng)
-    effects = List.filled_by(@varieties, _ => @variety_deviation * rng.normal())
-    stripes = Stripes(edit rng, @rows, @columns)
-    plots = layout.map(plot => @turn(Plot {
-      ..plot,
-      harvest: 100.0 + effects[plot.variety] + @soil.at(plot, stripes) + 2.0 * rng.normal(),
-    }))
-
-    scores.add(plots, effects, plot => @soil.at(@turn(plot), stripes), v => (v + 1) % @varieties)
-  }
-
-  scores
-}
-
-fn Plan.layout(self, edit rng: Rng) -> List<Plot> {
-  size = @rows * @columns
-  places = if @is_in_strips { @columns } else { size }
-  order = helpers.blocks(edit rng, @varieties, places / @varieties)
-  helpers.planted(List.filled_by(size, cell => order[cell % places]), @columns)
-}
-
-fn Plan.turn(self, plot: Plot) -> Plot {
-  if @is_turned { Plot { ..plot, row: plot.column, column: plot.row } } else { plot }
-}
-
-// Scores trials in randomized blocks on level soil, with plot noise of 3.
-fn score_level(
-  blocks: Int,
-  columns: Int,
-  trials: Int,
-  draw_effects: fn(edit Rng) -> List<F64>,
-) -> Scores {
-  var rng = random.new(7), scores = Scores {}
-  for _ in 0..trials {
-    effects = draw_effects(edit rng)
-    plots = helpers.planted(helpers.blocks(edit rng, effects.size, blocks), columns).map(plot => {
-      Plot { ..plot, harvest: 100.0 + effects[plot.variety] + 3.0 * rng.normal() }
-    })
-
-    scores.add(plots, effects, _ => 0.0, v => (v + 1) % effects.size)
-  }
-
-  scores
-}
-
-fn drawn_effects(edit rng: Rng, count: Size) -> List<F64> {
-  List.filled_by(count, _ => 4.0 * rng.normal())
-}
-
 test "two varieties in ten or twenty pairs get errors that are honest, and no wider" {
   set_time_limit(240s)
-  scores = score_level(each(10, 20), 2, 2000, _ => [0.0, 3.0])
+  plan = Plan { ..level_plan(2, each(10, 20), 2), variety_deviation: 0.0, leads: [0.0, 3.0] }
+  scores = plan.score(2000)
   expect scores.differences.is_honest() and scores.differences.mean_error() < 1.9
   expect scores.support() >= 0.95 and (scores.noise / 2000.0).is_near(3.0, 0.3)
 }
@@ -282,13 +269,13 @@ test "two varieties in ten or twenty pairs get errors that are honest, and no wi
 test "a few varieties in a few blocks get honest errors" {
   set_time_limit(240s)
   (count, blocks) = each((3, 4), (4, 4), (6, 3))
-  scores = score_level(blocks, count, 2000, rng => drawn_effects(edit rng, count))
+  scores = level_plan(count, blocks, count).score(2000)
   expect scores.differences.is_honest() and scores.yields.is_honest()
 }
 
 test "sixty varieties in three blocks get errors that are honest, and no wider" {
   set_time_limit(120s)
-  differences = score_level(3, 12, 100, rng => drawn_effects(edit rng, 60)).differences
+  differences = level_plan(60, 3, 12).score(100).differences
   expect 0.93 < differences.coverage() < 0.98 and differences.mean_error() < 2.45
 }
 
@@ -310,8 +297,6 @@ test "any small trial in blocks gets honest errors, whatever its shape, soil and
   scores = plan.score(1000, seed: rng.below(1_000_000))
   expect scores.differences.is_honest() and scores.yields.is_honest()
 }
-
-const any_efficiency = Options { min_efficiency: 0.0 }
 
 test "strips get honest errors on striped soil, whether they're short or long" {
   set_time_limit(240s)
@@ -452,14 +437,9 @@ fn score_two_sets(
     }
 
     field = helpers.harvested(edit rng, layout, effects, 3.0)
-    plots = helpers.raised(field, plot => -drop * F64(Int(plot.column >= 6)))
-
-    scores.add(
-      plots,
-      effects,
-      plot => helpers.soil(plot) - drop * F64(Int(plot.column >= 6)),
-      v => if v < 30 { none } else { v - 27 },
-    )
+    plots = helpers.raised(field, plot => if plot.column >= 6 { -drop } else { 0.0 })
+    soils = plots.map(plot => helpers.soil(plot) - if plot.column >= 6 { drop } else { 0.0 })
+    scores.add(plots, effects, soils, v => if v < 30 { none } else { v - 27 })
   }
 
   scores
@@ -519,7 +499,12 @@ fn score_large_field(is_in_patches: Bool, options: Options) -> Scores {
 
   effects = List.filled_by(3072, _ => 4.0 * rng.normal())
   plots = helpers.harvested(edit rng, helpers.planted(varieties, 96), effects, 2.0)
-  scores.add(plots, effects, helpers.soil, v => if v % 24 == 23 or v >= 576 { none } else { v + 1 })
+  scores.add(plots, effects, plots.map(helpers.soil), v => if v % 24 == 23 or v >= 576 {
+    none
+  } else {
+    v + 1
+  })
+
   scores
 }
 
@@ -561,7 +546,7 @@ fn score_families(side: Size, trials: Int) -> Scores {
     effects =
       List.filled_by(1 + across * across * 7, v => 4.0 * rng.normal() + 10.0 * F64((v + 6) / 7 % 3))
     plots = helpers.harvested(edit rng, helpers.planted(varieties, side), effects, 2.0)
-    scores.add(plots, effects, helpers.soil, v => (v + 7) % effects.size)
+    scores.add(plots, effects, plots.map(helpers.soil), v => (v + 7) % effects.size)
   }
 
   scores
@@ -583,11 +568,10 @@ test "a trial with just two plots of one variety to measure the noise is analyze
   set_time_limit(120s)
   var rng = random.new(7), scores = Scores {}
   for _ in 0..40 {
-    var varieties = List.filled_by(400, cell => cell % 399)
-    rng.shuffle(edit varieties)
+    varieties = helpers.partly_replicated(edit rng, 399, 400)
     effects = List.filled_by(399, _ => 4.0 * rng.normal())
     plots = helpers.harvested(edit rng, helpers.planted(varieties, 20), effects, 2.0)
-    scores.add(plots, effects, helpers.soil, _ => none)
+    scores.add(plots, effects, plots.map(helpers.soil), _ => none)
   }
 
   expect scores.yields.coverage().is_near(0.94, 0.02)
@@ -622,76 +606,39 @@ test "beside many varieties that gave little, the larger noise of the sound ones
 
 // The tests below are of percentages.
 
-// Returns the tallies of the other varieties' percentages of set 1, and of its own varieties'.
-// Those are the first `checks` varieties, and they yield about `level`. No plot gives less than
-// nothing.
-fn Plan.score_percentages(
-  self,
-  checks: Int,
-  level: F64,
-  noise: F64,
-  trials: Int,
-  options: Options = Options {},
-) -> (Tally, Tally) {
-  var rng = random.new(7), others = Tally {}, own = Tally {}
-  for _ in 0..trials {
-    layout = @layout(edit rng)
-    merits = List.filled_by(
-      @varieties,
-      v => @variety_deviation * rng.normal() + if v < checks { level } else { 100.0 },
-    )
-    stripes = Stripes(edit rng, @rows, @columns)
-    plots = layout.map(plot => @turn(Plot {
-      ..plot,
-      harvest: max(merits[plot.variety] + @soil.at(plot, stripes) + noise * rng.normal(), 0.0),
-    }))
-
-    soil = layout.sum(plot => @soil.at(plot, stripes)) / F64(layout.size)
-    average = merits[..checks].sum() / F64(checks) + soil
-    analysis = analyze_with_sets(plots, helpers.named(0, checks, 1), options)
-    for variety, merit in merits {
-      :supported(percent) = analysis.percentage(variety, 1) else continue
-      edit tally = if variety < checks { own } else { others }
-      tally.add(percent, 100.0 * ((merit + soil) / average))
-    }
-  }
-
-  (others, own)
-}
-
 test "percentages of the checks are within two errors of the truth about 19 times in 20" {
   set_time_limit(240s)
   (checks, level) = each((4, 100.0), (1, 100.0), (4, 50.0))
-  (others, own) = Plan { soil: :smooth, varieties: 60 }.score_percentages(checks, level, 3.0, 200)
+  scores = Plan { soil: :smooth, varieties: 60, noise: 3.0 }.with_checks(checks, level).score(200)
+  (others, own) = (scores.percentages, scores.own_percentages)
   expect others.is_honest() and others.count * 100 >= 200 * (60 - checks) * 99
   expect if checks == 1 { own.coverage() == 1.0 } else { own.is_honest() }
 }
 
 test "percentages are honest in a small trial too" {
   set_time_limit(240s)
-  (varieties, rows, checks) = each((2, 10, 1), (4, 4, 1), (6, 3, 2))
-  plan = Plan { soil: :level, rows, columns: varieties, varieties }
-  expect plan.score_percentages(checks, 100.0, 3.0, 1000).0.is_honest()
+  (varieties, blocks, checks) = each((2, 10, 1), (4, 4, 1), (6, 3, 2))
+  plan = level_plan(varieties, blocks, varieties).with_checks(checks, 100.0)
+  expect plan.score(1000).percentages.is_honest()
 }
 
 test "a strip's percentage gets an honest error on striped soil, whether it's short or long" {
   set_time_limit(240s)
   (rows, trials, level) = each((15, 100, 100.0), (15, 100, 50.0), (200, 30, 100.0))
-  (others, own) =
-    Plan { rows, is_in_strips: true }.score_percentages(2, level, 2.0, trials, any_efficiency)
-  expect others.coverage() >= 0.88 and own.coverage() >= 0.88
+  scores = Plan { rows, is_in_strips: true }.with_checks(2, level).score(trials, any_efficiency)
+  expect scores.percentages.coverage() >= 0.88 and scores.own_percentages.coverage() >= 0.88
 }
 
 test "a strip's percentage gets an honest error when the stripes are too many to fit" {
   set_time_limit(240s)
   plan = Plan { soil: :only_striped, rows: 12, columns: 1000, varieties: 500, is_in_strips: true }
-  (others, own) = plan.score_percentages(100, each(100.0, 50.0), 2.0, 4, any_efficiency)
-  expect others.is_honest() and own.is_honest()
+  scores = plan.with_checks(100, each(100.0, 50.0)).score(4, any_efficiency)
+  expect scores.percentages.is_honest() and scores.own_percentages.is_honest()
 }
 
 test "percentages of a check that's only a few errors above zero are overconfident" {
   set_time_limit(240s)
   (level, coverage) = each((3.0, 0.82), (10.0, 0.92))
-  (others, _) = Plan { soil: :level, varieties: 60 }.score_percentages(1, level, 3.0, 300)
-  expect others.coverage().is_near(coverage, 0.02)
+  scores = level_plan(60, 3, 12).with_checks(1, level).score(300)
+  expect scores.percentages.coverage().is_near(coverage, 0.02)
 }

@@ -1,5 +1,5 @@
 import random
-import ./helpers { report_of, standing_of }
+import ./helpers { mean_harvest, report_of, standing_of }
 import ./model/fit { Estimate }
 import ./ranking { VarietyResult }
 
@@ -8,11 +8,6 @@ fn Report.result(self, variety: Int) -> VarietyResult {
 }
 
 fn Report.adjusted(self, variety: Int) -> F64 { standing_of(self, variety).adjusted_yield.value }
-
-fn mean_harvest(plots: [Plot], variety: Int) -> F64 {
-  harvests = plots.filter(plot => plot.variety == variety).filter_map(plot => plot.harvest)
-  harvests.sum() / F64(harvests.size)
-}
 
 // Variety 20 is average and gets the four best plots. Variety 0 is really the best.
 fn trial_with_favored_variety(seed: Int) -> List<Plot> {

@@ -31,6 +31,13 @@ pub fn blocks(edit rng: Rng, count: Int, replicates: Int) -> List<Int> {
   varieties
 }
 
+// Randomizes `size` plots among the varieties from 0 up to `count`. The first get those left over.
+pub fn partly_replicated(edit rng: Rng, count: Int, size: Size) -> List<Int> {
+  var varieties = List.filled_by(size, cell => cell % count)
+  rng.shuffle(edit varieties)
+  varieties
+}
+
 // Varieties in solid patches of four plots by four, numbered a row at a time, for a square field.
 // One more is a check in two opposite corners, so that every line is crossed. By default that's
 // nine varieties, and the check is variety 9.
@@ -156,6 +163,11 @@ pub fn indexes_where(plots: [Plot], is_wanted: fn(Plot) -> Bool) -> List<Int> {
 
 pub fn indexes_of(plots: [Plot], variety: Int) -> List<Int> {
   indexes_where(plots, plot => plot.variety == variety)
+}
+
+pub fn mean_harvest(plots: [Plot], variety: Int) -> F64 {
+  harvests = plots.filter(plot => plot.variety == variety).filter_map(plot => plot.harvest)
+  harvests.sum() / F64(harvests.size)
 }
 
 // Gives a variety's plots these harvests, in order, and returns their indexes.
