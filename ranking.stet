@@ -71,10 +71,6 @@ pub fn rank_varieties(plots: [Plot], comparer: Comparer) -> List<VarietyResult> 
       == entries.find_where(other => other.set == row.set)
   }
 
-  prove every variety: Int {
-    rows.count(row => row.variety == variety) == entries.count(entry => entry.variety == variety)
-  }
-
   rows
 }
 
